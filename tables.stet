@@ -1,0 +1,63 @@
+// A rectangular table of finite numbers.
+
+pub type Table { pub readonly row_count: Size, pub readonly columns: List<List<F64>> }
+  claim every column in @columns { column.size == @row_count }
+
+pub type TableError = empty | ragged(Ragged) | not_finite(Cell)
+
+// The row or column at `index` has `size` values, and the first one has `expected`.
+pub data Ragged { index: Size, size: Size, expected: Size }
+pub data Cell { row: Size, column: Size }
+
+TableError is Shown {
+  fn text(self) -> Text {
+    match self {
+      :empty => "the table has no readings"
+      :ragged(list) => "list {list.index} has {list.size} values, and the first has {list.expected}"
+      :not_finite(cell) => "the value in row {cell.row}, column {cell.column} isn't finite"
+    }
+  }
+}
+
+// Makes a table from one list for each row, such as all the sensors' readings at one time.
+pub fn Table.from_rows(rows: [List<F64>]) -> Table fails TableError {
+  width = common_size(rows)
+  finite(Table { row_count: rows.size, columns: transpose(rows, width) })
+}
+
+// Makes a table from one list for each column, such as one sensor's history.
+pub fn Table.from_columns(take columns: List<List<F64>>) -> Table fails TableError {
+  row_count = common_size(columns)
+  finite(Table { row_count, columns })
+}
+
+pub fn Table.row(self, index: Int) -> List<F64> {
+  require 0 <= index < @row_count
+
+  @columns.map(column => column[index])
+}
+
+// With no readings, any column would seem to be rebuilt perfectly, so an empty table is refused.
+fn common_size(lists: [List<F64>]) -> Size fails TableError {
+  expected = lists.first()?.size else fail :empty
+  for index, list in lists {
+    if list.size != expected { fail :ragged(Ragged { index, size: list.size, expected }) }
+  }
+
+  if expected == 0 { fail :empty }
+  expected
+}
+
+fn finite(take readings: Table) -> Table fails TableError {
+  for column, values in readings.columns {
+    if values.find_where(value => not value.is_finite()) is some(row) {
+      fail :not_finite(Cell { row, column })
+    }
+  }
+
+  readings
+}
+
+fn transpose(lists: [List<F64>], size: Size) -> List<List<F64>> {
+  List.filled_by(size, index => lists.map(list => list[index]))
+}
