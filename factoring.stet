@@ -1,0 +1,102 @@
+// A QR factoring of a table against a basis, which is a list of its own columns.
+//
+// Every column goes through the same orthogonal steps. With k columns in the basis, a column's
+// first k values are its coordinates in their span, and the rest are what they can't rebuild.
+
+import ./tables { Table }
+import ./vectors
+
+// How far rounding may move a column in one step, as a fraction of its length.
+const rounding = 8.0 * F64.epsilon()
+
+// A column is stored divided by 2^exponent, and its two lengths are in those units too.
+type Column { values: List<F64>, exponent: Int, length: F64, leftover: F64 }
+
+internal type Factoring {
+  row_count: Size,
+  columns: List<Column>,
+  internal readonly basis: List<Int>,
+}
+
+internal fn Factoring.new(readings: Table) -> Factoring {
+  columns = readings.columns.map(original => {
+    var values = copy original
+    exponent = vectors.normalize(edit values)
+    length = vectors.length(values)
+    Column { values, exponent, length, leftover: length }
+  })
+
+  Factoring { row_count: readings.row_count, columns, basis: [] }
+}
+
+// Returns the root mean square of what the basis can't rebuild of a column. Apart from rounding,
+// that's the column's error.
+internal fn Factoring.estimate(self, index: Int) -> F64 {
+  column = @columns[index]
+  if column.leftover == 0.0 { return 0.0 }
+  (column.leftover / F64(@row_count).sqrt()).ldexp(column.exponent)
+}
+
+// Returns the least-squares weights that rebuild a column, in the order of the basis.
+internal fn Factoring.weights(self, index: Int) -> List<F64> {
+  var weights = @scaled_weights(index)
+  for at, source in @basis {
+    weights[at] = weights[at].ldexp(@columns[index].exponent - @columns[source].exponent)
+  }
+
+  weights
+}
+
+fn Factoring.scaled_weights(self, index: Int) -> List<F64> {
+  var weights = copy @columns[index].values[..@basis.size]
+  for at, source in reverse @basis {
+    values = @columns[source].values
+    weight = weights[at] / values[at]
+    weights[at] = weight
+    vectors.add_multiple(edit weights[..at], -weight, values[..at])
+  }
+
+  weights
+}
+
+// Says whether a column has more left over than rounding could explain. The difference of two large
+// columns carries their rounding, so the threshold counts each term that rebuilds it.
+internal fn Factoring.adds_something(self, index: Int) -> Bool {
+  column = @columns[index]
+  if column.leftover == 0.0 { return false }
+
+  var terms = column.length
+  for at, weight in @scaled_weights(index) { terms += weight.abs() * @columns[@basis[at]].length }
+  column.leftover > rounding * F64(@basis.size + 1).sqrt() * terms
+}
+
+// Puts a column in the basis by a Householder reflection. One that adds nothing is left out, since
+// it would give the others huge weights on its rounding errors. Returns whether it went in.
+internal fn Factoring.add(edit self, index: Int) -> Bool {
+  if not @adds_something(index) { return false }
+
+  rank = @basis.size
+  edit pivot = @columns[index]
+  var mirror = copy pivot.values[rank..]
+  diagonal = -pivot.leftover.copysign(mirror[0])
+  mirror[0] -= diagonal
+  factor = 1.0 / (diagonal * mirror[0])
+
+  pivot.values[rank..].fill(0.0)
+  pivot.values[rank] = diagonal
+  pivot.leftover = 0.0
+
+  for edit column in @columns {
+    if column.leftover == 0.0 { continue }
+
+    edit rest = column.values[rank..]
+    along = factor * vectors.dot(mirror, rest)
+    vectors.add_multiple(edit rest, along, mirror)
+
+    // Subtracting a square from the old length would be quicker, but loses the small lengths.
+    column.leftover = vectors.length(rest[1..])
+  }
+
+  @basis.push(index)
+  true
+}

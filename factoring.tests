@@ -1,0 +1,56 @@
+import ./plain
+
+fn factor(columns: List<List<F64>>, basis: [Int]) -> Factoring {
+  var factoring = Factoring.new(Table.from_columns(columns))
+  for index in basis { expect factoring.add(index) }
+  factoring
+}
+
+// Checks the estimates and the weights against least squares done the plain way.
+fn expect_least_squares(factoring: Factoring, columns: [List<F64>]) {
+  for index, error in plain.errors(columns, factoring.basis) {
+    expect factoring.estimate(index).is_near(error, 1e-12)
+
+    var left = copy columns[index]
+    for at, weight in factoring.weights(index) {
+      for row, value in columns[factoring.basis[at]] { left[row] -= weight * value }
+    }
+
+    expect plain.root_mean_square(left).is_near(error, 1e-10)
+  }
+}
+
+test "estimates and weights are those of least squares" (seed: Int) {
+  columns = plain.mixtures(seed, 9, 7, 3, 0.1)
+  expect_least_squares(factor(columns, [4, 0, 6, 2][..each(0..5)]), columns)
+}
+
+test "a column's scale only scales its weights" {
+  scale = each(1.0, 1e-300, 1e300)
+  factoring = factor([[1.0, 1.0, 0.0], [3.0 * scale, scale, 0.0]], [0])
+  expect (factoring.weights(1)[0] / scale).is_near(2.0, 1e-14)
+  expect (factoring.estimate(1) / scale).is_near((2.0 / 3.0).sqrt(), 1e-14)
+}
+
+test "a zero column, a repeat and a multiple add nothing" {
+  rows = each(1, 3, 300, 50_000)
+  var factoring = factor([0.1, 0.0, 0.1, -0.7].map(value => List.filled(rows, value)), [0])
+  for index in 0..4 { expect not factoring.add(index) }
+  expect factoring.basis == [0]
+}
+
+test "the small difference of two large columns adds nothing to them" (seed: Int) {
+  first = plain.mixtures(seed, 40, 1, 1, 1.0)[0].map(value => 101_325.0 + value)
+  second = first.reversed()
+  difference = List.filled_by(40, row => first[row] - second[row])
+  expect not factor([first, second, difference], [0, 1]).adds_something(2)
+}
+
+test "mixtures add nothing once their signals are spanned" (seed: Int) {
+  factoring = factor(plain.mixtures(seed, 30, 12, 6, 0.0), [0, 1, 2, 3, 4, 5])
+  for index in 0..12 { expect not factoring.adds_something(index) }
+}
+
+test "a faint but real difference adds something" {
+  expect factor([[1.0, 1.0], [1.0, 1.0 + 1e-12]], [0]).adds_something(1)
+}
