@@ -40,3 +40,13 @@ pub fn mixtures(
     hidden.map(row => math.exact_dot(row, shares) + noise * rng.normal())
   })
 }
+
+// Keeps picking the column with the largest error, until no error is over the tolerance.
+pub fn pick(columns: [List<F64>], tolerance: F64) -> List<Int> {
+  var chosen = List<Int>()
+  loop {
+    left = errors(columns, chosen)
+    if left.all(error => error <= tolerance) { return chosen.sorted() }
+    chosen.push(left.find_max_by(error => error) else panic("some error is over the tolerance"))
+  }
+}

@@ -86,3 +86,8 @@ pub fn Selection.worst_error(self) -> F64 {
 
   worst
 }
+
+// Returns the columns whose errors are over a tolerance.
+pub fn Selection.unmet(self, tolerance: F64) -> List<Int> {
+  @omitted.filter_map(column => if column.error <= tolerance { none } else { column.index })
+}

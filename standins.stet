@@ -2,6 +2,8 @@
 
 pub module
 
+import ./request as requests
+import ./search
 import ./selection
 import ./tables
 
@@ -12,3 +14,10 @@ pub type Cell = tables.Cell
 pub type Selection = selection.Selection
 pub type Omitted = selection.Omitted
 pub type RebuildError = selection.RebuildError
+pub type Request = requests.Request
+pub type RequestError = requests.RequestError
+
+// Picks columns until every other one can be rebuilt from them within the tolerance.
+pub fn choose_columns(readings: Table, request: Request) -> Selection fails RequestError {
+  search.choose(readings, request, request.roles(readings.columns.size))
+}

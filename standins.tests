@@ -1,0 +1,84 @@
+import ./plain
+
+// Checks what a caller can see of any selection, by rebuilding every past row.
+fn expect_honest(readings: Table, found: Selection) {
+  indexes = List.filled_by(readings.columns.size, index => index)
+  expect found.chosen == indexes.filter(index => found.chosen.has(index))
+  expect found.omitted.map(column => column.index)
+    == indexes.filter(index => not found.chosen.has(index))
+
+  rebuilt = List.filled_by(readings.row_count, row => {
+    found.rebuild(found.chosen.map(index => readings.columns[index][row]))
+  })
+
+  for index in found.chosen {
+    expect rebuilt.map(row => row[index]) == readings.columns[index]
+  }
+
+  for column in found.omitted {
+    misses = List.filled_by(
+      rebuilt.size,
+      row => rebuilt[row][column.index] - readings.columns[column.index][row],
+    )
+    expect column.error.is_near(plain.root_mean_square(misses), 1e-14 * column.error)
+  }
+}
+
+test "a column that's the mean of two others is rebuilt from them" {
+  readings = Table.from_columns([[4.0, 1.0, 0.0], [2.0, 2.0, 0.5], [0.0, 3.0, 1.0]])
+  found = choose_columns(readings, Request { tolerance: 1e-9 })
+  expect found.chosen == [0, 2]
+  expect found.omitted[0].weights.all(weight => weight.is_near(0.5, 1e-15))
+  expect_honest(readings, found)
+}
+
+test "picking matches the plain way, and stops where it does" (seed: Int) {
+  columns = plain.mixtures(seed, each(5, 14), 9, 3, 0.1)
+  tolerance = each(0.01, 0.15, 0.7, 50.0)
+  readings = Table.from_columns(columns)
+  found = choose_columns(readings, Request { tolerance })
+  expect found.chosen == plain.pick(columns, tolerance)
+  expect found.worst_error() <= tolerance
+  expect_honest(readings, found)
+
+  best = plain.errors(columns, found.chosen)
+  for column in found.omitted { expect column.error.is_near(best[column.index], 1e-10) }
+}
+
+test "an error that equals the tolerance meets it" {
+  readings = Table.from_columns([[4.0, 4.0, 4.0, 4.0], [1.0, -1.0, 1.0, -1.0]])
+  expect choose_columns(readings, Request { tolerance: 4.0 }).chosen == []
+  expect choose_columns(readings, Request { tolerance: 1.0 }).chosen == [0]
+  expect choose_columns(readings, Request { tolerance: (1.0).nextafter(0.0) }).chosen == [0, 1]
+}
+
+test "a table of zeros needs no column" {
+  found = choose_columns(Table.from_rows([[0.0, 0.0]]), Request { tolerance: 0.0 })
+  expect found.chosen == []
+  expect found.rebuild([]) == [0.0, 0.0]
+}
+
+test "of equal columns, the first is picked" {
+  readings = Table.from_columns([[0.1, 0.1], [1.0, 2.0], [1.0, 2.0], [-1.0, -2.0]])
+  expect choose_columns(readings, Request { tolerance: 0.1 }).chosen == [1]
+}
+
+test "a tolerance of 0 leaves out only what's rebuilt exactly" (seed: Int) {
+  readings = Table.from_columns(plain.mixtures(seed, each(2, 8), 7, 2, 0.0))
+  found = choose_columns(readings, Request { tolerance: 0.0 })
+  expect found.worst_error() == 0.0
+  expect_honest(readings, found)
+}
+
+test "the choice is the same in any units" (seed: Int) {
+  columns = plain.mixtures(seed, 12, 8, 3, 0.01)
+  scale = each(1e-300, 1e300)
+  scaled = Table.from_columns(columns.map(column => column.map(value => value * scale)))
+  expect choose_columns(scaled, Request { tolerance: 0.1 * scale }).chosen
+    == choose_columns(Table.from_columns(columns), Request { tolerance: 0.1 }).chosen
+}
+
+test "a tolerance that means nothing is refused" {
+  tolerance = each(-1e-300, F64.nan(), F64.infinity())
+  expect choose_columns(Table.from_rows([[1.0]]), Request { tolerance }) fails :bad_tolerance
+}
