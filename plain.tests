@@ -41,12 +41,23 @@ pub fn mixtures(
   })
 }
 
-// Keeps picking the column with the largest error, until no error is over the tolerance.
-pub fn pick(columns: [List<F64>], tolerance: F64) -> List<Int> {
-  var chosen = List<Int>()
+// Keeps picking the allowed column with the largest error, until no error is over the tolerance or
+// no allowed column is left.
+pub fn pick(
+  columns: [List<F64>],
+  tolerance: F64,
+  required: [Int] = [],
+  barred: [Int] = [],
+) -> List<Int> {
+  var chosen = required.list()
   loop {
     left = errors(columns, chosen)
     if left.all(error => error <= tolerance) { return chosen.sorted() }
-    chosen.push(left.find_max_by(error => error) else panic("some error is over the tolerance"))
+
+    allowed = List
+      .filled_by(columns.size, index => index)
+      .filter(index => not chosen.has(index) and not barred.has(index))
+    best = allowed.max_by(index => left[index]) else return chosen.sorted()
+    chosen.push(best)
   }
 }

@@ -8,15 +8,26 @@ import ./tables { Table }
 // A chosen column is in the factoring's basis, unless it adds nothing to those that are.
 type Search { roles: List<Role>, factoring: Factoring }
 
-internal fn choose(readings: Table, request: Request, take roles: List<Role>) -> Selection {
+// In a shortfall, every allowed column is chosen, and some barred one is still over the tolerance.
+pub type Outcome<T: Owned> = met(T) | shortfall(T)
+
+internal fn choose(
+  readings: Table,
+  request: Request,
+  take roles: List<Role>,
+) -> Outcome<Selection> {
   var search = Search { roles, factoring: Factoring.new(readings) }
+  required = search.indexes(role => role is :required)
+  while search.add_best(required) is not none {}
+
   loop {
     // Measuring one column is enough to see that more are needed, and is far cheaper than all.
     while search.likely_worst_misses(readings, request.tolerance) and search.pick() {}
 
     found = Selection.measure(readings, search.chosen(), search.all_weights())
     unmet = found.unmet(request.tolerance)
-    if unmet.is_empty() { return found }
+    if unmet.is_empty() { return :met(found) }
+    if not search.roles.has(:spare) { return :shortfall(found) }
     if not search.pick() { search.keep_outright(unmet) }
   }
 }
@@ -40,27 +51,30 @@ fn Search.likely_worst_misses(self, readings: Table, tolerance: F64) -> Bool {
   measured_error(readings, worst, chosen, @weights(worst, chosen)) > tolerance
 }
 
-// Picks the spare column that adds the most, or the first of them if they tie. Returns false if
-// none adds anything.
+// Picks the spare column that adds the most. Returns false if none adds anything.
 fn Search.pick(edit self) -> Bool {
-  for index in @most_adding_first(@indexes(role => role is :spare)) {
-    if @factoring.add(index) {
-      @roles[index] = :picked
-      return true
-    }
+  index = @add_best(@indexes(role => role is :spare)) else return false
+  @roles[index] = :picked
+  true
+}
+
+// Puts the candidate that adds the most in the basis, or the first of them if they tie.
+fn Search.add_best(edit self, candidates: [Int]) -> Int? {
+  for index in candidates.sorted_by(index => -@factoring.estimate(index)) {
+    if @factoring.add(index) { return index }
   }
 
-  false
+  none
 }
 
-fn Search.most_adding_first(self, indexes: [Int]) -> List<Int> {
-  indexes.sorted_by(index => -@factoring.estimate(index))
-}
-
-// Once no spare column adds anything, a column can still miss a tolerance that's finer than
-// rounding. Then it meets it only by being chosen itself.
+// Ends a search in which no spare column adds anything. A spare column that misses a tolerance
+// finer than rounding can still meet it, by being chosen itself. A barred one can't, so it uses up
+// the rest.
 fn Search.keep_outright(edit self, unmet: [Int]) {
-  for index in unmet { @roles[index] = :picked }
+  is_short = unmet.any(index => @roles[index] is :barred)
+  for index in if is_short { @indexes(role => role is :spare) } else { unmet.list() } {
+    @roles[index] = :picked
+  }
 }
 
 // Returns a column's weight on each chosen one. Those outside the basis get 0.

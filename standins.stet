@@ -16,8 +16,10 @@ pub type Omitted = selection.Omitted
 pub type RebuildError = selection.RebuildError
 pub type Request = requests.Request
 pub type RequestError = requests.RequestError
+pub type Outcome<T: Owned> = search.Outcome<T>
 
-// Picks columns until every other one can be rebuilt from them within the tolerance.
-pub fn choose_columns(readings: Table, request: Request) -> Selection fails RequestError {
+// Picks columns until every other one can be rebuilt from them within the tolerance, or the allowed
+// ones run out.
+pub fn choose_columns(readings: Table, request: Request) -> Outcome<Selection> fails RequestError {
   search.choose(readings, request, request.roles(readings.columns.size))
 }

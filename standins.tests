@@ -1,5 +1,15 @@
 import ./plain
 
+fn met(readings: Table, request: Request) -> Selection {
+  :met(found) = choose_columns(readings, request) else panic("the tolerance wasn't met")
+  found
+}
+
+fn shortfall(readings: Table, request: Request) -> Selection {
+  :shortfall(found) = choose_columns(readings, request) else panic("there was no shortfall")
+  found
+}
+
 // Checks what a caller can see of any selection, by rebuilding every past row.
 fn expect_honest(readings: Table, found: Selection) {
   indexes = List.filled_by(readings.columns.size, index => index)
@@ -26,7 +36,7 @@ fn expect_honest(readings: Table, found: Selection) {
 
 test "a column that's the mean of two others is rebuilt from them" {
   readings = Table.from_columns([[4.0, 1.0, 0.0], [2.0, 2.0, 0.5], [0.0, 3.0, 1.0]])
-  found = choose_columns(readings, Request { tolerance: 1e-9 })
+  found = met(readings, Request { tolerance: 1e-9 })
   expect found.chosen == [0, 2]
   expect found.omitted[0].weights.all(weight => weight.is_near(0.5, 1e-15))
   expect_honest(readings, found)
@@ -36,7 +46,7 @@ test "picking matches the plain way, and stops where it does" (seed: Int) {
   columns = plain.mixtures(seed, each(5, 14), 9, 3, 0.1)
   tolerance = each(0.01, 0.15, 0.7, 50.0)
   readings = Table.from_columns(columns)
-  found = choose_columns(readings, Request { tolerance })
+  found = met(readings, Request { tolerance })
   expect found.chosen == plain.pick(columns, tolerance)
   expect found.worst_error() <= tolerance
   expect_honest(readings, found)
@@ -47,25 +57,25 @@ test "picking matches the plain way, and stops where it does" (seed: Int) {
 
 test "an error that equals the tolerance meets it" {
   readings = Table.from_columns([[4.0, 4.0, 4.0, 4.0], [1.0, -1.0, 1.0, -1.0]])
-  expect choose_columns(readings, Request { tolerance: 4.0 }).chosen == []
-  expect choose_columns(readings, Request { tolerance: 1.0 }).chosen == [0]
-  expect choose_columns(readings, Request { tolerance: (1.0).nextafter(0.0) }).chosen == [0, 1]
+  expect met(readings, Request { tolerance: 4.0 }).chosen == []
+  expect met(readings, Request { tolerance: 1.0 }).chosen == [0]
+  expect met(readings, Request { tolerance: (1.0).nextafter(0.0) }).chosen == [0, 1]
 }
 
 test "a table of zeros needs no column" {
-  found = choose_columns(Table.from_rows([[0.0, 0.0]]), Request { tolerance: 0.0 })
+  found = met(Table.from_rows([[0.0, 0.0]]), Request { tolerance: 0.0 })
   expect found.chosen == []
   expect found.rebuild([]) == [0.0, 0.0]
 }
 
 test "of equal columns, the first is picked" {
   readings = Table.from_columns([[0.1, 0.1], [1.0, 2.0], [1.0, 2.0], [-1.0, -2.0]])
-  expect choose_columns(readings, Request { tolerance: 0.1 }).chosen == [1]
+  expect met(readings, Request { tolerance: 0.1 }).chosen == [1]
 }
 
 test "a tolerance of 0 leaves out only what's rebuilt exactly" (seed: Int) {
   readings = Table.from_columns(plain.mixtures(seed, each(2, 8), 7, 2, 0.0))
-  found = choose_columns(readings, Request { tolerance: 0.0 })
+  found = met(readings, Request { tolerance: 0.0 })
   expect found.worst_error() == 0.0
   expect_honest(readings, found)
 }
@@ -74,11 +84,67 @@ test "the choice is the same in any units" (seed: Int) {
   columns = plain.mixtures(seed, 12, 8, 3, 0.01)
   scale = each(1e-300, 1e300)
   scaled = Table.from_columns(columns.map(column => column.map(value => value * scale)))
-  expect choose_columns(scaled, Request { tolerance: 0.1 * scale }).chosen
-    == choose_columns(Table.from_columns(columns), Request { tolerance: 0.1 }).chosen
+  expect met(scaled, Request { tolerance: 0.1 * scale }).chosen
+    == met(Table.from_columns(columns), Request { tolerance: 0.1 }).chosen
 }
 
 test "a tolerance that means nothing is refused" {
   tolerance = each(-1e-300, F64.nan(), F64.infinity())
   expect choose_columns(Table.from_rows([[1.0]]), Request { tolerance }) fails :bad_tolerance
+}
+
+test "required and barred columns are handled the plain way" (seed: Int) {
+  columns = plain.mixtures(seed, 14, 9, 3, 0.1)
+  required: List<Int> = each([], [7], [5, 0])
+  barred: List<Int> = each([], [1], [8, 2, 3, 4, 6])
+  tolerance = each(0.01, 0.3, 50.0)
+  readings = Table.from_columns(columns)
+  request = Request { tolerance, required, barred }
+
+  chosen = plain.pick(columns, tolerance, required, barred)
+  is_met = plain.errors(columns, chosen).all(error => error <= tolerance)
+  found = if is_met { met(readings, request) } else { shortfall(readings, request) }
+  expect found.chosen == chosen
+  expect_honest(readings, found)
+}
+
+test "a required column is kept even if it's zero, a repeat or named twice" {
+  readings = Table.from_columns([[0.0, 0.0], [1.0, 2.0], [1.0, 2.0], [0.5, 1.0]])
+  found = met(readings, Request { tolerance: 1e-9, required: [2, 0, 1, 2] })
+  expect found.chosen == [0, 1, 2]
+  expect found.omitted[0].weights.map(weight => weight.round_to(12)) == [0.0, 0.5, 0.0]
+  expect_honest(readings, found)
+}
+
+test "a barred column is rebuilt from a weaker one" {
+  readings = Table.from_columns([[10.0, 20.0], [1.0, 2.0]])
+  found = met(readings, Request { tolerance: 1e-9, barred: [0] })
+  expect found.chosen == [1]
+  expect found.omitted[0].weights[0].is_near(10.0, 1e-12)
+}
+
+test "a shortfall uses every allowed column, and names the ones that miss" {
+  readings = Table.from_columns([[1.0, 1.0], [2.0, 2.0], [5.0, -1.0], [3.0, 3.0]])
+  found = shortfall(readings, Request { tolerance: 0.1, barred: [2, 3] })
+  expect found.chosen == [0, 1]
+  expect found.unmet(0.1) == [2]
+  expect found.worst_error().is_near(3.0, 1e-12)
+  expect_honest(readings, found)
+}
+
+test "with every column barred, nothing is chosen" {
+  readings = Table.from_rows([[1.0, 2.0]])
+  expect shortfall(readings, Request { tolerance: 1.5, barred: [0, 1] }).unmet(1.5) == [1]
+  expect met(readings, Request { tolerance: 2.0, barred: [0, 1] }).chosen == []
+}
+
+test "a column that isn't there, or is both required and barred, is refused" {
+  readings = Table.from_rows([[1.0, 2.0]])
+  expect choose_columns(readings, Request { tolerance: 1.0, required: [2] }) fails :out_of_range(2)
+  expect choose_columns(readings, Request { tolerance: 1.0, barred: [-1] }) fails :out_of_range(-1)
+  expect choose_columns(readings, Request {
+    tolerance: 1.0,
+    required: [0, 1],
+    barred: [1],
+  }) fails :required_and_barred(1)
 }
