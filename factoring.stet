@@ -100,3 +100,36 @@ internal fn Factoring.add(edit self, index: Int) -> Bool {
   @basis.push(index)
   true
 }
+
+// Takes a column out of the basis. Those after it move up, and Givens rotations make them
+// triangular again.
+internal fn Factoring.remove(edit self, index: Int) {
+  position = @basis.find(index) else panic("only a column of the basis is removed")
+  _ = @basis.remove(position)
+  rank = @basis.size
+  for at in position..rank {
+    pivot = @basis[at]
+    (upper, lower) = (@columns[pivot].values[at], @columns[pivot].values[at + 1])
+    radius = upper.hypot(lower)
+    (cos, sin) = (upper / radius, lower / radius)
+    for edit column in @columns {
+      (a, b) = (column.values[at], column.values[at + 1])
+      column.values[at] = cos * a + sin * b
+      column.values[at + 1] = cos * b - sin * a
+    }
+
+    @columns[pivot].values[at + 1] = 0.0
+  }
+
+  for edit column in @columns { column.leftover = column.leftover.hypot(column.values[rank]) }
+}
+
+// Returns the base-2 logarithm of the volume that the basis spans.
+internal fn Factoring.log_volume(self) -> F64 {
+  var total = 0.0
+  for at, index in @basis {
+    total += @columns[index].values[at].abs().log2() + F64(@columns[index].exponent)
+  }
+
+  total
+}

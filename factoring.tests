@@ -54,3 +54,21 @@ test "mixtures add nothing once their signals are spanned" (seed: Int) {
 test "a faint but real difference adds something" {
   expect factor([[1.0, 1.0], [1.0, 1.0 + 1e-12]], [0]).adds_something(1)
 }
+
+test "adding and removing columns in any order keeps to least squares" (
+  seed: Int,
+  steps: List<u8>,
+) {
+  columns = plain.mixtures(seed, 6, 6, 3, 1.0)
+  var factoring = factor(columns, [])
+  for step in steps {
+    index = Int(step % 6)
+    if factoring.basis.has(index) { factoring.remove(index) } else { expect factoring.add(index) }
+  }
+
+  expect_least_squares(factoring, columns)
+}
+
+test "the volume is that of the columns in their own units" {
+  expect factor([[8.0, 0.0, 0.0], [5.0, 0.0, 4.0]], [1, 0]).log_volume().is_near(5.0, 1e-14)
+}

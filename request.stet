@@ -7,14 +7,24 @@ pub data Request {
   // The columns that must be chosen, and those that can't be, counting from 0 and in any order.
   required: List<Int> = [],
   barred: List<Int> = [],
+
+  // Choices are swapped until no weight is further from 0 than this, apart from those on a required
+  // column or for a barred one, which no swap can reach. It must be over 1, since one of two equal
+  // columns needs a weight of 1 on the other. Infinity turns swapping off.
+  max_weight: F64 = 1.1,
 }
 
-pub type RequestError = bad_tolerance | out_of_range(Int) | required_and_barred(Int)
+pub type RequestError =
+  | bad_tolerance
+  | bad_max_weight
+  | out_of_range(Int)
+  | required_and_barred(Int)
 
 RequestError is Shown {
   fn text(self) -> Text {
     match self {
       :bad_tolerance => "the tolerance must be finite, and 0 or more"
+      :bad_max_weight => "max_weight must be over 1"
       :out_of_range(index) => "index {index} is outside the table"
       :required_and_barred(index) => "index {index} is both required and barred"
     }
@@ -32,6 +42,7 @@ internal table Role | is_chosen: Bool {
 // Checks the request, and returns the role that each of `total` columns starts with.
 internal fn Request.roles(self, total: Size) -> List<Role> fails RequestError {
   if not (0.0 <= @tolerance < F64.infinity()) { fail :bad_tolerance }
+  if not (@max_weight > 1.0) { fail :bad_max_weight }
 
   var roles = List.filled(total, Role.spare)
   for index in @required {

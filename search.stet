@@ -7,6 +7,7 @@ import ./tables { Table }
 
 // A chosen column is in the factoring's basis, unless it adds nothing to those that are.
 type Search { roles: List<Role>, factoring: Factoring }
+type Exchange { outgoing: Int, incoming: Int }
 
 // In a shortfall, every allowed column is chosen, and some barred one is still over the tolerance.
 pub type Outcome<T: Owned> = met(T) | shortfall(T)
@@ -24,7 +25,9 @@ internal fn choose(
     // Measuring one column is enough to see that more are needed, and is far cheaper than all.
     while search.likely_worst_misses(readings, request.tolerance) and search.pick() {}
 
-    found = Selection.measure(readings, search.chosen(), search.all_weights())
+    // A swap can push an error back over the tolerance, so the measuring comes after.
+    weights = search.swap_until_small(request.max_weight)
+    found = Selection.measure(readings, search.chosen(), weights)
     unmet = found.unmet(request.tolerance)
     if unmet.is_empty() { return :met(found) }
     if not search.roles.has(:spare) { return :shortfall(found) }
@@ -74,6 +77,48 @@ fn Search.keep_outright(edit self, unmet: [Int]) {
   is_short = unmet.any(index => @roles[index] is :barred)
   for index in if is_short { @indexes(role => role is :spare) } else { unmet.list() } {
     @roles[index] = :picked
+  }
+}
+
+// Returns every column's weights, once no swap is called for.
+fn Search.swap_until_small(edit self, max_weight: F64) -> List<List<F64>> {
+  loop {
+    weights = @all_weights()
+    exchange = @best_exchange(weights, max_weight) else return weights
+    @swap(exchange)
+  }
+}
+
+// Finds the largest weight of a spare column on a picked one, if that's over the limit.
+fn Search.best_exchange(self, weights: [List<F64>], max_weight: F64) -> Exchange? {
+  chosen = @chosen()
+  var best: Exchange? = none, largest = max_weight
+  for incoming, role in @roles {
+    if role is not :spare { continue }
+
+    for at, outgoing in chosen {
+      size = weights[incoming][at].abs()
+      if not (size <= largest) and @roles[outgoing] is :picked {
+        best = Exchange { outgoing, incoming }
+        largest = size
+      }
+    }
+  }
+
+  best
+}
+
+// A swap multiplies the volume of the basis by at least the weight that called for it, so swaps
+// can't go round in a circle. If the volume doesn't grow, the weight was over the limit only by
+// rounding, and both columns are kept.
+fn Search.swap(edit self, exchange: Exchange) {
+  before = @factoring.log_volume()
+  @factoring.remove(exchange.outgoing)
+  @roles[exchange.incoming] = :picked
+  if @factoring.add(exchange.incoming) and @factoring.log_volume() > before {
+    @roles[exchange.outgoing] = :spare
+  } else {
+    _ = @factoring.add(exchange.outgoing)
   }
 }
 

@@ -1,5 +1,7 @@
 import ./plain
 
+const no_swaps = F64.infinity()
+
 fn met(readings: Table, request: Request) -> Selection {
   :met(found) = choose_columns(readings, request) else panic("the tolerance wasn't met")
   found
@@ -46,7 +48,7 @@ test "picking matches the plain way, and stops where it does" (seed: Int) {
   columns = plain.mixtures(seed, each(5, 14), 9, 3, 0.1)
   tolerance = each(0.01, 0.15, 0.7, 50.0)
   readings = Table.from_columns(columns)
-  found = met(readings, Request { tolerance })
+  found = met(readings, Request { tolerance, max_weight: no_swaps })
   expect found.chosen == plain.pick(columns, tolerance)
   expect found.worst_error() <= tolerance
   expect_honest(readings, found)
@@ -99,7 +101,7 @@ test "required and barred columns are handled the plain way" (seed: Int) {
   barred: List<Int> = each([], [1], [8, 2, 3, 4, 6])
   tolerance = each(0.01, 0.3, 50.0)
   readings = Table.from_columns(columns)
-  request = Request { tolerance, required, barred }
+  request = Request { tolerance, required, barred, max_weight: no_swaps }
 
   chosen = plain.pick(columns, tolerance, required, barred)
   is_met = plain.errors(columns, chosen).all(error => error <= tolerance)
@@ -147,4 +149,69 @@ test "a column that isn't there, or is both required and barred, is refused" {
     required: [0, 1],
     barred: [1],
   }) fails :required_and_barred(1)
+}
+
+// Kahan's table, on which picking alone takes the columns in order, and the weights grow
+// exponentially.
+fn kahan(size: Size) -> Table {
+  Table.from_columns(List.filled_by(size, column => {
+    List.filled_by(size, row => {
+      value = if row == column { 1.0 } else if row < column { -0.6 } else { 0.0 }
+      value * (0.8).powi(row) * (0.999).powi(column)
+    })
+  }))
+}
+
+fn largest_weight(found: Selection) -> F64 {
+  found.omitted.flat_map(column => column.weights.map(weight => weight.abs())).max() else 0.0
+}
+
+test "swaps tame the weights of Kahan's table" {
+  readings = kahan(30)
+  tolerance = 3e-4
+  expect largest_weight(met(readings, Request { tolerance, max_weight: no_swaps })) > 100_000.0
+
+  found = met(readings, Request { tolerance })
+  expect largest_weight(found) <= 1.1
+  expect found.chosen.size == 29 and found.worst_error() < 1e-8
+  expect_honest(readings, found)
+}
+
+test "a swap never moves a required column out or a barred one in" {
+  readings = kahan(30)
+  expect met(readings, Request { tolerance: 3e-4 }).omitted[0].index == 0
+  expect met(readings, Request { tolerance: 3e-4, required: [0] }).omitted[0].index == 1
+  expect met(readings, Request { tolerance: 3e-4, barred: [29] }).omitted[0].index == 29
+}
+
+test "after swaps, the weights are small and still those of least squares" (seed: Int) {
+  columns = plain.mixtures(seed, 12, 24, 6, 0.2)
+  max_weight = each(1.001, 1.1)
+  tolerance = each(0.3, 1.0)
+  readings = Table.from_columns(columns)
+  found = met(readings, Request { tolerance, max_weight })
+  expect largest_weight(found) <= max_weight
+  expect found.worst_error() <= tolerance
+  expect_honest(readings, found)
+
+  best = plain.errors(columns, found.chosen)
+  for column in found.omitted { expect column.error.is_near(best[column.index], 1e-10) }
+}
+
+test "swapping ends even if only rounding puts the weights over the limit" (seed: Int) {
+  distinct = plain.mixtures(seed, 7, 4, 4, 1.0)
+  readings = Table.from_columns(distinct + distinct + distinct)
+  max_weight = (1.0).nextafter(2.0)
+  found = met(readings, Request { tolerance: 1e-9, max_weight })
+  expect largest_weight(found) <= max_weight
+  expect_honest(readings, found)
+  expect met(readings, Request { tolerance: 1e-9 }).chosen.size == 4
+}
+
+test "a limit on the weights that can't always be kept is refused" {
+  max_weight = each(1.0, -2.0, F64.nan())
+  expect choose_columns(Table.from_rows([[1.0]]), Request {
+    tolerance: 1.0,
+    max_weight,
+  }) fails :bad_max_weight
 }
