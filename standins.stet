@@ -23,3 +23,8 @@ pub type Outcome<T: Owned> = search.Outcome<T>
 pub fn choose_columns(readings: Table, request: Request) -> Outcome<Selection> fails RequestError {
   search.choose(readings, request, request.roles(readings.columns.size))
 }
+
+// Does the same for rows. The request's indexes, and the selection's, are those of rows.
+pub fn choose_rows(readings: Table, request: Request) -> Outcome<Selection> fails RequestError {
+  choose_columns(readings.transposed(), request)
+}

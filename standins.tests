@@ -215,3 +215,15 @@ test "a limit on the weights that can't always be kept is refused" {
     max_weight,
   }) fails :bad_max_weight
 }
+
+test "rows are chosen as columns are" (seed: Int) {
+  lists = plain.mixtures(seed, 6, 11, 3, 0.1)
+  request = Request { tolerance: each(0.0, 0.5), required: [10], barred: [0, 7] }
+  expect choose_rows(Table.from_rows(lists), request)
+    == choose_columns(Table.from_columns(lists), request)
+}
+
+test "a request for rows is checked against the rows" {
+  readings = Table.from_rows([[1.0, 2.0, 3.0]])
+  expect choose_rows(readings, Request { tolerance: 1.0, required: [1] }) fails :out_of_range(1)
+}

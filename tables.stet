@@ -37,6 +37,10 @@ pub fn Table.row(self, index: Int) -> List<F64> {
   @columns.map(column => column[index])
 }
 
+internal fn Table.transposed(self) -> Table {
+  Table { row_count: @columns.size, columns: transpose(@columns, @row_count) }
+}
+
 // With no readings, any column would seem to be rebuilt perfectly, so an empty table is refused.
 fn common_size(lists: [List<F64>]) -> Size fails TableError {
   expected = lists.first()?.size else fail :empty
