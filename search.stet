@@ -9,7 +9,7 @@ import ./tables { Table }
 type Search { roles: List<Role>, factoring: Factoring }
 type Exchange { outgoing: Int, incoming: Int }
 
-// In a shortfall, every allowed column is chosen, and some barred one is still over the tolerance.
+// In a shortfall, the allowed columns or rows ran out, and some error is still over the tolerance.
 pub type Outcome<T: Owned> = met(T) | shortfall(T)
 
 internal fn choose(
@@ -17,10 +17,7 @@ internal fn choose(
   request: Request,
   take roles: List<Role>,
 ) -> Outcome<Selection> {
-  var search = Search { roles, factoring: Factoring.new(readings) }
-  required = search.indexes(role => role is :required)
-  while search.add_best(required) is not none {}
-
+  var search = Search.new(readings, roles)
   loop {
     // Measuring one column is enough to see that more are needed, and is far cheaper than all.
     while search.likely_worst_misses(readings, request.tolerance) and search.pick() {}
@@ -33,6 +30,22 @@ internal fn choose(
     if not search.roles.has(:spare) { return :shortfall(found) }
     if not search.pick() { search.keep_outright(unmet) }
   }
+}
+
+// Picks until no spare column adds anything, whatever the errors are by then.
+internal fn span(readings: Table, max_weight: F64, take roles: List<Role>) -> Selection {
+  var search = Search.new(readings, roles)
+  while search.pick() {}
+
+  weights = search.swap_until_small(max_weight)
+  Selection.measure(readings, search.chosen(), weights)
+}
+
+fn Search.new(readings: Table, take roles: List<Role>) -> Search {
+  var search = Search { roles, factoring: Factoring.new(readings) }
+  given = search.chosen()
+  while search.add_best(given) is not none {}
+  search
 }
 
 fn Search.indexes(self, matches: fn(Role) -> Bool) -> List<Int> {

@@ -64,6 +64,11 @@ pub fn Selection.rebuild(self, values: [F64]) -> List<F64> fails RebuildError {
 
   // One dead sensor's NaN would spread to every omitted column.
   if values.find_where(value => not value.is_finite()) is some(at) { fail :not_finite(at) }
+  @expand(values)
+}
+
+internal fn Selection.expand(self, values: [F64]) -> List<F64> {
+  require values.size == @chosen.size
 
   var all = List.filled(@total, 0.0)
   for column in @omitted { all[column.index] = weighted_sum(column.weights, values) }

@@ -5,6 +5,7 @@ pub module
 import ./request as requests
 import ./search
 import ./selection
+import ./skeleton
 import ./tables
 
 pub type Table = tables.Table
@@ -13,6 +14,7 @@ pub type Ragged = tables.Ragged
 pub type Cell = tables.Cell
 pub type Selection = selection.Selection
 pub type Omitted = selection.Omitted
+pub type Skeleton = skeleton.Skeleton
 pub type RebuildError = selection.RebuildError
 pub type Request = requests.Request
 pub type RequestError = requests.RequestError
@@ -27,4 +29,17 @@ pub fn choose_columns(readings: Table, request: Request) -> Outcome<Selection> f
 // Does the same for rows. The request's indexes, and the selection's, are those of rows.
 pub fn choose_rows(readings: Table, request: Request) -> Outcome<Selection> fails RequestError {
   choose_columns(readings.transposed(), request)
+}
+
+// Chooses columns by the request, and then rows that rebuild those columns, so that the cells where
+// they cross stand for the whole table. Each column of the rebuilt table is held to the tolerance.
+pub fn choose_both(
+  readings: Table,
+  request: Request,
+  required_rows: [Int] = [],
+  barred_rows: [Int] = [],
+) -> Outcome<Skeleton> fails RequestError {
+  row_request = Request { ..request, required: required_rows.list(), barred: barred_rows.list() }
+  row_roles = row_request.roles(readings.row_count)
+  skeleton.choose(readings, request, request.roles(readings.columns.size), row_roles)
 }

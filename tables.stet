@@ -41,6 +41,10 @@ internal fn Table.transposed(self) -> Table {
   Table { row_count: @columns.size, columns: transpose(@columns, @row_count) }
 }
 
+internal fn Table.with_only(self, indexes: [Int]) -> Table {
+  Table { row_count: @row_count, columns: indexes.map(index => @columns[index]) }
+}
+
 // With no readings, any column would seem to be rebuilt perfectly, so an empty table is refused.
 fn common_size(lists: [List<F64>]) -> Size fails TableError {
   expected = lists.first()?.size else fail :empty

@@ -1,0 +1,71 @@
+// Rows and columns chosen together, so that the cells where they cross stand for the whole table.
+
+import ./request { Request, Role }
+import ./search { Outcome }
+import ./selection { Selection }
+import ./tables { Table }
+import ./vectors
+
+pub type Skeleton {
+  pub readonly columns: Selection,
+
+  // The rows that rebuild the chosen columns. Their errors are measured on those columns alone.
+  pub readonly rows: Selection,
+
+  // The original cells, with one list for each chosen row and one value for each chosen column.
+  pub readonly core: List<List<F64>>,
+
+  // For every column of the table, the root mean square of how far `rebuild` is from it.
+  pub readonly errors: List<F64>,
+}
+
+internal fn choose(
+  readings: Table,
+  request: Request,
+  column_roles: [Role],
+  row_roles: [Role],
+) -> Outcome<Skeleton> {
+  outcome = search.choose(readings, request, column_roles.list())
+  columns = match outcome {
+    :met(found) | :shortfall(found) => found
+  }
+
+  // Rows that span the chosen columns add nothing to the errors but rounding.
+  strip = readings.with_only(columns.chosen).transposed()
+  few = Skeleton.measure(
+    readings,
+    columns,
+    search.span(strip, request.max_weight, row_roles.list()),
+  )
+  if few.meets(request.tolerance) { return :met(few) }
+  if outcome is :shortfall(_) { return :shortfall(few) }
+
+  // Either a barred row is out of the others' reach, or the tolerance has no room for that
+  // rounding.
+  all_allowed = row_roles.map(role => if role is :spare { Role.picked } else { role })
+  many = Skeleton.measure(readings, columns, search.span(strip, request.max_weight, all_allowed))
+  if many.meets(request.tolerance) { :met(many) } else { :shortfall(many) }
+}
+
+fn Skeleton.measure(readings: Table, take columns: Selection, take rows: Selection) -> Skeleton {
+  core = rows.chosen.map(row => columns.chosen.map(column => readings.columns[column][row]))
+  rebuilt = expand(columns, rows, core)
+  errors = List.filled_by(readings.columns.size, column => {
+    original = readings.columns[column]
+    vectors.root_mean_square(
+      List.filled_by(original.size, row => rebuilt[row][column] - original[row])
+    )
+  })
+
+  Skeleton { columns, rows, core, errors }
+}
+
+fn Skeleton.meets(self, tolerance: F64) -> Bool { @errors.all(error => error <= tolerance) }
+
+// Returns the whole table as it's rebuilt from the core, with one list for each row.
+pub fn Skeleton.rebuild(self) -> List<List<F64>> { expand(@columns, @rows, @core) }
+
+fn expand(columns: Selection, rows: Selection, core: [List<F64>]) -> List<List<F64>> {
+  strip = List.filled_by(columns.chosen.size, at => rows.expand(core.map(row => row[at])))
+  List.filled_by(rows.total, row => columns.expand(strip.map(column => column[row])))
+}

@@ -1,0 +1,86 @@
+import ./plain
+import ./standins { choose_both, choose_columns }
+
+// Checks the core and the errors against the readings, and the verdict against the errors.
+fn checked(readings: Table, tolerance: F64, outcome: Outcome<Skeleton>) -> Skeleton {
+  found = match outcome {
+    :met(skeleton) | :shortfall(skeleton) => skeleton
+  }
+
+  rebuilt = found.rebuild()
+  for i, row in found.rows.chosen {
+    for j, column in found.columns.chosen {
+      expect found.core[i][j] == readings.columns[column][row]
+      expect rebuilt[row][column] == readings.columns[column][row]
+    }
+  }
+
+  for column, original in readings.columns {
+    error = plain.root_mean_square(
+      List.filled_by(original.size, row => rebuilt[row][column] - original[row])
+    )
+    expect found.errors[column].is_near(error, 1e-14 * error)
+  }
+
+  expect (outcome is :met(_)) == found.errors.all(error => error <= tolerance)
+  found
+}
+
+test "as many rows as columns rebuild the table" (seed: Int) {
+  readings = Table.from_columns(plain.mixtures(seed, 15, 9, 3, 0.01))
+  request = Request { tolerance: 0.1 }
+  outcome = choose_both(readings, request)
+  found = checked(readings, 0.1, outcome)
+  expect outcome is :met(_)
+  expect choose_columns(readings, request) == :met(found.columns)
+  expect found.rows.chosen.size == found.columns.chosen.size
+  expect found.rows.omitted.all(row => row.weights.all(weight => weight.abs() <= 1.1))
+}
+
+test "rows and columns can each be required or barred" (seed: Int) {
+  readings = Table.from_columns(plain.mixtures(seed, 15, 9, 3, 0.0))
+  request = Request { tolerance: 1e-6, required: [8], barred: [0, 1] }
+  outcome = choose_both(readings, request, required_rows: [0, 14], barred_rows: [2, 3, 8])
+  found = checked(readings, 1e-6, outcome)
+  expect outcome is :met(_)
+  expect found.columns.chosen.size == 3
+    and found.columns.chosen[0] > 1
+    and found.columns.chosen.has(8)
+  expect found.rows.chosen.size == 3 and found.rows.chosen.has(0) and found.rows.chosen.has(14)
+  expect not [2, 3, 8].any(row => found.rows.chosen.has(row))
+}
+
+test "a barred row that's out of reach is a shortfall only if it's over the tolerance" {
+  readings = Table.from_rows([[9.0, 0.0], [8.0, 0.0], [7.0, 0.0], [0.0, 2.0]])
+  tight = choose_both(readings, Request { tolerance: 0.5 }, barred_rows: [3])
+  expect tight is :shortfall(_)
+  expect checked(readings, 0.5, tight).rows.chosen == [0, 1, 2]
+
+  loose = choose_both(readings, Request { tolerance: 1.5, required: [1] }, barred_rows: [3])
+  expect loose is :met(_)
+  expect checked(readings, 1.5, loose).rows.chosen == [0]
+}
+
+test "a shortfall of columns doesn't use up the rows" {
+  readings = Table.from_rows([[9.0, 0.0], [8.0, 0.0], [0.0, 2.0]])
+  outcome = choose_both(readings, Request { tolerance: 0.5, barred: [1] })
+  expect outcome is :shortfall(_)
+  expect checked(readings, 0.5, outcome).rows.chosen == [0]
+}
+
+test "a tolerance of 0 is met exactly" (seed: Int) {
+  readings = Table.from_columns(plain.mixtures(seed, 8, 5, 2, 0.0))
+  found = checked(readings, 0.0, choose_both(readings, Request { tolerance: 0.0 }))
+  expect found.errors.all(error => error == 0.0)
+}
+
+test "a table that's all within the tolerance needs no core" {
+  readings = Table.from_rows([[0.1, 0.0], [0.0, -0.1]])
+  found = checked(readings, 1.0, choose_both(readings, Request { tolerance: 1.0 }))
+  expect found.core == [] and found.rebuild() == [[0.0, 0.0], [0.0, 0.0]]
+}
+
+test "a row that isn't there is refused" {
+  readings = Table.from_rows([[1.0, 2.0, 3.0]])
+  expect choose_both(readings, Request { tolerance: 1.0 }, barred_rows: [2]) fails :out_of_range(2)
+}
