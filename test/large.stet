@@ -1,0 +1,67 @@
+// Runs each way of choosing on 500 sensors with 10,000 readings each, driven by 20 hidden signals.
+
+import math
+import random
+import standins { Outcome, Request, Table }
+
+const sensors = 500
+const signals = 20
+const tolerance = 0.05
+
+fn record(edit rng: random.Rng, shares: [List<F64>], count: Size) -> List<List<F64>> {
+  List.filled_by(count, _ => {
+    hidden = List.filled_by(signals, _ => rng.normal())
+    shares.map(share => math.dot(share, hidden) + 0.01 * rng.normal())
+  })
+}
+
+fn met<T: Owned>(take outcome: Outcome<T>) -> T {
+  :met(found) = take outcome else panic("the tolerance wasn't met")
+  found
+}
+
+fn check(holds: Bool, what: Str) {
+  if not holds { panic("expected that {what}") }
+  Console.print("ok: {what}")
+}
+
+fn main() {
+  var rng = random.new(7)
+  shares = List.filled_by(sensors, _ => List.filled_by(signals, _ => rng.normal()))
+  past = Table.from_rows(record(edit rng, shares, 10_000))
+  request = Request { tolerance }
+
+  columns = met(standins.choose_columns(past, request))
+  check(columns.chosen.size == signals, "one sensor is kept for each signal")
+  check(
+    columns.omitted.all(column => column.weights.all(weight => weight.abs() <= 1.1)),
+    "the weights are small",
+  )
+
+  future = record(edit rng, shares, 1_000)
+  var squares = List.filled(sensors, 0.0)
+  for row in future {
+    for index, value in columns.rebuild(columns.chosen.map(index => row[index])) {
+      squares[index] += (value - row[index]).powi(2) / F64(future.size)
+    }
+  }
+
+  check(
+    squares.all(square => square.sqrt() <= tolerance),
+    "new readings are rebuilt within the tolerance",
+  )
+  check(
+    met(standins.choose_rows(past, request)).chosen.size == signals,
+    "one row is kept for each signal",
+  )
+
+  core = met(standins.choose_both(past, request)).core
+  check(core.size == signals and core[0].size == signals, "the core is 20 by 20")
+
+  // No sensor can infer another's noise, so this one has to try all of them.
+  short = standins.choose_columns(past, Request { tolerance: 0.001, barred: [3] })
+  check(
+    short is :shortfall(best) and best.chosen.size == sensors - 1 and best.unmet(0.001) == [3],
+    "a tolerance below the noise falls short",
+  )
+}
