@@ -1,3 +1,4 @@
+import random
 import ./plain
 
 const no_swaps = F64.infinity()
@@ -226,4 +227,90 @@ test "rows are chosen as columns are" (seed: Int) {
 test "a request for rows is checked against the rows" {
   readings = Table.from_rows([[1.0, 2.0, 3.0]])
   expect choose_rows(readings, Request { tolerance: 1.0, required: [1] }) fails :out_of_range(1)
+}
+
+// Ties, zeros, near repeats and the ends of the range of floats, so that they often meet in a
+// table.
+const odd_values: List<F64> = [
+  0.0,
+  0.0,
+  1.0,
+  1.0,
+  -1.0,
+  2.0,
+  0.1,
+  1.00000000000001,
+  1e17,
+  1e-170,
+  5e-324,
+  1e300,
+  F64.max_value(),
+  F64.min_value(),
+]
+
+test "the rules hold on odd tables" (seed: Int) {
+  var rng = random.new(seed)
+  for _ in 0..30 {
+    (rows, total) = (rng.between(1, 5), rng.between(1, 7))
+    values = rng.sample(odd_values, rng.between(2, 6))
+    readings = Table.from_columns(
+      List.filled_by(total, _ => List.filled_by(rows, _ => values[rng.below(values.size)]))
+    )
+
+    indexes = List.filled_by(total, index => index)
+    required = indexes.filter(_ => rng.chance(0.15))
+    barred = indexes.filter(index => not required.has(index) and rng.chance(0.15))
+    tolerance = [0.0, 1e-200, 1e-9, 0.5, 1e290][rng.below(5)]
+    expect_rules(readings, Request { tolerance, required, barred })
+  }
+}
+
+fn expect_rules(readings: Table, request: Request) {
+  outcome = choose_columns(readings, request)
+  found = match outcome {
+    :met(selection) | :shortfall(selection) => selection
+  }
+
+  expect request.required.all(index => found.chosen.has(index))
+  expect not request.barred.any(index => found.chosen.has(index))
+  expect (outcome is :met(_)) == (found.worst_error() <= request.tolerance)
+  for column in found.omitted.filter(column => not request.barred.has(column.index)) {
+    expect outcome is :met(_)
+    for at, weight in column.weights {
+      expect request.required.has(found.chosen[at]) or weight.abs() <= request.max_weight
+    }
+  }
+
+  // With at most 5 rows, no single miss can be 3 times the root mean square.
+  for row in 0..readings.row_count {
+    original = readings.row(row)
+    rebuilt = found.rebuild(found.chosen.map(index => original[index]))
+    for column in found.omitted.filter(column => column.error.is_finite()) {
+      expect (rebuilt[column.index] - original[column.index]).abs() <= 3.0 * column.error
+    }
+  }
+
+  if choose_both(readings, request) is :met(both) {
+    for row, rebuilt in both.rebuild() {
+      for index, value in readings.row(row) {
+        expect (rebuilt[index] - value).abs() <= 3.0 * request.tolerance
+      }
+    }
+  } else {
+    expect outcome is :shortfall(_)
+  }
+}
+
+test "each refusal says what's wrong" {
+  expect "{TableError.empty}" == "the table has no readings"
+  expect "{TableError.ragged(Ragged { index: 2, size: 3, expected: 4 })}"
+    == "list 2 has 3 values, and the first has 4"
+  expect "{TableError.not_finite(Cell { row: 1, column: 2 })}"
+    == "the value in row 1, column 2 isn't finite"
+  expect "{RequestError.bad_tolerance}" == "the tolerance must be finite, and 0 or more"
+  expect "{RequestError.bad_max_weight}" == "max_weight must be over 1"
+  expect "{RequestError.out_of_range(9)}" == "index 9 is outside the table"
+  expect "{RequestError.required_and_barred(3)}" == "index 3 is both required and barred"
+  expect "{RebuildError.wrong_count(1)}" == "expected 1 value to rebuild from"
+  expect "{RebuildError.not_finite(0)}" == "value 0 isn't finite"
 }
