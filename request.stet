@@ -1,5 +1,7 @@
 // What a caller asks for, and the role that gives each column or row.
 
+import ./rules
+
 pub data Request {
   // The largest error that any omitted column may have, in the units of the readings.
   tolerance: F64,
@@ -41,16 +43,27 @@ internal table Role | is_chosen: Bool {
 
 // Checks the request, and returns the role that each of `total` columns starts with.
 internal fn Request.roles(self, total: Size) -> List<Role> fails RequestError {
+  claim fails == not rules.is_valid(self, total)
+  claim if succeeds {
+    result.size == total and rules.marks(result, @required, @barred)
+  }
+
   if not (0.0 <= @tolerance < F64.infinity()) { fail :bad_tolerance }
   if not (@max_weight > 1.0) { fail :bad_max_weight }
 
   var roles = List.filled(total, Role.spare)
-  for index in @required {
+  for at, index in @required {
+    invariant roles.size == total and rules.marks(roles, @required[..at], [])
+    invariant rules.are_valid(@required[..at], [], total)
+
     if not (0 <= index < total) { fail :out_of_range(index) }
     roles[index] = :required
   }
 
-  for index in @barred {
+  for at, index in @barred {
+    invariant roles.size == total and rules.marks(roles, @required, @barred[..at])
+    invariant rules.are_valid(@required, @barred[..at], total)
+
     if not (0 <= index < total) { fail :out_of_range(index) }
     if roles[index] is :required { fail :required_and_barred(index) }
     roles[index] = :barred

@@ -2,7 +2,8 @@
 
 import ./factoring { Factoring }
 import ./request { Request, Role }
-import ./selection { Selection, measured_error }
+import ./rules
+import ./selection { Selection, is_ascending_below, measured_error }
 import ./tables { Table }
 
 // A chosen column is in the factoring's basis, unless it adds nothing to those that are.
@@ -17,10 +18,19 @@ internal fn choose(
   request: Request,
   take roles: List<Role>,
 ) -> Outcome<Selection> {
+  proved require roles.size == readings.columns.size and rules.is_valid(request, roles.size)
+  proved require rules.marks(roles, request.required, request.barred)
+
+  claim rules.answers(result, readings, request)
+
   var search = Search.new(readings, roles)
   loop {
+    invariant keeps_limits(old roles, search.roles)
+
     // Measuring one column is enough to see that more are needed, and is far cheaper than all.
-    while search.likely_worst_misses(readings, request.tolerance) and search.pick() {}
+    while search.likely_worst_misses(readings, request.tolerance) and search.pick() {
+      invariant keeps_limits(old roles, search.roles)
+    }
 
     // A swap can push an error back over the tolerance, so the measuring comes after.
     weights = search.swap_until_small(request.max_weight)
@@ -34,14 +44,34 @@ internal fn choose(
 
 // Picks until no spare column adds anything, whatever the errors are by then.
 internal fn span(readings: Table, max_weight: F64, take roles: List<Role>) -> Selection {
+  proved require roles.size == readings.columns.size
+
+  claim result.total == readings.columns.size
+  claim every index in 0..result.total {
+    ((old roles)[index] is not :required or result.chosen.has(index))
+      and ((old roles)[index] is not :barred or not result.chosen.has(index))
+  }
+
   var search = Search.new(readings, roles)
-  while search.pick() {}
+  while search.pick() {
+    invariant keeps_limits(old roles, search.roles)
+  }
 
   weights = search.swap_until_small(max_weight)
   Selection.measure(readings, search.chosen(), weights)
 }
 
+// No column has become required or barred, or has stopped being so.
+spec fn keeps_limits(before: [Role], after: [Role]) -> Bool {
+  after.size == before.size and every index in 0..before.size {
+    (after[index] is :required) == (before[index] is :required)
+      and (after[index] is :barred) == (before[index] is :barred)
+  }
+}
+
 fn Search.new(readings: Table, take roles: List<Role>) -> Search {
+  claim result.roles == old roles
+
   var search = Search { roles, factoring: Factoring.new(readings) }
   given = search.chosen()
   while search.add_best(given) is not none {}
@@ -49,8 +79,14 @@ fn Search.new(readings: Table, take roles: List<Role>) -> Search {
 }
 
 fn Search.indexes(self, matches: fn(Role) -> Bool) -> List<Int> {
+  claim is_ascending_below(result, @roles.size)
+  claim every index in 0..@roles.size { result.has(index) == matches(@roles[index]) }
+
   var indexes = List<Int>()
   for index, role in @roles {
+    invariant is_ascending_below(indexes, index)
+    invariant every other in 0..index { indexes.has(other) == matches(@roles[other]) }
+
     if matches(role) { indexes.push(index) }
   }
 
@@ -69,6 +105,9 @@ fn Search.likely_worst_misses(self, readings: Table, tolerance: F64) -> Bool {
 
 // Picks the spare column that adds the most. Returns false if none adds anything.
 fn Search.pick(edit self) -> Bool {
+  claim keeps_limits(old @roles, @roles)
+  claim result or @roles == old @roles
+
   index = @add_best(@indexes(role => role is :spare)) else return false
   @roles[index] = :picked
   true
@@ -76,6 +115,9 @@ fn Search.pick(edit self) -> Bool {
 
 // Puts the candidate that adds the most in the basis, or the first of them if they tie.
 fn Search.add_best(edit self, candidates: [Int]) -> Int? {
+  claim @roles == old @roles
+  claim if result is some(index) { candidates.has(index) }
+
   for index in candidates.sorted_by(index => -@factoring.estimate(index)) {
     if @factoring.add(index) { return index }
   }
@@ -87,29 +129,83 @@ fn Search.add_best(edit self, candidates: [Int]) -> Int? {
 // finer than rounding can still meet it, by being chosen itself. A barred one can't, so it uses up
 // the rest.
 fn Search.keep_outright(edit self, unmet: [Int]) {
+  proved require every index in unmet { 0 <= index < @roles.size and not @roles[index].is_chosen }
+
+  claim keeps_limits(old @roles, @roles)
+
   is_short = unmet.any(index => @roles[index] is :barred)
-  for index in if is_short { @indexes(role => role is :spare) } else { unmet.list() } {
+  kept = if is_short { @indexes(role => role is :spare) } else { unmet.list() }
+  for index in kept {
+    invariant keeps_limits(old @roles, @roles)
+
     @roles[index] = :picked
   }
 }
 
 // Returns every column's weights, once no swap is called for.
 fn Search.swap_until_small(edit self, max_weight: F64) -> List<List<F64>> {
+  claim keeps_limits(old @roles, @roles)
+  claim @fits(result) and @needs_no_swap(result, max_weight, @roles.size)
+
   loop {
+    invariant keeps_limits(old @roles, @roles)
+
     weights = @all_weights()
     exchange = @best_exchange(weights, max_weight) else return weights
     @swap(exchange)
   }
 }
 
+// There's a list for each column, and an omitted one's has a weight for each chosen one.
+spec fn Search.fits(self, weights: [List<F64>]) -> Bool {
+  weights.size == @roles.size and every index in 0..@roles.size {
+    @roles[index].is_chosen or weights[index].size == @chosen().size
+  }
+}
+
+// None of the first `count` columns is a spare one with a weight over the limit on a picked one.
+spec fn Search.needs_no_swap(self, weights: [List<F64>], limit: F64, count: Int) -> Bool {
+  every index in 0..count {
+    every at in 0..@chosen().size {
+      if @roles[index] is :spare and @roles[@chosen()[at]] is :picked {
+        weights[index][at].abs() <= limit
+      }
+    }
+  }
+}
+
 // Finds the largest weight of a spare column on a picked one, if that's over the limit.
 fn Search.best_exchange(self, weights: [List<F64>], max_weight: F64) -> Exchange? {
+  proved require @fits(weights)
+
+  claim if result is some(exchange) {
+    @allows(exchange)
+  } else {
+    @needs_no_swap(weights, max_weight, @roles.size)
+  }
+
   chosen = @chosen()
   var best: Exchange? = none, largest = max_weight
   for incoming, role in @roles {
+    invariant if best is some(exchange) {
+      @allows(exchange)
+    } else {
+      identical(largest, max_weight) and @needs_no_swap(weights, max_weight, incoming)
+    }
+
     if role is not :spare { continue }
 
     for at, outgoing in chosen {
+      invariant if best is some(exchange) {
+        @allows(exchange)
+      } else {
+        identical(largest, max_weight)
+          and @needs_no_swap(weights, max_weight, incoming)
+          and every done in 0..at {
+            @roles[chosen[done]] is not :picked or weights[incoming][done].abs() <= max_weight
+          }
+      }
+
       size = weights[incoming][at].abs()
       if not (size <= largest) and @roles[outgoing] is :picked {
         best = Exchange { outgoing, incoming }
@@ -121,10 +217,18 @@ fn Search.best_exchange(self, weights: [List<F64>], max_weight: F64) -> Exchange
   best
 }
 
+spec fn Search.allows(self, exchange: Exchange) -> Bool {
+  @roles.get(exchange.outgoing) is some(:picked) and @roles.get(exchange.incoming) is some(:spare)
+}
+
 // A swap multiplies the volume of the basis by at least the weight that called for it, so swaps
 // can't go round in a circle. If the volume doesn't grow, the weight was over the limit only by
 // rounding, and both columns are kept.
 fn Search.swap(edit self, exchange: Exchange) {
+  proved require @allows(exchange)
+
+  claim keeps_limits(old @roles, @roles)
+
   before = @factoring.log_volume()
   @factoring.remove(exchange.outgoing)
   @roles[exchange.incoming] = :picked
@@ -137,6 +241,8 @@ fn Search.swap(edit self, exchange: Exchange) {
 
 // Returns a column's weight on each chosen one. Those outside the basis get 0.
 fn Search.weights(self, index: Int, chosen: [Int]) -> List<F64> {
+  claim result.size == chosen.size
+
   var weights = List.filled(chosen.size, 0.0)
   for at, weight in @factoring.weights(index) {
     source = @factoring.basis[at]
@@ -148,6 +254,8 @@ fn Search.weights(self, index: Int, chosen: [Int]) -> List<F64> {
 
 // Returns each column's weights, which are empty if it's chosen.
 fn Search.all_weights(self) -> List<List<F64>> {
+  claim @fits(result)
+
   chosen = @chosen()
   List.filled_by(@roles.size, index => {
     if @roles[index].is_chosen { List<F64>() } else { @weights(index, chosen) }

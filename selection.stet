@@ -9,6 +9,27 @@ pub type Selection {
   pub readonly chosen: List<Int>,       // In ascending order.
   pub readonly omitted: List<Omitted>,  // All the others, in ascending order.
 }
+  // The chosen columns are distinct originals.
+  claim is_ascending_below(@chosen, @total)
+
+  // Every other column is listed once, with a weight for each chosen one.
+  claim every column in @omitted {
+    0 <= column.index < @total
+      and not @chosen.has(column.index)
+      and column.weights.size == @chosen.size
+  }
+  claim every index in 0..@total {
+    @chosen.has(index) or any column in @omitted { column.index == index }
+  }
+  claim every j in 0..@omitted.size {
+    every i in 0..j { @omitted[i].index < @omitted[j].index }
+  }
+
+internal spec fn is_ascending_below(indexes: [Int], total: Int) -> Bool {
+  (every index in indexes { 0 <= index < total }) and every j in 0..indexes.size {
+    every i in 0..j { indexes[i] < indexes[j] }
+  }
+}
 
 // A column that's rebuilt as the sum of weights[i] times column chosen[i]. The error is the root
 // mean square of how far that is from its past readings, or infinity if the sum overflows.
@@ -28,9 +49,36 @@ RebuildError is Shown {
 // Measures each column that isn't chosen. `weights` has a list for every column, and those of the
 // chosen ones are ignored.
 internal fn Selection.measure(readings: Table, chosen: [Int], weights: [List<F64>]) -> Selection {
+  proved require is_ascending_below(chosen, readings.columns.size)
+  proved require weights.size == readings.columns.size
+  proved require every index in 0..weights.size {
+    chosen.has(index) or weights[index].size == chosen.size
+  }
+
+  claim result.total == readings.columns.size and result.chosen == chosen
+  claim every column in result.omitted { identical(column.weights, weights[column.index]) }
+  claim result.is_measured_on(readings)
+
   total = readings.columns.size
   var omitted = List<Omitted>(), passed = 0
   for index in 0..total {
+    invariant 0 <= passed <= chosen.size
+    invariant every at in 0..chosen.size { (at < passed) == (chosen[at] < index) }
+    invariant every column in omitted {
+      0 <= column.index < index
+        and not chosen.has(column.index)
+        and identical(column.weights, weights[column.index])
+        and identical(column.error, measured_error(readings, column.index, chosen, column.weights))
+    }
+
+    invariant every other in 0..index {
+      chosen.has(other) or any column in omitted { column.index == other }
+    }
+
+    invariant every j in 0..omitted.size {
+      every i in 0..j { omitted[i].index < omitted[j].index }
+    }
+
     if passed < chosen.size and chosen[passed] == index {
       passed += 1
       continue
@@ -41,6 +89,12 @@ internal fn Selection.measure(readings: Table, chosen: [Int], weights: [List<F64
   }
 
   Selection { total, chosen: chosen.list(), omitted }
+}
+
+internal spec fn Selection.is_measured_on(self, readings: Table) -> Bool {
+  every column in @omitted {
+    identical(column.error, measured_error(readings, column.index, @chosen, column.weights))
+  }
 }
 
 // Rebuilds a column and compares it with the original. This adds the terms in the same order as
@@ -60,6 +114,12 @@ internal fn measured_error(readings: Table, index: Int, sources: [Int], weights:
 // Takes one value for each chosen column, in the order of `chosen`, and returns one for every
 // column.
 pub fn Selection.rebuild(self, values: [F64]) -> List<F64> fails RebuildError {
+  claim fails == (values.size != @chosen.size or values.any(value => not value.is_finite()))
+  claim if succeeds { result.size == @total }
+  claim if succeeds {
+    every at in 0..@chosen.size { identical(result[@chosen[at]], values[at]) }
+  }
+
   if values.size != @chosen.size { fail :wrong_count(@chosen.size) }
 
   // One dead sensor's NaN would spread to every omitted column.
@@ -70,9 +130,18 @@ pub fn Selection.rebuild(self, values: [F64]) -> List<F64> fails RebuildError {
 internal fn Selection.expand(self, values: [F64]) -> List<F64> {
   require values.size == @chosen.size
 
+  claim result.size == @total
+  claim every at in 0..@chosen.size { identical(result[@chosen[at]], values[at]) }
+
   var all = List.filled(@total, 0.0)
   for column in @omitted { all[column.index] = weighted_sum(column.weights, values) }
-  for at, index in @chosen { all[index] = values[at] }
+  for at, index in @chosen {
+    invariant all.size == @total
+      and every done in 0..at { identical(all[@chosen[done]], values[done]) }
+
+    all[index] = values[at]
+  }
+
   all
 }
 
@@ -94,5 +163,8 @@ pub fn Selection.worst_error(self) -> F64 {
 
 // Returns the columns whose errors are over a tolerance.
 pub fn Selection.unmet(self, tolerance: F64) -> List<Int> {
-  @omitted.filter_map(column => if column.error <= tolerance { none } else { column.index })
+  claim result.is_empty() == every column in @omitted { column.error <= tolerance }
+  claim every index in result { 0 <= index < @total and not @chosen.has(index) }
+
+  @omitted.filter(column => not (column.error <= tolerance)).map(column => column.index)
 }

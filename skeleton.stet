@@ -1,6 +1,7 @@
 // Rows and columns chosen together, so that the cells where they cross stand for the whole table.
 
 import ./request { Request, Role }
+import ./rules
 import ./search { Outcome }
 import ./selection { Selection }
 import ./tables { Table }
@@ -25,6 +26,10 @@ internal fn choose(
   column_roles: [Role],
   row_roles: [Role],
 ) -> Outcome<Skeleton> {
+  proved require column_roles.size == readings.columns.size and row_roles.size == readings.row_count
+  proved require rules.is_valid(request, column_roles.size)
+    and rules.marks(column_roles, request.required, request.barred)
+
   outcome = search.choose(readings, request, column_roles.list())
   columns = match outcome {
     :met(found) | :shortfall(found) => found

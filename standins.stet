@@ -3,6 +3,7 @@
 pub module
 
 import ./request as requests
+import ./rules
 import ./search
 import ./selection
 import ./skeleton
@@ -23,11 +24,17 @@ pub type Outcome<T: Owned> = search.Outcome<T>
 // Picks columns until every other one can be rebuilt from them within the tolerance, or the allowed
 // ones run out.
 pub fn choose_columns(readings: Table, request: Request) -> Outcome<Selection> fails RequestError {
+  claim fails == not rules.is_valid(request, readings.columns.size)
+  claim if succeeds { rules.answers(result, readings, request) }
+
   search.choose(readings, request, request.roles(readings.columns.size))
 }
 
 // Does the same for rows. The request's indexes, and the selection's, are those of rows.
 pub fn choose_rows(readings: Table, request: Request) -> Outcome<Selection> fails RequestError {
+  claim fails == not rules.is_valid(request, readings.row_count)
+  claim if succeeds { rules.answers(result, readings.transposed(), request) }
+
   choose_columns(readings.transposed(), request)
 }
 
@@ -39,6 +46,16 @@ pub fn choose_both(
   required_rows: [Int] = [],
   barred_rows: [Int] = [],
 ) -> Outcome<Skeleton> fails RequestError {
+  claim fails
+    == not (rules.is_valid(request, readings.columns.size)
+      and rules.are_valid(required_rows, barred_rows, readings.row_count))
+  claim if succeeds and result is :met(found) | :shortfall(found) {
+    rules.is_sound(found.columns, readings, request)
+      and rules.honors(found.rows, required_rows, barred_rows)
+      and found.errors.size == readings.columns.size
+      and (result is :met(_)) == every error in found.errors { error <= request.tolerance }
+  }
+
   row_request = Request { ..request, required: required_rows.list(), barred: barred_rows.list() }
   row_roles = row_request.roles(readings.row_count)
   skeleton.choose(readings, request, request.roles(readings.columns.size), row_roles)

@@ -38,6 +38,13 @@ pub fn Table.row(self, index: Int) -> List<F64> {
 }
 
 internal fn Table.transposed(self) -> Table {
+  claim result.row_count == @columns.size and result.columns.size == @row_count
+  claim every row in 0..@row_count {
+    every column in 0..@columns.size {
+      identical(result.columns[row][column], @columns[column][row])
+    }
+  }
+
   Table { row_count: @columns.size, columns: transpose(@columns, @row_count) }
 }
 

@@ -1,0 +1,70 @@
+// The words that the claims are written in. None of this is built.
+
+import ./request { Request, Role }
+import ./search { Outcome }
+import ./selection { Selection }
+import ./tables { Table }
+
+internal spec fn is_valid(request: Request, total: Int) -> Bool {
+  0.0 <= request.tolerance < F64.infinity()
+    and request.max_weight > 1.0
+    and are_valid(request.required, request.barred, total)
+}
+
+internal spec fn are_valid(required: [Int], barred: [Int], total: Int) -> Bool {
+  (every index in required { 0 <= index < total })
+    and every index in barred { 0 <= index < total and not required.has(index) }
+}
+
+// The roles mark just these columns as required, and just these as barred.
+internal spec fn marks(roles: [Role], required: [Int], barred: [Int]) -> Bool {
+  every index in 0..roles.size {
+    (roles[index] is :required) == required.has(index)
+      and (roles[index] is :barred) == barred.has(index)
+  }
+}
+
+internal spec fn honors(found: Selection, required: [Int], barred: [Int]) -> Bool {
+  (every index in required { found.chosen.has(index) })
+    and every index in barred { not found.chosen.has(index) }
+}
+
+internal spec fn meets(found: Selection, tolerance: F64) -> Bool {
+  every column in found.omitted { column.error <= tolerance }
+}
+
+internal spec fn has_run_out(found: Selection, barred: [Int]) -> Bool {
+  every index in 0..found.total { found.chosen.has(index) or barred.has(index) }
+}
+
+internal spec fn has_small_weights(
+  found: Selection,
+  required: [Int],
+  barred: [Int],
+  limit: F64,
+) -> Bool {
+  every column in found.omitted {
+    every at in 0..found.chosen.size {
+      barred.has(column.index)
+        or required.has(found.chosen[at])
+        or column.weights[at].abs() <= limit
+    }
+  }
+}
+
+// All that's promised of any selection, whether or not it meets the tolerance.
+internal spec fn is_sound(found: Selection, readings: Table, request: Request) -> Bool {
+  found.total == readings.columns.size
+    and honors(found, request.required, request.barred)
+    and found.is_measured_on(readings)
+    and has_small_weights(found, request.required, request.barred, request.max_weight)
+}
+
+internal spec fn answers(outcome: Outcome<Selection>, readings: Table, request: Request) -> Bool {
+  match outcome {
+    :met(found) => is_sound(found, readings, request) and meets(found, request.tolerance)
+    :shortfall(found) => is_sound(found, readings, request)
+      and not meets(found, request.tolerance)
+      and has_run_out(found, request.barred)
+  }
+}
