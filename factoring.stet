@@ -124,8 +124,11 @@ internal fn Factoring.remove(edit self, index: Int) {
   for edit column in @columns { column.leftover = column.leftover.hypot(column.values[rank]) }
 }
 
+// Returns an integer that's larger for a larger volume, and so can't grow forever.
+internal fn Factoring.volume_rank(self) -> u64 { @log_volume().ordered_bits() }
+
 // Returns the base-2 logarithm of the volume that the basis spans.
-internal fn Factoring.log_volume(self) -> F64 {
+fn Factoring.log_volume(self) -> F64 {
   var total = 0.0
   for at, index in @basis {
     total += @columns[index].values[at].abs().log2() + F64(@columns[index].exponent)

@@ -26,10 +26,14 @@ internal fn choose(
   var search = Search.new(readings, roles)
   loop {
     invariant keeps_limits(old roles, search.roles)
+    decreases spares(search.roles)
+
+    spec spares_before = spares(search.roles)
 
     // Measuring one column is enough to see that more are needed, and is far cheaper than all.
     while search.likely_worst_misses(readings, request.tolerance) and search.pick() {
-      invariant keeps_limits(old roles, search.roles)
+      invariant keeps_limits(old roles, search.roles) and spares(search.roles) <= spares_before
+      decreases spares(search.roles)
     }
 
     // A swap can push an error back over the tolerance, so the measuring comes after.
@@ -55,6 +59,7 @@ internal fn span(readings: Table, max_weight: F64, take roles: List<Role>) -> Se
   var search = Search.new(readings, roles)
   while search.pick() {
     invariant keeps_limits(old roles, search.roles)
+    decreases spares(search.roles)
   }
 
   weights = search.swap_until_small(max_weight)
@@ -69,12 +74,17 @@ spec fn keeps_limits(before: [Role], after: [Role]) -> Bool {
   }
 }
 
+spec fn spares(roles: [Role]) -> Int { roles.count(role => role is :spare) }
+
 fn Search.new(readings: Table, take roles: List<Role>) -> Search {
   claim result.roles == old roles
 
   var search = Search { roles, factoring: Factoring.new(readings) }
   given = search.chosen()
-  while search.add_best(given) is not none {}
+  for _ in given {
+    if search.add_best(given) is none { break }
+  }
+
   search
 }
 
@@ -106,7 +116,7 @@ fn Search.likely_worst_misses(self, readings: Table, tolerance: F64) -> Bool {
 // Picks the spare column that adds the most. Returns false if none adds anything.
 fn Search.pick(edit self) -> Bool {
   claim keeps_limits(old @roles, @roles)
-  claim result or @roles == old @roles
+  claim if result { spares(@roles) < spares(old @roles) } else { @roles == old @roles }
 
   index = @add_best(@indexes(role => role is :spare)) else return false
   @roles[index] = :picked
@@ -131,12 +141,15 @@ fn Search.add_best(edit self, candidates: [Int]) -> Int? {
 fn Search.keep_outright(edit self, unmet: [Int]) {
   proved require every index in unmet { 0 <= index < @roles.size and not @roles[index].is_chosen }
 
-  claim keeps_limits(old @roles, @roles)
+  proved require not unmet.is_empty() and @roles.has(:spare)
+
+  claim keeps_limits(old @roles, @roles) and spares(@roles) < spares(old @roles)
 
   is_short = unmet.any(index => @roles[index] is :barred)
   kept = if is_short { @indexes(role => role is :spare) } else { unmet.list() }
-  for index in kept {
+  for at, index in kept {
     invariant keeps_limits(old @roles, @roles)
+    invariant if at == 0 { @roles == old @roles } else { spares(@roles) < spares(old @roles) }
 
     @roles[index] = :picked
   }
@@ -144,11 +157,12 @@ fn Search.keep_outright(edit self, unmet: [Int]) {
 
 // Returns every column's weights, once no swap is called for.
 fn Search.swap_until_small(edit self, max_weight: F64) -> List<List<F64>> {
-  claim keeps_limits(old @roles, @roles)
+  claim keeps_limits(old @roles, @roles) and spares(@roles) <= spares(old @roles)
   claim @fits(result) and @needs_no_swap(result, max_weight, @roles.size)
 
   loop {
-    invariant keeps_limits(old @roles, @roles)
+    invariant keeps_limits(old @roles, @roles) and spares(@roles) <= spares(old @roles)
+    decreases (spares(@roles), u64.max_value() - @factoring.volume_rank())
 
     weights = @all_weights()
     exchange = @best_exchange(weights, max_weight) else return weights
@@ -227,12 +241,14 @@ spec fn Search.allows(self, exchange: Exchange) -> Bool {
 fn Search.swap(edit self, exchange: Exchange) {
   proved require @allows(exchange)
 
-  claim keeps_limits(old @roles, @roles)
+  claim keeps_limits(old @roles, @roles) and spares(@roles) <= spares(old @roles)
+  claim spares(@roles) < spares(old @roles)
+    or @factoring.volume_rank() > (old @factoring).volume_rank()
 
-  before = @factoring.log_volume()
+  before = @factoring.volume_rank()
   @factoring.remove(exchange.outgoing)
   @roles[exchange.incoming] = :picked
-  if @factoring.add(exchange.incoming) and @factoring.log_volume() > before {
+  if @factoring.add(exchange.incoming) and @factoring.volume_rank() > before {
     @roles[exchange.outgoing] = :spare
   } else {
     _ = @factoring.add(exchange.outgoing)

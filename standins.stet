@@ -24,6 +24,7 @@ pub type Outcome<T: Owned> = search.Outcome<T>
 // Picks columns until every other one can be rebuilt from them within the tolerance, or the allowed
 // ones run out.
 pub fn choose_columns(readings: Table, request: Request) -> Outcome<Selection> fails RequestError {
+  claim terminates
   claim fails == not rules.is_valid(request, readings.columns.size)
   claim if succeeds { rules.answers(result, readings, request) }
 
@@ -32,6 +33,7 @@ pub fn choose_columns(readings: Table, request: Request) -> Outcome<Selection> f
 
 // Does the same for rows. The request's indexes, and the selection's, are those of rows.
 pub fn choose_rows(readings: Table, request: Request) -> Outcome<Selection> fails RequestError {
+  claim terminates
   claim fails == not rules.is_valid(request, readings.row_count)
   claim if succeeds { rules.answers(result, readings.transposed(), request) }
 
