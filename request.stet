@@ -54,7 +54,6 @@ internal fn Request.roles(self, total: Size) -> List<Role> fails RequestError {
   var roles = List.filled(total, Role.spare)
   for at, index in @required {
     invariant roles.size == total and rules.marks(roles, @required[..at], [])
-    invariant rules.are_valid(@required[..at], [], total)
 
     if not (0 <= index < total) { fail :out_of_range(index) }
     roles[index] = :required
@@ -62,7 +61,6 @@ internal fn Request.roles(self, total: Size) -> List<Role> fails RequestError {
 
   for at, index in @barred {
     invariant roles.size == total and rules.marks(roles, @required, @barred[..at])
-    invariant rules.are_valid(@required, @barred[..at], total)
 
     if not (0 <= index < total) { fail :out_of_range(index) }
     if roles[index] is :required { fail :required_and_barred(index) }

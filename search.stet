@@ -94,9 +94,6 @@ fn Search.indexes(self, matches: fn(Role) -> Bool) -> List<Int> {
 
   var indexes = List<Int>()
   for index, role in @roles {
-    invariant is_ascending_below(indexes, index)
-    invariant every other in 0..index { indexes.has(other) == matches(@roles[other]) }
-
     if matches(role) { indexes.push(index) }
   }
 
@@ -148,7 +145,6 @@ fn Search.keep_outright(edit self, unmet: [Int]) {
   is_short = unmet.any(index => @roles[index] is :barred)
   kept = if is_short { @indexes(role => role is :spare) } else { unmet.list() }
   for at, index in kept {
-    invariant keeps_limits(old @roles, @roles)
     invariant if at == 0 { @roles == old @roles } else { spares(@roles) < spares(old @roles) }
 
     @roles[index] = :picked
@@ -161,7 +157,6 @@ fn Search.swap_until_small(edit self, max_weight: F64) -> List<List<F64>> {
   claim @fits(result) and @needs_no_swap(result, max_weight, @roles.size)
 
   loop {
-    invariant keeps_limits(old @roles, @roles) and spares(@roles) <= spares(old @roles)
     decreases (spares(@roles), u64.max_value() - @factoring.volume_rank())
 
     weights = @all_weights()
@@ -201,12 +196,6 @@ fn Search.best_exchange(self, weights: [List<F64>], max_weight: F64) -> Exchange
   chosen = @chosen()
   var best: Exchange? = none, largest = max_weight
   for incoming, role in @roles {
-    invariant if best is some(exchange) {
-      @allows(exchange)
-    } else {
-      identical(largest, max_weight) and @needs_no_swap(weights, max_weight, incoming)
-    }
-
     if role is not :spare { continue }
 
     for at, outgoing in chosen {

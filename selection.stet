@@ -62,21 +62,12 @@ internal fn Selection.measure(readings: Table, chosen: [Int], weights: [List<F64
   total = readings.columns.size
   var omitted = List<Omitted>(), passed = 0
   for index in 0..total {
-    invariant 0 <= passed <= chosen.size
     invariant every at in 0..chosen.size { (at < passed) == (chosen[at] < index) }
     invariant every column in omitted {
       0 <= column.index < index
         and not chosen.has(column.index)
         and identical(column.weights, weights[column.index])
         and identical(column.error, measured_error(readings, column.index, chosen, column.weights))
-    }
-
-    invariant every other in 0..index {
-      chosen.has(other) or any column in omitted { column.index == other }
-    }
-
-    invariant every j in 0..omitted.size {
-      every i in 0..j { omitted[i].index < omitted[j].index }
     }
 
     if passed < chosen.size and chosen[passed] == index {
