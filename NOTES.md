@@ -10,6 +10,11 @@
 - **How small is a small weight?** At most `max_weight`, which the caller may set. No swap can move
   a required column out or a barred one in, so weights on the first and for the second have no limit.
 - **What if a swap pushes an error back over the tolerance?** Picking resumes.
+- **Do the allowed columns "run out" when the rest add nothing?** We take it literally, so a shortfall
+  has every allowed column chosen.
+- **Are rows and columns picked separately or together?** Either. Together, the columns are chosen
+  first, and then rows until no other adds anything to those columns, whatever the error is by then.
+  That's usually as many rows as columns.
 
 ## Rules that must always hold
 1. The chosen columns are my own columns, none twice, and their readings come back exactly.
@@ -19,4 +24,14 @@
    if one doesn't and no allowed column is left.
 5. No column is picked once the tolerance is met.
 6. No weight that a swap could shrink is over the limit.
-7. All of that goes for rows too.
+7. All of that goes for rows that are chosen by themselves too.
+
+## Other rules
+- Of columns that add equally much, the one with the lowest index is picked.
+- An index may be named twice in `required` or in `barred`.
+- A chosen column that only repeats other chosen ones, as a required one may, gets weights of 0.
+- A tolerance that's finer than rounding, such as 0, is met by choosing every column that misses it.
+- If a weight is over `max_weight` only by rounding, both columns are kept in place of a swap.
+- An error is infinite if rebuilding that column overflows.
+- If the columns of `choose_both` meet the tolerance and its few rows don't, it takes every allowed
+  row before it reports a shortfall. If the columns fall short, it keeps just the few.
