@@ -53,6 +53,7 @@ pub fn choose_both(
       and rules.are_valid(required_rows, barred_rows, readings.row_count))
   claim if succeeds and result is :met(found) | :shortfall(found) {
     rules.is_sound(found.columns, readings, request)
+      and found.rows.total == readings.row_count
       and rules.honors(found.rows, required_rows, barred_rows)
       and found.errors.size == readings.columns.size
       and (result is :met(_)) == every error in found.errors { error <= request.tolerance }
