@@ -48,6 +48,7 @@ pub fn choose_both(
   required_rows: [Int] = [],
   barred_rows: [Int] = [],
 ) -> Outcome<Skeleton> fails RequestError {
+  claim terminates
   claim fails
     == not (rules.is_valid(request, readings.columns.size)
       and rules.are_valid(required_rows, barred_rows, readings.row_count))
