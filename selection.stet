@@ -144,6 +144,9 @@ fn weighted_sum(weights: [F64], values: [F64]) -> F64 {
 
 // Returns the largest error of any column, which is 0 if none is omitted.
 pub fn Selection.worst_error(self) -> F64 {
+  claim every column in @omitted { not (column.error > result) }
+  claim result == 0.0 or any column in @omitted { column.error == result }
+
   var worst = 0.0
   for column in @omitted {
     if column.error > worst { worst = column.error }
@@ -156,6 +159,10 @@ pub fn Selection.worst_error(self) -> F64 {
 pub fn Selection.unmet(self, tolerance: F64) -> List<Int> {
   claim result.is_empty() == every column in @omitted { column.error <= tolerance }
   claim every index in result { 0 <= index < @total and not @chosen.has(index) }
+
+  // No column that misses is hidden, none that meets is blamed, and none is named twice.
+  claim every column in @omitted { result.has(column.index) == not (column.error <= tolerance) }
+  claim is_ascending_below(result, @total)
 
   @omitted.filter(column => not (column.error <= tolerance)).map(column => column.index)
 }

@@ -13,6 +13,18 @@ test "each omitted column is measured against its readings" {
   expect sample().worst_error() == 0.5
 }
 
+test "every column that misses is named, and no other" {
+  // With nothing chosen, each error is the size of the column's one reading.
+  readings = Table.from_rows([[2.0, -5.0, 1.0, 3.0]])
+  found = Selection.measure(readings, [], [[], [], [], []])
+  expect found.unmet(0.5) == [0, 1, 2, 3]
+  expect found.unmet(1.0) == [0, 1, 3]
+  expect found.unmet(2.5) == [1, 3]
+  expect found.unmet(5.0) == []
+  expect found.unmet(F64.nan()) == [0, 1, 2, 3]
+  expect found.worst_error() == 5.0
+}
+
 test "new readings are rebuilt by the weights" {
   expect sample().rebuild([10.0, 5.0]) == [10.0, 15.0, 5.0, 20.0]
 }

@@ -135,6 +135,12 @@ test "a shortfall uses every allowed column, and names the ones that miss" {
   expect_honest(readings, found)
 }
 
+test "a shortfall names each of several columns that miss" {
+  readings = Table.from_columns([[1.0, -1.0], [1.0, 1.0], [2.0, 2.0], [5.0, -1.0], [0.0, 4.0]])
+  expect shortfall(readings, Request { tolerance: 0.1, barred: [4, 3, 2, 0] }).unmet(0.1)
+    == [0, 3, 4]
+}
+
 test "with every column barred, nothing is chosen" {
   readings = Table.from_rows([[1.0, 2.0]])
   expect shortfall(readings, Request { tolerance: 1.5, barred: [0, 1] }).unmet(1.5) == [1]
