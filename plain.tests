@@ -8,9 +8,9 @@ fn without(column: [F64], unit: [F64]) -> List<F64> {
   List.filled_by(column.size, row => column[row] - along * unit[row])
 }
 
-// Returns each column's least-squares error against the chosen ones, by Gram-Schmidt. The chosen
+// Returns what the chosen columns can't rebuild of each column, by Gram-Schmidt. The chosen
 // columns have to be independent.
-pub fn errors(columns: [List<F64>], chosen: [Int]) -> List<F64> {
+fn leftovers(columns: [List<F64>], chosen: [Int]) -> List<List<F64>> {
   var left = columns.list()
   for index in chosen {
     length = math.exact_dot(left[index], left[index]).sqrt()
@@ -18,7 +18,20 @@ pub fn errors(columns: [List<F64>], chosen: [Int]) -> List<F64> {
     left = left.map(column => without(column, unit))
   }
 
-  left.map(column => root_mean_square(column))
+  left
+}
+
+// Returns each column's least-squares error against the chosen ones.
+pub fn errors(columns: [List<F64>], chosen: [Int]) -> List<F64> {
+  leftovers(columns, chosen).map(column => root_mean_square(column))
+}
+
+// Returns each column's least-squares weight on one chosen column, from the part of that one which
+// the other chosen columns lack.
+pub fn weights_on(columns: [List<F64>], chosen: [Int], source: Int) -> List<F64> {
+  left = leftovers(columns, chosen.filter(index => index != source))
+  own = left[source]
+  left.map(column => math.exact_dot(column, own) / math.exact_dot(own, own))
 }
 
 pub fn root_mean_square(values: [F64]) -> F64 {
@@ -54,10 +67,53 @@ pub fn pick(
     left = errors(columns, chosen)
     if left.all(error => error <= tolerance) { return chosen.sorted() }
 
-    allowed = List
-      .filled_by(columns.size, index => index)
-      .filter(index => not chosen.has(index) and not barred.has(index))
-    best = allowed.max_by(index => left[index]) else return chosen.sorted()
+    best = spares(columns, chosen, barred).max_by(index => left[index]) else return chosen.sorted()
     chosen.push(best)
+  }
+}
+
+fn spares(columns: [List<F64>], chosen: [Int], barred: [Int]) -> List<Int> {
+  List
+    .filled_by(columns.size, index => index)
+    .filter(index => not chosen.has(index) and not barred.has(index))
+}
+
+type Swap { outgoing: Int, incoming: Int, size: F64 }
+
+// Keeps making the swap that has the largest weight, until none is over the limit.
+pub fn swap_all(
+  columns: [List<F64>],
+  start: [Int],
+  max_weight: F64,
+  required: [Int] = [],
+  barred: [Int] = [],
+) -> List<Int> {
+  var chosen = start.list()
+  loop {
+    swaps = chosen.filter(index => not required.has(index)).flat_map(outgoing => {
+      weights = weights_on(columns, chosen, outgoing)
+      spares(columns, chosen, barred)
+        .map(incoming => { Swap { outgoing, incoming, size: weights[incoming].abs() } })
+    })
+
+    best =
+      swaps.filter(one => one.size > max_weight).max_by(one => one.size) else return chosen.sorted()
+    chosen = chosen.map(index => if index == best.outgoing { best.incoming } else { index })
+  }
+}
+
+// Picks and then swaps, and starts over from there for as long as that leaves more to pick.
+pub fn choose(
+  columns: [List<F64>],
+  tolerance: F64,
+  max_weight: F64,
+  required: [Int] = [],
+  barred: [Int] = [],
+) -> List<Int> {
+  var chosen = pick(columns, tolerance, required, barred)
+  loop {
+    swapped = swap_all(columns, chosen, max_weight, required, barred)
+    chosen = pick(columns, tolerance, swapped, barred)
+    if chosen == swapped { return chosen }
   }
 }
