@@ -142,6 +142,13 @@ fn Search.keep_outright(edit self, unmet: [Int]) {
 
   claim keeps_limits(old @roles, @roles) and spares(@roles) < spares(old @roles)
 
+  // Unless a barred column misses, just the columns that miss are kept.
+  claim if every index in unmet { (old @roles)[index] is not :barred } {
+    every index in 0..@roles.size {
+      @roles[index] == if unmet.has(index) { Role.picked } else { (old @roles)[index] }
+    }
+  }
+
   is_short = unmet.any(index => @roles[index] is :barred)
   kept = if is_short { @indexes(role => role is :spare) } else { unmet.list() }
   for at, index in kept {

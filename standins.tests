@@ -83,6 +83,21 @@ test "a tolerance of 0 leaves out only what's rebuilt exactly" (seed: Int) {
   expect_honest(readings, found)
 }
 
+test "when no column adds anything, only those that miss are kept" {
+  // Each column differs from a multiple of the first by less than rounding.
+  readings =
+    Table.from_rows([[2.0, 1.0, 1.0, 0.0, 1.0, 0.5], [0.0, 1e-17, 0.0, 0.0, 1e-20, -1e-18]])
+
+  expect met(readings, Request { tolerance: 1e-16 }).chosen == [0]
+  expect met(readings, Request { tolerance: 2e-18 }).chosen == [0, 1]
+  expect met(readings, Request { tolerance: 1e-19 }).chosen == [0, 1, 5]
+  expect met(readings, Request { tolerance: 0.0 }).chosen == [0, 1, 4, 5]
+
+  // A barred column uses up the rest only if it misses.
+  expect met(readings, Request { tolerance: 1e-19, barred: [4] }).chosen == [0, 1, 5]
+  expect shortfall(readings, Request { tolerance: 1e-19, barred: [5] }).chosen == [0, 1, 2, 3, 4]
+}
+
 test "the choice is the same in any units" (seed: Int) {
   columns = plain.mixtures(seed, 12, 8, 3, 0.01)
   scale = each(1e-300, 1e300)
