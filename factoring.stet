@@ -73,6 +73,9 @@ internal fn Factoring.adds_something(self, index: Int) -> Bool {
 // Puts a column in the basis by a Householder reflection. One that adds nothing is left out, since
 // it would give the others huge weights on its rounding errors. Returns whether it went in.
 internal fn Factoring.add(edit self, index: Int) -> Bool {
+  claim result == (old self).adds_something(index)
+  claim result or identical(self, old self)
+
   if not @adds_something(index) { return false }
 
   rank = @basis.size

@@ -23,6 +23,15 @@ internal fn choose(
 
   claim rules.answers(result, readings, request)
 
+  // No column is picked once the tolerance is met, whether or not there have been swaps.
+  claim before Search.pick(state) {
+    any index in 0..state.roles.size { state.misses(readings, index, request.tolerance) }
+  }
+
+  claim before Search.keep_outright(state, unmet) {
+    every index in unmet { state.misses(readings, index, request.tolerance) }
+  }
+
   var search = Search.new(readings, roles)
   loop {
     invariant keeps_limits(old roles, search.roles)
@@ -76,6 +85,20 @@ spec fn keeps_limits(before: [Role], after: [Role]) -> Bool {
 
 spec fn spares(roles: [Role]) -> Int { roles.count(role => role is :spare) }
 
+// The column is omitted, and rebuilding it by its present weights wouldn't meet the tolerance.
+spec fn Search.misses(self, readings: Table, index: Int, tolerance: F64) -> Bool {
+  0 <= index < @roles.size
+    and not @roles[index].is_chosen
+    and not (measured_error(readings, index, @chosen(), @weights(index, @chosen())) <= tolerance)
+}
+
+// These are the weights that the omitted columns have now.
+spec fn Search.has_weights(self, weights: [List<F64>]) -> Bool {
+  weights.size == @roles.size and every index in 0..@roles.size {
+    @roles[index].is_chosen or identical(weights[index], @weights(index, @chosen()))
+  }
+}
+
 fn Search.new(readings: Table, take roles: List<Role>) -> Search {
   claim result.roles == old roles
 
@@ -104,6 +127,10 @@ fn Search.chosen(self) -> List<Int> { @indexes(role => role.is_chosen) }
 
 // Says whether the omitted column with the largest estimate measures over the tolerance.
 fn Search.likely_worst_misses(self, readings: Table, tolerance: F64) -> Bool {
+  claim if result {
+    any index in 0..@roles.size { @misses(readings, index, tolerance) }
+  }
+
   omitted = @indexes(role => not role.is_chosen)
   worst = omitted.max_by(index => @factoring.estimate(index)) else return false
   chosen = @chosen()
@@ -113,7 +140,12 @@ fn Search.likely_worst_misses(self, readings: Table, tolerance: F64) -> Bool {
 // Picks the spare column that adds the most. Returns false if none adds anything.
 fn Search.pick(edit self) -> Bool {
   claim keeps_limits(old @roles, @roles)
-  claim if result { spares(@roles) < spares(old @roles) } else { @roles == old @roles }
+  claim if result { spares(@roles) < spares(old @roles) } else { identical(self, old self) }
+  claim if result {
+    any index in 0..@roles.size {
+      (old @roles)[index] is :spare and @roles == (old @roles).with_item_at(index, :picked)
+    }
+  }
 
   index = @add_best(@indexes(role => role is :spare)) else return false
   @roles[index] = :picked
@@ -123,7 +155,7 @@ fn Search.pick(edit self) -> Bool {
 // Puts the candidate that adds the most in the basis, or the first of them if they tie.
 fn Search.add_best(edit self, candidates: [Int]) -> Int? {
   claim @roles == old @roles
-  claim if result is some(index) { candidates.has(index) }
+  claim if result is some(index) { candidates.has(index) } else { identical(self, old self) }
 
   for index in candidates.sorted_by(index => -@factoring.estimate(index)) {
     if @factoring.add(index) { return index }
@@ -161,6 +193,7 @@ fn Search.keep_outright(edit self, unmet: [Int]) {
 // Returns every column's weights, once no swap is called for.
 fn Search.swap_until_small(edit self, max_weight: F64) -> List<List<F64>> {
   claim keeps_limits(old @roles, @roles) and spares(@roles) <= spares(old @roles)
+  claim @has_weights(result)
   claim @fits(result) and @needs_no_swap(result, max_weight, @roles.size)
 
   loop {
@@ -266,7 +299,7 @@ fn Search.weights(self, index: Int, chosen: [Int]) -> List<F64> {
 
 // Returns each column's weights, which are empty if it's chosen.
 fn Search.all_weights(self) -> List<List<F64>> {
-  claim @fits(result)
+  claim @fits(result) and @has_weights(result)
 
   chosen = @chosen()
   List.filled_by(@roles.size, index => {
