@@ -29,7 +29,8 @@ internal fn choose(
   }
 
   claim before Search.keep_outright(state, unmet) {
-    every index in unmet { state.misses(readings, index, request.tolerance) }
+    not state.can_pick()
+      and every index in unmet { state.misses(readings, index, request.tolerance) }
   }
 
   var search = Search.new(readings, roles)
@@ -137,13 +138,30 @@ fn Search.likely_worst_misses(self, readings: Table, tolerance: F64) -> Bool {
   measured_error(readings, worst, chosen, @weights(worst, chosen)) > tolerance
 }
 
+spec fn Search.can_pick(self) -> Bool {
+  any index in 0..@roles.size { @roles[index] is :spare and @factoring.adds_something(index) }
+}
+
+// This spare column adds something, and no other that does has a larger estimate.
+spec fn Search.adds_most(self, index: Int) -> Bool {
+  0 <= index < @roles.size
+    and @roles[index] is :spare
+    and @factoring.adds_something(index)
+    and every other in 0..@roles.size {
+      if @roles[other] is :spare and @factoring.adds_something(other) {
+        not (@factoring.estimate(other) > @factoring.estimate(index))
+      }
+    }
+}
+
 // Picks the spare column that adds the most. Returns false if none adds anything.
 fn Search.pick(edit self) -> Bool {
   claim keeps_limits(old @roles, @roles)
   claim if result { spares(@roles) < spares(old @roles) } else { identical(self, old self) }
+  claim result == (old self).can_pick()
   claim if result {
     any index in 0..@roles.size {
-      (old @roles)[index] is :spare and @roles == (old @roles).with_item_at(index, :picked)
+      (old self).adds_most(index) and @roles == (old @roles).with_item_at(index, :picked)
     }
   }
 
@@ -156,6 +174,13 @@ fn Search.pick(edit self) -> Bool {
 fn Search.add_best(edit self, candidates: [Int]) -> Int? {
   claim @roles == old @roles
   claim if result is some(index) { candidates.has(index) } else { identical(self, old self) }
+  claim if result is some(index) { (old @factoring).adds_something(index) }
+  claim every other in candidates {
+    if (old @factoring).adds_something(other) {
+      result is some(index)
+        and not ((old @factoring).estimate(other) > (old @factoring).estimate(index))
+    }
+  }
 
   for index in candidates.sorted_by(index => -@factoring.estimate(index)) {
     if @factoring.add(index) { return index }
