@@ -66,9 +66,22 @@ internal fn span(readings: Table, max_weight: F64, take roles: List<Role>) -> Se
       and ((old roles)[index] is not :barred or not result.chosen.has(index))
   }
 
+  claim result.is_measured_on(readings)
+  claim every column in result.omitted {
+    every at in 0..result.chosen.size {
+      (old roles)[column.index] is :barred
+        or (old roles)[result.chosen[at]] is :required
+        or column.weights[at].abs() <= max_weight
+    }
+  }
+
+  claim if not (old roles).has(:spare) {
+    every index in 0..result.total { (old roles)[index] is :barred or result.chosen.has(index) }
+  }
+
   var search = Search.new(readings, roles)
   while search.pick() {
-    invariant keeps_limits(old roles, search.roles)
+    invariant keeps_limits(old roles, search.roles) and spares(search.roles) <= spares(old roles)
     decreases spares(search.roles)
   }
 

@@ -37,6 +37,22 @@ test "as many rows as columns rebuild the table" (seed: Int) {
   expect found.rows.omitted.all(row => row.weights.all(weight => weight.abs() <= 1.1))
 }
 
+test "the rows are picked and swapped the plain way, by the caller's max_weight" {
+  var rows_by_limit = List<List<List<Int>>>()
+  for max_weight in [1.001, 1.1, 1.3, F64.infinity()] {
+    rows_by_limit.push(List.filled_by(30, seed => {
+      readings = Table.from_columns(plain.mixtures(seed, 20, 7, 5, 0.01))
+      found = checked(readings, 0.2, choose_both(readings, Request { tolerance: 0.2, max_weight }))
+      strip = List.filled_by(20, row => found.columns.chosen.map(at => readings.columns[at][row]))
+      expect found.rows.chosen == plain.choose(strip, 1e-9, max_weight)
+      found.rows.chosen
+    }))
+  }
+
+  // Each limit has to make a difference to some table, or this test would show nothing.
+  for at in 1..rows_by_limit.size { expect rows_by_limit[at] != rows_by_limit[at - 1] }
+}
+
 test "rows and columns can each be required or barred" (seed: Int) {
   readings = Table.from_columns(plain.mixtures(seed, 15, 9, 3, 0.0))
   request = Request { tolerance: 1e-6, required: [8], barred: [0, 1] }

@@ -56,8 +56,21 @@ pub fn choose_both(
     rules.is_sound(found.columns, readings, request)
       and found.rows.total == readings.row_count
       and rules.honors(found.rows, required_rows, barred_rows)
+      and rules.has_small_weights(found.rows, required_rows, barred_rows, request.max_weight)
+      and found.rows.is_measured_on(readings.with_only(found.columns.chosen).transposed())
       and found.errors.size == readings.columns.size
       and (result is :met(_)) == every error in found.errors { error <= request.tolerance }
+  }
+
+  // A shortfall has used up the allowed columns, or else they meet the tolerance and it has used up
+  // the allowed rows.
+  claim if succeeds and result is :shortfall(found) {
+    not rules.meets(found.columns, request.tolerance) or rules.has_run_out(found.rows, barred_rows)
+  }
+
+  claim if succeeds and result is :met(found) | :shortfall(found) {
+    rules.meets(found.columns, request.tolerance)
+      or rules.has_run_out(found.columns, request.barred)
   }
 
   row_request = Request { ..request, required: required_rows.list(), barred: barred_rows.list() }

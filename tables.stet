@@ -49,6 +49,9 @@ internal fn Table.transposed(self) -> Table {
 }
 
 internal fn Table.with_only(self, indexes: [Int]) -> Table {
+  claim result.row_count == @row_count and result.columns.size == indexes.size
+  claim every at, index in indexes { identical(result.columns[at], @columns[index]) }
+
   Table { row_count: @row_count, columns: indexes.map(index => @columns[index]) }
 }
 
