@@ -19,6 +19,23 @@ pub type Skeleton {
   // For every column of the table, the root mean square of how far `rebuild` is from it.
   pub readonly errors: List<F64>,
 }
+  claim fits(@core, @columns, @rows) and @errors.size == @columns.total
+
+spec fn fits(core: [List<F64>], columns: Selection, rows: Selection) -> Bool {
+  core.size == rows.chosen.size and every row in core { row.size == columns.chosen.size }
+}
+
+// The core holds the table's own cells, and each error is that of what `rebuild` returns.
+internal spec fn Skeleton.is_measured_on(self, readings: Table) -> Bool {
+  @columns.total == readings.columns.size
+    and @rows.total == readings.row_count
+    and (every i, row in @rows.chosen {
+      every j, column in @columns.chosen { identical(@core[i][j], readings.columns[column][row]) }
+    })
+    and every column, original in readings.columns {
+      identical(@errors[column], column_error(@rebuild(), column, original))
+    }
+}
 
 internal fn choose(
   readings: Table,
@@ -53,22 +70,38 @@ internal fn choose(
 }
 
 fn Skeleton.measure(readings: Table, take columns: Selection, take rows: Selection) -> Skeleton {
+  proved require columns.total == readings.columns.size and rows.total == readings.row_count
+
+  claim result.is_measured_on(readings)
+
   core = rows.chosen.map(row => columns.chosen.map(column => readings.columns[column][row]))
   rebuilt = expand(columns, rows, core)
   errors = List.filled_by(readings.columns.size, column => {
-    original = readings.columns[column]
-    vectors.root_mean_square(
-      List.filled_by(original.size, row => rebuilt[row][column] - original[row])
-    )
+    column_error(rebuilt, column, readings.columns[column])
   })
 
   Skeleton { columns, rows, core, errors }
 }
 
+fn column_error(rebuilt: [List<F64>], column: Int, original: [F64]) -> F64 {
+  vectors.root_mean_square(
+    List.filled_by(original.size, row => rebuilt[row][column] - original[row])
+  )
+}
+
 fn Skeleton.meets(self, tolerance: F64) -> Bool { @errors.all(error => error <= tolerance) }
 
 // Returns the whole table as it's rebuilt from the core, with one list for each row.
-pub fn Skeleton.rebuild(self) -> List<List<F64>> { expand(@columns, @rows, @core) }
+pub fn Skeleton.rebuild(self) -> List<List<F64>> {
+  claim result.size == @rows.total and every row in result { row.size == @columns.total }
+
+  // The core comes back exactly.
+  claim every i, row in @rows.chosen {
+    every j, column in @columns.chosen { identical(result[row][column], @core[i][j]) }
+  }
+
+  expand(@columns, @rows, @core)
+}
 
 fn expand(columns: Selection, rows: Selection, core: [List<F64>]) -> List<List<F64>> {
   strip = List.filled_by(columns.chosen.size, at => rows.expand(core.map(row => row[at])))

@@ -59,6 +59,7 @@ pub fn choose_both(
       and rules.has_small_weights(found.rows, required_rows, barred_rows, request.max_weight)
       and found.rows.is_measured_on(readings.with_only(found.columns.chosen).transposed())
       and found.errors.size == readings.columns.size
+      and found.is_measured_on(readings)
       and (result is :met(_)) == every error in found.errors { error <= request.tolerance }
   }
 
