@@ -2,6 +2,17 @@
 
 pub type Table { pub readonly row_count: Size, pub readonly columns: List<List<F64>> }
   claim every column in @columns { column.size == @row_count }
+  claim are_finite(@columns)
+
+spec fn are_finite(lists: [List<F64>]) -> Bool {
+  every list in lists {
+    every value in list { value.is_finite() }
+  }
+}
+
+spec fn is_rectangle(lists: [List<F64>]) -> Bool {
+  lists.size > 0 and lists[0].size > 0 and every list in lists { list.size == lists[0].size }
+}
 
 pub type TableError = empty | ragged(Ragged) | not_finite(Cell)
 
@@ -21,18 +32,35 @@ TableError is Shown {
 
 // Makes a table from one list for each row, such as all the sensors' readings at one time.
 pub fn Table.from_rows(rows: [List<F64>]) -> Table fails TableError {
-  width = common_size(rows)
-  finite(Table { row_count: rows.size, columns: transpose(rows, width) })
+  claim fails == not (is_rectangle(rows) and are_finite(rows))
+  claim if succeeds {
+    result.row_count == rows.size
+      and result.columns.size == rows[0].size
+      and every row, values in rows {
+        every column, value in values { identical(result.columns[column][row], value) }
+      }
+  }
+
+  columns = transpose(rows, common_size(rows))
+  check_finite(columns)
+  Table { row_count: rows.size, columns }
 }
 
 // Makes a table from one list for each column, such as one sensor's history.
 pub fn Table.from_columns(take columns: List<List<F64>>) -> Table fails TableError {
+  claim fails == not (is_rectangle(old columns) and are_finite(old columns))
+  claim if succeeds { identical(result.columns, old columns) }
+
   row_count = common_size(columns)
-  finite(Table { row_count, columns })
+  check_finite(columns)
+  Table { row_count, columns }
 }
 
 pub fn Table.row(self, index: Int) -> List<F64> {
   require 0 <= index < @row_count
+
+  claim result.size == @columns.size
+  claim every at, column in @columns { identical(result[at], column[index]) }
 
   @columns.map(column => column[index])
 }
@@ -66,14 +94,12 @@ fn common_size(lists: [List<F64>]) -> Size fails TableError {
   expected
 }
 
-fn finite(take readings: Table) -> Table fails TableError {
-  for column, values in readings.columns {
+fn check_finite(columns: [List<F64>]) fails TableError {
+  for column, values in columns {
     if values.find_where(value => not value.is_finite()) is some(row) {
       fail :not_finite(Cell { row, column })
     }
   }
-
-  readings
 }
 
 fn transpose(lists: [List<F64>], size: Size) -> List<List<F64>> {
