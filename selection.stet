@@ -88,27 +88,97 @@ internal spec fn Selection.is_measured_on(self, readings: Table) -> Bool {
   }
 }
 
-// Rebuilds a column and compares it with the original. This adds the terms in the same order as
-// `weighted_sum`, so that it finds the very error that a caller of `rebuild` would.
 internal fn measured_error(readings: Table, index: Int, sources: [Int], weights: [F64]) -> F64 {
+  vectors.root_mean_square(misses(readings, index, sources, weights))
+}
+
+// Rebuilds a column, and returns how far that is from each of its readings. This adds the terms in
+// the same order as `weighted_sum`, so that it finds the very misses that a caller of `rebuild`
+// would.
+internal fn misses(readings: Table, index: Int, sources: [Int], weights: [F64]) -> List<F64> {
+  require weights.size == sources.size and 0 <= index < readings.columns.size
+  require sources.all(source => 0 <= source < readings.columns.size)
+
+  claim never panics
+  claim result.size == readings.row_count
+  claim every row, original in readings.columns[index] {
+    identical(
+      result[row],
+      combination(weights, cells(readings, sources, row), weights.size) - original,
+    )
+  }
+
   var difference = List.filled(readings.row_count, 0.0)
   for at, weight in weights {
+    invariant difference.size == readings.row_count and every row in 0..readings.row_count {
+      identical(difference[row], combination(weights, cells(readings, sources, row), at))
+    }
+
+    prove every row in 0..readings.row_count {
+      identical(
+        combination(weights, cells(readings, sources, row), at + 1),
+        difference[row] + weight * readings.columns[sources[at]][row],
+      )
+    }
+
     if weight != 0.0 {
       vectors.add_multiple(edit difference, weight, readings.columns[sources[at]])
+    } else {
+      prove every row in 0..readings.row_count {
+        identical(difference[row] + weight * readings.columns[sources[at]][row], difference[row])
+      } by {
+        zero_adds_nothing(difference[row], weight, readings.columns[sources[at]][row])
+      }
     }
   }
 
+  prove every row, original in readings.columns[index] {
+    identical(difference[row] + -1.0 * original, difference[row] - original)
+  } by {
+    minus_one_subtracts(difference[row], original)
+  }
+
   vectors.add_multiple(edit difference, -1.0, readings.columns[index])
-  vectors.root_mean_square(difference)
+  difference
+}
+
+// The sum of the first `count` values, each times its weight, added from left to right.
+internal spec fn combination(weights: [F64], values: [F64], count: Int) -> F64 {
+  claim not identical(result, -0.0)
+
+  if not (0 < count <= min(weights.size, values.size)) { return 0.0 }
+  combination(weights, values, count - 1) + weights[count - 1] * values[count - 1]
+}
+
+// One row's readings in these columns.
+internal spec fn cells(readings: Table, sources: [Int], row: Int) -> [F64] {
+  sources.map(source => readings.columns.get(source)?.get(row) else 0.0)
+}
+
+proof fn zero_adds_nothing(sum: F64, weight: F64, value: F64) {
+  require weight == 0.0, value.is_finite(), not identical(sum, -0.0)
+
+  claim identical(sum + weight * value, sum)
+}
+
+proof fn minus_one_subtracts(sum: F64, value: F64) {
+  claim identical(sum + -1.0 * value, sum - value)
 }
 
 // Takes one value for each chosen column, in the order of `chosen`, and returns one for every
 // column.
 pub fn Selection.rebuild(self, values: [F64]) -> List<F64> fails RebuildError {
+  claim never panics
   claim fails == (values.size != @chosen.size or values.any(value => not value.is_finite()))
   claim if succeeds { result.size == @total }
   claim if succeeds {
     every at in 0..@chosen.size { identical(result[@chosen[at]], values[at]) }
+  }
+
+  claim if succeeds {
+    every column in @omitted {
+      identical(result[column.index], combination(column.weights, values, values.size))
+    }
   }
 
   if values.size != @chosen.size { fail :wrong_count(@chosen.size) }
@@ -123,6 +193,9 @@ internal fn Selection.expand(self, values: [F64]) -> List<F64> {
 
   claim result.size == @total
   claim every at in 0..@chosen.size { identical(result[@chosen[at]], values[at]) }
+  claim every column in @omitted {
+    identical(result[column.index], combination(column.weights, values, values.size))
+  }
 
   var all = List.filled(@total, 0.0)
   for column in @omitted { all[column.index] = weighted_sum(column.weights, values) }
@@ -137,6 +210,8 @@ internal fn Selection.expand(self, values: [F64]) -> List<F64> {
 }
 
 fn weighted_sum(weights: [F64], values: [F64]) -> F64 {
+  claim identical(result, combination(weights, values, weights.size))
+
   var sum = 0.0
   for at, weight in weights { sum += weight * values[at] }
   sum

@@ -24,6 +24,8 @@ internal simd fn dot(a: [F64], b: [F64]) -> F64 {
 internal simd fn add_multiple(edit target: [F64], factor: F64, source: [F64]) {
   require target.size == source.size
 
+  claim every i in 0..target.size { identical(target[i], (old target)[i] + factor * source[i]) }
+
   for i in 0..target.size { target[i] += factor * source[i] }
 }
 

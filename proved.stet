@@ -1,0 +1,33 @@
+// Rules about several calls, each claimed on a function that makes them as a caller would.
+
+import ./selection { Selection, cells, combination, misses }
+import ./tables { Table }
+import ./vectors
+
+// Rebuilds each past row, and returns the root mean square of how far off one omitted column is.
+pub fn error_by_rebuilding(found: Selection, readings: Table, at: Int) -> F64 {
+  proved require found.total == readings.columns.size and found.is_measured_on(readings)
+  proved require 0 <= at < found.omitted.size
+
+  // That's the very error that was reported, to the last bit.
+  claim succeeds and identical(result, found.omitted[at].error)
+
+  column = found.omitted[at]
+  var differences = List<F64>()
+  for row, original in readings.columns[column.index] {
+    invariant differences.size == row and every done in 0..row {
+      identical(
+        differences[done],
+        combination(column.weights, cells(readings, found.chosen, done), column.weights.size)
+          - readings.columns[column.index][done],
+      )
+    }
+
+    values = found.chosen.map(index => readings.columns[index][row])
+    prove identical(values, cells(readings, found.chosen, row))
+    differences.push(found.rebuild(values)[column.index] - original)
+  }
+
+  prove identical(differences, misses(readings, column.index, found.chosen, column.weights))
+  vectors.root_mean_square(differences)
+}
