@@ -77,6 +77,12 @@ test "a barred row that's out of reach is a shortfall only if it's over the tole
   expect checked(readings, 1.5, loose).rows.chosen == [0]
 }
 
+test "an error that equals the tolerance calls for no more rows" {
+  readings = Table.from_columns([[4.0, 4.0, 4.0, 4.0], [1.0, -1.0, 1.0, -1.0]])
+  found = checked(readings, 1.0, choose_both(readings, Request { tolerance: 1.0 }))
+  expect found.errors[1] == 1.0 and found.rows.chosen == [0]
+}
+
 test "a shortfall of columns doesn't use up the rows" {
   readings = Table.from_rows([[9.0, 0.0], [8.0, 0.0], [0.0, 2.0]])
   outcome = choose_both(readings, Request { tolerance: 0.5, barred: [1] })

@@ -36,6 +36,9 @@ pub fn choose_rows(readings: Table, request: Request) -> Outcome<Selection> fail
   claim terminates
   claim fails == not rules.is_valid(request, readings.row_count)
   claim if succeeds { rules.answers(result, readings.transposed(), request) }
+  claim if succeeds {
+    identical(result, choose_columns(readings.transposed(), request))
+  }
 
   choose_columns(readings.transposed(), request)
 }
@@ -61,6 +64,12 @@ pub fn choose_both(
       and found.errors.size == readings.columns.size
       and found.is_measured_on(readings)
       and (result is :met(_)) == every error in found.errors { error <= request.tolerance }
+  }
+
+  // The columns are just those that `choose_columns` returns.
+  claim if succeeds and result is :met(found) | :shortfall(found) {
+    choose_columns(readings, request) is :met(alone) | :shortfall(alone)
+      and identical(found.columns, alone)
   }
 
   // A shortfall has used up the allowed columns, or else they meet the tolerance and it has used up

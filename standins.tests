@@ -278,7 +278,8 @@ test "a limit on the weights that can't always be kept is refused" {
 
 test "rows are chosen as columns are" (seed: Int) {
   lists = plain.mixtures(seed, 6, 11, 3, 0.1)
-  request = Request { tolerance: each(0.0, 0.5), required: [10], barred: [0, 7] }
+  max_weight = each(1.001, 1.1, no_swaps)
+  request = Request { tolerance: each(0.0, 0.5), required: [10], barred: [0, 7], max_weight }
   expect choose_rows(Table.from_rows(lists), request)
     == choose_columns(Table.from_columns(lists), request)
 }
