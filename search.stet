@@ -33,6 +33,11 @@ internal fn choose(
       and every index in unmet { state.misses(readings, index, request.tolerance) }
   }
 
+  // Nor is one swapped in, except for a weight that's over the caller's limit.
+  claim before Search.swap(state, exchange) {
+    state.calls_for(exchange, state.all_weights(), request.max_weight)
+  }
+
   var search = Search.new(readings, roles)
   loop {
     invariant keeps_limits(old roles, search.roles)
@@ -58,7 +63,7 @@ internal fn choose(
 
 // Picks until no spare column adds anything, whatever the errors are by then.
 internal fn span(readings: Table, max_weight: F64, take roles: List<Role>) -> Selection {
-  proved require roles.size == readings.columns.size
+  proved require roles.size == readings.columns.size and max_weight > 1.0
 
   claim result.total == readings.columns.size
   claim every index in 0..result.total {
@@ -230,6 +235,8 @@ fn Search.keep_outright(edit self, unmet: [Int]) {
 
 // Returns every column's weights, once no swap is called for.
 fn Search.swap_until_small(edit self, max_weight: F64) -> List<List<F64>> {
+  proved require max_weight > 1.0
+
   claim keeps_limits(old @roles, @roles) and spares(@roles) <= spares(old @roles)
   claim @has_weights(result)
   claim @fits(result) and @needs_no_swap(result, max_weight, @roles.size)
@@ -263,10 +270,10 @@ spec fn Search.needs_no_swap(self, weights: [List<F64>], limit: F64, count: Int)
 
 // Finds the largest weight of a spare column on a picked one, if that's over the limit.
 fn Search.best_exchange(self, weights: [List<F64>], max_weight: F64) -> Exchange? {
-  proved require @fits(weights)
+  proved require @fits(weights) and max_weight > 1.0
 
   claim if result is some(exchange) {
-    @allows(exchange)
+    @allows(exchange) and @calls_for(exchange, weights, max_weight)
   } else {
     @needs_no_swap(weights, max_weight, @roles.size)
   }
@@ -278,7 +285,7 @@ fn Search.best_exchange(self, weights: [List<F64>], max_weight: F64) -> Exchange
 
     for at, outgoing in chosen {
       invariant if best is some(exchange) {
-        @allows(exchange)
+        @allows(exchange) and @calls_for(exchange, weights, max_weight) and largest >= max_weight
       } else {
         identical(largest, max_weight)
           and @needs_no_swap(weights, max_weight, incoming)
@@ -290,7 +297,9 @@ fn Search.best_exchange(self, weights: [List<F64>], max_weight: F64) -> Exchange
       size = weights[incoming][at].abs()
       if not (size <= largest) and @roles[outgoing] is :picked {
         best = Exchange { outgoing, incoming }
-        largest = size
+
+        // Every later weight would beat a NaN, even a 0 on a column that isn't in the basis.
+        largest = if size.is_nan() { F64.infinity() } else { size }
       }
     }
   }
@@ -300,6 +309,13 @@ fn Search.best_exchange(self, weights: [List<F64>], max_weight: F64) -> Exchange
 
 spec fn Search.allows(self, exchange: Exchange) -> Bool {
   @roles.get(exchange.outgoing) is some(:picked) and @roles.get(exchange.incoming) is some(:spare)
+}
+
+// The incoming column's weight on the outgoing one is over the limit.
+spec fn Search.calls_for(self, exchange: Exchange, weights: [List<F64>], limit: F64) -> Bool {
+  any at in 0..@chosen().size {
+    @chosen()[at] == exchange.outgoing and not (weights[exchange.incoming][at].abs() <= limit)
+  }
 }
 
 // A swap multiplies the volume of the basis by at least the weight that called for it, so swaps

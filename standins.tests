@@ -268,6 +268,8 @@ test "swapping ends even if only rounding puts the weights over the limit" (seed
   expect met(readings, Request { tolerance: 1e-9 }).chosen.size == 4
 }
 
+expect Request { tolerance: 1.0 }.max_weight == 1.1
+
 test "a limit on the weights that can't always be kept is refused" {
   max_weight = each(1.0, -2.0, F64.nan())
   expect choose_columns(Table.from_rows([[1.0]]), Request {

@@ -1,0 +1,32 @@
+// Starts a search in which these columns have been picked, and the others are spare.
+fn picked(columns: List<List<F64>>, indexes: [Int]) -> Search {
+  roles =
+    List.filled_by(columns.size, index => if indexes.has(index) { Role.picked } else { :spare })
+  Search.new(Table.from_columns(columns), roles)
+}
+
+test "a swap is called for only by a weight that's over the limit" {
+  search = picked([[2.0], [3.0], [-4.0]], [0])
+  weights = search.all_weights()
+  expect search.best_exchange(weights, 1.25) == Exchange { outgoing: 0, incoming: 2 }
+  expect search.best_exchange(weights, 2.0) is none
+}
+
+test "a weight that isn't a number is swapped, and not a small one after it" {
+  search = picked([[2.0], [1.0], [1.0]], [0])
+  expect search.best_exchange([[], [F64.nan()], [0.5]], 1.1)
+    == Exchange { outgoing: 0, incoming: 1 }
+}
+
+test "a swap that grows the volume gives up the old column" {
+  var search = picked([[2.0, 0.0], [3.0, 1.0]], [0])
+  search.swap(Exchange { outgoing: 0, incoming: 1 })
+  expect search.chosen() == [1] and search.factoring.basis == [1]
+}
+
+test "a swap that doesn't grow the volume keeps both columns, and rebuilds from both" {
+  var search = picked([[2.0, 0.0], [0.0, 1.0], [1.0, 0.25]], [0])
+  search.swap(Exchange { outgoing: 0, incoming: 1 })
+  expect search.chosen() == [0, 1]
+  expect search.all_weights()[2].map(weight => weight.round_to(12)) == [0.5, 0.25]
+}
