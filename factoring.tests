@@ -67,6 +67,7 @@ test "adding and removing columns in any order keeps to least squares" (
   }
 
   expect_least_squares(factoring, columns)
+  for index in factoring.basis { expect factoring.estimate(index) == 0.0 }
 }
 
 test "the volume is that of the columns in their own units" {

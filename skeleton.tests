@@ -15,6 +15,14 @@ fn checked(readings: Table, tolerance: F64, outcome: Outcome<Skeleton>) -> Skele
     }
   }
 
+  for at, column in found.columns.chosen {
+    expect rebuilt.map(row => row[column]) == found.rows.rebuild(found.core.map(row => row[at]))
+  }
+
+  for row in rebuilt {
+    expect row == found.columns.rebuild(found.columns.chosen.map(column => row[column]))
+  }
+
   for column, original in readings.columns {
     error = plain.root_mean_square(
       List.filled_by(original.size, row => rebuilt[row][column] - original[row])
@@ -35,6 +43,13 @@ test "as many rows as columns rebuild the table" (seed: Int) {
   expect choose_columns(readings, request) == :met(found.columns)
   expect found.rows.chosen.size == found.columns.chosen.size
   expect found.rows.omitted.all(row => row.weights.all(weight => weight.abs() <= 1.1))
+}
+
+test "a tall table needs no more rows than a short one" {
+  readings = Table.from_columns(plain.mixtures(1, 600, 6, 3, 0.0))
+  outcome = choose_both(readings, Request { tolerance: 1e-9 })
+  expect outcome is :met(_)
+  expect checked(readings, 1e-9, outcome).rows.chosen.size == 3
 }
 
 test "the rows are picked and swapped the plain way, by the caller's max_weight" {

@@ -58,6 +58,18 @@ test "picking matches the plain way, and stops where it does" (seed: Int) {
   for column in found.omitted { expect column.error.is_near(best[column.index], 1e-10) }
 }
 
+// Long sums are added in blocks of 256, which none of the short tables fill.
+test "a tall table is chosen from and measured the plain way" {
+  columns = plain.mixtures(1, each(255, 256, 257, 700), 8, 4, 0.05)
+  readings = Table.from_columns(columns)
+  found = met(readings, Request { tolerance: 0.3 })
+  expect found.chosen == plain.choose(columns, 0.3, 1.1)
+  expect_honest(readings, found)
+
+  best = plain.errors(columns, found.chosen)
+  for column in found.omitted { expect column.error.is_near(best[column.index], 1e-10) }
+}
+
 test "an error that equals the tolerance meets it" {
   readings = Table.from_columns([[4.0, 4.0, 4.0, 4.0], [1.0, -1.0, 1.0, -1.0]])
   expect met(readings, Request { tolerance: 4.0 }).chosen == []
@@ -113,7 +125,7 @@ test "a tolerance that means nothing is refused" {
 
 test "required and barred columns are handled the plain way" (seed: Int) {
   columns = plain.mixtures(seed, 14, 9, 3, 0.1)
-  required: List<Int> = each([], [7], [5, 0])
+  required: List<Int> = each([], [7], [5, 0], [7, 0, 5])
   barred: List<Int> = each([], [1], [8, 2, 3, 4, 6])
   tolerance = each(0.01, 0.3, 50.0)
   readings = Table.from_columns(columns)
@@ -132,6 +144,13 @@ test "a required column is kept even if it's zero, a repeat or named twice" {
   expect found.chosen == [0, 1, 2]
   expect found.omitted[0].weights.map(weight => weight.round_to(12)) == [0.0, 0.5, 0.0]
   expect_honest(readings, found)
+}
+
+test "every required column helps to rebuild the others" (seed: Int) {
+  columns = plain.mixtures(seed, 12, 10, 7, 0.0)
+  required: List<Int> = [9, 0, 4, 7, 2, 5, 1]
+  expect met(Table.from_columns(columns), Request { tolerance: 1e-6, required }).chosen
+    == required.sorted()
 }
 
 test "a barred column is rebuilt from a weaker one" {

@@ -1,9 +1,22 @@
 import math
+import ./plain
 
 test "a long dot product stays within a few roundings of the exact one" {
   values = List.filled(each(0, 1, 255, 256, 257, 100_000), 0.1)
   exact = math.exact_dot(values, values)
   expect dot(values, values).is_near(exact, 4.0 * F64.epsilon() * exact)
+}
+
+test "a dot product pairs each value with its own partner" {
+  size = each(3, 255, 256, 257, 1_000)
+  up = List.filled_by(size, at => F64(at))
+  expect dot(up, up.reversed()) == F64(size * (size - 1) * (size - 2) / 6)
+}
+
+test "the root mean square is the plain one at any size" (seed: Int) {
+  values = plain.mixtures(seed, each(1, 7, 256, 257, 1_000), 1, 1, 1.0)[0]
+  exact = plain.root_mean_square(values)
+  expect root_mean_square(values).is_near(exact, 1e-14 * exact)
 }
 
 test "add_multiple adds to each item" {
