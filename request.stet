@@ -48,6 +48,9 @@ internal fn Request.roles(self, total: Size) -> List<Role> fails RequestError {
     result.size == total and rules.marks(result, @required, @barred)
   }
 
+  // A refusal names something that's really wrong.
+  claim if fails problem { rules.is_fault_of(problem, self, total) }
+
   if not (0.0 <= @tolerance < F64.infinity()) { fail :bad_tolerance }
   if not (@max_weight > 1.0) { fail :bad_max_weight }
 

@@ -1,6 +1,6 @@
 // The words that the claims are written in. None of this is built.
 
-import ./request { Request, Role }
+import ./request { Request, RequestError, Role }
 import ./search { Outcome }
 import ./selection { Selection }
 import ./tables { Table }
@@ -14,6 +14,16 @@ internal spec fn is_valid(request: Request, total: Int) -> Bool {
 internal spec fn are_valid(required: [Int], barred: [Int], total: Int) -> Bool {
   (every index in required { 0 <= index < total })
     and every index in barred { 0 <= index < total and not required.has(index) }
+}
+
+internal spec fn is_fault_of(problem: RequestError, request: Request, total: Int) -> Bool {
+  match problem {
+    :bad_tolerance => not (0.0 <= request.tolerance < F64.infinity())
+    :bad_max_weight => not (request.max_weight > 1.0)
+    :out_of_range(index) =>
+      not (0 <= index < total) and (request.required.has(index) or request.barred.has(index))
+    :required_and_barred(index) => request.required.has(index) and request.barred.has(index)
+  }
 }
 
 // The roles mark just these columns as required, and just these as barred.

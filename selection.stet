@@ -170,6 +170,7 @@ proof fn minus_one_subtracts(sum: F64, value: F64) {
 pub fn Selection.rebuild(self, values: [F64]) -> List<F64> fails RebuildError {
   claim never panics
   claim fails == (values.size != @chosen.size or values.any(value => not value.is_finite()))
+  claim if fails :not_finite(at) { at < values.size and not values[at].is_finite() }
   claim if succeeds { result.size == @total }
   claim if succeeds {
     every at in 0..@chosen.size { identical(result[@chosen[at]], values[at]) }

@@ -85,6 +85,13 @@ internal fn Table.with_only(self, indexes: [Int]) -> Table {
 
 // With no readings, any column would seem to be rebuilt perfectly, so an empty table is refused.
 fn common_size(lists: [List<F64>]) -> Size fails TableError {
+  claim if fails :ragged(list) {
+    list.index < lists.size
+      and list.size == lists[list.index].size
+      and list.expected == lists[0].size
+      and list.size != list.expected
+  }
+
   expected = lists.first()?.size else fail :empty
   for index, list in lists {
     if list.size != expected { fail :ragged(Ragged { index, size: list.size, expected }) }
@@ -95,6 +102,10 @@ fn common_size(lists: [List<F64>]) -> Size fails TableError {
 }
 
 fn check_finite(columns: [List<F64>]) fails TableError {
+  claim if fails :not_finite(cell) {
+    columns.get(cell.column)?.get(cell.row) is some(value) and not value.is_finite()
+  }
+
   for column, values in columns {
     if values.find_where(value => not value.is_finite()) is some(row) {
       fail :not_finite(Cell { row, column })
