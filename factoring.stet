@@ -17,8 +17,21 @@ internal type Factoring {
   columns: List<Column>,
   internal readonly basis: List<Int>,
 }
+  claim every column in @columns {
+    column.values.size == @row_count and -1000 <= column.exponent <= 1000
+  }
+  claim every index in @basis { 0 <= index < @columns.size and @basis.count_of(index) == 1 }
+
+  // Once the basis has a column for each row, nothing is left over, so it can't grow any more.
+  claim @basis.size <= @row_count
+  claim @basis.size < @row_count or every column in @columns { column.leftover == 0.0 }
+
+internal spec fn Factoring.total(self) -> Int { @columns.size }
 
 internal fn Factoring.new(readings: Table) -> Factoring {
+  claim never panics
+  claim result.total() == readings.columns.size and result.basis.is_empty()
+
   columns = readings.columns.map(original => {
     var values = copy original
     exponent = vectors.normalize(edit values)
@@ -32,6 +45,10 @@ internal fn Factoring.new(readings: Table) -> Factoring {
 // Returns the root mean square of what the basis can't rebuild of a column. Apart from rounding,
 // that's the column's error.
 internal fn Factoring.estimate(self, index: Int) -> F64 {
+  require 0 <= index < @columns.size
+
+  claim never panics
+
   column = @columns[index]
   if column.leftover == 0.0 { return 0.0 }
   (column.leftover / F64(@row_count).sqrt()).ldexp(column.exponent)
@@ -39,6 +56,11 @@ internal fn Factoring.estimate(self, index: Int) -> F64 {
 
 // Returns the least-squares weights that rebuild a column, in the order of the basis.
 internal fn Factoring.weights(self, index: Int) -> List<F64> {
+  require 0 <= index < @columns.size
+
+  claim never panics
+  claim result.size == @basis.size
+
   var weights = @scaled_weights(index)
   for at, source in @basis {
     weights[at] = weights[at].ldexp(@columns[index].exponent - @columns[source].exponent)
@@ -48,6 +70,11 @@ internal fn Factoring.weights(self, index: Int) -> List<F64> {
 }
 
 fn Factoring.scaled_weights(self, index: Int) -> List<F64> {
+  require 0 <= index < @columns.size
+
+  claim never panics
+  claim result.size == @basis.size
+
   var weights = copy @columns[index].values[..@basis.size]
   for at, source in reverse @basis {
     values = @columns[source].values
@@ -62,8 +89,12 @@ fn Factoring.scaled_weights(self, index: Int) -> List<F64> {
 // Says whether a column has more left over than rounding could explain. The difference of two large
 // columns carries their rounding, so the threshold counts each term that rebuilds it.
 internal fn Factoring.adds_something(self, index: Int) -> Bool {
+  require 0 <= index < @columns.size
+
+  claim never panics
+
   column = @columns[index]
-  if column.leftover == 0.0 { return false }
+  if column.leftover == 0.0 or @basis.has(index) { return false }
 
   var terms = column.length
   for at, weight in @scaled_weights(index) { terms += weight.abs() * @columns[@basis[at]].length }
@@ -73,6 +104,11 @@ internal fn Factoring.adds_something(self, index: Int) -> Bool {
 // Puts a column in the basis by a Householder reflection. One that adds nothing is left out, since
 // it would give the others huge weights on its rounding errors. Returns whether it went in.
 internal fn Factoring.add(edit self, index: Int) -> Bool {
+  require 0 <= index < @columns.size
+
+  claim never panics
+  claim @total() == (old self).total()
+  claim @basis == if result { old @basis + [index] } else { old @basis }
   claim result == (old self).adds_something(index)
   claim result or identical(self, old self)
 
@@ -89,7 +125,9 @@ internal fn Factoring.add(edit self, index: Int) -> Bool {
   pivot.values[rank] = diagonal
   pivot.leftover = 0.0
 
-  for edit column in @columns {
+  for at, edit column in @columns {
+    invariant rank + 1 < @row_count or every done in 0..at { @columns[done].leftover == 0.0 }
+
     if column.leftover == 0.0 { continue }
 
     edit rest = column.values[rank..]
@@ -104,9 +142,40 @@ internal fn Factoring.add(edit self, index: Int) -> Bool {
   true
 }
 
+// Puts the candidate that adds the most in the basis, or the first of them if they tie.
+internal fn Factoring.add_best(edit self, candidates: [Int]) -> Int? {
+  proved require every index in candidates { 0 <= index < @total() }
+
+  claim never panics
+  claim @total() == (old self).total()
+  claim if result is some(index) {
+    candidates.has(index) and (old self).adds_something(index) and @basis == old @basis + [index]
+  } else {
+    identical(self, old self)
+  }
+
+  claim every other in candidates {
+    if (old self).adds_something(other) {
+      result is some(index) and not ((old self).estimate(other) > (old self).estimate(index))
+    }
+  }
+
+  for index in candidates.sorted_by(index => -@estimate(index)) {
+    if @add(index) { return index }
+  }
+
+  none
+}
+
 // Takes a column out of the basis. Those after it move up, and Givens rotations make them
 // triangular again.
 internal fn Factoring.remove(edit self, index: Int) {
+  proved require @basis.has(index)
+
+  claim never panics
+  claim @total() == (old self).total()
+  claim every other in @basis { other != index and (old @basis).has(other) }
+
   position = @basis.find(index) else panic("only a column of the basis is removed")
   _ = @basis.remove(position)
   rank = @basis.size

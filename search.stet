@@ -8,6 +8,9 @@ import ./tables { Table }
 
 // A chosen column is in the factoring's basis, unless it adds nothing to those that are.
 type Search { roles: List<Role>, factoring: Factoring }
+  claim @factoring.total() == @roles.size
+  claim every index in @factoring.basis { 0 <= index < @roles.size and @roles[index].is_chosen }
+
 type Exchange { outgoing: Int, incoming: Int }
 
 // In a shortfall, the allowed columns or rows ran out, and some error is still over the tolerance.
@@ -119,12 +122,14 @@ spec fn Search.has_weights(self, weights: [List<F64>]) -> Bool {
 }
 
 fn Search.new(readings: Table, take roles: List<Role>) -> Search {
+  proved require roles.size == readings.columns.size
+
   claim result.roles == old roles
 
   var search = Search { roles, factoring: Factoring.new(readings) }
   given = search.chosen()
   for _ in given {
-    if search.add_best(given) is none { break }
+    if search.factoring.add_best(given) is none { break }
   }
 
   search
@@ -183,28 +188,9 @@ fn Search.pick(edit self) -> Bool {
     }
   }
 
-  index = @add_best(@indexes(role => role is :spare)) else return false
+  index = @factoring.add_best(@indexes(role => role is :spare)) else return false
   @roles[index] = :picked
   true
-}
-
-// Puts the candidate that adds the most in the basis, or the first of them if they tie.
-fn Search.add_best(edit self, candidates: [Int]) -> Int? {
-  claim @roles == old @roles
-  claim if result is some(index) { candidates.has(index) } else { identical(self, old self) }
-  claim if result is some(index) { (old @factoring).adds_something(index) }
-  claim every other in candidates {
-    if (old @factoring).adds_something(other) {
-      result is some(index)
-        and not ((old @factoring).estimate(other) > (old @factoring).estimate(index))
-    }
-  }
-
-  for index in candidates.sorted_by(index => -@factoring.estimate(index)) {
-    if @factoring.add(index) { return index }
-  }
-
-  none
 }
 
 // Ends a search in which no spare column adds anything. A spare column that misses a tolerance
@@ -322,7 +308,7 @@ spec fn Search.calls_for(self, exchange: Exchange, weights: [List<F64>], limit: 
 // can't go round in a circle. If the volume doesn't grow, the weight was over the limit only by
 // rounding, and both columns are kept.
 fn Search.swap(edit self, exchange: Exchange) {
-  proved require @allows(exchange)
+  proved require @allows(exchange) and @factoring.basis.has(exchange.outgoing)
 
   claim keeps_limits(old @roles, @roles) and spares(@roles) <= spares(old @roles)
   claim spares(@roles) < spares(old @roles)
@@ -340,7 +326,12 @@ fn Search.swap(edit self, exchange: Exchange) {
 
 // Returns a column's weight on each chosen one. Those outside the basis get 0.
 fn Search.weights(self, index: Int, chosen: [Int]) -> List<F64> {
+  proved require 0 <= index < @roles.size and is_ascending_below(chosen, @roles.size)
+  proved require every source in @factoring.basis { chosen.has(source) }
+
+  claim never panics
   claim result.size == chosen.size
+  claim every at, source in chosen { @factoring.basis.has(source) or result[at] == 0.0 }
 
   var weights = List.filled(chosen.size, 0.0)
   for at, weight in @factoring.weights(index) {

@@ -25,6 +25,7 @@ pub type Outcome<T: Owned> = search.Outcome<T>
 // ones run out.
 pub fn choose_columns(readings: Table, request: Request) -> Outcome<Selection> fails RequestError {
   claim terminates
+  claim never panics
   claim fails == not rules.is_valid(request, readings.columns.size)
   claim if succeeds { rules.answers(result, readings, request) }
 

@@ -30,7 +30,11 @@ internal simd fn add_multiple(edit target: [F64], factor: F64, source: [F64]) {
 }
 
 // Returns the Euclidean length of values that `normalize` has made safe to square.
-internal fn length(values: [F64]) -> F64 { dot(values, values).sqrt() }
+internal fn length(values: [F64]) -> F64 {
+  claim if values.is_empty() { result == 0.0 }
+
+  dot(values, values).sqrt()
+}
 
 // Divides finite values by a power of two that brings the largest near 1, so that squaring it
 // neither overflows nor vanishes. Returns the exponent of that power.
