@@ -93,6 +93,7 @@ fn Skeleton.meets(self, tolerance: F64) -> Bool { @errors.all(error => error <= 
 
 // Returns the whole table as it's rebuilt from the core, with one list for each row.
 pub fn Skeleton.rebuild(self) -> List<List<F64>> {
+  claim never panics
   claim result.size == @rows.total and every row in result { row.size == @columns.total }
 
   // The core comes back exactly.

@@ -35,6 +35,7 @@ pub fn choose_columns(readings: Table, request: Request) -> Outcome<Selection> f
 // Does the same for rows. The request's indexes, and the selection's, are those of rows.
 pub fn choose_rows(readings: Table, request: Request) -> Outcome<Selection> fails RequestError {
   claim terminates
+  claim never panics
   claim fails == not rules.is_valid(request, readings.row_count)
   claim if succeeds { rules.answers(result, readings.transposed(), request) }
   claim if succeeds {
@@ -53,6 +54,7 @@ pub fn choose_both(
   barred_rows: [Int] = [],
 ) -> Outcome<Skeleton> fails RequestError {
   claim terminates
+  claim never panics
   claim fails
     == not (rules.is_valid(request, readings.columns.size)
       and rules.are_valid(required_rows, barred_rows, readings.row_count))

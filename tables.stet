@@ -32,6 +32,7 @@ TableError is Shown {
 
 // Makes a table from one list for each row, such as all the sensors' readings at one time.
 pub fn Table.from_rows(rows: [List<F64>]) -> Table fails TableError {
+  claim never panics
   claim fails == not (is_rectangle(rows) and are_finite(rows))
   claim if succeeds {
     result.row_count == rows.size
@@ -48,6 +49,7 @@ pub fn Table.from_rows(rows: [List<F64>]) -> Table fails TableError {
 
 // Makes a table from one list for each column, such as one sensor's history.
 pub fn Table.from_columns(take columns: List<List<F64>>) -> Table fails TableError {
+  claim never panics
   claim fails == not (is_rectangle(old columns) and are_finite(old columns))
   claim if succeeds { identical(result.columns, old columns) }
 
