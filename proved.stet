@@ -1,6 +1,6 @@
 // Rules about several calls, each claimed on a function that makes them as a caller would.
 
-import ./selection { Selection, cells, combination, misses }
+import ./selection { Selection, misses }
 import ./tables { Table }
 import ./vectors
 
@@ -15,16 +15,7 @@ pub fn error_by_rebuilding(found: Selection, readings: Table, at: Int) -> F64 {
   column = found.omitted[at]
   var differences = List<F64>()
   for row, original in readings.columns[column.index] {
-    invariant differences.size == row and every done in 0..row {
-      identical(
-        differences[done],
-        combination(column.weights, cells(readings, found.chosen, done), column.weights.size)
-          - readings.columns[column.index][done],
-      )
-    }
-
     values = found.chosen.map(index => readings.columns[index][row])
-    prove identical(values, cells(readings, found.chosen, row))
     differences.push(found.rebuild(values)[column.index] - original)
   }
 

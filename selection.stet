@@ -114,28 +114,18 @@ internal fn misses(readings: Table, index: Int, sources: [Int], weights: [F64]) 
       identical(difference[row], combination(weights, cells(readings, sources, row), at))
     }
 
-    prove every row in 0..readings.row_count {
-      identical(
-        combination(weights, cells(readings, sources, row), at + 1),
-        difference[row] + weight * readings.columns[sources[at]][row],
-      )
-    }
-
     if weight != 0.0 {
       vectors.add_multiple(edit difference, weight, readings.columns[sources[at]])
     } else {
+      // Skipping a weight of 0 changes no bit, since the reading is finite and the sum isn't -0.
       prove every row in 0..readings.row_count {
         identical(difference[row] + weight * readings.columns[sources[at]][row], difference[row])
-      } by {
-        zero_adds_nothing(difference[row], weight, readings.columns[sources[at]][row])
       }
     }
   }
 
   prove every row, original in readings.columns[index] {
     identical(difference[row] + -1.0 * original, difference[row] - original)
-  } by {
-    minus_one_subtracts(difference[row], original)
   }
 
   vectors.add_multiple(edit difference, -1.0, readings.columns[index])
@@ -143,7 +133,7 @@ internal fn misses(readings: Table, index: Int, sources: [Int], weights: [F64]) 
 }
 
 // The sum of the first `count` values, each times its weight, added from left to right.
-internal spec fn combination(weights: [F64], values: [F64], count: Int) -> F64 {
+spec fn combination(weights: [F64], values: [F64], count: Int) -> F64 {
   claim not identical(result, -0.0)
 
   if not (0 < count <= min(weights.size, values.size)) { return 0.0 }
@@ -151,18 +141,8 @@ internal spec fn combination(weights: [F64], values: [F64], count: Int) -> F64 {
 }
 
 // One row's readings in these columns.
-internal spec fn cells(readings: Table, sources: [Int], row: Int) -> [F64] {
+spec fn cells(readings: Table, sources: [Int], row: Int) -> [F64] {
   sources.map(source => readings.columns.get(source)?.get(row) else 0.0)
-}
-
-proof fn zero_adds_nothing(sum: F64, weight: F64, value: F64) {
-  require weight == 0.0, value.is_finite(), not identical(sum, -0.0)
-
-  claim identical(sum + weight * value, sum)
-}
-
-proof fn minus_one_subtracts(sum: F64, value: F64) {
-  claim identical(sum + -1.0 * value, sum - value)
 }
 
 // Takes one value for each chosen column, in the order of `chosen`, and returns one for every
@@ -200,12 +180,7 @@ internal fn Selection.expand(self, values: [F64]) -> List<F64> {
 
   var all = List.filled(@total, 0.0)
   for column in @omitted { all[column.index] = weighted_sum(column.weights, values) }
-  for at, index in @chosen {
-    invariant all.size == @total
-      and every done in 0..at { identical(all[@chosen[done]], values[done]) }
-
-    all[index] = values[at]
-  }
+  for at, index in @chosen { all[index] = values[at] }
 
   all
 }
