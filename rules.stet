@@ -26,11 +26,12 @@ internal spec fn is_fault_of(problem: RequestError, request: Request, total: Int
   }
 }
 
-// The roles mark just these columns as required, and just these as barred.
+// The roles mark just these columns as required, and just these as barred. The rest are spare.
 internal spec fn marks(roles: [Role], required: [Int], barred: [Int]) -> Bool {
   every index in 0..roles.size {
     (roles[index] is :required) == required.has(index)
       and (roles[index] is :barred) == barred.has(index)
+      and roles[index] is not :picked
   }
 }
 

@@ -313,6 +313,9 @@ fn Search.swap(edit self, exchange: Exchange) {
   claim keeps_limits(old @roles, @roles) and spares(@roles) <= spares(old @roles)
   claim spares(@roles) < spares(old @roles)
     or @factoring.volume_rank() > (old @factoring).volume_rank()
+  claim @roles[exchange.incoming] is :picked and every index in 0..@roles.size {
+    index == exchange.incoming or index == exchange.outgoing or @roles[index] == (old @roles)[index]
+  }
 
   before = @factoring.volume_rank()
   @factoring.remove(exchange.outgoing)
