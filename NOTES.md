@@ -23,8 +23,11 @@
 4. I'm told that the tolerance was met only if every omitted column meets it, and of a shortfall only
    if one doesn't and no allowed column is left.
 5. No column is picked once the tolerance is met.
-6. No weight that a swap could shrink is over the limit.
+6. No weight that a swap could shrink is over my limit.
 7. All of that goes for rows that are chosen by themselves too.
+8. Chosen together, the columns are those that I'd get alone, rules 1, 2 and 6 go for the rows, and
+   the core is my own cells.
+9. Every call to choose ends, without a panic.
 
 ## Other rules
 - Of columns that add equally much, the one with the lowest index is picked.

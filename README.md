@@ -74,28 +74,57 @@ copy of the table, or two for `choose_rows`.
 
 ## What's proved
 
-For `choose_columns` and `choose_rows`, on every call that returns:
+For `choose_columns` and `choose_rows`:
 - The chosen indexes are distinct and inside the table, and every other one is listed once as omitted.
 - Every required index is chosen, and no barred one is.
-- `rebuild` returns the chosen values exactly as they were given.
+- `rebuild` returns the chosen values exactly as they were given, and each other one as their
+  weighted sum.
+- Each reported error is, to the last bit, what you get by giving every past row to `rebuild` and
+  taking the root mean square of that column's misses.
 - `:met` means that every reported error is within the tolerance. `:shortfall` means that one isn't,
-  and that every allowed index is chosen.
-- Each reported error is measured with the very weights that are returned. The measuring itself is
-  only tested.
-- No weight is over `max_weight`, apart from those on a required index or for a barred one.
+  and that every allowed index is chosen. `unmet` names exactly those that aren't.
+- A pick is made only while some omitted index measures over the tolerance, before or after a swap.
+  It takes one index: of the allowed ones that add anything, the one estimated to add the most.
+- When none adds anything, just those that miss are kept, unless a barred one misses.
+- No weight is over `max_weight`, apart from those on a required index or for a barred one. A swap is
+  made only for a weight that's over it.
 - A request is refused only for a bad tolerance or `max_weight`, or for an index that's outside the
-  table or both required and barred. Such a request always is.
+  table or both required and barred. Such a request always is, and the refusal names a real fault.
 
-For `choose_both`, the same is proved of its columns and its refusals, and the first three points of
-its rows. It's `:met` exactly when all of `errors` are within the tolerance, and what a shortfall has
-used up is only tested. None of the three calls can loop forever.
+For `choose_both`:
+- Its columns are just those that `choose_columns` returns. It refuses the same requests, and also a
+  row that's outside the table or both required and barred.
+- Its rows are distinct, include the required ones and leave out the barred ones. Their weights keep
+  to `max_weight` as the columns' do, and their errors are measured on the chosen columns.
+- The core holds the table's own cells, and `rebuild` returns those exactly.
+- `errors` are measured on what `rebuild` returns, and it's `:met` exactly when all are within the
+  tolerance. In a shortfall, either the columns miss it and every allowed one is chosen, or they meet
+  it and every allowed row is.
+
+A table holds exactly the values that it was given, and is refused exactly when those are empty,
+ragged or not all finite.
+
+None of the three calls can loop forever. Unless memory runs out, they can't panic, and nor can
+making a table or either `rebuild`. The proofs rely on the standard library's claims, including one
+about its sort that it only assumes.
 
 ## What's only tested
 
-- That each pick is the column that adds the most, that picking stops as soon as the tolerance is
-  met, and that the weights are those of least squares. These are compared with plain Gram-Schmidt.
-- That the reported errors are what `rebuild` really gives on the past readings.
-- That a skeleton's core holds the original cells and is rebuilt exactly, and that its rows' weights
-  are small.
-- That bad tables are refused, and that nothing panics on repeats, zeros, or the largest and smallest
-  floats. Indexes that aren't proved safe are checked at run time.
+The proofs take the numerical routines as they are, so these are compared with plain Gram-Schmidt
+and exact sums:
+- That the root mean square is worked out correctly, and that a skeleton's errors are that of each
+  column's misses.
+- That the estimates and the weights are those of least squares on all the chosen columns, and that
+  "adds anything" tells a real difference from rounding.
+- That the whole search chooses what a plain one does, with and without swaps. That covers which swap
+  is made, and how many rows `choose_both` takes.
+
+These are tested on examples:
+- That a swap gives up the old column, unless the weight was over the limit only by rounding. Then
+  both are kept, even if the tolerance is met.
+- That a tie goes to the lowest index.
+- That a skeleton's cells outside the core are those that its `rows` and `columns` rebuild.
+- That 500 sensors driven by 20 signals come down to 20, which rebuild readings that the search never
+  saw (test/large.stet).
+
+The index given to `Table.row` is checked at run time, and one outside the table panics.
