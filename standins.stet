@@ -27,7 +27,13 @@ pub fn choose_columns(readings: Table, request: Request) -> Outcome<Selection> f
   claim terminates
   claim never panics
   claim fails == not rules.is_valid(request, readings.columns.size)
+  claim if fails problem { rules.is_fault_of(problem, request, readings.columns.size) }
   claim if succeeds { rules.answers(result, readings, request) }
+
+  // The search's rules on when to pick and swap are about the caller's own table and limits.
+  claim before search.choose(given, asked) {
+    identical(given, readings) and identical(asked, request)
+  }
 
   search.choose(readings, request, request.roles(readings.columns.size))
 }
@@ -37,6 +43,7 @@ pub fn choose_rows(readings: Table, request: Request) -> Outcome<Selection> fail
   claim terminates
   claim never panics
   claim fails == not rules.is_valid(request, readings.row_count)
+  claim if fails problem { rules.is_fault_of(problem, request, readings.row_count) }
   claim if succeeds { rules.answers(result, readings.transposed(), request) }
   claim if succeeds {
     identical(result, choose_columns(readings.transposed(), request))
