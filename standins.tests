@@ -110,6 +110,17 @@ test "when no column adds anything, only those that miss are kept" {
   expect shortfall(readings, Request { tolerance: 1e-19, barred: [5] }).chosen == [0, 1, 2, 3, 4]
 }
 
+test "a clock that misses only by rounding doesn't bring in every sensor" {
+  sensors = plain.mixtures(1, 200, 30, 3, 0.01)
+  microseconds = List.filled_by(200, minute => 1.8e15 + 6e7 * F64(minute))
+  drifting = microseconds.map(time => time * 1.00001)
+  request = Request { tolerance: 0.05 }
+  expect met(Table.from_columns(sensors), request).chosen.size == 3
+
+  found = met(Table.from_columns(sensors + [microseconds, drifting]), request)
+  expect found.chosen.count(index => index < 30) == 3
+}
+
 test "the choice is the same in any units" (seed: Int) {
   columns = plain.mixtures(seed, 12, 8, 3, 0.01)
   scale = each(1e-300, 1e300)
