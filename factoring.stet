@@ -142,26 +142,20 @@ internal fn Factoring.add(edit self, index: Int) -> Bool {
   true
 }
 
-// Puts the candidate that adds the most in the basis, or the first of them if they tie.
-internal fn Factoring.add_best(edit self, candidates: [Int]) -> Int? {
+// Returns the candidate that adds the most, or the first of them if they tie.
+internal fn Factoring.best(self, candidates: [Int]) -> Int? {
   proved require every index in candidates { 0 <= index < @total() }
 
   claim never panics
-  claim @total() == (old self).total()
-  claim if result is some(index) {
-    candidates.has(index) and (old self).adds_something(index) and @basis == old @basis + [index]
-  } else {
-    identical(self, old self)
-  }
-
+  claim if result is some(index) { candidates.has(index) and @adds_something(index) }
   claim every other in candidates {
-    if (old self).adds_something(other) {
-      result is some(index) and not ((old self).estimate(other) > (old self).estimate(index))
+    if @adds_something(other) {
+      result is some(index) and not (@estimate(other) > @estimate(index))
     }
   }
 
   for index in candidates.sorted_by(index => -@estimate(index)) {
-    if @add(index) { return index }
+    if @adds_something(index) { return index }
   }
 
   none

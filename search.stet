@@ -26,14 +26,21 @@ internal fn choose(
 
   claim rules.answers(result, readings, request)
 
-  // No column is picked once the tolerance is met, whether or not there have been swaps.
-  claim before Search.pick(state) {
-    any index in 0..state.roles.size { state.misses(readings, index, request.tolerance) }
+  // A column that meets the tolerance is picked only for the sake of a barred one that doesn't. So
+  // none is picked once the tolerance is met, whether or not there have been swaps.
+  claim before Search.pick(state, index) { state.wants(readings, index, request.tolerance) }
+
+  // Of the columns that could be picked, it's the one that adds the most.
+  claim before Search.pick(state, index) {
+    every other in 0..state.roles.size {
+      if state.wants(readings, other, request.tolerance) { not state.adds_more(other, index) }
+    }
   }
 
-  claim before Search.keep_outright(state, unmet) {
-    not state.can_pick()
-      and every index in unmet { state.misses(readings, index, request.tolerance) }
+  claim before Search.keep_outright(state, kept) {
+    every index in kept {
+      state.wants(readings, index, request.tolerance) and not state.factoring.adds_something(index)
+    }
   }
 
   // Nor is one swapped in, except for a weight that's over the caller's limit.
@@ -48,10 +55,11 @@ internal fn choose(
 
     spec spares_before = spares(search.roles)
 
-    // Measuring one column is enough to see that more are needed, and is far cheaper than all.
-    while search.likely_worst_misses(readings, request.tolerance) and search.pick() {
+    while search.obvious_pick(readings, request.tolerance) is some(index) {
       invariant keeps_limits(old roles, search.roles) and spares(search.roles) <= spares_before
       decreases spares(search.roles)
+
+      search.pick(index)
     }
 
     // A swap can push an error back over the tolerance, so the measuring comes after.
@@ -60,7 +68,14 @@ internal fn choose(
     unmet = found.unmet(request.tolerance)
     if unmet.is_empty() { return :met(found) }
     if not search.roles.has(:spare) { return :shortfall(found) }
-    if not search.pick() { search.keep_outright(unmet) }
+
+    // A spare column that misses can be chosen itself, but a barred one may need any of them.
+    wanted = if unmet.any(index => search.roles[index] is :barred) { search.spare() } else { unmet }
+    if search.factoring.best(search.spare()) is some(index) {
+      search.pick(index)
+    } else {
+      search.keep_outright(wanted)
+    }
   }
 }
 
@@ -87,10 +102,16 @@ internal fn span(readings: Table, max_weight: F64, take roles: List<Role>) -> Se
     every index in 0..result.total { (old roles)[index] is :barred or result.chosen.has(index) }
   }
 
+  claim before Search.pick(state, index) {
+    every other in 0..state.roles.size { not state.adds_more(other, index) }
+  }
+
   var search = Search.new(readings, roles)
-  while search.pick() {
+  while search.factoring.best(search.spare()) is some(index) {
     invariant keeps_limits(old roles, search.roles) and spares(search.roles) <= spares(old roles)
     decreases spares(search.roles)
+
+    search.pick(index)
   }
 
   weights = search.swap_until_small(max_weight)
@@ -114,6 +135,22 @@ spec fn Search.misses(self, readings: Table, index: Int, tolerance: F64) -> Bool
     and not (measured_error(readings, index, @chosen(), @weights(index, @chosen())) <= tolerance)
 }
 
+// The column is spare, and either it misses or a barred one does.
+spec fn Search.wants(self, readings: Table, index: Int, tolerance: F64) -> Bool {
+  @roles.get(index) is some(:spare)
+    and (@misses(readings, index, tolerance) or any other in 0..@roles.size {
+      @roles[other] is :barred and @misses(readings, other, tolerance)
+    })
+}
+
+// The first column is a spare one that adds something, and its estimate is the larger.
+spec fn Search.adds_more(self, first: Int, second: Int) -> Bool {
+  @roles.get(first) is some(:spare)
+    and 0 <= second < @roles.size
+    and @factoring.adds_something(first)
+    and @factoring.estimate(first) > @factoring.estimate(second)
+}
+
 // These are the weights that the omitted columns have now.
 spec fn Search.has_weights(self, weights: [List<F64>]) -> Bool {
   weights.size == @roles.size and every index in 0..@roles.size {
@@ -129,7 +166,8 @@ fn Search.new(readings: Table, take roles: List<Role>) -> Search {
   var search = Search { roles, factoring: Factoring.new(readings) }
   given = search.chosen()
   for _ in given {
-    if search.factoring.add_best(given) is none { break }
+    index = search.factoring.best(given) else break
+    _ = search.factoring.add(index)
   }
 
   search
@@ -149,69 +187,44 @@ fn Search.indexes(self, matches: fn(Role) -> Bool) -> List<Int> {
 
 fn Search.chosen(self) -> List<Int> { @indexes(role => role.is_chosen) }
 
-// Says whether the omitted column with the largest estimate measures over the tolerance.
-fn Search.likely_worst_misses(self, readings: Table, tolerance: F64) -> Bool {
-  claim if result {
-    any index in 0..@roles.size { @misses(readings, index, tolerance) }
+fn Search.spare(self) -> List<Int> { @indexes(role => role is :spare) }
+
+// Returns the spare column that adds the most, if the omitted one with the largest estimate misses.
+// Measuring that one is far cheaper than measuring all.
+fn Search.obvious_pick(self, readings: Table, tolerance: F64) -> Int? {
+  claim if result is some(index) {
+    @wants(readings, index, tolerance)
+      and @factoring.adds_something(index)
+      and every other in 0..@roles.size { not @adds_more(other, index) }
   }
 
-  omitted = @indexes(role => not role.is_chosen)
-  worst = omitted.max_by(index => @factoring.estimate(index)) else return false
+  best = try @factoring.best(@spare())
   chosen = @chosen()
-  measured_error(readings, worst, chosen, @weights(worst, chosen)) > tolerance
+  worst = try @indexes(role => not role.is_chosen).max_by(index => @factoring.estimate(index))
+  if measured_error(readings, worst, chosen, @weights(worst, chosen)) > tolerance { return best }
+  none
 }
 
-spec fn Search.can_pick(self) -> Bool {
-  any index in 0..@roles.size { @roles[index] is :spare and @factoring.adds_something(index) }
-}
-
-// This spare column adds something, and no other that does has a larger estimate.
-spec fn Search.adds_most(self, index: Int) -> Bool {
-  0 <= index < @roles.size
-    and @roles[index] is :spare
-    and @factoring.adds_something(index)
-    and every other in 0..@roles.size {
-      if @roles[other] is :spare and @factoring.adds_something(other) {
-        not (@factoring.estimate(other) > @factoring.estimate(index))
-      }
-    }
-}
-
-// Picks the spare column that adds the most. Returns false if none adds anything.
-fn Search.pick(edit self) -> Bool {
-  claim keeps_limits(old @roles, @roles)
-  claim if result { spares(@roles) < spares(old @roles) } else { identical(self, old self) }
-  claim result == (old self).can_pick()
-  claim if result {
-    any index in 0..@roles.size {
-      (old self).adds_most(index) and @roles == (old @roles).with_item_at(index, :picked)
-    }
-  }
-
-  index = @factoring.add_best(@indexes(role => role is :spare)) else return false
-  @roles[index] = :picked
-  true
-}
-
-// Ends a search in which no spare column adds anything. A spare column that misses a tolerance
-// finer than rounding can still meet it, by being chosen itself. A barred one can't, so it uses up
-// the rest.
-fn Search.keep_outright(edit self, unmet: [Int]) {
-  proved require every index in unmet { 0 <= index < @roles.size and not @roles[index].is_chosen }
-
-  proved require not unmet.is_empty() and @roles.has(:spare)
+fn Search.pick(edit self, index: Int) {
+  proved require @roles.get(index) is some(:spare) and @factoring.adds_something(index)
 
   claim keeps_limits(old @roles, @roles) and spares(@roles) < spares(old @roles)
+  claim @roles == (old @roles).with_item_at(index, :picked)
 
-  // Unless a barred column misses, just the columns that miss are kept.
-  claim if every index in unmet { (old @roles)[index] is not :barred } {
-    every index in 0..@roles.size {
-      @roles[index] == if unmet.has(index) { Role.picked } else { (old @roles)[index] }
-    }
+  @roles[index] = :picked
+  _ = @factoring.add(index)
+}
+
+// Chooses columns that add nothing. That's how one meets a tolerance that's finer than rounding,
+// and how a shortfall uses up the rest.
+fn Search.keep_outright(edit self, kept: [Int]) {
+  proved require not kept.is_empty() and every index in kept { @roles.get(index) is some(:spare) }
+
+  claim keeps_limits(old @roles, @roles) and spares(@roles) < spares(old @roles)
+  claim every index in 0..@roles.size {
+    @roles[index] == if kept.has(index) { Role.picked } else { (old @roles)[index] }
   }
 
-  is_short = unmet.any(index => @roles[index] is :barred)
-  kept = if is_short { @indexes(role => role is :spare) } else { unmet.list() }
   for at, index in kept {
     invariant if at == 0 { @roles == old @roles } else { spares(@roles) < spares(old @roles) }
 
