@@ -22,7 +22,7 @@
 3. The error that I'm told for a column is what I get by rebuilding its past readings.
 4. I'm told that the tolerance was met only if every omitted column meets it, and of a shortfall only
    if one doesn't and no allowed column is left.
-5. No column is picked once the tolerance is met.
+5. No column that meets the tolerance is picked, unless a barred one misses it.
 6. No weight that a swap could shrink is over my limit.
 7. All of that goes for rows that are chosen by themselves too.
 8. Chosen together, the columns are those that I'd get alone, rules 1, 2 and 6 go for the rows, and

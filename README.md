@@ -83,9 +83,9 @@ For `choose_columns` and `choose_rows`:
   taking the root mean square of that column's misses.
 - `:met` means that every reported error is within the tolerance. `:shortfall` means that one isn't,
   and that every allowed index is chosen. `unmet` names exactly those that aren't.
-- A pick is made only while some omitted index measures over the tolerance, before or after a swap.
-  It takes one index: of the allowed ones that add anything, the one estimated to add the most.
-- When none adds anything, just those that miss are kept, unless a barred one misses.
+- An index is picked only if it measures over the tolerance or a barred one does, before or after a
+  swap. Of those that add anything, it's the one estimated to add the most.
+- An index that adds nothing is kept on the same terms.
 - No weight is over `max_weight`, apart from those on a required index or for a barred one. A swap is
   made only for a weight that's over it.
 - A request is refused only for a bad tolerance or `max_weight`, or for an index that's outside the

@@ -71,7 +71,7 @@ internal fn choose(
 
     // A spare column that misses can be chosen itself, but a barred one may need any of them.
     wanted = if unmet.any(index => search.roles[index] is :barred) { search.spare() } else { unmet }
-    if search.factoring.best(search.spare()) is some(index) {
+    if search.factoring.best(wanted) is some(index) {
       search.pick(index)
     } else {
       search.keep_outright(wanted)
@@ -189,8 +189,8 @@ fn Search.chosen(self) -> List<Int> { @indexes(role => role.is_chosen) }
 
 fn Search.spare(self) -> List<Int> { @indexes(role => role is :spare) }
 
-// Returns the spare column that adds the most, if the omitted one with the largest estimate misses.
-// Measuring that one is far cheaper than measuring all.
+// Returns the spare column that adds the most, if it misses or the barred one with the largest
+// estimate does. Measuring those two is far cheaper than measuring all.
 fn Search.obvious_pick(self, readings: Table, tolerance: F64) -> Int? {
   claim if result is some(index) {
     @wants(readings, index, tolerance)
@@ -200,7 +200,9 @@ fn Search.obvious_pick(self, readings: Table, tolerance: F64) -> Int? {
 
   best = try @factoring.best(@spare())
   chosen = @chosen()
-  worst = try @indexes(role => not role.is_chosen).max_by(index => @factoring.estimate(index))
+  if measured_error(readings, best, chosen, @weights(best, chosen)) > tolerance { return best }
+
+  worst = try @indexes(role => role is :barred).max_by(index => @factoring.estimate(index))
   if measured_error(readings, worst, chosen, @weights(worst, chosen)) > tolerance { return best }
   none
 }
