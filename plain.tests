@@ -54,6 +54,17 @@ pub fn mixtures(
   })
 }
 
+// Returns sensors along a line, each of which feels a bump of this width as it passes. Neighbors
+// are so alike that a run of them is nearly dependent.
+pub fn smooth(rows: Size, columns: Size, width: F64) -> List<List<F64>> {
+  List.filled_by(columns, column => {
+    List.filled_by(rows, row => {
+      distance = (F64(row) / F64(rows) - F64(column) / F64(columns)) / width
+      (-distance * distance).exp()
+    })
+  })
+}
+
 // Keeps picking the allowed column with the largest error, until no error is over the tolerance or
 // no allowed column is left.
 pub fn pick(

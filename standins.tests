@@ -164,6 +164,15 @@ test "every required column helps to rebuild the others" (seed: Int) {
     == required.sorted()
 }
 
+test "requiring a run of neighbors doesn't hide what the other sensors add" {
+  sensors = plain.smooth(30, 70, 0.25)
+  request = Request { tolerance: 1e-4, required: List.filled_by(11, index => index) }
+  expect met(Table.from_columns(sensors), request).chosen.size < 20
+
+  with_copy = Table.from_columns(sensors + [sensors[35]])
+  expect choose_columns(with_copy, Request { ..request, barred: [70] }) is :met(_)
+}
+
 test "a barred column is rebuilt from a weaker one" {
   readings = Table.from_columns([[10.0, 20.0], [1.0, 2.0]])
   found = met(readings, Request { tolerance: 1e-9, barred: [0] })
