@@ -223,6 +223,34 @@ fn kahan(size: Size) -> Table {
   }))
 }
 
+// A column that's a copy of an allowed one is always in reach. And a table needs no more columns,
+// besides the required ones, than it takes to rebuild it almost exactly.
+fn expect_nothing_hidden(columns: List<List<F64>>, copied: Int, request: Request) {
+  with_copy = Table.from_columns(columns + [columns[copied]])
+  expect choose_columns(with_copy, Request { ..request, barred: [columns.size] }) is :met(_)
+
+  readings = Table.from_columns(columns)
+  rank = met(readings, Request { tolerance: 1e-12, max_weight: request.max_weight }).chosen.size
+  expect met(readings, request).chosen.size <= request.required.size + rank
+}
+
+test "nearly dependent columns hide no others, whichever are required" (seed: Int) {
+  var rng = random.new(seed)
+  total = rng.between(40, 80)
+  columns = match each(0, 1) {
+    0 => plain.smooth(30, total, 0.1 + 0.3 * rng.float())
+    else => kahan(total).columns
+  }
+
+  for _ in 0..5 {
+    first = rng.below(total / 4)
+    required = List.filled_by(rng.below(total - first + 1), at => first + at)
+    max_weight = [1.001, 1.1, no_swaps][rng.below(3)]
+    request = Request { tolerance: 1e-8, required, max_weight }
+    expect_nothing_hidden(columns, rng.below(total), request)
+  }
+}
+
 fn largest_weight(found: Selection) -> F64 {
   found.omitted.flat_map(column => column.weights.map(weight => weight.abs())).max() else 0.0
 }
