@@ -32,7 +32,8 @@
 ## Other rules
 - Of columns that add equally much, the one with the lowest index is picked.
 - An index may be named twice in `required` or in `barred`.
-- A chosen column that only repeats other chosen ones, as a required one may, gets weights of 0.
+- A chosen column that only repeats other chosen ones, to within rounding, gets weights of 0. That
+  may be a required one, and the ones that it repeats may have been picked later.
 - A tolerance that's finer than rounding, such as 0, is met by choosing every column that misses it.
 - If a weight is over `max_weight` only by rounding, both columns are kept in place of a swap.
 - An error is infinite if rebuilding that column overflows.

@@ -119,6 +119,9 @@ and exact sums:
 - That the whole search chooses what a plain one does, with and without swaps. That covers which swap
   is made, and how many rows `choose_both` takes.
 
+On generated tables whose required columns are nearly dependent, it's tested that a barred copy of an
+allowed column is met, and that no more are kept than the required ones and the table's rank.
+
 These are tested on examples:
 - That a swap gives up the old column, unless the weight was over the limit only by rounding. Then
   both are kept, even if the tolerance is met.

@@ -9,6 +9,10 @@ import ./vectors
 // How far rounding may move a column in one step, as a fraction of its length.
 const rounding = 8.0 * F64.epsilon()
 
+// Rounding grows with the weights, so on a nearly dependent basis it can hide all that a column
+// adds. Any weight that's well over 1 shows the way to a better basis.
+const large_weight = 2.0
+
 // A column is stored divided by 2^exponent, and its two lengths are in those units too.
 type Column { values: List<F64>, exponent: Int, length: F64, leftover: F64 }
 
@@ -188,6 +192,77 @@ internal fn Factoring.remove(edit self, index: Int) {
   }
 
   for edit column in @columns { column.leftover = column.leftover.hypot(column.values[rank]) }
+}
+
+// Puts one column in the basis in place of another, and says whether that made the volume grow. It
+// grows by at least the weight of the one on the other, unless that weight was only rounding. Then
+// the old column is put back if it can be.
+internal fn Factoring.replace(edit self, outgoing: Int, incoming: Int) -> Bool {
+  proved require @basis.has(outgoing) and 0 <= incoming < @total()
+
+  claim never panics
+  claim @total() == (old self).total()
+  claim every index in @basis {
+    index == incoming or ((old @basis).has(index) and not (result and index == outgoing))
+  }
+
+  claim if result {
+    @basis.size == (old @basis).size and @volume_rank() > (old self).volume_rank()
+  }
+
+  before = @volume_rank()
+  @remove(outgoing)
+  if @add(incoming) and @volume_rank() > before { return true }
+  _ = @add(outgoing)
+  false
+}
+
+// Puts the candidate with the largest weight in the basis, in place of the column that the weight
+// is on, if it's a large one. Returns that candidate if the basis is the better for it.
+internal fn Factoring.trade_in(edit self, candidates: [Int]) -> Int? {
+  proved require every index in candidates { 0 <= index < @total() }
+
+  claim never panics
+  claim @total() == (old self).total()
+  claim every index in @basis { candidates.has(index) or (old @basis).has(index) }
+  claim if result is some(incoming) {
+    candidates.has(incoming)
+      and (every index in @basis { index == incoming or (old @basis).has(index) })
+      and @basis.size == (old @basis).size
+      and @volume_rank() > (old self).volume_rank()
+  }
+
+  var heaviest: (Int, Int)? = none, largest = large_weight
+  for index in candidates {
+    for at, weight in @weights(index) {
+      if weight.abs() > largest {
+        heaviest = (@basis[at], index)
+        largest = weight.abs()
+      }
+    }
+  }
+
+  (outgoing, incoming) = try heaviest
+  if @replace(outgoing, incoming) { incoming } else { none }
+}
+
+// Makes the basis span these columns, including those that only seem to add nothing to it.
+internal fn Factoring.cover(edit self, indexes: [Int]) {
+  proved require every index in indexes { 0 <= index < @total() }
+
+  claim never panics
+  claim @total() == (old self).total()
+  claim every index in @basis { indexes.has(index) or (old @basis).has(index) }
+
+  loop {
+    decreases (@row_count - @basis.size, u64.max_value() - @volume_rank())
+
+    if @best(indexes) is some(index) {
+      _ = @add(index)
+    } else if @trade_in(indexes) is none {
+      return
+    }
+  }
 }
 
 // Returns an integer that's larger for a larger volume, and so can't grow forever.

@@ -37,8 +37,8 @@ internal fn choose(
     }
   }
 
-  claim before Search.keep_outright(state, kept) {
-    every index in kept {
+  claim before Search.keep_outright(state, wanted) {
+    every index in wanted {
       state.wants(readings, index, request.tolerance) and not state.factoring.adds_something(index)
     }
   }
@@ -164,12 +164,7 @@ fn Search.new(readings: Table, take roles: List<Role>) -> Search {
   claim result.roles == old roles
 
   var search = Search { roles, factoring: Factoring.new(readings) }
-  given = search.chosen()
-  for _ in given {
-    index = search.factoring.best(given) else break
-    _ = search.factoring.add(index)
-  }
-
+  search.factoring.cover(search.chosen())
   search
 }
 
@@ -217,21 +212,24 @@ fn Search.pick(edit self, index: Int) {
   _ = @factoring.add(index)
 }
 
-// Chooses columns that add nothing. That's how one meets a tolerance that's finer than rounding,
-// and how a shortfall uses up the rest.
-fn Search.keep_outright(edit self, kept: [Int]) {
-  proved require not kept.is_empty() and every index in kept { @roles.get(index) is some(:spare) }
+// Chooses among columns that seem to add nothing. If one makes a better basis, that may show what
+// the rest add, so it's kept alone. Otherwise all are, which is how they meet a tolerance that's
+// finer than rounding, and how a shortfall uses up the rest.
+fn Search.keep_outright(edit self, wanted: [Int]) {
+  proved require not wanted.is_empty()
+  proved require every index in wanted { @roles.get(index) is some(:spare) }
 
   claim keeps_limits(old @roles, @roles) and spares(@roles) < spares(old @roles)
-  claim every index in 0..@roles.size {
-    @roles[index] == if kept.has(index) { Role.picked } else { (old @roles)[index] }
-  }
+  claim every index in 0..@roles.size { wanted.has(index) or @roles[index] == (old @roles)[index] }
 
+  kept: List<Int> = if @factoring.trade_in(wanted) is some(index) { [index] } else { wanted.list() }
   for at, index in kept {
     invariant if at == 0 { @roles == old @roles } else { spares(@roles) < spares(old @roles) }
 
     @roles[index] = :picked
   }
+
+  @factoring.cover(@chosen())
 }
 
 // Returns every column's weights, once no swap is called for.
@@ -319,9 +317,8 @@ spec fn Search.calls_for(self, exchange: Exchange, weights: [List<F64>], limit: 
   }
 }
 
-// A swap multiplies the volume of the basis by at least the weight that called for it, so swaps
-// can't go round in a circle. If the volume doesn't grow, the weight was over the limit only by
-// rounding, and both columns are kept.
+// A swap has to grow the volume of the basis, so swaps can't go round in a circle. If rounding
+// hides that growth, both columns are kept.
 fn Search.swap(edit self, exchange: Exchange) {
   proved require @allows(exchange) and @factoring.basis.has(exchange.outgoing)
 
@@ -332,13 +329,11 @@ fn Search.swap(edit self, exchange: Exchange) {
     index == exchange.incoming or index == exchange.outgoing or @roles[index] == (old @roles)[index]
   }
 
-  before = @factoring.volume_rank()
-  @factoring.remove(exchange.outgoing)
   @roles[exchange.incoming] = :picked
-  if @factoring.add(exchange.incoming) and @factoring.volume_rank() > before {
+  if @factoring.replace(exchange.outgoing, exchange.incoming) {
     @roles[exchange.outgoing] = :spare
   } else {
-    _ = @factoring.add(exchange.outgoing)
+    @factoring.cover(@chosen())
   }
 }
 
