@@ -65,6 +65,17 @@ pub fn smooth(rows: Size, columns: Size, width: F64) -> List<List<F64>> {
   })
 }
 
+// Kahan's table, on which picking alone takes the columns in order, and the weights grow
+// exponentially.
+pub fn kahan(size: Size) -> List<List<F64>> {
+  List.filled_by(size, column => {
+    List.filled_by(size, row => {
+      value = if row == column { 1.0 } else if row < column { -0.6 } else { 0.0 }
+      value * (0.8).powi(row) * (0.999).powi(column)
+    })
+  })
+}
+
 // Keeps picking the allowed column with the largest error, until no error is over the tolerance or
 // no allowed column is left.
 pub fn pick(

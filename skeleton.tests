@@ -81,6 +81,21 @@ test "rows and columns can each be required or barred" (seed: Int) {
   expect not [2, 3, 8].any(row => found.rows.chosen.has(row))
 }
 
+test "requiring a run of neighboring rows doesn't bring in every other" {
+  readings = Table.from_rows(plain.smooth(30, 70, 0.25))
+  outcome = choose_both(readings, Request { tolerance: 1e-4 }, List.filled_by(9, row => row))
+  found = checked(readings, 1e-4, outcome)
+  expect outcome is :met(_)
+  expect found.rows.chosen.size <= 9 + found.columns.chosen.size
+}
+
+test "rows that add something only after a swap are picked too" {
+  rows = plain.kahan(60)
+  readings = Table.from_rows(rows + rows)
+  found = checked(readings, 1e-9, choose_both(readings, Request { tolerance: 1e-9 }))
+  expect found.rows.chosen.size == found.columns.chosen.size
+}
+
 test "a barred row that's out of reach is a shortfall only if it's over the tolerance" {
   readings = Table.from_rows([[9.0, 0.0], [8.0, 0.0], [7.0, 0.0], [0.0, 2.0]])
   tight = choose_both(readings, Request { tolerance: 0.5 }, barred_rows: [3])

@@ -212,17 +212,6 @@ test "a column that isn't there, or is both required and barred, is refused" {
   }) fails :required_and_barred(1)
 }
 
-// Kahan's table, on which picking alone takes the columns in order, and the weights grow
-// exponentially.
-fn kahan(size: Size) -> Table {
-  Table.from_columns(List.filled_by(size, column => {
-    List.filled_by(size, row => {
-      value = if row == column { 1.0 } else if row < column { -0.6 } else { 0.0 }
-      value * (0.8).powi(row) * (0.999).powi(column)
-    })
-  }))
-}
-
 // A column that's a copy of an allowed one is always in reach. And a table needs no more columns,
 // besides the required ones, than it takes to rebuild it almost exactly.
 fn expect_nothing_hidden(columns: List<List<F64>>, copied: Int, request: Request) {
@@ -239,7 +228,7 @@ test "nearly dependent columns hide no others, whichever are required" (seed: In
   total = rng.between(40, 80)
   columns = match each(0, 1) {
     0 => plain.smooth(30, total, 0.1 + 0.3 * rng.float())
-    else => kahan(total).columns
+    else => plain.kahan(total)
   }
 
   for _ in 0..5 {
@@ -256,7 +245,7 @@ fn largest_weight(found: Selection) -> F64 {
 }
 
 test "swaps tame the weights of Kahan's table" {
-  readings = kahan(30)
+  readings = Table.from_columns(plain.kahan(30))
   tolerance = 3e-4
   expect largest_weight(met(readings, Request { tolerance, max_weight: no_swaps })) > 100_000.0
 
@@ -267,7 +256,7 @@ test "swaps tame the weights of Kahan's table" {
 }
 
 test "a swap never moves a required column out or a barred one in" {
-  readings = kahan(30)
+  readings = Table.from_columns(plain.kahan(30))
   expect met(readings, Request { tolerance: 3e-4 }).omitted[0].index == 0
   expect met(readings, Request { tolerance: 3e-4, required: [0] }).omitted[0].index == 1
   expect met(readings, Request { tolerance: 3e-4, barred: [29] }).omitted[0].index == 29
