@@ -1,3 +1,4 @@
+import random
 import ./plain
 import ./standins { choose_both, choose_columns }
 
@@ -94,6 +95,25 @@ test "rows that add something only after a swap are picked too" {
   readings = Table.from_rows(rows + rows)
   found = checked(readings, 1e-9, choose_both(readings, Request { tolerance: 1e-9 }))
   expect found.rows.chosen.size == found.columns.chosen.size
+}
+
+test "each chosen column needs at most one row besides the required ones" (seed: Int) {
+  var rng = random.new(seed)
+  total = rng.between(40, 80)
+  rows = match each(0, 1) {
+    0 => plain.smooth(30, total, 0.1 + 0.3 * rng.float())
+    else => plain.kahan(total)
+  }
+
+  readings = Table.from_rows(rows + rows)
+  for _ in 0..3 {
+    first = rng.below(total / 4)
+    required = List.filled_by(rng.below(total / 3), at => first + at)
+    max_weight = [1.001, 1.1, F64.infinity()][rng.below(3)]
+    outcome = choose_both(readings, Request { tolerance: 1e-8, max_weight }, required)
+    :met(found) = outcome else panic("the tolerance wasn't met")
+    expect found.rows.chosen.size <= required.size + found.columns.chosen.size
+  }
 }
 
 test "a barred row that's out of reach is a shortfall only if it's over the tolerance" {
