@@ -37,5 +37,6 @@
 - A tolerance that's finer than rounding, such as 0, is met by choosing every column that misses it.
 - If a weight is over `max_weight` only by rounding, both columns are kept in place of a swap.
 - An error is infinite if rebuilding that column overflows.
-- If the columns of `choose_both` meet the tolerance and its few rows don't, it takes every allowed
-  row before it reports a shortfall. If the columns fall short, it keeps just the few.
+- If the columns of `choose_both` meet the tolerance and its few rows don't, it tries again with up
+  to one row for each column besides the required rows, chosen as if none were required. Failing
+  that, it takes every allowed row. If the columns fall short, it keeps just the few.

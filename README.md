@@ -120,7 +120,8 @@ and exact sums:
   is made, and how many rows `choose_both` takes.
 
 On generated tables whose required columns are nearly dependent, it's tested that a barred copy of an
-allowed column is met, and that no more are kept than the required ones and the table's rank.
+allowed column is met, and that no more are kept than the required ones and the table's rank. With
+such rows, `choose_both` is tested to add at most one row for each chosen column.
 
 These are tested on examples:
 - That a swap gives up the old column, unless the weight was over the limit only by rounding. Then

@@ -107,15 +107,35 @@ internal fn span(readings: Table, max_weight: F64, take roles: List<Role>) -> Se
   }
 
   var search = Search.new(readings, roles)
-  while search.factoring.best(search.spare()) is some(index) {
+  loop {
     invariant keeps_limits(old roles, search.roles) and spares(search.roles) <= spares(old roles)
     decreases spares(search.roles)
 
+    spec spares_before = spares(search.roles)
+
+    while search.factoring.best(search.spare()) is some(index) {
+      invariant keeps_limits(old roles, search.roles) and spares(search.roles) <= spares_before
+      decreases spares(search.roles)
+
+      search.pick(index)
+    }
+
+    // Smaller weights can show that a column adds something after all.
+    weights = search.swap_until_small(max_weight)
+    index = search.factoring.best(search.spare())
+      else return Selection.measure(readings, search.chosen(), weights)
     search.pick(index)
   }
+}
 
-  weights = search.swap_until_small(max_weight)
-  Selection.measure(readings, search.chosen(), weights)
+// Returns allowed columns that span the other allowed ones with small weights, whichever are
+// required.
+internal fn steady_basis(readings: Table, roles: [Role]) -> List<Int> {
+  proved require roles.size == readings.columns.size
+
+  var factoring = Factoring.new(readings)
+  factoring.cover(List.filled_by(roles.size, index => index).filter(at => roles[at] is not :barred))
+  factoring.basis
 }
 
 // No column has become required or barred, or has stopped being so.

@@ -1,3 +1,5 @@
+import ./plain
+
 // Starts a search in which these columns have been picked, and the others are spare.
 fn picked(columns: List<List<F64>>, indexes: [Int]) -> Search {
   roles =
@@ -29,4 +31,10 @@ test "a swap that doesn't grow the volume keeps both columns, and rebuilds from 
   search.swap(Exchange { outgoing: 0, incoming: 1 })
   expect search.chosen() == [0, 1]
   expect search.all_weights()[2].map(weight => weight.round_to(12)) == [0.5, 0.25]
+}
+
+test "spanning goes on after swaps, until no column adds anything" {
+  columns = plain.kahan(60)
+  found = span(Table.from_columns(columns + columns), 1.1, List.filled(120, Role.spare))
+  expect found.worst_error() < 1e-14
 }

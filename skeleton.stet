@@ -62,6 +62,15 @@ internal fn choose(
   if few.meets(request.tolerance) { return :met(few) }
   if outcome is :shortfall(_) { return :shortfall(few) }
 
+  // If the few are nearly dependent, as required ones may be, their weights magnify that rounding.
+  basis = search.steady_basis(strip, row_roles)
+  with_basis = List.filled_by(row_roles.size, row => {
+    if row_roles[row] is :spare and basis.has(row) { Role.picked } else { row_roles[row] }
+  })
+
+  more = Skeleton.measure(readings, columns, search.span(strip, request.max_weight, with_basis))
+  if more.meets(request.tolerance) { return :met(more) }
+
   // Either a barred row is out of the others' reach, or the tolerance has no room for that
   // rounding.
   all_allowed = row_roles.map(role => if role is :spare { Role.picked } else { role })
