@@ -55,6 +55,12 @@ test "a faint but real difference adds something" {
   expect factor([[1.0, 1.0], [1.0, 1.0 + 1e-12]], [0]).adds_something(1)
 }
 
+test "a few roundings add nothing, and a few dozen do" {
+  factoring = factor([[1.0, 0.0], [1.0, 10.0 * F64.epsilon()], [1.0, 50.0 * F64.epsilon()]], [0])
+  expect not factoring.adds_something(1)
+  expect factoring.adds_something(2)
+}
+
 test "adding and removing columns in any order keeps to least squares" (
   seed: Int,
   steps: List<u8>,
