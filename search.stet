@@ -37,13 +37,18 @@ internal fn choose(
     }
   }
 
+  // Columns are kept outright on the same terms, and only when no pick can be made.
   claim before Search.keep_outright(state, wanted) {
-    every index in wanted {
-      state.wants(readings, index, request.tolerance) and not state.factoring.adds_something(index)
+    every index in 0..state.roles.size {
+      if state.wants(readings, index, request.tolerance) {
+        not state.factoring.adds_something(index)
+      } else {
+        not wanted.has(index)
+      }
     }
   }
 
-  // Nor is one swapped in, except for a weight that's over the caller's limit.
+  // A column is swapped in only for a weight that's over the caller's limit.
   claim before Search.swap(state, exchange) {
     state.calls_for(exchange, state.all_weights(), request.max_weight)
   }
