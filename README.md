@@ -61,7 +61,7 @@ demo/main.stet maps the 20 thermometers worth keeping in a hall of 500. Build it
 |-|-|
 | `tolerance` | The largest error that any one column may have. An error is the root mean square of the misses on the past readings, in their own units. |
 | `required`, `barred` | Indexes that must be chosen, and that can't be. They count from 0, and are empty by default. |
-| `max_weight` | Choices are swapped until no weight is further from 0 than this. It's 1.1 by default, and must be over 1. Weights on a required column or for a barred one have no limit, since no swap can reach them. |
+| `max_weight` | Choices are swapped until no weight is further from 0 than this. It's 1.1 by default, and must be over 1. Weights on a required column or for a barred one have no limit, and can be huge if required columns are nearly alike. |
 
 The weights are those of least squares, with no constant term. To get one, add a required column of
 ones. If the columns are in different units, first divide each by the error that you'd accept in it,
@@ -70,7 +70,8 @@ k rows can be fitted perfectly by k columns.
 
 It picks by QR factoring with column pivoting, and swaps as a strong rank-revealing QR does. On one
 core, choosing 20 of 500 columns took 0.1 s with 10,000 rows, and 7 s with 525,600. It works on one
-copy of the table, or two for `choose_rows`.
+copy of the table, or two for `choose_rows`. The result has a weight for each pair of a chosen index
+and an omitted one, so it's large if there are many of both, as in a shortfall with many rows barred.
 
 ## What's proved
 
@@ -83,9 +84,10 @@ For `choose_columns` and `choose_rows`:
   taking the root mean square of that column's misses.
 - `:met` means that every reported error is within the tolerance. `:shortfall` means that one isn't,
   and that every allowed index is chosen. `unmet` names exactly those that aren't.
-- An index is picked only if it measures over the tolerance or a barred one does, before or after a
-  swap. Of those that add anything, it's the one estimated to add the most.
-- An index that adds nothing is kept on the same terms.
+- An index is picked, or kept though it adds nothing, only if it measures over the tolerance at that
+  point or a barred one does.
+- Each pick takes one of those indexes: of the ones that add anything, the one estimated to add the
+  most. One that adds nothing is kept only when none of them adds anything.
 - No weight is over `max_weight`, apart from those on a required index or for a barred one. A swap is
   made only for a weight that's over it.
 - A request is refused only for a bad tolerance or `max_weight`, or for an index that's outside the
@@ -124,8 +126,9 @@ allowed column is met, and that no more are kept than the required ones and the 
 such rows, `choose_both` is tested to add at most one row for each chosen column.
 
 These are tested on examples:
-- That a swap gives up the old column, unless the weight was over the limit only by rounding. Then
-  both are kept, even if the tolerance is met.
+- That a swap gives up the old column, unless rounding hides the gain. Then both are kept, even if
+  the tolerance is met.
+- That `choose_both` picks rows until none adds anything.
 - That a tie goes to the lowest index.
 - That a skeleton's cells outside the core are those that its `rows` and `columns` rebuild.
 - That 500 sensors driven by 20 signals come down to 20, which rebuild readings that the search never

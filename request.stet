@@ -11,7 +11,7 @@ pub data Request {
   barred: List<Int> = [],
 
   // Choices are swapped until no weight is further from 0 than this, apart from those on a required
-  // column or for a barred one, which no swap can reach. It must be over 1, since one of two equal
+  // column or for a barred one, which no swap moves. It must be over 1, since one of two equal
   // columns needs a weight of 1 on the other. Infinity turns swapping off.
   max_weight: F64 = 1.1,
 }
