@@ -253,8 +253,6 @@ fn Search.keep_outright(edit self, wanted: [Int]) {
 
     @roles[index] = :picked
   }
-
-  @factoring.cover(@chosen())
 }
 
 // Returns every column's weights, once no swap is called for.
