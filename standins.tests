@@ -180,6 +180,52 @@ test "a barred column is rebuilt from a weaker one" {
   expect found.omitted[0].weights[0].is_near(10.0, 1e-12)
 }
 
+// Chooses with list 3 barred and a tolerance of 1, which goes the same for columns and for rows.
+fn choose_for_barred(lists: List<List<F64>>) -> Outcome<Selection> {
+  request = Request { tolerance: 1.0, barred: [3] }
+  outcome = choose_columns(Table.from_columns(lists), request)
+  expect choose_rows(Table.from_rows(lists), request) == outcome
+  outcome
+}
+
+fn rounded(values: [F64]) -> List<F64> { values.map(value => value.round_to(12)) }
+
+const quiet_columns: List<List<F64>> = [
+  [1.8, 0.0, 0.0, 0.0],
+  [0.0, 1.6, 0.0, 0.0],
+  [0.0, 0.0, 1.2, 0.0],
+]
+
+test "a barred column brings in the one that helps it, and not the louder ones" {
+  :met(found) = choose_for_barred(quiet_columns + [[0.0, 0.0, 6.0, 0.0]]) else panic("not met")
+  expect found.chosen == [2]
+  expect rounded(found.omitted[2].weights) == [5.0]
+  expect rounded(found.omitted.map(column => column.error)) == [0.9, 0.8, 0.0]
+}
+
+test "an allowed column that misses is picked as well as a barred one's helper" {
+  outcome = choose_for_barred(quiet_columns + [[0.0, 0.0, 6.0, 0.0], [0.0, 0.0, 0.0, 8.0]])
+  expect outcome is :met(found) and found.chosen == [2, 4]
+}
+
+test "a barred column's helper that's swapped out is picked again" {
+  :met(found) = choose_for_barred([
+    [1.8, 0.0, 0.0, 0.0],
+    [0.0, 0.0, 1.0, 0.0],
+    [0.0, 1.0, 1.5, 0.0],
+    [0.0, 0.0, 6.0, 0.0],
+  ]) else panic("not met")
+
+  expect found.chosen == [1, 2]
+  expect rounded(found.omitted[1].weights) == [6.0, 0.0]
+}
+
+test "a barred column that's out of reach uses up even those that don't help it" {
+  :shortfall(found) = choose_for_barred(quiet_columns + [[0.0, 0.0, 6.0, 4.0]]) else panic("met")
+  expect found.chosen == [0, 1, 2]
+  expect found.omitted[0].error.is_near(2.0, 1e-12)
+}
+
 test "a shortfall uses every allowed column, and names the ones that miss" {
   readings = Table.from_columns([[1.0, 1.0], [2.0, 2.0], [5.0, -1.0], [3.0, 3.0]])
   found = shortfall(readings, Request { tolerance: 0.1, barred: [2, 3] })
