@@ -76,8 +76,8 @@ pub fn kahan(size: Size) -> List<List<F64>> {
   })
 }
 
-// Keeps picking the allowed column with the largest error, until no error is over the tolerance or
-// no allowed column is left.
+// Keeps picking until no error is over the tolerance or no allowed column is left. It takes the
+// allowed column with the largest error if that misses, and otherwise a barred one's best helper.
 pub fn pick(
   columns: [List<F64>],
   tolerance: F64,
@@ -90,8 +90,21 @@ pub fn pick(
     if left.all(error => error <= tolerance) { return chosen.sorted() }
 
     best = spares(columns, chosen, barred).max_by(index => left[index]) else return chosen.sorted()
-    chosen.push(best)
+    chosen.push(if left[best] > tolerance { best } else { best_helper(columns, chosen, barred) })
   }
+}
+
+// Tries each allowed column, and returns the one that leaves the worst barred one the least error.
+fn best_helper(columns: [List<F64>], chosen: [Int], barred: [Int]) -> Int {
+  left = errors(columns, chosen)
+  worst = first_of_least(barred.sorted(), index => -left[index])
+  first_of_least(spares(columns, chosen, barred), index => errors(columns, chosen + [index])[worst])
+}
+
+// Values that are this close are a tie, which only rounding has parted.
+fn first_of_least(indexes: [Int], value: fn(Int) -> F64) -> Int {
+  least = indexes.map(value).min() else panic("there's no index")
+  indexes.first_where(index => value(index) <= least + 1e-11) else panic("a value isn't a number")
 }
 
 fn spares(columns: [List<F64>], chosen: [Int], barred: [Int]) -> List<Int> {

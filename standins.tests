@@ -345,6 +345,32 @@ test "picking and swapping together match the plain way" (seed: Int) {
   }
 }
 
+test "loud barred columns are helped the plain way" (seed: Int) {
+  barred: List<Int> = each([4], [9, 0, 6])
+  var columns = plain.mixtures(seed, each(6, 16), 12, 5, 0.05)
+  for index in barred { columns[index] = columns[index].map(value => 10.0 * value) }
+
+  request = Request { tolerance: each(1.5, 4.0), barred, max_weight: each(1.1, no_swaps) }
+  found = match choose_columns(Table.from_columns(columns), request) {
+    :met(selection) | :shortfall(selection) => selection
+  }
+
+  expect found.chosen == plain.choose(columns, request.tolerance, request.max_weight, [], barred)
+}
+
+test "a barred sensor with a source of its own costs just the neighbor that sees it" (seed: Int) {
+  var rng = random.new(seed)
+  var sensors = plain.mixtures(seed, 80, 60, 4, 0.01)
+  request = Request { tolerance: 0.1, barred: [7] }
+  usual = met(Table.from_columns(sensors), request).chosen.size
+
+  source = List.filled_by(80, _ => rng.normal())
+  sensors[7] = List.filled_by(80, row => sensors[7][row] + 0.3 * source[row])
+  sensors.push(source.map(value => 0.01 * value))
+  found = met(Table.from_columns(sensors), request)
+  expect found.chosen.has(60) and found.chosen.size <= usual + 2
+}
+
 test "when a swap spoils the tolerance, picking resumes and again stops as soon as it's met" {
   var spoiled = 0
   for seed in 0..100 {
