@@ -4,10 +4,10 @@
 - **What is a column's error?** We take the root mean square of the differences between its past
   readings and their rebuilt values, in the readings' own units. One tolerance applies to each
   omitted column by itself, barred ones included. A single reading can be off by more.
-- **Which column "adds the most"?** We take the allowed one with the largest part that the chosen
-  ones can't rebuild, as pivoted factoring does. The selection isn't always the smallest that would
-  do. If only a faint column can rebuild a barred one, every louder one is picked first, which can
-  mean 501 columns where 21 would do. The alternative is to pick by what helps the barred column.
+- **Does an allowed column that misses only by rounding hold up help for a barred one?** We say no.
+  Picks go to the barred column as soon as the allowed one that would add the most meets the
+  tolerance. Otherwise a pair of microsecond clocks would bring in every sensor that's louder than
+  the helper. The column that misses is still kept in the end.
 - **How small is a small weight?** At most `max_weight`, which the caller may set. No swap moves a
   required column out or a barred one in, so weights on the first and for the second have no limit,
   even if another choice would shrink them. Two required columns that agree to six decimal places
@@ -42,9 +42,12 @@
 8. Chosen together, the columns are those that I'd get alone, rules 1, 2 and 6 go for the rows, and
    the core is my own cells.
 9. Every call to choose ends, without a panic.
+10. When only barred columns miss, each pick is the allowed column that helps the worst of them most.
 
 ## Other rules
-- Of columns that add equally much, the one with the lowest index is picked.
+- Of columns that add or help equally much, the one with the lowest index is picked. Of barred ones
+  with equal errors, the lowest is helped. Among helpers and among barred columns, a difference that
+  rounding could explain is a tie.
 - An index may be named twice in `required` or in `barred`.
 - A chosen column that only repeats other chosen ones, to within rounding, gets weights of 0. That
   may be a required one, and the ones that it repeats may have been picked later.

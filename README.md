@@ -68,6 +68,12 @@ ones. If the columns are in different units, first divide each by the error that
 and ask for a tolerance of 1. Use many more rows than the columns that you expect to keep, since any
 k rows can be fitted perfectly by k columns.
 
+While an allowed column misses the tolerance, each pick is the allowed one with the largest error.
+Once only barred ones miss, it's the one that most lowers the error of the worst of them. That helper
+is still held to `max_weight`. If it's so faint that another allowed column has a larger weight on
+it, as even that column's noise can, it's swapped out and has to be picked again. So a very faint
+helper can cost many more columns, up to every allowed one. Requiring it avoids that.
+
 It picks by QR factoring with column pivoting, and swaps as a strong rank-revealing QR does. On one
 core, choosing 20 of 500 columns took 0.1 s with 10,000 rows, and 7 s with 525,600. It works on one
 copy of the table, or two for `choose_rows`. The result has a weight for each pair of a chosen index
@@ -86,8 +92,12 @@ For `choose_columns` and `choose_rows`:
   and that every allowed index is chosen. `unmet` names exactly those that aren't.
 - An index is picked, or kept though it adds nothing, only if it measures over the tolerance at that
   point or a barred one does.
-- Each pick takes one of those indexes: of the ones that add anything, the one estimated to add the
-  most. One that adds nothing is kept only when none of them adds anything.
+- Each pick adds something, and is of one of two kinds. Either it misses, and has the largest
+  estimated error of the allowed indexes that miss and add anything. Or the allowed index that would
+  add the most meets the tolerance and a barred one misses. Then, by the estimates and to within
+  rounding, no barred index that misses is worse than the one that's helped, and no allowed one that
+  adds anything would help it more.
+- An index that adds nothing is kept only when none that could be picked adds anything.
 - No weight is over `max_weight`, apart from those on a required index or for a barred one. A swap is
   made only for a weight that's over it.
 - A request is refused only for a bad tolerance or `max_weight`, or for an index that's outside the
@@ -118,6 +128,8 @@ and exact sums:
   column's misses.
 - That the estimates and the weights are those of least squares on all the chosen columns, and that
   "adds anything" tells a real difference from rounding.
+- That the estimate of how much one column helps another is right, and that a tie between helpers,
+  or between barred columns, goes to the lowest index.
 - That the whole search chooses what a plain one does, with and without swaps. That covers which swap
   is made, and how many rows `choose_both` takes.
 

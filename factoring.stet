@@ -16,6 +16,18 @@ const large_weight = 2.0
 // A column is stored divided by 2^exponent, and its two lengths are in those units too.
 type Column { values: List<F64>, exponent: Int, length: F64, leftover: F64 }
 
+// Where a value may lie, given rounding. Two values tie unless one's bounds are wholly above the
+// other's.
+internal data Bounds { low: F64, high: F64 }
+
+fn Bounds.around(value: F64, doubt: F64) -> Bounds {
+  claim not (result.low > result.high)
+
+  Bounds { low: value - doubt.abs(), high: value + doubt.abs() }
+}
+
+type Helper { index: Int, left: Bounds }
+
 internal type Factoring {
   row_count: Size,
   columns: List<Column>,
@@ -163,6 +175,92 @@ internal fn Factoring.best(self, candidates: [Int]) -> Int? {
   }
 
   none
+}
+
+internal fn Factoring.error_bounds(self, index: Int) -> Bounds {
+  require 0 <= index < @columns.size
+
+  claim never panics
+  claim not (result.low > result.high)
+
+  column = @columns[index]
+  doubt = (rounding * column.length / F64(@row_count).sqrt()).ldexp(column.exponent)
+  Bounds.around(@estimate(index), doubt)
+}
+
+// Returns the candidate with the largest error, or the first of them if they tie.
+internal fn Factoring.worst(self, candidates: [Int]) -> Int? {
+  proved require every index in candidates { 0 <= index < @total() }
+
+  claim never panics
+  claim if result is some(index) { candidates.has(index) } else { candidates.is_empty() }
+  claim every other in candidates {
+    result is some(index) and not (@error_bounds(other).low > @error_bounds(index).high)
+  }
+
+  var floor = -F64.infinity()
+  for at, index in candidates {
+    invariant every other in candidates[..at] { not (@error_bounds(other).low > floor) }
+    invariant floor == -F64.infinity()
+      or any other in candidates { @error_bounds(other).low == floor }
+
+    low = @error_bounds(index).low
+    if low > floor { floor = low }
+  }
+
+  candidates.first_where(index => not (floor > @error_bounds(index).high))
+}
+
+// Returns what would be left over of `target`, in its stored units, with `helper` in the basis too.
+internal fn Factoring.leftover_with(self, target: Int, helper: Int) -> Bounds {
+  require 0 <= target < @columns.size and 0 <= helper < @columns.size
+
+  claim never panics
+  claim not (result.low > result.high)
+
+  column = @columns[target]
+  source = @columns[helper]
+  if source.leftover == 0.0 {
+    return Bounds.around(column.leftover, rounding * column.length)
+  }
+
+  rank = @basis.size
+  along = vectors.dot(column.values[rank..], source.values[rank..]) / source.leftover
+  weight = along / source.leftover
+
+  // Subtracting a square is quicker, but would lose a length that's far below the old one.
+  leftover = if along.abs() < 0.5 * column.leftover {
+    ((column.leftover - along) * (column.leftover + along)).sqrt()
+  } else {
+    var rest = copy column.values[rank..]
+    vectors.add_multiple(edit rest, -weight, source.values[rank..])
+    vectors.length(rest)
+  }
+
+  Bounds.around(leftover, rounding * (column.length + weight.abs() * source.length))
+}
+
+// Returns the candidate that most lowers the error of `target`, or the first of them if they tie.
+// Those that add nothing are passed over, since only their rounding could seem to help.
+internal fn Factoring.best_helper(self, target: Int, candidates: [Int]) -> Int? {
+  proved require 0 <= target < @total()
+  proved require every index in candidates { 0 <= index < @total() }
+
+  claim never panics
+  claim if result is some(index) { candidates.has(index) and @adds_something(index) }
+  claim every other in candidates {
+    if @adds_something(other) {
+      result is some(index)
+        and not (@leftover_with(target, index).low > @leftover_with(target, other).high)
+    }
+  }
+
+  helpers = candidates.map(index => Helper { index, left: @leftover_with(target, index) })
+  ranked = helpers.sorted_by(helper => helper.left.high)
+  ceiling = (try ranked.first_where(helper => @adds_something(helper.index))).left.high
+  helpers.first_where(
+    helper => not (helper.left.low > ceiling) and @adds_something(helper.index)
+  )?.index
 }
 
 // Takes a column out of the basis. Those after it move up, and Givens rotations make them

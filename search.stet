@@ -30,11 +30,10 @@ internal fn choose(
   // none is picked once the tolerance is met, whether or not there have been swaps.
   claim before Search.pick(state, index) { state.wants(readings, index, request.tolerance) }
 
-  // Of the columns that could be picked, it's the one that adds the most.
+  // It's the loudest of the columns that miss, or else the best helper of the worst barred one.
   claim before Search.pick(state, index) {
-    every other in 0..state.roles.size {
-      if state.wants(readings, other, request.tolerance) { not state.adds_more(other, index) }
-    }
+    state.is_loudest_miss(readings, index, request.tolerance)
+      or state.is_best_help(readings, index, request.tolerance)
   }
 
   // Columns are kept outright on the same terms, and only when no pick can be made.
@@ -69,17 +68,37 @@ internal fn choose(
 
     // A swap can push an error back over the tolerance, so the measuring comes after.
     weights = search.swap_until_small(request.max_weight)
+
+    // A faint helper can be swapped out again and again, and measuring all each time would be slow.
+    if search.obvious_pick(readings, request.tolerance) is some(index) {
+      search.pick(index)
+      continue
+    }
+
     found = Selection.measure(readings, search.chosen(), weights)
     unmet = found.unmet(request.tolerance)
     if unmet.is_empty() { return :met(found) }
     if not search.roles.has(:spare) { return :shortfall(found) }
 
+    prove every index in 0..search.roles.size {
+      unmet.has(index) == search.misses(readings, index, request.tolerance)
+    }
+
     // A spare column that misses can be chosen itself, but a barred one may need any of them.
-    wanted = if unmet.any(index => search.roles[index] is :barred) { search.spare() } else { unmet }
-    if search.factoring.best(wanted) is some(index) {
+    worst = search.factoring.worst(unmet.filter(index => search.roles[index] is :barred))
+    if worst is some(target) {
+      prove search.is_worst_barred(readings, target, request.tolerance)
+
+      if search.factoring.best_helper(target, search.spare()) is some(index) {
+        prove search.helps_most(index, target)
+        search.pick(index)
+      } else {
+        search.keep_outright(search.spare())
+      }
+    } else if search.factoring.best(unmet) is some(index) {
       search.pick(index)
     } else {
-      search.keep_outright(wanted)
+      search.keep_outright(unmet)
     }
   }
 }
@@ -176,6 +195,43 @@ spec fn Search.adds_more(self, first: Int, second: Int) -> Bool {
     and @factoring.estimate(first) > @factoring.estimate(second)
 }
 
+// The column misses, and no other that does adds more. If a barred one misses too, none at all
+// does.
+spec fn Search.is_loudest_miss(self, readings: Table, index: Int, tolerance: F64) -> Bool {
+  @misses(readings, index, tolerance) and every other in 0..@roles.size {
+    if @wants(readings, other, tolerance) { not @adds_more(other, index) }
+  }
+}
+
+// The loudest spare column meets the tolerance, and this one does the most for the worst barred
+// one.
+spec fn Search.is_best_help(self, readings: Table, index: Int, tolerance: F64) -> Bool {
+  (@factoring.best(@spare()) is some(loudest) and not @misses(readings, loudest, tolerance))
+    and any target in 0..@roles.size {
+      @is_worst_barred(readings, target, tolerance) and @helps_most(index, target)
+    }
+}
+
+spec fn Search.is_worst_barred(self, readings: Table, index: Int, tolerance: F64) -> Bool {
+  @roles.get(index) is some(:barred)
+    and @misses(readings, index, tolerance)
+    and every other in 0..@roles.size {
+      if @roles[other] is :barred and @misses(readings, other, tolerance) {
+        not (@factoring.error_bounds(other).low > @factoring.error_bounds(index).high)
+      }
+    }
+}
+
+// No spare column that adds something would leave the target less error, beyond rounding.
+spec fn Search.helps_most(self, index: Int, target: Int) -> Bool {
+  0 <= index < @roles.size and 0 <= target < @roles.size and every other in 0..@roles.size {
+    if @roles[other] is :spare and @factoring.adds_something(other) {
+      not (@factoring.leftover_with(target, index).low
+        > @factoring.leftover_with(target, other).high)
+    }
+  }
+}
+
 // These are the weights that the omitted columns have now.
 spec fn Search.has_weights(self, weights: [List<F64>]) -> Bool {
   weights.size == @roles.size and every index in 0..@roles.size {
@@ -209,22 +265,34 @@ fn Search.chosen(self) -> List<Int> { @indexes(role => role.is_chosen) }
 
 fn Search.spare(self) -> List<Int> { @indexes(role => role is :spare) }
 
-// Returns the spare column that adds the most, if it misses or the barred one with the largest
-// estimate does. Measuring those two is far cheaper than measuring all.
+// Returns the loudest spare column if it misses, or else the best helper of the worst barred one if
+// that does. Measuring those two is far cheaper than measuring all.
 fn Search.obvious_pick(self, readings: Table, tolerance: F64) -> Int? {
   claim if result is some(index) {
     @wants(readings, index, tolerance)
       and @factoring.adds_something(index)
-      and every other in 0..@roles.size { not @adds_more(other, index) }
+      and (@is_loudest_miss(readings, index, tolerance)
+        or @is_best_help(readings, index, tolerance))
   }
 
-  best = try @factoring.best(@spare())
-  chosen = @chosen()
-  if measured_error(readings, best, chosen, @weights(best, chosen)) > tolerance { return best }
+  claim if result is none and @factoring.best(@spare()) is some(loudest) {
+    not @misses(readings, loudest, tolerance)
+  }
 
-  worst = try @indexes(role => role is :barred).max_by(index => @factoring.estimate(index))
-  if measured_error(readings, worst, chosen, @weights(worst, chosen)) > tolerance { return best }
-  none
+  spare = @spare()
+  loudest = try @factoring.best(spare)
+  if not (@error(readings, loudest) <= tolerance) { return loudest }
+
+  worst = try @factoring.worst(@indexes(role => role is :barred))
+  if @error(readings, worst) <= tolerance { return none }
+  @factoring.best_helper(worst, spare)
+}
+
+fn Search.error(self, readings: Table, index: Int) -> F64 {
+  proved require 0 <= index < @roles.size
+
+  chosen = @chosen()
+  measured_error(readings, index, chosen, @weights(index, chosen))
 }
 
 fn Search.pick(edit self, index: Int) {

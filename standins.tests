@@ -371,6 +371,58 @@ test "a barred sensor with a source of its own costs just the neighbor that sees
   expect found.chosen.has(60) and found.chosen.size <= usual + 2
 }
 
+test "of columns that help a barred one equally, the first is picked" (seed: Int) {
+  var rng = random.new(seed)
+  [common, source] = plain.mixtures(seed, 9, 2, 2, 1.0) else panic("expected two columns")
+  mix = List.filled_by(7, at => {
+    (share, size) = (10.0 * rng.normal(), if at == 6 { 5.0 } else { 0.01 + 0.1 * rng.float() })
+    List.filled_by(9, row => share * common[row] + size * source[row])
+  })
+
+  readings = Table.from_columns(mix + [common])
+  tolerance = plain.errors(readings.columns, [7])[6] / 2.0
+  request = Request { tolerance, required: [7], barred: [6], max_weight: no_swaps }
+  expect met(readings, request).chosen == [0, 7]
+}
+
+test "of barred columns with equal errors, the first is helped" (seed: Int) {
+  var rng = random.new(seed)
+  for _ in 0..20 {
+    // Columns 2 and 3 are the barred ones' twins, and either twin is enough for both.
+    (a, b) = (3.0 + rng.float(), 0.1 + 0.1 * rng.float())
+    first: List<F64> = [a, a + b, a - b, 0.7 * a]
+    second = first.reversed()
+    twins = [first, second].map(column => column.map(value => 0.1 * value))
+    readings = Table.from_columns([first, second] + twins)
+    expect met(readings, Request { tolerance: 2.0, barred: [1, 0] }).chosen == [2]
+  }
+}
+
+test "a helper that's exact beats one that's almost exact" {
+  readings = Table.from_columns([[1e-12, 1e-22], [1e-12, 0.0], [1.0, 0.0]])
+  expect met(readings, Request { tolerance: 1e-11, barred: [2] }).chosen == [1]
+}
+
+test "a clock that misses only by rounding doesn't stop a barred column being helped" {
+  microseconds = List.filled_by(200, minute => 1.8e15 + 6e7 * F64(minute))
+  source = plain.mixtures(2, 200, 1, 1, 1.0)[0]
+  readings = Table.from_columns(
+    plain.mixtures(1, 200, 30, 3, 0.01)
+      + [microseconds, microseconds.map(time => time * 1.00001)]
+      + [source.map(value => 0.005 * value), source]
+  )
+
+  found = met(readings, Request { tolerance: 0.05, barred: [33] })
+  expect found.chosen.has(32) and found.chosen.count(index => index < 30) == 3
+}
+
+test "a barred column's helper is the same in any units" {
+  scale = each(1e-300, 1e300)
+  columns = quiet_columns + [[0.0, 0.0, 6.0, 0.0]]
+  scaled = Table.from_columns(columns.map(column => column.map(value => value * scale)))
+  expect met(scaled, Request { tolerance: scale, barred: [3] }).chosen == [2]
+}
+
 test "when a swap spoils the tolerance, picking resumes and again stops as soon as it's met" {
   var spoiled = 0
   for seed in 0..100 {
