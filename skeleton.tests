@@ -127,6 +127,42 @@ test "a barred row that's out of reach is a shortfall only if it's over the tole
   expect checked(readings, 1.5, loose).rows.chosen == [0]
 }
 
+fn rounded(values: [F64]) -> List<F64> { values.map(value => value.round_to(3)) }
+
+test "a further column makes up for a barred row" {
+  readings = Table.from_rows([[1.0, 3.0, 3.0], [2.0, 2.0, 2.0], [2.0, 3.0, 1.0]])
+  request = Request { tolerance: 0.7 }
+  :met(found) = choose_both(readings, request, barred_rows: [2]) else panic("not met")
+  expect found.columns.chosen == [0, 1, 2] and found.rows.chosen == [0, 1]
+  expect rounded(found.errors) == [0.0, 0.577, 0.577]
+
+  :shortfall(best) =
+    choose_both(readings, Request { ..request, barred: [0] }, barred_rows: [2]) else panic("met")
+  expect best.columns.chosen == [1, 2]
+  expect rounded(best.errors) == [0.833, 0.577, 0.577]
+
+  :met(free) = choose_both(readings, request) else panic("not met")
+  expect free.columns.chosen == [1, 2] and free.rows.chosen == [0, 2]
+}
+
+test "a further column can make up for a barred row though it adds nothing to the others" {
+  readings = Table.from_rows([[1.0, 3.0, 4.0], [0.0, 0.0, 3.0]])
+  outcome = choose_both(readings, Request { tolerance: 1.0 }, barred_rows: [1])
+  found = checked(readings, 1.0, outcome)
+  expect outcome is :met(_)
+  expect found.columns.chosen == [0, 1, 2] and found.rows.chosen == [0]
+  expect rounded(found.errors) == [0.326, 0.979, 0.816]
+}
+
+test "a barred row that's out of reach uses up the columns" {
+  readings = Table.from_rows([[4.0, 0.0, 1.0], [0.0, 4.0, 1.0]])
+  outcome = choose_both(readings, Request { tolerance: 1.0 }, barred_rows: [1])
+  found = checked(readings, 1.0, outcome)
+  expect outcome is :shortfall(_)
+  expect found.columns.chosen == [0, 1, 2] and found.rows.chosen == [0]
+  expect rounded(found.errors) == [0.166, 2.828, 0.666]
+}
+
 test "an error that equals the tolerance calls for no more rows" {
   readings = Table.from_columns([[4.0, 4.0, 4.0, 4.0], [1.0, -1.0, 1.0, -1.0]])
   found = checked(readings, 1.0, choose_both(readings, Request { tolerance: 1.0 }))
