@@ -82,6 +82,11 @@ pub fn choose_both(
       and identical(found.columns, alone)
   }
 
+  // I'm never told to give up while a column is still allowed.
+  claim if succeeds and result is :shortfall(found) {
+    rules.has_run_out(found.columns, request.barred)
+  }
+
   // A shortfall has used up the allowed columns, or else they meet the tolerance and it has used up
   // the allowed rows.
   claim if succeeds and result is :shortfall(found) {
