@@ -169,6 +169,22 @@ test "an error that equals the tolerance calls for no more rows" {
   expect found.errors[1] == 1.0 and found.rows.chosen == [0]
 }
 
+test "a tolerance with no room for rounding costs a column, and not every row" {
+  readings = Table.from_rows(
+    List.filled_by(40, row => List.filled_by(6, column => F64((row + 1) * (column + 2) % 11)))
+  )
+
+  :met(alone) = choose_columns(readings, Request { tolerance: 3.0 }) else panic("not met")
+  tolerance = alone.worst_error()
+  expect alone.chosen == [2, 5] and tolerance.is_near(2.7367, 1e-4)
+
+  outcome = choose_both(readings, Request { tolerance })
+  found = checked(readings, tolerance, outcome)
+  expect outcome is :met(_)
+  expect found.columns.chosen.size <= 3
+  expect found.rows.chosen.size <= 3
+}
+
 test "a shortfall of columns doesn't use up the rows" {
   readings = Table.from_rows([[9.0, 0.0], [8.0, 0.0], [0.0, 2.0]])
   outcome = choose_both(readings, Request { tolerance: 0.5, barred: [1] })
