@@ -185,6 +185,22 @@ test "a tolerance with no room for rounding costs a column, and not every row" {
   expect found.rows.chosen.size <= 3
 }
 
+test "at the columns' own worst error, there are no more rows than columns" (seed: Int) {
+  readings = Table.from_columns(plain.mixtures(seed, 40, 25, 5, 0.05))
+  barred: List<Int> = each([], [3, 11])
+  required_rows: List<Int> = each([], [0, 39])
+  request = Request { tolerance: 0.3, barred, max_weight: each(1.001, 1.1) }
+  :met(rough) = choose_columns(readings, request) else panic("not met")
+
+  tight = Request { ..request, tolerance: rough.worst_error() }
+  :met(alone) = choose_columns(readings, tight) else panic("not met")
+  :met(found) = choose_both(readings, tight, required_rows) else panic("not met")
+  expect found.rows.chosen.size == found.columns.chosen.size
+
+  // One column would do, but that a swap may spoil it.
+  expect found.columns.chosen.size <= alone.chosen.size + 4
+}
+
 test "a shortfall of columns doesn't use up the rows" {
   readings = Table.from_rows([[9.0, 0.0], [8.0, 0.0], [0.0, 2.0]])
   outcome = choose_both(readings, Request { tolerance: 0.5, barred: [1] })
