@@ -51,7 +51,7 @@ demo/main.stet maps the 20 thermometers worth keeping in a hall of 500. Build it
 | `Table.from_rows(rows)`, `Table.from_columns(columns)` | Makes a table. It fails if that's empty or ragged, or a value isn't finite. |
 | `choose_columns(past, request)` | Returns `:met(selection)`, or `:shortfall(selection)` if the allowed columns ran out first. |
 | `choose_rows(past, request)` | The same for rows. Indexes in the request and the selection are those of rows. |
-| `choose_both(past, request, required_rows, barred_rows)` | Chooses columns, and then rows that rebuild them. The last two arguments are optional. It's `:met` or `:shortfall` with a skeleton. |
+| `choose_both(past, request, required_rows, barred_rows)` | Chooses columns, and then rows that rebuild them. If the whole table misses the tolerance, it adds further columns, and failing that every allowed row. The last two arguments are optional. It's `:met` or `:shortfall` with a skeleton. |
 | `selection.chosen`, `selection.omitted` | The chosen indexes, in ascending order, and each other one's `index`, `weights` and `error`. |
 | `selection.rebuild(values)` | Takes a finite value for each chosen index, and returns one for every index. |
 | `selection.worst_error()`, `selection.unmet(tolerance)` | The largest error, and the indexes whose errors are over a tolerance. |
@@ -104,14 +104,17 @@ For `choose_columns` and `choose_rows`:
   table or both required and barred. Such a request always is, and the refusal names a real fault.
 
 For `choose_both`:
-- Its columns are just those that `choose_columns` returns. It refuses the same requests, and also a
-  row that's outside the table or both required and barred.
+- It refuses the same requests, and also a row that's outside the table or both required and barred.
+- If the columns that `choose_columns` would return meet the tolerance with their few rows, or fall
+  short by themselves, they're its columns too.
+- Whichever columns it ends with are distinct, include the required ones and leave out the barred
+  ones. Their weights keep to `max_weight`, and their errors are measured as above.
 - Its rows are distinct, include the required ones and leave out the barred ones. Their weights keep
   to `max_weight` as the columns' do, and their errors are measured on the chosen columns.
 - The core holds the table's own cells, and `rebuild` returns those exactly.
 - `errors` are measured on what `rebuild` returns, and it's `:met` exactly when all are within the
-  tolerance. In a shortfall, either the columns miss it and every allowed one is chosen, or they meet
-  it and every allowed row is.
+  tolerance. A shortfall has every allowed column chosen, and if those meet the tolerance by
+  themselves, every allowed row too.
 
 A table holds exactly the values that it was given, and is refused exactly when those are empty,
 ragged or not all finite.
@@ -135,12 +138,14 @@ and exact sums:
 
 On generated tables whose required columns are nearly dependent, it's tested that a barred copy of an
 allowed column is met, and that no more are kept than the required ones and the table's rank. With
-such rows, `choose_both` is tested to add at most one row for each chosen column.
+such rows, or with the columns' own worst error as its tolerance, `choose_both` is tested to add at
+most one row for each chosen column.
 
 These are tested on examples:
 - That a swap gives up the old column, unless rounding hides the gain. Then both are kept, even if
   the tolerance is met.
-- That `choose_both` picks rows until none adds anything.
+- That `choose_both` picks rows until none adds anything, stops at the first further column that
+  does, and takes every row only if none does.
 - That a tie goes to the lowest index.
 - That a skeleton's cells outside the core are those that its `rows` and `columns` rebuild.
 - That 500 sensors driven by 20 signals come down to 20, which rebuild readings that the search never

@@ -63,6 +63,27 @@ internal spec fn has_small_weights(
   }
 }
 
+// The same as `honors` and `has_small_weights`, in terms of roles.
+internal spec fn follows(found: Selection, roles: [Role], limit: F64) -> Bool {
+  found.total == roles.size
+    and (every index in 0..roles.size {
+      (roles[index] is not :required or found.chosen.has(index))
+        and (roles[index] is not :barred or not found.chosen.has(index))
+    })
+    and every column in found.omitted {
+      every at in 0..found.chosen.size {
+        roles[column.index] is :barred
+          or roles[found.chosen[at]] is :required
+          or column.weights[at].abs() <= limit
+      }
+    }
+}
+
+// The same as `has_run_out`, in terms of roles.
+internal spec fn uses_up(found: Selection, roles: [Role]) -> Bool {
+  every index in 0..roles.size { roles[index] is :barred or found.chosen.has(index) }
+}
+
 // All that's promised of any selection, whether or not it meets the tolerance.
 internal spec fn is_sound(found: Selection, readings: Table, request: Request) -> Bool {
   found.total == readings.columns.size

@@ -7,7 +7,7 @@ import ./selection { Selection, is_ascending_below, measured_error }
 import ./tables { Table }
 
 // A chosen column is in the factoring's basis, unless it adds nothing to those that are.
-type Search { roles: List<Role>, factoring: Factoring }
+internal type Search { internal readonly roles: List<Role>, factoring: Factoring }
   claim @factoring.total() == @roles.size
   claim every index in @factoring.basis { 0 <= index < @roles.size and @roles[index].is_chosen }
 
@@ -107,24 +107,8 @@ internal fn choose(
 internal fn span(readings: Table, max_weight: F64, take roles: List<Role>) -> Selection {
   proved require roles.size == readings.columns.size and max_weight > 1.0
 
-  claim result.total == readings.columns.size
-  claim every index in 0..result.total {
-    ((old roles)[index] is not :required or result.chosen.has(index))
-      and ((old roles)[index] is not :barred or not result.chosen.has(index))
-  }
-
-  claim result.is_measured_on(readings)
-  claim every column in result.omitted {
-    every at in 0..result.chosen.size {
-      (old roles)[column.index] is :barred
-        or (old roles)[result.chosen[at]] is :required
-        or column.weights[at].abs() <= max_weight
-    }
-  }
-
-  claim if not (old roles).has(:spare) {
-    every index in 0..result.total { (old roles)[index] is :barred or result.chosen.has(index) }
-  }
+  claim rules.follows(result, old roles, max_weight) and result.is_measured_on(readings)
+  claim (old roles).has(:spare) or rules.uses_up(result, old roles)
 
   claim before Search.pick(state, index) {
     every other in 0..state.roles.size { not state.adds_more(other, index) }
@@ -162,15 +146,25 @@ internal fn steady_basis(readings: Table, roles: [Role]) -> List<Int> {
   factoring.basis
 }
 
+// Returns these roles with the spare ones among `indexes` picked.
+internal fn with_picked(roles: [Role], indexes: [Int]) -> List<Role> {
+  claim keeps_limits(roles, result)
+  claim every index in 0..roles.size { result[index] is not :spare or not indexes.has(index) }
+
+  List.filled_by(roles.size, index => {
+    if roles[index] is :spare and indexes.has(index) { Role.picked } else { roles[index] }
+  })
+}
+
 // No column has become required or barred, or has stopped being so.
-spec fn keeps_limits(before: [Role], after: [Role]) -> Bool {
+internal spec fn keeps_limits(before: [Role], after: [Role]) -> Bool {
   after.size == before.size and every index in 0..before.size {
     (after[index] is :required) == (before[index] is :required)
       and (after[index] is :barred) == (before[index] is :barred)
   }
 }
 
-spec fn spares(roles: [Role]) -> Int { roles.count(role => role is :spare) }
+internal spec fn spares(roles: [Role]) -> Int { roles.count(role => role is :spare) }
 
 // The column is omitted, and rebuilding it by its present weights wouldn't meet the tolerance.
 spec fn Search.misses(self, readings: Table, index: Int, tolerance: F64) -> Bool {
@@ -239,7 +233,7 @@ spec fn Search.has_weights(self, weights: [List<F64>]) -> Bool {
   }
 }
 
-fn Search.new(readings: Table, take roles: List<Role>) -> Search {
+internal fn Search.new(readings: Table, take roles: List<Role>) -> Search {
   proved require roles.size == readings.columns.size
 
   claim result.roles == old roles
@@ -303,6 +297,45 @@ fn Search.pick(edit self, index: Int) {
 
   @roles[index] = :picked
   _ = @factoring.add(index)
+}
+
+// Picks one more column, for a skeleton that has these errors. Even one that adds nothing to the
+// chosen columns may do, since it changes how the barred rows are rebuilt.
+internal fn Search.pick_further(edit self, errors: [F64]) {
+  proved require errors.size == @roles.size and @roles.has(:spare)
+
+  claim keeps_limits(old @roles, @roles) and spares(@roles) == spares(old @roles) - 1
+
+  spare = @spare()
+  var index = spare.max_by(index => errors[index]) else panic("a spare column is left")
+  if errors.find_max_by(error => error) is some(worst) and @roles[worst] is :barred {
+    index = @factoring.best_helper(worst, spare) else index
+  }
+
+  @roles[index] = :picked
+  _ = @factoring.add(index)
+}
+
+// Swaps until the weights are small, and measures the columns that are omitted then.
+internal fn Search.settle(edit self, readings: Table, max_weight: F64) -> Selection {
+  proved require @roles.size == readings.columns.size and max_weight > 1.0
+
+  claim keeps_limits(old @roles, @roles) and spares(@roles) <= spares(old @roles)
+  claim rules.follows(result, @roles, max_weight) and result.is_measured_on(readings)
+  claim @roles.has(:spare) or rules.uses_up(result, @roles)
+
+  // A further column that only repeated others has something to add once those are swapped out.
+  var weights = @swap_until_small(max_weight)
+  for _ in 0..@roles.size {
+    invariant keeps_limits(old @roles, @roles) and spares(@roles) <= spares(old @roles)
+    invariant @fits(weights) and @needs_no_swap(weights, max_weight, @roles.size)
+
+    index = @factoring.best(@chosen()) else break
+    _ = @factoring.add(index)
+    weights = @swap_until_small(max_weight)
+  }
+
+  Selection.measure(readings, @chosen(), weights)
 }
 
 // Chooses among columns that seem to add nothing. If one makes a better basis, that may show what

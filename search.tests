@@ -38,3 +38,10 @@ test "spanning goes on after swaps, until no column adds anything" {
   found = span(Table.from_columns(columns + columns), 1.1, List.filled(120, Role.spare))
   expect found.worst_error() < 1e-14
 }
+
+test "a chosen column that repeated another is rebuilt from once that one is swapped out" {
+  columns: List<List<F64>> = [[2.0, 0.0], [1.9, 0.0], [3.0, 1.0]]
+  var search = picked(columns, [0, 1])
+  found = search.settle(Table.from_columns(columns), 1.1)
+  expect found.chosen == [1, 2] and found.worst_error() < 1e-14
+}

@@ -2,7 +2,7 @@
 
 import ./request { Request, Role }
 import ./rules
-import ./search { Outcome }
+import ./search { Outcome, Search }
 import ./selection { Selection }
 import ./tables { Table }
 import ./vectors
@@ -37,6 +37,13 @@ internal spec fn Skeleton.is_measured_on(self, readings: Table) -> Bool {
     }
 }
 
+// All that's promised of any skeleton's rows, core and errors.
+spec fn Skeleton.is_sound(self, readings: Table, max_weight: F64, row_roles: [Role]) -> Bool {
+  @is_measured_on(readings)
+    and @rows.is_measured_on(readings.with_only(@columns.chosen).transposed())
+    and rules.follows(@rows, row_roles, max_weight)
+}
+
 internal fn choose(
   readings: Table,
   request: Request,
@@ -47,35 +54,101 @@ internal fn choose(
   proved require rules.is_valid(request, column_roles.size)
     and rules.marks(column_roles, request.required, request.barred)
 
-  outcome = search.choose(readings, request, column_roles.list())
-  columns = match outcome {
-    :met(found) | :shortfall(found) => found
+  claim if result is :met(found) | :shortfall(found) {
+    rules.is_sound(found.columns, readings, request)
+      and found.is_sound(readings, request.max_weight, row_roles)
+      and (result is :met(_)) == found.meets(request.tolerance)
+      and (rules.meets(found.columns, request.tolerance)
+        or rules.has_run_out(found.columns, request.barred))
   }
 
-  // Rows that span the chosen columns add nothing to the errors but rounding.
+  claim if result is :shortfall(found) {
+    rules.has_run_out(found.columns, request.barred)
+      and (not rules.meets(found.columns, request.tolerance)
+        or rules.uses_up(found.rows, row_roles))
+  }
+
+  // If the columns that I'd get alone meet the tolerance with their few rows, they're the answer.
+  claim if search.choose(readings, request, column_roles.list()) is :met(alone)
+      and Skeleton.with_few_rows(readings, alone, request, row_roles).meets(request.tolerance) {
+    result is :met(found)
+      and identical(found, Skeleton.with_few_rows(readings, alone, request, row_roles))
+  }
+
+  claim if search.choose(readings, request, column_roles.list()) is :shortfall(alone) {
+    result is :met(found) | :shortfall(found) and identical(found.columns, alone)
+  }
+
+  alone = match search.choose(readings, request, column_roles.list()) {
+    :met(columns) => columns
+
+    // No column is left to pick, and no rows can make up for that.
+    :shortfall(columns) =>
+      return Skeleton.span(readings, columns, request, row_roles).outcome(request.tolerance)
+  }
+
+  var found = Skeleton.with_few_rows(readings, alone, request, row_roles)
+  if found.meets(request.tolerance) { return :met(found) }
+
+  // Either a barred row is out of the others' reach, or the tolerance has no room for rounding.
+  var further = Search.new(readings, search.with_picked(column_roles, alone.chosen))
+  while further.roles.has(:spare) {
+    invariant search.keeps_limits(column_roles, further.roles)
+    invariant rules.is_sound(found.columns, readings, request)
+    invariant further.roles.has(:spare) or rules.has_run_out(found.columns, request.barred)
+    decreases search.spares(further.roles)
+
+    further.pick_further(found.errors)
+    columns = further.settle(readings, request.max_weight)
+    prove rules.is_sound(columns, readings, request)
+
+    found = Skeleton.with_few_rows(readings, columns, request, row_roles)
+    if found.meets(request.tolerance) and columns.unmet(request.tolerance).is_empty() {
+      return :met(found)
+    }
+  }
+
+  // Further columns didn't do. With every row, the first ones may be enough after all.
+  every_row = row_roles.map(role => if role is :spare { Role.picked } else { role })
+  tall = Skeleton.span(readings, alone, request, every_row)
+  if tall.meets(request.tolerance) { return :met(tall) }
+
+  whole = Skeleton.span(readings, found.columns, request, every_row)
+  prove rules.is_sound(whole.columns, readings, request)
+  prove whole.is_sound(readings, request.max_weight, row_roles)
+  whole.outcome(request.tolerance)
+}
+
+// Picks rows that span these columns. Those add nothing to the errors but rounding, unless a barred
+// row is out of their reach.
+fn Skeleton.span(readings: Table, columns: Selection, request: Request, roles: [Role]) -> Skeleton {
+  proved require columns.total == readings.columns.size and roles.size == readings.row_count
+  proved require request.max_weight > 1.0
+
+  claim identical(result.columns, columns) and result.is_sound(readings, request.max_weight, roles)
+  claim roles.has(:spare) or rules.uses_up(result.rows, roles)
+
   strip = readings.with_only(columns.chosen).transposed()
-  few = Skeleton.measure(
-    readings,
-    columns,
-    search.span(strip, request.max_weight, row_roles.list()),
-  )
-  if few.meets(request.tolerance) { return :met(few) }
-  if outcome is :shortfall(_) { return :shortfall(few) }
+  Skeleton.measure(readings, columns, search.span(strip, request.max_weight, roles.list()))
+}
 
-  // If the few are nearly dependent, as required ones may be, their weights magnify that rounding.
-  basis = search.steady_basis(strip, row_roles)
-  with_basis = List.filled_by(row_roles.size, row => {
-    if row_roles[row] is :spare and basis.has(row) { Role.picked } else { row_roles[row] }
-  })
+fn Skeleton.with_few_rows(
+  readings: Table,
+  columns: Selection,
+  request: Request,
+  roles: [Role],
+) -> Skeleton {
+  proved require columns.total == readings.columns.size and roles.size == readings.row_count
+  proved require request.max_weight > 1.0
 
-  more = Skeleton.measure(readings, columns, search.span(strip, request.max_weight, with_basis))
-  if more.meets(request.tolerance) { return :met(more) }
+  claim identical(result.columns, columns) and result.is_sound(readings, request.max_weight, roles)
 
-  // Either a barred row is out of the others' reach, or the tolerance has no room for that
-  // rounding.
-  all_allowed = row_roles.map(role => if role is :spare { Role.picked } else { role })
-  many = Skeleton.measure(readings, columns, search.span(strip, request.max_weight, all_allowed))
-  if many.meets(request.tolerance) { :met(many) } else { :shortfall(many) }
+  few = Skeleton.span(readings, columns, request, roles)
+  if few.meets(request.tolerance) { return few }
+
+  // If the few are nearly dependent, as required ones may be, their weights magnify the rounding.
+  basis = search.steady_basis(readings.with_only(columns.chosen).transposed(), roles)
+  Skeleton.span(readings, columns, request, search.with_picked(roles, basis))
 }
 
 fn Skeleton.measure(readings: Table, take columns: Selection, take rows: Selection) -> Skeleton {
@@ -99,6 +172,10 @@ fn column_error(rebuilt: [List<F64>], column: Int, original: [F64]) -> F64 {
 }
 
 fn Skeleton.meets(self, tolerance: F64) -> Bool { @errors.all(error => error <= tolerance) }
+
+fn Skeleton.outcome(take self, tolerance: F64) -> Outcome<Skeleton> {
+  if @meets(tolerance) { :met(self) } else { :shortfall(self) }
+}
 
 // Returns the whole table as it's rebuilt from the core, with one list for each row.
 pub fn Skeleton.rebuild(self) -> List<List<F64>> {

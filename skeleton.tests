@@ -185,7 +185,7 @@ test "a tolerance with no room for rounding costs a column, and not every row" {
   expect found.rows.chosen.size <= 3
 }
 
-test "at the columns' own worst error, there are no more rows than columns" (seed: Int) {
+test "at the columns' own worst error, each column needs only one row" (seed: Int) {
   readings = Table.from_columns(plain.mixtures(seed, 40, 25, 5, 0.05))
   barred: List<Int> = each([], [3, 11])
   required_rows: List<Int> = each([], [0, 39])
@@ -195,10 +195,66 @@ test "at the columns' own worst error, there are no more rows than columns" (see
   tight = Request { ..request, tolerance: rough.worst_error() }
   :met(alone) = choose_columns(readings, tight) else panic("not met")
   :met(found) = choose_both(readings, tight, required_rows) else panic("not met")
-  expect found.rows.chosen.size == found.columns.chosen.size
+  expect 0 <= found.rows.chosen.size - found.columns.chosen.size <= required_rows.size
 
   // One column would do, but that a swap may spoil it.
   expect found.columns.chosen.size <= alone.chosen.size + 4
+}
+
+// Returns the worst error with just the first `count` columns chosen.
+fn error_with_first(readings: Table, count: Size, barred_rows: [Int]) -> F64 {
+  indexes = List.filled_by(readings.columns.size, index => index)
+  request = Request { tolerance: 1e9, required: indexes[..count], barred: indexes[count..] }
+  :met(found) = choose_both(readings, request, [], barred_rows) else panic("not met")
+  found.errors.max() else 0.0
+}
+
+test "further columns are picked only until the whole table meets the tolerance" {
+  // The spare columns are all alike, so only their number matters. Each lowers the error of column
+  // 0 and raises that of column 1, so too many miss the tolerance as too few do.
+  readings = Table.from_rows([
+    [3.0, 4.0].list() + List.filled(30, 0.45),
+    [0.0, 3.0].list() + List.filled(30, 0.0),
+  ])
+
+  errors = List.filled_by(31, further => error_with_first(readings, 2 + further, [1]))
+  for tolerance in errors {
+    :met(found) =
+      choose_both(readings, Request { tolerance, required: [0, 1] }, [], [1]) else panic("not met")
+    expect errors.find_where(error => error <= tolerance) == found.columns.chosen.size - 2
+  }
+
+  expect errors.find_min_by(error => error) is some(best) and 5 < best < 25
+}
+
+test "further columns keep to the rules, and are rebuilt from by least squares" (seed: Int) {
+  var rng = random.new(seed)
+  for _ in 0..10 {
+    columns = plain.mixtures(rng.below(1_000_000), 6, 12, 3, [0.0, 0.1][rng.below(2)])
+    readings = Table.from_columns(columns)
+    barred = [0, 5, 9].filter(_ => rng.chance(0.3))
+    request = Request { tolerance: 0.2 + rng.float(), barred, max_weight: 1.001 }
+    outcome = choose_both(readings, request, [], [0, 1, 2, 3])
+    found = checked(readings, request.tolerance, outcome).columns
+    expect not barred.any(index => found.chosen.has(index))
+    expect outcome is :met(_) or found.chosen.size + barred.size == 12
+
+    :met(required) = choose_columns(readings, Request { tolerance: 1e9, required: found.chosen })
+      else panic("not met")
+    for at, column in found.omitted {
+      expect column.error.is_near(required.omitted[at].error, 1e-9)
+      expect barred.has(column.index) or column.weights.all(weight => weight.abs() <= 1.001)
+    }
+  }
+}
+
+test "where only every row will do, the further columns are given up" {
+  clock = List.filled_by(60, minute => 1.8e15 + 6e7 * F64(minute))
+  readings = Table.from_columns([clock] + plain.mixtures(1, 60, 8, 3, 0.001))
+  request = Request { tolerance: 0.01 }
+  :met(found) = choose_both(readings, request) else panic("not met")
+  expect found.rows.chosen.size == 60
+  expect choose_columns(readings, request) == :met(found.columns)
 }
 
 test "a shortfall of columns doesn't use up the rows" {

@@ -53,7 +53,8 @@ pub fn choose_rows(readings: Table, request: Request) -> Outcome<Selection> fail
 }
 
 // Chooses columns by the request, and then rows that rebuild those columns, so that the cells where
-// they cross stand for the whole table. Each column of the rebuilt table is held to the tolerance.
+// they cross stand for the whole table. Each column of the rebuilt table is held to the tolerance,
+// which can take further columns than `choose_columns` would.
 pub fn choose_both(
   readings: Table,
   request: Request,
@@ -76,19 +77,12 @@ pub fn choose_both(
       and (result is :met(_)) == every error in found.errors { error <= request.tolerance }
   }
 
-  // The columns are just those that `choose_columns` returns.
-  claim if succeeds and result is :met(found) | :shortfall(found) {
-    choose_columns(readings, request) is :met(alone) | :shortfall(alone)
-      and identical(found.columns, alone)
-  }
-
   // I'm never told to give up while a column is still allowed.
   claim if succeeds and result is :shortfall(found) {
     rules.has_run_out(found.columns, request.barred)
   }
 
-  // A shortfall has used up the allowed columns, or else they meet the tolerance and it has used up
-  // the allowed rows.
+  // If the columns of a shortfall meet the tolerance, it has used up the allowed rows too.
   claim if succeeds and result is :shortfall(found) {
     not rules.meets(found.columns, request.tolerance) or rules.has_run_out(found.rows, barred_rows)
   }
