@@ -5,10 +5,6 @@
   Picks go to the barred column as soon as the allowed one that would add the most meets the
   tolerance. Otherwise a pair of microsecond clocks would bring in every sensor that's louder than
   the helper. The column that misses is still kept in the end.
-- **Do further columns "do" if they only help by bringing in nearly every row?** We say yes. With a
-  microsecond clock, rounding alone keeps the few rows from a tolerance of 0.05. On a table with fewer
-  rows than columns, `choose_both` can then stop at nearly as many columns as there are rows, though
-  the first columns with every row would be far fewer cells. The alternative is the smaller core.
 
 ## Rules that must always hold
 1. The chosen columns are my own columns, none twice, and their readings come back exactly.

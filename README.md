@@ -79,6 +79,10 @@ core, choosing 20 of 500 columns took 0.1 s with 10,000 rows, and 7 s with 525,6
 copy of the table, or two for `choose_rows`. The result has a weight for each pair of a chosen index
 and an omitted one, so it's large if there are many of both, as in a shortfall with many rows barred.
 
+A shortfall of `choose_both` on 300 rows of 500 columns takes a second or two. A tolerance that's as
+fine as rounding, such as the worst error of a table with no noise, is met largely by luck, and can
+take longer and cost a hundred further columns.
+
 ## What's proved
 
 For `choose_columns` and `choose_rows`:
@@ -107,6 +111,9 @@ For `choose_both`:
 - It refuses the same requests, and also a row that's outside the table or both required and barred.
 - If the columns that `choose_columns` would return meet the tolerance with their few rows, or fall
   short by themselves, they're its columns too.
+- It picks no further column once a skeleton that it has measured meets the tolerance, and so do that
+  skeleton's columns by themselves. It doesn't measure after every pick, and passing over the right
+  ones is only tested.
 - Whichever columns it ends with are distinct, include the required ones and leave out the barred
   ones. Their weights keep to `max_weight`, and their errors are measured as above.
 - Its rows are distinct, include the required ones and leave out the barred ones. Their weights keep
@@ -135,6 +142,10 @@ and exact sums:
   or between barred columns, goes to the lowest index.
 - That the whole search chooses what a plain one does, with and without swaps. That covers which swap
   is made, and how many rows `choose_both` takes.
+
+Between measurements, `choose_both` goes by a quick preview of the errors, which is compared with the
+real ones on generated tables. Where nearly dependent rows magnify rounding, the two can differ, and
+it can pick past the first column that would do.
 
 On generated tables whose required columns are nearly dependent, it's tested that a barred copy of an
 allowed column is met, and that no more are kept than the required ones and the table's rank. With

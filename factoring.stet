@@ -102,6 +102,29 @@ fn Factoring.scaled_weights(self, index: Int) -> List<F64> {
   weights
 }
 
+// Takes a value for each column of the basis, and returns what every column's weights make of them.
+// That needs only one triangular solve, where the weights would need one for each column.
+internal fn Factoring.expand(self, values: [F64]) -> List<F64> {
+  proved require values.size == @basis.size
+
+  claim never panics
+  claim result.size == @total()
+
+  var coordinates = List.filled(@basis.size, 0.0)
+  for at, source in @basis {
+    column = @columns[source]
+    known = vectors.dot(coordinates[..at], column.values[..at])
+    coordinates[at] = (values[at].ldexp(-column.exponent) - known) / column.values[at]
+  }
+
+  var all = @columns.map(column => {
+    vectors.dot(coordinates, column.values[..@basis.size]).ldexp(column.exponent)
+  })
+
+  for at, source in @basis { all[source] = values[at] }
+  all
+}
+
 // Says whether a column has more left over than rounding could explain. The difference of two large
 // columns carries their rounding, so the threshold counts each term that rebuilds it.
 internal fn Factoring.adds_something(self, index: Int) -> Bool {
@@ -275,21 +298,63 @@ internal fn Factoring.remove(edit self, index: Int) {
   position = @basis.find(index) else panic("only a column of the basis is removed")
   _ = @basis.remove(position)
   rank = @basis.size
-  for at in position..rank {
-    pivot = @basis[at]
-    (upper, lower) = (@columns[pivot].values[at], @columns[pivot].values[at + 1])
-    radius = upper.hypot(lower)
-    (cos, sin) = (upper / radius, lower / radius)
-    for edit column in @columns {
-      (a, b) = (column.values[at], column.values[at + 1])
-      column.values[at] = cos * a + sin * b
-      column.values[at + 1] = cos * b - sin * a
-    }
+  for at in position..rank { @rotate(at, at + 1) }
+  for edit column in @columns { column.leftover = column.leftover.hypot(column.values[rank]) }
+}
 
-    @columns[pivot].values[at + 1] = 0.0
+// Gives each column one more value, and keeps the basis.
+internal fn Factoring.add_row(edit self, values: [F64]) {
+  proved require values.size == @total()
+
+  claim never panics
+  claim @total() == (old self).total() and @basis == old @basis
+
+  last = @columns.first()?.values.size else return
+  for at, edit column in @columns { column.push(values[at]) }
+  @row_count = last + 1
+  for at in 0..@basis.size { @rotate(at, last) }
+  for edit column in @columns { column.leftover = column.leftover.hypot(column.values[last]) }
+}
+
+// Appends a value, and rescales the column if that's the largest so far.
+fn Column.push(edit self, value: F64) {
+  claim @values.size == (old @values).size + 1
+  claim @exponent == old @exponent or -1000 <= @exponent <= 1000
+
+  if value != 0.0 {
+    own = value.frexp().1.clamp(-1000, 1000)
+    if own > @exponent or @length == 0.0 {
+      shift = @exponent - own
+      for edit earlier in @values { earlier = earlier.ldexp(shift) }
+      @length = @length.ldexp(shift)
+      @leftover = @leftover.ldexp(shift)
+      @exponent = own
+    }
   }
 
-  for edit column in @columns { column.leftover = column.leftover.hypot(column.values[rank]) }
+  scaled = value.ldexp(-@exponent)
+  @values.push(scaled)
+  @length = @length.hypot(scaled)
+}
+
+// Mixes two rows by a Givens rotation, so that the basis's column `at` has 0 in the lower one.
+fn Factoring.rotate(edit self, at: Int, lower: Int) {
+  proved require 0 <= at < @basis.size and at < lower < @row_count
+
+  claim never panics
+  claim @total() == (old self).total() and @basis == old @basis and @row_count == old @row_count
+
+  pivot = @basis[at]
+  (kept, cleared) = (@columns[pivot].values[at], @columns[pivot].values[lower])
+  radius = kept.hypot(cleared)
+  (cos, sin) = (kept / radius, cleared / radius)
+  for edit column in @columns {
+    (a, b) = (column.values[at], column.values[lower])
+    column.values[at] = cos * a + sin * b
+    column.values[lower] = cos * b - sin * a
+  }
+
+  @columns[pivot].values[lower] = 0.0
 }
 
 // Puts one column in the basis in place of another, and says whether that made the volume grow. It

@@ -1,3 +1,4 @@
+import math
 import ./plain
 
 fn factor(columns: List<List<F64>>, basis: [Int]) -> Factoring {
@@ -74,6 +75,36 @@ test "adding and removing columns in any order keeps to least squares" (
 
   expect_least_squares(factoring, columns)
   for index in factoring.basis { expect factoring.estimate(index) == 0.0 }
+}
+
+test "adding rows keeps to least squares, whatever their size" (seed: Int) {
+  // Column 5 starts with zeros, and the last rows are far larger or smaller than the first.
+  scale = each(1.0, 1e-3, 100.0)
+  var columns = plain.mixtures(seed, 8, 6, 3, 1.0)
+  columns[5][..4].fill(0.0)
+  for edit column in columns {
+    for edit value in column[5..] { value *= scale }
+  }
+
+  var factoring = factor(columns.map(column => column[..3].list()), [4, 0, 2][..each(0..4)])
+  for row in 3..8 { factoring.add_row(columns.map(column => column[row])) }
+  expect factoring.add(1)
+  expect_least_squares(factoring, columns)
+}
+
+test "a row can be added at either end of the range of floats" {
+  (first, second) = each((0.0, 1e-300), (1e-300, 1e300), (1e300, 1e-300))
+  var factoring = factor([[first, 0.0, 0.0]], [])
+  factoring.add_row([second])
+  expect (factoring.estimate(0) / max(first, second)).is_near(0.5, 1e-15)
+}
+
+test "expanding values is the same as applying each column's weights to them" (seed: Int) {
+  factoring = factor(plain.mixtures(seed, 9, 7, 3, 1.0), [4, 0, 6])
+  values = [2.0, -30.0, 0.5]
+  for index, value in factoring.expand(values) {
+    expect value.is_near(math.exact_dot(factoring.weights(index), values), 1e-10)
+  }
 }
 
 test "the volume is that of the columns in their own units" {

@@ -3,7 +3,7 @@
 import ./factoring { Factoring }
 import ./request { Request, Role }
 import ./rules
-import ./selection { Selection, is_ascending_below, measured_error }
+import ./selection { Selection, is_ascending_below, measured_error, misses }
 import ./tables { Table }
 
 // A chosen column is in the factoring's basis, unless it adds nothing to those that are.
@@ -255,7 +255,7 @@ fn Search.indexes(self, matches: fn(Role) -> Bool) -> List<Int> {
   indexes
 }
 
-fn Search.chosen(self) -> List<Int> { @indexes(role => role.is_chosen) }
+internal fn Search.chosen(self) -> List<Int> { @indexes(role => role.is_chosen) }
 
 fn Search.spare(self) -> List<Int> { @indexes(role => role is :spare) }
 
@@ -289,6 +289,17 @@ fn Search.error(self, readings: Table, index: Int) -> F64 {
   measured_error(readings, index, chosen, @weights(index, chosen))
 }
 
+// Returns how far a column is from each of its readings, when it's rebuilt from the chosen ones.
+internal fn Search.misses_of(self, readings: Table, index: Int) -> List<F64> {
+  proved require @roles.size == readings.columns.size and 0 <= index < @roles.size
+
+  claim result.size == readings.row_count
+
+  if @roles[index].is_chosen { return List.filled(readings.row_count, 0.0) }
+  chosen = @chosen()
+  misses(readings, index, chosen, @weights(index, chosen))
+}
+
 fn Search.pick(edit self, index: Int) {
   proved require @roles.get(index) is some(:spare) and @factoring.adds_something(index)
 
@@ -299,12 +310,13 @@ fn Search.pick(edit self, index: Int) {
   _ = @factoring.add(index)
 }
 
-// Picks one more column, for a skeleton that has these errors. Even one that adds nothing to the
-// chosen columns may do, since it changes how the barred rows are rebuilt.
-internal fn Search.pick_further(edit self, errors: [F64]) {
+// Picks one more column for a skeleton that has these errors, and returns it. Even one that adds
+// nothing to the chosen columns may do, since it changes how the barred rows are rebuilt.
+internal fn Search.pick_further(edit self, errors: [F64]) -> Int {
   proved require errors.size == @roles.size and @roles.has(:spare)
 
   claim keeps_limits(old @roles, @roles) and spares(@roles) == spares(old @roles) - 1
+  claim 0 <= result < @roles.size
 
   spare = @spare()
   var index = spare.max_by(index => errors[index]) else panic("a spare column is left")
@@ -314,6 +326,7 @@ internal fn Search.pick_further(edit self, errors: [F64]) {
 
   @roles[index] = :picked
   _ = @factoring.add(index)
+  index
 }
 
 // Swaps until the weights are small, and measures the columns that are omitted then.

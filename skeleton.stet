@@ -1,5 +1,6 @@
 // Rows and columns chosen together, so that the cells where they cross stand for the whole table.
 
+import ./preview
 import ./request { Request, Role }
 import ./rules
 import ./search { Outcome, Search }
@@ -79,6 +80,12 @@ internal fn choose(
     result is :met(found) | :shortfall(found) and identical(found.columns, alone)
   }
 
+  // No column is picked once a measured skeleton will do.
+  claim before preview.pick_further(_, _, _, _, _, _) {
+    last Skeleton.with_few_rows returned tried
+      and not (tried.meets(request.tolerance) and rules.meets(tried.columns, request.tolerance))
+  }
+
   alone = match search.choose(readings, request, column_roles.list()) {
     :met(columns) => columns
 
@@ -94,11 +101,16 @@ internal fn choose(
   var further = Search.new(readings, search.with_picked(column_roles, alone.chosen))
   while further.roles.has(:spare) {
     invariant search.keeps_limits(column_roles, further.roles)
+    invariant last Skeleton.with_few_rows returned tried and identical(tried, found)
+    invariant not (found.meets(request.tolerance) and rules.meets(found.columns, request.tolerance))
     invariant rules.is_sound(found.columns, readings, request)
     invariant further.roles.has(:spare) or rules.has_run_out(found.columns, request.barred)
     decreases search.spares(further.roles)
 
-    further.pick_further(found.errors)
+    // Measuring whenever the further columns have doubled limits the harm of a preview that's
+    // wrong.
+    so_far = found.columns.chosen.size - alone.chosen.size
+    preview.pick_further(edit further, readings, row_roles, found.errors, request.tolerance, so_far)
     columns = further.settle(readings, request.max_weight)
     prove rules.is_sound(columns, readings, request)
 

@@ -64,4 +64,15 @@ fn main() {
     short is :shortfall(best) and best.chosen.size == sensors - 1 and best.unmet(0.001) == [3],
     "a tolerance below the noise falls short",
   )
+
+  // Half of the rows can't stand for the rest down to the noise, however many columns are added.
+  recent = Table.from_rows(record(edit rng, shares, 300))
+  barred_rows = List.filled_by(150, row => row)
+  start = Clock.monotonic()
+  both = standins.choose_both(recent, Request { tolerance: 0.006 }, [], barred_rows)
+  check(
+    both is :shortfall(whole) and whole.columns.chosen.size == sensors,
+    "a shortfall of rows uses up the columns",
+  )
+  check(Clock.monotonic() - start < 10s, "that takes only seconds")
 }

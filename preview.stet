@@ -1,0 +1,100 @@
+// A quick way to tell that a skeleton still misses the tolerance, as it gains further columns.
+//
+// Picking rows and measuring the whole table afresh for each column would make a shortfall slow.
+// But apart from rounding, any rows that span the allowed ones rebuild the same table, and one
+// column that misses is enough. So this keeps one set of rows up to date, and watches one column at
+// a time.
+
+import ./factoring { Factoring }
+import ./request { Role }
+import ./search { Search }
+import ./tables { Table }
+import ./vectors
+
+// How far a real measurement may differ by rounding, as a fraction of the column's size.
+const rounding = 1e-12
+
+// The factoring's "columns" are the table's rows, cut down to the chosen columns.
+type Preview { rows: Factoring, allowed: List<Int> }
+  claim every row in @allowed { 0 <= row < @rows.total() }
+
+// Picks a further column for a skeleton that has these errors, and then up to `more` others for as
+// long as a column that missed the tolerance plainly still does.
+internal fn pick_further(
+  edit columns: Search,
+  readings: Table,
+  row_roles: [Role],
+  errors: [F64],
+  tolerance: F64,
+  more: Int,
+) {
+  proved require errors.size == columns.roles.size and errors.size == readings.columns.size
+  proved require row_roles.size == readings.row_count and columns.roles.has(:spare)
+
+  claim search.keeps_limits((old columns).roles, columns.roles)
+  claim search.spares(columns.roles) < search.spares((old columns).roles)
+
+  _ = columns.pick_further(errors)
+  var preview = Preview.new(readings.with_only(columns.chosen()).transposed(), row_roles)
+  var suspects = List.filled_by(errors.size, index => index).filter(at => errors[at] > tolerance)
+  for _ in 0..more {
+    if not columns.roles.has(:spare) { return }
+
+    loop {
+      suspect = suspects.last() else return
+      if preview.plainly_misses(columns, readings, suspect, tolerance) { break }
+      _ = suspects.pop()
+    }
+
+    preview.add(readings.columns[columns.pick_further(errors)])
+  }
+}
+
+fn Preview.new(strip: Table, roles: [Role]) -> Preview {
+  proved require roles.size == strip.columns.size
+
+  claim result.rows.total() == roles.size
+
+  allowed = List.filled_by(roles.size, row => row).filter(row => roles[row] is not :barred)
+  var rows = Factoring.new(strip)
+  rows.cover(allowed)
+  Preview { rows, allowed }
+}
+
+// Takes in a newly chosen column, which calls for at most one more row.
+fn Preview.add(edit self, column: [F64]) {
+  proved require column.size == @rows.total()
+
+  claim @rows.total() == (old @rows).total()
+
+  @rows.add_row(column)
+  if @rows.best(@allowed) is some(row) { _ = @rows.add(row) }
+}
+
+// A near miss is left to a real measurement. But twice the tolerance is never near, or else a
+// tolerance that's far finer than rounding would call for one after every column.
+fn Preview.plainly_misses(
+  self,
+  columns: Search,
+  readings: Table,
+  index: Int,
+  tolerance: F64,
+) -> Bool {
+  proved require @rows.total() == readings.row_count and columns.roles.size == readings.columns.size
+  proved require 0 <= index < readings.columns.size
+
+  doubt = min(rounding * vectors.root_mean_square(readings.columns[index]), tolerance)
+  @error(columns, readings, index) > tolerance + doubt
+}
+
+// Returns the error that a column would have in a skeleton of these rows and columns.
+fn Preview.error(self, columns: Search, readings: Table, index: Int) -> F64 {
+  proved require @rows.total() == readings.row_count and columns.roles.size == readings.columns.size
+  proved require 0 <= index < readings.columns.size
+
+  original = readings.columns[index]
+  misses = columns.misses_of(readings, index)
+  var rebuilt = @rows.expand(@rows.basis.map(row => original[row] + misses[row]))
+  vectors.add_multiple(edit rebuilt, -1.0, original)
+  vectors.root_mean_square(rebuilt)
+}
