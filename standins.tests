@@ -503,7 +503,21 @@ test "the rules hold on odd tables" (seed: Int) {
     required = indexes.filter(_ => rng.chance(0.15))
     barred = indexes.filter(index => not required.has(index) and rng.chance(0.15))
     tolerance = [0.0, 1e-200, 1e-9, 0.5, 1e290][rng.below(5)]
-    expect_rules(readings, Request { tolerance, required, barred })
+    request = Request { tolerance, required, barred }
+    expect_rules(readings, request)
+
+    barred_rows = List.filled_by(rows, row => row).filter(_ => rng.chance(0.4))
+    expect_rules_with_barred_rows(readings, request, barred_rows)
+  }
+}
+
+fn expect_rules_with_barred_rows(readings: Table, request: Request, barred_rows: [Int]) {
+  match choose_both(readings, request, [], barred_rows) {
+    :met(found) => expect found.errors.all(error => error <= request.tolerance)
+    :shortfall(found) => {
+      expect found.errors.any(error => error > request.tolerance)
+      expect found.columns.omitted.map(column => column.index) == request.barred
+    }
   }
 }
 
