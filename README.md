@@ -145,7 +145,8 @@ and exact sums:
 
 Between measurements, `choose_both` goes by a quick preview of the errors, which is compared with the
 real ones on generated tables. Where nearly dependent rows magnify rounding, the two can differ, and
-it can pick past the first column that would do.
+it can pick past the first column that would do. It measures at least whenever the further columns
+have doubled.
 
 On generated tables whose required columns are nearly dependent, it's tested that a barred copy of an
 allowed column is met, and that no more are kept than the required ones and the table's rank. With

@@ -92,6 +92,11 @@ pub fn choose_both(
       or rules.has_run_out(found.columns, request.barred)
   }
 
+  // The rules on where it starts and when it stops are about the caller's own table and limits.
+  claim before skeleton.choose(given, asked, _, _) {
+    identical(given, readings) and identical(asked, request)
+  }
+
   row_request = Request { ..request, required: required_rows.list(), barred: barred_rows.list() }
   row_roles = row_request.roles(readings.row_count)
   skeleton.choose(readings, request, request.roles(readings.columns.size), row_roles)
