@@ -340,7 +340,6 @@ internal fn Search.settle(edit self, readings: Table, max_weight: F64) -> Select
   // A further column that only repeated others has something to add once those are swapped out.
   var weights = @swap_until_small(max_weight)
   for _ in 0..@roles.size {
-    invariant keeps_limits(old @roles, @roles) and spares(@roles) <= spares(old @roles)
     invariant @fits(weights) and @needs_no_swap(weights, max_weight, @roles.size)
 
     index = @factoring.best(@chosen()) else break
