@@ -4,17 +4,17 @@
 - **Does an allowed column that misses only by rounding hold up help for a barred one?** We say no.
   Picks go to the barred column as soon as the allowed one that would add the most meets the
   tolerance. Otherwise a pair of microsecond clocks would bring in every sensor that's louder than
-  the helper. The column that misses is still kept in the end.
+  the helper. If the allowed column still misses after that, it's kept too.
 
 ## Rules that must always hold
 1. The chosen columns are my own columns, none twice, and their readings come back exactly.
 2. Every column that I require is chosen, and none that I bar is.
 3. An error is a root mean square, for each column by itself. The one that I'm told is what I get by
    rebuilding that column's past readings.
-4. I'm told that the tolerance was met only if every omitted column meets it, and of a shortfall only
-   if an error is over it and every allowed column is chosen, in `choose_both` too.
-5. No column that meets the tolerance is picked, unless a barred one misses it. Only a weight that's
-   over my limit brings one in otherwise.
+4. I'm told that the tolerance was met only if every omitted column meets it, and of a shortfall
+   only if an error is over it and every allowed column is chosen, in `choose_both` too.
+5. No column that meets the tolerance is picked, unless a barred one misses it or rule 9 calls for
+   it. Only a weight that's over my limit brings one in otherwise.
 6. When only barred columns miss, each pick is the allowed column that helps the worst of them most.
 7. No weight is over my limit. Those on a required column or for a barred one have no limit.
 8. All of that goes for rows that are chosen by themselves too.
