@@ -1,10 +1,7 @@
 # Notes
 
 ## Open questions about the spec
-- **Does an allowed column that misses only by rounding hold up help for a barred one?** We say no.
-  Picks go to the barred column as soon as the allowed one that would add the most meets the
-  tolerance. Otherwise a pair of microsecond clocks would bring in every sensor that's louder than
-  the helper. If the allowed column still misses after that, it's kept too.
+None.
 
 ## Rules that must always hold
 1. The chosen columns are my own columns, none twice, and their readings come back exactly.
@@ -16,22 +13,36 @@
 5. No column that meets the tolerance is picked, unless a barred one misses it or rule 9 calls for
    it. Only a weight that's over my limit brings one in otherwise.
 6. When only barred columns miss, each pick is the allowed column that helps the worst of them most.
+   An allowed column that misses only by rounding doesn't hold up that help.
 7. No weight is over my limit. Those on a required column or for a barred one have no limit.
 8. All of that goes for rows that are chosen by themselves too.
 9. `choose_both` starts from the columns that I'd get alone, and they're the answer if they meet the
    tolerance with their few rows. Otherwise it picks further columns, and stops as soon as the whole
-   table meets it. It takes every allowed row only if further columns don't do.
+   table meets it. It takes every allowed row only if further columns don't do, and never to make
+   up for columns that my cap ruled out.
 10. Chosen together, rules 1, 2 and 7 go for both the columns and the rows, and the core is my own
     cells.
-11. Every call to choose ends, without a panic.
+11. Every call to choose or to list ends, without a panic.
+12. I never get more than my cap, which counts required and further columns, and rules 1, 2, 3 and 7
+    hold in a capped answer too. I'm told that it's capped only if an error is over my tolerance and
+    an allowed column is left.
+13. For columns or rows by themselves, a cap that my answer without one fits within changes nothing.
+14. Each entry of a trade-off list is exactly what I get by asking with that cap. Held-back readings
+    play no part in choosing, or in where the list ends.
 
 ## Other rules
 - Of columns that add or help equally much, the one with the lowest index is picked. Of barred ones
   with equal errors, the lowest is helped. Among helpers and among barred columns, a difference that
   rounding could explain is a tie.
-- If a swap pushes an error back over the tolerance, picking resumes.
+- Picks go to a barred column as soon as the allowed one that would add the most meets the tolerance.
+  An allowed column that still misses after that is kept too.
+- Picking stops at the cap, and swaps follow. Under the cap, picking resumes if a swap pushes an
+  error back over the tolerance.
 - If rounding hides the gain from a swap, both columns are kept. The limit on weights outranks the
-  rule on stopping.
+  rule on stopping. If the cap has no room for both, I get the answer for a cap one lower, in
+  `choose_both` too.
+- Where several columns that add nothing would be kept together, and they don't all fit under the
+  cap, none of them is kept.
 - Chosen together, rows are picked until no other adds anything to the chosen columns.
 - An index may be named twice in `required` or in `barred`.
 - A chosen column that only repeats other chosen ones, to within rounding, gets weights of 0. That
@@ -40,7 +51,9 @@
 - An error is infinite if rebuilding that column overflows.
 - If the few rows of `choose_both` miss the tolerance, it tries again with up to one row for each
   column besides the required rows, chosen as if none were required. If the columns fall short by
-  themselves, it keeps just the few.
+  themselves, or the answer is capped, it keeps just the few.
+- The cap of `choose_both` doesn't count rows. Where it stops the picking, the whole table's errors
+  alone say whether the answer is met or capped.
 - A further column is the allowed one with the largest error in the skeleton that was last measured,
   or the best helper of a barred one whose error is the largest of all. Swaps follow, and may take
   out a column that I'd get alone.
