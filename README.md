@@ -30,7 +30,7 @@ fn main() {
       // From now on, only sensors 0 and 2 are read.
       Console.print("now {found.rebuild([24.0, 12.0]).map(value => value.round_to(2))}")
     }
-    :shortfall(best) => Console.print("can't infer {best.unmet(request.tolerance)}")
+    :shortfall(best) | :capped(best) => Console.print("can't infer {best.unmet(request.tolerance)}")
   }
 }
 ```

@@ -76,18 +76,20 @@ pub fn kahan(size: Size) -> List<List<F64>> {
   })
 }
 
-// Keeps picking until no error is over the tolerance or no allowed column is left. It takes the
-// allowed column with the largest error if that misses, and otherwise a barred one's best helper.
+// Keeps picking until no error is over the tolerance, no allowed column is left or the cap is
+// reached. It takes the allowed column with the largest error if that misses, and otherwise a
+// barred one's best helper.
 pub fn pick(
   columns: [List<F64>],
   tolerance: F64,
   required: [Int] = [],
   barred: [Int] = [],
+  cap: Int? = none,
 ) -> List<Int> {
   var chosen = required.list()
   loop {
     left = errors(columns, chosen)
-    if left.all(error => error <= tolerance) { return chosen.sorted() }
+    if left.all(error => error <= tolerance) or chosen.size == cap { return chosen.sorted() }
 
     best = spares(columns, chosen, barred).max_by(index => left[index]) else return chosen.sorted()
     chosen.push(if left[best] > tolerance { best } else { best_helper(columns, chosen, barred) })
@@ -144,11 +146,12 @@ pub fn choose(
   max_weight: F64,
   required: [Int] = [],
   barred: [Int] = [],
+  cap: Int? = none,
 ) -> List<Int> {
-  var chosen = pick(columns, tolerance, required, barred)
+  var chosen = pick(columns, tolerance, required, barred, cap)
   loop {
     swapped = swap_all(columns, chosen, max_weight, required, barred)
-    chosen = pick(columns, tolerance, swapped, barred)
+    chosen = pick(columns, tolerance, swapped, barred, cap)
     if chosen == swapped { return chosen }
   }
 }

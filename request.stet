@@ -14,6 +14,9 @@ pub data Request {
   // column or for a barred one, which no swap moves. It must be over 1, since one of two equal
   // columns needs a weight of 1 on the other. Infinity turns swapping off.
   max_weight: F64 = 1.1,
+
+  // The most columns to keep, counting the required ones.
+  cap: Int? = none,
 }
 
 pub type RequestError =
@@ -21,6 +24,7 @@ pub type RequestError =
   | bad_max_weight
   | out_of_range(Int)
   | required_and_barred(Int)
+  | cap_too_low(Size)  // This is the lowest cap there can be: how many indexes are required.
 
 RequestError is Shown {
   fn text(self) -> Text {
@@ -29,6 +33,7 @@ RequestError is Shown {
       :bad_max_weight => "max_weight must be over 1"
       :out_of_range(index) => "index {index} is outside the table"
       :required_and_barred(index) => "index {index} is both required and barred"
+      :cap_too_low(least) => "the cap must be at least {least}, the number of required indexes"
     }
   }
 }
@@ -40,6 +45,11 @@ internal table Role | is_chosen: Bool {
   spare             | false
   barred            | false
 }
+
+internal fn count_chosen(roles: [Role]) -> Size { roles.count(role => role.is_chosen) }
+
+// Returns the most columns that may be kept of `total`.
+internal fn Request.most(self, total: Size) -> Int { @cap else total }
 
 // Checks the request, and returns the role that each of `total` columns starts with.
 internal fn Request.roles(self, total: Size) -> List<Role> fails RequestError {
@@ -70,5 +80,7 @@ internal fn Request.roles(self, total: Size) -> List<Role> fails RequestError {
     roles[index] = :barred
   }
 
+  least = count_chosen(roles)
+  if @most(total) < least { fail :cap_too_low(least) }
   roles
 }

@@ -9,6 +9,16 @@ internal spec fn is_valid(request: Request, total: Int) -> Bool {
   0.0 <= request.tolerance < F64.infinity()
     and request.max_weight > 1.0
     and are_valid(request.required, request.barred, total)
+    and is_within_cap(distinct(request.required, total), request)
+}
+
+// How many of `total` columns these indexes name, however often.
+internal spec fn distinct(indexes: [Int], total: Int) -> Int {
+  range_list(0, total).count(index => indexes.has(index))
+}
+
+internal spec fn is_within_cap(count: Int, request: Request) -> Bool {
+  if request.cap is some(cap) { count <= cap } else { true }
 }
 
 internal spec fn are_valid(required: [Int], barred: [Int], total: Int) -> Bool {
@@ -23,6 +33,8 @@ internal spec fn is_fault_of(problem: RequestError, request: Request, total: Int
     :out_of_range(index) =>
       not (0 <= index < total) and (request.required.has(index) or request.barred.has(index))
     :required_and_barred(index) => request.required.has(index) and request.barred.has(index)
+    :cap_too_low(least) =>
+      least == distinct(request.required, total) and not is_within_cap(least, request)
   }
 }
 
@@ -88,6 +100,7 @@ internal spec fn uses_up(found: Selection, roles: [Role]) -> Bool {
 internal spec fn is_sound(found: Selection, readings: Table, request: Request) -> Bool {
   found.total == readings.columns.size
     and honors(found, request.required, request.barred)
+    and is_within_cap(found.chosen.size, request)
     and found.is_measured_on(readings)
     and has_small_weights(found, request.required, request.barred, request.max_weight)
 }
@@ -98,5 +111,9 @@ internal spec fn answers(outcome: Outcome<Selection>, readings: Table, request: 
     :shortfall(found) => is_sound(found, readings, request)
       and not meets(found, request.tolerance)
       and has_run_out(found, request.barred)
+    :capped(found) => is_sound(found, readings, request)
+      and not meets(found, request.tolerance)
+      and not has_run_out(found, request.barred)
+      and not is_within_cap(found.total, request)
   }
 }

@@ -1,30 +1,47 @@
 // The search for the columns that stand for all.
 
 import ./factoring { Factoring }
-import ./request { Request, Role }
+import ./request { Request, Role, count_chosen }
 import ./rules
 import ./selection { Selection, is_ascending_below, measured_error, misses }
 import ./tables { Table }
 
 // A chosen column is in the factoring's basis, unless it adds nothing to those that are.
-internal type Search { internal readonly roles: List<Role>, factoring: Factoring }
-  claim @factoring.total() == @roles.size
+internal type Search { internal readonly roles: List<Role>, cap: Int, factoring: Factoring }
+  claim @factoring.total() == @roles.size and @cap >= 0
   claim every index in @factoring.basis { 0 <= index < @roles.size and @roles[index].is_chosen }
 
 type Exchange { outgoing: Int, incoming: Int }
 
 // In a shortfall, the allowed columns or rows ran out, and some error is still over the tolerance.
-pub type Outcome<T: Owned> = met(T) | shortfall(T)
+// If it's capped, an error is over the tolerance too, but the cap had no room for those left.
+pub type Outcome<T: Owned> = met(T) | shortfall(T) | capped(T)
 
-internal fn choose(
-  readings: Table,
-  request: Request,
-  take roles: List<Role>,
-) -> Outcome<Selection> {
+internal fn choose(readings: Table, request: Request, roles: [Role]) -> Outcome<Selection> {
   proved require roles.size == readings.columns.size and rules.is_valid(request, roles.size)
   proved require rules.marks(roles, request.required, request.barred)
 
   claim rules.answers(result, readings, request)
+
+  var cap = request.most(roles.size)
+  loop {
+    decreases cap
+
+    if attempt(readings, Request { ..request, cap }, roles) is some(outcome) { return outcome }
+    cap -= 1
+  }
+}
+
+// Returns none if a swap would keep both its columns, and the cap has no room for that.
+internal fn attempt(readings: Table, request: Request, roles: [Role]) -> Outcome<Selection>? {
+  proved require roles.size == readings.columns.size and rules.is_valid(request, roles.size)
+  proved require rules.marks(roles, request.required, request.barred)
+
+  claim if result is some(outcome) {
+    rules.answers(outcome, readings, request)
+  } else {
+    count_chosen(roles) < request.most(roles.size) < roles.size
+  }
 
   // A column that meets the tolerance is picked only for the sake of a barred one that doesn't. So
   // none is picked once the tolerance is met, whether or not there have been swaps.
@@ -52,15 +69,15 @@ internal fn choose(
     state.calls_for(exchange, state.all_weights(), request.max_weight)
   }
 
-  var search = Search.new(readings, roles)
+  var search = Search.new(readings, roles.list(), request.cap)
   loop {
-    invariant keeps_limits(old roles, search.roles)
+    invariant keeps_limits(roles, search.roles)
     decreases spares(search.roles)
 
     spec spares_before = spares(search.roles)
 
-    while search.obvious_pick(readings, request.tolerance) is some(index) {
-      invariant keeps_limits(old roles, search.roles) and spares(search.roles) <= spares_before
+    while search.room() > 0 and search.obvious_pick(readings, request.tolerance) is some(index) {
+      invariant keeps_limits(roles, search.roles) and spares(search.roles) <= spares_before
       decreases spares(search.roles)
 
       search.pick(index)
@@ -68,9 +85,10 @@ internal fn choose(
 
     // A swap can push an error back over the tolerance, so the measuring comes after.
     weights = search.swap_until_small(request.max_weight)
+    if search.room() < 0 { return none }
 
     // A faint helper can be swapped out again and again, and measuring all each time would be slow.
-    if search.obvious_pick(readings, request.tolerance) is some(index) {
+    if search.room() > 0 and search.obvious_pick(readings, request.tolerance) is some(index) {
       search.pick(index)
       continue
     }
@@ -79,6 +97,7 @@ internal fn choose(
     unmet = found.unmet(request.tolerance)
     if unmet.is_empty() { return :met(found) }
     if not search.roles.has(:spare) { return :shortfall(found) }
+    if search.room() == 0 { return :capped(found) }
 
     prove every index in 0..search.roles.size {
       unmet.has(index) == search.misses(readings, index, request.tolerance)
@@ -100,6 +119,9 @@ internal fn choose(
     } else {
       search.keep_outright(unmet)
     }
+
+    // If the columns that are kept together don't all fit, the answer has none of them.
+    if search.room() < 0 { return :capped(found) }
   }
 }
 
@@ -233,12 +255,17 @@ spec fn Search.has_weights(self, weights: [List<F64>]) -> Bool {
   }
 }
 
-internal fn Search.new(readings: Table, take roles: List<Role>) -> Search {
-  proved require roles.size == readings.columns.size
+internal fn Search.new(readings: Table, take roles: List<Role>, cap: Int? = none) -> Search {
+  proved require roles.size == readings.columns.size and (cap else 0) >= 0
 
-  claim result.roles == old roles
+  claim result.roles == old roles and result.cap == (cap else readings.columns.size)
 
-  var search = Search { roles, factoring: Factoring.new(readings) }
+  var search = Search {
+    roles,
+    cap: cap else readings.columns.size,
+    factoring: Factoring.new(readings),
+  }
+
   search.factoring.cover(search.chosen())
   search
 }
@@ -256,6 +283,9 @@ fn Search.indexes(self, matches: fn(Role) -> Bool) -> List<Int> {
 }
 
 internal fn Search.chosen(self) -> List<Int> { @indexes(role => role.is_chosen) }
+
+// Returns how many more columns the cap allows, which is negative once too many have been kept.
+internal fn Search.room(self) -> Int { @cap - count_chosen(@roles) }
 
 fn Search.spare(self) -> List<Int> { @indexes(role => role is :spare) }
 
@@ -368,18 +398,19 @@ fn Search.keep_outright(edit self, wanted: [Int]) {
   }
 }
 
-// Returns every column's weights, once no swap is called for.
+// Returns every column's weights, once no swap is called for or one has gone over the cap.
 fn Search.swap_until_small(edit self, max_weight: F64) -> List<List<F64>> {
   proved require max_weight > 1.0
 
   claim keeps_limits(old @roles, @roles) and spares(@roles) <= spares(old @roles)
   claim @has_weights(result)
-  claim @fits(result) and @needs_no_swap(result, max_weight, @roles.size)
+  claim @fits(result) and (@room() < 0 or @needs_no_swap(result, max_weight, @roles.size))
 
   loop {
     decreases (spares(@roles), u64.max_value() - @factoring.volume_rank())
 
     weights = @all_weights()
+    if @room() < 0 { return weights }
     exchange = @best_exchange(weights, max_weight) else return weights
     @swap(exchange)
   }

@@ -92,6 +92,7 @@ internal fn choose(
     // No column is left to pick, and no rows can make up for that.
     :shortfall(columns) =>
       return Skeleton.span(readings, columns, request, row_roles).outcome(request.tolerance)
+    :capped(columns) => return Skeleton.at_cap(readings, columns, request, row_roles)
   }
 
   var found = Skeleton.with_few_rows(readings, alone, request, row_roles)
@@ -161,6 +162,20 @@ fn Skeleton.with_few_rows(
   // If the few are nearly dependent, as required ones may be, their weights magnify the rounding.
   basis = search.steady_basis(readings.with_only(columns.chosen).transposed(), roles)
   Skeleton.span(readings, columns, request, search.with_picked(roles, basis))
+}
+
+// The answer when the cap has stopped the picking. No more rows are taken to make up for that.
+fn Skeleton.at_cap(
+  readings: Table,
+  columns: Selection,
+  request: Request,
+  roles: [Role],
+) -> Outcome<Skeleton> {
+  proved require columns.total == readings.columns.size and roles.size == readings.row_count
+  proved require request.max_weight > 1.0
+
+  few = Skeleton.span(readings, columns, request, roles)
+  if few.meets(request.tolerance) { :met(few) } else { :capped(few) }
 }
 
 fn Skeleton.measure(readings: Table, take columns: Selection, take rows: Selection) -> Skeleton {

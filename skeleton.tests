@@ -5,7 +5,7 @@ import ./standins { choose_both, choose_columns }
 // Checks the core and the errors against the readings, and the verdict against the errors.
 fn checked(readings: Table, tolerance: F64, outcome: Outcome<Skeleton>) -> Skeleton {
   found = match outcome {
-    :met(skeleton) | :shortfall(skeleton) => skeleton
+    :met(skeleton) | :shortfall(skeleton) | :capped(skeleton) => skeleton
   }
 
   rebuilt = found.rebuild()

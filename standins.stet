@@ -21,8 +21,8 @@ pub type Request = requests.Request
 pub type RequestError = requests.RequestError
 pub type Outcome<T: Owned> = search.Outcome<T>
 
-// Picks columns until every other one can be rebuilt from them within the tolerance, or the allowed
-// ones run out.
+// Picks columns until every other one can be rebuilt from them within the tolerance, the allowed
+// ones run out, or the cap is reached.
 pub fn choose_columns(readings: Table, request: Request) -> Outcome<Selection> fails RequestError {
   claim terminates
   claim never panics
@@ -97,7 +97,14 @@ pub fn choose_both(
     identical(given, readings) and identical(asked, request)
   }
 
-  row_request = Request { ..request, required: required_rows.list(), barred: barred_rows.list() }
+  // The cap counts only columns.
+  row_request = Request {
+    ..request,
+    required: required_rows.list(),
+    barred: barred_rows.list(),
+    cap: none,
+  }
+
   row_roles = row_request.roles(readings.row_count)
   skeleton.choose(readings, request, request.roles(readings.columns.size), row_roles)
 }

@@ -353,6 +353,7 @@ test "loud barred columns are helped the plain way" (seed: Int) {
   request = Request { tolerance: each(1.5, 4.0), barred, max_weight: each(1.1, no_swaps) }
   found = match choose_columns(Table.from_columns(columns), request) {
     :met(selection) | :shortfall(selection) => selection
+    :capped(_) => panic("there's no cap")
   }
 
   expect found.chosen == plain.choose(columns, request.tolerance, request.max_weight, [], barred)
@@ -518,6 +519,7 @@ fn expect_rules_with_barred_rows(readings: Table, request: Request, barred_rows:
       expect found.errors.any(error => error > request.tolerance)
       expect found.columns.omitted.map(column => column.index) == request.barred
     }
+    :capped(_) => panic("there's no cap")
   }
 }
 
@@ -525,6 +527,7 @@ fn expect_rules(readings: Table, request: Request) {
   outcome = choose_columns(readings, request)
   found = match outcome {
     :met(selection) | :shortfall(selection) => selection
+    :capped(_) => panic("there's no cap")
   }
 
   expect request.required.all(index => found.chosen.has(index))
@@ -567,6 +570,173 @@ test "each refusal says what's wrong" {
   expect "{RequestError.bad_max_weight}" == "max_weight must be over 1"
   expect "{RequestError.out_of_range(9)}" == "index 9 is outside the table"
   expect "{RequestError.required_and_barred(3)}" == "index 3 is both required and barred"
+  expect "{RequestError.cap_too_low(2)}"
+    == "the cap must be at least 2, the number of required indexes"
   expect "{RebuildError.wrong_count(1)}" == "expected 1 value to rebuild from"
   expect "{RebuildError.not_finite(0)}" == "value 0 isn't finite"
+}
+
+// Chooses among lists, which goes the same whether they're the columns or the rows.
+fn choose_lists(lists: List<List<F64>>, request: Request) -> Outcome<Selection> {
+  outcome = choose_columns(Table.from_columns(lists), request)
+  expect choose_rows(Table.from_rows(lists), request) == outcome
+  outcome
+}
+
+fn selection_of(outcome: Outcome<Selection>) -> Selection {
+  match outcome {
+    :met(found) | :shortfall(found) | :capped(found) => found
+  }
+}
+
+// Returns the outcome, the chosen indexes and the others' errors, to three decimals.
+fn summary(lists: List<List<F64>>, request: Request) -> Text {
+  outcome = choose_lists(lists, request)
+  found = selection_of(outcome)
+  expect_honest(Table.from_columns(lists), found)
+
+  verdict = match outcome {
+    :met(_) => "met"
+    :shortfall(_) => "shortfall"
+    :capped(_) => "capped"
+  }
+
+  "{verdict} {found.chosen}, errors {found.omitted.map(column => column.error.round_to(3))}"
+}
+
+const unrelated: List<List<F64>> = [
+  [8.0, 0.0, 0.0, 0.0],
+  [0.0, 6.0, 0.0, 0.0],
+  [0.0, 0.0, 4.0, 0.0],
+  [0.0, 0.0, 0.0, 1.0],
+]
+
+test "picking stops at the cap" {
+  request = Request { tolerance: 1.0, cap: 2 }
+  expect summary(unrelated, request) == "capped [0, 1], errors [2, 0.5]"
+  expect selection_of(choose_lists(unrelated, request)).unmet(1.0) == [2]
+  expect summary(unrelated, Request { ..request, cap: 0 }) == "capped [], errors [4, 3, 2, 0.5]"
+  expect summary(unrelated, Request { ..request, cap: each(3, 99, Int.max_value()) })
+    == "met [0, 1, 2], errors [0.5]"
+}
+
+test "a cap below the number of distinct required columns is refused" {
+  readings = Table.from_columns(unrelated)
+  negative = Request { tolerance: 1.0, cap: each(-1, Int.min_value()) }
+  expect choose_columns(readings, negative) fails :cap_too_low(0)
+  expect choose_rows(readings, negative) fails :cap_too_low(0)
+
+  no_room = Request { tolerance: 1.0, required: [3, 3], cap: 0 }
+  expect choose_columns(readings, no_room) fails :cap_too_low(1)
+  expect choose_rows(readings, no_room) fails :cap_too_low(1)
+}
+
+test "the cap counts required columns, and not barred ones" {
+  required = Request { tolerance: 1.0, required: [3, 3] }
+  expect summary(unrelated, Request { ..required, cap: 1 }) == "capped [3], errors [4, 3, 2]"
+  expect summary(unrelated, Request { ..required, cap: 2 }) == "capped [0, 3], errors [3, 2]"
+
+  barred = Request { tolerance: 1.0, barred: [0] }
+  expect summary(unrelated, Request { ..barred, cap: 2 }) == "capped [1, 2], errors [4, 0.5]"
+  expect summary(unrelated, Request { ..barred, cap: 3 }) == "shortfall [1, 2, 3], errors [4]"
+}
+
+test "a barred column's helper is picked under a cap too" {
+  lists = quiet_columns + [[0.0, 0.0, 6.0, 4.0]]
+  request = Request { tolerance: 1.0, barred: [3], cap: 1 }
+  expect summary(lists, request) == "capped [2], errors [0.9, 0.8, 2]"
+  expect rounded(selection_of(choose_lists(lists, request)).omitted[2].weights) == [5.0]
+  expect summary(lists, Request { ..request, cap: 3 }) == "shortfall [0, 1, 2], errors [2]"
+}
+
+const better_swapped: List<List<F64>> = [
+  [5.0, 5.0, 4.0],
+  [3.0, 6.0, 0.0],
+  [3.0, 6.0, 1.0],
+  [6.0, 0.0, 4.0],
+]
+
+test "the swaps at the cap can meet the tolerance with fewer columns" {
+  request = Request { tolerance: 1.0 }
+  expect summary(better_swapped, request) == "met [0, 1, 3], errors [0]"
+  expect summary(better_swapped, Request { ..request, cap: 3 }) == "met [0, 1, 3], errors [0]"
+  expect summary(better_swapped, Request { ..request, cap: 2 })
+    == "met [2, 3], errors [0.714, 0.476]"
+}
+
+test "columns that add nothing are kept only if they all fit" {
+  lists: List<List<F64>> = [[1.0, 0.0], [2.0, 0.0], [3.0, 0.0], [0.0, 4.0]]
+  request = Request { tolerance: 1.0, barred: [3] }
+  expect summary(lists, Request { ..request, cap: 2 }) == "capped [2], errors [0, 0, 2.828]"
+  expect summary(lists, Request { ..request, cap: 3 }) == "shortfall [0, 1, 2], errors [2.828]"
+}
+
+const hidden_gain: List<List<F64>> = [[0.0, 3.0], [2.0, 2.0], [2.0, 3.0]]
+
+test "with no room for both columns of a swap, the answer is that for a cap one lower" {
+  request = Request { tolerance: 0.5, max_weight: (1.0).nextafter(2.0) }
+  expect summary(hidden_gain, request) == "met [0, 1, 2], errors []"
+  expect summary(hidden_gain, Request { ..request, cap: each(1, 2) })
+    == "capped [2], errors [1.177, 0.392]"
+}
+
+test "picking and swapping under a cap match the plain way" (seed: Int) {
+  required: List<Int> = each([], [9])
+  barred: List<Int> = each([], [2, 5])
+  var columns = plain.mixtures(seed, 12, 11, 5, 0.1)
+  for index in barred { columns[index] = columns[index].map(value => 10.0 * value) }
+
+  for cap in required.size..=10 {
+    request = Request { tolerance: 1.0, required, barred, max_weight: 1.001, cap }
+    found = selection_of(choose_lists(columns, request))
+    expect found.chosen == plain.choose(columns, 1.0, 1.001, required, barred, cap)
+
+    best = plain.errors(columns, found.chosen)
+    for column in found.omitted { expect column.error.is_near(best[column.index], 1e-9) }
+  }
+}
+
+// Draws a small table whose columns often tie, repeat or overflow, and a request with no cap.
+fn draw_awkward(edit rng: random.Rng) -> (Table, Request) {
+  (rows, total) = (rng.between(1, 5), rng.between(1, 7))
+  values: List<F64> = if rng.chance(0.5) {
+    rng.sample(odd_values, rng.between(2, 6))
+  } else {
+    [0.0, 1.0, 2.0, 3.0]
+  }
+
+  readings = Table.from_columns(
+    List.filled_by(total, _ => List.filled_by(rows, _ => values[rng.below(values.size)]))
+  )
+
+  indexes = List.filled_by(total, index => index)
+  required = indexes.filter(_ => rng.chance(0.15))
+  barred = indexes.filter(index => not required.has(index) and rng.chance(0.15))
+  tolerance = [0.0, 1e-9, 0.5, 1.0][rng.below(4)]
+  max_weight = [(1.0).nextafter(2.0), 1.1][rng.below(2)]
+  (readings, Request { tolerance, required, barred, max_weight })
+}
+
+test "a cap that the answer fits within changes nothing, and a lower one is kept to" (seed: Int) {
+  var rng = random.new(seed)
+  for _ in 0..30 {
+    (readings, request) = draw_awkward(edit rng)
+    free = choose_columns(readings, request)
+    for cap in request.required.size..=readings.columns.size {
+      outcome = choose_columns(readings, Request { ..request, cap })
+      found = selection_of(outcome)
+      expect found.chosen.size <= cap
+      expect (outcome is :met(_)) == found.unmet(request.tolerance).is_empty()
+      expect outcome is :met(_)
+        or (outcome is :capped(_)) == (found.omitted.size > request.barred.size)
+
+      // They're compared as text, since a barred column's weight may not be a number.
+      if cap >= selection_of(free).chosen.size { expect described(outcome) == described(free) }
+    }
+  }
+}
+
+fn described(outcome: Outcome<Selection>) -> Text {
+  found = selection_of(outcome)
+  "{outcome is :met(_)} {outcome is :capped(_)} {found.chosen} {found.omitted}"
 }

@@ -62,7 +62,7 @@ fn main() -> u8 {
   request = Request { tolerance, required: [by_the_door], barred }
   found = match standins.choose_columns(past, request) {
     :met(selection) => selection
-    :shortfall(selection) => {
+    :shortfall(selection) | :capped(selection) => {
       Log.line("{selection.unmet(tolerance).size} barred thermometers can't be inferred")
       return 1
     }
