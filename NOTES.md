@@ -1,7 +1,10 @@
 # Notes
 
 ## Open questions about the spec
-None.
+- **Does a capped `choose_both` keep a row that adds nothing?** We say no, which departs from one
+  list in the ticket on caps. Its case 8 gives rows [0, 1] for a cap of 2, and we give [0], with the
+  same columns and errors. On those columns row 1 is two thirds of row 0, so their few rows are just
+  [0]. Rows [0, 1] are every allowed row, which that ticket and rule 9 both rule out.
 
 ## Rules that must always hold
 1. The chosen columns are my own columns, none twice, and their readings come back exactly.

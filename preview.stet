@@ -19,7 +19,7 @@ type Preview { rows: Factoring, allowed: List<Int> }
   claim every row in @allowed { 0 <= row < @rows.total() }
 
 // Picks a further column for a skeleton that has these errors, and then up to `more` others for as
-// long as a column that missed the tolerance plainly still does.
+// long as the cap has room and a column that missed the tolerance plainly still does.
 internal fn pick_further(
   edit columns: Search,
   readings: Table,
@@ -30,15 +30,17 @@ internal fn pick_further(
 ) {
   proved require errors.size == columns.roles.size and errors.size == readings.columns.size
   proved require row_roles.size == readings.row_count and columns.roles.has(:spare)
+  proved require columns.room() > 0
 
   claim search.keeps_limits((old columns).roles, columns.roles)
   claim search.spares(columns.roles) < search.spares((old columns).roles)
+  claim columns.room() >= 0
 
   _ = columns.pick_further(errors)
   var preview = Preview.new(readings.with_only(columns.chosen()).transposed(), row_roles)
   var suspects = List.filled_by(errors.size, index => index).filter(at => errors[at] > tolerance)
   for _ in 0..more {
-    if not columns.roles.has(:spare) { return }
+    if not columns.roles.has(:spare) or columns.room() == 0 { return }
 
     loop {
       suspect = suspects.last() else return

@@ -359,18 +359,20 @@ internal fn Search.pick_further(edit self, errors: [F64]) -> Int {
   index
 }
 
-// Swaps until the weights are small, and measures the columns that are omitted then.
+// Swaps until the weights are small or the cap is passed, and measures the columns that are omitted
+// then.
 internal fn Search.settle(edit self, readings: Table, max_weight: F64) -> Selection {
   proved require @roles.size == readings.columns.size and max_weight > 1.0
 
   claim keeps_limits(old @roles, @roles) and spares(@roles) <= spares(old @roles)
-  claim rules.follows(result, @roles, max_weight) and result.is_measured_on(readings)
+  claim (@room() < 0 or rules.follows(result, @roles, max_weight))
+    and result.is_measured_on(readings)
   claim @roles.has(:spare) or rules.uses_up(result, @roles)
 
   // A further column that only repeated others has something to add once those are swapped out.
   var weights = @swap_until_small(max_weight)
   for _ in 0..@roles.size {
-    invariant @fits(weights) and @needs_no_swap(weights, max_weight, @roles.size)
+    invariant @fits(weights) and (@room() < 0 or @needs_no_swap(weights, max_weight, @roles.size))
 
     index = @factoring.best(@chosen()) else break
     _ = @factoring.add(index)

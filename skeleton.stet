@@ -1,7 +1,7 @@
 // Rows and columns chosen together, so that the cells where they cross stand for the whole table.
 
 import ./preview
-import ./request { Request, Role }
+import ./request { Request, Role, count_chosen }
 import ./rules
 import ./search { Outcome, Search }
 import ./selection { Selection }
@@ -45,6 +45,29 @@ spec fn Skeleton.is_sound(self, readings: Table, max_weight: F64, row_roles: [Ro
     and rules.follows(@rows, row_roles, max_weight)
 }
 
+// All that's promised of any answer.
+spec fn answers(
+  outcome: Outcome<Skeleton>,
+  readings: Table,
+  request: Request,
+  row_roles: [Role],
+) -> Bool {
+  outcome is :met(found) | :shortfall(found) | :capped(found)
+    and rules.is_sound(found.columns, readings, request)
+    and found.is_sound(readings, request.max_weight, row_roles)
+    and (outcome is :met(_)) == found.meets(request.tolerance)
+    and match outcome {
+      :met(_) => rules.meets(found.columns, request.tolerance)
+        or rules.has_run_out(found.columns, request.barred)
+        or not rules.is_within_cap(found.columns.total, request)
+      :shortfall(_) => rules.has_run_out(found.columns, request.barred)
+        and (not rules.meets(found.columns, request.tolerance)
+          or rules.uses_up(found.rows, row_roles))
+      :capped(_) => not rules.has_run_out(found.columns, request.barred)
+        and not rules.is_within_cap(found.columns.total, request)
+    }
+}
+
 internal fn choose(
   readings: Table,
   request: Request,
@@ -55,29 +78,45 @@ internal fn choose(
   proved require rules.is_valid(request, column_roles.size)
     and rules.marks(column_roles, request.required, request.barred)
 
-  claim if result is :met(found) | :shortfall(found) {
-    rules.is_sound(found.columns, readings, request)
-      and found.is_sound(readings, request.max_weight, row_roles)
-      and (result is :met(_)) == found.meets(request.tolerance)
-      and (rules.meets(found.columns, request.tolerance)
-        or rules.has_run_out(found.columns, request.barred))
-  }
-
-  claim if result is :shortfall(found) {
-    rules.has_run_out(found.columns, request.barred)
-      and (not rules.meets(found.columns, request.tolerance)
-        or rules.uses_up(found.rows, row_roles))
-  }
+  claim answers(result, readings, request, row_roles)
 
   // If the columns that I'd get alone meet the tolerance with their few rows, they're the answer.
-  claim if search.choose(readings, request, column_roles.list()) is :met(alone)
+  claim if search.choose(readings, request, column_roles) is :met(alone)
       and Skeleton.with_few_rows(readings, alone, request, row_roles).meets(request.tolerance) {
     result is :met(found)
       and identical(found, Skeleton.with_few_rows(readings, alone, request, row_roles))
   }
 
-  claim if search.choose(readings, request, column_roles.list()) is :shortfall(alone) {
+  claim if search.choose(readings, request, column_roles) is :shortfall(alone) {
     result is :met(found) | :shortfall(found) and identical(found.columns, alone)
+  }
+
+  var cap = request.most(column_roles.size)
+  loop {
+    decreases cap
+
+    asked = Request { ..request, cap }
+    if attempt(readings, asked, column_roles, row_roles) is some(outcome) { return outcome }
+    cap -= 1
+  }
+}
+
+// Returns none if a swap after a further column would keep both its columns, and the cap has no
+// room for that.
+fn attempt(
+  readings: Table,
+  request: Request,
+  column_roles: [Role],
+  row_roles: [Role],
+) -> Outcome<Skeleton>? {
+  proved require column_roles.size == readings.columns.size and row_roles.size == readings.row_count
+  proved require rules.is_valid(request, column_roles.size)
+    and rules.marks(column_roles, request.required, request.barred)
+
+  claim if result is some(outcome) {
+    answers(outcome, readings, request, row_roles)
+  } else {
+    count_chosen(column_roles) < request.most(column_roles.size) < column_roles.size
   }
 
   // No column is picked once a measured skeleton will do.
@@ -86,7 +125,7 @@ internal fn choose(
       and not (tried.meets(request.tolerance) and rules.meets(tried.columns, request.tolerance))
   }
 
-  alone = match search.choose(readings, request, column_roles.list()) {
+  alone = match search.choose(readings, request, column_roles) {
     :met(columns) => columns
 
     // No column is left to pick, and no rows can make up for that.
@@ -99,7 +138,7 @@ internal fn choose(
   if found.meets(request.tolerance) { return :met(found) }
 
   // Either a barred row is out of the others' reach, or the tolerance has no room for rounding.
-  var further = Search.new(readings, search.with_picked(column_roles, alone.chosen))
+  var further = Search.new(readings, search.with_picked(column_roles, alone.chosen), request.cap)
   while further.roles.has(:spare) {
     invariant search.keeps_limits(column_roles, further.roles)
     invariant last Skeleton.with_few_rows returned tried and identical(tried, found)
@@ -108,11 +147,16 @@ internal fn choose(
     invariant further.roles.has(:spare) or rules.has_run_out(found.columns, request.barred)
     decreases search.spares(further.roles)
 
+    if further.room() == 0 {
+      return Skeleton.at_cap(readings, found.columns, request, row_roles)
+    }
+
     // Measuring whenever the further columns have doubled limits the harm of a preview that's
     // wrong.
     so_far = found.columns.chosen.size - alone.chosen.size
     preview.pick_further(edit further, readings, row_roles, found.errors, request.tolerance, so_far)
     columns = further.settle(readings, request.max_weight)
+    if further.room() < 0 { return none }
     prove rules.is_sound(columns, readings, request)
 
     found = Skeleton.with_few_rows(readings, columns, request, row_roles)

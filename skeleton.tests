@@ -280,3 +280,74 @@ test "a row that isn't there is refused" {
   readings = Table.from_rows([[1.0, 2.0, 3.0]])
   expect choose_both(readings, Request { tolerance: 1.0 }, barred_rows: [2]) fails :out_of_range(2)
 }
+
+test "the cap counts further columns, and no rows make up for those that it rules out" {
+  readings = Table.from_rows([[1.0, 3.0, 3.0], [2.0, 2.0, 2.0], [2.0, 3.0, 1.0]])
+  request = Request { tolerance: 0.7 }
+
+  :capped(one) = choose_both(readings, Request { ..request, cap: 1 }, [], [2]) else panic("no cap")
+  expect one.columns.chosen == [1] and one.rows.chosen == [0]
+  expect rounded(one.errors) == [0.663, 0.0, 0.888]
+
+  :capped(two) = choose_both(readings, Request { ..request, cap: 2 }, [], [2]) else panic("no cap")
+
+  // On these columns row 1 only repeats row 0, so it isn't one of the few. See NOTES.md.
+  expect two.columns.chosen == [1, 2] and two.rows.chosen == [0]
+  expect rounded(two.errors) == [0.833, 0.577, 0.577]
+
+  :met(three) = choose_both(readings, Request { ..request, cap: 3 }, [], [2]) else panic("not met")
+  expect three.columns.chosen == [0, 1, 2] and three.rows.chosen == [0, 1]
+  expect choose_both(readings, request, [], [2]) == :met(three)
+}
+
+test "the cap doesn't count rows" {
+  readings = Table.from_columns(plain.mixtures(1, 8, 5, 3, 0.1))
+  outcome = choose_both(readings, Request { tolerance: 0.01, cap: 1 }, required_rows: [1, 4, 6])
+  found = checked(readings, 0.01, outcome)
+  expect outcome is :capped(_) and found.columns.chosen.size == 1 and found.rows.chosen == [1, 4, 6]
+  expect choose_both(readings, Request {
+    tolerance: 1.0,
+    required: [0, 2],
+    cap: 1,
+  }) fails :cap_too_low(2)
+}
+
+test "where only every row will do, a cap that rules out a column keeps the few" {
+  clock = List.filled_by(60, minute => 1.8e15 + 6e7 * F64(minute))
+  readings = Table.from_columns([clock] + plain.mixtures(1, 60, 8, 3, 0.001))
+  required_rows: List<Int> = each([], [20, 30])
+  request = Request { tolerance: 0.01, cap: each(4, 6, 8) }
+  outcome = choose_both(readings, request, required_rows)
+  found = checked(readings, 0.01, outcome)
+  expect outcome is :capped(_) and found.columns.chosen.size == request.cap
+  expect found.rows.chosen.size <= found.columns.chosen.size
+
+  expect choose_both(readings, Request { ..request, cap: 9 }, required_rows)
+    == choose_both(readings, Request { tolerance: 0.01 }, required_rows)
+}
+
+test "further columns stop at each cap, between measurements too" (seed: Int) {
+  readings = Table.from_columns(plain.mixtures(seed, 16, 14, 3, 0.01))
+  request = Request { tolerance: 0.1, barred: each([], [6]), max_weight: 1.001 }
+  barred_rows = List.filled_by(15, row => row)
+  allowed = 14 - request.barred.size
+  for cap in 0..=allowed {
+    outcome = choose_both(readings, Request { ..request, cap }, [], barred_rows)
+    found = checked(readings, 0.1, outcome).columns
+    expect found.chosen.size == cap
+    expect if cap < allowed { outcome is :capped(_) } else { outcome is :shortfall(_) }
+    for column in found.omitted.filter(column => not request.barred.has(column.index)) {
+      expect column.weights.all(weight => weight.abs() <= 1.001)
+    }
+  }
+}
+
+test "with no room for both columns of a swap, the skeleton is that for a cap one lower" {
+  readings = Table.from_columns([[0.0, 3.0], [2.0, 2.0], [2.0, 3.0]])
+
+  // With the larger tolerance, the column that calls for the swap is a further one.
+  request = Request { tolerance: each(0.5, 1.2), max_weight: (1.0).nextafter(2.0), cap: 2 }
+  outcome = choose_both(readings, request, [], [0, 1])
+  expect outcome is :capped(found) and found.columns.chosen == [2]
+  expect outcome == choose_both(readings, Request { ..request, cap: 1 }, [], [0, 1])
+}

@@ -54,7 +54,7 @@ pub fn choose_rows(readings: Table, request: Request) -> Outcome<Selection> fail
 
 // Chooses columns by the request, and then rows that rebuild those columns, so that the cells where
 // they cross stand for the whole table. Each column of the rebuilt table is held to the tolerance,
-// which can take further columns than `choose_columns` would.
+// which can take further columns than `choose_columns` would. The request's cap counts those too.
 pub fn choose_both(
   readings: Table,
   request: Request,
@@ -66,7 +66,7 @@ pub fn choose_both(
   claim fails
     == not (rules.is_valid(request, readings.columns.size)
       and rules.are_valid(required_rows, barred_rows, readings.row_count))
-  claim if succeeds and result is :met(found) | :shortfall(found) {
+  claim if succeeds and result is :met(found) | :shortfall(found) | :capped(found) {
     rules.is_sound(found.columns, readings, request)
       and found.rows.total == readings.row_count
       and rules.honors(found.rows, required_rows, barred_rows)
@@ -82,6 +82,12 @@ pub fn choose_both(
     rules.has_run_out(found.columns, request.barred)
   }
 
+  // Nor am I told to raise my cap when there's no column left to spend it on.
+  claim if succeeds and result is :capped(found) {
+    not rules.has_run_out(found.columns, request.barred)
+      and not rules.is_within_cap(readings.columns.size, request)
+  }
+
   // If the columns of a shortfall meet the tolerance, it has used up the allowed rows too.
   claim if succeeds and result is :shortfall(found) {
     not rules.meets(found.columns, request.tolerance) or rules.has_run_out(found.rows, barred_rows)
@@ -90,6 +96,7 @@ pub fn choose_both(
   claim if succeeds and result is :met(found) | :shortfall(found) {
     rules.meets(found.columns, request.tolerance)
       or rules.has_run_out(found.columns, request.barred)
+      or not rules.is_within_cap(readings.columns.size, request)
   }
 
   // The rules on where it starts and when it stops are about the caller's own table and limits.

@@ -736,6 +736,25 @@ test "a cap that the answer fits within changes nothing, and a lower one is kept
   }
 }
 
+test "rows and columns together keep to a cap on awkward tables" (seed: Int) {
+  var rng = random.new(seed)
+  for _ in 0..30 {
+    (readings, request) = draw_awkward(edit rng)
+    barred_rows = List.filled_by(readings.row_count, row => row).filter(_ => rng.chance(0.3))
+    for cap in request.required.size..=readings.columns.size {
+      outcome = choose_both(readings, Request { ..request, cap }, [], barred_rows)
+      found = match outcome {
+        :met(both) | :shortfall(both) | :capped(both) => both
+      }
+
+      expect found.columns.chosen.size <= cap
+      expect (outcome is :met(_)) == found.errors.all(error => error <= request.tolerance)
+      expect outcome is :met(_)
+        or (outcome is :capped(_)) == (found.columns.omitted.size > request.barred.size)
+    }
+  }
+}
+
 fn described(outcome: Outcome<Selection>) -> Text {
   found = selection_of(outcome)
   "{outcome is :met(_)} {outcome is :capped(_)} {found.chosen} {found.omitted}"
