@@ -51,6 +51,8 @@ internal fn count_chosen(roles: [Role]) -> Size { roles.count(role => role.is_ch
 // Returns the most columns that may be kept of `total`.
 internal fn Request.most(self, total: Size) -> Int { @cap else total }
 
+internal fn Request.with_cap(self, cap: Int) -> Request { Request { ..self, cap } }
+
 // Checks the request, and returns the role that each of `total` columns starts with.
 internal fn Request.roles(self, total: Size) -> List<Role> fails RequestError {
   claim fails == not rules.is_valid(self, total)

@@ -27,7 +27,7 @@ internal fn choose(readings: Table, request: Request, roles: [Role]) -> Outcome<
   loop {
     decreases cap
 
-    if attempt(readings, Request { ..request, cap }, roles) is some(outcome) { return outcome }
+    if attempt(readings, request.with_cap(cap), roles) is some(outcome) { return outcome }
     cap -= 1
   }
 }

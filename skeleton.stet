@@ -52,8 +52,8 @@ spec fn answers(
   request: Request,
   row_roles: [Role],
 ) -> Bool {
-  outcome is :met(found) | :shortfall(found) | :capped(found)
-    and rules.is_sound(found.columns, readings, request)
+  :met(found) | :shortfall(found) | :capped(found) = outcome
+  rules.is_sound(found.columns, readings, request)
     and found.is_sound(readings, request.max_weight, row_roles)
     and (outcome is :met(_)) == found.meets(request.tolerance)
     and match outcome {
@@ -95,7 +95,7 @@ internal fn choose(
   loop {
     decreases cap
 
-    asked = Request { ..request, cap }
+    asked = request.with_cap(cap)
     if attempt(readings, asked, column_roles, row_roles) is some(outcome) { return outcome }
     cap -= 1
   }

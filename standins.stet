@@ -8,6 +8,7 @@ import ./search
 import ./selection
 import ./skeleton
 import ./tables
+import ./trade_offs
 
 pub type Table = tables.Table
 pub type TableError = tables.TableError
@@ -20,6 +21,9 @@ pub type RebuildError = selection.RebuildError
 pub type Request = requests.Request
 pub type RequestError = requests.RequestError
 pub type Outcome<T: Owned> = search.Outcome<T>
+pub type TradeOff = trade_offs.TradeOff
+pub type Verdict = trade_offs.Verdict
+pub type Fit = trade_offs.Fit
 
 // Picks columns until every other one can be rebuilt from them within the tolerance, the allowed
 // ones run out, or the cap is reached.
@@ -50,6 +54,30 @@ pub fn choose_rows(readings: Table, request: Request) -> Outcome<Selection> fail
   }
 
   choose_columns(readings.transposed(), request)
+}
+
+// Lists what `choose_columns` gives with each cap, from the number of required columns up. It ends
+// with the first answer that isn't capped, or at the request's own cap if that comes sooner.
+pub fn column_trade_offs(readings: Table, request: Request) -> List<TradeOff> fails RequestError {
+  claim terminates
+  claim never panics
+  claim fails == not rules.is_valid(request, readings.columns.size)
+  claim if fails problem { rules.is_fault_of(problem, request, readings.columns.size) }
+
+  trade_offs.list(readings, request, request.roles(readings.columns.size))
+}
+
+// Does the same for `choose_rows`.
+pub fn row_trade_offs(readings: Table, request: Request) -> List<TradeOff> fails RequestError {
+  claim terminates
+  claim never panics
+  claim fails == not rules.is_valid(request, readings.row_count)
+  claim if fails problem { rules.is_fault_of(problem, request, readings.row_count) }
+  claim if succeeds {
+    identical(result, column_trade_offs(readings.transposed(), request))
+  }
+
+  column_trade_offs(readings.transposed(), request)
 }
 
 // Chooses columns by the request, and then rows that rebuild those columns, so that the cells where

@@ -759,3 +759,86 @@ fn described(outcome: Outcome<Selection>) -> Text {
   found = selection_of(outcome)
   "{outcome is :met(_)} {outcome is :capped(_)} {found.chosen} {found.omitted}"
 }
+
+// Returns the trade-offs among lists, which are the same whether they're the columns or the rows.
+fn listed(lists: List<List<F64>>, request: Request) -> List<Text> {
+  entries = column_trade_offs(Table.from_columns(lists), request)
+  expect row_trade_offs(Table.from_rows(lists), request) == entries
+  entries.map(entry => "{entry.cap}: {entry.outcome.name} {entry.chosen}, {fit_text(entry.past)}")
+}
+
+fn fit_text(fit: Fit) -> Text { "worst {fit.worst_error.round_to(3)}, {fit.miss_count} miss" }
+
+test "the list ends with the first entry that isn't capped" {
+  expect listed(better_swapped, Request { tolerance: 1.0, cap: each(none, 3, Int.max_value()) })
+    == [
+      "0: capped [], worst 4.69, 4 miss",
+      "1: capped [0], worst 2.578, 3 miss",
+      "2: met [2, 3], worst 0.714, 0 miss",
+    ]
+
+  expect listed(unrelated, Request { tolerance: 1.0, barred: [0] }).last()
+    == "3: shortfall [1, 2, 3], worst 4, 1 miss"
+  expect listed(unrelated, Request { tolerance: 4.0 }) == ["0: met [], worst 4, 0 miss"]
+}
+
+test "the list runs from the required columns to the request's cap" {
+  expect listed(unrelated, Request { tolerance: 1.0, cap: 1 })
+    == ["0: capped [], worst 4, 3 miss", "1: capped [0], worst 3, 2 miss"]
+  expect listed(unrelated, Request { tolerance: 1.0, required: [3, 3], cap: 2 })
+    == ["1: capped [3], worst 4, 3 miss", "2: capped [0, 3], worst 3, 2 miss"]
+}
+
+test "an entry that's under its cap doesn't end the list" {
+  expect listed(hidden_gain, Request { tolerance: 0.5, max_weight: (1.0).nextafter(2.0) }) == [
+    "0: capped [], worst 2.55, 3 miss",
+    "1: capped [2], worst 1.177, 1 miss",
+    "2: capped [2], worst 1.177, 1 miss",
+    "3: met [0, 1, 2], worst 0, 0 miss",
+  ]
+}
+
+test "the list refuses what choosing does" {
+  readings = Table.from_rows([[1.0, 2.0]])
+  expect column_trade_offs(readings, Request { tolerance: -1.0 }) fails :bad_tolerance
+  expect column_trade_offs(readings, Request {
+    tolerance: 1.0,
+    required: [1],
+    cap: 0,
+  }) fails :cap_too_low(1)
+
+  expect row_trade_offs(readings, Request { tolerance: 1.0, barred: [1] }) fails :out_of_range(1)
+}
+
+fn expect_as_asked(readings: Table, request: Request) {
+  entries = column_trade_offs(readings, request)
+  for at, entry in entries {
+    outcome = choose_columns(readings, Request { ..request, cap: entry.cap })
+    found = selection_of(outcome)
+    errors = found.omitted.map(column => column.error)
+    expect entry.cap == request.required.size + at and entry.chosen == found.chosen
+    expect entry.past.worst_error == (errors.max() else 0.0)
+    expect entry.past.miss_count == errors.count(error => error > request.tolerance)
+    expect (entry.outcome is :met) == (outcome is :met(_))
+    expect (entry.outcome is :capped) == (outcome is :capped(_))
+    expect (entry.outcome is :capped) == (at < entries.size - 1)
+  }
+
+  expect not entries.is_empty()
+}
+
+test "each entry is what I get by asking with its cap" (seed: Int) {
+  var rng = random.new(seed)
+  for _ in 0..30 {
+    (readings, request) = draw_awkward(edit rng)
+    expect_as_asked(readings, request)
+  }
+
+  sensors = Table.from_columns(plain.mixtures(seed, 14, 12, 6, 0.2))
+  expect_as_asked(sensors, Request {
+    tolerance: 0.3,
+    required: [9],
+    barred: [2],
+    max_weight: 1.001,
+  })
+}
