@@ -24,7 +24,8 @@ pub type RequestError =
   | bad_max_weight
   | out_of_range(Int)
   | required_and_barred(Int)
-  | cap_too_low(Size)  // This is the lowest cap there can be: how many indexes are required.
+  | cap_too_low(Size)         // This is the lowest cap there can be: how many indexes are required.
+  | held_back_mismatch(Size)  // This is how many columns, or rows, the past readings have.
 
 RequestError is Shown {
   fn text(self) -> Text {
@@ -34,6 +35,7 @@ RequestError is Shown {
       :out_of_range(index) => "index {index} is outside the table"
       :required_and_barred(index) => "index {index} is both required and barred"
       :cap_too_low(least) => "the cap must be at least {least}, the number of required indexes"
+      :held_back_mismatch(total) => "the held-back readings must have the same {total.with_noun("index", "indexes")} to choose from"
     }
   }
 }

@@ -35,6 +35,7 @@ internal spec fn is_fault_of(problem: RequestError, request: Request, total: Int
     :required_and_barred(index) => request.required.has(index) and request.barred.has(index)
     :cap_too_low(least) =>
       least == distinct(request.required, total) and not is_within_cap(least, request)
+    :held_back_mismatch(_) => false
   }
 }
 

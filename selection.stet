@@ -82,6 +82,25 @@ internal fn Selection.measure(readings: Table, chosen: [Int], weights: [List<F64
   Selection { total, chosen: chosen.list(), omitted }
 }
 
+// Returns the same choice and weights, with the errors that they have on other readings.
+internal fn Selection.measured_on(self, readings: Table) -> Selection {
+  proved require readings.columns.size == @total
+
+  claim result.total == @total and result.chosen == @chosen and result.omitted.size == @omitted.size
+  claim every at, column in @omitted {
+    result.omitted[at].index == column.index
+      and identical(result.omitted[at].weights, column.weights)
+  }
+
+  claim result.is_measured_on(readings)
+
+  omitted = @omitted.map(column => {
+    Omitted { ..column, error: measured_error(readings, column.index, @chosen, column.weights) }
+  })
+
+  Selection { ..self, omitted }
+}
+
 internal spec fn Selection.is_measured_on(self, readings: Table) -> Bool {
   every column in @omitted {
     identical(column.error, measured_error(readings, column.index, @chosen, column.weights))

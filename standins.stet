@@ -58,26 +58,58 @@ pub fn choose_rows(readings: Table, request: Request) -> Outcome<Selection> fail
 
 // Lists what `choose_columns` gives with each cap, from the number of required columns up. It ends
 // with the first answer that isn't capped, or at the request's own cap if that comes sooner.
-pub fn column_trade_offs(readings: Table, request: Request) -> List<TradeOff> fails RequestError {
+// Held-back readings have the same columns. Each answer is tried on them, and none is chosen by
+// them.
+pub fn column_trade_offs(
+  readings: Table,
+  request: Request,
+  held_back: read Table? = none,
+) -> List<TradeOff> fails RequestError {
+  spec total = readings.columns.size
+  spec is_mismatched = held_back is some(later) and later.columns.size != total
+
   claim terminates
   claim never panics
-  claim fails == not rules.is_valid(request, readings.columns.size)
-  claim if fails problem { rules.is_fault_of(problem, request, readings.columns.size) }
-
-  trade_offs.list(readings, request, request.roles(readings.columns.size))
-}
-
-// Does the same for `choose_rows`.
-pub fn row_trade_offs(readings: Table, request: Request) -> List<TradeOff> fails RequestError {
-  claim terminates
-  claim never panics
-  claim fails == not rules.is_valid(request, readings.row_count)
-  claim if fails problem { rules.is_fault_of(problem, request, readings.row_count) }
-  claim if succeeds {
-    identical(result, column_trade_offs(readings.transposed(), request))
+  claim fails == (not rules.is_valid(request, total) or is_mismatched)
+  claim if fails problem {
+    rules.is_fault_of(problem, request, total)
+      or (problem == :held_back_mismatch(total) and is_mismatched)
   }
 
-  column_trade_offs(readings.transposed(), request)
+  roles = request.roles(readings.columns.size)
+  if held_back is some(later) and later.columns.size != roles.size {
+    fail :held_back_mismatch(roles.size)
+  }
+
+  trade_offs.list(readings, request, roles, held_back)
+}
+
+// Does the same for `choose_rows`. Held-back readings have the same rows, and any number of
+// columns.
+pub fn row_trade_offs(
+  readings: Table,
+  request: Request,
+  held_back: read Table? = none,
+) -> List<TradeOff> fails RequestError {
+  spec total = readings.row_count
+  spec is_mismatched = held_back is some(later) and later.row_count != total
+
+  claim terminates
+  claim never panics
+  claim fails == (not rules.is_valid(request, total) or is_mismatched)
+  claim if fails problem {
+    rules.is_fault_of(problem, request, total)
+      or (problem == :held_back_mismatch(total) and is_mismatched)
+  }
+
+  claim if succeeds {
+    identical(
+      result,
+      column_trade_offs(readings.transposed(), request, held_back.map(later => later.transposed())),
+    )
+  }
+
+  column_trade_offs(readings.transposed(), request, held_back.map(later => later.transposed()))
 }
 
 // Chooses columns by the request, and then rows that rebuild those columns, so that the cells where

@@ -572,6 +572,8 @@ test "each refusal says what's wrong" {
   expect "{RequestError.required_and_barred(3)}" == "index 3 is both required and barred"
   expect "{RequestError.cap_too_low(2)}"
     == "the cap must be at least 2, the number of required indexes"
+  expect "{RequestError.held_back_mismatch(4)}"
+    == "the held-back readings must have the same 4 indexes to choose from"
   expect "{RebuildError.wrong_count(1)}" == "expected 1 value to rebuild from"
   expect "{RebuildError.not_finite(0)}" == "value 0 isn't finite"
 }
@@ -764,7 +766,12 @@ fn described(outcome: Outcome<Selection>) -> Text {
 fn listed(lists: List<List<F64>>, request: Request) -> List<Text> {
   entries = column_trade_offs(Table.from_columns(lists), request)
   expect row_trade_offs(Table.from_rows(lists), request) == entries
-  entries.map(entry => "{entry.cap}: {entry.outcome.name} {entry.chosen}, {fit_text(entry.past)}")
+  entries.map(entry => entry_text(entry))
+}
+
+fn entry_text(entry: TradeOff) -> Text {
+  later = entry.held_back.map(fit => "; held back {fit_text(fit)}") else ""
+  "{entry.cap}: {entry.outcome.name} {entry.chosen}, {fit_text(entry.past)}{later}"
 }
 
 fn fit_text(fit: Fit) -> Text { "worst {fit.worst_error.round_to(3)}, {fit.miss_count} miss" }
@@ -825,6 +832,10 @@ fn expect_as_asked(readings: Table, request: Request) {
   }
 
   expect not entries.is_empty()
+
+  // Held-back readings add their own fit to each entry, and change nothing else.
+  expect column_trade_offs(readings, request, readings)
+    == entries.map(entry => TradeOff { ..entry, held_back: entry.past })
 }
 
 test "each entry is what I get by asking with its cap" (seed: Int) {
@@ -841,4 +852,62 @@ test "each entry is what I get by asking with its cap" (seed: Int) {
     barred: [2],
     max_weight: 1.001,
   })
+}
+
+test "each entry is tried on the held-back readings, which don't make the list go on" {
+  later: List<List<F64>> = [[1.0, 1.0], [2.0, 2.0], [0.0, 0.0], [5.0, 5.0]]
+  request = Request { tolerance: 1.0 }
+  entries = column_trade_offs(Table.from_columns(unrelated), request, Table.from_columns(later))
+  expect row_trade_offs(Table.from_rows(unrelated), request, Table.from_rows(later)) == entries
+
+  expect entries.map(entry => entry_text(entry)) == [
+    "0: capped [], worst 4, 3 miss; held back worst 5, 2 miss",
+    "1: capped [0], worst 3, 2 miss; held back worst 5, 2 miss",
+    "2: capped [0, 1], worst 2, 1 miss; held back worst 5, 1 miss",
+    "3: met [0, 1, 2], worst 0.5, 0 miss; held back worst 5, 1 miss",
+  ]
+}
+
+test "held-back readings of another shape are refused" {
+  size = each(3, 5)
+  lists = List.filled_by(size, _ => [1.0, 2.0, 3.0, 4.0].list())
+  request = Request { tolerance: 1.0 }
+  expect column_trade_offs(
+    Table.from_columns(unrelated),
+    request,
+    Table.from_columns(lists),
+  ) fails :held_back_mismatch(4)
+  expect row_trade_offs(
+    Table.from_rows(unrelated),
+    request,
+    Table.from_rows(lists),
+  ) fails :held_back_mismatch(4)
+}
+
+test "held-back errors are those of rebuilding by the entry's own weights" (seed: Int) {
+  columns = plain.mixtures(seed, 30, 9, 4, 0.2)
+  past = Table.from_columns(columns.map(column => column[..10].list()))
+  end = each(11, 30)
+  later = Table.from_columns(columns.map(column => column[10..end].list()))
+  request = Request { tolerance: 0.3, barred: [4] }
+  entries = column_trade_offs(past, request, later)
+  expect entries.map(entry => TradeOff { ..entry, held_back: none })
+    == column_trade_offs(past, request)
+
+  for entry in entries {
+    found = selection_of(choose_columns(past, Request { ..request, cap: entry.cap }))
+    rebuilt = List.filled_by(later.row_count, row => {
+      found.rebuild(found.chosen.map(index => later.columns[index][row]))
+    })
+
+    errors = List.filled_by(9, index => {
+      plain.root_mean_square(
+        List.filled_by(later.row_count, row => rebuilt[row][index] - later.columns[index][row])
+      )
+    })
+
+    fit = entry.held_back else panic("the held-back readings weren't tried")
+    expect fit.worst_error.is_near(errors.max() else 0.0, 1e-14 * fit.worst_error)
+    expect fit.miss_count == errors.count(error => error > 0.3)
+  }
 }

@@ -7,21 +7,33 @@ import ./selection { Selection }
 import ./tables { Table }
 
 // The answer for one cap. It has no weights, so that a long list stays small.
-pub data TradeOff { cap: Int, outcome: Verdict, chosen: List<Int>, past: Fit }
+pub data TradeOff {
+  cap: Int,
+  outcome: Verdict,
+  chosen: List<Int>,
+  past: Fit,
+  held_back: Fit?,  // By this answer's own weights, if there are held-back readings.
+}
 
 pub type Verdict = met | shortfall | capped
 
 // How well a table is rebuilt: the largest error of any column, and how many miss the tolerance.
 pub data Fit { worst_error: F64, miss_count: Size }
 
-internal fn list(readings: Table, request: Request, roles: [Role]) -> List<TradeOff> {
+internal fn list(
+  readings: Table,
+  request: Request,
+  roles: [Role],
+  held_back: read Table?,
+) -> List<TradeOff> {
   proved require roles.size == readings.columns.size and rules.is_valid(request, roles.size)
   proved require rules.marks(roles, request.required, request.barred)
+  proved require if held_back is some(later) { later.columns.size == roles.size }
 
   var entries = List<TradeOff>()
   for cap in count_chosen(roles)..=min(request.most(roles.size), roles.size) {
     entry = if search.attempt(readings, request.with_cap(cap), roles) is some(outcome) {
-      TradeOff.of(cap, outcome, request.tolerance)
+      TradeOff.of(cap, outcome, request.tolerance, held_back)
     } else {
       // The answer is that for a cap one lower, which needn't be searched for again.
       TradeOff { ..copy entries[entries.size - 1], cap }
@@ -34,7 +46,12 @@ internal fn list(readings: Table, request: Request, roles: [Role]) -> List<Trade
   entries
 }
 
-fn TradeOff.of(cap: Int, answer: Outcome<Selection>, tolerance: F64) -> TradeOff {
+fn TradeOff.of(
+  cap: Int,
+  answer: Outcome<Selection>,
+  tolerance: F64,
+  held_back: read Table?,
+) -> TradeOff {
   outcome: Verdict = match answer {
     :met(_) => :met
     :shortfall(_) => :shortfall
@@ -42,7 +59,13 @@ fn TradeOff.of(cap: Int, answer: Outcome<Selection>, tolerance: F64) -> TradeOff
   }
 
   :met(found) | :shortfall(found) | :capped(found) = answer
-  TradeOff { cap, outcome, chosen: found.chosen, past: Fit.of(found, tolerance) }
+  TradeOff {
+    cap,
+    outcome,
+    chosen: found.chosen,
+    past: Fit.of(found, tolerance),
+    held_back: held_back.map(later => Fit.of(found.measured_on(later), tolerance)),
+  }
 }
 
 fn Fit.of(found: Selection, tolerance: F64) -> Fit {
