@@ -59,7 +59,9 @@ internal fn Request.with_cap(self, cap: Int) -> Request { Request { ..self, cap 
 internal fn Request.roles(self, total: Size) -> List<Role> fails RequestError {
   claim fails == not rules.is_valid(self, total)
   claim if succeeds {
-    result.size == total and rules.marks(result, @required, @barred)
+    result.size == total
+      and rules.marks(result, @required, @barred)
+      and count_chosen(result) == rules.distinct(@required, total)
   }
 
   // A refusal names something that's really wrong.

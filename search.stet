@@ -7,7 +7,11 @@ import ./selection { Selection, is_ascending_below, measured_error, misses }
 import ./tables { Table }
 
 // A chosen column is in the factoring's basis, unless it adds nothing to those that are.
-internal type Search { internal readonly roles: List<Role>, cap: Int, factoring: Factoring }
+internal type Search {
+  internal readonly roles: List<Role>,
+  internal readonly cap: Int,
+  factoring: Factoring,
+}
   claim @factoring.total() == @roles.size and @cap >= 0
   claim every index in @factoring.basis { 0 <= index < @roles.size and @roles[index].is_chosen }
 
@@ -23,8 +27,24 @@ internal fn choose(readings: Table, request: Request, roles: [Role]) -> Outcome<
 
   claim rules.answers(result, readings, request)
 
+  // It's the answer of the highest cap, up to the caller's, that has room for every swap.
+  spec most = request.most(roles.size)
+  claim every lower in count_chosen(roles)..=most {
+    if attempt(readings, request.with_cap(lower), roles) is some(outcome)
+        and every higher in (lower + 1)..=most {
+          attempt(readings, request.with_cap(higher), roles) is none
+        } {
+      identical(result, outcome)
+    }
+  }
+
   var cap = request.most(roles.size)
   loop {
+    invariant count_chosen(roles) <= cap <= most and (cap == most or most < roles.size)
+    invariant every higher in (cap + 1)..=most {
+      attempt(readings, request.with_cap(higher), roles) is none
+    }
+
     decreases cap
 
     if attempt(readings, request.with_cap(cap), roles) is some(outcome) { return outcome }
@@ -37,11 +57,22 @@ internal fn attempt(readings: Table, request: Request, roles: [Role]) -> Outcome
   proved require roles.size == readings.columns.size and rules.is_valid(request, roles.size)
   proved require rules.marks(roles, request.required, request.barred)
 
+  claim never panics
   claim if result is some(outcome) {
     rules.answers(outcome, readings, request)
   } else {
     count_chosen(roles) < request.most(roles.size) < roles.size
   }
+
+  // The cap is used up, unless the columns that would be kept together are too many for it.
+  claim if result is some(:capped(found)) {
+    found.chosen.size == request.most(roles.size)
+      or (last Search.keep_outright(_, wanted) returned _
+        and found.chosen.size + wanted.size > request.most(roles.size))
+  }
+
+  // Nothing is picked beyond the cap, to be given up later.
+  claim before Search.pick(state, _) { count_chosen(state.roles) < request.most(roles.size) }
 
   // A column that meets the tolerance is picked only for the sake of a barred one that doesn't. So
   // none is picked once the tolerance is met, whether or not there have been swaps.
@@ -72,12 +103,14 @@ internal fn attempt(readings: Table, request: Request, roles: [Role]) -> Outcome
   var search = Search.new(readings, roles.list(), request.cap)
   loop {
     invariant keeps_limits(roles, search.roles)
+    invariant search.cap == request.most(roles.size) and search.room() >= 0
     decreases spares(search.roles)
 
     spec spares_before = spares(search.roles)
 
     while search.room() > 0 and search.obvious_pick(readings, request.tolerance) is some(index) {
       invariant keeps_limits(roles, search.roles) and spares(search.roles) <= spares_before
+      invariant search.cap == request.most(roles.size) and search.room() >= 0
       decreases spares(search.roles)
 
       search.pick(index)
@@ -94,7 +127,13 @@ internal fn attempt(readings: Table, request: Request, roles: [Role]) -> Outcome
     }
 
     found = Selection.measure(readings, search.chosen(), weights)
+    prove found.chosen.size == count_chosen(search.roles)
+    prove rules.is_sound(found, readings, request)
+    prove search.roles.has(:spare) == not rules.has_run_out(found, request.barred)
+    proof spares_are_not_chosen(search.roles)
+
     unmet = found.unmet(request.tolerance)
+    prove every index in unmet { 0 <= index < search.roles.size }
     if unmet.is_empty() { return :met(found) }
     if not search.roles.has(:spare) { return :shortfall(found) }
     if search.room() == 0 { return :capped(found) }
@@ -171,7 +210,10 @@ internal fn steady_basis(readings: Table, roles: [Role]) -> List<Int> {
 // Returns these roles with the spare ones among `indexes` picked.
 internal fn with_picked(roles: [Role], indexes: [Int]) -> List<Role> {
   claim keeps_limits(roles, result)
-  claim every index in 0..roles.size { result[index] is not :spare or not indexes.has(index) }
+  claim every index in 0..roles.size {
+    result[index]
+      == if roles[index] is :spare and indexes.has(index) { :picked } else { roles[index] }
+  }
 
   List.filled_by(roles.size, index => {
     if roles[index] is :spare and indexes.has(index) { Role.picked } else { roles[index] }
@@ -187,6 +229,31 @@ internal spec fn keeps_limits(before: [Role], after: [Role]) -> Bool {
 }
 
 internal spec fn spares(roles: [Role]) -> Int { roles.count(role => role is :spare) }
+
+internal proof fn spares_are_not_chosen(roles: [Role]) {
+  claim if roles.has(:spare) { count_chosen(roles) < roles.size }
+
+  if roles.find(:spare) is some(at) { count_with(roles, at, Role.picked, role => role.is_chosen) }
+}
+
+internal proof fn keeps_required(before: [Role], after: [Role]) {
+  require keeps_limits(before, after) and not before.has(:picked)
+
+  claim count_chosen(after) >= count_chosen(before)
+}
+
+// A selection has as many columns as the roles that mark just those as chosen.
+internal proof fn counts_chosen(roles: [Role], chosen: [Int]) {
+  require is_ascending_below(chosen, roles.size)
+  require every index, role in roles { role.is_chosen == chosen.has(index) }
+
+  claim roles.count(role => role.is_chosen) == chosen.size
+
+  if roles.last() is some(last) {
+    rest = if last.is_chosen { chosen[..chosen.size - 1] } else { chosen }
+    counts_chosen(roles[..roles.size - 1], rest)
+  }
+}
 
 // The column is omitted, and rebuilding it by its present weights wouldn't meet the tolerance.
 spec fn Search.misses(self, readings: Table, index: Int, tolerance: F64) -> Bool {
@@ -273,9 +340,12 @@ internal fn Search.new(readings: Table, take roles: List<Role>, cap: Int? = none
 fn Search.indexes(self, matches: fn(Role) -> Bool) -> List<Int> {
   claim is_ascending_below(result, @roles.size)
   claim every index in 0..@roles.size { result.has(index) == matches(@roles[index]) }
+  claim result.size == @roles.count(matches)
 
   var indexes = List<Int>()
   for index, role in @roles {
+    invariant indexes.size == @roles[..index].count(matches)
+
     if matches(role) { indexes.push(index) }
   }
 
@@ -346,7 +416,7 @@ internal fn Search.pick_further(edit self, errors: [F64]) -> Int {
   proved require errors.size == @roles.size and @roles.has(:spare)
 
   claim keeps_limits(old @roles, @roles) and spares(@roles) == spares(old @roles) - 1
-  claim 0 <= result < @roles.size
+  claim 0 <= result < @roles.size and @room() == (old self).room() - 1
 
   spare = @spare()
   var index = spare.max_by(index => errors[index]) else panic("a spare column is left")
@@ -367,7 +437,8 @@ internal fn Search.settle(edit self, readings: Table, max_weight: F64) -> Select
   claim keeps_limits(old @roles, @roles) and spares(@roles) <= spares(old @roles)
   claim (@room() < 0 or rules.follows(result, @roles, max_weight))
     and result.is_measured_on(readings)
-  claim @roles.has(:spare) or rules.uses_up(result, @roles)
+  claim @roles.has(:spare) == not rules.uses_up(result, @roles)
+  claim result.chosen.size == count_chosen(@roles)
 
   // A further column that only repeated others has something to add once those are swapped out.
   var weights = @swap_until_small(max_weight)
@@ -391,10 +462,12 @@ fn Search.keep_outright(edit self, wanted: [Int]) {
 
   claim keeps_limits(old @roles, @roles) and spares(@roles) < spares(old @roles)
   claim every index in 0..@roles.size { wanted.has(index) or @roles[index] == (old @roles)[index] }
+  claim count_chosen(@roles) <= count_chosen(old @roles) + wanted.size
 
   kept: List<Int> = if @factoring.trade_in(wanted) is some(index) { [index] } else { wanted.list() }
   for at, index in kept {
     invariant if at == 0 { @roles == old @roles } else { spares(@roles) < spares(old @roles) }
+    invariant count_chosen(@roles) <= count_chosen(old @roles) + at
 
     @roles[index] = :picked
   }
@@ -406,6 +479,7 @@ fn Search.swap_until_small(edit self, max_weight: F64) -> List<List<F64>> {
 
   claim keeps_limits(old @roles, @roles) and spares(@roles) <= spares(old @roles)
   claim @has_weights(result)
+  claim (old @roles).has(:picked) or @roles == old @roles
   claim @fits(result) and (@room() < 0 or @needs_no_swap(result, max_weight, @roles.size))
 
   loop {

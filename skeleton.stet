@@ -91,13 +91,23 @@ internal fn choose(
     result is :met(found) | :shortfall(found) and identical(found.columns, alone)
   }
 
-  var cap = request.most(column_roles.size)
-  loop {
-    decreases cap
+  // Each attempt is on the caller's own table and limits, but for the cap.
+  claim before attempt(given, tried, _, _) {
+    identical(given, readings) and identical(Request { ..tried, cap: request.cap }, request)
+  }
 
-    asked = request.with_cap(cap)
+  spec most = request.most(column_roles.size)
+  var asked = copy request
+  loop {
+    invariant identical(asked, request)
+      or (attempt(readings, request, column_roles, row_roles) is none
+        and asked.cap is some(cap)
+        and identical(asked, request.with_cap(cap))
+        and count_chosen(column_roles) <= cap < most < column_roles.size)
+    decreases asked.most(column_roles.size)
+
     if attempt(readings, asked, column_roles, row_roles) is some(outcome) { return outcome }
-    cap -= 1
+    asked.cap = asked.most(column_roles.size) - 1
   }
 }
 
@@ -117,6 +127,16 @@ fn attempt(
     answers(outcome, readings, request, row_roles)
   } else {
     count_chosen(column_roles) < request.most(column_roles.size) < column_roles.size
+  }
+
+  claim if search.choose(readings, request, column_roles) is :met(alone)
+      and Skeleton.with_few_rows(readings, alone, request, row_roles).meets(request.tolerance) {
+    result is some(:met(found))
+      and identical(found, Skeleton.with_few_rows(readings, alone, request, row_roles))
+  }
+
+  claim if search.choose(readings, request, column_roles) is :shortfall(alone) {
+    result is some(:met(found) | :shortfall(found)) and identical(found.columns, alone)
   }
 
   // No column is picked once a measured skeleton will do.
@@ -139,14 +159,19 @@ fn attempt(
 
   // Either a barred row is out of the others' reach, or the tolerance has no room for rounding.
   var further = Search.new(readings, search.with_picked(column_roles, alone.chosen), request.cap)
+  proof search.counts_chosen(further.roles, alone.chosen)
+  proof search.keeps_required(column_roles, further.roles)
   while further.roles.has(:spare) {
     invariant search.keeps_limits(column_roles, further.roles)
     invariant last Skeleton.with_few_rows returned tried and identical(tried, found)
     invariant not (found.meets(request.tolerance) and rules.meets(found.columns, request.tolerance))
     invariant rules.is_sound(found.columns, readings, request)
-    invariant further.roles.has(:spare) or rules.has_run_out(found.columns, request.barred)
+    invariant further.roles.has(:spare) == not rules.has_run_out(found.columns, request.barred)
+    invariant further.cap == request.most(column_roles.size) and further.room() >= 0
+    invariant count_chosen(further.roles) >= count_chosen(column_roles)
     decreases search.spares(further.roles)
 
+    proof search.spares_are_not_chosen(further.roles)
     if further.room() == 0 {
       return Skeleton.at_cap(readings, found.columns, request, row_roles)
     }
@@ -157,6 +182,7 @@ fn attempt(
     preview.pick_further(edit further, readings, row_roles, found.errors, request.tolerance, so_far)
     columns = further.settle(readings, request.max_weight)
     if further.room() < 0 { return none }
+    proof search.keeps_required(column_roles, further.roles)
     prove rules.is_sound(columns, readings, request)
 
     found = Skeleton.with_few_rows(readings, columns, request, row_roles)
@@ -217,6 +243,10 @@ fn Skeleton.at_cap(
 ) -> Outcome<Skeleton> {
   proved require columns.total == readings.columns.size and roles.size == readings.row_count
   proved require request.max_weight > 1.0
+
+  claim result is :met(found) | :capped(found)
+    and identical(found, Skeleton.span(readings, columns, request, roles))
+    and (result is :met(_)) == found.meets(request.tolerance)
 
   few = Skeleton.span(readings, columns, request, roles)
   if few.meets(request.tolerance) { :met(few) } else { :capped(few) }

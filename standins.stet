@@ -76,6 +76,21 @@ pub fn column_trade_offs(
       or (problem == :held_back_mismatch(total) and is_mismatched)
   }
 
+  claim if succeeds {
+    trade_offs.covers(result, rules.distinct(request.required, total), request)
+  }
+
+  // Each entry is exactly what I get by asking with its cap.
+  claim if succeeds {
+    every entry in result {
+      entry.describes(
+        choose_columns(readings, request.with_cap(entry.cap)),
+        request.tolerance,
+        held_back,
+      )
+    }
+  }
+
   roles = request.roles(readings.columns.size)
   if held_back is some(later) and later.columns.size != roles.size {
     fail :held_back_mismatch(roles.size)

@@ -20,6 +20,40 @@ pub type Verdict = met | shortfall | capped
 // How well a table is rebuilt: the largest error of any column, and how many miss the tolerance.
 pub data Fit { worst_error: F64, miss_count: Size }
 
+// The caps go up by one from `least`, and end with the first entry that isn't capped or else at the
+// request's cap.
+internal spec fn covers(entries: [TradeOff], least: Int, request: Request) -> Bool {
+  entries.size > 0 and every at, entry in entries {
+    entry.cap == least + at
+      and rules.is_within_cap(entry.cap, request)
+      and (at == entries.size - 1) == (entry.outcome is not :capped or request.cap == entry.cap)
+  }
+}
+
+internal spec fn TradeOff.describes(
+  self,
+  answer: Outcome<Selection>,
+  tolerance: F64,
+  held_back: read Table?,
+) -> Bool {
+  :met(found) | :shortfall(found) | :capped(found) = answer
+  (@outcome is :met) == (answer is :met(_))
+    and (@outcome is :capped) == (answer is :capped(_))
+    and @chosen == found.chosen
+    and @past.describes(found, tolerance)
+    and if held_back is some(later) {
+      later.columns.size == found.total
+        and @held_back is some(fit)
+        and fit.describes(found.measured_on(later), tolerance)
+    } else {
+      @held_back is none
+    }
+}
+
+spec fn Fit.describes(self, found: Selection, tolerance: F64) -> Bool {
+  identical(@worst_error, found.worst_error()) and @miss_count == found.unmet(tolerance).size
+}
+
 internal fn list(
   readings: Table,
   request: Request,
@@ -30,14 +64,63 @@ internal fn list(
   proved require rules.marks(roles, request.required, request.barred)
   proved require if held_back is some(later) { later.columns.size == roles.size }
 
+  claim never panics
+  claim covers(result, count_chosen(roles), request)
+  claim every entry in result {
+    entry.describes(
+      search.choose(readings, request.with_cap(entry.cap), roles),
+      request.tolerance,
+      held_back,
+    )
+  }
+
+  least = count_chosen(roles)
+  most = min(request.most(roles.size), roles.size)
   var entries = List<TradeOff>()
-  for cap in count_chosen(roles)..=min(request.most(roles.size), roles.size) {
+
+  // The highest cap so far that had room for every swap.
+  spec var source = least
+
+  for cap in least..most + 1 {
+    invariant entries.size == cap - least and every at, entry in entries {
+      entry.cap == least + at and entry.outcome is :capped and entry.cap < roles.size
+    }
+
+    invariant every entry in entries {
+      entry.describes(
+        search.choose(readings, request.with_cap(entry.cap), roles),
+        request.tolerance,
+        held_back,
+      )
+    }
+
+    invariant if cap > least {
+      least <= source < cap
+        and search.attempt(readings, request.with_cap(source), roles) is some(outcome)
+        and entries[entries.size - 1].describes(outcome, request.tolerance, held_back)
+    }
+
+    invariant every higher in (source + 1)..cap {
+      search.attempt(readings, request.with_cap(higher), roles) is none
+    }
+
     entry = if search.attempt(readings, request.with_cap(cap), roles) is some(outcome) {
+      spec source = cap
       TradeOff.of(cap, outcome, request.tolerance, held_back)
     } else {
       // The answer is that for a cap one lower, which needn't be searched for again.
+      prove entries.size > 0
       TradeOff { ..copy entries[entries.size - 1], cap }
     }
+
+    prove search.attempt(readings, request.with_cap(source), roles) is some(outcome)
+      and entry.describes(outcome, request.tolerance, held_back)
+    prove every lower in least..=cap {
+      identical(request.with_cap(cap).with_cap(lower), request.with_cap(lower))
+    }
+
+    prove search.attempt(readings, request.with_cap(source), roles) is some(outcome)
+      and identical(search.choose(readings, request.with_cap(cap), roles), outcome)
 
     entries.push(entry)
     if entry.outcome is not :capped { break }
@@ -52,6 +135,12 @@ fn TradeOff.of(
   tolerance: F64,
   held_back: read Table?,
 ) -> TradeOff {
+  proved require if held_back is some(later) {
+    answer is :met(found) | :shortfall(found) | :capped(found) and later.columns.size == found.total
+  }
+
+  claim result.cap == cap and result.describes(answer, tolerance, held_back)
+
   outcome: Verdict = match answer {
     :met(_) => :met
     :shortfall(_) => :shortfall
