@@ -232,8 +232,6 @@ internal spec fn spares(roles: [Role]) -> Int { roles.count(role => role is :spa
 
 internal proof fn spares_are_not_chosen(roles: [Role]) {
   claim if roles.has(:spare) { count_chosen(roles) < roles.size }
-
-  if roles.find(:spare) is some(at) { count_with(roles, at, Role.picked, role => role.is_chosen) }
 }
 
 internal proof fn keeps_required(before: [Role], after: [Role]) {
@@ -344,8 +342,6 @@ fn Search.indexes(self, matches: fn(Role) -> Bool) -> List<Int> {
 
   var indexes = List<Int>()
   for index, role in @roles {
-    invariant indexes.size == @roles[..index].count(matches)
-
     if matches(role) { indexes.push(index) }
   }
 
@@ -467,7 +463,6 @@ fn Search.keep_outright(edit self, wanted: [Int]) {
   kept: List<Int> = if @factoring.trade_in(wanted) is some(index) { [index] } else { wanted.list() }
   for at, index in kept {
     invariant if at == 0 { @roles == old @roles } else { spares(@roles) < spares(old @roles) }
-    invariant count_chosen(@roles) <= count_chosen(old @roles) + at
 
     @roles[index] = :picked
   }
