@@ -911,3 +911,28 @@ test "held-back errors are those of rebuilding by the entry's own weights" (seed
     expect fit.miss_count == errors.count(error => error > 0.3)
   }
 }
+
+test "a swap can make a higher cap's worst error larger, and the list shows it" {
+  lists: List<List<F64>> = [
+    [-2.0, 5.0, 0.0, 4.0],
+    [7.0, 1.0, -3.0, 2.0],
+    [-9.0, 2.0, 7.0, -3.0],
+    [5.0, -6.0, -7.0, 5.0],
+    [9.0, -4.0, 0.0, 6.0],
+    [-5.0, -8.0, 7.0, 1.0],
+  ]
+
+  expect listed(lists, Request { tolerance: 1.0 })[2..4]
+    == ["2: capped [2, 5], worst 2.799, 4 miss", "3: capped [0, 4, 5], worst 3.72, 2 miss"]
+}
+
+test "the answer can be that for a cap several lower" {
+  // The clocks are so large that rounding gives the second a large weight on any sensor.
+  nanoseconds = List.filled_by(40, minute => 1.8e18 + 6e10 * F64(minute))
+  clocks = [nanoseconds, nanoseconds.map(time => time * 1.00001)]
+  readings = Table.from_columns(clocks + plain.mixtures(1, 40, 8, 8, 0.1))
+  request = Request { tolerance: 0.01 }
+  expect choose_columns(readings, Request { ..request, cap: 6 }) is :capped(found)
+    and found.chosen.size < 5
+  expect_as_asked(readings, request)
+}

@@ -65,6 +65,9 @@ fn main() {
     "a tolerance below the noise falls short",
   )
 
+  capped = standins.choose_columns(past, Request { tolerance: 0.001, barred: [3], cap: signals })
+  check(capped is :capped(best) and best.chosen.size == signals, "a cap stops that at 20")
+
   // Half of the rows can't stand for the rest down to the noise, however many columns are added.
   recent = Table.from_rows(record(edit rng, shares, 300))
   barred_rows = List.filled_by(150, row => row)
