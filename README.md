@@ -44,14 +44,76 @@ now [24, 18, 12, 21]
 demo/main.stet maps the 20 thermometers worth keeping in a hall of 500. Build it with
 `stet build demo/main.stet -o tmp/demo`, and run `tmp/demo`.
 
+## Keeping the best twenty
+
+Give the request a `cap`. Picking stops there, swaps follow, and the answer is `:capped` if an error
+is still over the tolerance and an allowed column is left. A capped selection has weights and errors,
+and rebuilds like any other. If fewer than twenty meet the tolerance, you get fewer.
+
+```stet
+match standins.choose_columns(past, Request { tolerance: 0.1, cap: 20 }) {
+  :met(found) => Console.print("keep {found.chosen}")
+  :capped(best) => Console.print("keep {best.chosen}, though {best.unmet(0.1)} miss")
+  :shortfall(best) => Console.print("the allowed sensors ran out, and {best.unmet(0.1)} miss")
+}
+```
+
+They're the best by this way of picking, which doesn't try every set of twenty. Two things can leave
+you under the cap while you still miss:
+- Where several columns that add nothing would be kept together, and they don't all fit, none is kept.
+- Where rounding hides the gain from a swap, both its columns are kept. With no room for that, you get
+  the answer for a cap one lower, and the same may go for that one. A pair of nanosecond clocks among
+  500 sensors brought a cap of 40 down to 2, in 5 s, since each lower cap is a search of its own.
+  Barring one of such a pair avoids that.
+
+## Reading the trade-off list
+
+`column_trade_offs` lists what each cap would give. It can also try each answer on held-back readings,
+which play no part in choosing. With `past` as in the first example:
+
+```stet
+later = Table.from_rows([[21.0, 17.0, 13.0, 19.0], [24.0, 18.0, 12.0, 22.0]])
+for entry in standins.column_trade_offs(past, Request { tolerance: 0.1, cap: 20 }, later) {
+  Console.print("cap {entry.cap}: {entry.outcome.name}, keep {entry.chosen}")
+  Console.print("  past: worst {entry.past.worst_error.to_fixed(3)}, {entry.past.miss_count} miss")
+  if entry.held_back is some(fit) {
+    Console.print("  held back: worst {fit.worst_error.to_fixed(3)}, {fit.miss_count} miss")
+  }
+}
+```
+```text
+cap 0: capped, keep []
+  past: worst 21.407, 4 miss
+  held back: worst 22.550, 4 miss
+cap 1: capped, keep [0]
+  past: worst 3.076, 3 miss
+  held back: worst 1.571, 3 miss
+cap 2: met, keep [0, 2]
+  past: worst 0.000, 0 miss
+  held back: worst 0.707, 1 miss
+```
+
+The list starts at the number of distinct required columns. It ends with the first entry that isn't
+capped, or at the request's cap if that comes sooner. Look for the cap where the errors stop falling,
+and ask `choose_columns` with it to get the weights. Held-back errors that are well over the past
+ones, as for cap 2 here, mean that the choice fits the past better than it will later readings.
+
+**A higher cap isn't always better.** A swap can make its worst error larger, and the list shows that
+as it is. Nor does an entry always include the columns of the one before.
+
+Each entry is a search of its own, so give a long list a cap. On 10,000 rows of 500 columns, a list
+up to 40 took 7 s, and one up to 100 took 50 s.
+
 ## Calls
 
 | Call | What it does |
 |-|-|
 | `Table.from_rows(rows)`, `Table.from_columns(columns)` | Makes a table. It fails if that's empty or ragged, or a value isn't finite. |
-| `choose_columns(past, request)` | Returns `:met(selection)`, or `:shortfall(selection)` if the allowed columns ran out first. |
+| `choose_columns(past, request)` | Returns `:met(selection)`, `:shortfall(selection)` if the allowed columns ran out first, or `:capped(selection)` if the cap stopped it. |
 | `choose_rows(past, request)` | The same for rows. Indexes in the request and the selection are those of rows. |
-| `choose_both(past, request, required_rows, barred_rows)` | Chooses columns, and then rows that rebuild them. If the whole table misses the tolerance, it adds further columns, and failing that every allowed row. The last two arguments are optional. It's `:met` or `:shortfall` with a skeleton. |
+| `choose_both(past, request, required_rows, barred_rows)` | Chooses columns, and then rows that rebuild them. If the whole table misses the tolerance, it adds further columns, and failing that every allowed row. The last two arguments are optional. It's `:met`, `:shortfall` or `:capped` with a skeleton. The cap counts the columns, further ones included, and a capped skeleton has just their few rows. |
+| `column_trade_offs(past, request, held_back)` | Lists each cap's `outcome`, its `chosen` indexes, and the `worst_error` and `miss_count` on the `past` and `held_back` readings. Those are optional, and must have the same columns. |
+| `row_trade_offs(past, request, held_back)` | The same for rows. Held-back readings must have the same rows, and may have any number of columns. |
 | `selection.chosen`, `selection.omitted` | The chosen indexes, in ascending order, and each other one's `index`, `weights` and `error`. |
 | `selection.rebuild(values)` | Takes a finite value for each chosen index, and returns one for every index. |
 | `selection.worst_error()`, `selection.unmet(tolerance)` | The largest error, and the indexes whose errors are over a tolerance. |
@@ -62,6 +124,7 @@ demo/main.stet maps the 20 thermometers worth keeping in a hall of 500. Build it
 | `tolerance` | The largest error that any one column may have. An error is the root mean square of the misses on the past readings, in their own units. |
 | `required`, `barred` | Indexes that must be chosen, and that can't be. They count from 0, and are empty by default. |
 | `max_weight` | Choices are swapped until no weight is further from 0 than this. It's 1.1 by default, and must be over 1. Weights on a required column or for a barred one have no limit, and can be huge if required columns are nearly alike. |
+| `cap` | The most indexes to keep, counting the required ones. There's none by default, and one below the number of distinct required indexes is refused. |
 
 The weights are those of least squares, with no constant term. To get one, add a required column of
 ones. If the columns are in different units, first divide each by the error that you'd accept in it,
@@ -93,7 +156,11 @@ For `choose_columns` and `choose_rows`:
 - Each reported error is, to the last bit, what you get by giving every past row to `rebuild` and
   taking the root mean square of that column's misses.
 - `:met` means that every reported error is within the tolerance. `:shortfall` means that one isn't,
-  and that every allowed index is chosen. `unmet` names exactly those that aren't.
+  and that every allowed index is chosen. `:capped` means that one isn't, that an allowed index is
+  left, and that the cap is below the number of indexes. `unmet` names exactly those that miss.
+- No more are chosen than the cap, and none is picked beyond it. A capped answer has as many as its
+  cap, unless indexes that add nothing didn't all fit, or it's the answer for a lower cap. That only a
+  swap with no room leads to a lower cap is just tested.
 - An index is picked, or kept though it adds nothing, only if it measures over the tolerance at that
   point or a barred one does.
 - Each pick adds something, and is of one of two kinds. Either it misses, and has the largest
@@ -104,8 +171,17 @@ For `choose_columns` and `choose_rows`:
 - An index that adds nothing is kept only when none that could be picked adds anything.
 - No weight is over `max_weight`, apart from those on a required index or for a barred one. A swap is
   made only for a weight that's over it.
-- A request is refused only for a bad tolerance or `max_weight`, or for an index that's outside the
-  table or both required and barred. Such a request always is, and the refusal names a real fault.
+- A request is refused only for a bad tolerance or `max_weight`, for an index that's outside the
+  table or both required and barred, or for a cap below the number of distinct required indexes. Such
+  a request always is, and the refusal names a real fault.
+
+For `column_trade_offs` and `row_trade_offs`:
+- They refuse the same requests, and also held-back readings with another number of columns, or rows.
+- The caps start at the number of distinct required indexes and go up by one. The last entry is the
+  first that isn't capped or is at the request's cap.
+- Each entry has the outcome, the indexes, the worst error and the number of misses that you get by
+  asking with its cap, whatever is held back. Its held-back figures are measured in the same way, with
+  that answer's weights.
 
 For `choose_both`:
 - It refuses the same requests, and also a row that's outside the table or both required and barred.
@@ -114,19 +190,19 @@ For `choose_both`:
 - It picks no further column once a skeleton that it has measured meets the tolerance, and so do that
   skeleton's columns by themselves. It doesn't measure after every pick, and passing over the right
   ones is only tested.
-- Whichever columns it ends with are distinct, include the required ones and leave out the barred
-  ones. Their weights keep to `max_weight`, and their errors are measured as above.
+- Whichever columns it ends with are distinct, include the required ones, leave out the barred ones
+  and keep to the cap. Their weights keep to `max_weight`, and their errors are measured as above.
 - Its rows are distinct, include the required ones and leave out the barred ones. Their weights keep
   to `max_weight` as the columns' do, and their errors are measured on the chosen columns.
 - The core holds the table's own cells, and `rebuild` returns those exactly.
 - `errors` are measured on what `rebuild` returns, and it's `:met` exactly when all are within the
   tolerance. A shortfall has every allowed column chosen, and if those meet the tolerance by
-  themselves, every allowed row too.
+  themselves, every allowed row too. A capped answer has an allowed column left.
 
 A table holds exactly the values that it was given, and is refused exactly when those are empty,
 ragged or not all finite.
 
-None of the three calls can loop forever. Unless memory runs out, they can't panic, and nor can
+None of the five calls can loop forever. Unless memory runs out, they can't panic, and nor can
 making a table or either `rebuild`. The proofs rely on the standard library's claims, including one
 about its sort that it only assumes.
 
@@ -141,7 +217,10 @@ and exact sums:
 - That the estimate of how much one column helps another is right, and that a tie between helpers,
   or between barred columns, goes to the lowest index.
 - That the whole search chooses what a plain one does, with and without swaps. That covers which swap
-  is made, and how many rows `choose_both` takes.
+  is made, where a cap stops it, and how many rows `choose_both` takes.
+
+On generated tables, it's tested that a cap which the answer without one fits within changes nothing,
+for columns by themselves, and that the further columns of `choose_both` go on up to the cap.
 
 Between measurements, `choose_both` goes by a quick preview of the errors, which is compared with the
 real ones on generated tables. Where nearly dependent rows magnify rounding, the two can differ, and
@@ -158,9 +237,11 @@ These are tested on examples:
   the tolerance is met.
 - That `choose_both` picks rows until none adds anything, stops at the first further column that
   does, and takes every row only if none does.
+- That a capped skeleton has just the few rows, and that with no room for both columns of a swap it's
+  the skeleton for a cap one lower.
 - That a tie goes to the lowest index.
 - That a skeleton's cells outside the core are those that its `rows` and `columns` rebuild.
 - That 500 sensors driven by 20 signals come down to 20, which rebuild readings that the search never
-  saw (test/large.stet).
+  saw (test/large.stet), and that the list shows this on held-back readings (test/large_list.stet).
 
 The index given to `Table.row` is checked at run time, and one outside the table panics.

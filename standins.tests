@@ -936,3 +936,12 @@ test "the answer can be that for a cap several lower" {
     and found.chosen.size < 5
   expect_as_asked(readings, request)
 }
+
+test "barring one of a pair of clocks lets the cap be used up" {
+  nanoseconds = List.filled_by(40, minute => 1.8e18 + 6e10 * F64(minute))
+  clocks = [nanoseconds, nanoseconds.map(time => time * 1.00001)]
+  readings = Table.from_columns(clocks + plain.mixtures(1, 40, 8, 8, 0.1))
+  expect choose_columns(readings, Request { tolerance: 0.01, barred: [each(0, 1)], cap: 6 })
+      is :capped(found)
+    and found.chosen.size == 6
+}
