@@ -1,10 +1,14 @@
 # Notes
 
 ## Open questions about the spec
-- **Does a capped `choose_both` keep a row that adds nothing?** We say no, which departs from one
-  list in the ticket on caps. Its case 8 gives rows [0, 1] for a cap of 2, and we give [0], with the
-  same columns and errors. On those columns row 1 is two thirds of row 0, so their few rows are just
-  [0]. Rows [0, 1] are every allowed row, which that ticket and rule 9 both rule out.
+- **What if rounding the weights takes an error over the tolerance?** The ticket on decimals says to
+  choose the columns as today. But by rules 3, 4 and 12 that answer isn't met, or a shortfall, or
+  capped while the cap has room. So just then, we keep further columns until it's one of the three.
+  With columns [900, 0] and [300, 0], a tolerance of 1 and 2 decimals, 0.33 misses, and both are kept.
+  Would you rather have today's columns, with a new outcome that says that rounding spoiled them?
+- **What if the nearest number is over the limit on weights?** Rule 7 outranks the ticket, so just
+  that weight is rounded toward zero. With a limit of 1.6 and 0 decimals, 1.5 becomes 1 and not 2.
+  The default limit never calls for this.
 
 ## Rules that must always hold
 1. The chosen columns are my own columns, none twice, and their readings come back exactly.
@@ -32,6 +36,10 @@
 13. For columns or rows by themselves, a cap that my answer without one fits within changes nothing.
 14. Each entry of a trade-off list is exactly what I get by asking with that cap. Held-back readings
     play no part in choosing, or in where the list ends.
+15. When I ask for decimals, every finite weight is exactly the number that I'd get by writing it out
+    with that many decimals and typing it back in. Rebuilding uses those weights, so the errors, the
+    outcome and the limit in the rules above go by them too.
+16. A request without decimals has nothing rounded, and no column kept for the sake of rounding.
 
 ## Other rules
 - Of columns that add or help equally much, the one with the lowest index is picked. Of barred ones
@@ -46,7 +54,8 @@
   `choose_both` too.
 - Where several columns that add nothing would be kept together, and they don't all fit under the
   cap, none of them is kept.
-- Chosen together, rows are picked until no other adds anything to the chosen columns.
+- Chosen together, rows are picked until no other adds anything to the chosen columns. A capped answer
+  keeps no row that adds nothing, unless it's required.
 - An index may be named twice in `required` or in `barred`.
 - A chosen column that only repeats other chosen ones, to within rounding, gets weights of 0. That
   may be a required one, and the ones that it repeats may have been picked later.
@@ -62,3 +71,16 @@
   out a column that I'd get alone.
 - If further columns don't do, and the first ones meet the tolerance with every allowed row, just
   those columns are kept.
+- With decimals, the columns are first picked and swapped by their unrounded weights, and all of those
+  are kept. A shortfall or a capped answer gains no others, and is met if its rounded weights meet
+  the tolerance.
+- "Halfway" goes by the weight's exact binary value. 0.125 is halfway at 2 decimals, but the weight
+  that prints as 0.15 is just under that, and becomes 0.1 at 1 decimal.
+- Where rounding spoils a met answer, barred columns that miss are helped first, and "helps most" goes
+  by rounded weights. Then allowed ones that miss are kept one at a time, in the order of their errors
+  after the first rounding. Of errors that are exactly equal, the lowest index goes first. No swaps
+  follow.
+- Before such a column is helped or kept, it's fitted again on all that are chosen by then, and takes
+  those weights, rounded, if they lower its error and keep to the limit. A column that meets the
+  tolerance keeps the weights that it has, with 0 on those that are kept later.
+- `choose_both` refuses any decimals for its own reason, even a number outside 0 to 12.

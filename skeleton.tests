@@ -291,7 +291,7 @@ test "the cap counts further columns, and no rows make up for those that it rule
 
   :capped(two) = choose_both(readings, Request { ..request, cap: 2 }, [], [2]) else panic("no cap")
 
-  // On these columns row 1 only repeats row 0, so it isn't one of the few. See NOTES.md.
+  // On these columns row 1 only repeats row 0, so it isn't one of the few.
   expect two.columns.chosen == [1, 2] and two.rows.chosen == [0]
   expect rounded(two.errors) == [0.833, 0.577, 0.577]
 
