@@ -155,3 +155,44 @@ pub fn choose(
     if chosen == swapped { return chosen }
   }
 }
+
+// Writes a finite weight out in full, and returns its size in units of the last decimal that's
+// kept, along with the first digit that isn't.
+fn split_digits(weight: F64, decimals: Int) -> (Text, u8) {
+  digits = weight.abs().to_fixed(100).replace(".", "")
+  end = digits.size - 100 + decimals
+  (digits[..end], digits[end])
+}
+
+fn read_back(digits: Str, decimals: Int, sign: F64) -> F64 {
+  size = "{digits}e-{decimals}".to_float() else panic("the digits aren't a number")
+  if size == 0.0 { 0.0 } else { size.copysign(sign) }
+}
+
+// Drops a weight's further digits.
+pub fn cut(weight: F64, decimals: Int) -> F64 {
+  read_back(split_digits(weight, decimals).0, decimals, weight)
+}
+
+// Rounds as by hand, carrying a one if the first digit that's dropped is 5 or more.
+pub fn round(weight: F64, decimals: Int) -> F64 {
+  if not weight.is_finite() { return weight }
+  (kept, next) = split_digits(weight, decimals)
+  if next < '5' { return read_back(kept, decimals, weight) }
+
+  var digits = concat(["0", kept]), at = kept.size
+  while digits[at] == '9' {
+    digits[at] = '0'
+    at -= 1
+  }
+
+  digits[at] += 1
+  read_back(digits.utf8_lossy(), decimals, weight)
+}
+
+// Says whether writing a weight out and typing it back in gives the very same bits, and never -0.
+pub fn can_be_typed(weight: F64, decimals: Int) -> Bool {
+  not weight.is_finite()
+    or (weight.to_fixed(decimals).to_float()?.bits() == weight.bits()
+      and weight.bits() != (-0.0).bits())
+}
