@@ -17,6 +17,10 @@ pub data Request {
 
   // The most columns to keep, counting the required ones.
   cap: Int? = none,
+
+  // How many decimals the weights are rounded to, from 0 to 12. The errors are then those of the
+  // rounded weights, and if that takes one over the tolerance, further columns are kept.
+  decimals: Int? = none,
 }
 
 pub type RequestError =
@@ -26,6 +30,8 @@ pub type RequestError =
   | required_and_barred(Int)
   | cap_too_low(Size)         // This is the lowest cap there can be: how many indexes are required.
   | held_back_mismatch(Size)  // This is how many columns, or rows, the past readings have.
+  | bad_decimals
+  | decimals_for_both
 
 RequestError is Shown {
   fn text(self) -> Text {
@@ -36,6 +42,8 @@ RequestError is Shown {
       :required_and_barred(index) => "index {index} is both required and barred"
       :cap_too_low(least) => "the cap must be at least {least}, the number of required indexes"
       :held_back_mismatch(total) => "the held-back readings must have the same {total.with_noun("index", "indexes")} to choose from"
+      :bad_decimals => "the number of decimals must be from 0 to 12"
+      :decimals_for_both => "weights can't be rounded when rows and columns are chosen together"
     }
   }
 }
@@ -69,6 +77,7 @@ internal fn Request.roles(self, total: Size) -> List<Role> fails RequestError {
 
   if not (0.0 <= @tolerance < F64.infinity()) { fail :bad_tolerance }
   if not (@max_weight > 1.0) { fail :bad_max_weight }
+  if @decimals is some(decimals) and not (0 <= decimals <= 12) { fail :bad_decimals }
 
   var roles = List.filled(total, Role.spare)
   for at, index in @required {

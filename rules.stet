@@ -8,8 +8,13 @@ import ./tables { Table }
 internal spec fn is_valid(request: Request, total: Int) -> Bool {
   0.0 <= request.tolerance < F64.infinity()
     and request.max_weight > 1.0
+    and has_valid_decimals(request)
     and are_valid(request.required, request.barred, total)
     and is_within_cap(distinct(request.required, total), request)
+}
+
+spec fn has_valid_decimals(request: Request) -> Bool {
+  if request.decimals is some(decimals) { 0 <= decimals <= 12 } else { true }
 }
 
 // How many of `total` columns these indexes name, however often.
@@ -35,7 +40,8 @@ internal spec fn is_fault_of(problem: RequestError, request: Request, total: Int
     :required_and_barred(index) => request.required.has(index) and request.barred.has(index)
     :cap_too_low(least) =>
       least == distinct(request.required, total) and not is_within_cap(least, request)
-    :held_back_mismatch(_) => false
+    :bad_decimals => not has_valid_decimals(request)
+    :held_back_mismatch(_) | :decimals_for_both => false
   }
 }
 

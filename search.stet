@@ -2,6 +2,7 @@
 
 import ./factoring { Factoring }
 import ./request { Request, Role, count_chosen }
+import ./rounded
 import ./rules
 import ./selection { Selection, is_ascending_below, measured_error, misses }
 import ./tables { Table }
@@ -54,6 +55,23 @@ internal fn choose(readings: Table, request: Request, roles: [Role]) -> Outcome<
 
 // Returns none if a swap would keep both its columns, and the cap has no room for that.
 internal fn attempt(readings: Table, request: Request, roles: [Role]) -> Outcome<Selection>? {
+  proved require roles.size == readings.columns.size and rules.is_valid(request, roles.size)
+  proved require rules.marks(roles, request.required, request.barred)
+
+  claim never panics
+  claim if result is some(outcome) {
+    rules.answers(outcome, readings, request)
+  } else {
+    count_chosen(roles) < request.most(roles.size) < roles.size
+  }
+
+  unrounded = try pick_and_swap(readings, request, roles)
+  decimals = request.decimals else return unrounded
+  rounded.answer(readings, request, roles, decimals, unrounded)
+}
+
+// Makes the attempt with weights that aren't rounded, whatever the request's decimals.
+fn pick_and_swap(readings: Table, request: Request, roles: [Role]) -> Outcome<Selection>? {
   proved require roles.size == readings.columns.size and rules.is_valid(request, roles.size)
   proved require rules.marks(roles, request.required, request.barred)
 
@@ -406,6 +424,21 @@ fn Search.pick(edit self, index: Int) {
   _ = @factoring.add(index)
 }
 
+// Chooses a spare column, whether or not it adds anything.
+internal fn Search.keep(edit self, index: Int) {
+  proved require @roles.get(index) is some(:spare)
+
+  claim @roles == (old @roles).with_item_at(index, :picked) and @cap == old @cap
+
+  @roles[index] = :picked
+  _ = @factoring.add(index)
+}
+
+// Chooses every spare column, if the cap has room for them all.
+internal fn Search.keep_rest(edit self) {
+  if @spare().size <= @room() { @roles = with_picked(@roles, @spare()) }
+}
+
 // Picks one more column for a skeleton that has these errors, and returns it. Even one that adds
 // nothing to the chosen columns may do, since it changes how the barred rows are rebuilt.
 internal fn Search.pick_further(edit self, errors: [F64]) -> Int {
@@ -420,8 +453,7 @@ internal fn Search.pick_further(edit self, errors: [F64]) -> Int {
     index = @factoring.best_helper(worst, spare) else index
   }
 
-  @roles[index] = :picked
-  _ = @factoring.add(index)
+  @keep(index)
   index
 }
 

@@ -130,6 +130,7 @@ pub fn row_trade_offs(
 // Chooses columns by the request, and then rows that rebuild those columns, so that the cells where
 // they cross stand for the whole table. Each column of the rebuilt table is held to the tolerance,
 // which can take further columns than `choose_columns` would. The request's cap counts those too.
+// A request that gives decimals is refused.
 pub fn choose_both(
   readings: Table,
   request: Request,
@@ -140,7 +141,9 @@ pub fn choose_both(
   claim never panics
   claim fails
     == not (rules.is_valid(request, readings.columns.size)
+      and request.decimals is none
       and rules.are_valid(required_rows, barred_rows, readings.row_count))
+  claim (fails :decimals_for_both) == (request.decimals is not none)
   claim if succeeds and result is :met(found) | :shortfall(found) | :capped(found) {
     rules.is_sound(found.columns, readings, request)
       and found.rows.total == readings.row_count
@@ -178,6 +181,8 @@ pub fn choose_both(
   claim before skeleton.choose(given, asked, _, _) {
     identical(given, readings) and identical(asked, request)
   }
+
+  if request.decimals is not none { fail :decimals_for_both }
 
   // The cap counts only columns.
   row_request = Request {

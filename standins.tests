@@ -574,6 +574,9 @@ test "each refusal says what's wrong" {
     == "the cap must be at least 2, the number of required indexes"
   expect "{RequestError.held_back_mismatch(4)}"
     == "the held-back readings must have the same 4 indexes to choose from"
+  expect "{RequestError.bad_decimals}" == "the number of decimals must be from 0 to 12"
+  expect "{RequestError.decimals_for_both}"
+    == "weights can't be rounded when rows and columns are chosen together"
   expect "{RebuildError.wrong_count(1)}" == "expected 1 value to rebuild from"
   expect "{RebuildError.not_finite(0)}" == "value 0 isn't finite"
 }
@@ -944,4 +947,116 @@ test "barring one of a pair of clocks lets the cap be used up" {
   expect choose_columns(readings, Request { tolerance: 0.01, barred: [each(0, 1)], cap: 6 })
       is :capped(found)
     and found.chosen.size == 6
+}
+
+// Returns the outcome, the chosen indexes and the others' weights in full.
+fn with_weights(lists: List<List<F64>>, request: Request) -> Text {
+  found = selection_of(choose_lists(lists, request))
+  for column in found.omitted {
+    expect column.weights.all(weight => weight.bits() != (-0.0).bits())
+  }
+
+  "{summary(lists, request).cut_text(", errors").0}: {found.omitted.map(column => column.weights)}"
+}
+
+const thirds_and_sevenths: List<List<F64>> = [[9.0, 0.0], [0.0, 7.0], [3.0, 2.0], [6.0, -1.0]]
+
+test "weights are rounded to the decimals that I ask for, and rebuilding uses them" {
+  request = Request { tolerance: 1.0, decimals: 2 }
+  expect with_weights(thirds_and_sevenths, request) == "met [0, 1]: [[0.33, 0.29], [0.67, -0.14]]"
+
+  found = selection_of(choose_lists(thirds_and_sevenths, request))
+  expect rounded(found.rebuild([100.0, 10.0])) == [100.0, 10.0, 35.9, 65.6]
+
+  finest = selection_of(choose_lists(thirds_and_sevenths, Request { ..request, decimals: 12 }))
+  expect finest.omitted[1].weights == [0.666666666667, -0.142857142857]
+}
+
+test "a weight that's halfway goes away from zero, and a tiny one is a plain 0" {
+  lists: List<List<F64>> = [[8.0, 0.0], [1.0, 0.0], [-5.0, 0.0], [-0.02, 0.0]]
+  expect with_weights(lists, Request { tolerance: 1.0, decimals: 2 })
+    == "met [0]: [[0.13], [-0.63], [0]]"
+}
+
+test "the weights can be whole numbers, and the rebuilt readings aren't rounded" {
+  lists: List<List<F64>> = [[10.0, 0.0], [0.0, 8.0], [9.0, 1.0]]
+  request = Request { tolerance: 2.0, decimals: 0 }
+  expect with_weights(lists, request) == "met [0, 1]: [[1, 0]]"
+  expect selection_of(choose_lists(lists, request)).rebuild([20.25, 5.0]) == [20.25, 5.0, 20.25]
+}
+
+test "weights on a required column or for a barred one are rounded, however large" {
+  plain_request = Request { tolerance: 1.0, decimals: 2 }
+  request =
+    each(Request { ..plain_request, required: [0] }, Request { ..plain_request, barred: [1] })
+  expect with_weights([[3.0, 0.0], [10.0, 0.0]], request) == "met [0]: [[3.33]]"
+  expect with_weights([[3.0, 0.0], [1e10, 0.0]], request) == "met [0]: [[3333333333.33]]"
+}
+
+test "a shortfall's weights are rounded" {
+  lists: List<List<F64>> = [[9.0, 0.0, 0.0], [3.0, 0.0, 4.0], [0.0, 7.0, 0.0]]
+  expect with_weights(lists, Request { tolerance: 1.0, barred: [1], decimals: 3 })
+    == "shortfall [0, 2]: [[0.333, 0]]"
+}
+
+test "a weight that isn't finite stays as it is" {
+  readings = Table.from_rows([[1e-300, -1e300]])
+  found = shortfall(readings, Request { tolerance: 1.0, barred: [1], decimals: 3 })
+  expect found.omitted[0].weights == [-F64.infinity()]
+}
+
+test "a capped answer and the list go by rounded weights" {
+  request = Request { tolerance: 1.0, decimals: 1 }
+  expect with_weights(thirds_and_sevenths, Request { ..request, cap: 1 })
+    == "capped [0]: [[0], [0.3], [0.7]]"
+  expect listed(thirds_and_sevenths, request) == [
+    "0: capped [], worst 6.364, 4 miss",
+    "1: capped [0], worst 4.95, 2 miss",
+    "2: met [0, 1], worst 0.3, 0 miss",
+  ]
+}
+
+test "decimals outside 0 to 12 are refused, and any are for rows and columns together" {
+  readings = Table.from_columns(thirds_and_sevenths)
+  request = Request { tolerance: 1.0, decimals: each(-1, 13, Int.min_value(), Int.max_value()) }
+  expect choose_columns(readings, request) fails :bad_decimals
+  expect choose_rows(readings, request) fails :bad_decimals
+  expect column_trade_offs(readings, request) fails :bad_decimals
+  expect row_trade_offs(readings, request) fails :bad_decimals
+  expect choose_both(readings, request) fails :decimals_for_both
+  expect choose_both(readings, Request { ..request, decimals: each(0, 2) }) fails :decimals_for_both
+}
+
+test "rounding never takes a weight over my limit" {
+  // Picking takes columns 0 and 1, and column 2's weights on them are 1.555 and -0.9.
+  lists: List<List<F64>> = [[10.0, 0.0], [8.0, 5.0], [8.35, -4.5]]
+  request = Request { tolerance: 1.0, max_weight: 1.56, decimals: 1 }
+  expect with_weights(lists, Request { ..request, max_weight: 1.6 }) == "met [0, 1]: [[1.6, -0.9]]"
+  expect with_weights(lists, request) == "met [0, 1]: [[1.5, -0.9]]"
+}
+
+test "a column that rounding takes over the tolerance is kept, the worst first" {
+  lists: List<List<F64>> = [[900.0, 0.0], [300.0, 0.0], [450.0, 0.0], [103.0, 0.0]]
+  request = Request { tolerance: 1.0, decimals: 2 }
+  expect with_weights(lists, request) == "met [0, 1, 3]: [[0.5, 0, 0]]"
+  expect listed(lists, request)[1..] == [
+    "1: capped [0], worst 2.828, 2 miss",
+    "2: capped [0, 3], worst 2.121, 1 miss",
+    "3: met [0, 1, 3], worst 0, 0 miss",
+  ]
+}
+
+test "a barred column that rounding puts out of reach is a shortfall, or capped" {
+  lists: List<List<F64>> = [[900.0, 0.0], [300.0, 0.0], [450.0, 0.0], [90.0, 0.0]]
+  request = Request { tolerance: 1.0, barred: [1], decimals: 2 }
+  expect with_weights(lists, request) == "shortfall [0, 2, 3]: [[0.33, 0, 0]]"
+  expect with_weights(lists, Request { ..request, cap: each(1, 2) })
+    == "capped [0]: [[0.33], [0.5], [0.1]]"
+}
+
+test "an answer is met if its weights are exact only once they're rounded" {
+  lists: List<List<F64>> = [[10.0, 30.0], [3.0, 9.0]]
+  request = each(Request { tolerance: 0.0, barred: [1] }, Request { tolerance: 0.0, cap: 1 })
+  expect choose_lists(lists, request) is not :met(_)
+  expect with_weights(lists, Request { ..request, decimals: 1 }) == "met [0]: [[0.3]]"
 }
