@@ -3,7 +3,7 @@
 import ./request { Request, Role }
 import ./rounding { Decimals }
 import ./search { Outcome, Search }
-import ./selection { Selection }
+import ./selection { Selection, measured_error }
 import ./tables { Table }
 
 // A column's weights on those that were chosen when it was fitted. It has 0 on any later ones.
@@ -28,7 +28,7 @@ internal fn answer(
   if unrounded is :met(_)
       and not found.unmet(request.tolerance).is_empty()
       and found.chosen.size < request.most(found.total) {
-    found = with_further(readings, request, roles, found)
+    found = with_further(readings, request, roles, decimals, found)
   }
 
   if found.unmet(request.tolerance).is_empty() { return :met(found) }
@@ -62,7 +62,13 @@ fn is_limited(roles: [Role], index: Int, source: Int) -> Bool {
 //
 // A column that meets the tolerance keeps its weights. Fitting them all again after each pick would
 // round them all differently, so others would miss instead, until nearly every column was kept.
-fn with_further(readings: Table, request: Request, roles: [Role], first: Selection) -> Selection {
+fn with_further(
+  readings: Table,
+  request: Request,
+  roles: [Role],
+  decimals: Decimals,
+  first: Selection,
+) -> Selection {
   var further = Search.new(readings, search.with_picked(roles, first.chosen), request.cap)
   var formulas = List.filled(first.total, Formula { sources: [], weights: [], error: 0.0 })
   for column in first.omitted {
@@ -77,7 +83,10 @@ fn with_further(readings: Table, request: Request, roles: [Role], first: Selecti
   if unmet.any(index => roles[index] is :barred) { further.keep_rest() }
 
   for index in unmet.sorted_by(index => -formulas[index].error) {
-    if further.roles[index] is :spare and further.room() > 0 { further.keep(index) }
+    if further.roles[index] is not :spare { continue }
+
+    formulas[index].refit(readings, request, decimals, further, index)
+    if formulas[index].error > request.tolerance and further.room() > 0 { further.keep(index) }
   }
 
   chosen = further.chosen()
@@ -86,6 +95,29 @@ fn with_further(readings: Table, request: Request, roles: [Role], first: Selecti
   })
 
   Selection.measure(readings, chosen, weights)
+}
+
+// Fits a column on all that are chosen now, and takes those weights if they keep to the limit and
+// are the better ones once they're rounded.
+fn Formula.refit(
+  edit self,
+  readings: Table,
+  request: Request,
+  decimals: Decimals,
+  further: Search,
+  index: Int,
+) {
+  sources = further.chosen()
+  exact = further.weights(index, sources)
+  for at, weight in exact {
+    if is_limited(further.roles, index, sources[at]) and not (weight.abs() <= request.max_weight) {
+      return
+    }
+  }
+
+  weights = round_all(index, sources, exact, further.roles, request.max_weight, decimals)
+  error = measured_error(readings, index, sources, weights)
+  if error < @error { self = Formula { sources, weights, error } }
 }
 
 // Returns a weight for each of these columns, which include the sources.

@@ -608,7 +608,7 @@ fn Search.swap(edit self, exchange: Exchange) {
 }
 
 // Returns a column's weight on each chosen one. Those outside the basis get 0.
-fn Search.weights(self, index: Int, chosen: [Int]) -> List<F64> {
+internal fn Search.weights(self, index: Int, chosen: [Int]) -> List<F64> {
   proved require 0 <= index < @roles.size and is_ascending_below(chosen, @roles.size)
   proved require every source in @factoring.basis { chosen.has(source) }
 

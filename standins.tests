@@ -1060,3 +1060,109 @@ test "an answer is met if its weights are exact only once they're rounded" {
   expect choose_lists(lists, request) is not :met(_)
   expect with_weights(lists, Request { ..request, decimals: 1 }) == "met [0]: [[0.3]]"
 }
+
+test "a column that misses isn't kept if a further one brings it within the tolerance" {
+  // Columns 1 and 2 are near twins. Column 3 is in line with them, but meets the tolerance as it
+  // is.
+  lists: List<List<F64>> = [[100.0, 0.0], [34.0, 1.0], [33.5, 1.0], [10.0, 0.5]]
+  request = Request { tolerance: 1.0, decimals: 1 }
+  expect with_weights(lists, Request { ..request, cap: 1 }) == "capped [0]: [[0.3], [0.3], [0.1]]"
+  expect with_weights(lists, Request { ..request, cap: each(none, 2) })
+    == "met [0, 1]: [[0, 1], [0.1, 0]]"
+}
+
+test "a column is kept if its new weights would be over my limit" {
+  lists: List<List<F64>> = [[100.0, 0.0], [34.0, 0.5], [68.0, 1.0]]
+  request = Request { tolerance: 1.0, decimals: 1 }
+  expect with_weights(lists, Request { ..request, max_weight: 2.5 }) == "met [0, 1]: [[0, 2]]"
+  expect with_weights(lists, request) == "met [0, 1, 2]: []"
+}
+
+// Checks an answer with decimals against the rules, and against the answer without them.
+fn expect_rounded(readings: Table, request: Request, decimals: Int) {
+  outcome = choose_columns(readings, Request { ..request, decimals })
+  found = selection_of(outcome)
+  expect found.chosen.size <= (request.cap else found.total)
+  expect not request.barred.any(index => found.chosen.has(index))
+  expect (outcome is :met(_)) == (found.worst_error() <= request.tolerance)
+  expect outcome is :met(_) or (outcome is :capped(_)) == (found.omitted.size > request.barred.size)
+  expect outcome is not :capped(_) or request.cap is not none
+  for column in found.omitted {
+    for at, weight in column.weights {
+      expect plain.can_be_typed(weight, decimals)
+      expect request.barred.has(column.index)
+        or request.required.has(found.chosen[at])
+        or weight.abs() <= request.max_weight
+    }
+  }
+
+  unrounded = choose_columns(readings, request)
+  exact = selection_of(unrounded)
+  expect exact.chosen.all(index => found.chosen.has(index))
+
+  // These are the weights and errors that I'd get by rounding by hand.
+  var by_hand = List.filled(found.total, List<F64>())
+  for column in exact.omitted {
+    by_hand[column.index] = List.filled_by(exact.chosen.size, at => {
+      near = plain.round(column.weights[at], decimals)
+      is_free = request.barred.has(column.index) or request.required.has(exact.chosen[at])
+      if is_free or near.abs() <= request.max_weight {
+        near
+      } else {
+        plain.cut(column.weights[at], decimals)
+      }
+    })
+  }
+
+  first = Selection.measure(readings, exact.chosen, by_hand)
+  unmet = first.unmet(request.tolerance)
+  if unrounded is not :met(_) or unmet.is_empty() or request.cap == exact.chosen.size {
+    expect found.chosen == exact.chosen and "{found.omitted}" == "{first.omitted}"
+  }
+
+  for column in first.omitted {
+    if found.omitted.first_where(other => other.index == column.index) is some(later) {
+      expect later.error == column.error or (later.error < column.error and unmet.has(column.index))
+    } else {
+      expect unmet.has(column.index) or unmet.any(index => request.barred.has(index))
+    }
+  }
+}
+
+fn expect_rounded_under_caps(readings: Table, request: Request, decimals: Int) {
+  asked = Request { ..request, decimals }
+  free = choose_columns(readings, asked)
+  expect_rounded(readings, request, decimals)
+  expect_as_asked(readings, asked)
+  for cap in request.required.size..=readings.columns.size {
+    expect_rounded(readings, Request { ..request, cap }, decimals)
+    if cap >= selection_of(free).chosen.size {
+      expect described(choose_columns(readings, Request { ..asked, cap })) == described(free)
+    }
+  }
+}
+
+test "the rules hold with decimals on awkward tables" (seed: Int) {
+  var rng = random.new(seed)
+  for _ in 0..20 {
+    (readings, request) = draw_awkward(edit rng)
+    expect_rounded_under_caps(readings, request, [0, 1, 2, 12][rng.below(4)])
+  }
+}
+
+test "the rules hold with decimals that are about as coarse as the tolerance" (seed: Int) {
+  var rng = random.new(seed)
+  readings = Table.from_columns(plain.mixtures(seed, each(4, 12), 10, 3, 0.02))
+  request = Request {
+    tolerance: 0.04 + 0.1 * rng.float(),
+    required: if rng.chance(0.3) { [9] } else { [] },
+    barred: each([], [2, 5]),
+    max_weight: [1.06, 1.1, no_swaps][rng.below(3)],
+  }
+
+  expect_rounded_under_caps(readings, request, 1)
+  expect_honest(readings, selection_of(choose_columns(readings, Request {
+    ..request,
+    decimals: 1,
+  })))
+}
