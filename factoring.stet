@@ -3,6 +3,7 @@
 // Every column goes through the same orthogonal steps. With k columns in the basis, a column's
 // first k values are its coordinates in their span, and the rest are what they can't rebuild.
 
+import ./rounding as typed { Decimals }
 import ./tables { Table }
 import ./vectors
 
@@ -235,7 +236,13 @@ internal fn Factoring.worst(self, candidates: [Int]) -> Int? {
 }
 
 // Returns what would be left over of `target`, in its stored units, with `helper` in the basis too.
-internal fn Factoring.leftover_with(self, target: Int, helper: Int) -> Bounds {
+// With decimals, that's by weights that are rounded to them.
+internal fn Factoring.leftover_with(
+  self,
+  target: Int,
+  helper: Int,
+  decimals: Decimals? = none,
+) -> Bounds {
   require 0 <= target < @columns.size and 0 <= helper < @columns.size
 
   claim never panics
@@ -251,8 +258,10 @@ internal fn Factoring.leftover_with(self, target: Int, helper: Int) -> Bounds {
   along = vectors.dot(column.values[rank..], source.values[rank..]) / source.leftover
   weight = along / source.leftover
 
-  // Subtracting a square is quicker, but would lose a length that's far below the old one.
-  leftover = if along.abs() < 0.5 * column.leftover {
+  leftover = if decimals is some(places) {
+    @rounded_leftover(target, helper, weight, places)
+  } else if along.abs() < 0.5 * column.leftover {
+    // Subtracting a square is quicker, but would lose a length that's far below the old one.
     ((column.leftover - along) * (column.leftover + along)).sqrt()
   } else {
     var rest = copy column.values[rank..]
@@ -263,9 +272,45 @@ internal fn Factoring.leftover_with(self, target: Int, helper: Int) -> Bounds {
   Bounds.around(leftover, rounding * (column.length + weight.abs() * source.length))
 }
 
+// Returns what's left of `target` by rounded weights on the basis and on a helper, given its scaled
+// least-squares weight on that helper.
+fn Factoring.rounded_leftover(
+  self,
+  target: Int,
+  helper: Int,
+  share: F64,
+  decimals: Decimals,
+) -> F64 {
+  require 0 <= target < @columns.size and 0 <= helper < @columns.size
+
+  claim never panics
+
+  var weights = @scaled_weights(target)
+  vectors.add_multiple(edit weights, -share, @scaled_weights(helper))
+  weights.push(share)
+
+  var rest = copy @columns[target].values
+  for at, index in @basis + [helper] {
+    source = @columns[index]
+    shift = @columns[target].exponent - source.exponent
+    weight = typed.nearest(weights[at].ldexp(shift), decimals).ldexp(-shift)
+
+    // A column of the basis has only zeros below its own place.
+    end = if at < @basis.size { at + 1 } else { @row_count }
+    vectors.add_multiple(edit rest[..end], -weight, source.values[..end])
+  }
+
+  vectors.length(rest)
+}
+
 // Returns the candidate that most lowers the error of `target`, or the first of them if they tie.
 // Those that add nothing are passed over, since only their rounding could seem to help.
-internal fn Factoring.best_helper(self, target: Int, candidates: [Int]) -> Int? {
+internal fn Factoring.best_helper(
+  self,
+  target: Int,
+  candidates: [Int],
+  decimals: Decimals? = none,
+) -> Int? {
   proved require 0 <= target < @total()
   proved require every index in candidates { 0 <= index < @total() }
 
@@ -274,11 +319,12 @@ internal fn Factoring.best_helper(self, target: Int, candidates: [Int]) -> Int? 
   claim every other in candidates {
     if @adds_something(other) {
       result is some(index)
-        and not (@leftover_with(target, index).low > @leftover_with(target, other).high)
+        and not (@leftover_with(target, index, decimals).low
+          > @leftover_with(target, other, decimals).high)
     }
   }
 
-  helpers = candidates.map(index => Helper { index, left: @leftover_with(target, index) })
+  helpers = candidates.map(index => Helper { index, left: @leftover_with(target, index, decimals) })
   ranked = helpers.sorted_by(helper => helper.left.high)
   ceiling = (try ranked.first_where(helper => @adds_something(helper.index))).left.high
   helpers.first_where(

@@ -196,3 +196,28 @@ pub fn can_be_typed(weight: F64, decimals: Int) -> Bool {
     or (weight.to_fixed(decimals).to_float()?.bits() == weight.bits()
       and weight.bits() != (-0.0).bits())
 }
+
+// Returns a column's error by its least-squares weights on the chosen ones, once they're rounded.
+pub fn rounded_error(columns: [List<F64>], chosen: [Int], index: Int, decimals: Int) -> F64 {
+  var misses = copy columns[index]
+  for source in chosen {
+    weight = round(weights_on(columns, chosen, source)[index], decimals)
+    for row, value in columns[source] { misses[row] -= weight * value }
+  }
+
+  root_mean_square(misses)
+}
+
+// Returns the allowed column that would leave the target the least of that error.
+pub fn rounded_helper(
+  columns: [List<F64>],
+  chosen: [Int],
+  barred: [Int],
+  target: Int,
+  decimals: Int,
+) -> Int {
+  first_of_least(
+    spares(columns, chosen, barred),
+    index => rounded_error(columns, chosen + [index], target, decimals),
+  )
+}

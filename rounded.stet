@@ -80,7 +80,20 @@ fn with_further(
   }
 
   unmet = first.unmet(request.tolerance)
-  if unmet.any(index => roles[index] is :barred) { further.keep_rest() }
+  var barred = unmet.filter(index => roles[index] is :barred)
+  while further.room() > 0 and barred.max_by(index => formulas[index].error) is some(worst) {
+    helper = further.rounded_helper(worst, decimals) else {
+      further.keep_rest()
+      break
+    }
+
+    further.keep(helper)
+    for index in barred {
+      formulas[index].refit(readings, request, decimals, further, index)
+    }
+
+    barred = barred.filter(index => formulas[index].error > request.tolerance)
+  }
 
   for index in unmet.sorted_by(index => -formulas[index].error) {
     if further.roles[index] is not :spare { continue }

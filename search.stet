@@ -3,6 +3,7 @@
 import ./factoring { Factoring }
 import ./request { Request, Role, count_chosen }
 import ./rounded
+import ./rounding { Decimals }
 import ./rules
 import ./selection { Selection, is_ascending_below, measured_error, misses }
 import ./tables { Table }
@@ -432,6 +433,15 @@ internal fn Search.keep(edit self, index: Int) {
 
   @roles[index] = :picked
   _ = @factoring.add(index)
+}
+
+// Returns the spare column that would leave the target the least error by rounded weights.
+internal fn Search.rounded_helper(self, target: Int, decimals: Decimals) -> Int? {
+  proved require 0 <= target < @roles.size
+
+  claim if result is some(index) { @roles.get(index) is some(:spare) }
+
+  @factoring.best_helper(target, @spare(), decimals)
 }
 
 // Chooses every spare column, if the cap has room for them all.

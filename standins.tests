@@ -1166,3 +1166,54 @@ test "the rules hold with decimals that are about as coarse as the tolerance" (s
     decimals: 1,
   })))
 }
+
+test "a barred column that rounding spoils gets the helper that's best once it's rounded too" {
+  // Column 1 would rebuild column 4 exactly, but only by weights of 1/3 and 1. Column 3 nearly
+  // does.
+  lists: List<List<F64>> = [
+    [90.0, 0.0, 0.0],
+    [0.0, 0.5, 0.0],
+    [0.0, 0.0, 0.9],
+    [3.0, 0.5, 0.05],
+    [30.0, 0.5, 0.0],
+  ]
+
+  request = Request { tolerance: 1.0, barred: [4] }
+  expect selection_of(choose_lists(lists, request)).chosen == [0]
+  expect with_weights(lists, Request { ..request, decimals: 1 })
+    == "met [0, 3]: [[0, 0], [0, 0], [0.3, 1]]"
+}
+
+test "barred columns that rounding spoils are helped the plain way, the worst first" {
+  var helped = 0
+  barred: List<Int> = [2, 5]
+  for seed in 0..40 {
+    var columns = plain.mixtures(seed, 14, 10, 3, 0.01)
+    for index in barred { columns[index] = columns[index].map(value => 0.3 * value) }
+
+    request = Request { tolerance: 0.05, barred }
+    var chosen = met(Table.from_columns(columns), request).chosen
+    var errors = barred.map(index => plain.rounded_error(columns, chosen, index, 1))
+    while chosen.size < 8 and errors.any(error => error > 0.05) {
+      worst = barred[if errors[1] > errors[0] { 1 } else { 0 }]
+      chosen.push(plain.rounded_helper(columns, chosen, barred, worst, 1))
+      for at, edit error in errors {
+        if error > 0.05 {
+          error = min(error, plain.rounded_error(columns, chosen, barred[at], 1))
+        }
+      }
+
+      capped = Request { ..request, decimals: 1, cap: chosen.size }
+      found = selection_of(choose_lists(columns, capped))
+      expect found.chosen == chosen.sorted()
+      for at, column in found.omitted.filter(column => barred.has(column.index)) {
+        expect column.error.is_near(errors[at], 1e-12)
+      }
+
+      helped += 1
+    }
+  }
+
+  // Without such tables, this test would show nothing.
+  expect helped >= 40
+}
