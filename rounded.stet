@@ -1,13 +1,36 @@
 // An answer with its weights rounded, and the further columns that it takes if that spoils it.
 
-import ./request { Request, Role }
+import ./request { Request, Role, count_chosen }
 import ./rounding { Decimals }
+import ./rules
 import ./search { Outcome, Search }
-import ./selection { Selection, measured_error }
+import ./selection { Selection, is_ascending_below, measured_error }
 import ./tables { Table }
 
 // A column's weights on those that were chosen when it was fitted. It has 0 on any later ones.
 type Formula { sources: List<Int>, weights: List<F64>, error: F64 }
+
+// If the unrounded answer isn't met, or has no room, or still meets the tolerance once it's
+// rounded, then it's only rounded. Otherwise it loses none of its columns.
+internal spec fn comes_from(
+  outcome: Outcome<Selection>,
+  unrounded: Outcome<Selection>,
+  readings: Table,
+  request: Request,
+  roles: [Role],
+  decimals: Decimals,
+) -> Bool {
+  :met(found) | :shortfall(found) | :capped(found) = outcome
+  :met(exact) | :shortfall(exact) | :capped(exact) = unrounded
+  first = round_selection(readings, request, roles, decimals, exact)
+  if unrounded is not :met(_)
+      or request.cap == exact.chosen.size
+      or rules.meets(first, request.tolerance) {
+    identical(found, first)
+  } else {
+    every index in exact.chosen { found.chosen.has(index) }
+  }
+}
 
 // Rounds the weights of an answer. That changes its errors, so its outcome is decided afresh.
 internal fn answer(
@@ -17,14 +40,15 @@ internal fn answer(
   decimals: Decimals,
   unrounded: Outcome<Selection>,
 ) -> Outcome<Selection> {
-  :met(exact) | :shortfall(exact) | :capped(exact) = unrounded
-  var weights = List.filled(exact.total, List<F64>())
-  for column in exact.omitted {
-    weights[column.index] =
-      round_all(column.index, exact.chosen, column.weights, roles, request.max_weight, decimals)
-  }
+  proved require is_asked(readings, request, roles) and request.decimals == decimals
+  proved require rules.answers(unrounded, readings, request)
 
-  var found = Selection.measure(readings, exact.chosen, weights)
+  claim never panics
+  claim rules.answers(result, readings, request) and rules.has_rounded_weights(result, request)
+  claim comes_from(result, unrounded, readings, request, roles, decimals)
+
+  :met(exact) | :shortfall(exact) | :capped(exact) = unrounded
+  var found = round_selection(readings, request, roles, decimals, exact)
   if unrounded is :met(_)
       and not found.unmet(request.tolerance).is_empty()
       and found.chosen.size < request.most(found.total) {
@@ -32,8 +56,102 @@ internal fn answer(
   }
 
   if found.unmet(request.tolerance).is_empty() { return :met(found) }
-  if found.omitted.all(column => roles[column.index] is :barred) { return :shortfall(found) }
+  if found.omitted.all(column => request.barred.has(column.index)) { return :shortfall(found) }
+
+  // An allowed column is left, so a cap that's used up is below the number of columns.
+  spec kept = search.with_picked(roles, found.chosen)
+  proof search.counts_chosen(kept, found.chosen)
+  prove kept.has(:spare)
+  proof search.spares_are_not_chosen(kept)
   :capped(found)
+}
+
+// The request is a valid one for this table, and these are its roles.
+spec fn is_asked(readings: Table, request: Request, roles: [Role]) -> Bool {
+  roles.size == readings.columns.size
+    and rules.is_valid(request, roles.size)
+    and rules.marks(roles, request.required, request.barred)
+}
+
+// Returns the same choice with its weights rounded, and the errors that they have then.
+fn round_selection(
+  readings: Table,
+  request: Request,
+  roles: [Role],
+  decimals: Decimals,
+  exact: Selection,
+) -> Selection {
+  require exact.total == readings.columns.size and roles.size == exact.total
+  require request.max_weight > 1.0
+
+  claim never panics
+  claim result.total == exact.total
+    and result.chosen == exact.chosen
+    and result.is_measured_on(readings)
+  claim every column in result.omitted {
+    are_typable(column.index, result.chosen, column.weights, roles, request.max_weight, decimals)
+  }
+
+  claim every column in result.omitted {
+    every before in exact.omitted {
+      before.index != column.index
+        or are_nearest(
+          column.weights, before.weights, column.index, exact.chosen, roles, request.max_weight,
+          decimals,
+        )
+    }
+  }
+
+  var weights = List.filled(exact.total, List<F64>())
+  for done, column in exact.omitted {
+    invariant weights.size == exact.total and every before in exact.omitted[..done] {
+      identical(
+        weights[before.index],
+        round_all(before.index, exact.chosen, before.weights, roles, request.max_weight, decimals),
+      )
+    }
+
+    weights[column.index] =
+      round_all(column.index, exact.chosen, column.weights, roles, request.max_weight, decimals)
+  }
+
+  Selection.measure(readings, exact.chosen, weights)
+}
+
+// A column has a rounded weight on each source, and none is over a limit that it's held to.
+spec fn are_typable(
+  index: Int,
+  sources: [Int],
+  weights: [F64],
+  roles: [Role],
+  max_weight: F64,
+  decimals: Decimals,
+) -> Bool {
+  weights.size == sources.size and every at, weight in weights {
+    rounding.is_rounded(weight, decimals)
+      and (roles.get(index) is some(:barred)
+        or roles.get(sources[at]) is some(:required)
+        or weight.abs() <= max_weight)
+  }
+}
+
+// Each weight is the nearest to the unrounded one, unless that's over a limit that it's held to.
+spec fn are_nearest(
+  weights: [F64],
+  exact: [F64],
+  index: Int,
+  sources: [Int],
+  roles: [Role],
+  max_weight: F64,
+  decimals: Decimals,
+) -> Bool {
+  weights.size == exact.size and weights.size == sources.size and every at, weight in weights {
+    near = rounding.nearest(exact[at], decimals)
+    identical(weight, near)
+      or (roles.get(index) is not some(:barred)
+        and roles.get(sources[at]) is not some(:required)
+        and not (near.abs() <= max_weight))
+  }
 }
 
 // Rounds one column's weights on these sources.
@@ -45,6 +163,11 @@ fn round_all(
   max_weight: F64,
   decimals: Decimals,
 ) -> List<F64> {
+  require weights.size == sources.size and max_weight > 1.0
+
+  claim are_typable(index, sources, result, roles, max_weight, decimals)
+  claim are_nearest(result, weights, index, sources, roles, max_weight, decimals)
+
   List.filled_by(weights.size, at => {
     if is_limited(roles, index, sources[at]) {
       rounding.nearest_within(weights[at], decimals, max_weight)
@@ -69,45 +192,222 @@ fn with_further(
   decimals: Decimals,
   first: Selection,
 ) -> Selection {
-  var further = Search.new(readings, search.with_picked(roles, first.chosen), request.cap)
-  var formulas = List.filled(first.total, Formula { sources: [], weights: [], error: 0.0 })
-  for column in first.omitted {
-    formulas[column.index] = Formula {
-      sources: first.chosen,
-      weights: column.weights,
-      error: column.error,
+  proved require is_asked(readings, request, roles) and rules.is_sound(first, readings, request)
+  proved require every column in first.omitted {
+    are_typable(column.index, first.chosen, column.weights, roles, request.max_weight, decimals)
+  }
+
+  claim never panics
+  claim rules.is_sound(result, readings, request)
+  claim every index in first.chosen { result.chosen.has(index) }
+  claim every column in result.omitted {
+    are_typable(column.index, result.chosen, column.weights, roles, request.max_weight, decimals)
+  }
+
+  // Only a cap can stop it short.
+  claim rules.meets(result, request.tolerance)
+    or rules.has_run_out(result, request.barred)
+    or not rules.is_within_cap(result.total, request)
+
+  // A further column is one that missed the tolerance once it was rounded, unless a barred one did.
+  claim every column in first.omitted {
+    if result.chosen.has(column.index) and column.error <= request.tolerance {
+      any other in first.omitted {
+        roles[other.index] is :barred and not (other.error <= request.tolerance)
+      }
     }
   }
 
+  var further = Search.new(readings, search.with_picked(roles, first.chosen), request.cap)
+  proof search.counts_chosen(further.roles, first.chosen)
+
+  var formulas = formulas_of(first)
   unmet = first.unmet(request.tolerance)
+  spec spoiled = unmet
+  spec needs_help = any index in unmet { roles[index] is :barred }
+
   var barred = unmet.filter(index => roles[index] is :barred)
   while further.room() > 0 and barred.max_by(index => formulas[index].error) is some(worst) {
+    invariant extends(further, first, request, roles)
+    invariant are_sound(formulas, further.roles, readings, request, roles, decimals)
+    invariant every index in barred { 0 <= index < roles.size and roles[index] is :barred }
+    invariant every index in 0..roles.size {
+      further.roles[index].is_chosen
+        or not formulas[index].misses(request.tolerance)
+        or if roles[index] is :barred { barred.has(index) } else { unmet.has(index) }
+    }
+
+    invariant needs_help
+      or (barred.is_empty() and every index in 0..roles.size {
+        further.roles[index].is_chosen == first.chosen.has(index)
+      })
+
+    decreases search.spares(further.roles)
+
     helper = further.rounded_helper(worst, decimals) else {
       further.keep_rest()
       break
     }
 
     further.keep(helper)
+    spec before = formulas
     for index in barred {
-      formulas[index].refit(readings, request, decimals, further, index)
+      invariant are_sound(formulas, further.roles, readings, request, roles, decimals)
+      invariant every other in 0..roles.size {
+        barred.has(other) or identical(formulas[other], before[other])
+      }
+
+      formulas[index].refit(readings, request, roles, decimals, further, index)
     }
 
-    barred = barred.filter(index => formulas[index].error > request.tolerance)
+    barred = barred.filter(index => formulas[index].misses(request.tolerance))
   }
 
-  for index in unmet.sorted_by(index => -formulas[index].error) {
+  ranked = unmet.sorted_by(index => -formulas[index].error)
+  for done, index in ranked {
+    invariant extends(further, first, request, roles)
+    invariant are_sound(formulas, further.roles, readings, request, roles, decimals)
+    invariant further.cap < roles.size
+      or not further.roles.has(:spare)
+      or every other in 0..roles.size {
+        further.roles[other].is_chosen
+          or not formulas[other].misses(request.tolerance)
+          or (further.roles[other] is :spare and ranked[done..].has(other))
+      }
+
+    invariant needs_help or every other in 0..roles.size {
+      not further.roles[other].is_chosen or first.chosen.has(other) or spoiled.has(other)
+    }
+
     if further.roles[index] is not :spare { continue }
 
-    formulas[index].refit(readings, request, decimals, further, index)
-    if formulas[index].error > request.tolerance and further.room() > 0 { further.keep(index) }
+    proof search.spares_are_not_chosen(further.roles)
+    formulas[index].refit(readings, request, roles, decimals, further, index)
+    if formulas[index].misses(request.tolerance) and further.room() > 0 { further.keep(index) }
+  }
+
+  measure(readings, request, roles, decimals, further, formulas)
+}
+
+// Returns the selection that the search has come to, with these formulas for the other columns.
+fn measure(
+  readings: Table,
+  request: Request,
+  roles: [Role],
+  decimals: Decimals,
+  further: Search,
+  formulas: [Formula],
+) -> Selection {
+  proved require further.roles.size == readings.columns.size and request.max_weight > 1.0
+  proved require are_sound(formulas, further.roles, readings, request, roles, decimals)
+
+  claim never panics
+  claim result.total == formulas.size
+    and result.chosen == further.chosen()
+    and result.is_measured_on(readings)
+  claim every column in result.omitted {
+    identical(column.error, formulas[column.index].error)
+      and are_typable(
+        column.index, result.chosen, column.weights, roles, request.max_weight, decimals,
+      )
   }
 
   chosen = further.chosen()
-  weights = List.filled_by(first.total, index => {
+  weights = List.filled_by(formulas.size, index => {
     if further.roles[index].is_chosen { List<F64>() } else { formulas[index].weights_on(chosen) }
   })
 
+  prove every index, formula in formulas {
+    if not further.roles[index].is_chosen {
+      identical(measured_error(readings, index, chosen, weights[index]), formula.error)
+    }
+  } by {
+    selection.padding_keeps_error(
+      readings,
+      index,
+      weights[index],
+      chosen,
+      formula.weights,
+      formula.sources,
+    )
+  }
+
+  prove every index, formula in formulas {
+    if not further.roles[index].is_chosen {
+      are_typable(index, chosen, weights[index], roles, request.max_weight, decimals)
+    }
+  } by {
+    prove selection.is_padded(weights[index], chosen, formula.weights, formula.sources)
+    prove are_typable(index, formula.sources, formula.weights, roles, request.max_weight, decimals)
+  }
+
   Selection.measure(readings, chosen, weights)
+}
+
+// The search has the first columns, and keeps to the request.
+spec fn extends(further: Search, first: Selection, request: Request, roles: [Role]) -> Bool {
+  search.keeps_limits(roles, further.roles)
+    and further.cap == request.most(roles.size)
+    and further.room() >= 0
+    and every index in first.chosen { further.roles.get(index) is some(role) and role.is_chosen }
+}
+
+// Each omitted column's formula has typable weights on chosen columns, and their true error.
+spec fn are_sound(
+  formulas: [Formula],
+  now: [Role],
+  readings: Table,
+  request: Request,
+  roles: [Role],
+  decimals: Decimals,
+) -> Bool {
+  formulas.size == now.size and every index, formula in formulas {
+    now[index].is_chosen
+      or (formula.is_sound(readings, request, roles, decimals, index) and formula.is_on(now))
+  }
+}
+
+spec fn Formula.is_sound(
+  self,
+  readings: Table,
+  request: Request,
+  roles: [Role],
+  decimals: Decimals,
+  index: Int,
+) -> Bool {
+  0 <= index < readings.columns.size
+    and is_ascending_below(@sources, readings.columns.size)
+    and are_typable(index, @sources, @weights, roles, request.max_weight, decimals)
+    and identical(@error, measured_error(readings, index, @sources, @weights))
+}
+
+spec fn Formula.is_on(self, roles: [Role]) -> Bool {
+  every source in @sources { roles.get(source) is some(role) and role.is_chosen }
+}
+
+fn Formula.misses(self, tolerance: F64) -> Bool { not (@error <= tolerance) }
+
+// Returns a formula for every column. Those of the chosen ones are empty.
+fn formulas_of(found: Selection) -> List<Formula> {
+  claim never panics
+  claim result.size == found.total and every column in found.omitted {
+    identical(result[column.index], Formula {
+      sources: found.chosen,
+      weights: column.weights,
+      error: column.error,
+    })
+  }
+
+  var formulas = List.filled(found.total, Formula { sources: [], weights: [], error: 0.0 })
+  for column in found.omitted {
+    formulas[column.index] = Formula {
+      sources: copy found.chosen,
+      weights: column.weights,
+      error: column.error,
+    }
+  }
+
+  formulas
 }
 
 // Fits a column on all that are chosen now, and takes those weights if they keep to the limit and
@@ -116,27 +416,47 @@ fn Formula.refit(
   edit self,
   readings: Table,
   request: Request,
+  roles: [Role],
   decimals: Decimals,
   further: Search,
   index: Int,
 ) {
+  proved require roles.size == readings.columns.size and further.roles.size == roles.size
+  proved require 0 <= index < roles.size and request.max_weight > 1.0
+
+  claim never panics
+  claim identical(self, old self)
+    or (@error < old @error
+      and @is_sound(readings, request, roles, decimals, index)
+      and @is_on(further.roles))
+
   sources = further.chosen()
   exact = further.weights(index, sources)
   for at, weight in exact {
-    if is_limited(further.roles, index, sources[at]) and not (weight.abs() <= request.max_weight) {
-      return
-    }
+    if is_limited(roles, index, sources[at]) and not (weight.abs() <= request.max_weight) { return }
   }
 
-  weights = round_all(index, sources, exact, further.roles, request.max_weight, decimals)
+  weights = round_all(index, sources, exact, roles, request.max_weight, decimals)
   error = measured_error(readings, index, sources, weights)
   if error < @error { self = Formula { sources, weights, error } }
 }
 
 // Returns a weight for each of these columns, which include the sources.
 fn Formula.weights_on(self, chosen: [Int]) -> List<F64> {
+  proved require @weights.size == @sources.size and every source in @sources { chosen.has(source) }
+  proved require is_ascending_below(@sources, Int.max_value())
+    and is_ascending_below(chosen, Int.max_value())
+
+  claim never panics
+  claim selection.is_padded(result, chosen, @weights, @sources)
+
   var weights = List<F64>(), passed = 0
-  for index in chosen {
+  for done, index in chosen {
+    invariant selection.is_padded(weights, chosen[..done], @weights, @sources)
+    invariant 0 <= passed <= @sources.size and every from, source in @sources {
+      (from < passed) == (done > 0 and source <= chosen[done - 1])
+    }
+
     if passed < @sources.size and @sources[passed] == index {
       weights.push(@weights[passed])
       passed += 1

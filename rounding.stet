@@ -2,6 +2,11 @@
 
 internal type Decimals = Int where 0 <= it <= 12
 
+// The weight is a plain 0, or what some number is rounded to.
+internal spec fn is_rounded(weight: F64, decimals: Decimals) -> Bool {
+  identical(weight, 0.0) or any exact: F64 { identical(weight, nearest(exact, decimals)) }
+}
+
 // Returns the nearest number with this many decimals. A tie goes away from zero, and a weight that
 // isn't finite stays as it is.
 internal fn nearest(weight: F64, decimals: Decimals) -> F64 {
@@ -14,7 +19,8 @@ internal fn nearest(weight: F64, decimals: Decimals) -> F64 {
 internal fn nearest_within(weight: F64, decimals: Decimals, limit: F64) -> F64 {
   proved require limit > 1.0
 
-  claim result.abs() <= limit
+  claim result.abs() <= limit and is_rounded(result, decimals)
+  claim if nearest(weight, decimals).abs() <= limit { identical(result, nearest(weight, decimals)) }
 
   rounded = nearest(weight, decimals)
   if rounded.abs() <= limit { return rounded }

@@ -1,6 +1,7 @@
 // The words that the claims are written in. None of this is built.
 
 import ./request { Request, RequestError, Role }
+import ./rounding
 import ./search { Outcome }
 import ./selection { Selection }
 import ./tables { Table }
@@ -110,6 +111,17 @@ internal spec fn is_sound(found: Selection, readings: Table, request: Request) -
     and is_within_cap(found.chosen.size, request)
     and found.is_measured_on(readings)
     and has_small_weights(found, request.required, request.barred, request.max_weight)
+}
+
+internal spec fn has_rounded_weights(outcome: Outcome<Selection>, request: Request) -> Bool {
+  :met(found) | :shortfall(found) | :capped(found) = outcome
+  if request.decimals is some(decimals) {
+    0 <= decimals <= 12 and every column in found.omitted {
+      every weight in column.weights { rounding.is_rounded(weight, decimals) }
+    }
+  } else {
+    true
+  }
 }
 
 internal spec fn answers(outcome: Outcome<Selection>, readings: Table, request: Request) -> Bool {

@@ -27,7 +27,7 @@ internal fn choose(readings: Table, request: Request, roles: [Role]) -> Outcome<
   proved require roles.size == readings.columns.size and rules.is_valid(request, roles.size)
   proved require rules.marks(roles, request.required, request.barred)
 
-  claim rules.answers(result, readings, request)
+  claim rules.answers(result, readings, request) and rules.has_rounded_weights(result, request)
 
   // It's the answer of the highest cap, up to the caller's, that has room for every swap.
   spec most = request.most(roles.size)
@@ -64,6 +64,16 @@ internal fn attempt(readings: Table, request: Request, roles: [Role]) -> Outcome
     rules.answers(outcome, readings, request)
   } else {
     count_chosen(roles) < request.most(roles.size) < roles.size
+  }
+
+  claim if result is some(outcome) { rules.has_rounded_weights(outcome, request) }
+
+  // Without decimals, the search's answer is untouched. With them, it's only rounded.
+  claim if request.decimals is none { identical(result, pick_and_swap(readings, request, roles)) }
+  claim if request.decimals is some(decimals)
+      and pick_and_swap(readings, request, roles) is some(unrounded) {
+    result is some(outcome)
+      and rounded.comes_from(outcome, unrounded, readings, request, roles, decimals)
   }
 
   unrounded = try pick_and_swap(readings, request, roles)
@@ -446,6 +456,18 @@ internal fn Search.rounded_helper(self, target: Int, decimals: Decimals) -> Int?
 
 // Chooses every spare column, if the cap has room for them all.
 internal fn Search.keep_rest(edit self) {
+  claim keeps_limits(old @roles, @roles) and @cap == old @cap
+  claim every index in 0..@roles.size {
+    @roles[index].is_chosen or @roles[index] == (old @roles)[index]
+  }
+
+  claim every index in 0..@roles.size {
+    @roles[index].is_chosen or not (old @roles)[index].is_chosen
+  }
+
+  claim (old self).room() < 0 or @room() >= 0
+  claim @cap < @roles.size or not @roles.has(:spare)
+
   if @spare().size <= @room() { @roles = with_picked(@roles, @spare()) }
 }
 

@@ -1,6 +1,8 @@
 // The chosen columns, and how to rebuild the others from them. For chosen rows, read "row" for
 // "column" throughout.
 
+part proofs/padding
+
 import ./tables { Table }
 import ./vectors
 
@@ -162,6 +164,14 @@ spec fn combination(weights: [F64], values: [F64], count: Int) -> F64 {
 // One row's readings in these columns.
 spec fn cells(readings: Table, sources: [Int], row: Int) -> [F64] {
   sources.map(source => readings.columns.get(source)?.get(row) else 0.0)
+}
+
+// The weights on `chosen` are those on `sources`, with 0 on the columns that aren't among them.
+internal spec fn is_padded(padded: [F64], chosen: [Int], weights: [F64], sources: [Int]) -> Bool {
+  padded.size == chosen.size and weights.size == sources.size and every at, index in chosen {
+    (sources.has(index) or identical(padded[at], 0.0))
+      and every from, source in sources { source != index or identical(padded[at], weights[from]) }
+  }
 }
 
 // Takes one value for each chosen column, in the order of `chosen`, and returns one for every

@@ -33,6 +33,7 @@ pub fn choose_columns(readings: Table, request: Request) -> Outcome<Selection> f
   claim fails == not rules.is_valid(request, readings.columns.size)
   claim if fails problem { rules.is_fault_of(problem, request, readings.columns.size) }
   claim if succeeds { rules.answers(result, readings, request) }
+  claim if succeeds { rules.has_rounded_weights(result, request) }
 
   // The search's rules on when to pick and swap are about the caller's own table and limits.
   claim before search.choose(given, asked) {
