@@ -103,14 +103,7 @@ fn round_selection(
   }
 
   var weights = List.filled(exact.total, List<F64>())
-  for done, column in exact.omitted {
-    invariant weights.size == exact.total and every before in exact.omitted[..done] {
-      identical(
-        weights[before.index],
-        round_all(before.index, exact.chosen, before.weights, roles, request.max_weight, decimals),
-      )
-    }
-
+  for column in exact.omitted {
     weights[column.index] =
       round_all(column.index, exact.chosen, column.weights, roles, request.max_weight, decimals)
   }
@@ -338,7 +331,6 @@ fn measure(
     }
   } by {
     prove selection.is_padded(weights[index], chosen, formula.weights, formula.sources)
-    prove are_typable(index, formula.sources, formula.weights, roles, request.max_weight, decimals)
   }
 
   Selection.measure(readings, chosen, weights)
@@ -452,7 +444,6 @@ fn Formula.weights_on(self, chosen: [Int]) -> List<F64> {
 
   var weights = List<F64>(), passed = 0
   for done, index in chosen {
-    invariant selection.is_padded(weights, chosen[..done], @weights, @sources)
     invariant 0 <= passed <= @sources.size and every from, source in @sources {
       (from < passed) == (done > 0 and source <= chosen[done - 1])
     }

@@ -29,11 +29,6 @@ internal proof fn padding_keeps_error(
   } by {
     padding_keeps_sum(readings, row, padded, chosen, weights, sources, chosen.size, sources.size)
   }
-
-  prove identical(
-    misses(readings, index, chosen, padded),
-    misses(readings, index, sources, weights),
-  )
 }
 
 // The same goes for one row's sum over the first `count` columns, which have `passed` of the
@@ -78,8 +73,6 @@ proof fn padding_keeps_sum(
 
     if not is_source {
       values = cells(readings, chosen, row)
-      prove not sources.has(chosen[count - 1])
-      prove identical(padded[count - 1], 0.0) and values[count - 1].is_finite()
       adds_nothing(combination(padded, values, count - 1), values[count - 1])
     }
   }
