@@ -55,6 +55,23 @@ fn main() {
     "one row is kept for each signal",
   )
 
+  typed = met(standins.choose_columns(past, Request { ..request, decimals: 3 }))
+  weights = typed.omitted.flat_map(column => column.weights)
+  check(typed.chosen == columns.chosen, "three decimals need no other sensor")
+  check(
+    weights.size == 9_600 and weights.all(weight => weight.to_fixed(3).to_float() == weight),
+    "all 9,600 weights can be typed in",
+  )
+
+  // Fitting every sensor again after each further pick would make others miss in their place.
+  coarse = Request { tolerance: 0.09, decimals: 2 }
+  :capped(spoiled) = standins.choose_columns(past, Request { ..coarse, cap: signals })
+    else panic("two decimals didn't spoil the answer")
+  check(
+    met(standins.choose_columns(past, coarse)).chosen.size <= signals + spoiled.unmet(0.09).size,
+    "two decimals cost no more than the sensors that they spoil",
+  )
+
   core = met(standins.choose_both(past, request)).core
   check(core.size == signals and core[0].size == signals, "the core is 20 by 20")
 
