@@ -72,8 +72,8 @@
 - If further columns don't do, and the first ones meet the tolerance with every allowed row, just
   those columns are kept.
 - With decimals, the columns are first picked and swapped by their unrounded weights, and all of those
-  are kept. A shortfall or a capped answer gains no others, and is met if its rounded weights meet
-  the tolerance.
+  are kept, even one that rounded weights happen to rebuild exactly. A shortfall or a capped answer
+  gains no others, and is met if its rounded weights meet the tolerance.
 - "Halfway" goes by the weight's exact binary value. 0.125 is halfway at 2 decimals, but the weight
   that prints as 0.15 is just under that, and becomes 0.1 at 1 decimal.
 - Where rounding spoils a met answer, barred columns that miss are helped first, and "helps most" goes

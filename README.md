@@ -104,6 +104,41 @@ as it is. Nor does an entry always include the columns of the one before.
 Each entry is a search of its own, so give a long list a cap. On 10,000 rows of 500 columns, a list
 up to 40 took 7 s, and one up to 100 took 50 s.
 
+## Weights that you can type in
+
+Give the request `decimals`, from 0 to 12. The columns are chosen as usual, and each weight is then
+rounded to the nearest number with that many decimals, with a tie going away from zero. With `past` as
+in the first example:
+
+```stet
+if standins.choose_columns(past, Request { tolerance: 0.1, decimals: 3 }) is :met(found) {
+  Console.print("keep {found.chosen}")
+  for sensor in found.omitted {
+    Console.print("sensor {sensor.index}: {sensor.weights.map(weight => weight.to_fixed(3)).join(" ")}")
+  }
+}
+```
+```text
+keep [0, 2]
+sensor 1: 0.500 0.500
+sensor 3: 0.750 0.250
+```
+
+`rebuild` uses the rounded weights, as your controller does, and doesn't round what it returns. The
+errors and the outcome go by those weights too. That holds for `choose_rows` and for both lists, while
+`choose_both` refuses decimals.
+
+**Too few decimals cost you columns.** If rounding takes an error over the tolerance, further columns
+are kept until it's met, the allowed ones run out or the cap is reached. The columns that still met it
+keep their weights, with 0 on the further ones. Among 500 sensors, 3 decimals kept the same 20, and 2
+decimals kept 152 at a tolerance of 0.08 and 495 at 0.05. Give a cap to hold the number down, and
+`unmet` names those that miss. A weight whose nearest number is over `max_weight` is rounded toward
+zero instead, which never happens with the default.
+
+On 10,000 rows of 500 columns, those calls took from 0.2 to 4 s. It's slower if rounding puts barred
+indexes out of reach, since every allowed one is then tried at each pick: up to 50 s for columns, and
+3 minutes for rows. A cap cuts that short too.
+
 ## Calls
 
 | Call | What it does |
@@ -111,7 +146,7 @@ up to 40 took 7 s, and one up to 100 took 50 s.
 | `Table.from_rows(rows)`, `Table.from_columns(columns)` | Makes a table. It fails if that's empty or ragged, or a value isn't finite. |
 | `choose_columns(past, request)` | Returns `:met(selection)`, `:shortfall(selection)` if the allowed columns ran out first, or `:capped(selection)` if the cap stopped it. |
 | `choose_rows(past, request)` | The same for rows. Indexes in the request and the selection are those of rows. |
-| `choose_both(past, request, required_rows, barred_rows)` | Chooses columns, and then rows that rebuild them. If the whole table misses the tolerance, it adds further columns, and failing that every allowed row. The last two arguments are optional. It's `:met`, `:shortfall` or `:capped` with a skeleton. The cap counts the columns, further ones included, and a capped skeleton has just their few rows. |
+| `choose_both(past, request, required_rows, barred_rows)` | Chooses columns, and then rows that rebuild them. If the whole table misses the tolerance, it adds further columns, and failing that every allowed row. The last two arguments are optional. It's `:met`, `:shortfall` or `:capped` with a skeleton. The cap counts the columns, further ones included, and a capped skeleton has just their few rows. It refuses `decimals`. |
 | `column_trade_offs(past, request, held_back)` | Lists each cap's `outcome`, its `chosen` indexes, and the `worst_error` and `miss_count` on the `past` and `held_back` readings. Those are optional, and must have the same columns. |
 | `row_trade_offs(past, request, held_back)` | The same for rows. Held-back readings must have the same rows, and may have any number of columns. |
 | `selection.chosen`, `selection.omitted` | The chosen indexes, in ascending order, and each other one's `index`, `weights` and `error`. |
@@ -125,6 +160,7 @@ up to 40 took 7 s, and one up to 100 took 50 s.
 | `required`, `barred` | Indexes that must be chosen, and that can't be. They count from 0, and are empty by default. |
 | `max_weight` | Choices are swapped until no weight is further from 0 than this. It's 1.1 by default, and must be over 1. Weights on a required column or for a barred one have no limit, and can be huge if required columns are nearly alike. |
 | `cap` | The most indexes to keep, counting the required ones. There's none by default, and one below the number of distinct required indexes is refused. |
+| `decimals` | How many decimals the weights are rounded to, from 0 to 12. By default they aren't rounded. |
 
 The weights are those of least squares, with no constant term. To get one, add a required column of
 ones. If the columns are in different units, first divide each by the error that you'd accept in it,
@@ -158,9 +194,17 @@ For `choose_columns` and `choose_rows`:
 - `:met` means that every reported error is within the tolerance. `:shortfall` means that one isn't,
   and that every allowed index is chosen. `:capped` means that one isn't, that an allowed index is
   left, and that the cap is below the number of indexes. `unmet` names exactly those that miss.
-- No more are chosen than the cap, and none is picked beyond it. A capped answer has as many as its
-  cap, unless indexes that add nothing didn't all fit, or it's the answer for a lower cap. That only a
-  swap with no room leads to a lower cap is just tested.
+- No more are chosen than the cap.
+- No weight is over `max_weight`, apart from those on a required index or for a barred one. For a
+  rounded weight, that's checked on every call.
+- A request is refused only for a bad tolerance, `max_weight` or `decimals`, for an index that's outside
+  the table or both required and barred, or for a cap below the number of distinct required indexes.
+  Such a request always is, and the refusal names a real fault.
+
+All of that holds with decimals too. For the picking and swapping, which go by unrounded weights:
+- No index is picked beyond the cap. A capped answer has as many as its cap, unless indexes that add
+  nothing didn't all fit, or it's the answer for a lower cap. That only a swap with no room leads to a
+  lower cap is just tested.
 - An index is picked, or kept though it adds nothing, only if it measures over the tolerance at that
   point or a barred one does.
 - Each pick adds something, and is of one of two kinds. Either it misses, and has the largest
@@ -169,11 +213,16 @@ For `choose_columns` and `choose_rows`:
   rounding, no barred index that misses is worse than the one that's helped, and no allowed one that
   adds anything would help it more.
 - An index that adds nothing is kept only when none that could be picked adds anything.
-- No weight is over `max_weight`, apart from those on a required index or for a barred one. A swap is
-  made only for a weight that's over it.
-- A request is refused only for a bad tolerance or `max_weight`, for an index that's outside the
-  table or both required and barred, or for a cap below the number of distinct required indexes. Such
-  a request always is, and the refusal names a real fault.
+- A swap is made only for a weight that's over `max_weight`.
+
+For the rounding that follows:
+- Without decimals, the answer of the picking and swapping is returned untouched.
+- With them, every weight is 0 or has been through the rounding routine. That the routine gives the
+  nearest number, and one that you can type back in, is only tested.
+- Every index that was chosen is kept. Unless a met answer misses once it's rounded and the cap has
+  room, no other is, and each weight is just what the routine makes of the unrounded one, apart from
+  one that it would take over `max_weight`.
+- A further index is kept only if it missed the tolerance once it was rounded, or a barred one did.
 
 For `column_trade_offs` and `row_trade_offs`:
 - They refuse the same requests, and also held-back readings with another number of columns, or rows.
@@ -185,6 +234,7 @@ For `column_trade_offs` and `row_trade_offs`:
 
 For `choose_both`:
 - It refuses the same requests, and also a row that's outside the table or both required and barred.
+  It refuses any decimals, with a reason that it gives for nothing else.
 - If the columns that `choose_columns` would return meet the tolerance with their few rows, or fall
   short by themselves, they're its columns too.
 - It picks no further column once a skeleton that it has measured meets the tolerance, and so do that
@@ -219,8 +269,14 @@ and exact sums:
 - That the whole search chooses what a plain one does, with and without swaps. That covers which swap
   is made, where a cap stops it, and how many rows `choose_both` takes.
 
+Rounding is compared with rounding the digits by hand, on weights of many sizes and on generated
+tables. That covers ties, -0, going toward zero at the limit, that a weight is the same once it's
+written out and typed back in, and that further columns raise no error. Which barred column is helped
+after rounding, and by which helper, is compared with a plain search.
+
 On generated tables, it's tested that a cap which the answer without one fits within changes nothing,
-for columns by themselves, and that the further columns of `choose_both` go on up to the cap.
+for columns by themselves with or without decimals, and that the further columns of `choose_both` go on
+up to the cap.
 
 Between measurements, `choose_both` goes by a quick preview of the errors, which is compared with the
 real ones on generated tables. Where nearly dependent rows magnify rounding, the two can differ, and
@@ -240,6 +296,8 @@ These are tested on examples:
 - That a capped skeleton has just the few rows, and that with no room for both columns of a swap it's
   the skeleton for a cap one lower.
 - That a tie goes to the lowest index.
+- That a weight which isn't finite stays as it is. That of the allowed columns that rounding spoils, the
+  worst is kept first, and one is left out if a further one brings it within the tolerance.
 - That a skeleton's cells outside the core are those that its `rows` and `columns` rebuild.
 - That 500 sensors driven by 20 signals come down to 20, which rebuild readings that the search never
   saw (test/large.stet), and that the list shows this on held-back readings (test/large_list.stet).
