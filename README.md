@@ -194,6 +194,8 @@ For `choose_columns` and `choose_rows`:
 - `:met` means that every reported error is within the tolerance. `:shortfall` means that one isn't,
   and that every allowed index is chosen. `:capped` means that one isn't, that an allowed index is
   left, and that the cap is below the number of indexes. `unmet` names exactly those that miss.
+  The errors are those of the weights that you're given, so a shortfall doesn't prove that no other
+  weights would do. With decimals, others sometimes would.
 - No more are chosen than the cap.
 - No weight is over `max_weight`, apart from those on a required index or for a barred one. For a
   rounded weight, that's checked on every call.
@@ -201,28 +203,33 @@ For `choose_columns` and `choose_rows`:
   the table or both required and barred, or for a cap below the number of distinct required indexes.
   Such a request always is, and the refusal names a real fault.
 
-All of that holds with decimals too. For the picking and swapping, which go by unrounded weights:
-- No index is picked beyond the cap. A capped answer has as many as its cap, unless indexes that add
-  nothing didn't all fit, or it's the answer for a lower cap. That only a swap with no room leads to a
-  lower cap is just tested.
+All of that holds with decimals too.
+
+For the picking and swapping, which come before any weight is rounded:
+- No index is picked beyond the cap. If the cap stops the picking, it's used up, unless indexes that
+  add nothing didn't all fit, or you get the answer for a lower cap. It's only tested that a lower cap
+  is used just when a swap has no room.
 - An index is picked, or kept though it adds nothing, only if it measures over the tolerance at that
   point or a barred one does.
-- Each pick adds something, and is of one of two kinds. Either it misses, and has the largest
-  estimated error of the allowed indexes that miss and add anything. Or the allowed index that would
-  add the most meets the tolerance and a barred one misses. Then, by the estimates and to within
-  rounding, no barred index that misses is worse than the one that's helped, and no allowed one that
-  adds anything would help it more.
+- Each pick adds something. Among the allowed indexes that add anything, and going by estimated errors,
+  it's one of these:
+  - The worst of those that miss.
+  - The best helper of the worst barred index that misses, with near ties going either way. This is
+    picked only once the allowed index that would add the most meets the tolerance.
 - An index that adds nothing is kept only when none that could be picked adds anything.
 - A swap is made only for a weight that's over `max_weight`.
 
-For the rounding that follows:
+For rounding the weights:
 - Without decimals, the answer of the picking and swapping is returned untouched.
 - With them, every weight is 0 or has been through the rounding routine. That the routine gives the
   nearest number, and one that you can type back in, is only tested.
-- Every index that was chosen is kept. Unless a met answer misses once it's rounded and the cap has
-  room, no other is, and each weight is just what the routine makes of the unrounded one, apart from
-  one that it would take over `max_weight`.
-- A further index is kept only if it missed the tolerance once it was rounded, or a barred one did.
+- Every index that was chosen before rounding is kept.
+- Further ones are kept only if rounding spoils a met answer and the cap has room. In every other
+  case, each weight is the unrounded one put through the routine, unless that's over `max_weight`.
+- A further index is one that missed the tolerance when it was first rounded. But if a barred one
+  missed then, it may be any allowed one.
+- The rest of what happens to a spoiled answer is only tested: what its weights are, that further
+  indexes stop once the tolerance is met, and that they otherwise go on up to the cap.
 
 For `column_trade_offs` and `row_trade_offs`:
 - They refuse the same requests, and also held-back readings with another number of columns, or rows.
@@ -237,11 +244,12 @@ For `choose_both`:
   It refuses any decimals, with a reason that it gives for nothing else.
 - If the columns that `choose_columns` would return meet the tolerance with their few rows, or fall
   short by themselves, they're its columns too.
-- It picks no further column once a skeleton that it has measured meets the tolerance, and so do that
-  skeleton's columns by themselves. It doesn't measure after every pick, and passing over the right
-  ones is only tested.
+- It stops picking further columns once it measures that the whole table meets the tolerance, both
+  from the core and from the chosen columns in full. It doesn't measure after every pick, and it's only
+  tested that it doesn't pass a place where it could have stopped.
 - Whichever columns it ends with are distinct, include the required ones, leave out the barred ones
-  and keep to the cap. Their weights keep to `max_weight`, and their errors are measured as above.
+  and keep to the cap. Their weights keep to `max_weight`, with the same exceptions as above, and their
+  errors are measured in the same way.
 - Its rows are distinct, include the required ones and leave out the barred ones. Their weights keep
   to `max_weight` as the columns' do, and their errors are measured on the chosen columns.
 - The core holds the table's own cells, and `rebuild` returns those exactly.
@@ -253,8 +261,9 @@ A table holds exactly the values that it was given, and is refused exactly when 
 ragged or not all finite.
 
 None of the five calls can loop forever. Unless memory runs out, they can't panic, and nor can
-making a table or either `rebuild`. The proofs rely on the standard library's claims, including one
-about its sort that it only assumes.
+making a table or either `rebuild`. Nothing is proved about time or memory, and too few decimals on a
+table of many rows can take minutes or gigabytes. The proofs rely on the standard library's claims,
+including one about its sort that it only assumes.
 
 ## What's only tested
 
@@ -283,10 +292,10 @@ real ones on generated tables. Where nearly dependent rows magnify rounding, the
 it can pick past the first column that would do. It measures at least whenever the further columns
 have doubled.
 
-On generated tables whose required columns are nearly dependent, it's tested that a barred copy of an
-allowed column is met, and that no more are kept than the required ones and the table's rank. With
-such rows, or with the columns' own worst error as its tolerance, `choose_both` is tested to add at
-most one row for each chosen column.
+On generated tables whose required columns are nearly dependent, and without decimals, it's tested that
+a barred copy of an allowed column is met, and that no more are kept than the required ones and the
+table's rank. With such rows, or with the columns' own worst error as its tolerance, `choose_both` is
+tested to add at most one row for each chosen column.
 
 These are tested on examples:
 - That a swap gives up the old column, unless rounding hides the gain. Then both are kept, even if
