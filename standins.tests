@@ -1217,3 +1217,39 @@ test "barred columns that rounding spoils are helped the plain way, the worst fi
   // Without such tables, this test would show nothing.
   expect helped >= 40
 }
+
+test "a barred column that rounding spoils is rebuilt from an allowed copy of it" {
+  lists: List<List<F64>> = [[900.0, 0.0], [300.0, 0.0], [300.0, 0.0], [90.0, 0.0]]
+  request = Request { tolerance: 1.0, barred: [2], decimals: 2 }
+  expect with_weights(lists, request) == "met [0, 1]: [[0, 1], [0.1, 0]]"
+  expect listed(lists, request) == [
+    "0: capped [], worst 636.396, 4 miss",
+    "1: capped [0], worst 2.121, 2 miss",
+    "2: met [0, 1], worst 0, 0 miss",
+  ]
+}
+
+test "of the copies that rounding spoils, only the first is kept" {
+  lists = [[900.0, 0.0].list()].list() + List.filled(5, [300.0, 0.0].list())
+  expect with_weights(lists, Request { tolerance: 1.0, decimals: 2 })
+    == "met [0, 1]: [[0, 1], [0, 1], [0, 1], [0, 1]]"
+}
+
+// Returns a reading a minute, in units of which there are this many to a second.
+fn clock(size: Size, per_second: F64) -> List<F64> {
+  List.filled_by(size, minute => (1.7e9 + 60.0 * F64(minute)) * per_second)
+}
+
+test "a column that's logged twice is rebuilt exactly from its copy" {
+  (column, tolerance) = each((clock(3, 1e9), 1.0), ([1.0, 1.0].list(), 0.0))
+  request = Request { tolerance, barred: each([], [1]) }
+  exact: List<Omitted> = [Omitted { index: 1, weights: [1.0], error: 0.0 }]
+  expect choose_lists([column, column], request) is :met(found)
+    and found.chosen == [0]
+    and found.omitted == exact
+
+  expect choose_both(Table.from_columns([column, column]), request) is :met(both)
+    and both.columns.omitted == exact
+  expect choose_both(Table.from_rows([column, column]), Request { tolerance }, [], request.barred)
+    is :met(_)
+}
