@@ -64,6 +64,15 @@ internal spec fn meets(found: Selection, tolerance: F64) -> Bool {
   every column in found.omitted { column.error <= tolerance }
 }
 
+// No omitted column misses the tolerance if a chosen one has the same readings.
+internal spec fn no_copy_misses(found: Selection, readings: Table, tolerance: F64) -> Bool {
+  found.total == readings.columns.size and every column in found.omitted {
+    every source in found.chosen {
+      column.error <= tolerance or readings.columns[source] != readings.columns[column.index]
+    }
+  }
+}
+
 internal spec fn has_run_out(found: Selection, barred: [Int]) -> Bool {
   every index in 0..found.total { found.chosen.has(index) or barred.has(index) }
 }
@@ -128,9 +137,11 @@ internal spec fn answers(outcome: Outcome<Selection>, readings: Table, request: 
   match outcome {
     :met(found) => is_sound(found, readings, request) and meets(found, request.tolerance)
     :shortfall(found) => is_sound(found, readings, request)
+      and no_copy_misses(found, readings, request.tolerance)
       and not meets(found, request.tolerance)
       and has_run_out(found, request.barred)
     :capped(found) => is_sound(found, readings, request)
+      and no_copy_misses(found, readings, request.tolerance)
       and not meets(found, request.tolerance)
       and not has_run_out(found, request.barred)
       and not is_within_cap(found.total, request)

@@ -351,3 +351,16 @@ test "with no room for both columns of a swap, the skeleton is that for a cap on
   expect outcome is :capped(found) and found.columns.chosen == [2]
   expect outcome == choose_both(readings, Request { ..request, cap: 1 }, [], [0, 1])
 }
+
+test "in the whole table, a copy misses only if the chosen column does" (seed: Int) {
+  var rng = random.new(seed)
+  for _ in 0..30 {
+    rows = rng.between(2, 8)
+    clock = List.filled_by(rows, _ => 1.7e15 + 6e7 * F64(rng.below(1_000)))
+    readings =
+      Table.from_columns([clock, clock] + plain.mixtures(rng.below(1_000), rows, 3, 2, 0.01))
+    request = Request { tolerance: 0.1 + 0.3 * rng.float(), barred: [1], cap: rng.between(1, 5) }
+    found = checked(readings, request.tolerance, choose_both(readings, request))
+    expect found.errors[1] <= request.tolerance or found.errors[0] > request.tolerance
+  }
+}

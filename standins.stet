@@ -156,6 +156,15 @@ pub fn choose_both(
       and (result is :met(_)) == every error in found.errors { error <= request.tolerance }
   }
 
+  claim if succeeds and result is :met(found) | :shortfall(found) | :capped(found) {
+    rules.no_copy_misses(found.columns, readings, request.tolerance)
+      and rules.no_copy_misses(
+        found.rows,
+        readings.with_only(found.columns.chosen).transposed(),
+        request.tolerance,
+      )
+  }
+
   // I'm never told to give up while a column is still allowed.
   claim if succeeds and result is :shortfall(found) {
     rules.has_run_out(found.columns, request.barred)

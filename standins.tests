@@ -1253,3 +1253,76 @@ test "a column that's logged twice is rebuilt exactly from its copy" {
   expect choose_both(Table.from_rows([column, column]), Request { tolerance }, [], request.barred)
     is :met(_)
 }
+
+// Draws a small table, and a request with no cap, in which some columns are logged more than once.
+// Their sizes are far apart, so that rounding often spoils their least-squares weights.
+fn draw_repeated(edit rng: random.Rng) -> (List<List<F64>>, Request) {
+  rows = rng.between(1, 6)
+  var columns = List.filled_by(rng.between(1, 5), _ => {
+    size = [1.0, 7.0, 300.0, 1.7e15, 1.7e18][rng.below(5)]
+    List.filled_by(rows, _ => size * F64(rng.between(-1, 4)))
+  })
+
+  // A copy may have -0 where its original has 0.
+  for _ in 0..rng.between(1, 5) {
+    columns.push(columns[rng.below(columns.size)].map(value => if value == 0.0 {
+      -0.0
+    } else {
+      value
+    }))
+  }
+
+  rng.shuffle(edit columns)
+  indexes = List.filled_by(columns.size, index => index)
+  required = indexes.filter(_ => rng.chance(0.15))
+  barred = indexes.filter(index => not required.has(index) and rng.chance(0.25))
+  (columns, Request { tolerance: [0.0, 1e-9, 0.5, 1.0][rng.below(4)], required, barred })
+}
+
+fn expect_no_copy_misses(lists: [List<F64>], found: Selection, tolerance: F64) {
+  for index in found.unmet(tolerance) {
+    expect not found.chosen.any(source => lists[source] == lists[index])
+  }
+}
+
+test "a copy of a chosen column or row never misses, in any call" (seed: Int) {
+  var rng = random.new(seed)
+  for _ in 0..20 {
+    (lists, free) = draw_repeated(edit rng)
+    for cap in free.required.size..=lists.size {
+      request = Request { ..free, cap }
+      for decimals in [none, Int(rng.below(3))] {
+        found = selection_of(choose_lists(lists, Request { ..request, decimals }))
+        expect_no_copy_misses(lists, found, request.tolerance)
+      }
+
+      :met(both) | :shortfall(both) | :capped(both) =
+        choose_both(Table.from_columns(lists), request)
+      expect_no_copy_misses(lists, both.columns, request.tolerance)
+    }
+
+    :met(both) | :shortfall(both) | :capped(both) = choose_both(
+      Table.from_rows(lists),
+      Request { tolerance: free.tolerance },
+      free.required,
+      free.barred,
+    )
+    expect_no_copy_misses(lists, both.rows, free.tolerance)
+  }
+}
+
+test "barring a copy of an allowed column does no harm, and no second copy is kept" (seed: Int) {
+  var rng = random.new(seed)
+  for _ in 0..50 {
+    (lists, drawn) = draw_repeated(edit rng)
+    barred = drawn.barred.filter(index => {
+      any other in 0..lists.size { lists[other] == lists[index] and not drawn.barred.has(other) }
+    })
+
+    request = Request { ..drawn, barred, max_weight: no_swaps, decimals: each(none, 0, 2) }
+    found = met(Table.from_columns(lists), request)
+    for index in found.chosen.filter(index => not request.required.has(index)) {
+      expect found.chosen.count(other => lists[other] == lists[index]) == 1
+    }
+  }
+}
