@@ -40,11 +40,16 @@
     with that many decimals and typing it back in. Rebuilding uses those weights, so the errors, the
     outcome and the limit in the rules above go by them too.
 16. A request without decimals has nothing rounded, and no column kept for the sake of rounding.
+17. A column or row whose readings equal a chosen one's never misses my tolerance. Where it otherwise
+    would, it has a weight of 1 on the lowest such one and 0 on the rest, for an error of 0. In the
+    whole table of `choose_both`, it misses only if the chosen one does.
 
 ## Other rules
 - Of columns that add or help equally much, the one with the lowest index is picked. Of barred ones
   with equal errors, the lowest is helped. Among helpers and among barred columns, a difference that
   rounding could explain is a tie.
+- The best helper of a barred column that has allowed copies is the lowest of those, with or without
+  decimals. The further columns of `choose_both` go by least squares alone, and may include a copy.
 - Picks go to a barred column as soon as the allowed one that would add the most meets the tolerance.
   An allowed column that still misses after that is kept too.
 - Picking stops at the cap, and swaps follow. Under the cap, picking resumes if a swap pushes an
@@ -53,13 +58,15 @@
   rule on stopping. If the cap has no room for both, I get the answer for a cap one lower, in
   `choose_both` too.
 - Where several columns that add nothing would be kept together, and they don't all fit under the
-  cap, none of them is kept.
+  cap, none of them is kept. Of copies, only the lowest is among them, unless a barred column is
+  using up all the allowed ones.
 - Chosen together, rows are picked until no other adds anything to the chosen columns. A capped answer
-  keeps no row that adds nothing, unless it's required.
+  keeps no row that adds nothing, unless it's required. A row that equals a chosen one in those columns
+  is always rebuilt exactly in them.
 - An index may be named twice in `required` or in `barred`.
 - A chosen column that only repeats other chosen ones, to within rounding, gets weights of 0. That
   may be a required one, and the ones that it repeats may have been picked later.
-- A tolerance that's finer than rounding, such as 0, is met by choosing every column that misses it.
+- A tolerance that's finer than rounding, such as 0, is met by choosing the columns that miss it.
 - An error is infinite if rebuilding that column overflows.
 - If the few rows of `choose_both` miss the tolerance, it tries again with up to one row for each
   column besides the required rows, chosen as if none were required. If the columns fall short by

@@ -167,6 +167,9 @@ ones. If the columns are in different units, first divide each by the error that
 and ask for a tolerance of 1. Use many more rows than the columns that you expect to keep, since any
 k rows can be fitted perfectly by k columns.
 
+A copy of a chosen column never misses. Where rounding would make it, it gets a weight of 1 on that
+column and 0 on the rest. So an allowed copy of a barred column is the best helper that it can have.
+
 While an allowed column misses the tolerance, each pick is the allowed one with the largest error.
 Once only barred ones miss, it's the one that most lowers the error of the worst of them. That helper
 is still held to `max_weight`. If it's so faint that another allowed column has a larger weight on
@@ -291,6 +294,10 @@ Between measurements, `choose_both` goes by a quick preview of the errors, which
 real ones on generated tables. Where nearly dependent rows magnify rounding, the two can differ, and
 it can pick past the first column that would do. It measures at least whenever the further columns
 have doubled.
+
+On generated tables with copies, with and without decimals, it's tested that a barred copy of an allowed
+column is met and that no second copy is kept. In the whole table of `choose_both`, it's tested that a
+copy misses only if the chosen column does.
 
 On generated tables whose required columns are nearly dependent, and without decimals, it's tested that
 a barred copy of an allowed column is met, and that no more are kept than the required ones and the

@@ -1,5 +1,6 @@
 // An answer with its weights rounded, and the further columns that it takes if that spoils it.
 
+import ./copies { Originals }
 import ./request { Request, Role, count_chosen }
 import ./rounding { Decimals }
 import ./rules
@@ -55,6 +56,7 @@ internal fn answer(
     found = with_further(readings, request, roles, decimals, found)
   }
 
+  found.mend_copies(readings, column => not (column.error <= request.tolerance))
   if found.unmet(request.tolerance).is_empty() { return :met(found) }
   if found.omitted.all(column => request.barred.has(column.index)) { return :shortfall(found) }
 
@@ -174,7 +176,8 @@ fn is_limited(roles: [Role], index: Int, source: Int) -> Bool {
   roles[index] is not :barred and roles[source] is not :required
 }
 
-// Keeps further columns until none misses, the allowed ones run out or the cap is reached.
+// Keeps further columns until none misses, the allowed ones run out or the cap is reached. A copy
+// of a chosen column doesn't count, and is left for the caller to mend.
 //
 // A column that meets the tolerance keeps its weights. Fitting them all again after each pick would
 // round them all differently, so others would miss instead, until nearly every column was kept.
@@ -214,8 +217,11 @@ fn with_further(
   var further = Search.new(readings, search.with_picked(roles, first.chosen), request.cap)
   proof search.counts_chosen(further.roles, first.chosen)
 
+  var kept = Originals.new()
+  for index in first.chosen { kept.add(readings, index) }
+
   var formulas = formulas_of(first)
-  unmet = first.unmet(request.tolerance)
+  unmet = first.unmet(request.tolerance).filter(index => not kept.has_copy_of(readings, index))
   spec spoiled = unmet
   spec needs_help = any index in unmet { roles[index] is :barred }
 
@@ -237,12 +243,13 @@ fn with_further(
 
     decreases search.spares(further.roles)
 
-    helper = further.rounded_helper(worst, decimals) else {
+    helper = further.rounded_helper(readings, worst, decimals) else {
       further.keep_rest()
       break
     }
 
     further.keep(helper)
+    kept.add(readings, helper)
     spec before = formulas
     for index in barred {
       invariant are_sound(formulas, further.roles, readings, request, roles, decimals)
@@ -253,7 +260,9 @@ fn with_further(
       formulas[index].refit(readings, request, roles, decimals, further, index)
     }
 
-    barred = barred.filter(index => formulas[index].misses(request.tolerance))
+    barred = barred.filter(index => {
+      formulas[index].misses(request.tolerance) and not kept.has_copy_of(readings, index)
+    })
   }
 
   ranked = unmet.sorted_by(index => -formulas[index].error)
@@ -276,7 +285,12 @@ fn with_further(
 
     proof search.spares_are_not_chosen(further.roles)
     formulas[index].refit(readings, request, roles, decimals, further, index)
-    if formulas[index].misses(request.tolerance) and further.room() > 0 { further.keep(index) }
+    if formulas[index].misses(request.tolerance)
+        and further.room() > 0
+        and not kept.has_copy_of(readings, index) {
+      further.keep(index)
+      kept.add(readings, index)
+    }
   }
 
   measure(readings, request, roles, decimals, further, formulas)
@@ -423,7 +437,7 @@ fn Formula.refit(
       and @is_on(further.roles))
 
   sources = further.chosen()
-  exact = further.weights(index, sources)
+  exact = further.fit(index, sources)
   for at, weight in exact {
     if is_limited(roles, index, sources[at]) and not (weight.abs() <= request.max_weight) { return }
   }

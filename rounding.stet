@@ -2,9 +2,11 @@
 
 internal type Decimals = Int where 0 <= it <= 12
 
-// The weight is a plain 0, or what some number is rounded to.
+// The weight is a plain 0 or 1, or what some number is rounded to.
 internal spec fn is_rounded(weight: F64, decimals: Decimals) -> Bool {
-  identical(weight, 0.0) or any exact: F64 { identical(weight, nearest(exact, decimals)) }
+  identical(weight, 0.0)
+    or identical(weight, 1.0)
+    or any exact: F64 { identical(weight, nearest(exact, decimals)) }
 }
 
 // Returns the nearest number with this many decimals. A tie goes away from zero, and a weight that

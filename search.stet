@@ -1,5 +1,6 @@
 // The search for the columns that stand for all.
 
+import ./copies
 import ./factoring { Factoring }
 import ./request { Request, Role, count_chosen }
 import ./rounded
@@ -126,7 +127,7 @@ fn pick_and_swap(readings: Table, request: Request, roles: [Role]) -> Outcome<Se
 
   // A column is swapped in only for a weight that's over the caller's limit.
   claim before Search.swap(state, exchange) {
-    state.calls_for(exchange, state.all_weights(), request.max_weight)
+    state.calls_for(exchange, state.all_weights(readings, request.tolerance), request.max_weight)
   }
 
   var search = Search.new(readings, roles.list(), request.cap)
@@ -146,7 +147,7 @@ fn pick_and_swap(readings: Table, request: Request, roles: [Role]) -> Outcome<Se
     }
 
     // A swap can push an error back over the tolerance, so the measuring comes after.
-    weights = search.swap_until_small(request.max_weight)
+    weights = search.swap_until_small(readings, request.tolerance, request.max_weight)
     if search.room() < 0 { return none }
 
     // A faint helper can be swapped out again and again, and measuring all each time would be slow.
@@ -176,7 +177,9 @@ fn pick_and_swap(readings: Table, request: Request, roles: [Role]) -> Outcome<Se
     if worst is some(target) {
       prove search.is_worst_barred(readings, target, request.tolerance)
 
-      if search.factoring.best_helper(target, search.spare()) is some(index) {
+      if search.spare_copy(readings, target) is some(index) {
+        search.keep(index)
+      } else if search.factoring.best_helper(target, search.spare()) is some(index) {
         prove search.helps_most(index, target)
         search.pick(index)
       } else {
@@ -185,7 +188,7 @@ fn pick_and_swap(readings: Table, request: Request, roles: [Role]) -> Outcome<Se
     } else if search.factoring.best(unmet) is some(index) {
       search.pick(index)
     } else {
-      search.keep_outright(unmet)
+      search.keep_outright(copies.distinct(readings, unmet))
     }
 
     // If the columns that are kept together don't all fit, the answer has none of them.
@@ -193,7 +196,8 @@ fn pick_and_swap(readings: Table, request: Request, roles: [Role]) -> Outcome<Se
   }
 }
 
-// Picks until no spare column adds anything, whatever the errors are by then.
+// Picks until no spare column adds anything, whatever the errors are by then. No error is too small
+// to matter, so a copy of a chosen column is always rebuilt exactly.
 internal fn span(readings: Table, max_weight: F64, take roles: List<Role>) -> Selection {
   proved require roles.size == readings.columns.size and max_weight > 1.0
 
@@ -219,7 +223,7 @@ internal fn span(readings: Table, max_weight: F64, take roles: List<Role>) -> Se
     }
 
     // Smaller weights can show that a column adds something after all.
-    weights = search.swap_until_small(max_weight)
+    weights = search.swap_until_small(readings, 0.0, max_weight)
     index = search.factoring.best(search.spare())
       else return Selection.measure(readings, search.chosen(), weights)
     search.pick(index)
@@ -286,7 +290,7 @@ internal proof fn counts_chosen(roles: [Role], chosen: [Int]) {
 spec fn Search.misses(self, readings: Table, index: Int, tolerance: F64) -> Bool {
   0 <= index < @roles.size
     and not @roles[index].is_chosen
-    and not (measured_error(readings, index, @chosen(), @weights(index, @chosen())) <= tolerance)
+    and not (@error(readings, index, tolerance) <= tolerance)
 }
 
 // The column is spare, and either it misses or a barred one does.
@@ -343,9 +347,10 @@ spec fn Search.helps_most(self, index: Int, target: Int) -> Bool {
 }
 
 // These are the weights that the omitted columns have now.
-spec fn Search.has_weights(self, weights: [List<F64>]) -> Bool {
+spec fn Search.has_weights(self, readings: Table, tolerance: F64, weights: [List<F64>]) -> Bool {
   weights.size == @roles.size and every index in 0..@roles.size {
-    @roles[index].is_chosen or identical(weights[index], @weights(index, @chosen()))
+    @roles[index].is_chosen
+      or identical(weights[index], @weights(readings, index, @chosen(), tolerance))
   }
 }
 
@@ -384,9 +389,25 @@ internal fn Search.room(self) -> Int { @cap - count_chosen(@roles) }
 
 fn Search.spare(self) -> List<Int> { @indexes(role => role is :spare) }
 
+// Returns the first spare column with the same readings as the target. No other can help it more,
+// even if it seems to add nothing.
+fn Search.spare_copy(self, readings: Table, target: Int) -> Int? {
+  proved require @roles.size == readings.columns.size and 0 <= target < @roles.size
+
+  claim (result is not none) == copies.is_among(readings, target, @spare())
+  claim if result is some(index) {
+    @roles.get(index) is some(:spare) and readings.columns[index] == readings.columns[target]
+  }
+
+  spare = @spare()
+  spare[try copies.find(readings, target, spare)]
+}
+
 // Returns the loudest spare column if it misses, or else the best helper of the worst barred one if
-// that does. Measuring those two is far cheaper than measuring all.
+// that does and has no spare copy. Measuring those two is far cheaper than measuring all.
 fn Search.obvious_pick(self, readings: Table, tolerance: F64) -> Int? {
+  proved require @roles.size == readings.columns.size
+
   claim if result is some(index) {
     @wants(readings, index, tolerance)
       and @factoring.adds_something(index)
@@ -400,21 +421,23 @@ fn Search.obvious_pick(self, readings: Table, tolerance: F64) -> Int? {
 
   spare = @spare()
   loudest = try @factoring.best(spare)
-  if not (@error(readings, loudest) <= tolerance) { return loudest }
+  if not (@error(readings, loudest, tolerance) <= tolerance) { return loudest }
 
   worst = try @factoring.worst(@indexes(role => role is :barred))
-  if @error(readings, worst) <= tolerance { return none }
+  if @error(readings, worst, tolerance) <= tolerance { return none }
+  if @spare_copy(readings, worst) is not none { return none }
   @factoring.best_helper(worst, spare)
 }
 
-fn Search.error(self, readings: Table, index: Int) -> F64 {
-  proved require 0 <= index < @roles.size
+fn Search.error(self, readings: Table, index: Int, tolerance: F64) -> F64 {
+  proved require @roles.size == readings.columns.size and 0 <= index < @roles.size
 
   chosen = @chosen()
-  measured_error(readings, index, chosen, @weights(index, chosen))
+  measured_error(readings, index, chosen, @weights(readings, index, chosen, tolerance))
 }
 
-// Returns how far a column is from each of its readings, when it's rebuilt from the chosen ones.
+// Returns how far a column is from each of its readings, when it's rebuilt from the chosen ones. A
+// copy of one of those is exact.
 internal fn Search.misses_of(self, readings: Table, index: Int) -> List<F64> {
   proved require @roles.size == readings.columns.size and 0 <= index < @roles.size
 
@@ -422,7 +445,7 @@ internal fn Search.misses_of(self, readings: Table, index: Int) -> List<F64> {
 
   if @roles[index].is_chosen { return List.filled(readings.row_count, 0.0) }
   chosen = @chosen()
-  misses(readings, index, chosen, @weights(index, chosen))
+  misses(readings, index, chosen, @weights(readings, index, chosen, 0.0))
 }
 
 fn Search.pick(edit self, index: Int) {
@@ -446,12 +469,12 @@ internal fn Search.keep(edit self, index: Int) {
 }
 
 // Returns the spare column that would leave the target the least error by rounded weights.
-internal fn Search.rounded_helper(self, target: Int, decimals: Decimals) -> Int? {
-  proved require 0 <= target < @roles.size
+internal fn Search.rounded_helper(self, readings: Table, target: Int, decimals: Decimals) -> Int? {
+  proved require @roles.size == readings.columns.size and 0 <= target < @roles.size
 
   claim if result is some(index) { @roles.get(index) is some(:spare) }
 
-  @factoring.best_helper(target, @spare(), decimals)
+  @spare_copy(readings, target) else @factoring.best_helper(target, @spare(), decimals)
 }
 
 // Chooses every spare column, if the cap has room for them all.
@@ -491,7 +514,12 @@ internal fn Search.pick_further(edit self, errors: [F64]) -> Int {
 
 // Swaps until the weights are small or the cap is passed, and measures the columns that are omitted
 // then.
-internal fn Search.settle(edit self, readings: Table, max_weight: F64) -> Selection {
+internal fn Search.settle(
+  edit self,
+  readings: Table,
+  tolerance: F64,
+  max_weight: F64,
+) -> Selection {
   proved require @roles.size == readings.columns.size and max_weight > 1.0
 
   claim keeps_limits(old @roles, @roles) and spares(@roles) <= spares(old @roles)
@@ -501,13 +529,13 @@ internal fn Search.settle(edit self, readings: Table, max_weight: F64) -> Select
   claim result.chosen.size == count_chosen(@roles)
 
   // A further column that only repeated others has something to add once those are swapped out.
-  var weights = @swap_until_small(max_weight)
+  var weights = @swap_until_small(readings, tolerance, max_weight)
   for _ in 0..@roles.size {
     invariant @fits(weights) and (@room() < 0 or @needs_no_swap(weights, max_weight, @roles.size))
 
     index = @factoring.best(@chosen()) else break
     _ = @factoring.add(index)
-    weights = @swap_until_small(max_weight)
+    weights = @swap_until_small(readings, tolerance, max_weight)
   }
 
   Selection.measure(readings, @chosen(), weights)
@@ -533,18 +561,23 @@ fn Search.keep_outright(edit self, wanted: [Int]) {
 }
 
 // Returns every column's weights, once no swap is called for or one has gone over the cap.
-fn Search.swap_until_small(edit self, max_weight: F64) -> List<List<F64>> {
-  proved require max_weight > 1.0
+fn Search.swap_until_small(
+  edit self,
+  readings: Table,
+  tolerance: F64,
+  max_weight: F64,
+) -> List<List<F64>> {
+  proved require @roles.size == readings.columns.size and max_weight > 1.0
 
   claim keeps_limits(old @roles, @roles) and spares(@roles) <= spares(old @roles)
-  claim @has_weights(result)
+  claim @has_weights(readings, tolerance, result)
   claim (old @roles).has(:picked) or @roles == old @roles
   claim @fits(result) and (@room() < 0 or @needs_no_swap(result, max_weight, @roles.size))
 
   loop {
     decreases (spares(@roles), u64.max_value() - @factoring.volume_rank())
 
-    weights = @all_weights()
+    weights = @all_weights(readings, tolerance)
     if @room() < 0 { return weights }
     exchange = @best_exchange(weights, max_weight) else return weights
     @swap(exchange)
@@ -639,8 +672,8 @@ fn Search.swap(edit self, exchange: Exchange) {
   }
 }
 
-// Returns a column's weight on each chosen one. Those outside the basis get 0.
-internal fn Search.weights(self, index: Int, chosen: [Int]) -> List<F64> {
+// Returns a column's least-squares weight on each chosen one. Those outside the basis get 0.
+internal fn Search.fit(self, index: Int, chosen: [Int]) -> List<F64> {
   proved require 0 <= index < @roles.size and is_ascending_below(chosen, @roles.size)
   proved require every source in @factoring.basis { chosen.has(source) }
 
@@ -657,12 +690,29 @@ internal fn Search.weights(self, index: Int, chosen: [Int]) -> List<F64> {
   weights
 }
 
+// Returns the weights of least squares, unless those would make a copy of a chosen column miss.
+fn Search.weights(self, readings: Table, index: Int, chosen: [Int], tolerance: F64) -> List<F64> {
+  proved require @roles.size == readings.columns.size and 0 <= index < @roles.size
+  proved require is_ascending_below(chosen, @roles.size)
+  proved require every source in @factoring.basis { chosen.has(source) }
+
+  claim never panics
+  claim result.size == chosen.size
+  claim every at, source in chosen { @factoring.basis.has(source) or result[at].abs() <= 1.0 }
+
+  fitted = @fit(index, chosen)
+  exact = copies.exact_weights(readings, index, chosen) else return fitted
+  if measured_error(readings, index, chosen, fitted) <= tolerance { fitted } else { exact }
+}
+
 // Returns each column's weights, which are empty if it's chosen.
-fn Search.all_weights(self) -> List<List<F64>> {
-  claim @fits(result) and @has_weights(result)
+fn Search.all_weights(self, readings: Table, tolerance: F64) -> List<List<F64>> {
+  proved require @roles.size == readings.columns.size
+
+  claim @fits(result) and @has_weights(readings, tolerance, result)
 
   chosen = @chosen()
   List.filled_by(@roles.size, index => {
-    if @roles[index].is_chosen { List<F64>() } else { @weights(index, chosen) }
+    if @roles[index].is_chosen { List<F64>() } else { @weights(readings, index, chosen, tolerance) }
   })
 }

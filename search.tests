@@ -8,8 +8,9 @@ fn picked(columns: List<List<F64>>, indexes: [Int]) -> Search {
 }
 
 test "a swap is called for only by a weight that's over the limit" {
-  search = picked([[2.0], [3.0], [-4.0]], [0])
-  weights = search.all_weights()
+  columns: List<List<F64>> = [[2.0], [3.0], [-4.0]]
+  search = picked(columns, [0])
+  weights = search.all_weights(Table.from_columns(columns), 0.0)
   expect search.best_exchange(weights, 1.25) == Exchange { outgoing: 0, incoming: 2 }
   expect search.best_exchange(weights, 2.0) is none
 }
@@ -30,7 +31,7 @@ test "a swap that doesn't grow the volume keeps both columns, and rebuilds from 
   var search = picked([[2.0, 0.0], [0.0, 1.0], [1.0, 0.25]], [0])
   search.swap(Exchange { outgoing: 0, incoming: 1 })
   expect search.chosen() == [0, 1]
-  expect search.all_weights()[2].map(weight => weight.round_to(12)) == [0.5, 0.25]
+  expect search.fit(2, [0, 1]).map(weight => weight.round_to(12)) == [0.5, 0.25]
 }
 
 test "spanning goes on after swaps, until no column adds anything" {
@@ -42,6 +43,6 @@ test "spanning goes on after swaps, until no column adds anything" {
 test "a chosen column that repeated another is rebuilt from once that one is swapped out" {
   columns: List<List<F64>> = [[2.0, 0.0], [1.9, 0.0], [3.0, 1.0]]
   var search = picked(columns, [0, 1])
-  found = search.settle(Table.from_columns(columns), 1.1)
+  found = search.settle(Table.from_columns(columns), 0.0, 1.1)
   expect found.chosen == [1, 2] and found.worst_error() < 1e-14
 }

@@ -3,6 +3,7 @@
 
 part proofs/padding
 
+import ./copies
 import ./tables { Table }
 import ./vectors
 
@@ -101,6 +102,18 @@ internal fn Selection.measured_on(self, readings: Table) -> Selection {
   })
 
   Selection { ..self, omitted }
+}
+
+// Gives exact weights to each column that's said to miss, if it's a copy of a chosen one.
+internal fn Selection.mend_copies(edit self, readings: Table, is_missing: fn(Omitted) -> Bool) {
+  proved require readings.columns.size == @total
+
+  for edit column in @omitted {
+    if is_missing(column)
+        and copies.exact_weights(readings, column.index, @chosen) is some(weights) {
+      column = Omitted { index: column.index, weights, error: 0.0 }
+    }
+  }
 }
 
 internal spec fn Selection.is_measured_on(self, readings: Table) -> Bool {

@@ -1,5 +1,6 @@
 // Rows and columns chosen together, so that the cells where they cross stand for the whole table.
 
+import ./copies
 import ./preview
 import ./request { Request, Role, count_chosen }
 import ./rules
@@ -180,7 +181,7 @@ fn attempt(
     // wrong.
     so_far = found.columns.chosen.size - alone.chosen.size
     preview.pick_further(edit further, readings, row_roles, found.errors, request.tolerance, so_far)
-    columns = further.settle(readings, request.max_weight)
+    columns = further.settle(readings, request.tolerance, request.max_weight)
     if further.room() < 0 { return none }
     proof search.keeps_required(column_roles, further.roles)
     prove rules.is_sound(columns, readings, request)
@@ -213,6 +214,24 @@ fn Skeleton.span(readings: Table, columns: Selection, request: Request, roles: [
 
   strip = readings.with_only(columns.chosen).transposed()
   Skeleton.measure(readings, columns, search.span(strip, request.max_weight, roles.list()))
+    .with_copies_mended(readings, request.tolerance)
+}
+
+// The rows' rounding comes on top of a copy's own, so it can miss here though it doesn't among the
+// columns. With exact weights, its error is that of the chosen column.
+fn Skeleton.with_copies_mended(take self, readings: Table, tolerance: F64) -> Skeleton {
+  proved require @is_measured_on(readings)
+
+  meeting = @columns.chosen.filter(index => @errors[index] <= tolerance)
+  strays = @columns.omitted.map(column => column.index).filter(index => {
+    not (@errors[index] <= tolerance) and copies.find(readings, index, meeting) is not none
+  })
+
+  if strays.is_empty() { return self }
+
+  var columns = copy @columns
+  columns.mend_copies(readings, column => strays.has(column.index))
+  Skeleton.measure(readings, columns, @rows)
 }
 
 fn Skeleton.with_few_rows(

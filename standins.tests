@@ -1249,7 +1249,7 @@ test "a column that's logged twice is rebuilt exactly from its copy" {
     and found.omitted == exact
 
   expect choose_both(Table.from_columns([column, column]), request) is :met(both)
-    and both.columns.omitted == exact
+    and both.columns.worst_error() == 0.0
   expect choose_both(Table.from_rows([column, column]), Request { tolerance }, [], request.barred)
     is :met(_)
 }
@@ -1313,13 +1313,14 @@ test "a copy of a chosen column or row never misses, in any call" (seed: Int) {
 
 test "barring a copy of an allowed column does no harm, and no second copy is kept" (seed: Int) {
   var rng = random.new(seed)
+  decimals: Int? = each(none, 0, 2)
   for _ in 0..50 {
     (lists, drawn) = draw_repeated(edit rng)
     barred = drawn.barred.filter(index => {
       any other in 0..lists.size { lists[other] == lists[index] and not drawn.barred.has(other) }
     })
 
-    request = Request { ..drawn, barred, max_weight: no_swaps, decimals: each(none, 0, 2) }
+    request = Request { ..drawn, barred, max_weight: no_swaps, decimals }
     found = met(Table.from_columns(lists), request)
     for index in found.chosen.filter(index => not request.required.has(index)) {
       expect found.chosen.count(other => lists[other] == lists[index]) == 1

@@ -1,0 +1,98 @@
+// Columns whose readings are all equal. A weight of 1 rebuilds one of those exactly from another,
+// where rounding can spoil the weights of least squares.
+
+import ./selection { measured_error }
+import ./tables { Table }
+
+internal spec fn is_among(readings: Table, index: Int, others: [Int]) -> Bool {
+  any other in others { readings.columns.get(other) == readings.columns.get(index) }
+}
+
+fn are_equal(a: [F64], b: [F64]) -> Bool {
+  claim result == (a == b)
+
+  // Sensors that came online late all begin alike, so the last readings part them sooner.
+  a.last() == b.last() and a == b
+}
+
+// Returns the place in `others` of the first that has the same readings as this column.
+internal fn find(readings: Table, index: Int, others: [Int]) -> Int? {
+  proved require 0 <= index < readings.columns.size
+  proved require every other in others { 0 <= other < readings.columns.size }
+
+  claim never panics
+  claim (result is not none) == is_among(readings, index, others)
+  claim if result is some(at) {
+    0 <= at < others.size
+      and readings.columns[others[at]] == readings.columns[index]
+      and not is_among(readings, index, others[..at])
+  }
+
+  others.find_where(other => are_equal(readings.columns[other], readings.columns[index]))
+}
+
+// Returns a weight of 1 on the first source that has the same readings, and 0 on the rest.
+internal fn exact_weights(readings: Table, index: Int, sources: [Int]) -> List<F64>? {
+  proved require 0 <= index < readings.columns.size
+  proved require every source in sources { 0 <= source < readings.columns.size }
+
+  claim never panics
+  claim (result is not none) == is_among(readings, index, sources)
+  claim if result is some(weights) {
+    weights.size == sources.size
+      and (every weight in weights { identical(weight, 0.0) or identical(weight, 1.0) })
+      and measured_error(readings, index, sources, weights) == 0.0
+  }
+
+  at = try find(readings, index, sources)
+  var weights = List.filled(sources.size, 0.0)
+  weights[at] = 1.0
+  weights
+}
+
+// A set of columns, in which a copy is found quickly however many they are.
+internal type Originals { by_fingerprint: Map<u64, Int> }
+
+internal spec fn Originals.are_among(self, indexes: [Int]) -> Bool {
+  every _, index in @by_fingerprint { indexes.has(index) }
+}
+
+internal fn Originals.new() -> Originals { Originals { by_fingerprint: Map() } }
+
+internal fn Originals.add(edit self, readings: Table, index: Int) {
+  @by_fingerprint[fingerprint(readings.columns[index])] = index
+}
+
+internal fn Originals.has_copy_of(self, readings: Table, index: Int) -> Bool {
+  column = readings.columns[index]
+  @by_fingerprint.get(fingerprint(column)) is some(other) and readings.columns[other] == column
+}
+
+fn fingerprint(values: [F64]) -> u64 {
+  var mixed: u64 = 0
+  for value in values {
+    // Adding 0 turns -0 into the 0 that it equals.
+    mixed = (mixed ^ (value + 0.0).bits()) *% 0x9e37_79b9_7f4a_7c15
+    mixed ^= mixed >> 32
+  }
+
+  mixed
+}
+
+// Returns these columns, less those that are copies of an earlier one.
+internal fn distinct(readings: Table, indexes: [Int]) -> List<Int> {
+  proved require every index in indexes { 0 <= index < readings.columns.size }
+
+  claim never panics
+  claim result.is_empty() == indexes.is_empty() and every index in result { indexes.has(index) }
+
+  var originals = Originals.new(), firsts = List<Int>()
+  for index in indexes {
+    if originals.has_copy_of(readings, index) { continue }
+
+    originals.add(readings, index)
+    firsts.push(index)
+  }
+
+  firsts
+}
