@@ -1,14 +1,7 @@
 # Notes
 
 ## Open questions about the spec
-- **What if rounding the weights takes an error over the tolerance?** The ticket on decimals says to
-  choose the columns as today. But by rules 3, 4 and 12 that answer isn't met, or a shortfall, or
-  capped while the cap has room. So just then, we keep further columns until it's one of the three.
-  With columns [900, 0] and [300, 0], a tolerance of 1 and 2 decimals, 0.33 misses, and both are kept.
-  Would you rather have today's columns, with a new outcome that says that rounding spoiled them?
-- **What if the nearest number is over the limit on weights?** Rule 7 outranks the ticket, so just
-  that weight is rounded toward zero. With a limit of 1.6 and 0 decimals, 1.5 becomes 1 and not 2.
-  The default limit never calls for this.
+None.
 
 ## Rules that must always hold
 1. The chosen columns are my own columns, none twice, and their readings come back exactly.
@@ -47,7 +40,7 @@
 ## Other rules
 - Of columns that add or help equally much, the one with the lowest index is picked. Of barred ones
   with equal errors, the lowest is helped. Among helpers and among barred columns, a difference that
-  rounding could explain is a tie.
+  rounding could explain is a tie. Among allowed columns that add equally much, rounding may break it.
 - The best helper of a barred column that has allowed copies is the lowest of those, with or without
   decimals. The further columns of `choose_both` go by least squares alone, and may include a copy.
 - Picks go to a barred column as soon as the allowed one that would add the most meets the tolerance.
@@ -78,6 +71,11 @@
   out a column that I'd get alone.
 - If further columns don't do, and the first ones meet the tolerance with every allowed row, just
   those columns are kept.
+- If rounding the weights takes an error of a met answer over the tolerance, further columns are kept
+  until it's met, a shortfall or capped. With columns [900, 0] and [300, 0], a tolerance of 1 and
+  2 decimals, 0.33 misses, and both are kept.
+- A weight whose nearest number is over my limit goes toward zero. With a limit of 1.6 and 0 decimals,
+  1.5 becomes 1 and not 2.
 - With decimals, the columns are first picked and swapped by their unrounded weights, and all of those
   are kept, even one that rounded weights happen to rebuild exactly. A shortfall or a capped answer
   gains no others, and is met if its rounded weights meet the tolerance.
