@@ -1327,3 +1327,24 @@ test "barring a copy of an allowed column does no harm, and no second copy is ke
     }
   }
 }
+
+// Expects the very same answer with a cap that it just fits within, and a list that ends there.
+fn expect_fits_its_cap(lists: List<List<F64>>, request: Request) {
+  free = choose_lists(lists, request)
+  cap = selection_of(free).chosen.size
+  expect described(choose_lists(lists, Request { ..request, cap })) == described(free)
+  expect listed(lists, request).size <= cap - request.required.size + 1
+}
+
+test "a weight that's halfway is rounded the same way under a cap that the answer fits within" {
+  lists: List<List<F64>> = [[2.0, 3.0], [-2.0, 0.0], [-1.0, -1.0], [2.0, 1.0]]
+  request = Request { tolerance: 0.1, required: [3], decimals: 1 }
+  expect summary(lists, request) == "met [0, 3], errors [0, 0.071]"
+  expect_fits_its_cap(lists, request)
+  expect listed(lists, request).last() == "2: met [0, 3], worst 0.071, 0 miss"
+
+  expect_fits_its_cap(
+    [[0.0, 3.0, 3.0], [2.0, 0.0, 2.0], [1.0, 2.0, 3.0], [1.0, 2.0, 0.0], [3.0, 0.0, 2.0]],
+    Request { tolerance: 1.0, required: [2, 3], decimals: 0 },
+  )
+}
