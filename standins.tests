@@ -1,3 +1,4 @@
+import math
 import random
 import ./plain
 
@@ -1347,4 +1348,23 @@ test "a weight that's halfway is rounded the same way under a cap that the answe
     [[0.0, 3.0, 3.0], [2.0, 0.0, 2.0], [1.0, 2.0, 3.0], [1.0, 2.0, 0.0], [3.0, 0.0, 2.0]],
     Request { tolerance: 1.0, required: [2, 3], decimals: 0 },
   )
+}
+
+test "a cap that the answer fits within changes nothing, where many weights are halfway" (
+  seed: Int,
+) {
+  var rng = random.new(seed)
+  for _ in 0..100 {
+    rows = rng.between(2, 4)
+    sources = List.filled_by(rows, _ => List.filled_by(rows, _ => F64(rng.between(-4, 5))))
+    halves = List.filled_by(rng.between(1, 4), _ => {
+      shares = sources.map(_ => F64(rng.between(-2, 3)) / 2.0)
+      List.filled_by(rows, row => math.exact_dot(shares, sources.map(source => source[row])))
+    })
+
+    required = [0, 1].filter(_ => rng.chance(0.5))
+    barred = [rows].filter(_ => rng.chance(0.2))
+    request = Request { tolerance: 2.0 * rng.float(), required, barred, decimals: 0 }
+    expect_fits_its_cap(sources + halves, request)
+  }
 }
