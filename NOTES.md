@@ -26,7 +26,8 @@ None.
 12. I never get more than my cap, which counts required and further columns, and rules 1, 2, 3 and 7
     hold in a capped answer too. I'm told that it's capped only if an error is over my tolerance and
     an allowed column is left.
-13. For columns or rows by themselves, a cap that my answer without one fits within changes nothing.
+13. For columns or rows by themselves, a cap that my answer without one fits within changes nothing,
+    with decimals too.
 14. Each entry of a trade-off list is exactly what I get by asking with that cap. Held-back readings
     play no part in choosing, or in where the list ends.
 15. When I ask for decimals, every finite weight is exactly the number that I'd get by writing it out
@@ -87,5 +88,6 @@ None.
   follow.
 - Before such a column is helped or kept, it's fitted again on all that are chosen by then, and takes
   those weights, rounded, if they lower its error and keep to the limit. A column that meets the
-  tolerance keeps the weights that it has, with 0 on those that are kept later.
+  tolerance keeps the weights that it has, with 0 on those that are kept later. If the cap has no room
+  for any further column, I get those new weights only if they make the answer met.
 - `choose_both` refuses any decimals for its own reason, even a number outside 0 to 12.

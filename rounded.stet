@@ -11,8 +11,8 @@ import ./tables { Table }
 // A column's weights on those that were chosen when it was fitted. It has 0 on any later ones.
 type Formula { sources: List<Int>, weights: List<F64>, error: F64 }
 
-// If the unrounded answer isn't met, or has no room, or still meets the tolerance once it's
-// rounded, then it's only rounded. Otherwise it loses none of its columns.
+// If the unrounded answer isn't met, or still meets the tolerance once it's rounded, then it's only
+// rounded. Otherwise it loses none of its columns.
 internal spec fn comes_from(
   outcome: Outcome<Selection>,
   unrounded: Outcome<Selection>,
@@ -24,9 +24,7 @@ internal spec fn comes_from(
   :met(found) | :shortfall(found) | :capped(found) = outcome
   :met(exact) | :shortfall(exact) | :capped(exact) = unrounded
   first = round_selection(readings, request, roles, decimals, exact)
-  if unrounded is not :met(_)
-      or request.cap == exact.chosen.size
-      or rules.meets(first, request.tolerance) {
+  if unrounded is not :met(_) or rules.meets(first, request.tolerance) {
     identical(found, first)
   } else {
     every index in exact.chosen { found.chosen.has(index) }
@@ -50,9 +48,7 @@ internal fn answer(
 
   :met(exact) | :shortfall(exact) | :capped(exact) = unrounded
   var found = round_selection(readings, request, roles, decimals, exact)
-  if unrounded is :met(_)
-      and not found.unmet(request.tolerance).is_empty()
-      and found.chosen.size < request.most(found.total) {
+  if unrounded is :met(_) and not found.unmet(request.tolerance).is_empty() {
     found = with_further(readings, request, roles, decimals, found)
   }
 
@@ -186,7 +182,7 @@ fn with_further(
   request: Request,
   roles: [Role],
   decimals: Decimals,
-  first: Selection,
+  take first: Selection,
 ) -> Selection {
   proved require is_asked(readings, request, roles) and rules.is_sound(first, readings, request)
   proved require every column in first.omitted {
@@ -226,6 +222,12 @@ fn with_further(
   spec needs_help = any index in unmet { roles[index] is :barred }
 
   var barred = unmet.filter(index => roles[index] is :barred)
+
+  // With no room at all, a second fit may still meet the tolerance, as it would with no cap. Once
+  // it's plain that it won't, the first answer stands.
+  is_full = further.room() == 0
+  if is_full and not barred.is_empty() { return first }
+
   while further.room() > 0 and barred.max_by(index => formulas[index].error) is some(worst) {
     invariant extends(further, first, request, roles)
     invariant are_sound(formulas, further.roles, readings, request, roles, decimals)
@@ -285,9 +287,13 @@ fn with_further(
 
     proof search.spares_are_not_chosen(further.roles)
     formulas[index].refit(readings, request, roles, decimals, further, index)
-    if formulas[index].misses(request.tolerance)
-        and further.room() > 0
-        and not kept.has_copy_of(readings, index) {
+    if not formulas[index].misses(request.tolerance) or kept.has_copy_of(readings, index) {
+      continue
+    }
+
+    if is_full { return first }
+
+    if further.room() > 0 {
       further.keep(index)
       kept.add(readings, index)
     }

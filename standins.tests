@@ -1115,9 +1115,17 @@ fn expect_rounded(readings: Table, request: Request, decimals: Int) {
     })
   }
 
+  for index in Selection.measure(readings, exact.chosen, by_hand).unmet(request.tolerance) {
+    original = readings.columns[index]
+    if exact.chosen.first_where(other => readings.columns[other] == original) is some(source) {
+      by_hand[index] = exact.chosen.map(other => if other == source { 1.0 } else { 0.0 })
+    }
+  }
+
   first = Selection.measure(readings, exact.chosen, by_hand)
   unmet = first.unmet(request.tolerance)
-  if unrounded is not :met(_) or unmet.is_empty() or request.cap == exact.chosen.size {
+  is_stuck = request.cap == exact.chosen.size and outcome is not :met(_)
+  if unrounded is not :met(_) or unmet.is_empty() or is_stuck {
     expect found.chosen == exact.chosen and "{found.omitted}" == "{first.omitted}"
   }
 
