@@ -1,0 +1,31 @@
+// Chooses among the rows of tall tables, with too few decimals.
+
+import standins { Request, Table }
+import ./support/sensors { check, record }
+
+// Returns the quickest of three runs, since other scripts run beside this one.
+fn time_to_choose(readings: Table, request: Request) -> Duration {
+  var quickest = 1h
+  for _ in 0..3 {
+    start = Clock.monotonic()
+    _ = standins.choose_rows(readings, request)
+    quickest = min(quickest, Clock.monotonic() - start)
+  }
+
+  quickest
+}
+
+fn main() {
+  tall = Table.from_rows(record(100_000, 50))
+  coarse = Request { tolerance: 0.08, decimals: 2 }
+  check(
+    standins.choose_rows(tall, Request { ..coarse, cap: 40 }) is :capped(best)
+      and best.chosen.size == 40,
+    "a cap of 40 is used up",
+  )
+  check(
+    time_to_choose(tall, Request { ..coarse, cap: 40 })
+      <= time_to_choose(tall, Request { ..coarse, cap: 20 }) * 5,
+    "that takes at most five times as long as a cap of 20",
+  )
+}
