@@ -15,7 +15,22 @@ fn time_to_choose(readings: Table, request: Request) -> Duration {
   quickest
 }
 
+// However further rows come to be kept, the work for each mustn't grow with the table.
+fn check_growth(cap: Int?, barred_percent: Int, what: Str) {
+  times = [8_000, 80_000].map(row_count => {
+    barred = List.filled_by(Size(row_count * barred_percent / 100), row => row)
+    request = Request { tolerance: 0.08, barred, cap, decimals: 0 }
+    time_to_choose(Table.from_rows(record(Size(row_count), 22)), request)
+  })
+
+  check(times[1] <= times[0] * 30, "{what} takes time in proportion to the rows")
+}
+
 fn main() {
+  check_growth(40, 0, "keeping a few further rows")
+  check_growth(none, 0, "keeping every row")
+  check_growth(40, 50, "helping many barred rows")
+
   tall = Table.from_rows(record(100_000, 50))
   coarse = Request { tolerance: 0.08, decimals: 2 }
   check(
