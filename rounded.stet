@@ -8,7 +8,7 @@ import ./search { Outcome, Search }
 import ./selection { Selection, is_ascending_below, measured_error }
 import ./tables { Table }
 
-// A column's weights on those that were chosen when it was fitted. It has 0 on any later ones.
+// A column's weights on some of the chosen ones. It has 0 on the rest, and on any later ones.
 type Formula { sources: List<Int>, weights: List<F64>, error: F64 }
 
 // If the unrounded answer isn't met, or still meets the tolerance once it's rounded, then it's only
@@ -267,8 +267,11 @@ fn with_further(
     })
   }
 
+  // Asking the search for its room would count all the columns again for each one that misses.
+  var room = further.room()
   ranked = unmet.sorted_by(index => -formulas[index].error)
   for done, index in ranked {
+    invariant room == further.room()
     invariant extends(further, first, request, roles)
     invariant are_sound(formulas, further.roles, readings, request, roles, decimals)
     invariant further.cap < roles.size
@@ -293,9 +296,10 @@ fn with_further(
 
     if is_full { return first }
 
-    if further.room() > 0 {
+    if room > 0 {
       further.keep(index)
       kept.add(readings, index)
+      room -= 1
     }
   }
 
@@ -442,7 +446,7 @@ fn Formula.refit(
       and @is_sound(readings, request, roles, decimals, index)
       and @is_on(further.roles))
 
-  sources = further.chosen()
+  sources = further.sources()
   exact = further.fit(index, sources)
   for at, weight in exact {
     if is_limited(roles, index, sources[at]) and not (weight.abs() <= request.max_weight) { return }

@@ -253,6 +253,10 @@ internal fn with_picked(roles: [Role], indexes: [Int]) -> List<Role> {
   })
 }
 
+internal fn with_all_picked(roles: [Role]) -> List<Role> {
+  roles.map(role => if role is :spare { Role.picked } else { role })
+}
+
 // No column has become required or barred, or has stopped being so.
 internal spec fn keeps_limits(before: [Role], after: [Role]) -> Bool {
   after.size == before.size and every index in 0..before.size {
@@ -384,6 +388,16 @@ fn Search.indexes(self, matches: fn(Role) -> Bool) -> List<Int> {
 
 internal fn Search.chosen(self) -> List<Int> { @indexes(role => role.is_chosen) }
 
+// Returns the chosen columns that least squares puts weight on. However many are chosen, these are
+// no more than one for each reading.
+internal fn Search.sources(self) -> List<Int> {
+  claim is_ascending_below(result, @roles.size)
+  claim every index in result { @roles[index].is_chosen }
+  claim every index in @factoring.basis { result.has(index) }
+
+  @factoring.basis.sorted()
+}
+
 // Returns how many more columns the cap allows, which is negative once too many have been kept.
 internal fn Search.room(self) -> Int { @cap - count_chosen(@roles) }
 
@@ -491,7 +505,7 @@ internal fn Search.keep_rest(edit self) {
   claim (old self).room() < 0 or @room() >= 0
   claim @cap < @roles.size or not @roles.has(:spare)
 
-  if @spare().size <= @room() { @roles = with_picked(@roles, @spare()) }
+  if @spare().size <= @room() { @roles = with_all_picked(@roles) }
 }
 
 // Picks one more column for a skeleton that has these errors, and returns it. Even one that adds

@@ -193,7 +193,7 @@ fn attempt(
   }
 
   // Further columns didn't do. With every row, the first ones may be enough after all.
-  every_row = row_roles.map(role => if role is :spare { Role.picked } else { role })
+  every_row = search.with_all_picked(row_roles)
   tall = Skeleton.span(readings, alone, request, every_row)
   if tall.meets(request.tolerance) { return :met(tall) }
 
