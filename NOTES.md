@@ -42,7 +42,7 @@ None.
 - Of columns that add or help equally much, the one with the lowest index is picked. Of barred ones
   with equal errors, the lowest is helped. Among helpers and among barred columns, a difference that
   rounding could explain is a tie. Among allowed columns that add equally much, rounding may break it.
-- The best helper of a barred column that has allowed copies is the lowest of those, with or without
+- A barred column that has allowed copies gets no other helper than the lowest of those, with or without
   decimals. The further columns of `choose_both` go by least squares alone, and may include a copy.
 - Picks go to a barred column as soon as the allowed one that would add the most meets the tolerance.
   An allowed column that still misses after that is kept too.

@@ -57,15 +57,21 @@ internal spec fn Originals.are_among(self, indexes: [Int]) -> Bool {
   every _, index in @by_fingerprint { indexes.has(index) }
 }
 
-internal fn Originals.new() -> Originals { Originals { by_fingerprint: Map() } }
-
-internal fn Originals.add(edit self, readings: Table, index: Int) {
-  @by_fingerprint[fingerprint(readings.columns[index])] = index
+internal fn Originals.of(readings: Table, indexes: [Int]) -> Originals {
+  var originals = Originals { by_fingerprint: Map() }
+  for index in indexes { originals.add(readings, index) }
+  originals
 }
 
-internal fn Originals.has_copy_of(self, readings: Table, index: Int) -> Bool {
+internal fn Originals.add(edit self, readings: Table, index: Int) {
+  _ = @by_fingerprint.get_or_insert(fingerprint(readings.columns[index]), index)
+}
+
+// Returns the first that was added with the same readings as this column.
+internal fn Originals.find(self, readings: Table, index: Int) -> Int? {
   column = readings.columns[index]
-  @by_fingerprint.get(fingerprint(column)) is some(other) and readings.columns[other] == column
+  other = try @by_fingerprint.get(fingerprint(column))
+  if readings.columns[other] == column { other } else { none }
 }
 
 fn fingerprint(values: [F64]) -> u64 {
@@ -86,13 +92,6 @@ internal fn distinct(readings: Table, indexes: [Int]) -> List<Int> {
   claim never panics
   claim result.is_empty() == indexes.is_empty() and every index in result { indexes.has(index) }
 
-  var originals = Originals.new(), firsts = List<Int>()
-  for index in indexes {
-    if originals.has_copy_of(readings, index) { continue }
-
-    originals.add(readings, index)
-    firsts.push(index)
-  }
-
-  firsts
+  originals = Originals.of(readings, indexes)
+  indexes.filter(index => (originals.find(readings, index) else index) == index)
 }

@@ -213,22 +213,25 @@ fn with_further(
   var further = Search.new(readings, search.with_picked(roles, first.chosen), request.cap)
   proof search.counts_chosen(further.roles, first.chosen)
 
-  var kept = Originals.new()
-  for index in first.chosen { kept.add(readings, index) }
-
+  var kept = Originals.of(readings, first.chosen)
   var formulas = formulas_of(first)
-  unmet = first.unmet(request.tolerance).filter(index => not kept.has_copy_of(readings, index))
+  unmet = first.unmet(request.tolerance).filter(index => kept.find(readings, index) is none)
   spec spoiled = unmet
   spec needs_help = any index in unmet { roles[index] is :barred }
 
-  var barred = unmet.filter(index => roles[index] is :barred)
+  var barred = worst_last(unmet.filter(index => roles[index] is :barred), formulas)
+
+  // Asking the search for its room would count all the columns again for each one that misses.
+  var room = further.room()
 
   // With no room at all, a second fit may still meet the tolerance, as it would with no cap. Once
   // it's plain that it won't, the first answer stands.
-  is_full = further.room() == 0
+  is_full = room == 0
   if is_full and not barred.is_empty() { return first }
 
-  while further.room() > 0 and barred.max_by(index => formulas[index].error) is some(worst) {
+  spares = Originals.of(readings, if barred.is_empty() { [] } else { further.spare() })
+  while room > 0 and barred.last() is some(worst) {
+    invariant room == further.room()
     invariant extends(further, first, request, roles)
     invariant are_sound(formulas, further.roles, readings, request, roles, decimals)
     invariant every index in barred { 0 <= index < roles.size and roles[index] is :barred }
@@ -245,13 +248,23 @@ fn with_further(
 
     decreases search.spares(further.roles)
 
-    helper = further.rounded_helper(readings, worst, decimals) else {
+    if kept.find(readings, worst) is not none {
+      _ = barred.pop()
+      continue
+    }
+
+    // No other column can help as much as a copy, even if that adds nothing to least squares.
+    helper = spares.find(readings, worst) else further.rounded_helper(worst, decimals) else {
       further.keep_rest()
+      room = further.room()
       break
     }
 
-    further.keep(helper)
+    adds_something = further.keep(helper)
     kept.add(readings, helper)
+    room -= 1
+    if not adds_something { continue }
+
     spec before = formulas
     for index in barred {
       invariant are_sound(formulas, further.roles, readings, request, roles, decimals)
@@ -262,13 +275,9 @@ fn with_further(
       formulas[index].refit(readings, request, roles, decimals, further, index)
     }
 
-    barred = barred.filter(index => {
-      formulas[index].misses(request.tolerance) and not kept.has_copy_of(readings, index)
-    })
+    barred = worst_last(barred.filter(index => formulas[index].misses(request.tolerance)), formulas)
   }
 
-  // Asking the search for its room would count all the columns again for each one that misses.
-  var room = further.room()
   ranked = unmet.sorted_by(index => -formulas[index].error)
   for done, index in ranked {
     invariant room == further.room()
@@ -290,20 +299,25 @@ fn with_further(
 
     proof search.spares_are_not_chosen(further.roles)
     formulas[index].refit(readings, request, roles, decimals, further, index)
-    if not formulas[index].misses(request.tolerance) or kept.has_copy_of(readings, index) {
+    if not formulas[index].misses(request.tolerance) or kept.find(readings, index) is not none {
       continue
     }
 
     if is_full { return first }
 
     if room > 0 {
-      further.keep(index)
+      _ = further.keep(index)
       kept.add(readings, index)
       room -= 1
     }
   }
 
   measure(readings, request, roles, decimals, further, formulas)
+}
+
+// Sorts columns by their errors. Of equal ones, the lowest index comes last.
+fn worst_last(indexes: [Int], formulas: [Formula]) -> List<Int> {
+  indexes.sorted_by(index => (formulas[index].error, -index))
 }
 
 // Returns the selection that the search has come to, with these formulas for the other columns.

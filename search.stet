@@ -172,23 +172,26 @@ fn pick_and_swap(readings: Table, request: Request, roles: [Role]) -> Outcome<Se
       unmet.has(index) == search.misses(readings, index, request.tolerance)
     }
 
-    // A spare column that misses can be chosen itself, but a barred one may need any of them.
-    worst = search.factoring.worst(unmet.filter(index => search.roles[index] is :barred))
-    if worst is some(target) {
+    // A spare column that misses can be chosen itself, and so rebuild its barred copies. Any other
+    // barred one may need any of them.
+    allowed = unmet.filter(index => search.roles[index] is :spare)
+    needy = unmet.filter(index => {
+      search.roles[index] is :barred and copies.find(readings, index, allowed) is none
+    })
+
+    if search.factoring.worst(needy) is some(target) {
       prove search.is_worst_barred(readings, target, request.tolerance)
 
-      if search.spare_copy(readings, target) is some(index) {
-        search.keep(index)
-      } else if search.factoring.best_helper(target, search.spare()) is some(index) {
+      if search.factoring.best_helper(target, search.spare()) is some(index) {
         prove search.helps_most(index, target)
         search.pick(index)
       } else {
         search.keep_outright(search.spare())
       }
-    } else if search.factoring.best(unmet) is some(index) {
+    } else if search.factoring.best(allowed) is some(index) {
       search.pick(index)
     } else {
-      search.keep_outright(copies.distinct(readings, unmet))
+      search.keep_outright(copies.distinct(readings, allowed))
     }
 
     // If the columns that are kept together don't all fit, the answer has none of them.
@@ -297,12 +300,22 @@ spec fn Search.misses(self, readings: Table, index: Int, tolerance: F64) -> Bool
     and not (@error(readings, index, tolerance) <= tolerance)
 }
 
-// The column is spare, and either it misses or a barred one does.
+// The column is barred and misses, and isn't a copy of a spare one that misses too.
+spec fn Search.needs_help(self, readings: Table, index: Int, tolerance: F64) -> Bool {
+  @roles.get(index) is some(:barred)
+    and @misses(readings, index, tolerance)
+    and not any other in 0..@roles.size {
+      @roles[other] is :spare
+        and @misses(readings, other, tolerance)
+        and readings.columns.get(other) == readings.columns.get(index)
+    }
+}
+
+// The column is spare, and either it misses or a barred one needs help.
 spec fn Search.wants(self, readings: Table, index: Int, tolerance: F64) -> Bool {
   @roles.get(index) is some(:spare)
-    and (@misses(readings, index, tolerance) or any other in 0..@roles.size {
-      @roles[other] is :barred and @misses(readings, other, tolerance)
-    })
+    and (@misses(readings, index, tolerance)
+      or any other in 0..@roles.size { @needs_help(readings, other, tolerance) })
 }
 
 // The first column is a spare one that adds something, and its estimate is the larger.
@@ -313,7 +326,7 @@ spec fn Search.adds_more(self, first: Int, second: Int) -> Bool {
     and @factoring.estimate(first) > @factoring.estimate(second)
 }
 
-// The column misses, and no other that does adds more. If a barred one misses too, none at all
+// The column misses, and no other that does adds more. If a barred one needs help, none at all
 // does.
 spec fn Search.is_loudest_miss(self, readings: Table, index: Int, tolerance: F64) -> Bool {
   @misses(readings, index, tolerance) and every other in 0..@roles.size {
@@ -331,13 +344,11 @@ spec fn Search.is_best_help(self, readings: Table, index: Int, tolerance: F64) -
 }
 
 spec fn Search.is_worst_barred(self, readings: Table, index: Int, tolerance: F64) -> Bool {
-  @roles.get(index) is some(:barred)
-    and @misses(readings, index, tolerance)
-    and every other in 0..@roles.size {
-      if @roles[other] is :barred and @misses(readings, other, tolerance) {
-        not (@factoring.error_bounds(other).low > @factoring.error_bounds(index).high)
-      }
+  @needs_help(readings, index, tolerance) and every other in 0..@roles.size {
+    if @needs_help(readings, other, tolerance) {
+      not (@factoring.error_bounds(other).low > @factoring.error_bounds(index).high)
     }
+  }
 }
 
 // No spare column that adds something would leave the target less error, beyond rounding.
@@ -401,21 +412,7 @@ internal fn Search.sources(self) -> List<Int> {
 // Returns how many more columns the cap allows, which is negative once too many have been kept.
 internal fn Search.room(self) -> Int { @cap - count_chosen(@roles) }
 
-fn Search.spare(self) -> List<Int> { @indexes(role => role is :spare) }
-
-// Returns the first spare column with the same readings as the target. No other can help it more,
-// even if it seems to add nothing.
-fn Search.spare_copy(self, readings: Table, target: Int) -> Int? {
-  proved require @roles.size == readings.columns.size and 0 <= target < @roles.size
-
-  claim (result is not none) == copies.is_among(readings, target, @spare())
-  claim if result is some(index) {
-    @roles.get(index) is some(:spare) and readings.columns[index] == readings.columns[target]
-  }
-
-  spare = @spare()
-  spare[try copies.find(readings, target, spare)]
-}
+internal fn Search.spare(self) -> List<Int> { @indexes(role => role is :spare) }
 
 // Returns the loudest spare column if it misses, or else the best helper of the worst barred one if
 // that does and has no spare copy. Measuring those two is far cheaper than measuring all.
@@ -439,7 +436,7 @@ fn Search.obvious_pick(self, readings: Table, tolerance: F64) -> Int? {
 
   worst = try @factoring.worst(@indexes(role => role is :barred))
   if @error(readings, worst, tolerance) <= tolerance { return none }
-  if @spare_copy(readings, worst) is not none { return none }
+  if copies.find(readings, worst, spare) is not none { return none }
   @factoring.best_helper(worst, spare)
 }
 
@@ -472,23 +469,23 @@ fn Search.pick(edit self, index: Int) {
   _ = @factoring.add(index)
 }
 
-// Chooses a spare column, whether or not it adds anything.
-internal fn Search.keep(edit self, index: Int) {
+// Chooses a spare column, and says whether it adds anything.
+internal fn Search.keep(edit self, index: Int) -> Bool {
   proved require @roles.get(index) is some(:spare)
 
   claim @roles == (old @roles).with_item_at(index, :picked) and @cap == old @cap
 
   @roles[index] = :picked
-  _ = @factoring.add(index)
+  @factoring.add(index)
 }
 
 // Returns the spare column that would leave the target the least error by rounded weights.
-internal fn Search.rounded_helper(self, readings: Table, target: Int, decimals: Decimals) -> Int? {
-  proved require @roles.size == readings.columns.size and 0 <= target < @roles.size
+internal fn Search.rounded_helper(self, target: Int, decimals: Decimals) -> Int? {
+  proved require 0 <= target < @roles.size
 
   claim if result is some(index) { @roles.get(index) is some(:spare) }
 
-  @spare_copy(readings, target) else @factoring.best_helper(target, @spare(), decimals)
+  @factoring.best_helper(target, @spare(), decimals)
 }
 
 // Chooses every spare column, if the cap has room for them all.
@@ -522,7 +519,7 @@ internal fn Search.pick_further(edit self, errors: [F64]) -> Int {
     index = @factoring.best_helper(worst, spare) else index
   }
 
-  @keep(index)
+  _ = @keep(index)
   index
 }
 

@@ -31,6 +31,21 @@ fn main() {
   check_growth(none, 0, "keeping every row")
   check_growth(40, 50, "helping many barred rows")
 
+  // Each row is logged twice, and the second time is barred.
+  once = record(4_000, 22)
+  twice = Table.from_rows(once + once)
+  barred = List.filled_by(once.size, row => once.size + row)
+  for request in [
+    Request { tolerance: 0.08, barred, decimals: 0 },
+    Request { tolerance: 0.0, barred },
+  ] {
+    start = Clock.monotonic()
+    check(
+      standins.choose_rows(twice, request) is :met(_) and Clock.monotonic() - start < 10s,
+      "thousands of barred copies are met in seconds",
+    )
+  }
+
   tall = Table.from_rows(record(100_000, 50))
   coarse = Request { tolerance: 0.08, decimals: 2 }
   check(
