@@ -12,7 +12,8 @@ import ./tables { Table }
 type Formula { sources: List<Int>, weights: List<F64>, error: F64 }
 
 // If the unrounded answer isn't met, or still meets the tolerance once it's rounded, then it's only
-// rounded. Otherwise it loses none of its columns.
+// rounded. Otherwise it loses none of its columns, and gains others only if it can hold the
+// weights.
 internal spec fn comes_from(
   outcome: Outcome<Selection>,
   unrounded: Outcome<Selection>,
@@ -27,7 +28,9 @@ internal spec fn comes_from(
   if unrounded is not :met(_) or rules.meets(first, request.tolerance) {
     identical(found, first)
   } else {
-    every index in exact.chosen { found.chosen.has(index) }
+    (every index in exact.chosen { found.chosen.has(index) })
+      and (found.chosen.size == exact.chosen.size
+        or not rules.is_too_large(found.chosen.size, found.total))
   }
 }
 

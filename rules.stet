@@ -27,6 +27,11 @@ internal spec fn is_within_cap(count: Int, request: Request) -> Bool {
   if request.cap is some(cap) { count <= cap } else { true }
 }
 
+// With this many of `total` columns chosen, an answer has more than 100 million weights.
+internal spec fn is_too_large(chosen: Int, total: Int) -> Bool {
+  chosen * (total - chosen) > 100_000_000
+}
+
 internal spec fn are_valid(required: [Int], barred: [Int], total: Int) -> Bool {
   (every index in required { 0 <= index < total })
     and every index in barred { 0 <= index < total and not required.has(index) }
