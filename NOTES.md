@@ -37,6 +37,8 @@ None.
 17. A column or row whose readings equal a chosen one's never misses my tolerance. Where it otherwise
     would, it has a weight of 1 on the lowest such one and 0 on the rest, for an error of 0. In the
     whole table of `choose_both`, it misses only if the chosen one does.
+18. If further columns are kept for rounding, the answer has at most 100 million weights, or else I'm
+    refused for that reason. A list is refused just when one of its entries would be.
 
 ## Other rules
 - Of columns that add or help equally much, the one with the lowest index is picked. Of barred ones

@@ -135,6 +135,12 @@ decimals kept 152 at a tolerance of 0.08 and 495 at 0.05. Give a cap to hold the
 `unmet` names those that miss. A weight whose nearest number is over `max_weight` is rounded toward
 zero instead, which never happens with the default.
 
+**An answer with further columns may hold at most 100 million weights,** which is the number chosen
+times the number omitted. Beyond that the request is refused with `:too_many_weights`, so give more
+decimals or a cap. A list is refused if one of its entries would be. It takes over 20,000 columns or
+rows to get there. Choosing among 100,000 rows of 50 sensors with 2 decimals is refused in a second or
+two, and its list in ten, within 300 MB. An answer that's right at the limit takes about 2 GB to make.
+
 On 10,000 rows of 500 columns, those calls took from 0.2 to 4 s. It's slower if rounding puts barred
 indexes out of reach, since every allowed one is then tried at each pick: up to 50 s for columns, and
 3 minutes for rows. A cap cuts that short too.
@@ -202,9 +208,11 @@ For `choose_columns` and `choose_rows`:
 - No more are chosen than the cap.
 - No weight is over `max_weight`, apart from those on a required index or for a barred one. For a
   rounded weight, that's checked on every call.
-- A request is refused only for a bad tolerance, `max_weight` or `decimals`, for an index that's outside
-  the table or both required and barred, or for a cap below the number of distinct required indexes.
-  Such a request always is, and the refusal names a real fault.
+- A request is always refused for a bad tolerance, `max_weight` or `decimals`, for an index that's
+  outside the table or both required and barred, or for a cap below the number of distinct required
+  indexes, and the refusal names a real fault.
+- The only other refusal is for too many weights. That takes decimals, and a table and a cap that allow
+  over 100 million. It's only tested that the answer really would have had that many.
 
 All of that holds with decimals too.
 
@@ -226,7 +234,8 @@ For rounding the weights:
 - Without decimals, the answer of the picking and swapping is returned untouched.
 - With them, every weight is 0 or has been through the rounding routine. That the routine gives the
   nearest number, and one that you can type back in, is only tested.
-- Every index that was chosen before rounding is kept.
+- Every index that was chosen before rounding is kept. If further ones are, the answer has at most
+  100 million weights.
 - Further ones are kept only if rounding spoils a met answer and the cap has room. In every other
   case, each weight is the unrounded one put through the routine, unless that's over `max_weight`.
 - A further index is one that missed the tolerance when it was first rounded. But if a barred one
@@ -235,7 +244,9 @@ For rounding the weights:
   indexes stop once the tolerance is met, and that they otherwise go on up to the cap.
 
 For `column_trade_offs` and `row_trade_offs`:
-- They refuse the same requests, and also held-back readings with another number of columns, or rows.
+- They refuse the same bad requests, and also held-back readings with another number of columns, or
+  rows. No entry is one that would be refused for its size. It's only tested that a list is refused for
+  its size just when it would have come to such an entry.
 - The caps start at the number of distinct required indexes and go up by one. The last entry is the
   first that isn't capped or is at the request's cap.
 - Each entry has the outcome, the indexes, the worst error and the number of misses that you get by
@@ -243,7 +254,7 @@ For `column_trade_offs` and `row_trade_offs`:
   that answer's weights.
 
 For `choose_both`:
-- It refuses the same requests, and also a row that's outside the table or both required and barred.
+- It refuses the same bad requests, and also a row that's outside the table or both required and barred.
   It refuses any decimals, with a reason that it gives for nothing else.
 - If the columns that `choose_columns` would return meet the tolerance with their few rows, or fall
   short by themselves, they're its columns too.
@@ -264,8 +275,7 @@ A table holds exactly the values that it was given, and is refused exactly when 
 ragged or not all finite.
 
 None of the five calls can loop forever. Unless memory runs out, they can't panic, and nor can
-making a table or either `rebuild`. Nothing is proved about time or memory, and too few decimals on a
-table of many rows can take minutes or gigabytes. The proofs rely on the standard library's claims,
+making a table or either `rebuild`. Nothing else is proved about time or memory. The proofs rely on the standard library's claims,
 including one about its sort that it only assumes.
 
 ## What's only tested

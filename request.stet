@@ -19,7 +19,8 @@ pub data Request {
   cap: Int? = none,
 
   // How many decimals the weights are rounded to, from 0 to 12. The errors are then those of the
-  // rounded weights, and if that takes one over the tolerance, further columns are kept.
+  // rounded weights, and if that takes one over the tolerance, further columns are kept. The
+  // request is refused if the answer would then have over 100 million weights.
   decimals: Int? = none,
 }
 
@@ -32,6 +33,7 @@ pub type RequestError =
   | held_back_mismatch(Size)  // This is how many columns, or rows, the past readings have.
   | bad_decimals
   | decimals_for_both
+  | too_many_weights  // Rounding would keep so many that the answer is too large to hold.
 
 RequestError is Shown {
   fn text(self) -> Text {
@@ -44,6 +46,8 @@ RequestError is Shown {
       :held_back_mismatch(total) => "the held-back readings must have the same {total.with_noun("index", "indexes")} to choose from"
       :bad_decimals => "the number of decimals must be from 0 to 12"
       :decimals_for_both => "weights can't be rounded when rows and columns are chosen together"
+      :too_many_weights =>
+        "rounding would make an answer of over 100 million weights, so give more decimals or a cap"
     }
   }
 }

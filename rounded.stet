@@ -1,12 +1,15 @@
 // An answer with its weights rounded, and the further columns that it takes if that spoils it.
 
 import ./copies { Originals }
-import ./request { Request, Role, count_chosen }
+import ./request { Request, RequestError, Role, count_chosen }
 import ./rounding { Decimals }
 import ./rules
 import ./search { Outcome, Search }
 import ./selection { Selection, is_ascending_below, measured_error }
 import ./tables { Table }
+
+// How many weights an answer may have once further columns are kept. These take 800 MB.
+const most_weights = 100_000_000
 
 // A column's weights on some of the chosen ones. It has 0 on the rest, and on any later ones.
 type Formula { sources: List<Int>, weights: List<F64>, error: F64 }
@@ -29,9 +32,20 @@ internal spec fn comes_from(
     identical(found, first)
   } else {
     (every index in exact.chosen { found.chosen.has(index) })
-      and (found.chosen.size == exact.chosen.size
-        or not rules.is_too_large(found.chosen.size, found.total))
+      and not outgrows(found.chosen.size, exact)
   }
+}
+
+// Keeping this many columns takes further ones, and makes the answer too large.
+spec fn outgrows(count: Int, first: Selection) -> Bool {
+  count > first.chosen.size and rules.is_too_large(count, first.total)
+}
+
+// Says whether an answer that keeps `chosen` of `total` columns has too many weights.
+internal fn is_too_large(chosen: Size, total: Size) -> Bool {
+  claim result == rules.is_too_large(chosen, total)
+
+  i128(chosen) * i128(total - chosen) > most_weights
 }
 
 // Rounds the weights of an answer. That changes its errors, so its outcome is decided afresh.
@@ -41,13 +55,22 @@ internal fn answer(
   roles: [Role],
   decimals: Decimals,
   unrounded: Outcome<Selection>,
-) -> Outcome<Selection> {
+) -> Outcome<Selection> fails RequestError {
   proved require is_asked(readings, request, roles) and request.decimals == decimals
   proved require rules.answers(unrounded, readings, request)
 
   claim never panics
-  claim rules.answers(result, readings, request) and rules.has_rounded_weights(result, request)
-  claim comes_from(result, unrounded, readings, request, roles, decimals)
+  claim if succeeds {
+    rules.answers(result, readings, request) and rules.has_rounded_weights(result, request)
+  }
+
+  claim if succeeds {
+    comes_from(result, unrounded, readings, request, roles, decimals)
+  }
+
+  claim if fails problem {
+    problem == :too_many_weights and rules.may_be_too_large(request, roles.size)
+  }
 
   :met(exact) | :shortfall(exact) | :capped(exact) = unrounded
   var found = round_selection(readings, request, roles, decimals, exact)
@@ -185,32 +208,45 @@ fn with_further(
   request: Request,
   roles: [Role],
   decimals: Decimals,
-  take first: Selection,
-) -> Selection {
+  first: Selection,
+) -> Selection fails RequestError {
   proved require is_asked(readings, request, roles) and rules.is_sound(first, readings, request)
   proved require every column in first.omitted {
     are_typable(column.index, first.chosen, column.weights, roles, request.max_weight, decimals)
   }
 
   claim never panics
-  claim rules.is_sound(result, readings, request)
-  claim every index in first.chosen { result.chosen.has(index) }
-  claim every column in result.omitted {
-    are_typable(column.index, result.chosen, column.weights, roles, request.max_weight, decimals)
+  claim if succeeds {
+    rules.is_sound(result, readings, request)
+      and (every index in first.chosen { result.chosen.has(index) })
+      and every column in result.omitted {
+        are_typable(
+          column.index, result.chosen, column.weights, roles, request.max_weight, decimals,
+        )
+      }
   }
 
   // Only a cap can stop it short.
-  claim rules.meets(result, request.tolerance)
-    or rules.has_run_out(result, request.barred)
-    or not rules.is_within_cap(result.total, request)
+  claim if succeeds {
+    rules.has_run_out(result, request.barred)
+      or not rules.is_within_cap(result.total, request)
+      or every column in result.omitted {
+        column.error <= request.tolerance or copies.is_among(readings, column.index, result.chosen)
+      }
+  }
 
   // A further column is one that missed the tolerance once it was rounded, unless a barred one did.
   claim every column in first.omitted {
-    if result.chosen.has(column.index) and column.error <= request.tolerance {
+    if succeeds and result.chosen.has(column.index) and column.error <= request.tolerance {
       any other in first.omitted {
         roles[other.index] is :barred and not (other.error <= request.tolerance)
       }
     }
+  }
+
+  claim if succeeds { not outgrows(result.chosen.size, first) }
+  claim if fails problem {
+    problem == :too_many_weights and rules.may_be_too_large(request, roles.size)
   }
 
   var further = Search.new(readings, search.with_picked(roles, first.chosen), request.cap)
@@ -315,6 +351,10 @@ fn with_further(
     }
   }
 
+  // Only the end can tell, since the weights get fewer again once half of the columns are kept.
+  // Until here, a formula has had at most one for each reading.
+  count = count_chosen(further.roles)
+  if count > first.chosen.size and is_too_large(count, roles.size) { fail :too_many_weights }
   measure(readings, request, roles, decimals, further, formulas)
 }
 

@@ -32,6 +32,13 @@ internal spec fn is_too_large(chosen: Int, total: Int) -> Bool {
   chosen * (total - chosen) > 100_000_000
 }
 
+// The request has decimals, and its cap allows an answer that's too large.
+internal spec fn may_be_too_large(request: Request, total: Int) -> Bool {
+  request.decimals is not none and any chosen in 0..=total {
+    is_within_cap(chosen, request) and is_too_large(chosen, total)
+  }
+}
+
 internal spec fn are_valid(required: [Int], barred: [Int], total: Int) -> Bool {
   (every index in required { 0 <= index < total })
     and every index in barred { 0 <= index < total and not required.has(index) }
@@ -47,6 +54,7 @@ internal spec fn is_fault_of(problem: RequestError, request: Request, total: Int
     :cap_too_low(least) =>
       least == distinct(request.required, total) and not is_within_cap(least, request)
     :bad_decimals => not has_valid_decimals(request)
+    :too_many_weights => may_be_too_large(request, total)
     :held_back_mismatch(_) | :decimals_for_both => false
   }
 }

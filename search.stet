@@ -2,7 +2,7 @@
 
 import ./copies
 import ./factoring { Factoring }
-import ./request { Request, Role, count_chosen }
+import ./request { Request, RequestError, Role, count_chosen }
 import ./rounded
 import ./rounding { Decimals }
 import ./rules
@@ -24,20 +24,28 @@ type Exchange { outgoing: Int, incoming: Int }
 // If it's capped, an error is over the tolerance too, but the cap had no room for those left.
 pub type Outcome<T: Owned> = met(T) | shortfall(T) | capped(T)
 
-internal fn choose(readings: Table, request: Request, roles: [Role]) -> Outcome<Selection> {
+internal fn choose(readings: Table, request: Request, roles: [Role]) -> Outcome<Selection>
+    fails RequestError {
   proved require roles.size == readings.columns.size and rules.is_valid(request, roles.size)
   proved require rules.marks(roles, request.required, request.barred)
 
-  claim rules.answers(result, readings, request) and rules.has_rounded_weights(result, request)
+  claim if succeeds {
+    rules.answers(result, readings, request) and rules.has_rounded_weights(result, request)
+  }
+
+  claim if fails problem {
+    problem == :too_many_weights and rules.may_be_too_large(request, roles.size)
+  }
 
   // It's the answer of the highest cap, up to the caller's, that has room for every swap.
   spec most = request.most(roles.size)
   claim every lower in count_chosen(roles)..=most {
-    if attempt(readings, request.with_cap(lower), roles) is some(outcome)
+    if attempt(readings, request.with_cap(lower), roles) returns tried
+        and tried is some(outcome)
         and every higher in (lower + 1)..=most {
-          attempt(readings, request.with_cap(higher), roles) is none
+          pick_and_swap(readings, request.with_cap(higher), roles) is none
         } {
-      identical(result, outcome)
+      succeeds and identical(result, outcome)
     }
   }
 
@@ -45,7 +53,7 @@ internal fn choose(readings: Table, request: Request, roles: [Role]) -> Outcome<
   loop {
     invariant count_chosen(roles) <= cap <= most and (cap == most or most < roles.size)
     invariant every higher in (cap + 1)..=most {
-      attempt(readings, request.with_cap(higher), roles) is none
+      pick_and_swap(readings, request.with_cap(higher), roles) is none
     }
 
     decreases cap
@@ -56,22 +64,28 @@ internal fn choose(readings: Table, request: Request, roles: [Role]) -> Outcome<
 }
 
 // Returns none if a swap would keep both its columns, and the cap has no room for that.
-internal fn attempt(readings: Table, request: Request, roles: [Role]) -> Outcome<Selection>? {
+internal fn attempt(readings: Table, request: Request, roles: [Role]) -> Outcome<Selection>?
+    fails RequestError {
   proved require roles.size == readings.columns.size and rules.is_valid(request, roles.size)
   proved require rules.marks(roles, request.required, request.barred)
 
   claim never panics
-  claim if result is some(outcome) {
-    rules.answers(outcome, readings, request)
-  } else {
-    count_chosen(roles) < request.most(roles.size) < roles.size
+  claim (succeeds and result is none) == (pick_and_swap(readings, request, roles) is none)
+  claim if succeeds and result is some(outcome) {
+    rules.answers(outcome, readings, request) and rules.has_rounded_weights(outcome, request)
   }
 
-  claim if result is some(outcome) { rules.has_rounded_weights(outcome, request) }
+  claim if fails problem {
+    problem == :too_many_weights and rules.may_be_too_large(request, roles.size)
+  }
 
   // Without decimals, the search's answer is untouched. With them, it's only rounded.
-  claim if request.decimals is none { identical(result, pick_and_swap(readings, request, roles)) }
-  claim if request.decimals is some(decimals)
+  claim if request.decimals is none {
+    succeeds and identical(result, pick_and_swap(readings, request, roles))
+  }
+
+  claim if succeeds
+      and request.decimals is some(decimals)
       and pick_and_swap(readings, request, roles) is some(unrounded) {
     result is some(outcome)
       and rounded.comes_from(outcome, unrounded, readings, request, roles, decimals)
@@ -83,7 +97,7 @@ internal fn attempt(readings: Table, request: Request, roles: [Role]) -> Outcome
 }
 
 // Makes the attempt with weights that aren't rounded, whatever the request's decimals.
-fn pick_and_swap(readings: Table, request: Request, roles: [Role]) -> Outcome<Selection>? {
+internal fn pick_and_swap(readings: Table, request: Request, roles: [Role]) -> Outcome<Selection>? {
   proved require roles.size == readings.columns.size and rules.is_valid(request, roles.size)
   proved require rules.marks(roles, request.required, request.barred)
 

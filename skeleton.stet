@@ -78,18 +78,20 @@ internal fn choose(
   proved require column_roles.size == readings.columns.size and row_roles.size == readings.row_count
   proved require rules.is_valid(request, column_roles.size)
     and rules.marks(column_roles, request.required, request.barred)
+    and request.decimals is none
 
-  claim answers(result, readings, request, row_roles)
+  claim succeeds and answers(result, readings, request, row_roles)
 
   // If the columns that I'd get alone meet the tolerance with their few rows, they're the answer.
   claim if search.choose(readings, request, column_roles) is :met(alone)
       and Skeleton.with_few_rows(readings, alone, request, row_roles).meets(request.tolerance) {
-    result is :met(found)
+    succeeds
+      and result is :met(found)
       and identical(found, Skeleton.with_few_rows(readings, alone, request, row_roles))
   }
 
   claim if search.choose(readings, request, column_roles) is :shortfall(alone) {
-    result is :met(found) | :shortfall(found) and identical(found.columns, alone)
+    succeeds and result is :met(found) | :shortfall(found) and identical(found.columns, alone)
   }
 
   // Each attempt is on the caller's own table and limits, but for the cap.
@@ -123,21 +125,24 @@ fn attempt(
   proved require column_roles.size == readings.columns.size and row_roles.size == readings.row_count
   proved require rules.is_valid(request, column_roles.size)
     and rules.marks(column_roles, request.required, request.barred)
+    and request.decimals is none
 
-  claim if result is some(outcome) {
-    answers(outcome, readings, request, row_roles)
-  } else {
-    count_chosen(column_roles) < request.most(column_roles.size) < column_roles.size
-  }
+  claim succeeds
+    and if result is some(outcome) {
+      answers(outcome, readings, request, row_roles)
+    } else {
+      count_chosen(column_roles) < request.most(column_roles.size) < column_roles.size
+    }
 
   claim if search.choose(readings, request, column_roles) is :met(alone)
       and Skeleton.with_few_rows(readings, alone, request, row_roles).meets(request.tolerance) {
-    result is some(:met(found))
+    succeeds
+      and result is some(:met(found))
       and identical(found, Skeleton.with_few_rows(readings, alone, request, row_roles))
   }
 
   claim if search.choose(readings, request, column_roles) is :shortfall(alone) {
-    result is some(:met(found) | :shortfall(found)) and identical(found.columns, alone)
+    succeeds and result is some(:met(found) | :shortfall(found)) and identical(found.columns, alone)
   }
 
   // No column is picked once a measured skeleton will do.

@@ -30,7 +30,7 @@ pub type Fit = trade_offs.Fit
 pub fn choose_columns(readings: Table, request: Request) -> Outcome<Selection> fails RequestError {
   claim terminates
   claim never panics
-  claim fails == not rules.is_valid(request, readings.columns.size)
+  claim (succeeds or fails :too_many_weights) == rules.is_valid(request, readings.columns.size)
   claim if fails problem { rules.is_fault_of(problem, request, readings.columns.size) }
   claim if succeeds { rules.answers(result, readings, request) }
   claim if succeeds { rules.has_rounded_weights(result, request) }
@@ -47,7 +47,7 @@ pub fn choose_columns(readings: Table, request: Request) -> Outcome<Selection> f
 pub fn choose_rows(readings: Table, request: Request) -> Outcome<Selection> fails RequestError {
   claim terminates
   claim never panics
-  claim fails == not rules.is_valid(request, readings.row_count)
+  claim (succeeds or fails :too_many_weights) == rules.is_valid(request, readings.row_count)
   claim if fails problem { rules.is_fault_of(problem, request, readings.row_count) }
   claim if succeeds { rules.answers(result, readings.transposed(), request) }
   claim if succeeds {
@@ -71,7 +71,8 @@ pub fn column_trade_offs(
 
   claim terminates
   claim never panics
-  claim fails == (not rules.is_valid(request, total) or is_mismatched)
+  claim (succeeds or fails :too_many_weights)
+    == (rules.is_valid(request, total) and not is_mismatched)
   claim if fails problem {
     rules.is_fault_of(problem, request, total)
       or (problem == :held_back_mismatch(total) and is_mismatched)
@@ -112,7 +113,8 @@ pub fn row_trade_offs(
 
   claim terminates
   claim never panics
-  claim fails == (not rules.is_valid(request, total) or is_mismatched)
+  claim (succeeds or fails :too_many_weights)
+    == (rules.is_valid(request, total) and not is_mismatched)
   claim if fails problem {
     rules.is_fault_of(problem, request, total)
       or (problem == :held_back_mismatch(total) and is_mismatched)

@@ -578,6 +578,8 @@ test "each refusal says what's wrong" {
   expect "{RequestError.bad_decimals}" == "the number of decimals must be from 0 to 12"
   expect "{RequestError.decimals_for_both}"
     == "weights can't be rounded when rows and columns are chosen together"
+  expect "{RequestError.too_many_weights}"
+    == "rounding would make an answer of over 100 million weights, so give more decimals or a cap"
   expect "{RebuildError.wrong_count(1)}" == "expected 1 value to rebuild from"
   expect "{RebuildError.not_finite(0)}" == "value 0 isn't finite"
 }

@@ -1,6 +1,7 @@
 // What each cap would give, from the lowest one up.
 
-import ./request { Request, Role, count_chosen }
+import ./request { Request, RequestError, Role, count_chosen }
+import ./rounded
 import ./rules
 import ./search { Outcome }
 import ./selection { Selection }
@@ -59,23 +60,30 @@ internal fn list(
   request: Request,
   roles: [Role],
   held_back: read Table?,
-) -> List<TradeOff> {
+) -> List<TradeOff> fails RequestError {
   proved require roles.size == readings.columns.size and rules.is_valid(request, roles.size)
   proved require rules.marks(roles, request.required, request.barred)
   proved require if held_back is some(later) { later.columns.size == roles.size }
 
   claim never panics
-  claim covers(result, count_chosen(roles), request)
-  claim every entry in result {
-    entry.describes(
-      search.choose(readings, request.with_cap(entry.cap), roles),
-      request.tolerance,
-      held_back,
-    )
+  claim if succeeds { covers(result, count_chosen(roles), request) }
+  claim if succeeds {
+    every entry in result {
+      entry.describes(
+        search.choose(readings, request.with_cap(entry.cap), roles),
+        request.tolerance,
+        held_back,
+      )
+    }
+  }
+
+  claim if fails problem {
+    problem == :too_many_weights and rules.may_be_too_large(request, roles.size)
   }
 
   least = count_chosen(roles)
   most = min(request.most(roles.size), roles.size)
+  unrounded_size = size_before_rounding(readings, request, roles)
   var entries = List<TradeOff>()
 
   // The highest cap so far that had room for every swap.
@@ -101,7 +109,7 @@ internal fn list(
     }
 
     invariant every higher in (source + 1)..cap {
-      search.attempt(readings, request.with_cap(higher), roles) is none
+      search.pick_and_swap(readings, request.with_cap(higher), roles) is none
     }
 
     entry = if search.attempt(readings, request.with_cap(cap), roles) is some(outcome) {
@@ -124,9 +132,31 @@ internal fn list(
 
     entries.push(entry)
     if entry.outcome is not :capped { break }
+
+    // From here on, a higher cap only keeps more for the sake of rounding, and it could take hours
+    // to come to one that's refused. So the two that can have the most weights are tried first.
+    if cap == unrounded_size {
+      for higher in [min(most, roles.size / 2), most] {
+        if higher > cap { _ = search.choose(readings, request.with_cap(higher), roles) }
+      }
+    }
   }
 
   entries
+}
+
+// Returns how many columns are chosen without decimals, unless no cap could be refused for its
+// size.
+fn size_before_rounding(readings: Table, request: Request, roles: [Role]) -> Size? {
+  proved require roles.size == readings.columns.size and rules.is_valid(request, roles.size)
+  proved require rules.marks(roles, request.required, request.barred)
+
+  heaviest = min(request.most(roles.size), roles.size / 2)
+  if request.decimals is none or not rounded.is_too_large(heaviest, roles.size) { return none }
+
+  :met(found) | :shortfall(found) | :capped(found) =
+    search.choose(readings, Request { ..request, decimals: none }, roles)
+  found.chosen.size
 }
 
 fn TradeOff.of(
