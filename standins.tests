@@ -1378,3 +1378,14 @@ test "a cap that the answer fits within changes nothing, where many weights are 
     expect_fits_its_cap(sources + halves, request)
   }
 }
+
+test "a microsecond clock doesn't hide what another reading adds" {
+  is_clock_first = each(true, false)
+  lists = [0.0, 8.0, 4.0].map(value => {
+    if is_clock_first { [1.7e15, value].list() } else { [value, 1.7e15].list() }
+  })
+
+  :met(found) = choose_lists(lists, Request { tolerance: 1.0, barred: [2] }) else panic("not met")
+  expect found.chosen == [0, 1] and rounded(found.omitted[0].weights) == [0.5, 0.5]
+  expect choose_both(Table.from_rows(lists), Request { tolerance: 1.0 }, [], [2]) is :met(_)
+}

@@ -3,9 +3,29 @@
 import standins { Request, Table }
 import ./support/sensors { check, record, with_clock }
 
+const microseconds = 1e6
 const nanoseconds = 1e9
 
+fn check_rows(readings: Table) {
+  for cap in [none, Int(40)] {
+    check(
+      standins.choose_rows(readings, Request { tolerance: 1.0, cap }) is :met(found)
+        and found.chosen.size <= 30,
+      "few rows are kept beside a microsecond clock",
+    )
+  }
+
+  check(
+    standins.choose_both(readings, Request { tolerance: 2.0 }) is :met(both)
+      and both.rows.chosen.size <= 30
+      and both.columns.chosen.size <= 30,
+    "so are few rows and columns together",
+  )
+}
+
 fn main() {
+  check_rows(Table.from_rows(with_clock(record(10_000, 50), microseconds)))
+
   twice = Table.from_rows(with_clock(with_clock(record(10_000, 500), nanoseconds), nanoseconds))
   check(
     standins.choose_columns(twice, Request { tolerance: 1.0, barred: [501] }) is :met(found)
