@@ -1,4 +1,5 @@
 import math
+import random
 import ./plain
 
 fn factor(columns: List<List<F64>>, basis: [Int]) -> Factoring {
@@ -109,4 +110,45 @@ test "expanding values is the same as applying each column's weights to them" (s
 
 test "the volume is that of the columns in their own units" {
   expect factor([[8.0, 0.0, 0.0], [5.0, 0.0, 4.0]], [1, 0]).log_volume().is_near(5.0, 1e-14)
+}
+
+// In seconds, the clocks are small enough for the plain way to say what's right.
+test "clocks in microseconds neither hide what a column adds nor make a repeat add" (seed: Int) {
+  var rng = random.new(seed)
+  places = List.filled_by(each(1, 2, 3), _ => rng.below(9))
+  sensors = plain.mixtures(seed, 8, 12, 4, 0.0).map(column => column.map(value => 3.0 * value))
+  seconds = plain.with_clocks(sensors, places, 1.0)
+  var factoring = factor(plain.with_clocks(sensors, places, 1e6), [])
+  for _ in 0..20 {
+    lengths =
+      plain.errors(seconds, factoring.basis).map(error => error * F64(8 + places.size).sqrt())
+    spare = List.filled_by(12, index => index).filter(index => not factoring.basis.has(index))
+    for index in spare {
+      if lengths[index] > 1.0 { expect factoring.adds_something(index) }
+      if lengths[index] < 1e-4 and places.size == 1 { expect not factoring.adds_something(index) }
+    }
+
+    // The clock and four signals take five columns.
+    if factoring.basis.size == 5 or (factoring.basis.size > 0 and rng.chance(0.3)) {
+      factoring.remove(factoring.basis[rng.below(factoring.basis.size)])
+    } else if factoring.best(spare) is some(index) {
+      expect factoring.add(index)
+    }
+  }
+}
+
+test "a clock in microseconds doesn't make errors or helpers tie" (seed: Int) {
+  sensors = plain.mixtures(seed, 4, 10, 4, 0.0).map(column => column.map(value => 3.0 * value))
+  places: List<Int> = [each(0, 4)]
+  seconds = plain.with_clocks(sensors, places, 1.0)
+  factoring = factor(plain.with_clocks(sensors, places, 1e6), [9])
+  others = List.filled_by(8, index => index)
+
+  errors = plain.errors(seconds, [9])
+  worst = factoring.worst(others) else panic("none is the worst")
+  expect others.all(other => errors[other] < errors[worst] + 0.1)
+
+  left = others.map(helper => plain.errors(seconds, [9, helper])[8])
+  helper = factoring.best_helper(8, others) else panic("none helps")
+  expect left.all(other => left[helper] < other + 0.5)
 }

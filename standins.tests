@@ -1389,3 +1389,19 @@ test "a microsecond clock doesn't hide what another reading adds" {
   expect found.chosen == [0, 1] and rounded(found.omitted[0].weights) == [0.5, 0.5]
   expect choose_both(Table.from_rows(lists), Request { tolerance: 1.0 }, [], [2]) is :met(_)
 }
+
+test "beside microsecond clocks, each call needs about a row for each signal" (seed: Int) {
+  var rng = random.new(seed)
+  signals = rng.between(1, 5)
+  sensors = plain.mixtures(seed, 12, 60, signals, 0.01).map(row => row.map(value => 5.0 * value))
+  places = List.filled_by(each(1, 2), _ => rng.below(13))
+  readings = Table.from_rows(plain.with_clocks(sensors, places, 1e6))
+  barred = List.filled_by(each(0, 20), _ => rng.below(60))
+  request = Request { tolerance: 2.0, barred }
+  enough = signals + 1 + places.size
+
+  expect choose_rows(readings, request) is :met(found) and found.chosen.size <= enough
+  expect row_trade_offs(readings, request).size <= enough + 1
+  expect choose_both(readings, Request { tolerance: 2.0 }, [], barred) is :met(both)
+    and both.rows.chosen.size <= enough
+}
