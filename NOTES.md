@@ -62,6 +62,8 @@ None.
 - An index may be named twice in `required` or in `barred`.
 - A chosen column that only repeats other chosen ones, to within rounding, gets weights of 0. That
   may be a required one, and the ones that it repeats may have been picked later.
+- A reading that's far larger than the rest, such as a microsecond clock, doesn't hide what they add,
+  down to about its own last bit. README.md gives the limits.
 - A tolerance that's finer than rounding, such as 0, is met by choosing the columns that miss it.
 - An error is infinite if rebuilding that column overflows.
 - If the few rows of `choose_both` miss the tolerance, it tries again with up to one row for each

@@ -64,7 +64,7 @@ you under the cap while you still miss:
 - Where rounding hides the gain from a swap, both its columns are kept. With no room for that, you get
   the answer for a cap one lower, and the same may go for that one. A pair of nanosecond clocks among
   500 sensors brought a cap of 40 down to 2, in 5 s, since each lower cap is a search of its own.
-  Barring one of such a pair avoids that.
+  Subtract the start time from each clock to avoid that.
 
 ## Reading the trade-off list
 
@@ -144,6 +144,19 @@ two, and its list in ten, within 300 MB. An answer that's right at the limit tak
 On 10,000 rows of 500 columns, those calls took from 0.2 to 4 s. It's slower if rounding puts barred
 indexes out of reach, since every allowed one is then tried at each pick: up to 50 s for columns, and
 3 minutes for rows. A cap cuts that short too.
+
+## Clocks
+
+**Subtract the start time from a raw clock.** A float has about 16 digits, and a clock that counts from
+1970 uses them up. Rebuilding a row works out its clock too, and can't do better than the last digit:
+
+| A raw clock in | Is rebuilt to about | Beside it, rows count as repeats if they differ by under |
+|-|-|-|
+| microseconds | 0.5, or more where weights are large | 0.2, or a few units if there are several such clocks |
+| nanoseconds | 500 | 200 |
+
+So a tolerance of 1 works beside a microsecond clock. A nanosecond clock is too coarse for that:
+`choose_rows` and `choose_both` then keep nearly every row, or fall short if one is barred.
 
 ## Calls
 
@@ -285,7 +298,7 @@ and exact sums:
 - That the root mean square is worked out correctly, and that a skeleton's errors are that of each
   column's misses.
 - That the estimates and the weights are those of least squares on all the chosen columns, and that
-  "adds anything" tells a real difference from rounding.
+  "adds anything" tells a real difference from rounding, beside microsecond clocks too.
 - That the estimate of how much one column helps another is right, and that a tie between helpers,
   or between barred columns, goes to the lowest index.
 - That the whole search chooses what a plain one does, with and without swaps. That covers which swap

@@ -14,8 +14,16 @@ const rounding = 8.0 * F64.epsilon()
 // adds. Any weight that's well over 1 shows the way to a better basis.
 const large_weight = 2.0
 
-// A column is stored divided by 2^exponent, and its two lengths are in those units too.
-type Column { values: List<F64>, exponent: Int, length: F64, leftover: F64 }
+// A table is uneven if all of one row is under this fraction of its largest reading, as a sensor is
+// beside a raw clock. A column's length then says little about the rounding in the rest of it.
+const uneven = 1e-8
+
+// A leftover that's under this fraction of a column's length is lost in rounding what's rebuilt.
+const grain = F64.epsilon() / 2.0
+
+// A column is stored divided by 2^exponent, and its two lengths are in those units too. `noise`
+// adds up the squares of how far each step so far may have moved its leftover.
+type Column { values: List<F64>, exponent: Int, length: F64, leftover: F64, noise: F64 = 0.0 }
 
 // Where a value may lie, given rounding. Two values tie unless one's bounds are wholly above the
 // other's.
@@ -31,6 +39,7 @@ type Helper { index: Int, left: Bounds }
 
 internal type Factoring {
   row_count: Size,
+  is_uneven: Bool,
   columns: List<Column>,
   internal readonly basis: List<Int>,
 }
@@ -56,7 +65,16 @@ internal fn Factoring.new(readings: Table) -> Factoring {
     Column { values, exponent, length, leftover: length }
   })
 
-  Factoring { row_count: readings.row_count, columns, basis: [] }
+  Factoring { row_count: readings.row_count, is_uneven: is_uneven(readings), columns, basis: [] }
+}
+
+fn is_uneven(readings: Table) -> Bool {
+  claim never panics
+
+  var sizes = List.filled(readings.row_count, 0.0)
+  for column in readings.columns { vectors.raise_to_sizes(edit sizes, column) }
+  largest = sizes.max() else 0.0
+  sizes.any(size => 0.0 < size < uneven * largest)
 }
 
 // Returns the root mean square of what the basis can't rebuild of a column. Apart from rounding,
@@ -136,9 +154,24 @@ internal fn Factoring.adds_something(self, index: Int) -> Bool {
   column = @columns[index]
   if column.leftover == 0.0 or @basis.has(index) { return false }
 
-  var terms = column.length
-  for at, weight in @scaled_weights(index) { terms += weight.abs() * @columns[@basis[at]].length }
+  var terms = column.length, noise = column.noise
+  for at, weight in @scaled_weights(index) {
+    source = @columns[@basis[at]]
+    terms += weight.abs() * source.length
+    noise += weight * weight * source.noise
+  }
+
   column.leftover > rounding * F64(@basis.size + 1).sqrt() * terms
+    or (@is_uneven and column.leftover > max(noise.sqrt(), grain * column.length))
+}
+
+// Returns how far rounding may have moved a column's leftover.
+fn Factoring.doubt(self, column: Column) -> F64 {
+  if @is_uneven {
+    column.noise.sqrt() + rounding * column.leftover
+  } else {
+    rounding * column.length
+  }
 }
 
 // Puts a column in the basis by a Householder reflection. One that adds nothing is left out, since
@@ -157,9 +190,22 @@ internal fn Factoring.add(edit self, index: Int) -> Bool {
   rank = @basis.size
   edit pivot = @columns[index]
   var mirror = copy pivot.values[rank..]
+
+  // With the largest value on top, its rounding stays there, and out of the leftovers.
+  top = if @is_uneven { mirror.find_max_by(value => value.abs()) else 0 } else { 0 }
+  mirror.swap(0, top)
   diagonal = -pivot.leftover.copysign(mirror[0])
   mirror[0] -= diagonal
   factor = 1.0 / (diagonal * mirror[0])
+
+  // The rounding that's left comes from the multiple of the mirror that's added below the top.
+  below = vectors.length(mirror[1..])
+  step = F64.epsilon() * vectors.roundings_along(mirror)
+  pivot.noise += (step * below).powi(2)
+
+  // If that value is all of the length, the reflection only turns each column's top value round.
+  // Adding twice its opposite would blur the last bits, which a clock's weight needs.
+  is_steep = @is_uneven and below < uneven * pivot.leftover
 
   pivot.values[rank..].fill(0.0)
   pivot.values[rank] = diagonal
@@ -171,11 +217,18 @@ internal fn Factoring.add(edit self, index: Int) -> Bool {
     if column.leftover == 0.0 { continue }
 
     edit rest = column.values[rank..]
+    rest.swap(0, top)
     along = factor * vectors.dot(mirror, rest)
-    vectors.add_multiple(edit rest, along, mirror)
+    if is_steep {
+      rest[0] = vectors.dot(mirror[1..], rest[1..]) / diagonal - rest[0]
+      vectors.add_multiple(edit rest[1..], along, mirror[1..])
+    } else {
+      vectors.add_multiple(edit rest, along, mirror)
+    }
 
     // Subtracting a square from the old length would be quicker, but loses the small lengths.
     column.leftover = vectors.length(rest[1..])
+    column.noise += (step * along * below).powi(2) + (rounding * column.leftover).powi(2)
   }
 
   @basis.push(index)
@@ -208,7 +261,7 @@ internal fn Factoring.error_bounds(self, index: Int) -> Bounds {
   claim not (result.low > result.high)
 
   column = @columns[index]
-  doubt = (rounding * column.length / F64(@row_count).sqrt()).ldexp(column.exponent)
+  doubt = (@doubt(column) / F64(@row_count).sqrt()).ldexp(column.exponent)
   Bounds.around(@estimate(index), doubt)
 }
 
@@ -250,9 +303,7 @@ internal fn Factoring.leftover_with(
 
   column = @columns[target]
   source = @columns[helper]
-  if source.leftover == 0.0 {
-    return Bounds.around(column.leftover, rounding * column.length)
-  }
+  if source.leftover == 0.0 { return Bounds.around(column.leftover, @doubt(column)) }
 
   rank = @basis.size
   along = vectors.dot(column.values[rank..], source.values[rank..]) / source.leftover
@@ -269,7 +320,7 @@ internal fn Factoring.leftover_with(
     vectors.length(rest)
   }
 
-  Bounds.around(leftover, rounding * (column.length + weight.abs() * source.length))
+  Bounds.around(leftover, @doubt(column) + weight.abs() * @doubt(source))
 }
 
 // Returns what's left of `target` by rounded weights on the basis and on a helper, given its scaled
@@ -374,6 +425,7 @@ fn Column.push(edit self, value: F64) {
       for edit earlier in @values { earlier = earlier.ldexp(shift) }
       @length = @length.ldexp(shift)
       @leftover = @leftover.ldexp(shift)
+      @noise = @noise.ldexp(2 * shift)
       @exponent = own
     }
   }
@@ -398,6 +450,9 @@ fn Factoring.rotate(edit self, at: Int, lower: Int) {
     (a, b) = (column.values[at], column.values[lower])
     column.values[at] = cos * a + sin * b
     column.values[lower] = cos * b - sin * a
+
+    // Rounding shows only as far as the two terms cancel.
+    column.noise += (rounding * min((cos * b).abs(), (sin * a).abs())).powi(2)
   }
 
   @columns[pivot].values[lower] = 0.0

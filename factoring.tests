@@ -58,9 +58,45 @@ test "a faint but real difference adds something" {
 }
 
 test "a few roundings add nothing, and a few dozen do" {
-  factoring = factor([[1.0, 0.0], [1.0, 10.0 * F64.epsilon()], [1.0, 50.0 * F64.epsilon()]], [0])
+  columns = [0.0, 10.0, 50.0].map(
+    count => [1.0 + count * F64.epsilon(), 1.0 - count * F64.epsilon()].list()
+  )
+  factoring = factor(columns, [0])
   expect not factoring.adds_something(1)
   expect factoring.adds_something(2)
+}
+
+test "a small reading adds something, unless it's below the last bit of a large one" {
+  factoring = factor([0.0, 0.01, 0.25].map(value => [value, 1.7e15].list()), [0])
+  expect not factoring.adds_something(1)
+  expect factoring.adds_something(2)
+}
+
+test "mixtures add nothing once their signals are spanned, however uneven the rows" (seed: Int) {
+  var rng = random.new(seed)
+  for _ in 0..10 {
+    rows = [3, 8, 40, 600][rng.below(4)]
+    signals = rng.between(1, min(rows, 7))
+    (large, small) = (rng.float(), rng.float())
+    scales = List.filled_by(Size(rows), _ => {
+      if rng.chance(large) {
+        1.0
+      } else if rng.chance(small) {
+        1e-14
+      } else {
+        (0.1).powi(rng.below(14))
+      }
+    })
+
+    columns = plain.mixtures(rng.below(1_000_000), Size(rows), 12, Size(signals), 0.0)
+      .map(column => List.filled_by(column.size, row => column[row] * scales[row]))
+    var factoring = factor(columns, [])
+    for _ in 0..30 {
+      factoring.cover(List.filled_by(12, index => index))
+      expect factoring.basis.size <= signals
+      factoring.remove(factoring.basis[rng.below(factoring.basis.size)])
+    }
+  }
 }
 
 test "adding and removing columns in any order keeps to least squares" (
@@ -119,13 +155,16 @@ test "clocks in microseconds neither hide what a column adds nor make a repeat a
   sensors = plain.mixtures(seed, 8, 12, 4, 0.0).map(column => column.map(value => 3.0 * value))
   seconds = plain.with_clocks(sensors, places, 1.0)
   var factoring = factor(plain.with_clocks(sensors, places, 1e6), [])
+
+  // Each further clock leaves its rounding among the sensors.
+  visible = if places.size == 1 { 1.0 } else { 4.0 * F64(places.size) }
   for _ in 0..20 {
     lengths =
       plain.errors(seconds, factoring.basis).map(error => error * F64(8 + places.size).sqrt())
     spare = List.filled_by(12, index => index).filter(index => not factoring.basis.has(index))
     for index in spare {
-      if lengths[index] > 1.0 { expect factoring.adds_something(index) }
-      if lengths[index] < 1e-4 and places.size == 1 { expect not factoring.adds_something(index) }
+      if lengths[index] > visible { expect factoring.adds_something(index) }
+      if lengths[index] < 1e-4 { expect not factoring.adds_something(index) }
     }
 
     // The clock and four signals take five columns.

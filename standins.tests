@@ -952,6 +952,14 @@ test "barring one of a pair of clocks lets the cap be used up" {
     and found.chosen.size == 6
 }
 
+test "subtracting the start time from a pair of clocks lets the cap be used up" {
+  elapsed = List.filled_by(40, minute => 6e10 * F64(minute))
+  clocks = [elapsed, elapsed.map(time => time * 1.00001)]
+  readings = Table.from_columns(clocks + plain.mixtures(1, 40, 8, 8, 0.1))
+  expect choose_columns(readings, Request { tolerance: 0.01, cap: 6 }) is :capped(found)
+    and found.chosen.size == 6
+}
+
 // Returns the outcome, the chosen indexes and the others' weights in full.
 fn with_weights(lists: List<List<F64>>, request: Request) -> Text {
   found = selection_of(choose_lists(lists, request))
@@ -1388,6 +1396,11 @@ test "a microsecond clock doesn't hide what another reading adds" {
   :met(found) = choose_lists(lists, Request { tolerance: 1.0, barred: [2] }) else panic("not met")
   expect found.chosen == [0, 1] and rounded(found.omitted[0].weights) == [0.5, 0.5]
   expect choose_both(Table.from_rows(lists), Request { tolerance: 1.0 }, [], [2]) is :met(_)
+}
+
+test "the weight on a row of a clock is as exact as a number can be" {
+  lists = plain.with_clocks(plain.mixtures(1, 3, 50, 3, 0.1), [each(0, 3)], 1e9)
+  expect summary(lists, Request { tolerance: 130.0 }).starts_with("met [49],")
 }
 
 test "beside microsecond clocks, each call needs about a row for each signal" (seed: Int) {

@@ -29,6 +29,19 @@ internal simd fn add_multiple(edit target: [F64], factor: F64, source: [F64]) {
   for i in 0..target.size { target[i] += factor * source[i] }
 }
 
+// Returns how many roundings' worth of error it takes to find a column's part along these values,
+// and to subtract it. That grows with how many of them count, up to the size of a block.
+internal fn roundings_along(values: [F64]) -> F64 {
+  2.0 + min(values.sum(value => value.abs()) / length(values), F64(block_size).sqrt())
+}
+
+// Raises each of `sizes` to the size of the value in its place, if that's larger.
+internal simd fn raise_to_sizes(edit sizes: [F64], values: [F64]) {
+  require sizes.size == values.size
+
+  for i in 0..sizes.size { sizes[i] = max(sizes[i], values[i].abs()) }
+}
+
 // Returns the Euclidean length of values that `normalize` has made safe to square.
 internal fn length(values: [F64]) -> F64 {
   claim if values.is_empty() { result == 0.0 }
