@@ -4,8 +4,14 @@
 import ./selection { measured_error }
 import ./tables { Table }
 
+internal spec fn are_copies(readings: Table, first: Int, second: Int) -> Bool {
+  0 <= first < readings.columns.size
+    and 0 <= second < readings.columns.size
+    and readings.columns[first] == readings.columns[second]
+}
+
 internal spec fn is_among(readings: Table, index: Int, others: [Int]) -> Bool {
-  any other in others { readings.columns.get(other) == readings.columns.get(index) }
+  any other in others { are_copies(readings, other, index) }
 }
 
 fn are_equal(a: [F64], b: [F64]) -> Bool {
@@ -24,11 +30,33 @@ internal fn find(readings: Table, index: Int, others: [Int]) -> Int? {
   claim (result is not none) == is_among(readings, index, others)
   claim if result is some(at) {
     0 <= at < others.size
-      and readings.columns[others[at]] == readings.columns[index]
+      and are_copies(readings, others[at], index)
       and not is_among(readings, index, others[..at])
   }
 
   others.find_where(other => are_equal(readings.columns[other], readings.columns[index]))
+}
+
+// Returns these columns, less those that are copies of one of the others.
+internal fn unlike(readings: Table, indexes: [Int], others: [Int]) -> List<Int> {
+  proved require every index in indexes { 0 <= index < readings.columns.size }
+  proved require every other in others { 0 <= other < readings.columns.size }
+
+  claim never panics
+  claim every index in result { indexes.has(index) and not is_among(readings, index, others) }
+  claim every index in indexes { result.has(index) or is_among(readings, index, others) }
+
+  var unmatched = List<Int>()
+  for at, index in indexes {
+    invariant every done in unmatched { indexes.has(done) and not is_among(readings, done, others) }
+    invariant every done in indexes[..at] {
+      unmatched.has(done) or is_among(readings, done, others)
+    }
+
+    if find(readings, index, others) is none { unmatched.push(index) }
+  }
+
+  unmatched
 }
 
 // Returns a weight of 1 on the first source that has the same readings, and 0 on the rest.
@@ -41,36 +69,60 @@ internal fn exact_weights(readings: Table, index: Int, sources: [Int]) -> List<F
   claim if result is some(weights) {
     weights.size == sources.size
       and (every weight in weights { identical(weight, 0.0) or identical(weight, 1.0) })
-      and measured_error(readings, index, sources, weights) == 0.0
+      and identical(measured_error(readings, index, sources, weights), 0.0)
   }
 
   at = try find(readings, index, sources)
   var weights = List.filled(sources.size, 0.0)
   weights[at] = 1.0
+  proof selection.copy_is_exact(readings, index, sources, weights, at)
   weights
 }
 
 // A set of columns, in which a copy is found quickly however many they are.
 internal type Originals { by_fingerprint: Map<u64, Int> }
 
-internal spec fn Originals.are_among(self, indexes: [Int]) -> Bool {
-  every _, index in @by_fingerprint { indexes.has(index) }
+internal spec fn Originals.has(self, index: Int) -> Bool {
+  any _, other in @by_fingerprint { other == index }
 }
 
 internal fn Originals.of(readings: Table, indexes: [Int]) -> Originals {
+  proved require every index in indexes { 0 <= index < readings.columns.size }
+
+  claim never panics
+  claim every index: Int {
+    if result.has(index) { indexes.has(index) }
+  }
+
   var originals = Originals { by_fingerprint: Map() }
   for index in indexes { originals.add(readings, index) }
   originals
 }
 
 internal fn Originals.add(edit self, readings: Table, index: Int) {
+  proved require 0 <= index < readings.columns.size
+
+  claim never panics
+  claim every other: Int {
+    if @has(other) { other == index or (old self).has(other) }
+  }
+
   _ = @by_fingerprint.get_or_insert(fingerprint(readings.columns[index]), index)
 }
 
 // Returns the first that was added with the same readings as this column.
 internal fn Originals.find(self, readings: Table, index: Int) -> Int? {
+  proved require 0 <= index < readings.columns.size
+  proved require every other: Int {
+    if @has(other) { 0 <= other < readings.columns.size }
+  }
+
+  claim never panics
+  claim if result is some(other) { @has(other) and are_copies(readings, other, index) }
+
   column = readings.columns[index]
   other = try @by_fingerprint.get(fingerprint(column))
+  prove @has(other)
   if readings.columns[other] == column { other } else { none }
 }
 
@@ -92,6 +144,18 @@ internal fn distinct(readings: Table, indexes: [Int]) -> List<Int> {
   claim never panics
   claim result.is_empty() == indexes.is_empty() and every index in result { indexes.has(index) }
 
-  originals = Originals.of(readings, indexes)
-  indexes.filter(index => (originals.find(readings, index) else index) == index)
+  var originals = Originals.of(readings, []), firsts = List<Int>()
+  for at, index in indexes {
+    invariant firsts.is_empty() == (at == 0) and every first in firsts { indexes.has(first) }
+    invariant every other: Int {
+      if originals.has(other) { firsts.has(other) }
+    }
+
+    if originals.find(readings, index) is none {
+      originals.add(readings, index)
+      firsts.push(index)
+    }
+  }
+
+  firsts
 }

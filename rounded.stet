@@ -1,7 +1,7 @@
 // An answer with its weights rounded, and the further columns that it takes if that spoils it.
 
 import ./copies { Originals }
-import ./request { Request, RequestError, Role, count_chosen }
+import ./request { Request, Role, count_chosen }
 import ./rounding { Decimals }
 import ./rules
 import ./search { Outcome, Search }
@@ -15,8 +15,8 @@ const most_weights = 100_000_000
 type Formula { sources: List<Int>, weights: List<F64>, error: F64 }
 
 // If the unrounded answer isn't met, or still meets the tolerance once it's rounded, then it's only
-// rounded. Otherwise it loses none of its columns, and gains others only if it can hold the
-// weights.
+// rounded, and any copy that misses is mended. Otherwise it loses none of its columns, and gains
+// others only if it can hold the weights.
 internal spec fn comes_from(
   outcome: Outcome<Selection>,
   unrounded: Outcome<Selection>,
@@ -29,7 +29,9 @@ internal spec fn comes_from(
   :met(exact) | :shortfall(exact) | :capped(exact) = unrounded
   first = round_selection(readings, request, roles, decimals, exact)
   if unrounded is not :met(_) or rules.meets(first, request.tolerance) {
-    identical(found, first)
+    found.is_mended_from(first, readings) and every at, column in first.omitted {
+      not (column.error <= request.tolerance) or identical(found.omitted[at], column)
+    }
   } else {
     (every index in exact.chosen { found.chosen.has(index) })
       and not outgrows(found.chosen.size, exact)
@@ -49,33 +51,32 @@ internal fn is_too_large(chosen: Size, total: Size) -> Bool {
 }
 
 // Rounds the weights of an answer. That changes its errors, so its outcome is decided afresh.
+// Returns none if further columns would make it too large.
 internal fn answer(
   readings: Table,
   request: Request,
   roles: [Role],
   decimals: Decimals,
   unrounded: Outcome<Selection>,
-) -> Outcome<Selection> fails RequestError {
+) -> Outcome<Selection>? {
   proved require is_asked(readings, request, roles) and request.decimals == decimals
   proved require rules.answers(unrounded, readings, request)
 
   claim never panics
-  claim if succeeds {
-    rules.answers(result, readings, request) and rules.has_rounded_weights(result, request)
+  claim if result is some(outcome) {
+    rules.answers(outcome, readings, request) and rules.has_rounded_weights(outcome, request)
+  } else {
+    rules.may_be_too_large(request, roles.size)
   }
 
-  claim if succeeds {
-    comes_from(result, unrounded, readings, request, roles, decimals)
-  }
-
-  claim if fails problem {
-    problem == :too_many_weights and rules.may_be_too_large(request, roles.size)
+  claim if result is some(outcome) {
+    comes_from(outcome, unrounded, readings, request, roles, decimals)
   }
 
   :met(exact) | :shortfall(exact) | :capped(exact) = unrounded
   var found = round_selection(readings, request, roles, decimals, exact)
   if unrounded is :met(_) and not found.unmet(request.tolerance).is_empty() {
-    found = with_further(readings, request, roles, decimals, found)
+    found = try with_further(readings, request, roles, decimals, found)
   }
 
   found.mend_copies(readings, column => not (column.error <= request.tolerance))
@@ -199,7 +200,8 @@ fn is_limited(roles: [Role], index: Int, source: Int) -> Bool {
 }
 
 // Keeps further columns until none misses, the allowed ones run out or the cap is reached. A copy
-// of a chosen column doesn't count, and is left for the caller to mend.
+// of a chosen column doesn't count, and is left for the caller to mend. Returns none if the answer
+// would be too large.
 //
 // A column that meets the tolerance keeps its weights. Fitting them all again after each pick would
 // round them all differently, so others would miss instead, until nearly every column was kept.
@@ -209,128 +211,86 @@ fn with_further(
   roles: [Role],
   decimals: Decimals,
   first: Selection,
-) -> Selection fails RequestError {
-  proved require is_asked(readings, request, roles) and rules.is_sound(first, readings, request)
+) -> Selection? {
+  proved require is_asked(readings, request, roles) and request.decimals == decimals
+  proved require rules.is_sound(first, readings, request)
   proved require every column in first.omitted {
     are_typable(column.index, first.chosen, column.weights, roles, request.max_weight, decimals)
   }
 
   claim never panics
-  claim if succeeds {
-    rules.is_sound(result, readings, request)
-      and (every index in first.chosen { result.chosen.has(index) })
-      and every column in result.omitted {
-        are_typable(
-          column.index, result.chosen, column.weights, roles, request.max_weight, decimals,
-        )
+  claim if result is some(found) {
+    rules.is_sound(found, readings, request)
+      and (every index in first.chosen { found.chosen.has(index) })
+      and not outgrows(found.chosen.size, first)
+      and every column in found.omitted {
+        are_typable(column.index, found.chosen, column.weights, roles, request.max_weight, decimals)
       }
+  } else {
+    rules.may_be_too_large(request, roles.size)
   }
 
   // Only a cap can stop it short.
-  claim if succeeds {
-    rules.has_run_out(result, request.barred)
-      or not rules.is_within_cap(result.total, request)
-      or every column in result.omitted {
-        column.error <= request.tolerance or copies.is_among(readings, column.index, result.chosen)
+  claim if result is some(found) {
+    rules.has_run_out(found, request.barred)
+      or not rules.is_within_cap(found.total, request)
+      or every column in found.omitted {
+        column.error <= request.tolerance or copies.is_among(readings, column.index, found.chosen)
       }
   }
 
   // A further column is one that missed the tolerance once it was rounded, unless a barred one did.
   claim every column in first.omitted {
-    if succeeds and result.chosen.has(column.index) and column.error <= request.tolerance {
+    if result is some(found)
+        and found.chosen.has(column.index)
+        and column.error <= request.tolerance {
       any other in first.omitted {
         roles[other.index] is :barred and not (other.error <= request.tolerance)
       }
     }
   }
 
-  claim if succeeds { not outgrows(result.chosen.size, first) }
-  claim if fails problem {
-    problem == :too_many_weights and rules.may_be_too_large(request, roles.size)
-  }
-
   var further = Search.new(readings, search.with_picked(roles, first.chosen), request.cap)
   proof search.counts_chosen(further.roles, first.chosen)
 
-  var kept = Originals.of(readings, first.chosen)
-  var formulas = formulas_of(first)
-  unmet = first.unmet(request.tolerance).filter(index => kept.find(readings, index) is none)
+  var kept = Originals.of(readings, first.chosen), formulas = formulas_of(first)
+  unmet = copies.unlike(readings, first.unmet(request.tolerance), first.chosen)
   spec spoiled = unmet
-  spec needs_help = any index in unmet { roles[index] is :barred }
+  barred = search.with_role(unmet, roles, :barred)
+  prove every index in 0..roles.size {
+    unmet.has(index) or is_settled(index, formulas, further.roles, readings, request)
+  }
 
-  var barred = worst_last(unmet.filter(index => roles[index] is :barred), formulas)
-
-  // Asking the search for its room would count all the columns again for each one that misses.
-  var room = further.room()
+  prove if barred.first() is some(index) {
+    any other in first.omitted {
+      other.index == index and not (other.error <= request.tolerance)
+    }
+  }
 
   // With no room at all, a second fit may still meet the tolerance, as it would with no cap. Once
   // it's plain that it won't, the first answer stands.
-  is_full = room == 0
-  if is_full and not barred.is_empty() { return first }
-
-  spares = Originals.of(readings, if barred.is_empty() { [] } else { further.spare() })
-  while room > 0 and barred.last() is some(worst) {
-    invariant room == further.room()
-    invariant extends(further, first, request, roles)
-    invariant are_sound(formulas, further.roles, readings, request, roles, decimals)
-    invariant every index in barred { 0 <= index < roles.size and roles[index] is :barred }
-    invariant every index in 0..roles.size {
-      further.roles[index].is_chosen
-        or not formulas[index].misses(request.tolerance)
-        or if roles[index] is :barred { barred.has(index) } else { unmet.has(index) }
-    }
-
-    invariant needs_help
-      or (barred.is_empty() and every index in 0..roles.size {
-        further.roles[index].is_chosen == first.chosen.has(index)
-      })
-
-    decreases search.spares(further.roles)
-
-    if kept.find(readings, worst) is not none {
-      _ = barred.pop()
-      continue
-    }
-
-    // No other column can help as much as a copy, even if that adds nothing to least squares.
-    helper = spares.find(readings, worst) else further.rounded_helper(worst, decimals) else {
-      further.keep_rest()
-      room = further.room()
-      break
-    }
-
-    adds_something = further.keep(helper)
-    kept.add(readings, helper)
-    room -= 1
-    if not adds_something { continue }
-
-    spec before = formulas
-    for index in barred {
-      invariant are_sound(formulas, further.roles, readings, request, roles, decimals)
-      invariant every other in 0..roles.size {
-        barred.has(other) or identical(formulas[other], before[other])
-      }
-
-      formulas[index].refit(readings, request, roles, decimals, further, index)
-    }
-
-    barred = worst_last(barred.filter(index => formulas[index].misses(request.tolerance)), formulas)
+  is_full = further.room() == 0
+  proof search.spares_are_not_chosen(further.roles)
+  if not barred.is_empty() {
+    if is_full { return first }
+    help(readings, request, roles, decimals, barred, edit further, edit kept, edit formulas)
   }
 
+  // Asking the search for its room would count all the columns again for each one that misses.
+  var room = further.room()
   ranked = unmet.sorted_by(index => -formulas[index].error)
   for done, index in ranked {
-    invariant room == further.room()
-    invariant extends(further, first, request, roles)
+    invariant extends(further, first.chosen, request, roles) and room == further.room()
+    invariant are_chosen(kept, further.roles) and (not is_full or room == 0)
     invariant are_sound(formulas, further.roles, readings, request, roles, decimals)
     invariant further.cap < roles.size
       or not further.roles.has(:spare)
       or every other in 0..roles.size {
-        further.roles[other].is_chosen
-          or not formulas[other].misses(request.tolerance)
+        is_settled(other, formulas, further.roles, readings, request)
           or (further.roles[other] is :spare and ranked[done..].has(other))
       }
 
-    invariant needs_help or every other in 0..roles.size {
+    invariant not barred.is_empty() or every other in 0..roles.size {
       not further.roles[other].is_chosen or first.chosen.has(other) or spoiled.has(other)
     }
 
@@ -354,12 +314,119 @@ fn with_further(
   // Only the end can tell, since the weights get fewer again once half of the columns are kept.
   // Until here, a formula has had at most one for each reading.
   count = count_chosen(further.roles)
-  if count > first.chosen.size and is_too_large(count, roles.size) { fail :too_many_weights }
+  if count > first.chosen.size and is_too_large(count, roles.size) { return none }
   measure(readings, request, roles, decimals, further, formulas)
+}
+
+// Keeps helpers for these barred columns, the worst first, until none of them misses, the allowed
+// ones run out or the cap is reached.
+fn help(
+  readings: Table,
+  request: Request,
+  roles: [Role],
+  decimals: Decimals,
+  barred: [Int],
+  edit further: Search,
+  edit kept: Originals,
+  edit formulas: List<Formula>,
+) {
+  proved require is_asked(readings, request, roles) and extends(further, [], request, roles)
+  proved require are_sound(formulas, further.roles, readings, request, roles, decimals)
+  proved require are_chosen(kept, further.roles)
+  proved require every index in barred { 0 <= index < roles.size and roles[index] is :barred }
+
+  spec start = old further.chosen()
+  claim never panics
+  claim extends(further, start, request, roles) and are_chosen(kept, further.roles)
+  claim are_sound(formulas, further.roles, readings, request, roles, decimals)
+  claim every index in 0..roles.size {
+    barred.has(index) or identical(formulas[index], (old formulas)[index])
+  }
+
+  claim further.cap < roles.size or not further.roles.has(:spare) or every index in barred {
+    is_settled(index, formulas, further.roles, readings, request)
+  }
+
+  spares = Originals.of(readings, further.spare())
+  var waiting = worst_last(barred, formulas), room = further.room()
+  while room > 0 and waiting.last() is some(worst) {
+    invariant extends(further, start, request, roles) and room == further.room()
+    invariant are_chosen(kept, further.roles)
+    invariant are_sound(formulas, further.roles, readings, request, roles, decimals)
+    invariant every index in waiting { barred.has(index) }
+    invariant every index in barred {
+      waiting.has(index) or is_settled(index, formulas, further.roles, readings, request)
+    }
+
+    invariant every index in 0..roles.size {
+      barred.has(index) or identical(formulas[index], (old formulas)[index])
+    }
+
+    decreases (room, waiting.size)
+
+    if kept.find(readings, worst) is not none {
+      _ = waiting.pop()
+      continue
+    }
+
+    // No other column can help as much as a copy, even if that adds nothing to least squares.
+    helper = if spares.find(readings, worst) is some(twin) and further.roles[twin] is :spare {
+      twin
+    } else {
+      further.rounded_helper(worst, decimals) else return further.keep_rest()
+    }
+
+    adds_something = further.keep(helper)
+    kept.add(readings, helper)
+    room -= 1
+    if not adds_something { continue }
+
+    spec before = formulas
+    for index in waiting {
+      invariant are_sound(formulas, further.roles, readings, request, roles, decimals)
+      invariant every other in 0..roles.size {
+        waiting.has(other) or identical(formulas[other], before[other])
+      }
+
+      formulas[index].refit(readings, request, roles, decimals, further, index)
+    }
+
+    waiting =
+      worst_last(waiting.filter(index => formulas[index].misses(request.tolerance)), formulas)
+  }
+
+  proof search.spares_are_not_chosen(further.roles)
+}
+
+// The column is chosen, or its formula meets the tolerance, or it's a copy of a chosen one.
+spec fn is_settled(
+  index: Int,
+  formulas: [Formula],
+  now: [Role],
+  readings: Table,
+  request: Request,
+) -> Bool {
+  0 <= index < min(now.size, formulas.size)
+    and (now[index].is_chosen
+      or not formulas[index].misses(request.tolerance)
+      or any other in 0..now.size {
+        now[other].is_chosen and copies.are_copies(readings, other, index)
+      })
+}
+
+spec fn are_chosen(kept: Originals, now: [Role]) -> Bool {
+  every index: Int {
+    if kept.has(index) { 0 <= index < now.size and now[index].is_chosen }
+  }
 }
 
 // Sorts columns by their errors. Of equal ones, the lowest index comes last.
 fn worst_last(indexes: [Int], formulas: [Formula]) -> List<Int> {
+  proved require every index in indexes { 0 <= index < formulas.size }
+
+  claim never panics
+  claim every index: Int { result.has(index) == indexes.has(index) }
+
   indexes.sorted_by(index => (formulas[index].error, -index))
 }
 
@@ -417,12 +484,12 @@ fn measure(
   Selection.measure(readings, chosen, weights)
 }
 
-// The search has the first columns, and keeps to the request.
-spec fn extends(further: Search, first: Selection, request: Request, roles: [Role]) -> Bool {
+// The search has these columns, and keeps to the request.
+spec fn extends(further: Search, chosen: [Int], request: Request, roles: [Role]) -> Bool {
   search.keeps_limits(roles, further.roles)
     and further.cap == request.most(roles.size)
     and further.room() >= 0
-    and every index in first.chosen { further.roles.get(index) is some(role) and role.is_chosen }
+    and every index in chosen { further.roles.get(index) is some(role) and role.is_chosen }
 }
 
 // Each omitted column's formula has typable weights on chosen columns, and their true error.

@@ -1,5 +1,6 @@
 // The words that the claims are written in. None of this is built.
 
+import ./copies
 import ./request { Request, RequestError, Role }
 import ./rounding
 import ./search { Outcome }
@@ -79,10 +80,8 @@ internal spec fn meets(found: Selection, tolerance: F64) -> Bool {
 
 // No omitted column misses the tolerance if a chosen one has the same readings.
 internal spec fn no_copy_misses(found: Selection, readings: Table, tolerance: F64) -> Bool {
-  found.total == readings.columns.size and every column in found.omitted {
-    every source in found.chosen {
-      column.error <= tolerance or readings.columns[source] != readings.columns[column.index]
-    }
+  every column in found.omitted {
+    column.error <= tolerance or not copies.is_among(readings, column.index, found.chosen)
   }
 }
 

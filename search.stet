@@ -2,7 +2,7 @@
 
 import ./copies
 import ./factoring { Factoring }
-import ./request { Request, RequestError, Role, count_chosen }
+import ./request { Request, Role, count_chosen }
 import ./rounded
 import ./rounding { Decimals }
 import ./rules
@@ -24,28 +24,27 @@ type Exchange { outgoing: Int, incoming: Int }
 // If it's capped, an error is over the tolerance too, but the cap had no room for those left.
 pub type Outcome<T: Owned> = met(T) | shortfall(T) | capped(T)
 
-internal fn choose(readings: Table, request: Request, roles: [Role]) -> Outcome<Selection>
-    fails RequestError {
+// Rounding can keep so many further columns that there are too many weights to give.
+internal type Answer = given(Outcome<Selection>) | too_large
+
+internal fn choose(readings: Table, request: Request, roles: [Role]) -> Answer {
   proved require roles.size == readings.columns.size and rules.is_valid(request, roles.size)
   proved require rules.marks(roles, request.required, request.barred)
 
-  claim if succeeds {
-    rules.answers(result, readings, request) and rules.has_rounded_weights(result, request)
-  }
-
-  claim if fails problem {
-    problem == :too_many_weights and rules.may_be_too_large(request, roles.size)
+  claim if result is :given(outcome) {
+    rules.answers(outcome, readings, request) and rules.has_rounded_weights(outcome, request)
+  } else {
+    rules.may_be_too_large(request, roles.size)
   }
 
   // It's the answer of the highest cap, up to the caller's, that has room for every swap.
   spec most = request.most(roles.size)
   claim every lower in count_chosen(roles)..=most {
-    if attempt(readings, request.with_cap(lower), roles) returns tried
-        and tried is some(outcome)
+    if attempt(readings, request.with_cap(lower), roles) is some(answer)
         and every higher in (lower + 1)..=most {
-          pick_and_swap(readings, request.with_cap(higher), roles) is none
+          attempt(readings, request.with_cap(higher), roles) is none
         } {
-      succeeds and identical(result, outcome)
+      identical(result, answer)
     }
   }
 
@@ -53,51 +52,50 @@ internal fn choose(readings: Table, request: Request, roles: [Role]) -> Outcome<
   loop {
     invariant count_chosen(roles) <= cap <= most and (cap == most or most < roles.size)
     invariant every higher in (cap + 1)..=most {
-      pick_and_swap(readings, request.with_cap(higher), roles) is none
+      attempt(readings, request.with_cap(higher), roles) is none
     }
 
     decreases cap
 
-    if attempt(readings, request.with_cap(cap), roles) is some(outcome) { return outcome }
+    if attempt(readings, request.with_cap(cap), roles) is some(answer) { return answer }
     cap -= 1
   }
 }
 
 // Returns none if a swap would keep both its columns, and the cap has no room for that.
-internal fn attempt(readings: Table, request: Request, roles: [Role]) -> Outcome<Selection>?
-    fails RequestError {
+internal fn attempt(readings: Table, request: Request, roles: [Role]) -> Answer? {
   proved require roles.size == readings.columns.size and rules.is_valid(request, roles.size)
   proved require rules.marks(roles, request.required, request.barred)
 
   claim never panics
-  claim (succeeds and result is none) == (pick_and_swap(readings, request, roles) is none)
-  claim if succeeds and result is some(outcome) {
-    rules.answers(outcome, readings, request) and rules.has_rounded_weights(outcome, request)
+  claim match result {
+    some(:given(outcome)) => rules.answers(outcome, readings, request)
+    some(:too_large) => rules.may_be_too_large(request, roles.size)
+    none => count_chosen(roles) < request.most(roles.size) < roles.size
   }
 
-  claim if fails problem {
-    problem == :too_many_weights and rules.may_be_too_large(request, roles.size)
-  }
+  claim if result is some(:given(outcome)) { rules.has_rounded_weights(outcome, request) }
 
   // Without decimals, the search's answer is untouched. With them, it's only rounded.
-  claim if request.decimals is none {
-    succeeds and identical(result, pick_and_swap(readings, request, roles))
+  claim (result is none) == (pick_and_swap(readings, request, roles) is none)
+  claim if request.decimals is none and pick_and_swap(readings, request, roles) is some(unrounded) {
+    result is some(:given(outcome)) and identical(outcome, unrounded)
   }
 
-  claim if succeeds
-      and request.decimals is some(decimals)
-      and pick_and_swap(readings, request, roles) is some(unrounded) {
-    result is some(outcome)
-      and rounded.comes_from(outcome, unrounded, readings, request, roles, decimals)
+  claim if request.decimals is some(decimals)
+      and pick_and_swap(readings, request, roles) is some(unrounded)
+      and result is some(:given(outcome)) {
+    rounded.comes_from(outcome, unrounded, readings, request, roles, decimals)
   }
 
   unrounded = try pick_and_swap(readings, request, roles)
-  decimals = request.decimals else return unrounded
-  rounded.answer(readings, request, roles, decimals, unrounded)
+  decimals = request.decimals else return :given(unrounded)
+  outcome = rounded.answer(readings, request, roles, decimals, unrounded) else return :too_large
+  :given(outcome)
 }
 
 // Makes the attempt with weights that aren't rounded, whatever the request's decimals.
-internal fn pick_and_swap(readings: Table, request: Request, roles: [Role]) -> Outcome<Selection>? {
+fn pick_and_swap(readings: Table, request: Request, roles: [Role]) -> Outcome<Selection>? {
   proved require roles.size == readings.columns.size and rules.is_valid(request, roles.size)
   proved require rules.marks(roles, request.required, request.barred)
 
@@ -173,6 +171,7 @@ internal fn pick_and_swap(readings: Table, request: Request, roles: [Role]) -> O
     found = Selection.measure(readings, search.chosen(), weights)
     prove found.chosen.size == count_chosen(search.roles)
     prove rules.is_sound(found, readings, request)
+    prove rules.no_copy_misses(found, readings, request.tolerance)
     prove search.roles.has(:spare) == not rules.has_run_out(found, request.barred)
     proof spares_are_not_chosen(search.roles)
 
@@ -188,10 +187,20 @@ internal fn pick_and_swap(readings: Table, request: Request, roles: [Role]) -> O
 
     // A spare column that misses can be chosen itself, and so rebuild its barred copies. Any other
     // barred one may need any of them.
-    allowed = unmet.filter(index => search.roles[index] is :spare)
-    needy = unmet.filter(index => {
-      search.roles[index] is :barred and copies.find(readings, index, allowed) is none
-    })
+    allowed = with_role(unmet, search.roles, :spare)
+    needy = copies.unlike(readings, with_role(unmet, search.roles, :barred), allowed)
+    prove every index in 0..search.roles.size {
+      allowed.has(index)
+        == (search.roles[index] is :spare and search.misses(readings, index, request.tolerance))
+    }
+
+    prove every index in 0..search.roles.size {
+      needy.has(index) == search.needs_help(readings, index, request.tolerance)
+    } by {
+      search.finds_missing_copies(readings, index, request.tolerance, allowed)
+    }
+
+    prove not (needy.is_empty() and allowed.is_empty())
 
     if search.factoring.worst(needy) is some(target) {
       prove search.is_worst_barred(readings, target, request.tolerance)
@@ -220,6 +229,7 @@ internal fn span(readings: Table, max_weight: F64, take roles: List<Role>) -> Se
 
   claim rules.follows(result, old roles, max_weight) and result.is_measured_on(readings)
   claim (old roles).has(:spare) or rules.uses_up(result, old roles)
+  claim rules.no_copy_misses(result, readings, 0.0)
 
   claim before Search.pick(state, index) {
     every other in 0..state.roles.size { not state.adds_more(other, index) }
@@ -274,6 +284,19 @@ internal fn with_all_picked(roles: [Role]) -> List<Role> {
   roles.map(role => if role is :spare { Role.picked } else { role })
 }
 
+// Returns those of `indexes` that have this role.
+internal fn with_role(indexes: [Int], roles: [Role], role: Role) -> List<Int> {
+  proved require every index in indexes { 0 <= index < roles.size }
+
+  claim never panics
+  claim every index in result { 0 <= index < roles.size }
+  claim every index in 0..roles.size {
+    result.has(index) == (indexes.has(index) and roles[index] == role)
+  }
+
+  indexes.filter(index => roles[index] == role)
+}
+
 // No column has become required or barred, or has stopped being so.
 internal spec fn keeps_limits(before: [Role], after: [Role]) -> Bool {
   after.size == before.size and every index in 0..before.size {
@@ -321,8 +344,26 @@ spec fn Search.needs_help(self, readings: Table, index: Int, tolerance: F64) -> 
     and not any other in 0..@roles.size {
       @roles[other] is :spare
         and @misses(readings, other, tolerance)
-        and readings.columns.get(other) == readings.columns.get(index)
+        and copies.are_copies(readings, other, index)
     }
+}
+
+proof fn Search.finds_missing_copies(
+  self,
+  readings: Table,
+  index: Int,
+  tolerance: F64,
+  allowed: [Int],
+) {
+  require @roles.size == readings.columns.size
+  require every other in 0..@roles.size {
+    allowed.has(other) == (@roles[other] is :spare and @misses(readings, other, tolerance))
+  }
+
+  claim @needs_help(readings, index, tolerance)
+    == (@roles.get(index) is some(:barred)
+      and @misses(readings, index, tolerance)
+      and not copies.is_among(readings, index, allowed))
 }
 
 // The column is spare, and either it misses or a barred one needs help.
@@ -420,7 +461,9 @@ internal fn Search.sources(self) -> List<Int> {
   claim every index in result { @roles[index].is_chosen }
   claim every index in @factoring.basis { result.has(index) }
 
-  @factoring.basis.sorted()
+  sorted = @factoring.basis.sorted()
+  prove every index in sorted { sorted.count_of(index) == 1 }
+  sorted
 }
 
 // Returns how many more columns the cap allows, which is negative once too many have been kept.
@@ -552,11 +595,13 @@ internal fn Search.settle(
     and result.is_measured_on(readings)
   claim @roles.has(:spare) == not rules.uses_up(result, @roles)
   claim result.chosen.size == count_chosen(@roles)
+  claim if tolerance >= 0.0 { rules.no_copy_misses(result, readings, tolerance) }
 
   // A further column that only repeated others has something to add once those are swapped out.
   var weights = @swap_until_small(readings, tolerance, max_weight)
   for _ in 0..@roles.size {
     invariant @fits(weights) and (@room() < 0 or @needs_no_swap(weights, max_weight, @roles.size))
+    invariant @has_weights(readings, tolerance, weights)
 
     index = @factoring.best(@chosen()) else break
     _ = @factoring.add(index)
@@ -724,6 +769,9 @@ fn Search.weights(self, readings: Table, index: Int, chosen: [Int], tolerance: F
   claim never panics
   claim result.size == chosen.size
   claim every at, source in chosen { @factoring.basis.has(source) or result[at].abs() <= 1.0 }
+  claim if tolerance >= 0.0 and copies.is_among(readings, index, chosen) {
+    measured_error(readings, index, chosen, result) <= tolerance
+  }
 
   fitted = @fit(index, chosen)
   exact = copies.exact_weights(readings, index, chosen) else return fitted

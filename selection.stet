@@ -1,7 +1,7 @@
 // The chosen columns, and how to rebuild the others from them. For chosen rows, read "row" for
 // "column" throughout.
 
-part proofs/padding
+part proofs/exact_copy, proofs/padding
 
 import ./copies
 import ./tables { Table }
@@ -108,12 +108,42 @@ internal fn Selection.measured_on(self, readings: Table) -> Selection {
 internal fn Selection.mend_copies(edit self, readings: Table, is_missing: fn(Omitted) -> Bool) {
   proved require readings.columns.size == @total
 
+  claim never panics
+  claim @is_mended_from(old self, readings)
+  claim every at, before in (old @omitted) {
+    if is_missing(before) and copies.is_among(readings, before.index, @chosen) {
+      identical(@omitted[at].error, 0.0)
+    } else {
+      identical(@omitted[at], before)
+    }
+  }
+
   for edit column in @omitted {
     if is_missing(column)
         and copies.exact_weights(readings, column.index, @chosen) is some(weights) {
       column = Omitted { index: column.index, weights, error: 0.0 }
     }
   }
+}
+
+// It's the same selection, but that copies of chosen columns may have got exact weights.
+internal spec fn Selection.is_mended_from(self, before: Selection, readings: Table) -> Bool {
+  @total == before.total
+    and @chosen == before.chosen
+    and @omitted.size == before.omitted.size
+    and every at, column in @omitted {
+      column.index == before.omitted[at].index
+        and (identical(column, before.omitted[at]) or column.is_exact_copy(readings, @chosen))
+    }
+}
+
+internal spec fn Omitted.is_exact_copy(self, readings: Table, chosen: [Int]) -> Bool {
+  copies.is_among(readings, @index, chosen)
+    and @weights.size == chosen.size
+    and (every source in chosen { 0 <= source < readings.columns.size })
+    and (every weight in @weights { identical(weight, 0.0) or identical(weight, 1.0) })
+    and identical(@error, 0.0)
+    and identical(measured_error(readings, @index, chosen, @weights), 0.0)
 }
 
 internal spec fn Selection.is_measured_on(self, readings: Table) -> Bool {

@@ -43,6 +43,7 @@ internal spec fn Skeleton.is_measured_on(self, readings: Table) -> Bool {
 spec fn Skeleton.is_sound(self, readings: Table, max_weight: F64, row_roles: [Role]) -> Bool {
   @is_measured_on(readings)
     and @rows.is_measured_on(readings.with_only(@columns.chosen).transposed())
+    and rules.no_copy_misses(@rows, readings.with_only(@columns.chosen).transposed(), 0.0)
     and rules.follows(@rows, row_roles, max_weight)
 }
 
@@ -55,6 +56,7 @@ spec fn answers(
 ) -> Bool {
   :met(found) | :shortfall(found) | :capped(found) = outcome
   rules.is_sound(found.columns, readings, request)
+    and rules.no_copy_misses(found.columns, readings, request.tolerance)
     and found.is_sound(readings, request.max_weight, row_roles)
     and (outcome is :met(_)) == found.meets(request.tolerance)
     and match outcome {
@@ -80,18 +82,17 @@ internal fn choose(
     and rules.marks(column_roles, request.required, request.barred)
     and request.decimals is none
 
-  claim succeeds and answers(result, readings, request, row_roles)
+  claim answers(result, readings, request, row_roles)
 
   // If the columns that I'd get alone meet the tolerance with their few rows, they're the answer.
-  claim if search.choose(readings, request, column_roles) is :met(alone)
+  claim if search.choose(readings, request, column_roles) is :given(:met(alone))
       and Skeleton.with_few_rows(readings, alone, request, row_roles).meets(request.tolerance) {
-    succeeds
-      and result is :met(found)
+    result is :met(found)
       and identical(found, Skeleton.with_few_rows(readings, alone, request, row_roles))
   }
 
-  claim if search.choose(readings, request, column_roles) is :shortfall(alone) {
-    succeeds and result is :met(found) | :shortfall(found) and identical(found.columns, alone)
+  claim if search.choose(readings, request, column_roles) is :given(:shortfall(alone)) {
+    result is :met(found) | :shortfall(found) and found.columns.is_mended_from(alone, readings)
   }
 
   // Each attempt is on the caller's own table and limits, but for the cap.
@@ -127,22 +128,21 @@ fn attempt(
     and rules.marks(column_roles, request.required, request.barred)
     and request.decimals is none
 
-  claim succeeds
-    and if result is some(outcome) {
-      answers(outcome, readings, request, row_roles)
-    } else {
-      count_chosen(column_roles) < request.most(column_roles.size) < column_roles.size
-    }
+  claim if result is some(outcome) {
+    answers(outcome, readings, request, row_roles)
+  } else {
+    count_chosen(column_roles) < request.most(column_roles.size) < column_roles.size
+  }
 
-  claim if search.choose(readings, request, column_roles) is :met(alone)
+  claim if search.choose(readings, request, column_roles) is :given(:met(alone))
       and Skeleton.with_few_rows(readings, alone, request, row_roles).meets(request.tolerance) {
-    succeeds
-      and result is some(:met(found))
+    result is some(:met(found))
       and identical(found, Skeleton.with_few_rows(readings, alone, request, row_roles))
   }
 
-  claim if search.choose(readings, request, column_roles) is :shortfall(alone) {
-    succeeds and result is some(:met(found) | :shortfall(found)) and identical(found.columns, alone)
+  claim if search.choose(readings, request, column_roles) is :given(:shortfall(alone)) {
+    result is some(:met(found) | :shortfall(found))
+      and found.columns.is_mended_from(alone, readings)
   }
 
   // No column is picked once a measured skeleton will do.
@@ -151,7 +151,9 @@ fn attempt(
       and not (tried.meets(request.tolerance) and rules.meets(tried.columns, request.tolerance))
   }
 
-  alone = match search.choose(readings, request, column_roles) {
+  :given(answer) =
+    search.choose(readings, request, column_roles) else panic("only rounding is refused")
+  alone = match answer {
     :met(columns) => columns
 
     // No column is left to pick, and no rows can make up for that.
@@ -172,6 +174,7 @@ fn attempt(
     invariant last Skeleton.with_few_rows returned tried and identical(tried, found)
     invariant not (found.meets(request.tolerance) and rules.meets(found.columns, request.tolerance))
     invariant rules.is_sound(found.columns, readings, request)
+    invariant rules.no_copy_misses(found.columns, readings, request.tolerance)
     invariant further.roles.has(:spare) == not rules.has_run_out(found.columns, request.barred)
     invariant further.cap == request.most(column_roles.size) and further.room() >= 0
     invariant count_chosen(further.roles) >= count_chosen(column_roles)
@@ -192,7 +195,7 @@ fn attempt(
     prove rules.is_sound(columns, readings, request)
 
     found = Skeleton.with_few_rows(readings, columns, request, row_roles)
-    if found.meets(request.tolerance) and columns.unmet(request.tolerance).is_empty() {
+    if found.meets(request.tolerance) and found.columns.unmet(request.tolerance).is_empty() {
       return :met(found)
     }
   }
@@ -214,7 +217,8 @@ fn Skeleton.span(readings: Table, columns: Selection, request: Request, roles: [
   proved require columns.total == readings.columns.size and roles.size == readings.row_count
   proved require request.max_weight > 1.0
 
-  claim identical(result.columns, columns) and result.is_sound(readings, request.max_weight, roles)
+  claim result.columns.is_mended_from(columns, readings)
+  claim result.is_sound(readings, request.max_weight, roles)
   claim roles.has(:spare) or rules.uses_up(result.rows, roles)
 
   strip = readings.with_only(columns.chosen).transposed()
@@ -226,6 +230,9 @@ fn Skeleton.span(readings: Table, columns: Selection, request: Request, roles: [
 // columns. With exact weights, its error is that of the chosen column.
 fn Skeleton.with_copies_mended(take self, readings: Table, tolerance: F64) -> Skeleton {
   proved require @is_measured_on(readings)
+
+  claim result.is_measured_on(readings) and identical(result.rows, old @rows)
+  claim result.columns.is_mended_from(old @columns, readings)
 
   meeting = @columns.chosen.filter(index => @errors[index] <= tolerance)
   strays = @columns.omitted.map(column => column.index).filter(index => {
@@ -248,7 +255,8 @@ fn Skeleton.with_few_rows(
   proved require columns.total == readings.columns.size and roles.size == readings.row_count
   proved require request.max_weight > 1.0
 
-  claim identical(result.columns, columns) and result.is_sound(readings, request.max_weight, roles)
+  claim result.columns.is_mended_from(columns, readings)
+  claim result.is_sound(readings, request.max_weight, roles)
 
   few = Skeleton.span(readings, columns, request, roles)
   if few.meets(request.tolerance) { return few }

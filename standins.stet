@@ -40,7 +40,9 @@ pub fn choose_columns(readings: Table, request: Request) -> Outcome<Selection> f
     identical(given, readings) and identical(asked, request)
   }
 
-  search.choose(readings, request, request.roles(readings.columns.size))
+  roles = request.roles(readings.columns.size)
+  :given(outcome) = search.choose(readings, request, roles) else fail :too_many_weights
+  outcome
 }
 
 // Does the same for rows. The request's indexes, and the selection's, are those of rows.
@@ -98,7 +100,7 @@ pub fn column_trade_offs(
     fail :held_back_mismatch(roles.size)
   }
 
-  trade_offs.list(readings, request, roles, held_back)
+  trade_offs.list(readings, request, roles, held_back) else fail :too_many_weights
 }
 
 // Does the same for `choose_rows`. Held-back readings have the same rows, and any number of

@@ -1,6 +1,6 @@
 // What each cap would give, from the lowest one up.
 
-import ./request { Request, RequestError, Role, count_chosen }
+import ./request { Request, Role, count_chosen }
 import ./rounded
 import ./rules
 import ./search { Outcome }
@@ -55,30 +55,30 @@ spec fn Fit.describes(self, found: Selection, tolerance: F64) -> Bool {
   identical(@worst_error, found.worst_error()) and @miss_count == found.unmet(tolerance).size
 }
 
+// Returns none if rounding would make the answer for one of the entries too large.
 internal fn list(
   readings: Table,
   request: Request,
   roles: [Role],
   held_back: read Table?,
-) -> List<TradeOff> fails RequestError {
+) -> List<TradeOff>? {
   proved require roles.size == readings.columns.size and rules.is_valid(request, roles.size)
   proved require rules.marks(roles, request.required, request.barred)
   proved require if held_back is some(later) { later.columns.size == roles.size }
 
   claim never panics
-  claim if succeeds { covers(result, count_chosen(roles), request) }
-  claim if succeeds {
-    every entry in result {
-      entry.describes(
-        search.choose(readings, request.with_cap(entry.cap), roles),
-        request.tolerance,
-        held_back,
-      )
-    }
+  claim if result is some(all) {
+    covers(all, count_chosen(roles), request)
+  } else {
+    rules.may_be_too_large(request, roles.size)
   }
 
-  claim if fails problem {
-    problem == :too_many_weights and rules.may_be_too_large(request, roles.size)
+  claim if result is some(all) {
+    every entry in all {
+      if search.choose(readings, request.with_cap(entry.cap), roles) returns answer {
+        answer is :given(outcome) and entry.describes(outcome, request.tolerance, held_back)
+      }
+    }
   }
 
   least = count_chosen(roles)
@@ -95,25 +95,24 @@ internal fn list(
     }
 
     invariant every entry in entries {
-      entry.describes(
-        search.choose(readings, request.with_cap(entry.cap), roles),
-        request.tolerance,
-        held_back,
-      )
+      if search.choose(readings, request.with_cap(entry.cap), roles) returns answer {
+        answer is :given(outcome) and entry.describes(outcome, request.tolerance, held_back)
+      }
     }
 
     invariant if cap > least {
       least <= source < cap
-        and search.attempt(readings, request.with_cap(source), roles) is some(outcome)
+        and search.attempt(readings, request.with_cap(source), roles) is some(:given(outcome))
         and entries[entries.size - 1].describes(outcome, request.tolerance, held_back)
     }
 
     invariant every higher in (source + 1)..cap {
-      search.pick_and_swap(readings, request.with_cap(higher), roles) is none
+      search.attempt(readings, request.with_cap(higher), roles) is none
     }
 
-    entry = if search.attempt(readings, request.with_cap(cap), roles) is some(outcome) {
+    entry = if search.attempt(readings, request.with_cap(cap), roles) is some(answer) {
       spec source = cap
+      :given(outcome) = answer else return none
       TradeOff.of(cap, outcome, request.tolerance, held_back)
     } else {
       // The answer is that for a cap one lower, which needn't be searched for again.
@@ -121,28 +120,41 @@ internal fn list(
       TradeOff { ..copy entries[entries.size - 1], cap }
     }
 
-    prove search.attempt(readings, request.with_cap(source), roles) is some(outcome)
+    prove search.attempt(readings, request.with_cap(source), roles) is some(:given(outcome))
       and entry.describes(outcome, request.tolerance, held_back)
     prove every lower in least..=cap {
       identical(request.with_cap(cap).with_cap(lower), request.with_cap(lower))
     }
 
-    prove search.attempt(readings, request.with_cap(source), roles) is some(outcome)
-      and identical(search.choose(readings, request.with_cap(cap), roles), outcome)
+    prove if search.choose(readings, request.with_cap(cap), roles) returns asked {
+      search.attempt(readings, request.with_cap(source), roles) is some(answer)
+        and identical(asked, answer)
+    }
 
     entries.push(entry)
     if entry.outcome is not :capped { break }
 
-    // From here on, a higher cap only keeps more for the sake of rounding, and it could take hours
-    // to come to one that's refused. So the two that can have the most weights are tried first.
-    if cap == unrounded_size {
-      for higher in [min(most, roles.size / 2), most] {
-        if higher > cap { _ = search.choose(readings, request.with_cap(higher), roles) }
-      }
-    }
+    // From here on, a higher cap only keeps more for the sake of rounding.
+    if cap == unrounded_size and is_refused_above(readings, request, roles, cap) { return none }
   }
 
   entries
+}
+
+// Says whether a higher cap is refused for its size, which the list could take hours to come to.
+// The weights are most when half of the columns are kept, or all at once for a barred one.
+fn is_refused_above(readings: Table, request: Request, roles: [Role], cap: Int) -> Bool {
+  proved require roles.size == readings.columns.size and rules.is_valid(request, roles.size)
+  proved require rules.marks(roles, request.required, request.barred)
+  proved require cap >= rules.distinct(request.required, roles.size)
+
+  claim never panics
+  claim if result { rules.may_be_too_large(request, roles.size) }
+
+  most = request.most(roles.size)
+  half = roles.size / 2
+  (cap < half < most and search.choose(readings, request.with_cap(half), roles) is :too_large)
+    or (cap < most and search.choose(readings, request, roles) is :too_large)
 }
 
 // Returns how many columns are chosen without decimals, unless no cap could be refused for its
@@ -154,8 +166,9 @@ fn size_before_rounding(readings: Table, request: Request, roles: [Role]) -> Siz
   heaviest = min(request.most(roles.size), roles.size / 2)
   if request.decimals is none or not rounded.is_too_large(heaviest, roles.size) { return none }
 
-  :met(found) | :shortfall(found) | :capped(found) =
-    search.choose(readings, Request { ..request, decimals: none }, roles)
+  :given(outcome) = search.choose(readings, Request { ..request, decimals: none }, roles)
+    else panic("only rounding is refused")
+  :met(found) | :shortfall(found) | :capped(found) = outcome
   found.chosen.size
 }
 

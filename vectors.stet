@@ -64,6 +64,8 @@ internal simd fn normalize(edit values: [F64]) -> Int {
 
 // Returns the root mean square, which is infinite if any value isn't finite.
 internal fn root_mean_square(take values: List<F64>) -> F64 {
+  claim if (old values).all(value => value == 0.0) { identical(result, 0.0) }
+
   if values.any(value => not value.is_finite()) { return F64.infinity() }
   if values.all(value => value == 0.0) { return 0.0 }
 
