@@ -229,10 +229,10 @@ fn Skeleton.span(readings: Table, columns: Selection, request: Request, roles: [
 // The rows' rounding comes on top of a copy's own, so it can miss here though it doesn't among the
 // columns. With exact weights, its error is that of the chosen column.
 fn Skeleton.with_copies_mended(take self, readings: Table, tolerance: F64) -> Skeleton {
-  proved require @is_measured_on(readings)
+  proved require @columns.total == readings.columns.size and @rows.total == readings.row_count
 
-  claim result.is_measured_on(readings) and identical(result.rows, old @rows)
-  claim result.columns.is_mended_from(old @columns, readings)
+  claim if (old self).is_measured_on(readings) { result.is_measured_on(readings) }
+  claim result.columns.is_mended_from(old @columns, readings) and identical(result.rows, old @rows)
 
   meeting = @columns.chosen.filter(index => @errors[index] <= tolerance)
   strays = @columns.omitted.map(column => column.index).filter(index => {
