@@ -46,6 +46,7 @@ internal fn unlike(readings: Table, indexes: [Int], others: [Int]) -> List<Int> 
   claim every index in result { indexes.has(index) and not is_among(readings, index, others) }
   claim every index in indexes { result.has(index) or is_among(readings, index, others) }
 
+  originals = Originals.of(readings, others)
   var unmatched = List<Int>()
   for at, index in indexes {
     invariant every done in unmatched { indexes.has(done) and not is_among(readings, done, others) }
@@ -53,7 +54,7 @@ internal fn unlike(readings: Table, indexes: [Int], others: [Int]) -> List<Int> 
       unmatched.has(done) or is_among(readings, done, others)
     }
 
-    if find(readings, index, others) is none { unmatched.push(index) }
+    if originals.find(readings, index) is none { unmatched.push(index) }
   }
 
   unmatched
@@ -80,16 +81,24 @@ internal fn exact_weights(readings: Table, index: Int, sources: [Int]) -> List<F
 }
 
 // A set of columns, in which a copy is found quickly however many they are.
-internal type Originals { by_fingerprint: Map<u64, Int> }
+internal type Originals { by_fingerprint: Map<u64, List<Int>> }
 
 internal spec fn Originals.has(self, index: Int) -> Bool {
-  any _, other in @by_fingerprint { other == index }
+  any _, alike in @by_fingerprint { alike.has(index) }
+}
+
+// The column is where its copies would look for it.
+spec fn Originals.files(self, readings: Table, index: Int) -> Bool {
+  0 <= index < readings.columns.size
+    and @by_fingerprint.get(fingerprint(readings.columns[index])) is some(alike)
+    and alike.has(index)
 }
 
 internal fn Originals.of(readings: Table, indexes: [Int]) -> Originals {
   proved require every index in indexes { 0 <= index < readings.columns.size }
 
   claim never panics
+  claim every index in indexes { result.files(readings, index) }
   claim every index: Int {
     if result.has(index) { indexes.has(index) }
   }
@@ -104,10 +113,14 @@ internal fn Originals.add(edit self, readings: Table, index: Int) {
 
   claim never panics
   claim every other: Int {
+    if other == index or (old self).files(readings, other) { @files(readings, other) }
+  }
+
+  claim every other: Int {
     if @has(other) { other == index or (old self).has(other) }
   }
 
-  _ = @by_fingerprint.get_or_insert(fingerprint(readings.columns[index]), index)
+  @by_fingerprint.get_or_insert(fingerprint(readings.columns[index]), []).push(index)
 }
 
 // Returns the first that was added with the same readings as this column.
@@ -119,22 +132,55 @@ internal fn Originals.find(self, readings: Table, index: Int) -> Int? {
 
   claim never panics
   claim if result is some(other) { @has(other) and are_copies(readings, other, index) }
+  claim every other: Int {
+    if @files(readings, other) and are_copies(readings, other, index) { result is not none }
+  } by {
+    copies_share_fingerprint(readings, other, index)
+  }
 
-  column = readings.columns[index]
-  other = try @by_fingerprint.get(fingerprint(column))
-  prove @has(other)
-  if readings.columns[other] == column { other } else { none }
+  alike = try @by_fingerprint.get(fingerprint(readings.columns[index]))
+  prove every other in alike { @has(other) }
+  alike[try find(readings, index, alike)]
 }
 
-fn fingerprint(values: [F64]) -> u64 {
+fn fingerprint(values: [F64]) -> u64 { mix(values.map(value => plain_bits(value))) }
+
+// Gives -0 the bits of the 0 that it equals.
+fn plain_bits(value: F64) -> u64 {
+  if value == 0.0 { 0 } else { value.bits() }
+}
+
+fn mix(words: [u64]) -> u64 {
   var mixed: u64 = 0
-  for value in values {
-    // Adding 0 turns -0 into the 0 that it equals.
-    mixed = (mixed ^ (value + 0.0).bits()) *% 0x9e37_79b9_7f4a_7c15
+  for word in words {
+    mixed = (mixed ^ word) *% 0x9e37_79b9_7f4a_7c15
     mixed ^= mixed >> 32
   }
 
   mixed
+}
+
+proof fn equal_bits(a: F64, b: F64) {
+  require a == b
+
+  claim plain_bits(a) == plain_bits(b)
+
+  prove a == 0.0 or identical(a, b)
+}
+
+proof fn copies_share_fingerprint(readings: Table, first: Int, second: Int) {
+  require are_copies(readings, first, second)
+
+  claim fingerprint(readings.columns[first]) == fingerprint(readings.columns[second])
+
+  prove every row in 0..readings.row_count {
+    plain_bits(readings.columns[first][row]) == plain_bits(readings.columns[second][row])
+  } by {
+    equal_bits(readings.columns[first][row], readings.columns[second][row])
+  }
+
+  prove readings.columns[first].map(value => plain_bits(value))
+    == readings.columns[second].map(value => plain_bits(value))
 }
 
 // Returns these columns, less those that are copies of an earlier one.

@@ -26,6 +26,16 @@ fn check_rows(readings: Table) {
 fn main() {
   check_rows(Table.from_rows(with_clock(record(10_000, 50), microseconds)))
 
+  // Every row misses by the clock's rounding, and each barred one is looked for among the others.
+  coarse = Table.from_rows(with_clock(record(200_000, 3), nanoseconds))
+  barred = List.filled_by(100_000, row => row)
+  start = Clock.monotonic()
+  check(
+    standins.choose_rows(coarse, Request { tolerance: 1.0, barred, cap: 40 }) is :capped(_)
+      and Clock.monotonic() - start < 10s,
+    "a nanosecond clock is too coarse, which takes only seconds to find",
+  )
+
   twice = Table.from_rows(with_clock(with_clock(record(10_000, 500), nanoseconds), nanoseconds))
   check(
     standins.choose_columns(twice, Request { tolerance: 1.0, barred: [501] }) is :met(found)
