@@ -143,20 +143,22 @@ two, and its list in ten, within 300 MB. An answer that's right at the limit tak
 
 On 10,000 rows of 500 columns, those calls took from 0.2 to 4 s. It's slower if rounding puts barred
 indexes out of reach, since every allowed one is then tried at each pick: up to 50 s for columns, and
-3 minutes for rows. A cap cuts that short too.
+3 minutes for rows. A cap cuts that short too. Among 525,600 rows of 50 sensors, with 2 decimals, a cap
+of 20 took 6 s and one of 40 took 10 s.
 
 ## Clocks
 
 **Subtract the start time from a raw clock.** A float has about 16 digits, and a clock that counts from
 1970 uses them up. Rebuilding a row works out its clock too, and can't do better than the last digit:
 
-| A raw clock in | Is rebuilt to about | Beside it, rows count as repeats if they differ by under |
+| A raw clock in | Is rebuilt to about | Hides differences between rows of up to |
 |-|-|-|
 | microseconds | 0.5, or more where weights are large | 0.2, or a few units if there are several such clocks |
 | nanoseconds | 500 | 200 |
 
 So a tolerance of 1 works beside a microsecond clock. A nanosecond clock is too coarse for that:
-`choose_rows` and `choose_both` then keep nearly every row, or fall short if one is barred.
+`choose_rows` and `choose_both` then keep nearly every row, or fall short if one is barred. The smaller
+readings get this care if a whole column of them is under a hundred-millionth of the table's largest.
 
 ## Calls
 
@@ -218,6 +220,7 @@ For `choose_columns` and `choose_rows`:
   left, and that the cap is below the number of indexes. `unmet` names exactly those that miss.
   The errors are those of the weights that you're given, so a shortfall doesn't prove that no other
   weights would do. With decimals, others sometimes would.
+- An omitted index whose readings all equal a chosen one's is within the tolerance.
 - No more are chosen than the cap.
 - No weight is over `max_weight`, apart from those on a required index or for a barred one. For a
   rounded weight, that's checked on every call.
@@ -239,18 +242,20 @@ For the picking and swapping, which come before any weight is rounded:
   it's one of these:
   - The worst of those that miss.
   - The best helper of the worst barred index that misses, with near ties going either way. This is
-    picked only once the allowed index that would add the most meets the tolerance.
+    picked only once the allowed index that would add the most meets the tolerance. A barred copy of an
+    allowed index that misses too isn't helped, since keeping that one will do.
 - An index that adds nothing is kept only when none that could be picked adds anything.
 - A swap is made only for a weight that's over `max_weight`.
 
 For rounding the weights:
 - Without decimals, the answer of the picking and swapping is returned untouched.
-- With them, every weight is 0 or has been through the rounding routine. That the routine gives the
+- With them, every weight is 0 or 1, or has been through the rounding routine. That the routine gives the
   nearest number, and one that you can type back in, is only tested.
 - Every index that was chosen before rounding is kept. If further ones are, the answer has at most
   100 million weights.
 - Further ones are kept only if rounding spoils a met answer and the cap has room. In every other
   case, each weight is the unrounded one put through the routine, unless that's over `max_weight`.
+  But a copy that misses gets exact weights, and a spoiled answer may be fitted again with no room.
 - A further index is one that missed the tolerance when it was first rounded. But if a barred one
   missed then, it may be any allowed one.
 - The rest of what happens to a spoiled answer is only tested: what its weights are, that further
@@ -270,7 +275,8 @@ For `choose_both`:
 - It refuses the same bad requests, and also a row that's outside the table or both required and barred.
   It refuses any decimals, with a reason that it gives for nothing else.
 - If the columns that `choose_columns` would return meet the tolerance with their few rows, or fall
-  short by themselves, they're its columns too.
+  short by themselves, they're its columns too, though a copy may get exact weights.
+- In its `columns` and its `rows`, a copy of a chosen one is within the tolerance.
 - It stops picking further columns once it measures that the whole table meets the tolerance, both
   from the core and from the chosen columns in full. It doesn't measure after every pick, and it's only
   tested that it doesn't pass a place where it could have stopped.
@@ -288,8 +294,9 @@ A table holds exactly the values that it was given, and is refused exactly when 
 ragged or not all finite.
 
 None of the five calls can loop forever. Unless memory runs out, they can't panic, and nor can
-making a table or either `rebuild`. Nothing else is proved about time or memory. The proofs rely on the standard library's claims,
-including one about its sort that it only assumes.
+making a table or either `rebuild`. Nothing is proved about time, or about memory but for that limit
+on the weights. The proofs rely on the standard library's claims, including one about its sort that it
+only assumes.
 
 ## What's only tested
 
@@ -334,7 +341,9 @@ These are tested on examples:
   does, and takes every row only if none does.
 - That a capped skeleton has just the few rows, and that with no room for both columns of a swap it's
   the skeleton for a cap one lower.
-- That a tie goes to the lowest index.
+- That a tie goes to the lowest index, where rounding doesn't break it.
+- That rounding's further rows take time in proportion to the table (test/large_decimals.stet), and that
+  an answer that's too large is refused quickly (test/large_refusal.stet).
 - That a weight which isn't finite stays as it is. That of the allowed columns that rounding spoils, the
   worst is kept first, and one is left out if a further one brings it within the tolerance.
 - That a skeleton's cells outside the core are those that its `rows` and `columns` rebuild.
