@@ -157,8 +157,10 @@ of 20 took 6 s and one of 40 took 10 s.
 | nanoseconds | 500 | 200 |
 
 So a tolerance of 1 works beside a microsecond clock. A nanosecond clock is too coarse for that:
-`choose_rows` and `choose_both` then keep nearly every row, or fall short if one is barred. The smaller
-readings get this care if a whole column of them is under a hundred-millionth of the table's largest.
+`choose_rows` and `choose_both` then keep nearly every row, or fall short if one is barred.
+
+Those figures take at least one sensor whose readings all stay under a hundred-millionth of the clock,
+which is 17 million for microseconds. Without one, a microsecond clock can hide differences of 100.
 
 ## Calls
 
