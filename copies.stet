@@ -48,11 +48,8 @@ internal fn unlike(readings: Table, indexes: [Int], others: [Int]) -> List<Int> 
 
   originals = Originals.of(readings, others)
   var unmatched = List<Int>()
-  for at, index in indexes {
+  for index in indexes {
     invariant every done in unmatched { indexes.has(done) and not is_among(readings, done, others) }
-    invariant every done in indexes[..at] {
-      unmatched.has(done) or is_among(readings, done, others)
-    }
 
     if originals.find(readings, index) is none { unmatched.push(index) }
   }
@@ -134,8 +131,6 @@ internal fn Originals.find(self, readings: Table, index: Int) -> Int? {
   claim if result is some(other) { @has(other) and are_copies(readings, other, index) }
   claim every other: Int {
     if @files(readings, other) and are_copies(readings, other, index) { result is not none }
-  } by {
-    copies_share_fingerprint(readings, other, index)
   }
 
   alike = try @by_fingerprint.get(fingerprint(readings.columns[index]))
@@ -160,29 +155,6 @@ fn mix(words: [u64]) -> u64 {
   mixed
 }
 
-proof fn equal_bits(a: F64, b: F64) {
-  require a == b
-
-  claim plain_bits(a) == plain_bits(b)
-
-  prove a == 0.0 or identical(a, b)
-}
-
-proof fn copies_share_fingerprint(readings: Table, first: Int, second: Int) {
-  require are_copies(readings, first, second)
-
-  claim fingerprint(readings.columns[first]) == fingerprint(readings.columns[second])
-
-  prove every row in 0..readings.row_count {
-    plain_bits(readings.columns[first][row]) == plain_bits(readings.columns[second][row])
-  } by {
-    equal_bits(readings.columns[first][row], readings.columns[second][row])
-  }
-
-  prove readings.columns[first].map(value => plain_bits(value))
-    == readings.columns[second].map(value => plain_bits(value))
-}
-
 // Returns these columns, less those that are copies of an earlier one.
 internal fn distinct(readings: Table, indexes: [Int]) -> List<Int> {
   proved require every index in indexes { 0 <= index < readings.columns.size }
@@ -191,8 +163,7 @@ internal fn distinct(readings: Table, indexes: [Int]) -> List<Int> {
   claim result.is_empty() == indexes.is_empty() and every index in result { indexes.has(index) }
 
   var originals = Originals.of(readings, []), firsts = List<Int>()
-  for at, index in indexes {
-    invariant firsts.is_empty() == (at == 0) and every first in firsts { indexes.has(first) }
+  for index in indexes {
     invariant every other: Int {
       if originals.has(other) { firsts.has(other) }
     }

@@ -86,8 +86,6 @@ internal fn answer(
   // An allowed column is left, so a cap that's used up is below the number of columns.
   spec kept = search.with_picked(roles, found.chosen)
   proof search.counts_chosen(kept, found.chosen)
-  prove kept.has(:spare)
-  proof search.spares_are_not_chosen(kept)
   :capped(found)
 }
 
@@ -257,6 +255,12 @@ fn with_further(
   unmet = copies.unlike(readings, first.unmet(request.tolerance), first.chosen)
   spec spoiled = unmet
   barred = search.with_role(unmet, roles, :barred)
+
+  // Every other column meets the tolerance or is a copy of a chosen one.
+  prove every column in first.omitted {
+    unmet.has(column.index) or is_settled(column.index, formulas, further.roles, readings, request)
+  }
+
   prove every index in 0..roles.size {
     unmet.has(index) or is_settled(index, formulas, further.roles, readings, request)
   }

@@ -494,6 +494,9 @@ fn Search.obvious_pick(self, readings: Table, tolerance: F64) -> Int? {
   worst = try @factoring.worst(@indexes(role => role is :barred))
   if @error(readings, worst, tolerance) <= tolerance { return none }
   if copies.find(readings, worst, spare) is not none { return none }
+
+  // It has no spare copy, so it's the worst of those that need help.
+  prove @is_worst_barred(readings, worst, tolerance)
   @factoring.best_helper(worst, spare)
 }
 

@@ -94,6 +94,7 @@ internal fn list(
       entry.cap == least + at and entry.outcome is :capped and entry.cap < roles.size
     }
 
+    // Each entry so far is what asking with its cap gives.
     invariant every entry in entries {
       if search.choose(readings, request.with_cap(entry.cap), roles) returns answer {
         answer is :given(outcome) and entry.describes(outcome, request.tolerance, held_back)
@@ -122,14 +123,6 @@ internal fn list(
 
     prove search.attempt(readings, request.with_cap(source), roles) is some(:given(outcome))
       and entry.describes(outcome, request.tolerance, held_back)
-    prove every lower in least..=cap {
-      identical(request.with_cap(cap).with_cap(lower), request.with_cap(lower))
-    }
-
-    prove if search.choose(readings, request.with_cap(cap), roles) returns asked {
-      search.attempt(readings, request.with_cap(source), roles) is some(answer)
-        and identical(asked, answer)
-    }
 
     entries.push(entry)
     if entry.outcome is not :capped { break }
