@@ -1254,6 +1254,14 @@ test "of the copies that rounding spoils, only the first is kept" {
     == "met [0, 1]: [[0, 1], [0, 1], [0, 1], [0, 1]]"
 }
 
+test "of several chosen copies, the weight goes on the lowest, and only if it would miss" {
+  lists = [[900.0, 0.0].list()].list() + List.filled(3, [300.0, 0.0].list())
+  request = Request { tolerance: 1.0, required: [3, 2, 0], decimals: 2 }
+  expect with_weights(lists, request) == "met [0, 2, 3]: [[0, 1, 0]]"
+  expect with_weights(lists, Request { ..request, tolerance: 3.0 })
+    == "met [0, 2, 3]: [[0.33, 0, 0]]"
+}
+
 // Returns a reading a minute, in units of which there are this many to a second.
 fn clock(size: Size, per_second: F64) -> List<F64> {
   List.filled_by(size, minute => (1.7e9 + 60.0 * F64(minute)) * per_second)
