@@ -281,6 +281,35 @@ test "a row that isn't there is refused" {
   expect choose_both(readings, Request { tolerance: 1.0 }, barred_rows: [2]) fails :out_of_range(2)
 }
 
+test "a row that's required is refused if it's barred too, or isn't there" {
+  readings = Table.from_rows([[1.0, 2.0], [3.0, 4.0]])
+  request = Request { tolerance: 1.0 }
+  expect choose_both(readings, request, [1], [1]) fails :required_and_barred(1)
+  expect choose_both(readings, request, required_rows: [2]) fails :out_of_range(2)
+}
+
+test "a table of one reading is its own core, and falls short if its row is barred" {
+  readings = Table.from_rows([[5.0]])
+  :met(found) = choose_both(readings, Request { tolerance: 1.0 }) else panic("not met")
+  expect found.columns.chosen == [0] and found.rows.chosen == [0] and found.rebuild() == [[5.0]]
+
+  :shortfall(best) = choose_both(readings, Request { tolerance: 1.0 }, [], [0]) else panic("met")
+  expect best.columns.chosen == [0] and best.rows.chosen == []
+  expect best.rebuild() == [[0.0]] and best.errors == [5.0]
+}
+
+test "with a barred row, there can be a shortfall where a cap is met" {
+  readings = Table.from_rows([[6.0, 4.0, 8.0], [4.0, 3.0, 2.0], [5.0, 7.0, 2.0]])
+  request = Request { tolerance: 1.0 }
+  :shortfall(best) = choose_both(readings, request, barred_rows: [2]) else panic("met")
+  expect best.columns.chosen == [0, 1, 2] and best.rows.chosen == [0, 1]
+  expect rounded(best.errors) == [0.896, 1.12, 0.112]
+
+  :met(found) = choose_both(readings, Request { ..request, cap: 2 }, [], [2]) else panic("not met")
+  expect found.columns.chosen == [1, 2] and found.rows.chosen == [0, 1]
+  expect rounded(found.errors) == [0.721, 0.0, 0.0]
+}
+
 test "the cap counts further columns, and no rows make up for those that it rules out" {
   readings = Table.from_rows([[1.0, 3.0, 3.0], [2.0, 2.0, 2.0], [2.0, 3.0, 1.0]])
   request = Request { tolerance: 0.7 }
@@ -350,6 +379,13 @@ test "with no room for both columns of a swap, the skeleton is that for a cap on
   outcome = choose_both(readings, request, [], [0, 1])
   expect outcome is :capped(found) and found.columns.chosen == [2]
   expect outcome == choose_both(readings, Request { ..request, cap: 1 }, [], [0, 1])
+}
+
+test "a copy of a chosen row is rebuilt exactly, though least squares wouldn't have missed" {
+  rows: List<List<F64>> = [[3.0, 7.0], [9.0, 2.0], [3.0, 7.0]]
+  :met(found) = choose_both(Table.from_rows(rows), Request { tolerance: 1.0 }) else panic("not met")
+  expect found.columns.chosen == [0, 1] and found.rows.chosen == [0, 1]
+  expect found.rows.omitted[0].weights == [1.0, 0.0] and found.rebuild() == rows
 }
 
 test "in the whole table, a copy misses only if the chosen column does" (seed: Int) {

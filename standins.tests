@@ -1057,6 +1057,14 @@ test "a column that rounding takes over the tolerance is kept, the worst first" 
   ]
 }
 
+test "of columns that rounding spoils equally, the lowest is kept, and its opposite isn't a copy" {
+  lists: List<List<F64>> = [[900.0, 0.0], [300.0, 0.0], [-300.0, 0.0]]
+  request = Request { tolerance: 1.0, decimals: 2 }
+  expect with_weights(lists, Request { ..request, cap: 2 }) == "capped [0, 1]: [[-0.33, 0]]"
+  expect summary(lists, Request { ..request, cap: 2 }) == "capped [0, 1], errors [2.121]"
+  expect with_weights(lists, request) == "met [0, 1, 2]: []"
+}
+
 test "a barred column that rounding puts out of reach is a shortfall, or capped" {
   lists: List<List<F64>> = [[900.0, 0.0], [300.0, 0.0], [450.0, 0.0], [90.0, 0.0]]
   request = Request { tolerance: 1.0, barred: [1], decimals: 2 }
@@ -1245,6 +1253,27 @@ test "a barred column that rounding spoils is rebuilt from an allowed copy of it
     "0: capped [], worst 636.396, 4 miss",
     "1: capped [0], worst 2.121, 2 miss",
     "2: met [0, 1], worst 0, 0 miss",
+  ]
+}
+
+test "a reading of -0 equals one of 0, so it doesn't stop a column being a copy" {
+  lists: List<List<F64>> = [[900.0, 0.0], [300.0, 0.0], [300.0, -0.0]]
+  request = Request { tolerance: 1.0, barred: [2, 2], decimals: 2 }
+  expect with_weights(lists, request) == "met [0, 1]: [[0, 1]]"
+  expect selection_of(choose_lists(lists, request)).worst_error() == 0.0
+}
+
+test "copies that drift apart miss on the held-back readings, and the entry is still met" {
+  lists: List<List<F64>> = [[900.0, 0.0], [300.0, 0.0], [300.0, 0.0], [90.0, 0.0]]
+  later: List<List<F64>> = [[600.0], [200.0], [203.0], [60.0]]
+  request = Request { tolerance: 1.0, barred: [2], decimals: 2 }
+  entries = column_trade_offs(Table.from_columns(lists), request, Table.from_columns(later))
+  expect row_trade_offs(Table.from_rows(lists), request, Table.from_rows(later)) == entries
+
+  expect entries.map(entry => entry_text(entry)) == [
+    "0: capped [], worst 636.396, 4 miss; held back worst 600, 4 miss",
+    "1: capped [0], worst 2.121, 2 miss; held back worst 5, 2 miss",
+    "2: met [0, 1], worst 0, 0 miss; held back worst 3, 1 miss",
   ]
 }
 
