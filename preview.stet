@@ -6,7 +6,7 @@
 // a time.
 
 import ./factoring { Factoring }
-import ./request { Role }
+import ./roles { Role, keeps_limits, spares }
 import ./search { Search }
 import ./tables { Table }
 import ./vectors
@@ -32,8 +32,8 @@ internal fn pick_further(
   proved require row_roles.size == readings.row_count and columns.roles.has(:spare)
   proved require columns.room() > 0
 
-  claim search.keeps_limits((old columns).roles, columns.roles)
-  claim search.spares(columns.roles) < search.spares((old columns).roles)
+  claim keeps_limits((old columns).roles, columns.roles)
+  claim spares(columns.roles) < spares((old columns).roles)
   claim columns.room() >= 0
 
   _ = columns.pick_further(errors)

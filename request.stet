@@ -1,5 +1,6 @@
 // What a caller asks for, and the role that gives each column or row.
 
+import ./roles { Role, count_chosen }
 import ./rules
 
 pub data Request {
@@ -51,16 +52,6 @@ RequestError is Shown {
     }
   }
 }
-
-// A spare column is one that may be picked, and hasn't been. Only those two roles ever change.
-internal table Role | is_chosen: Bool {
-  required          | true
-  picked            | true
-  spare             | false
-  barred            | false
-}
-
-internal fn count_chosen(roles: [Role]) -> Size { roles.count(role => role.is_chosen) }
 
 // Returns the most columns that may be kept of `total`.
 internal fn Request.most(self, total: Size) -> Int { @cap else total }

@@ -1,10 +1,14 @@
 // An answer with its weights rounded, and the further columns that it takes if that spoils it.
 
 import ./copies { Originals }
-import ./request { Request, Role, count_chosen }
+import ./outcome { Outcome }
+import ./request { Request }
+import ./roles {
+  Role, count_chosen, counts_chosen, keeps_limits, spares_are_not_chosen, with_picked, with_role,
+}
 import ./rounding { Decimals }
 import ./rules
-import ./search { Outcome, Search }
+import ./search { Search }
 import ./selection { Selection, is_ascending_below, measured_error }
 import ./tables { Table }
 
@@ -84,8 +88,8 @@ internal fn answer(
   if found.omitted.all(column => request.barred.has(column.index)) { return :shortfall(found) }
 
   // An allowed column is left, so a cap that's used up is below the number of columns.
-  spec kept = search.with_picked(roles, found.chosen)
-  proof search.counts_chosen(kept, found.chosen)
+  spec kept = with_picked(roles, found.chosen)
+  proof counts_chosen(kept, found.chosen)
   :capped(found)
 }
 
@@ -248,13 +252,13 @@ fn with_further(
     }
   }
 
-  var further = Search.new(readings, search.with_picked(roles, first.chosen), request.cap)
-  proof search.counts_chosen(further.roles, first.chosen)
+  var further = Search.new(readings, with_picked(roles, first.chosen), request.cap)
+  proof counts_chosen(further.roles, first.chosen)
 
   var kept = Originals.of(readings, first.chosen), formulas = formulas_of(first)
   unmet = copies.unlike(readings, first.unmet(request.tolerance), first.chosen)
   spec spoiled = unmet
-  barred = search.with_role(unmet, roles, :barred)
+  barred = with_role(unmet, roles, :barred)
 
   // Every other column meets the tolerance or is a copy of a chosen one.
   prove every column in first.omitted {
@@ -274,7 +278,7 @@ fn with_further(
   // With no room at all, a second fit may still meet the tolerance, as it would with no cap. Once
   // it's plain that it won't, the first answer stands.
   is_full = further.room() == 0
-  proof search.spares_are_not_chosen(further.roles)
+  proof spares_are_not_chosen(further.roles)
   if not barred.is_empty() {
     if is_full { return first }
     help(readings, request, roles, decimals, barred, edit further, edit kept, edit formulas)
@@ -300,7 +304,7 @@ fn with_further(
 
     if further.roles[index] is not :spare { continue }
 
-    proof search.spares_are_not_chosen(further.roles)
+    proof spares_are_not_chosen(further.roles)
     formulas[index].refit(readings, request, roles, decimals, further, index)
     if not formulas[index].misses(request.tolerance) or kept.find(readings, index) is not none {
       continue
@@ -399,7 +403,7 @@ fn help(
       worst_last(waiting.filter(index => formulas[index].misses(request.tolerance)), formulas)
   }
 
-  proof search.spares_are_not_chosen(further.roles)
+  proof spares_are_not_chosen(further.roles)
 }
 
 // The column is chosen, or its formula meets the tolerance, or it's a copy of a chosen one.
@@ -490,7 +494,7 @@ fn measure(
 
 // The search has these columns, and keeps to the request.
 spec fn extends(further: Search, chosen: [Int], request: Request, roles: [Role]) -> Bool {
-  search.keeps_limits(roles, further.roles)
+  keeps_limits(roles, further.roles)
     and further.cap == request.most(roles.size)
     and further.room() >= 0
     and every index in chosen { further.roles.get(index) is some(role) and role.is_chosen }

@@ -1,9 +1,10 @@
 // The words that the claims are written in. None of this is built.
 
 import ./copies
-import ./request { Request, RequestError, Role }
+import ./outcome { Outcome }
+import ./request { Request, RequestError }
+import ./roles { Role }
 import ./rounding
-import ./search { Outcome }
 import ./selection { Selection }
 import ./tables { Table }
 

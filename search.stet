@@ -2,7 +2,11 @@
 
 import ./copies
 import ./factoring { Factoring }
-import ./request { Request, Role, count_chosen }
+import ./outcome { Outcome }
+import ./request { Request }
+import ./roles {
+  Role, count_chosen, keeps_limits, spares, spares_are_not_chosen, with_all_picked, with_role,
+}
 import ./rounded
 import ./rounding { Decimals }
 import ./rules
@@ -19,10 +23,6 @@ internal type Search {
   claim every index in @factoring.basis { 0 <= index < @roles.size and @roles[index].is_chosen }
 
 type Exchange { outgoing: Int, incoming: Int }
-
-// In a shortfall, the allowed columns or rows ran out, and some error is still over the tolerance.
-// If it's capped, an error is over the tolerance too, but the cap had no room for those left.
-pub type Outcome<T: Owned> = met(T) | shortfall(T) | capped(T)
 
 // Rounding can keep so many further columns that there are too many weights to give.
 internal type Answer = given(Outcome<Selection>) | too_large
@@ -265,69 +265,6 @@ internal fn steady_basis(readings: Table, roles: [Role]) -> List<Int> {
   var factoring = Factoring.new(readings)
   factoring.cover(List.filled_by(roles.size, index => index).filter(at => roles[at] is not :barred))
   factoring.basis
-}
-
-// Returns these roles with the spare ones among `indexes` picked.
-internal fn with_picked(roles: [Role], indexes: [Int]) -> List<Role> {
-  claim keeps_limits(roles, result)
-  claim every index in 0..roles.size {
-    result[index]
-      == if roles[index] is :spare and indexes.has(index) { :picked } else { roles[index] }
-  }
-
-  List.filled_by(roles.size, index => {
-    if roles[index] is :spare and indexes.has(index) { Role.picked } else { roles[index] }
-  })
-}
-
-internal fn with_all_picked(roles: [Role]) -> List<Role> {
-  roles.map(role => if role is :spare { Role.picked } else { role })
-}
-
-// Returns those of `indexes` that have this role.
-internal fn with_role(indexes: [Int], roles: [Role], role: Role) -> List<Int> {
-  proved require every index in indexes { 0 <= index < roles.size }
-
-  claim never panics
-  claim every index in result { 0 <= index < roles.size }
-  claim every index in 0..roles.size {
-    result.has(index) == (indexes.has(index) and roles[index] == role)
-  }
-
-  indexes.filter(index => roles[index] == role)
-}
-
-// No column has become required or barred, or has stopped being so.
-internal spec fn keeps_limits(before: [Role], after: [Role]) -> Bool {
-  after.size == before.size and every index in 0..before.size {
-    (after[index] is :required) == (before[index] is :required)
-      and (after[index] is :barred) == (before[index] is :barred)
-  }
-}
-
-internal spec fn spares(roles: [Role]) -> Int { roles.count(role => role is :spare) }
-
-internal proof fn spares_are_not_chosen(roles: [Role]) {
-  claim if roles.has(:spare) { count_chosen(roles) < roles.size }
-}
-
-internal proof fn keeps_required(before: [Role], after: [Role]) {
-  require keeps_limits(before, after) and not before.has(:picked)
-
-  claim count_chosen(after) >= count_chosen(before)
-}
-
-// A selection has as many columns as the roles that mark just those as chosen.
-internal proof fn counts_chosen(roles: [Role], chosen: [Int]) {
-  require is_ascending_below(chosen, roles.size)
-  require every index, role in roles { role.is_chosen == chosen.has(index) }
-
-  claim roles.count(role => role.is_chosen) == chosen.size
-
-  if roles.last() is some(last) {
-    rest = if last.is_chosen { chosen[..chosen.size - 1] } else { chosen }
-    counts_chosen(roles[..roles.size - 1], rest)
-  }
 }
 
 // The column is omitted, and rebuilding it by its present weights wouldn't meet the tolerance.

@@ -1,10 +1,15 @@
 // Rows and columns chosen together, so that the cells where they cross stand for the whole table.
 
 import ./copies
+import ./outcome { Outcome }
 import ./preview
-import ./request { Request, Role, count_chosen }
+import ./request { Request }
+import ./roles {
+  Role, count_chosen, counts_chosen, keeps_limits, keeps_required, spares, spares_are_not_chosen,
+  with_all_picked, with_picked,
+}
 import ./rules
-import ./search { Outcome, Search }
+import ./search { Search }
 import ./selection { Selection }
 import ./tables { Table }
 import ./vectors
@@ -166,11 +171,11 @@ fn attempt(
   if found.meets(request.tolerance) { return :met(found) }
 
   // Either a barred row is out of the others' reach, or the tolerance has no room for rounding.
-  var further = Search.new(readings, search.with_picked(column_roles, alone.chosen), request.cap)
-  proof search.counts_chosen(further.roles, alone.chosen)
-  proof search.keeps_required(column_roles, further.roles)
+  var further = Search.new(readings, with_picked(column_roles, alone.chosen), request.cap)
+  proof counts_chosen(further.roles, alone.chosen)
+  proof keeps_required(column_roles, further.roles)
   while further.roles.has(:spare) {
-    invariant search.keeps_limits(column_roles, further.roles)
+    invariant keeps_limits(column_roles, further.roles)
     invariant last Skeleton.with_few_rows returned tried and identical(tried, found)
     invariant not (found.meets(request.tolerance) and rules.meets(found.columns, request.tolerance))
     invariant rules.is_sound(found.columns, readings, request)
@@ -178,9 +183,9 @@ fn attempt(
     invariant further.roles.has(:spare) == not rules.has_run_out(found.columns, request.barred)
     invariant further.cap == request.most(column_roles.size) and further.room() >= 0
     invariant count_chosen(further.roles) >= count_chosen(column_roles)
-    decreases search.spares(further.roles)
+    decreases spares(further.roles)
 
-    proof search.spares_are_not_chosen(further.roles)
+    proof spares_are_not_chosen(further.roles)
     if further.room() == 0 {
       return Skeleton.at_cap(readings, found.columns, request, row_roles)
     }
@@ -191,7 +196,7 @@ fn attempt(
     preview.pick_further(edit further, readings, row_roles, found.errors, request.tolerance, so_far)
     columns = further.settle(readings, request.tolerance, request.max_weight)
     if further.room() < 0 { return none }
-    proof search.keeps_required(column_roles, further.roles)
+    proof keeps_required(column_roles, further.roles)
     prove rules.is_sound(columns, readings, request)
 
     found = Skeleton.with_few_rows(readings, columns, request, row_roles)
@@ -201,7 +206,7 @@ fn attempt(
   }
 
   // Further columns didn't do. With every row, the first ones may be enough after all.
-  every_row = search.with_all_picked(row_roles)
+  every_row = with_all_picked(row_roles)
   tall = Skeleton.span(readings, alone, request, every_row)
   if tall.meets(request.tolerance) { return :met(tall) }
 
@@ -263,7 +268,7 @@ fn Skeleton.with_few_rows(
 
   // If the few are nearly dependent, as required ones may be, their weights magnify the rounding.
   basis = search.steady_basis(readings.with_only(columns.chosen).transposed(), roles)
-  Skeleton.span(readings, columns, request, search.with_picked(roles, basis))
+  Skeleton.span(readings, columns, request, with_picked(roles, basis))
 }
 
 // The answer when the cap has stopped the picking. No more rows are taken to make up for that.

@@ -2,6 +2,7 @@
 
 pub module
 
+import ./outcome as outcomes
 import ./request as requests
 import ./rules
 import ./search
@@ -20,7 +21,7 @@ pub type Skeleton = skeleton.Skeleton
 pub type RebuildError = selection.RebuildError
 pub type Request = requests.Request
 pub type RequestError = requests.RequestError
-pub type Outcome<T: Owned> = search.Outcome<T>
+pub type Outcome<T: Owned> = outcomes.Outcome<T>
 pub type TradeOff = trade_offs.TradeOff
 pub type Verdict = trade_offs.Verdict
 pub type Fit = trade_offs.Fit

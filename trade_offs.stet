@@ -1,9 +1,11 @@
 // What each cap would give, from the lowest one up.
 
-import ./request { Request, Role, count_chosen }
+import ./outcome { Outcome }
+import ./request { Request }
+import ./roles { Role, count_chosen }
 import ./rounded
 import ./rules
-import ./search { Outcome }
+import ./search
 import ./selection { Selection }
 import ./tables { Table }
 
