@@ -63,7 +63,7 @@ internal fn answer(
   decimals: Decimals,
   unrounded: Outcome<Selection>,
 ) -> Outcome<Selection>? {
-  proved require is_asked(readings, request, roles) and request.decimals == decimals
+  proved require rules.is_asked(readings, request, roles) and request.decimals == decimals
   proved require rules.answers(unrounded, readings, request)
 
   claim never panics
@@ -91,13 +91,6 @@ internal fn answer(
   spec kept = with_picked(roles, found.chosen)
   proof counts_chosen(kept, found.chosen)
   :capped(found)
-}
-
-// The request is a valid one for this table, and these are its roles.
-spec fn is_asked(readings: Table, request: Request, roles: [Role]) -> Bool {
-  roles.size == readings.columns.size
-    and rules.is_valid(request, roles.size)
-    and rules.marks(roles, request.required, request.barred)
 }
 
 // Returns the same choice with its weights rounded, and the errors that they have then.
@@ -214,7 +207,7 @@ fn with_further(
   decimals: Decimals,
   first: Selection,
 ) -> Selection? {
-  proved require is_asked(readings, request, roles) and request.decimals == decimals
+  proved require rules.is_asked(readings, request, roles) and request.decimals == decimals
   proved require rules.is_sound(first, readings, request)
   proved require every column in first.omitted {
     are_typable(column.index, first.chosen, column.weights, roles, request.max_weight, decimals)
@@ -338,7 +331,7 @@ fn help(
   edit kept: Originals,
   edit formulas: List<Formula>,
 ) {
-  proved require is_asked(readings, request, roles) and extends(further, [], request, roles)
+  proved require rules.is_asked(readings, request, roles) and extends(further, [], request, roles)
   proved require are_sound(formulas, further.roles, readings, request, roles, decimals)
   proved require are_chosen(kept, further.roles)
   proved require every index in barred { 0 <= index < roles.size and roles[index] is :barred }

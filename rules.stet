@@ -70,6 +70,13 @@ internal spec fn marks(roles: [Role], required: [Int], barred: [Int]) -> Bool {
   }
 }
 
+// The request is a valid one for this table, and these are its roles.
+internal spec fn is_asked(readings: Table, request: Request, roles: [Role]) -> Bool {
+  roles.size == readings.columns.size
+    and is_valid(request, roles.size)
+    and marks(roles, request.required, request.barred)
+}
+
 internal spec fn honors(found: Selection, required: [Int], barred: [Int]) -> Bool {
   (every index in required { found.chosen.has(index) })
     and every index in barred { not found.chosen.has(index) }

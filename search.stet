@@ -28,8 +28,7 @@ type Exchange { outgoing: Int, incoming: Int }
 internal type Answer = given(Outcome<Selection>) | too_large
 
 internal fn choose(readings: Table, request: Request, roles: [Role]) -> Answer {
-  proved require roles.size == readings.columns.size and rules.is_valid(request, roles.size)
-  proved require rules.marks(roles, request.required, request.barred)
+  proved require rules.is_asked(readings, request, roles)
 
   claim if result is :given(outcome) {
     rules.answers(outcome, readings, request) and rules.has_rounded_weights(outcome, request)
@@ -64,8 +63,7 @@ internal fn choose(readings: Table, request: Request, roles: [Role]) -> Answer {
 
 // Returns none if a swap would keep both its columns, and the cap has no room for that.
 internal fn attempt(readings: Table, request: Request, roles: [Role]) -> Answer? {
-  proved require roles.size == readings.columns.size and rules.is_valid(request, roles.size)
-  proved require rules.marks(roles, request.required, request.barred)
+  proved require rules.is_asked(readings, request, roles)
 
   claim never panics
   claim match result {
@@ -96,8 +94,7 @@ internal fn attempt(readings: Table, request: Request, roles: [Role]) -> Answer?
 
 // Makes the attempt with weights that aren't rounded, whatever the request's decimals.
 fn pick_and_swap(readings: Table, request: Request, roles: [Role]) -> Outcome<Selection>? {
-  proved require roles.size == readings.columns.size and rules.is_valid(request, roles.size)
-  proved require rules.marks(roles, request.required, request.barred)
+  proved require rules.is_asked(readings, request, roles)
 
   claim never panics
   claim if result is some(outcome) {

@@ -82,10 +82,8 @@ internal fn choose(
   column_roles: [Role],
   row_roles: [Role],
 ) -> Outcome<Skeleton> {
-  proved require column_roles.size == readings.columns.size and row_roles.size == readings.row_count
-  proved require rules.is_valid(request, column_roles.size)
-    and rules.marks(column_roles, request.required, request.barred)
-    and request.decimals is none
+  proved require rules.is_asked(readings, request, column_roles) and request.decimals is none
+  proved require row_roles.size == readings.row_count
 
   claim answers(result, readings, request, row_roles)
 
@@ -128,10 +126,8 @@ fn attempt(
   column_roles: [Role],
   row_roles: [Role],
 ) -> Outcome<Skeleton>? {
-  proved require column_roles.size == readings.columns.size and row_roles.size == readings.row_count
-  proved require rules.is_valid(request, column_roles.size)
-    and rules.marks(column_roles, request.required, request.barred)
-    and request.decimals is none
+  proved require rules.is_asked(readings, request, column_roles) and request.decimals is none
+  proved require row_roles.size == readings.row_count
 
   claim if result is some(outcome) {
     answers(outcome, readings, request, row_roles)

@@ -64,8 +64,7 @@ internal fn list(
   roles: [Role],
   held_back: read Table?,
 ) -> List<TradeOff>? {
-  proved require roles.size == readings.columns.size and rules.is_valid(request, roles.size)
-  proved require rules.marks(roles, request.required, request.barred)
+  proved require rules.is_asked(readings, request, roles)
   proved require if held_back is some(later) { later.columns.size == roles.size }
 
   claim never panics
@@ -139,8 +138,7 @@ internal fn list(
 // Says whether a higher cap is refused for its size, which the list could take hours to come to.
 // The weights are most when half of the columns are kept, or all at once for a barred one.
 fn is_refused_above(readings: Table, request: Request, roles: [Role], cap: Int) -> Bool {
-  proved require roles.size == readings.columns.size and rules.is_valid(request, roles.size)
-  proved require rules.marks(roles, request.required, request.barred)
+  proved require rules.is_asked(readings, request, roles)
   proved require cap >= rules.distinct(request.required, roles.size)
 
   claim never panics
@@ -155,8 +153,7 @@ fn is_refused_above(readings: Table, request: Request, roles: [Role], cap: Int) 
 // Returns how many columns are chosen without decimals, unless no cap could be refused for its
 // size.
 fn size_before_rounding(readings: Table, request: Request, roles: [Role]) -> Size? {
-  proved require roles.size == readings.columns.size and rules.is_valid(request, roles.size)
-  proved require rules.marks(roles, request.required, request.barred)
+  proved require rules.is_asked(readings, request, roles)
 
   heaviest = min(request.most(roles.size), roles.size / 2)
   if request.decimals is none or not rounded.is_too_large(heaviest, roles.size) { return none }
