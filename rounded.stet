@@ -2,13 +2,13 @@
 
 import ./copies { Originals }
 import ./outcome { Outcome }
-import ./request { Request }
+import ./request { Request, RequestError }
 import ./roles {
   Role, count_chosen, counts_chosen, keeps_limits, spares_are_not_chosen, with_picked, with_role,
 }
 import ./rounding { Decimals }
 import ./rules
-import ./search { Search }
+import ./search { Choice, Search }
 import ./selection { Selection, is_ascending_below, measured_error }
 import ./tables { Table }
 
@@ -54,33 +54,57 @@ internal fn is_too_large(chosen: Size, total: Size) -> Bool {
   i128(chosen) * i128(total - chosen) > most_weights
 }
 
-// Rounds the weights of an answer. That changes its errors, so its outcome is decided afresh.
-// Returns none if further columns would make it too large.
-internal fn answer(
+// Chooses columns by themselves, and rounds their weights if the request has decimals.
+internal fn choose(readings: Table, request: Request, roles: [Role]) -> Outcome<Selection>
+    fails RequestError {
+  proved require rules.is_asked(readings, request, roles)
+
+  claim never panics
+  claim if fails problem { rules.is_too_many_weights(problem, request, roles.size) }
+  claim if succeeds {
+    rules.answers(result, readings, request) and rules.has_rounded_weights(result, request)
+  }
+
+  // It's the search's answer, finished under the cap that it was found under.
+  spec found = search.choose(readings, request, roles)
+  claim if finish(readings, request.with_cap(found.cap), roles, found.outcome) returns outcome {
+    succeeds and identical(result, outcome)
+  }
+
+  claim if request.decimals is none { succeeds and identical(result, found.outcome) }
+
+  Choice { outcome, cap } = search.choose(readings, request, roles)
+  finish(readings, request.with_cap(cap), roles, outcome)
+}
+
+// Rounds the weights of the search's answer, if the request has decimals. That changes its errors,
+// so its outcome is decided afresh.
+internal fn finish(
   readings: Table,
   request: Request,
   roles: [Role],
-  decimals: Decimals,
-  unrounded: Outcome<Selection>,
-) -> Outcome<Selection>? {
-  proved require rules.is_asked(readings, request, roles) and request.decimals == decimals
+  take unrounded: Outcome<Selection>,
+) -> Outcome<Selection> fails RequestError {
+  proved require rules.is_asked(readings, request, roles)
   proved require rules.answers(unrounded, readings, request)
 
   claim never panics
-  claim if result is some(outcome) {
-    rules.answers(outcome, readings, request) and rules.has_rounded_weights(outcome, request)
-  } else {
-    rules.may_be_too_large(request, roles.size)
+  claim if fails problem { rules.is_too_many_weights(problem, request, roles.size) }
+  claim if succeeds {
+    rules.answers(result, readings, request) and rules.has_rounded_weights(result, request)
   }
 
-  claim if result is some(outcome) {
-    comes_from(outcome, unrounded, readings, request, roles, decimals)
+  // Without decimals, the search's answer is untouched. With them, it's only rounded.
+  claim if request.decimals is none { succeeds and identical(result, old unrounded) }
+  claim if succeeds and request.decimals is some(decimals) {
+    comes_from(result, old unrounded, readings, request, roles, decimals)
   }
 
+  decimals = request.decimals else return unrounded
   :met(exact) | :shortfall(exact) | :capped(exact) = unrounded
   var found = round_selection(readings, request, roles, decimals, exact)
   if unrounded is :met(_) and not found.unmet(request.tolerance).is_empty() {
-    found = try with_further(readings, request, roles, decimals, found)
+    found = with_further(readings, request, roles, decimals, found)
   }
 
   found.mend_copies(readings, column => not (column.error <= request.tolerance))
@@ -195,8 +219,8 @@ fn is_limited(roles: [Role], index: Int, source: Int) -> Bool {
 }
 
 // Keeps further columns until none misses, the allowed ones run out or the cap is reached. A copy
-// of a chosen column doesn't count, and is left for the caller to mend. Returns none if the answer
-// would be too large.
+// of a chosen column doesn't count, and is left for the caller to mend. The request is refused if
+// the answer would be too large.
 //
 // A column that meets the tolerance keeps its weights. Fitting them all again after each pick would
 // round them all differently, so others would miss instead, until nearly every column was kept.
@@ -206,7 +230,7 @@ fn with_further(
   roles: [Role],
   decimals: Decimals,
   first: Selection,
-) -> Selection? {
+) -> Selection fails RequestError {
   proved require rules.is_asked(readings, request, roles) and request.decimals == decimals
   proved require rules.is_sound(first, readings, request)
   proved require every column in first.omitted {
@@ -214,31 +238,30 @@ fn with_further(
   }
 
   claim never panics
-  claim if result is some(found) {
-    rules.is_sound(found, readings, request)
-      and (every index in first.chosen { found.chosen.has(index) })
-      and not outgrows(found.chosen.size, first)
-      and every column in found.omitted {
-        are_typable(column.index, found.chosen, column.weights, roles, request.max_weight, decimals)
+  claim if fails problem { rules.is_too_many_weights(problem, request, roles.size) }
+  claim if succeeds {
+    rules.is_sound(result, readings, request)
+      and (every index in first.chosen { result.chosen.has(index) })
+      and not outgrows(result.chosen.size, first)
+      and every column in result.omitted {
+        are_typable(
+          column.index, result.chosen, column.weights, roles, request.max_weight, decimals,
+        )
       }
-  } else {
-    rules.may_be_too_large(request, roles.size)
   }
 
   // Only a cap can stop it short.
-  claim if result is some(found) {
-    rules.has_run_out(found, request.barred)
-      or not rules.is_within_cap(found.total, request)
-      or every column in found.omitted {
-        column.error <= request.tolerance or copies.is_among(readings, column.index, found.chosen)
+  claim if succeeds {
+    rules.has_run_out(result, request.barred)
+      or not rules.is_within_cap(result.total, request)
+      or every column in result.omitted {
+        column.error <= request.tolerance or copies.is_among(readings, column.index, result.chosen)
       }
   }
 
   // A further column is one that missed the tolerance once it was rounded, unless a barred one did.
   claim every column in first.omitted {
-    if result is some(found)
-        and found.chosen.has(column.index)
-        and column.error <= request.tolerance {
+    if succeeds and result.chosen.has(column.index) and column.error <= request.tolerance {
       any other in first.omitted {
         roles[other.index] is :barred and not (other.error <= request.tolerance)
       }
@@ -315,7 +338,7 @@ fn with_further(
   // Only the end can tell, since the weights get fewer again once half of the columns are kept.
   // Until here, a formula has had at most one for each reading.
   count = count_chosen(further.roles)
-  if count > first.chosen.size and is_too_large(count, roles.size) { return none }
+  if count > first.chosen.size and is_too_large(count, roles.size) { fail :too_many_weights }
   measure(readings, request, roles, decimals, further, formulas)
 }
 

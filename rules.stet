@@ -41,6 +41,10 @@ internal spec fn may_be_too_large(request: Request, total: Int) -> Bool {
   }
 }
 
+internal spec fn is_too_many_weights(problem: RequestError, request: Request, total: Int) -> Bool {
+  problem is :too_many_weights and may_be_too_large(request, total)
+}
+
 internal spec fn are_valid(required: [Int], barred: [Int], total: Int) -> Bool {
   (every index in required { 0 <= index < total })
     and every index in barred { 0 <= index < total and not required.has(index) }

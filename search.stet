@@ -7,7 +7,6 @@ import ./request { Request }
 import ./roles {
   Role, count_chosen, keeps_limits, spares, spares_are_not_chosen, with_all_picked, with_role,
 }
-import ./rounded
 import ./rounding { Decimals }
 import ./rules
 import ./selection { Selection, is_ascending_below, measured_error, misses }
@@ -24,76 +23,45 @@ internal type Search {
 
 type Exchange { outgoing: Int, incoming: Int }
 
-// Rounding can keep so many further columns that there are too many weights to give.
-internal type Answer = given(Outcome<Selection>) | too_large
+// An answer whose weights aren't rounded, and the cap that it was found under.
+internal data Choice { outcome: Outcome<Selection>, cap: Int }
 
-internal fn choose(readings: Table, request: Request, roles: [Role]) -> Answer {
+// Picks and swaps under the request's cap, or under a lower one if a swap has no room.
+internal fn choose(readings: Table, request: Request, roles: [Role]) -> Choice {
   proved require rules.is_asked(readings, request, roles)
 
-  claim if result is :given(outcome) {
-    rules.answers(outcome, readings, request) and rules.has_rounded_weights(outcome, request)
-  } else {
-    rules.may_be_too_large(request, roles.size)
-  }
+  spec most = request.most(roles.size)
+  claim never panics
+  claim count_chosen(roles) <= result.cap <= most and (result.cap == most or most < roles.size)
+  claim rules.answers(result.outcome, readings, request.with_cap(result.cap))
 
   // It's the answer of the highest cap, up to the caller's, that has room for every swap.
-  spec most = request.most(roles.size)
-  claim every lower in count_chosen(roles)..=most {
-    if attempt(readings, request.with_cap(lower), roles) is some(answer)
-        and every higher in (lower + 1)..=most {
-          attempt(readings, request.with_cap(higher), roles) is none
-        } {
-      identical(result, answer)
-    }
+  claim pick_and_swap(readings, request.with_cap(result.cap), roles) is some(outcome)
+    and identical(result.outcome, outcome)
+  claim every higher in (result.cap + 1)..=most {
+    pick_and_swap(readings, request.with_cap(higher), roles) is none
   }
 
   var cap = request.most(roles.size)
   loop {
     invariant count_chosen(roles) <= cap <= most and (cap == most or most < roles.size)
     invariant every higher in (cap + 1)..=most {
-      attempt(readings, request.with_cap(higher), roles) is none
+      pick_and_swap(readings, request.with_cap(higher), roles) is none
     }
 
     decreases cap
 
-    if attempt(readings, request.with_cap(cap), roles) is some(answer) { return answer }
+    if pick_and_swap(readings, request.with_cap(cap), roles) is some(outcome) {
+      return Choice { outcome, cap }
+    }
+
     cap -= 1
   }
 }
 
-// Returns none if a swap would keep both its columns, and the cap has no room for that.
-internal fn attempt(readings: Table, request: Request, roles: [Role]) -> Answer? {
-  proved require rules.is_asked(readings, request, roles)
-
-  claim never panics
-  claim match result {
-    some(:given(outcome)) => rules.answers(outcome, readings, request)
-    some(:too_large) => rules.may_be_too_large(request, roles.size)
-    none => count_chosen(roles) < request.most(roles.size) < roles.size
-  }
-
-  claim if result is some(:given(outcome)) { rules.has_rounded_weights(outcome, request) }
-
-  // Without decimals, the search's answer is untouched. With them, it's only rounded.
-  claim (result is none) == (pick_and_swap(readings, request, roles) is none)
-  claim if request.decimals is none and pick_and_swap(readings, request, roles) is some(unrounded) {
-    result is some(:given(outcome)) and identical(outcome, unrounded)
-  }
-
-  claim if request.decimals is some(decimals)
-      and pick_and_swap(readings, request, roles) is some(unrounded)
-      and result is some(:given(outcome)) {
-    rounded.comes_from(outcome, unrounded, readings, request, roles, decimals)
-  }
-
-  unrounded = try pick_and_swap(readings, request, roles)
-  decimals = request.decimals else return :given(unrounded)
-  outcome = rounded.answer(readings, request, roles, decimals, unrounded) else return :too_large
-  :given(outcome)
-}
-
-// Makes the attempt with weights that aren't rounded, whatever the request's decimals.
-fn pick_and_swap(readings: Table, request: Request, roles: [Role]) -> Outcome<Selection>? {
+// Returns none if a swap would keep both its columns, and the cap has no room for that. The weights
+// aren't rounded, whatever the request's decimals.
+internal fn pick_and_swap(readings: Table, request: Request, roles: [Role]) -> Outcome<Selection>? {
   proved require rules.is_asked(readings, request, roles)
 
   claim never panics

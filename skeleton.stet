@@ -88,13 +88,13 @@ internal fn choose(
   claim answers(result, readings, request, row_roles)
 
   // If the columns that I'd get alone meet the tolerance with their few rows, they're the answer.
-  claim if search.choose(readings, request, column_roles) is :given(:met(alone))
+  claim if search.choose(readings, request, column_roles).outcome is :met(alone)
       and Skeleton.with_few_rows(readings, alone, request, row_roles).meets(request.tolerance) {
     result is :met(found)
       and identical(found, Skeleton.with_few_rows(readings, alone, request, row_roles))
   }
 
-  claim if search.choose(readings, request, column_roles) is :given(:shortfall(alone)) {
+  claim if search.choose(readings, request, column_roles).outcome is :shortfall(alone) {
     result is :met(found) | :shortfall(found) and found.columns.is_mended_from(alone, readings)
   }
 
@@ -135,13 +135,13 @@ fn attempt(
     count_chosen(column_roles) < request.most(column_roles.size) < column_roles.size
   }
 
-  claim if search.choose(readings, request, column_roles) is :given(:met(alone))
+  claim if search.choose(readings, request, column_roles).outcome is :met(alone)
       and Skeleton.with_few_rows(readings, alone, request, row_roles).meets(request.tolerance) {
     result is some(:met(found))
       and identical(found, Skeleton.with_few_rows(readings, alone, request, row_roles))
   }
 
-  claim if search.choose(readings, request, column_roles) is :given(:shortfall(alone)) {
+  claim if search.choose(readings, request, column_roles).outcome is :shortfall(alone) {
     result is some(:met(found) | :shortfall(found))
       and found.columns.is_mended_from(alone, readings)
   }
@@ -152,9 +152,7 @@ fn attempt(
       and not (tried.meets(request.tolerance) and rules.meets(tried.columns, request.tolerance))
   }
 
-  :given(answer) =
-    search.choose(readings, request, column_roles) else panic("only rounding is refused")
-  alone = match answer {
+  alone = match search.choose(readings, request, column_roles).outcome {
     :met(columns) => columns
 
     // No column is left to pick, and no rows can make up for that.

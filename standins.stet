@@ -4,6 +4,7 @@ pub module
 
 import ./outcome as outcomes
 import ./request as requests
+import ./rounded
 import ./rules
 import ./search
 import ./selection
@@ -41,9 +42,7 @@ pub fn choose_columns(readings: Table, request: Request) -> Outcome<Selection> f
     identical(given, readings) and identical(asked, request)
   }
 
-  roles = request.roles(readings.columns.size)
-  :given(outcome) = search.choose(readings, request, roles) else fail :too_many_weights
-  outcome
+  rounded.choose(readings, request, request.roles(readings.columns.size))
 }
 
 // Does the same for rows. The request's indexes, and the selection's, are those of rows.
@@ -101,7 +100,7 @@ pub fn column_trade_offs(
     fail :held_back_mismatch(roles.size)
   }
 
-  trade_offs.list(readings, request, roles, held_back) else fail :too_many_weights
+  trade_offs.list(readings, request, roles, held_back)
 }
 
 // Does the same for `choose_rows`. Held-back readings have the same rows, and any number of

@@ -1,7 +1,7 @@
 // What each cap would give, from the lowest one up.
 
 import ./outcome { Outcome }
-import ./request { Request }
+import ./request { Request, RequestError }
 import ./roles { Role, count_chosen }
 import ./rounded
 import ./rules
@@ -57,28 +57,26 @@ spec fn Fit.describes(self, found: Selection, tolerance: F64) -> Bool {
   identical(@worst_error, found.worst_error()) and @miss_count == found.unmet(tolerance).size
 }
 
-// Returns none if rounding would make the answer for one of the entries too large.
+// The request is refused if rounding would make the answer for one of the entries too large.
 internal fn list(
   readings: Table,
   request: Request,
   roles: [Role],
   held_back: read Table?,
-) -> List<TradeOff>? {
+) -> List<TradeOff> fails RequestError {
   proved require rules.is_asked(readings, request, roles)
   proved require if held_back is some(later) { later.columns.size == roles.size }
 
   claim never panics
-  claim if result is some(all) {
-    covers(all, count_chosen(roles), request)
-  } else {
-    rules.may_be_too_large(request, roles.size)
-  }
-
-  claim if result is some(all) {
-    every entry in all {
-      if search.choose(readings, request.with_cap(entry.cap), roles) returns answer {
-        answer is :given(outcome) and entry.describes(outcome, request.tolerance, held_back)
-      }
+  claim if fails problem { rules.is_too_many_weights(problem, request, roles.size) }
+  claim if succeeds { covers(result, count_chosen(roles), request) }
+  claim if succeeds {
+    every entry in result {
+      entry.describes(
+        rounded.choose(readings, request.with_cap(entry.cap), roles),
+        request.tolerance,
+        held_back,
+      )
     }
   }
 
@@ -86,10 +84,6 @@ internal fn list(
   most = min(request.most(roles.size), roles.size)
   unrounded_size = size_before_rounding(readings, request, roles)
   var entries = List<TradeOff>()
-
-  // The highest cap so far that had room for every swap.
-  spec var source = least
-
   for cap in least..most + 1 {
     invariant entries.size == cap - least and every at, entry in entries {
       entry.cap == least + at and entry.outcome is :capped and entry.cap < roles.size
@@ -97,57 +91,51 @@ internal fn list(
 
     // Each entry so far is what asking with its cap gives.
     invariant every entry in entries {
-      if search.choose(readings, request.with_cap(entry.cap), roles) returns answer {
-        answer is :given(outcome) and entry.describes(outcome, request.tolerance, held_back)
-      }
+      entry.describes(
+        rounded.choose(readings, request.with_cap(entry.cap), roles),
+        request.tolerance,
+        held_back,
+      )
     }
 
-    invariant if cap > least {
-      least <= source < cap
-        and search.attempt(readings, request.with_cap(source), roles) is some(:given(outcome))
-        and entries[entries.size - 1].describes(outcome, request.tolerance, held_back)
-    }
-
-    invariant every higher in (source + 1)..cap {
-      search.attempt(readings, request.with_cap(higher), roles) is none
-    }
-
-    entry = if search.attempt(readings, request.with_cap(cap), roles) is some(answer) {
-      spec source = cap
-      :given(outcome) = answer else return none
-      TradeOff.of(cap, outcome, request.tolerance, held_back)
+    asked = request.with_cap(cap)
+    entry = if search.pick_and_swap(readings, asked, roles) is some(unrounded) {
+      TradeOff.of(
+        cap,
+        rounded.finish(readings, asked, roles, unrounded),
+        request.tolerance,
+        held_back,
+      )
     } else {
       // The answer is that for a cap one lower, which needn't be searched for again.
       prove entries.size > 0
       TradeOff { ..copy entries[entries.size - 1], cap }
     }
 
-    prove search.attempt(readings, request.with_cap(source), roles) is some(:given(outcome))
-      and entry.describes(outcome, request.tolerance, held_back)
-
     entries.push(entry)
     if entry.outcome is not :capped { break }
 
     // From here on, a higher cap only keeps more for the sake of rounding.
-    if cap == unrounded_size and is_refused_above(readings, request, roles, cap) { return none }
+    if cap == unrounded_size { check_higher_caps(readings, request, roles, cap) }
   }
 
   entries
 }
 
-// Says whether a higher cap is refused for its size, which the list could take hours to come to.
-// The weights are most when half of the columns are kept, or all at once for a barred one.
-fn is_refused_above(readings: Table, request: Request, roles: [Role], cap: Int) -> Bool {
+// Fails if a higher cap is refused for its size, which the list could take hours to come to. The
+// weights are most when half of the columns are kept, or all at once for a barred one.
+fn check_higher_caps(readings: Table, request: Request, roles: [Role], cap: Int)
+    fails RequestError {
   proved require rules.is_asked(readings, request, roles)
   proved require cap >= rules.distinct(request.required, roles.size)
 
   claim never panics
-  claim if result { rules.may_be_too_large(request, roles.size) }
+  claim if fails problem { rules.is_too_many_weights(problem, request, roles.size) }
 
   most = request.most(roles.size)
   half = roles.size / 2
-  (cap < half < most and search.choose(readings, request.with_cap(half), roles) is :too_large)
-    or (cap < most and search.choose(readings, request, roles) is :too_large)
+  if cap < half < most { _ = rounded.choose(readings, request.with_cap(half), roles) }
+  if cap < most { _ = rounded.choose(readings, request, roles) }
 }
 
 // Returns how many columns are chosen without decimals, unless no cap could be refused for its
@@ -158,9 +146,7 @@ fn size_before_rounding(readings: Table, request: Request, roles: [Role]) -> Siz
   heaviest = min(request.most(roles.size), roles.size / 2)
   if request.decimals is none or not rounded.is_too_large(heaviest, roles.size) { return none }
 
-  :given(outcome) = search.choose(readings, Request { ..request, decimals: none }, roles)
-    else panic("only rounding is refused")
-  :met(found) | :shortfall(found) | :capped(found) = outcome
+  :met(found) | :shortfall(found) | :capped(found) = search.choose(readings, request, roles).outcome
   found.chosen.size
 }
 
