@@ -1,7 +1,6 @@
-// Columns whose readings are all equal. A weight of 1 rebuilds one of those exactly from another,
-// where rounding can spoil the weights of least squares.
+// Finds copies, which are columns whose readings are all equal. mending.stet has the rule on their
+// weights.
 
-import ./selection { measured_error }
 import ./tables { Table }
 
 internal spec fn are_copies(readings: Table, first: Int, second: Int) -> Bool {
@@ -22,7 +21,7 @@ fn are_equal(a: [F64], b: [F64]) -> Bool {
 }
 
 // Returns the place in `others` of the first that has the same readings as this column.
-internal fn find(readings: Table, index: Int, others: [Int]) -> Int? {
+internal fn place_among(readings: Table, index: Int, others: [Int]) -> Int? {
   proved require 0 <= index < readings.columns.size
   proved require every other in others { 0 <= other < readings.columns.size }
 
@@ -51,30 +50,10 @@ internal fn unlike(readings: Table, indexes: [Int], others: [Int]) -> List<Int> 
   for index in indexes {
     invariant every done in unmatched { indexes.has(done) and not is_among(readings, done, others) }
 
-    if originals.find(readings, index) is none { unmatched.push(index) }
+    if originals.original_of(readings, index) is none { unmatched.push(index) }
   }
 
   unmatched
-}
-
-// Returns a weight of 1 on the first source that has the same readings, and 0 on the rest.
-internal fn exact_weights(readings: Table, index: Int, sources: [Int]) -> List<F64>? {
-  proved require 0 <= index < readings.columns.size
-  proved require every source in sources { 0 <= source < readings.columns.size }
-
-  claim never panics
-  claim (result is not none) == is_among(readings, index, sources)
-  claim if result is some(weights) {
-    weights.size == sources.size
-      and (every weight in weights { identical(weight, 0.0) or identical(weight, 1.0) })
-      and identical(measured_error(readings, index, sources, weights), 0.0)
-  }
-
-  at = try find(readings, index, sources)
-  var weights = List.filled(sources.size, 0.0)
-  weights[at] = 1.0
-  proof selection.copy_is_exact(readings, index, sources, weights, at)
-  weights
 }
 
 // A set of columns, in which a copy is found quickly however many they are.
@@ -120,8 +99,8 @@ internal fn Originals.add(edit self, readings: Table, index: Int) {
   @by_fingerprint.get_or_insert(fingerprint(readings.columns[index]), []).push(index)
 }
 
-// Returns the first that was added with the same readings as this column.
-internal fn Originals.find(self, readings: Table, index: Int) -> Int? {
+// Returns the index of the first column that was added with the same readings as this one.
+internal fn Originals.original_of(self, readings: Table, index: Int) -> Int? {
   proved require 0 <= index < readings.columns.size
   proved require every other: Int {
     if @has(other) { 0 <= other < readings.columns.size }
@@ -135,7 +114,7 @@ internal fn Originals.find(self, readings: Table, index: Int) -> Int? {
 
   alike = try @by_fingerprint.get(fingerprint(readings.columns[index]))
   prove every other in alike { @has(other) }
-  alike[try find(readings, index, alike)]
+  alike[try place_among(readings, index, alike)]
 }
 
 fn fingerprint(values: [F64]) -> u64 { mix(values.map(value => plain_bits(value))) }
@@ -168,7 +147,7 @@ internal fn distinct(readings: Table, indexes: [Int]) -> List<Int> {
       if originals.has(other) { firsts.has(other) }
     }
 
-    if originals.find(readings, index) is none {
+    if originals.original_of(readings, index) is none {
       originals.add(readings, index)
       firsts.push(index)
     }

@@ -1,6 +1,7 @@
 // An answer with its weights rounded, and the further columns that it takes if that spoils it.
 
 import ./copies { Originals }
+import ./mending
 import ./outcome { Outcome }
 import ./request { Request, RequestError }
 import ./roles {
@@ -33,7 +34,7 @@ internal spec fn comes_from(
   :met(exact) | :shortfall(exact) | :capped(exact) = unrounded
   first = round_selection(readings, request, roles, decimals, exact)
   if unrounded is not :met(_) or rules.meets(first, request.tolerance) {
-    found.is_mended_from(first, readings) and every at, column in first.omitted {
+    mending.is_mended_from(found, first, readings) and every at, column in first.omitted {
       not (column.error <= request.tolerance) or identical(found.omitted[at], column)
     }
   } else {
@@ -107,7 +108,7 @@ internal fn finish(
     found = with_further(readings, request, roles, decimals, found)
   }
 
-  found.mend_copies(readings, column => not (column.error <= request.tolerance))
+  _ = mending.mend(edit found, readings, found.errors(), request.tolerance)
   if found.unmet(request.tolerance).is_empty() { return :met(found) }
   if found.omitted.all(column => request.barred.has(column.index)) { return :shortfall(found) }
 
@@ -322,7 +323,8 @@ fn with_further(
 
     proof spares_are_not_chosen(further.roles)
     formulas[index].refit(readings, request, roles, decimals, further, index)
-    if not formulas[index].misses(request.tolerance) or kept.find(readings, index) is not none {
+    if not formulas[index].misses(request.tolerance)
+        or kept.original_of(readings, index) is not none {
       continue
     }
 
@@ -388,13 +390,14 @@ fn help(
 
     decreases (room, waiting.size)
 
-    if kept.find(readings, worst) is not none {
+    if kept.original_of(readings, worst) is not none {
       _ = waiting.pop()
       continue
     }
 
     // No other column can help as much as a copy, even if that adds nothing to least squares.
-    helper = if spares.find(readings, worst) is some(twin) and further.roles[twin] is :spare {
+    helper = if spares.original_of(readings, worst) is some(twin)
+        and further.roles[twin] is :spare {
       twin
     } else {
       further.rounded_helper(worst, decimals) else return further.keep_rest()

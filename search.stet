@@ -2,6 +2,7 @@
 
 import ./copies
 import ./factoring { Factoring }
+import ./mending
 import ./outcome { Outcome }
 import ./request { Request }
 import ./roles {
@@ -395,7 +396,7 @@ fn Search.obvious_pick(self, readings: Table, tolerance: F64) -> Int? {
 
   worst = try @factoring.worst(@indexes(role => role is :barred))
   if @error(readings, worst, tolerance) <= tolerance { return none }
-  if copies.find(readings, worst, spare) is not none { return none }
+  if copies.place_among(readings, worst, spare) is not none { return none }
 
   // It has no spare copy, so it's the worst of those that need help.
   prove @is_worst_barred(readings, worst, tolerance)
@@ -678,9 +679,7 @@ fn Search.weights(self, readings: Table, index: Int, chosen: [Int], tolerance: F
     measured_error(readings, index, chosen, result) <= tolerance
   }
 
-  fitted = @fit(index, chosen)
-  exact = copies.exact_weights(readings, index, chosen) else return fitted
-  if measured_error(readings, index, chosen, fitted) <= tolerance { fitted } else { exact }
+  mending.weights(readings, index, chosen, @fit(index, chosen), :within(tolerance))
 }
 
 // Returns each column's weights, which are empty if it's chosen.

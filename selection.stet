@@ -3,7 +3,6 @@
 
 part proofs/exact_copy, proofs/padding
 
-import ./copies
 import ./tables { Table }
 import ./vectors
 
@@ -104,46 +103,15 @@ internal fn Selection.measured_on(self, readings: Table) -> Selection {
   Selection { ..self, omitted }
 }
 
-// Gives exact weights to each column that's said to miss, if it's a copy of a chosen one.
-internal fn Selection.mend_copies(edit self, readings: Table, is_missing: fn(Omitted) -> Bool) {
-  proved require readings.columns.size == @total
+// Gives one of the omitted columns other weights, and the error that those have.
+internal fn Selection.replace_omitted(edit self, at: Int, take column: Omitted) {
+  proved require 0 <= at < @omitted.size and column.index == @omitted[at].index
+  proved require column.weights.size == @chosen.size
 
-  claim never panics
-  claim @is_mended_from(old self, readings)
-  claim every at, before in (old @omitted) {
-    if is_missing(before) and copies.is_among(readings, before.index, @chosen) {
-      identical(@omitted[at].error, 0.0)
-    } else {
-      identical(@omitted[at], before)
-    }
-  }
+  claim @total == old @total and @chosen == old @chosen
+  claim identical(@omitted, (old @omitted).with_item_at(at, old column))
 
-  for edit column in @omitted {
-    if is_missing(column)
-        and copies.exact_weights(readings, column.index, @chosen) is some(weights) {
-      column = Omitted { index: column.index, weights, error: 0.0 }
-    }
-  }
-}
-
-// It's the same selection, but that copies of chosen columns may have got exact weights.
-internal spec fn Selection.is_mended_from(self, before: Selection, readings: Table) -> Bool {
-  @total == before.total
-    and @chosen == before.chosen
-    and @omitted.size == before.omitted.size
-    and every at, column in @omitted {
-      column.index == before.omitted[at].index
-        and (identical(column, before.omitted[at]) or column.is_exact_copy(readings, @chosen))
-    }
-}
-
-internal spec fn Omitted.is_exact_copy(self, readings: Table, chosen: [Int]) -> Bool {
-  copies.is_among(readings, @index, chosen)
-    and @weights.size == chosen.size
-    and (every source in chosen { 0 <= source < readings.columns.size })
-    and (every weight in @weights { identical(weight, 0.0) or identical(weight, 1.0) })
-    and identical(@error, 0.0)
-    and identical(measured_error(readings, @index, chosen, @weights), 0.0)
+  @omitted[at] = column
 }
 
 internal spec fn Selection.is_measured_on(self, readings: Table) -> Bool {
@@ -276,6 +244,16 @@ pub fn Selection.worst_error(self) -> F64 {
   }
 
   worst
+}
+
+// Returns every column's error, which is 0 for a chosen one.
+internal fn Selection.errors(self) -> List<F64> {
+  claim result.size == @total and every index in @chosen { identical(result[index], 0.0) }
+  claim every column in @omitted { identical(result[column.index], column.error) }
+
+  var errors = List.filled(@total, 0.0)
+  for column in @omitted { errors[column.index] = column.error }
+  errors
 }
 
 // Returns the columns whose errors are over a tolerance.

@@ -1,6 +1,6 @@
 // Rows and columns chosen together, so that the cells where they cross stand for the whole table.
 
-import ./copies
+import ./mending
 import ./outcome { Outcome }
 import ./preview
 import ./request { Request }
@@ -95,7 +95,8 @@ internal fn choose(
   }
 
   claim if search.choose(readings, request, column_roles).outcome is :shortfall(alone) {
-    result is :met(found) | :shortfall(found) and found.columns.is_mended_from(alone, readings)
+    result is :met(found) | :shortfall(found)
+      and mending.is_mended_from(found.columns, alone, readings)
   }
 
   // Each attempt is on the caller's own table and limits, but for the cap.
@@ -143,7 +144,7 @@ fn attempt(
 
   claim if search.choose(readings, request, column_roles).outcome is :shortfall(alone) {
     result is some(:met(found) | :shortfall(found))
-      and found.columns.is_mended_from(alone, readings)
+      and mending.is_mended_from(found.columns, alone, readings)
   }
 
   // No column is picked once a measured skeleton will do.
@@ -216,33 +217,21 @@ fn Skeleton.span(readings: Table, columns: Selection, request: Request, roles: [
   proved require columns.total == readings.columns.size and roles.size == readings.row_count
   proved require request.max_weight > 1.0
 
-  claim result.columns.is_mended_from(columns, readings)
+  claim mending.is_mended_from(result.columns, columns, readings)
   claim result.is_sound(readings, request.max_weight, roles)
   claim roles.has(:spare) or rules.uses_up(result.rows, roles)
 
   strip = readings.with_only(columns.chosen).transposed()
-  Skeleton.measure(readings, columns, search.span(strip, request.max_weight, roles.list()))
-    .with_copies_mended(readings, request.tolerance)
-}
+  rows = search.span(strip, request.max_weight, roles.list())
+  var found = Skeleton.measure(readings, columns, rows)
 
-// The rows' rounding comes on top of a copy's own, so it can miss here though it doesn't among the
-// columns. With exact weights, its error is that of the chosen column.
-fn Skeleton.with_copies_mended(take self, readings: Table, tolerance: F64) -> Skeleton {
-  proved require @columns.total == readings.columns.size and @rows.total == readings.row_count
+  // The rows' rounding comes on top of a copy's own, so it can miss here though it doesn't among
+  // the columns. Once it's mended, its error is that of the chosen column.
+  if not mending.mend(edit found.columns, readings, found.errors, request.tolerance) {
+    return found
+  }
 
-  claim if (old self).is_measured_on(readings) { result.is_measured_on(readings) }
-  claim result.columns.is_mended_from(old @columns, readings) and identical(result.rows, old @rows)
-
-  meeting = @columns.chosen.filter(index => @errors[index] <= tolerance)
-  strays = @columns.omitted.map(column => column.index).filter(index => {
-    not (@errors[index] <= tolerance) and copies.find(readings, index, meeting) is not none
-  })
-
-  if strays.is_empty() { return self }
-
-  var columns = copy @columns
-  columns.mend_copies(readings, column => strays.has(column.index))
-  Skeleton.measure(readings, columns, @rows)
+  Skeleton.measure(readings, found.columns, found.rows)
 }
 
 fn Skeleton.with_few_rows(
@@ -254,7 +243,7 @@ fn Skeleton.with_few_rows(
   proved require columns.total == readings.columns.size and roles.size == readings.row_count
   proved require request.max_weight > 1.0
 
-  claim result.columns.is_mended_from(columns, readings)
+  claim mending.is_mended_from(result.columns, columns, readings)
   claim result.is_sound(readings, request.max_weight, roles)
 
   few = Skeleton.span(readings, columns, request, roles)
