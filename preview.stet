@@ -22,14 +22,13 @@ type Preview { rows: Factoring, allowed: List<Int> }
 // long as the cap has room and a column that missed the tolerance plainly still does.
 internal fn pick_further(
   edit columns: Search,
-  readings: Table,
   row_roles: [Role],
   errors: [F64],
   tolerance: F64,
   more: Int,
 ) {
-  proved require errors.size == columns.roles.size and errors.size == readings.columns.size
-  proved require row_roles.size == readings.row_count and columns.roles.has(:spare)
+  proved require errors.size == columns.roles.size
+  proved require row_roles.size == columns.readings.row_count and columns.roles.has(:spare)
   proved require columns.room() > 0
 
   claim keeps_limits((old columns).roles, columns.roles)
@@ -37,18 +36,19 @@ internal fn pick_further(
   claim columns.room() >= 0
 
   _ = columns.pick_further(errors)
-  var preview = Preview.new(readings.with_only(columns.chosen()).transposed(), row_roles)
+  var preview = Preview.new(columns.readings.with_only(columns.chosen()).transposed(), row_roles)
   var suspects = List.filled_by(errors.size, index => index).filter(at => errors[at] > tolerance)
   for _ in 0..more {
     if not columns.roles.has(:spare) or columns.room() == 0 { return }
 
     loop {
       suspect = suspects.last() else return
-      if preview.plainly_misses(columns, readings, suspect, tolerance) { break }
+      if preview.plainly_misses(columns, suspect, tolerance) { break }
       _ = suspects.pop()
     }
 
-    preview.add(readings.columns[columns.pick_further(errors)])
+    index = columns.pick_further(errors)
+    preview.add(columns.readings.columns[index])
   }
 }
 
@@ -75,27 +75,19 @@ fn Preview.add(edit self, column: [F64]) {
 
 // A near miss is left to a real measurement. But twice the tolerance is never near, or else a
 // tolerance that's far finer than rounding would call for one after every column.
-fn Preview.plainly_misses(
-  self,
-  columns: Search,
-  readings: Table,
-  index: Int,
-  tolerance: F64,
-) -> Bool {
-  proved require @rows.total() == readings.row_count and columns.roles.size == readings.columns.size
-  proved require 0 <= index < readings.columns.size
+fn Preview.plainly_misses(self, columns: Search, index: Int, tolerance: F64) -> Bool {
+  proved require @rows.total() == columns.readings.row_count and 0 <= index < columns.roles.size
 
-  doubt = min(rounding * vectors.root_mean_square(readings.columns[index]), tolerance)
-  @error(columns, readings, index) > tolerance + doubt
+  doubt = min(rounding * vectors.root_mean_square(columns.readings.columns[index]), tolerance)
+  @error(columns, index) > tolerance + doubt
 }
 
 // Returns the error that a column would have in a skeleton of these rows and columns.
-fn Preview.error(self, columns: Search, readings: Table, index: Int) -> F64 {
-  proved require @rows.total() == readings.row_count and columns.roles.size == readings.columns.size
-  proved require 0 <= index < readings.columns.size
+fn Preview.error(self, columns: Search, index: Int) -> F64 {
+  proved require @rows.total() == columns.readings.row_count and 0 <= index < columns.roles.size
 
-  original = readings.columns[index]
-  misses = columns.misses_of(readings, index)
+  original = columns.readings.columns[index]
+  misses = columns.misses_of(index)
   var rebuilt = @rows.expand(@rows.basis.map(row => original[row] + misses[row]))
   vectors.add_multiple(edit rebuilt, -1.0, original)
   vectors.root_mean_square(rebuilt)

@@ -9,7 +9,7 @@ test "a preview's errors are those of the real skeleton" (seed: Int) {
 
   // These errors have the columns picked from the last to the first.
   order = List.filled_by(10, index => F64(index))
-  var columns = Search.new(readings, List.filled(10, Role.spare))
+  var columns = Search.new(readings, List.filled(10, Role.spare), :exact)
   var preview = Preview.new(readings.with_only([]).transposed(), row_roles)
   for _ in 0..10 {
     preview.add(readings.columns[columns.pick_further(order)])
@@ -17,7 +17,7 @@ test "a preview's errors are those of the real skeleton" (seed: Int) {
     request = Request { tolerance: 1e9, required: columns.chosen() }
     :met(real) = choose_both(readings, request, [], barred_rows) else panic("not met")
     for index, error in real.errors {
-      expect preview.error(columns, readings, index).is_near(error, 1e-7 * (1.0 + error))
+      expect preview.error(columns, index).is_near(error, 1e-7 * (1.0 + error))
     }
   }
 }

@@ -269,7 +269,8 @@ fn with_further(
     }
   }
 
-  var further = Search.new(readings, with_picked(roles, first.chosen), request.cap)
+  var further =
+    Search.new(readings, with_picked(roles, first.chosen), :within(request.tolerance), request.cap)
   proof counts_chosen(further.roles, first.chosen)
 
   var kept = Originals.of(readings, first.chosen), formulas = formulas_of(first)

@@ -2,7 +2,7 @@
 
 import ./copies
 import ./factoring { Factoring }
-import ./mending
+import ./mending { Accuracy }
 import ./outcome { Outcome }
 import ./request { Request }
 import ./roles {
@@ -15,11 +15,13 @@ import ./tables { Table }
 
 // A chosen column is in the factoring's basis, unless it adds nothing to those that are.
 internal type Search {
+  internal readonly readings: read Table,
+  internal readonly copy_accuracy: Accuracy,
   internal readonly roles: List<Role>,
   internal readonly cap: Int,
   factoring: Factoring,
 }
-  claim @factoring.total() == @roles.size and @cap >= 0
+  claim @readings.columns.size == @roles.size and @factoring.total() == @roles.size and @cap >= 0
   claim every index in @factoring.basis { 0 <= index < @roles.size and @roles[index].is_chosen }
 
 type Exchange { outgoing: Int, incoming: Int }
@@ -84,18 +86,17 @@ internal fn pick_and_swap(readings: Table, request: Request, roles: [Role]) -> O
 
   // A column that meets the tolerance is picked only for the sake of a barred one that doesn't. So
   // none is picked once the tolerance is met, whether or not there have been swaps.
-  claim before Search.pick(state, index) { state.wants(readings, index, request.tolerance) }
+  claim before Search.pick(state, index) { state.wants(index, request.tolerance) }
 
   // It's the loudest of the columns that miss, or else the best helper of the worst barred one.
   claim before Search.pick(state, index) {
-    state.is_loudest_miss(readings, index, request.tolerance)
-      or state.is_best_help(readings, index, request.tolerance)
+    state.is_loudest_miss(index, request.tolerance) or state.is_best_help(index, request.tolerance)
   }
 
   // Columns are kept outright on the same terms, and only when no pick can be made.
   claim before Search.keep_outright(state, wanted) {
     every index in 0..state.roles.size {
-      if state.wants(readings, index, request.tolerance) {
+      if state.wants(index, request.tolerance) {
         not state.factoring.adds_something(index)
       } else {
         not wanted.has(index)
@@ -105,10 +106,10 @@ internal fn pick_and_swap(readings: Table, request: Request, roles: [Role]) -> O
 
   // A column is swapped in only for a weight that's over the caller's limit.
   claim before Search.swap(state, exchange) {
-    state.calls_for(exchange, state.all_weights(readings, request.tolerance), request.max_weight)
+    state.calls_for(exchange, state.all_weights(), request.max_weight)
   }
 
-  var search = Search.new(readings, roles.list(), request.cap)
+  var search = Search.new(readings, roles.list(), :within(request.tolerance), request.cap)
   loop {
     invariant keeps_limits(roles, search.roles)
     invariant search.cap == request.most(roles.size) and search.room() >= 0
@@ -116,7 +117,7 @@ internal fn pick_and_swap(readings: Table, request: Request, roles: [Role]) -> O
 
     spec spares_before = spares(search.roles)
 
-    while search.room() > 0 and search.obvious_pick(readings, request.tolerance) is some(index) {
+    while search.room() > 0 and search.obvious_pick(request.tolerance) is some(index) {
       invariant keeps_limits(roles, search.roles) and spares(search.roles) <= spares_before
       invariant search.cap == request.most(roles.size) and search.room() >= 0
       decreases spares(search.roles)
@@ -125,11 +126,11 @@ internal fn pick_and_swap(readings: Table, request: Request, roles: [Role]) -> O
     }
 
     // A swap can push an error back over the tolerance, so the measuring comes after.
-    weights = search.swap_until_small(readings, request.tolerance, request.max_weight)
+    weights = search.swap_until_small(request.max_weight)
     if search.room() < 0 { return none }
 
     // A faint helper can be swapped out again and again, and measuring all each time would be slow.
-    if search.room() > 0 and search.obvious_pick(readings, request.tolerance) is some(index) {
+    if search.room() > 0 and search.obvious_pick(request.tolerance) is some(index) {
       search.pick(index)
       continue
     }
@@ -148,7 +149,7 @@ internal fn pick_and_swap(readings: Table, request: Request, roles: [Role]) -> O
     if search.room() == 0 { return :capped(found) }
 
     prove every index in 0..search.roles.size {
-      unmet.has(index) == search.misses(readings, index, request.tolerance)
+      unmet.has(index) == search.misses(index, request.tolerance)
     }
 
     // A spare column that misses can be chosen itself, and so rebuild its barred copies. Any other
@@ -157,19 +158,19 @@ internal fn pick_and_swap(readings: Table, request: Request, roles: [Role]) -> O
     needy = copies.unlike(readings, with_role(unmet, search.roles, :barred), allowed)
     prove every index in 0..search.roles.size {
       allowed.has(index)
-        == (search.roles[index] is :spare and search.misses(readings, index, request.tolerance))
+        == (search.roles[index] is :spare and search.misses(index, request.tolerance))
     }
 
     prove every index in 0..search.roles.size {
-      needy.has(index) == search.needs_help(readings, index, request.tolerance)
+      needy.has(index) == search.needs_help(index, request.tolerance)
     } by {
-      search.finds_missing_copies(readings, index, request.tolerance, allowed)
+      search.finds_missing_copies(index, request.tolerance, allowed)
     }
 
     prove not (needy.is_empty() and allowed.is_empty())
 
     if search.factoring.worst(needy) is some(target) {
-      prove search.is_worst_barred(readings, target, request.tolerance)
+      prove search.is_worst_barred(target, request.tolerance)
 
       if search.factoring.best_helper(target, search.spare()) is some(index) {
         prove search.helps_most(index, target)
@@ -201,7 +202,7 @@ internal fn span(readings: Table, max_weight: F64, take roles: List<Role>) -> Se
     every other in 0..state.roles.size { not state.adds_more(other, index) }
   }
 
-  var search = Search.new(readings, roles)
+  var search = Search.new(readings, roles, :exact)
   loop {
     invariant keeps_limits(old roles, search.roles) and spares(search.roles) <= spares(old roles)
     decreases spares(search.roles)
@@ -216,7 +217,7 @@ internal fn span(readings: Table, max_weight: F64, take roles: List<Role>) -> Se
     }
 
     // Smaller weights can show that a column adds something after all.
-    weights = search.swap_until_small(readings, 0.0, max_weight)
+    weights = search.swap_until_small(max_weight)
     index = search.factoring.best(search.spare())
       else return Selection.measure(readings, search.chosen(), weights)
     search.pick(index)
@@ -234,46 +235,36 @@ internal fn steady_basis(readings: Table, roles: [Role]) -> List<Int> {
 }
 
 // The column is omitted, and rebuilding it by its present weights wouldn't meet the tolerance.
-spec fn Search.misses(self, readings: Table, index: Int, tolerance: F64) -> Bool {
-  0 <= index < @roles.size
-    and not @roles[index].is_chosen
-    and not (@error(readings, index, tolerance) <= tolerance)
+spec fn Search.misses(self, index: Int, tolerance: F64) -> Bool {
+  0 <= index < @roles.size and not @roles[index].is_chosen and not (@error(index) <= tolerance)
 }
 
 // The column is barred and misses, and isn't a copy of a spare one that misses too.
-spec fn Search.needs_help(self, readings: Table, index: Int, tolerance: F64) -> Bool {
+spec fn Search.needs_help(self, index: Int, tolerance: F64) -> Bool {
   @roles.get(index) is some(:barred)
-    and @misses(readings, index, tolerance)
+    and @misses(index, tolerance)
     and not any other in 0..@roles.size {
       @roles[other] is :spare
-        and @misses(readings, other, tolerance)
-        and copies.are_copies(readings, other, index)
+        and @misses(other, tolerance)
+        and copies.are_copies(@readings, other, index)
     }
 }
 
-proof fn Search.finds_missing_copies(
-  self,
-  readings: Table,
-  index: Int,
-  tolerance: F64,
-  allowed: [Int],
-) {
-  require @roles.size == readings.columns.size
+proof fn Search.finds_missing_copies(self, index: Int, tolerance: F64, allowed: [Int]) {
   require every other in 0..@roles.size {
-    allowed.has(other) == (@roles[other] is :spare and @misses(readings, other, tolerance))
+    allowed.has(other) == (@roles[other] is :spare and @misses(other, tolerance))
   }
 
-  claim @needs_help(readings, index, tolerance)
+  claim @needs_help(index, tolerance)
     == (@roles.get(index) is some(:barred)
-      and @misses(readings, index, tolerance)
-      and not copies.is_among(readings, index, allowed))
+      and @misses(index, tolerance)
+      and not copies.is_among(@readings, index, allowed))
 }
 
 // The column is spare, and either it misses or a barred one needs help.
-spec fn Search.wants(self, readings: Table, index: Int, tolerance: F64) -> Bool {
+spec fn Search.wants(self, index: Int, tolerance: F64) -> Bool {
   @roles.get(index) is some(:spare)
-    and (@misses(readings, index, tolerance)
-      or any other in 0..@roles.size { @needs_help(readings, other, tolerance) })
+    and (@misses(index, tolerance) or any other in 0..@roles.size { @needs_help(other, tolerance) })
 }
 
 // The first column is a spare one that adds something, and its estimate is the larger.
@@ -286,24 +277,24 @@ spec fn Search.adds_more(self, first: Int, second: Int) -> Bool {
 
 // The column misses, and no other that does adds more. If a barred one needs help, none at all
 // does.
-spec fn Search.is_loudest_miss(self, readings: Table, index: Int, tolerance: F64) -> Bool {
-  @misses(readings, index, tolerance) and every other in 0..@roles.size {
-    if @wants(readings, other, tolerance) { not @adds_more(other, index) }
+spec fn Search.is_loudest_miss(self, index: Int, tolerance: F64) -> Bool {
+  @misses(index, tolerance) and every other in 0..@roles.size {
+    if @wants(other, tolerance) { not @adds_more(other, index) }
   }
 }
 
 // The loudest spare column meets the tolerance, and this one does the most for the worst barred
 // one.
-spec fn Search.is_best_help(self, readings: Table, index: Int, tolerance: F64) -> Bool {
-  (@factoring.best(@spare()) is some(loudest) and not @misses(readings, loudest, tolerance))
+spec fn Search.is_best_help(self, index: Int, tolerance: F64) -> Bool {
+  (@factoring.best(@spare()) is some(loudest) and not @misses(loudest, tolerance))
     and any target in 0..@roles.size {
-      @is_worst_barred(readings, target, tolerance) and @helps_most(index, target)
+      @is_worst_barred(target, tolerance) and @helps_most(index, target)
     }
 }
 
-spec fn Search.is_worst_barred(self, readings: Table, index: Int, tolerance: F64) -> Bool {
-  @needs_help(readings, index, tolerance) and every other in 0..@roles.size {
-    if @needs_help(readings, other, tolerance) {
+spec fn Search.is_worst_barred(self, index: Int, tolerance: F64) -> Bool {
+  @needs_help(index, tolerance) and every other in 0..@roles.size {
+    if @needs_help(other, tolerance) {
       not (@factoring.error_bounds(other).low > @factoring.error_bounds(index).high)
     }
   }
@@ -320,19 +311,27 @@ spec fn Search.helps_most(self, index: Int, target: Int) -> Bool {
 }
 
 // These are the weights that the omitted columns have now.
-spec fn Search.has_weights(self, readings: Table, tolerance: F64, weights: [List<F64>]) -> Bool {
+spec fn Search.has_weights(self, weights: [List<F64>]) -> Bool {
   weights.size == @roles.size and every index in 0..@roles.size {
-    @roles[index].is_chosen
-      or identical(weights[index], @weights(readings, index, @chosen(), tolerance))
+    @roles[index].is_chosen or identical(weights[index], @weights(index, @chosen()))
   }
 }
 
-internal fn Search.new(readings: Table, take roles: List<Role>, cap: Int? = none) -> Search {
+internal fn Search.new(
+  readings: Table,
+  take roles: List<Role>,
+  copy_accuracy: Accuracy,
+  cap: Int? = none,
+) -> Search {
+  from readings
   proved require roles.size == readings.columns.size and (cap else 0) >= 0
 
+  claim identical(result.readings, readings) and identical(result.copy_accuracy, copy_accuracy)
   claim result.roles == old roles and result.cap == (cap else readings.columns.size)
 
   var search = Search {
+    readings,
+    copy_accuracy,
     roles,
     cap: cap else readings.columns.size,
     factoring: Factoring.new(readings),
@@ -376,50 +375,50 @@ internal fn Search.spare(self) -> List<Int> { @indexes(role => role is :spare) }
 
 // Returns the loudest spare column if it misses, or else the best helper of the worst barred one if
 // that does and has no spare copy. Measuring those two is far cheaper than measuring all.
-fn Search.obvious_pick(self, readings: Table, tolerance: F64) -> Int? {
-  proved require @roles.size == readings.columns.size
-
+fn Search.obvious_pick(self, tolerance: F64) -> Int? {
   claim if result is some(index) {
-    @wants(readings, index, tolerance)
+    @wants(index, tolerance)
       and @factoring.adds_something(index)
-      and (@is_loudest_miss(readings, index, tolerance)
-        or @is_best_help(readings, index, tolerance))
+      and (@is_loudest_miss(index, tolerance) or @is_best_help(index, tolerance))
   }
 
   claim if result is none and @factoring.best(@spare()) is some(loudest) {
-    not @misses(readings, loudest, tolerance)
+    not @misses(loudest, tolerance)
   }
 
   spare = @spare()
   loudest = try @factoring.best(spare)
-  if not (@error(readings, loudest, tolerance) <= tolerance) { return loudest }
+  if not (@error(loudest) <= tolerance) { return loudest }
 
   worst = try @factoring.worst(@indexes(role => role is :barred))
-  if @error(readings, worst, tolerance) <= tolerance { return none }
-  if copies.place_among(readings, worst, spare) is not none { return none }
+  if @error(worst) <= tolerance { return none }
+  if copies.place_among(@readings, worst, spare) is not none { return none }
 
   // It has no spare copy, so it's the worst of those that need help.
-  prove @is_worst_barred(readings, worst, tolerance)
+  prove @is_worst_barred(worst, tolerance)
   @factoring.best_helper(worst, spare)
 }
 
-fn Search.error(self, readings: Table, index: Int, tolerance: F64) -> F64 {
-  proved require @roles.size == readings.columns.size and 0 <= index < @roles.size
+fn Search.error(self, index: Int) -> F64 {
+  proved require 0 <= index < @roles.size
 
   chosen = @chosen()
-  measured_error(readings, index, chosen, @weights(readings, index, chosen, tolerance))
+  measured_error(@readings, index, chosen, @weights(index, chosen))
 }
 
 // Returns how far a column is from each of its readings, when it's rebuilt from the chosen ones. A
 // copy of one of those is exact.
-internal fn Search.misses_of(self, readings: Table, index: Int) -> List<F64> {
-  proved require @roles.size == readings.columns.size and 0 <= index < @roles.size
+internal fn Search.misses_of(self, index: Int) -> List<F64> {
+  proved require 0 <= index < @roles.size
 
-  claim result.size == readings.row_count
+  claim result.size == @readings.row_count
 
-  if @roles[index].is_chosen { return List.filled(readings.row_count, 0.0) }
   chosen = @chosen()
-  misses(readings, index, chosen, @weights(readings, index, chosen, 0.0))
+  if @roles[index].is_chosen or copies.place_among(@readings, index, chosen) is not none {
+    return List.filled(@readings.row_count, 0.0)
+  }
+
+  misses(@readings, index, chosen, @fit(index, chosen))
 }
 
 fn Search.pick(edit self, index: Int) {
@@ -488,33 +487,30 @@ internal fn Search.pick_further(edit self, errors: [F64]) -> Int {
 
 // Swaps until the weights are small or the cap is passed, and measures the columns that are omitted
 // then.
-internal fn Search.settle(
-  edit self,
-  readings: Table,
-  tolerance: F64,
-  max_weight: F64,
-) -> Selection {
-  proved require @roles.size == readings.columns.size and max_weight > 1.0
+internal fn Search.settle(edit self, max_weight: F64) -> Selection {
+  proved require max_weight > 1.0
 
   claim keeps_limits(old @roles, @roles) and spares(@roles) <= spares(old @roles)
   claim (@room() < 0 or rules.follows(result, @roles, max_weight))
-    and result.is_measured_on(readings)
+    and result.is_measured_on(@readings)
   claim @roles.has(:spare) == not rules.uses_up(result, @roles)
   claim result.chosen.size == count_chosen(@roles)
-  claim if tolerance >= 0.0 { rules.no_copy_misses(result, readings, tolerance) }
+  claim if @copy_accuracy is :within(tolerance) and tolerance >= 0.0 {
+    rules.no_copy_misses(result, @readings, tolerance)
+  }
 
   // A further column that only repeated others has something to add once those are swapped out.
-  var weights = @swap_until_small(readings, tolerance, max_weight)
+  var weights = @swap_until_small(max_weight)
   for _ in 0..@roles.size {
     invariant @fits(weights) and (@room() < 0 or @needs_no_swap(weights, max_weight, @roles.size))
-    invariant @has_weights(readings, tolerance, weights)
+    invariant @has_weights(weights)
 
     index = @factoring.best(@chosen()) else break
     _ = @factoring.add(index)
-    weights = @swap_until_small(readings, tolerance, max_weight)
+    weights = @swap_until_small(max_weight)
   }
 
-  Selection.measure(readings, @chosen(), weights)
+  Selection.measure(@readings, @chosen(), weights)
 }
 
 // Chooses among columns that seem to add nothing. If one makes a better basis, that may show what
@@ -537,23 +533,18 @@ fn Search.keep_outright(edit self, wanted: [Int]) {
 }
 
 // Returns every column's weights, once no swap is called for or one has gone over the cap.
-fn Search.swap_until_small(
-  edit self,
-  readings: Table,
-  tolerance: F64,
-  max_weight: F64,
-) -> List<List<F64>> {
-  proved require @roles.size == readings.columns.size and max_weight > 1.0
+fn Search.swap_until_small(edit self, max_weight: F64) -> List<List<F64>> {
+  proved require max_weight > 1.0
 
   claim keeps_limits(old @roles, @roles) and spares(@roles) <= spares(old @roles)
-  claim @has_weights(readings, tolerance, result)
+  claim @has_weights(result)
   claim (old @roles).has(:picked) or @roles == old @roles
   claim @fits(result) and (@room() < 0 or @needs_no_swap(result, max_weight, @roles.size))
 
   loop {
     decreases (spares(@roles), u64.max_value() - @factoring.volume_rank())
 
-    weights = @all_weights(readings, tolerance)
+    weights = @all_weights()
     if @room() < 0 { return weights }
     exchange = @best_exchange(weights, max_weight) else return weights
     @swap(exchange)
@@ -666,30 +657,27 @@ internal fn Search.fit(self, index: Int, chosen: [Int]) -> List<F64> {
   weights
 }
 
-// Returns the weights of least squares, unless those would make a copy of a chosen column miss.
-fn Search.weights(self, readings: Table, index: Int, chosen: [Int], tolerance: F64) -> List<F64> {
-  proved require @roles.size == readings.columns.size and 0 <= index < @roles.size
-  proved require is_ascending_below(chosen, @roles.size)
+// Returns the weights of least squares, unless the column is a copy that has to be mended.
+fn Search.weights(self, index: Int, chosen: [Int]) -> List<F64> {
+  proved require 0 <= index < @roles.size and is_ascending_below(chosen, @roles.size)
   proved require every source in @factoring.basis { chosen.has(source) }
 
   claim never panics
   claim result.size == chosen.size
   claim every at, source in chosen { @factoring.basis.has(source) or result[at].abs() <= 1.0 }
-  claim if tolerance >= 0.0 and copies.is_among(readings, index, chosen) {
-    measured_error(readings, index, chosen, result) <= tolerance
+  claim if @copy_accuracy.allows(0.0) and copies.is_among(@readings, index, chosen) {
+    @copy_accuracy.allows(measured_error(@readings, index, chosen, result))
   }
 
-  mending.weights(readings, index, chosen, @fit(index, chosen), :within(tolerance))
+  mending.weights(@readings, index, chosen, @fit(index, chosen), @copy_accuracy)
 }
 
 // Returns each column's weights, which are empty if it's chosen.
-fn Search.all_weights(self, readings: Table, tolerance: F64) -> List<List<F64>> {
-  proved require @roles.size == readings.columns.size
-
-  claim @fits(result) and @has_weights(readings, tolerance, result)
+fn Search.all_weights(self) -> List<List<F64>> {
+  claim @fits(result) and @has_weights(result)
 
   chosen = @chosen()
   List.filled_by(@roles.size, index => {
-    if @roles[index].is_chosen { List<F64>() } else { @weights(readings, index, chosen, tolerance) }
+    if @roles[index].is_chosen { List<F64>() } else { @weights(index, chosen) }
   })
 }

@@ -1,34 +1,36 @@
 import ./plain
+import ./roles { with_picked }
 
 // Starts a search in which these columns have been picked, and the others are spare.
-fn picked(columns: List<List<F64>>, indexes: [Int]) -> Search {
-  roles =
-    List.filled_by(columns.size, index => if indexes.has(index) { Role.picked } else { :spare })
-  Search.new(Table.from_columns(columns), roles)
+fn picked(readings: Table, indexes: [Int]) -> Search {
+  Search.new(readings, with_picked(List.filled(readings.columns.size, Role.spare), indexes), :exact)
 }
 
 test "a swap is called for only by a weight that's over the limit" {
-  columns: List<List<F64>> = [[2.0], [3.0], [-4.0]]
-  search = picked(columns, [0])
-  weights = search.all_weights(Table.from_columns(columns), 0.0)
+  readings = Table.from_columns([[2.0], [3.0], [-4.0]])
+  search = picked(readings, [0])
+  weights = search.all_weights()
   expect search.best_exchange(weights, 1.25) == Exchange { outgoing: 0, incoming: 2 }
   expect search.best_exchange(weights, 2.0) is none
 }
 
 test "a weight that isn't a number is swapped, and not a small one after it" {
-  search = picked([[2.0], [1.0], [1.0]], [0])
+  readings = Table.from_columns([[2.0], [1.0], [1.0]])
+  search = picked(readings, [0])
   expect search.best_exchange([[], [F64.nan()], [0.5]], 1.1)
     == Exchange { outgoing: 0, incoming: 1 }
 }
 
 test "a swap that grows the volume gives up the old column" {
-  var search = picked([[2.0, 0.0], [3.0, 1.0]], [0])
+  readings = Table.from_columns([[2.0, 0.0], [3.0, 1.0]])
+  var search = picked(readings, [0])
   search.swap(Exchange { outgoing: 0, incoming: 1 })
   expect search.chosen() == [1] and search.factoring.basis == [1]
 }
 
 test "a swap that doesn't grow the volume keeps both columns, and rebuilds from both" {
-  var search = picked([[2.0, 0.0], [0.0, 1.0], [1.0, 0.25]], [0])
+  readings = Table.from_columns([[2.0, 0.0], [0.0, 1.0], [1.0, 0.25]])
+  var search = picked(readings, [0])
   search.swap(Exchange { outgoing: 0, incoming: 1 })
   expect search.chosen() == [0, 1]
   expect search.fit(2, [0, 1]).map(weight => weight.round_to(12)) == [0.5, 0.25]
@@ -41,8 +43,8 @@ test "spanning goes on after swaps, until no column adds anything" {
 }
 
 test "a chosen column that repeated another is rebuilt from once that one is swapped out" {
-  columns: List<List<F64>> = [[2.0, 0.0], [1.9, 0.0], [3.0, 1.0]]
-  var search = picked(columns, [0, 1])
-  found = search.settle(Table.from_columns(columns), 0.0, 1.1)
+  readings = Table.from_columns([[2.0, 0.0], [1.9, 0.0], [3.0, 1.0]])
+  var search = picked(readings, [0, 1])
+  found = search.settle(1.1)
   expect found.chosen == [1, 2] and found.worst_error() < 1e-14
 }

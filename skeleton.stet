@@ -148,7 +148,7 @@ fn attempt(
   }
 
   // No column is picked once a measured skeleton will do.
-  claim before preview.pick_further(_, _, _, _, _, _) {
+  claim before preview.pick_further(_, _, _, _, _) {
     last Skeleton.with_few_rows returned tried
       and not (tried.meets(request.tolerance) and rules.meets(tried.columns, request.tolerance))
   }
@@ -166,7 +166,12 @@ fn attempt(
   if found.meets(request.tolerance) { return :met(found) }
 
   // Either a barred row is out of the others' reach, or the tolerance has no room for rounding.
-  var further = Search.new(readings, with_picked(column_roles, alone.chosen), request.cap)
+  var further = Search.new(
+    readings,
+    with_picked(column_roles, alone.chosen),
+    :within(request.tolerance),
+    request.cap,
+  )
   proof counts_chosen(further.roles, alone.chosen)
   proof keeps_required(column_roles, further.roles)
   while further.roles.has(:spare) {
@@ -188,8 +193,8 @@ fn attempt(
     // Measuring whenever the further columns have doubled limits the harm of a preview that's
     // wrong.
     so_far = found.columns.chosen.size - alone.chosen.size
-    preview.pick_further(edit further, readings, row_roles, found.errors, request.tolerance, so_far)
-    columns = further.settle(readings, request.tolerance, request.max_weight)
+    preview.pick_further(edit further, row_roles, found.errors, request.tolerance, so_far)
+    columns = further.settle(request.max_weight)
     if further.room() < 0 { return none }
     proof keeps_required(column_roles, further.roles)
     prove rules.is_sound(columns, readings, request)
