@@ -5,9 +5,11 @@
 // column that misses is enough. So this keeps one set of rows up to date, and watches one column at
 // a time.
 
+import ./copies
 import ./factoring { Factoring }
 import ./roles { Role, keeps_limits, spares }
 import ./search { Search }
+import ./selection
 import ./tables { Table }
 import ./vectors
 
@@ -35,7 +37,7 @@ internal fn pick_further(
   claim spares(columns.roles) < spares((old columns).roles)
   claim columns.room() >= 0
 
-  _ = columns.pick_further(errors)
+  _ = pick_one(edit columns, errors)
   var preview = Preview.new(columns.readings.with_only(columns.chosen()).transposed(), row_roles)
   var suspects = List.filled_by(errors.size, index => index).filter(at => errors[at] > tolerance)
   for _ in 0..more {
@@ -47,9 +49,28 @@ internal fn pick_further(
       _ = suspects.pop()
     }
 
-    index = columns.pick_further(errors)
+    index = pick_one(edit columns, errors)
     preview.add(columns.readings.columns[index])
   }
+}
+
+// Picks one more column for a skeleton that has these errors, and returns it. Even one that adds
+// nothing to the chosen columns may do, since it changes how the barred rows are rebuilt.
+fn pick_one(edit columns: Search, errors: [F64]) -> Int {
+  proved require errors.size == columns.roles.size and columns.roles.has(:spare)
+
+  claim keeps_limits((old columns).roles, columns.roles)
+    and spares(columns.roles) == spares((old columns).roles) - 1
+  claim 0 <= result < columns.roles.size and columns.room() == (old columns).room() - 1
+
+  spare = columns.spare()
+  var index = spare.max_by(index => errors[index]) else panic("a spare column is left")
+  if errors.find_max_by(error => error) is some(worst) and columns.roles[worst] is :barred {
+    index = columns.factoring.best_helper(worst, spare) else index
+  }
+
+  _ = columns.pick(index)
+  index
 }
 
 fn Preview.new(strip: Table, roles: [Role]) -> Preview {
@@ -87,8 +108,24 @@ fn Preview.error(self, columns: Search, index: Int) -> F64 {
   proved require @rows.total() == columns.readings.row_count and 0 <= index < columns.roles.size
 
   original = columns.readings.columns[index]
-  misses = columns.misses_of(index)
+  misses = misses_of(columns, index)
   var rebuilt = @rows.expand(@rows.basis.map(row => original[row] + misses[row]))
   vectors.add_multiple(edit rebuilt, -1.0, original)
   vectors.root_mean_square(rebuilt)
+}
+
+// Returns how far a column is from each of its readings, when it's rebuilt from the chosen ones. A
+// copy of one of those can be mended, so it's taken to be exact.
+fn misses_of(columns: Search, index: Int) -> List<F64> {
+  proved require 0 <= index < columns.roles.size
+
+  claim result.size == columns.readings.row_count
+
+  readings = columns.readings
+  chosen = columns.chosen()
+  if columns.roles[index].is_chosen or copies.place_among(readings, index, chosen) is not none {
+    return List.filled(readings.row_count, 0.0)
+  }
+
+  selection.misses(readings, index, chosen, columns.fit(index, chosen))
 }

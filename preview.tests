@@ -12,7 +12,7 @@ test "a preview's errors are those of the real skeleton" (seed: Int) {
   var columns = Search.new(readings, List.filled(10, Role.spare), :exact)
   var preview = Preview.new(readings.with_only([]).transposed(), row_roles)
   for _ in 0..10 {
-    preview.add(readings.columns[columns.pick_further(order)])
+    preview.add(readings.columns[pick_one(edit columns, order)])
 
     request = Request { tolerance: 1e9, required: columns.chosen() }
     :met(real) = choose_both(readings, request, [], barred_rows) else panic("not met")

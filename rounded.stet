@@ -332,7 +332,7 @@ fn with_further(
     if is_full { return first }
 
     if room > 0 {
-      _ = further.keep(index)
+      _ = further.pick(index)
       kept.add(readings, index)
       room -= 1
     }
@@ -401,10 +401,11 @@ fn help(
         and further.roles[twin] is :spare {
       twin
     } else {
-      further.rounded_helper(worst, decimals) else return further.keep_rest()
+      further.factoring.best_helper(worst, further.spare(), decimals)
+        else return keep_rest(edit further)
     }
 
-    adds_something = further.keep(helper)
+    adds_something = further.pick(helper)
     kept.add(readings, helper)
     room -= 1
     if not adds_something { continue }
@@ -424,6 +425,12 @@ fn help(
   }
 
   proof spares_are_not_chosen(further.roles)
+}
+
+// Chooses every spare column, if the cap has room for them all.
+fn keep_rest(edit further: Search) {
+  spare = further.spare()
+  if spare.size <= further.room() { further.keep_all(spare) }
 }
 
 // The column is chosen, or its formula meets the tolerance, or it's a copy of a chosen one.
@@ -598,7 +605,7 @@ fn Formula.refit(
       and @is_sound(readings, request, roles, decimals, index)
       and @is_on(further.roles))
 
-  sources = further.sources()
+  sources = sources_of(further)
   exact = further.fit(index, sources)
   for at, weight in exact {
     if is_limited(roles, index, sources[at]) and not (weight.abs() <= request.max_weight) { return }
@@ -607,6 +614,18 @@ fn Formula.refit(
   weights = round_all(index, sources, exact, roles, request.max_weight, decimals)
   error = measured_error(readings, index, sources, weights)
   if error < @error { self = Formula { sources, weights, error } }
+}
+
+// Returns the chosen columns that least squares puts weight on. However many are chosen, these are
+// no more than one for each reading.
+fn sources_of(search: Search) -> List<Int> {
+  claim is_ascending_below(result, search.roles.size)
+  claim every index in result { search.roles[index].is_chosen }
+  claim every index in search.factoring.basis { result.has(index) }
+
+  sorted = search.factoring.basis.sorted()
+  prove every index in sorted { sorted.count_of(index) == 1 }
+  sorted
 }
 
 // Returns a weight for each of these columns, which include the sources.

@@ -5,12 +5,9 @@ import ./factoring { Factoring }
 import ./mending { Accuracy }
 import ./outcome { Outcome }
 import ./request { Request }
-import ./roles {
-  Role, count_chosen, keeps_limits, spares, spares_are_not_chosen, with_all_picked, with_role,
-}
-import ./rounding { Decimals }
+import ./roles { Role, count_chosen, keeps_limits, spares, spares_are_not_chosen, with_role }
 import ./rules
-import ./selection { Selection, is_ascending_below, measured_error, misses }
+import ./selection { Selection, is_ascending_below, measured_error }
 import ./tables { Table }
 
 // A chosen column is in the factoring's basis, unless it adds nothing to those that are.
@@ -19,7 +16,7 @@ internal type Search {
   internal readonly copy_accuracy: Accuracy,
   internal readonly roles: List<Role>,
   internal readonly cap: Int,
-  factoring: Factoring,
+  internal readonly factoring: Factoring,
 }
   claim @readings.columns.size == @roles.size and @factoring.total() == @roles.size and @cap >= 0
   claim every index in @factoring.basis { 0 <= index < @roles.size and @roles[index].is_chosen }
@@ -89,6 +86,7 @@ internal fn pick_and_swap(readings: Table, request: Request, roles: [Role]) -> O
   claim before Search.pick(state, index) { state.wants(index, request.tolerance) }
 
   // It's the loudest of the columns that miss, or else the best helper of the worst barred one.
+  claim before Search.pick(state, index) { state.factoring.adds_something(index) }
   claim before Search.pick(state, index) {
     state.is_loudest_miss(index, request.tolerance) or state.is_best_help(index, request.tolerance)
   }
@@ -122,7 +120,7 @@ internal fn pick_and_swap(readings: Table, request: Request, roles: [Role]) -> O
       invariant search.cap == request.most(roles.size) and search.room() >= 0
       decreases spares(search.roles)
 
-      search.pick(index)
+      _ = search.pick(index)
     }
 
     // A swap can push an error back over the tolerance, so the measuring comes after.
@@ -131,7 +129,7 @@ internal fn pick_and_swap(readings: Table, request: Request, roles: [Role]) -> O
 
     // A faint helper can be swapped out again and again, and measuring all each time would be slow.
     if search.room() > 0 and search.obvious_pick(request.tolerance) is some(index) {
-      search.pick(index)
+      _ = search.pick(index)
       continue
     }
 
@@ -174,12 +172,12 @@ internal fn pick_and_swap(readings: Table, request: Request, roles: [Role]) -> O
 
       if search.factoring.best_helper(target, search.spare()) is some(index) {
         prove search.helps_most(index, target)
-        search.pick(index)
+        _ = search.pick(index)
       } else {
         search.keep_outright(search.spare())
       }
     } else if search.factoring.best(allowed) is some(index) {
-      search.pick(index)
+      _ = search.pick(index)
     } else {
       search.keep_outright(copies.distinct(readings, allowed))
     }
@@ -187,51 +185,6 @@ internal fn pick_and_swap(readings: Table, request: Request, roles: [Role]) -> O
     // If the columns that are kept together don't all fit, the answer has none of them.
     if search.room() < 0 { return :capped(found) }
   }
-}
-
-// Picks until no spare column adds anything, whatever the errors are by then. No error is too small
-// to matter, so a copy of a chosen column is always rebuilt exactly.
-internal fn span(readings: Table, max_weight: F64, take roles: List<Role>) -> Selection {
-  proved require roles.size == readings.columns.size and max_weight > 1.0
-
-  claim rules.follows(result, old roles, max_weight) and result.is_measured_on(readings)
-  claim (old roles).has(:spare) or rules.uses_up(result, old roles)
-  claim rules.no_copy_misses(result, readings, 0.0)
-
-  claim before Search.pick(state, index) {
-    every other in 0..state.roles.size { not state.adds_more(other, index) }
-  }
-
-  var search = Search.new(readings, roles, :exact)
-  loop {
-    invariant keeps_limits(old roles, search.roles) and spares(search.roles) <= spares(old roles)
-    decreases spares(search.roles)
-
-    spec spares_before = spares(search.roles)
-
-    while search.factoring.best(search.spare()) is some(index) {
-      invariant keeps_limits(old roles, search.roles) and spares(search.roles) <= spares_before
-      decreases spares(search.roles)
-
-      search.pick(index)
-    }
-
-    // Smaller weights can show that a column adds something after all.
-    weights = search.swap_until_small(max_weight)
-    index = search.factoring.best(search.spare())
-      else return Selection.measure(readings, search.chosen(), weights)
-    search.pick(index)
-  }
-}
-
-// Returns allowed columns that span the other allowed ones with small weights, whichever are
-// required.
-internal fn steady_basis(readings: Table, roles: [Role]) -> List<Int> {
-  proved require roles.size == readings.columns.size
-
-  var factoring = Factoring.new(readings)
-  factoring.cover(List.filled_by(roles.size, index => index).filter(at => roles[at] is not :barred))
-  factoring.basis
 }
 
 // The column is omitted, and rebuilding it by its present weights wouldn't meet the tolerance.
@@ -268,7 +221,7 @@ spec fn Search.wants(self, index: Int, tolerance: F64) -> Bool {
 }
 
 // The first column is a spare one that adds something, and its estimate is the larger.
-spec fn Search.adds_more(self, first: Int, second: Int) -> Bool {
+internal spec fn Search.adds_more(self, first: Int, second: Int) -> Bool {
   @roles.get(first) is some(:spare)
     and 0 <= second < @roles.size
     and @factoring.adds_something(first)
@@ -311,7 +264,7 @@ spec fn Search.helps_most(self, index: Int, target: Int) -> Bool {
 }
 
 // These are the weights that the omitted columns have now.
-spec fn Search.has_weights(self, weights: [List<F64>]) -> Bool {
+internal spec fn Search.has_weights(self, weights: [List<F64>]) -> Bool {
   weights.size == @roles.size and every index in 0..@roles.size {
     @roles[index].is_chosen or identical(weights[index], @weights(index, @chosen()))
   }
@@ -356,18 +309,6 @@ fn Search.indexes(self, matches: fn(Role) -> Bool) -> List<Int> {
 
 internal fn Search.chosen(self) -> List<Int> { @indexes(role => role.is_chosen) }
 
-// Returns the chosen columns that least squares puts weight on. However many are chosen, these are
-// no more than one for each reading.
-internal fn Search.sources(self) -> List<Int> {
-  claim is_ascending_below(result, @roles.size)
-  claim every index in result { @roles[index].is_chosen }
-  claim every index in @factoring.basis { result.has(index) }
-
-  sorted = @factoring.basis.sorted()
-  prove every index in sorted { sorted.count_of(index) == 1 }
-  sorted
-}
-
 // Returns how many more columns the cap allows, which is negative once too many have been kept.
 internal fn Search.room(self) -> Int { @cap - count_chosen(@roles) }
 
@@ -406,111 +347,41 @@ fn Search.error(self, index: Int) -> F64 {
   measured_error(@readings, index, chosen, @weights(index, chosen))
 }
 
-// Returns how far a column is from each of its readings, when it's rebuilt from the chosen ones. A
-// copy of one of those is exact.
-internal fn Search.misses_of(self, index: Int) -> List<F64> {
-  proved require 0 <= index < @roles.size
-
-  claim result.size == @readings.row_count
-
-  chosen = @chosen()
-  if @roles[index].is_chosen or copies.place_among(@readings, index, chosen) is not none {
-    return List.filled(@readings.row_count, 0.0)
-  }
-
-  misses(@readings, index, chosen, @fit(index, chosen))
-}
-
-fn Search.pick(edit self, index: Int) {
-  proved require @roles.get(index) is some(:spare) and @factoring.adds_something(index)
-
-  claim keeps_limits(old @roles, @roles) and spares(@roles) < spares(old @roles)
-  claim @roles == (old @roles).with_item_at(index, :picked)
-
-  @roles[index] = :picked
-  _ = @factoring.add(index)
-}
-
 // Chooses a spare column, and says whether it adds anything.
-internal fn Search.keep(edit self, index: Int) -> Bool {
+internal fn Search.pick(edit self, index: Int) -> Bool {
   proved require @roles.get(index) is some(:spare)
 
-  claim @roles == (old @roles).with_item_at(index, :picked) and @cap == old @cap
+  claim keeps_limits(old @roles, @roles) and spares(@roles) == spares(old @roles) - 1
+  claim @roles == (old @roles).with_item_at(index, :picked) and @room() == (old self).room() - 1
 
   @roles[index] = :picked
   @factoring.add(index)
 }
 
-// Returns the spare column that would leave the target the least error by rounded weights.
-internal fn Search.rounded_helper(self, target: Int, decimals: Decimals) -> Int? {
-  proved require 0 <= target < @roles.size
+// Chooses these spare columns, and leaves them out of the basis.
+internal fn Search.keep_all(edit self, indexes: [Int]) {
+  proved require every index in indexes { @roles.get(index) is some(:spare) }
 
-  claim if result is some(index) { @roles.get(index) is some(:spare) }
-
-  @factoring.best_helper(target, @spare(), decimals)
-}
-
-// Chooses every spare column, if the cap has room for them all.
-internal fn Search.keep_rest(edit self) {
-  claim keeps_limits(old @roles, @roles) and @cap == old @cap
+  claim keeps_limits(old @roles, @roles) and @room() >= (old self).room() - indexes.size
+  claim indexes.is_empty() or spares(@roles) < spares(old @roles)
   claim every index in 0..@roles.size {
-    @roles[index].is_chosen or @roles[index] == (old @roles)[index]
+    @roles[index] == if indexes.has(index) { :picked } else { (old @roles)[index] }
   }
 
-  claim every index in 0..@roles.size {
-    @roles[index].is_chosen or not (old @roles)[index].is_chosen
+  for at, index in indexes {
+    invariant if at == 0 { @roles == old @roles } else { spares(@roles) < spares(old @roles) }
+
+    @roles[index] = :picked
   }
-
-  claim (old self).room() < 0 or @room() >= 0
-  claim @cap < @roles.size or not @roles.has(:spare)
-
-  if @spare().size <= @room() { @roles = with_all_picked(@roles) }
 }
 
-// Picks one more column for a skeleton that has these errors, and returns it. Even one that adds
-// nothing to the chosen columns may do, since it changes how the barred rows are rebuilt.
-internal fn Search.pick_further(edit self, errors: [F64]) -> Int {
-  proved require errors.size == @roles.size and @roles.has(:spare)
+// Puts the chosen column that adds the most in the basis, and says whether there was one.
+internal fn Search.grow_basis(edit self) -> Bool {
+  claim result or identical(self, old self)
 
-  claim keeps_limits(old @roles, @roles) and spares(@roles) == spares(old @roles) - 1
-  claim 0 <= result < @roles.size and @room() == (old self).room() - 1
-
-  spare = @spare()
-  var index = spare.max_by(index => errors[index]) else panic("a spare column is left")
-  if errors.find_max_by(error => error) is some(worst) and @roles[worst] is :barred {
-    index = @factoring.best_helper(worst, spare) else index
-  }
-
-  _ = @keep(index)
-  index
-}
-
-// Swaps until the weights are small or the cap is passed, and measures the columns that are omitted
-// then.
-internal fn Search.settle(edit self, max_weight: F64) -> Selection {
-  proved require max_weight > 1.0
-
-  claim keeps_limits(old @roles, @roles) and spares(@roles) <= spares(old @roles)
-  claim (@room() < 0 or rules.follows(result, @roles, max_weight))
-    and result.is_measured_on(@readings)
-  claim @roles.has(:spare) == not rules.uses_up(result, @roles)
-  claim result.chosen.size == count_chosen(@roles)
-  claim if @copy_accuracy is :within(tolerance) and tolerance >= 0.0 {
-    rules.no_copy_misses(result, @readings, tolerance)
-  }
-
-  // A further column that only repeated others has something to add once those are swapped out.
-  var weights = @swap_until_small(max_weight)
-  for _ in 0..@roles.size {
-    invariant @fits(weights) and (@room() < 0 or @needs_no_swap(weights, max_weight, @roles.size))
-    invariant @has_weights(weights)
-
-    index = @factoring.best(@chosen()) else break
-    _ = @factoring.add(index)
-    weights = @swap_until_small(max_weight)
-  }
-
-  Selection.measure(@readings, @chosen(), weights)
+  index = @factoring.best(@chosen()) else return false
+  _ = @factoring.add(index)
+  true
 }
 
 // Chooses among columns that seem to add nothing. If one makes a better basis, that may show what
@@ -524,16 +395,15 @@ fn Search.keep_outright(edit self, wanted: [Int]) {
   claim every index in 0..@roles.size { wanted.has(index) or @roles[index] == (old @roles)[index] }
   claim count_chosen(@roles) <= count_chosen(old @roles) + wanted.size
 
-  kept: List<Int> = if @factoring.trade_in(wanted) is some(index) { [index] } else { wanted.list() }
-  for at, index in kept {
-    invariant if at == 0 { @roles == old @roles } else { spares(@roles) < spares(old @roles) }
-
+  if @factoring.trade_in(wanted) is some(index) {
     @roles[index] = :picked
+  } else {
+    @keep_all(wanted)
   }
 }
 
 // Returns every column's weights, once no swap is called for or one has gone over the cap.
-fn Search.swap_until_small(edit self, max_weight: F64) -> List<List<F64>> {
+internal fn Search.swap_until_small(edit self, max_weight: F64) -> List<List<F64>> {
   proved require max_weight > 1.0
 
   claim keeps_limits(old @roles, @roles) and spares(@roles) <= spares(old @roles)
@@ -552,14 +422,14 @@ fn Search.swap_until_small(edit self, max_weight: F64) -> List<List<F64>> {
 }
 
 // There's a list for each column, and an omitted one's has a weight for each chosen one.
-spec fn Search.fits(self, weights: [List<F64>]) -> Bool {
+internal spec fn Search.fits(self, weights: [List<F64>]) -> Bool {
   weights.size == @roles.size and every index in 0..@roles.size {
     @roles[index].is_chosen or weights[index].size == @chosen().size
   }
 }
 
 // None of the first `count` columns is a spare one with a weight over the limit on a picked one.
-spec fn Search.needs_no_swap(self, weights: [List<F64>], limit: F64, count: Int) -> Bool {
+internal spec fn Search.needs_no_swap(self, weights: [List<F64>], limit: F64, count: Int) -> Bool {
   every index in 0..count {
     every at in 0..@chosen().size {
       if @roles[index] is :spare and @roles[@chosen()[at]] is :picked {

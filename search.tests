@@ -1,4 +1,3 @@
-import ./plain
 import ./roles { with_picked }
 
 // Starts a search in which these columns have been picked, and the others are spare.
@@ -34,17 +33,4 @@ test "a swap that doesn't grow the volume keeps both columns, and rebuilds from 
   search.swap(Exchange { outgoing: 0, incoming: 1 })
   expect search.chosen() == [0, 1]
   expect search.fit(2, [0, 1]).map(weight => weight.round_to(12)) == [0.5, 0.25]
-}
-
-test "spanning goes on after swaps, until no column adds anything" {
-  columns = plain.kahan(60)
-  found = span(Table.from_columns(columns + columns), 1.1, List.filled(120, Role.spare))
-  expect found.worst_error() < 1e-14
-}
-
-test "a chosen column that repeated another is rebuilt from once that one is swapped out" {
-  readings = Table.from_columns([[2.0, 0.0], [1.9, 0.0], [3.0, 1.0]])
-  var search = picked(readings, [0, 1])
-  found = search.settle(1.1)
-  expect found.chosen == [1, 2] and found.worst_error() < 1e-14
 }

@@ -11,6 +11,7 @@ import ./roles {
 import ./rules
 import ./search { Search }
 import ./selection { Selection }
+import ./spanning
 import ./tables { Table }
 import ./vectors
 
@@ -194,7 +195,7 @@ fn attempt(
     // wrong.
     so_far = found.columns.chosen.size - alone.chosen.size
     preview.pick_further(edit further, row_roles, found.errors, request.tolerance, so_far)
-    columns = further.settle(request.max_weight)
+    columns = spanning.settle(edit further, request.max_weight)
     if further.room() < 0 { return none }
     proof keeps_required(column_roles, further.roles)
     prove rules.is_sound(columns, readings, request)
@@ -227,7 +228,7 @@ fn Skeleton.span(readings: Table, columns: Selection, request: Request, roles: [
   claim roles.has(:spare) or rules.uses_up(result.rows, roles)
 
   strip = readings.with_only(columns.chosen).transposed()
-  rows = search.span(strip, request.max_weight, roles.list())
+  rows = spanning.span(strip, request.max_weight, roles.list())
   var found = Skeleton.measure(readings, columns, rows)
 
   // The rows' rounding comes on top of a copy's own, so it can miss here though it doesn't among
@@ -255,7 +256,7 @@ fn Skeleton.with_few_rows(
   if few.meets(request.tolerance) { return few }
 
   // If the few are nearly dependent, as required ones may be, their weights magnify the rounding.
-  basis = search.steady_basis(readings.with_only(columns.chosen).transposed(), roles)
+  basis = spanning.steady_basis(readings.with_only(columns.chosen).transposed(), roles)
   Skeleton.span(readings, columns, request, with_picked(roles, basis))
 }
 
