@@ -3,13 +3,14 @@
 import ./copies { Originals }
 import ./mending
 import ./outcome { Outcome }
+import ./picking { Choice }
 import ./request { Request, RequestError }
 import ./roles {
   Role, count_chosen, counts_chosen, keeps_limits, spares_are_not_chosen, with_picked, with_role,
 }
 import ./rounding { Decimals }
 import ./rules
-import ./search { Choice, Search }
+import ./search { Search }
 import ./selection { Selection, is_ascending_below, measured_error }
 import ./tables { Table }
 
@@ -67,14 +68,14 @@ internal fn choose(readings: Table, request: Request, roles: [Role]) -> Outcome<
   }
 
   // It's the search's answer, finished under the cap that it was found under.
-  spec found = search.choose(readings, request, roles)
+  spec found = picking.choose(readings, request, roles)
   claim if finish(readings, request.with_cap(found.cap), roles, found.outcome) returns outcome {
     succeeds and identical(result, outcome)
   }
 
   claim if request.decimals is none { succeeds and identical(result, found.outcome) }
 
-  Choice { outcome, cap } = search.choose(readings, request, roles)
+  Choice { outcome, cap } = picking.choose(readings, request, roles)
   finish(readings, request.with_cap(cap), roles, outcome)
 }
 

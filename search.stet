@@ -1,13 +1,11 @@
-// The search for the columns that stand for all.
+// A choice of columns in the making, and the picks and swaps that change it. Its callers decide
+// which to make.
 
 import ./copies
 import ./factoring { Factoring }
 import ./mending { Accuracy }
-import ./outcome { Outcome }
-import ./request { Request }
-import ./roles { Role, count_chosen, keeps_limits, spares, spares_are_not_chosen, with_role }
-import ./rules
-import ./selection { Selection, is_ascending_below, measured_error }
+import ./roles { Role, count_chosen, keeps_limits, spares }
+import ./selection { is_ascending_below, measured_error }
 import ./tables { Table }
 
 // A chosen column is in the factoring's basis, unless it adds nothing to those that are.
@@ -21,254 +19,7 @@ internal type Search {
   claim @readings.columns.size == @roles.size and @factoring.total() == @roles.size and @cap >= 0
   claim every index in @factoring.basis { 0 <= index < @roles.size and @roles[index].is_chosen }
 
-type Exchange { outgoing: Int, incoming: Int }
-
-// An answer whose weights aren't rounded, and the cap that it was found under.
-internal data Choice { outcome: Outcome<Selection>, cap: Int }
-
-// Picks and swaps under the request's cap, or under a lower one if a swap has no room.
-internal fn choose(readings: Table, request: Request, roles: [Role]) -> Choice {
-  proved require rules.is_asked(readings, request, roles)
-
-  spec most = request.most(roles.size)
-  claim never panics
-  claim count_chosen(roles) <= result.cap <= most and (result.cap == most or most < roles.size)
-  claim rules.answers(result.outcome, readings, request.with_cap(result.cap))
-
-  // It's the answer of the highest cap, up to the caller's, that has room for every swap.
-  claim pick_and_swap(readings, request.with_cap(result.cap), roles) is some(outcome)
-    and identical(result.outcome, outcome)
-  claim every higher in (result.cap + 1)..=most {
-    pick_and_swap(readings, request.with_cap(higher), roles) is none
-  }
-
-  var cap = request.most(roles.size)
-  loop {
-    invariant count_chosen(roles) <= cap <= most and (cap == most or most < roles.size)
-    invariant every higher in (cap + 1)..=most {
-      pick_and_swap(readings, request.with_cap(higher), roles) is none
-    }
-
-    decreases cap
-
-    if pick_and_swap(readings, request.with_cap(cap), roles) is some(outcome) {
-      return Choice { outcome, cap }
-    }
-
-    cap -= 1
-  }
-}
-
-// Returns none if a swap would keep both its columns, and the cap has no room for that. The weights
-// aren't rounded, whatever the request's decimals.
-internal fn pick_and_swap(readings: Table, request: Request, roles: [Role]) -> Outcome<Selection>? {
-  proved require rules.is_asked(readings, request, roles)
-
-  claim never panics
-  claim if result is some(outcome) {
-    rules.answers(outcome, readings, request)
-  } else {
-    count_chosen(roles) < request.most(roles.size) < roles.size
-  }
-
-  // The cap is used up, unless the columns that would be kept together are too many for it.
-  claim if result is some(:capped(found)) {
-    found.chosen.size == request.most(roles.size)
-      or (last Search.keep_outright(_, wanted) returned _
-        and found.chosen.size + wanted.size > request.most(roles.size))
-  }
-
-  // Nothing is picked beyond the cap, to be given up later.
-  claim before Search.pick(state, _) { count_chosen(state.roles) < request.most(roles.size) }
-
-  // A column that meets the tolerance is picked only for the sake of a barred one that doesn't. So
-  // none is picked once the tolerance is met, whether or not there have been swaps.
-  claim before Search.pick(state, index) { state.wants(index, request.tolerance) }
-
-  // It's the loudest of the columns that miss, or else the best helper of the worst barred one.
-  claim before Search.pick(state, index) { state.factoring.adds_something(index) }
-  claim before Search.pick(state, index) {
-    state.is_loudest_miss(index, request.tolerance) or state.is_best_help(index, request.tolerance)
-  }
-
-  // Columns are kept outright on the same terms, and only when no pick can be made.
-  claim before Search.keep_outright(state, wanted) {
-    every index in 0..state.roles.size {
-      if state.wants(index, request.tolerance) {
-        not state.factoring.adds_something(index)
-      } else {
-        not wanted.has(index)
-      }
-    }
-  }
-
-  // A column is swapped in only for a weight that's over the caller's limit.
-  claim before Search.swap(state, exchange) {
-    state.calls_for(exchange, state.all_weights(), request.max_weight)
-  }
-
-  var search = Search.new(readings, roles.list(), :within(request.tolerance), request.cap)
-  loop {
-    invariant keeps_limits(roles, search.roles)
-    invariant search.cap == request.most(roles.size) and search.room() >= 0
-    decreases spares(search.roles)
-
-    spec spares_before = spares(search.roles)
-
-    while search.room() > 0 and search.obvious_pick(request.tolerance) is some(index) {
-      invariant keeps_limits(roles, search.roles) and spares(search.roles) <= spares_before
-      invariant search.cap == request.most(roles.size) and search.room() >= 0
-      decreases spares(search.roles)
-
-      _ = search.pick(index)
-    }
-
-    // A swap can push an error back over the tolerance, so the measuring comes after.
-    weights = search.swap_until_small(request.max_weight)
-    if search.room() < 0 { return none }
-
-    // A faint helper can be swapped out again and again, and measuring all each time would be slow.
-    if search.room() > 0 and search.obvious_pick(request.tolerance) is some(index) {
-      _ = search.pick(index)
-      continue
-    }
-
-    found = Selection.measure(readings, search.chosen(), weights)
-    prove found.chosen.size == count_chosen(search.roles)
-    prove rules.is_sound(found, readings, request)
-    prove rules.no_copy_misses(found, readings, request.tolerance)
-    prove search.roles.has(:spare) == not rules.has_run_out(found, request.barred)
-    proof spares_are_not_chosen(search.roles)
-
-    unmet = found.unmet(request.tolerance)
-    prove every index in unmet { 0 <= index < search.roles.size }
-    if unmet.is_empty() { return :met(found) }
-    if not search.roles.has(:spare) { return :shortfall(found) }
-    if search.room() == 0 { return :capped(found) }
-
-    prove every index in 0..search.roles.size {
-      unmet.has(index) == search.misses(index, request.tolerance)
-    }
-
-    // A spare column that misses can be chosen itself, and so rebuild its barred copies. Any other
-    // barred one may need any of them.
-    allowed = with_role(unmet, search.roles, :spare)
-    needy = copies.unlike(readings, with_role(unmet, search.roles, :barred), allowed)
-    prove every index in 0..search.roles.size {
-      allowed.has(index)
-        == (search.roles[index] is :spare and search.misses(index, request.tolerance))
-    }
-
-    prove every index in 0..search.roles.size {
-      needy.has(index) == search.needs_help(index, request.tolerance)
-    } by {
-      search.finds_missing_copies(index, request.tolerance, allowed)
-    }
-
-    prove not (needy.is_empty() and allowed.is_empty())
-
-    if search.factoring.worst(needy) is some(target) {
-      prove search.is_worst_barred(target, request.tolerance)
-
-      if search.factoring.best_helper(target, search.spare()) is some(index) {
-        prove search.helps_most(index, target)
-        _ = search.pick(index)
-      } else {
-        search.keep_outright(search.spare())
-      }
-    } else if search.factoring.best(allowed) is some(index) {
-      _ = search.pick(index)
-    } else {
-      search.keep_outright(copies.distinct(readings, allowed))
-    }
-
-    // If the columns that are kept together don't all fit, the answer has none of them.
-    if search.room() < 0 { return :capped(found) }
-  }
-}
-
-// The column is omitted, and rebuilding it by its present weights wouldn't meet the tolerance.
-spec fn Search.misses(self, index: Int, tolerance: F64) -> Bool {
-  0 <= index < @roles.size and not @roles[index].is_chosen and not (@error(index) <= tolerance)
-}
-
-// The column is barred and misses, and isn't a copy of a spare one that misses too.
-spec fn Search.needs_help(self, index: Int, tolerance: F64) -> Bool {
-  @roles.get(index) is some(:barred)
-    and @misses(index, tolerance)
-    and not any other in 0..@roles.size {
-      @roles[other] is :spare
-        and @misses(other, tolerance)
-        and copies.are_copies(@readings, other, index)
-    }
-}
-
-proof fn Search.finds_missing_copies(self, index: Int, tolerance: F64, allowed: [Int]) {
-  require every other in 0..@roles.size {
-    allowed.has(other) == (@roles[other] is :spare and @misses(other, tolerance))
-  }
-
-  claim @needs_help(index, tolerance)
-    == (@roles.get(index) is some(:barred)
-      and @misses(index, tolerance)
-      and not copies.is_among(@readings, index, allowed))
-}
-
-// The column is spare, and either it misses or a barred one needs help.
-spec fn Search.wants(self, index: Int, tolerance: F64) -> Bool {
-  @roles.get(index) is some(:spare)
-    and (@misses(index, tolerance) or any other in 0..@roles.size { @needs_help(other, tolerance) })
-}
-
-// The first column is a spare one that adds something, and its estimate is the larger.
-internal spec fn Search.adds_more(self, first: Int, second: Int) -> Bool {
-  @roles.get(first) is some(:spare)
-    and 0 <= second < @roles.size
-    and @factoring.adds_something(first)
-    and @factoring.estimate(first) > @factoring.estimate(second)
-}
-
-// The column misses, and no other that does adds more. If a barred one needs help, none at all
-// does.
-spec fn Search.is_loudest_miss(self, index: Int, tolerance: F64) -> Bool {
-  @misses(index, tolerance) and every other in 0..@roles.size {
-    if @wants(other, tolerance) { not @adds_more(other, index) }
-  }
-}
-
-// The loudest spare column meets the tolerance, and this one does the most for the worst barred
-// one.
-spec fn Search.is_best_help(self, index: Int, tolerance: F64) -> Bool {
-  (@factoring.best(@spare()) is some(loudest) and not @misses(loudest, tolerance))
-    and any target in 0..@roles.size {
-      @is_worst_barred(target, tolerance) and @helps_most(index, target)
-    }
-}
-
-spec fn Search.is_worst_barred(self, index: Int, tolerance: F64) -> Bool {
-  @needs_help(index, tolerance) and every other in 0..@roles.size {
-    if @needs_help(other, tolerance) {
-      not (@factoring.error_bounds(other).low > @factoring.error_bounds(index).high)
-    }
-  }
-}
-
-// No spare column that adds something would leave the target less error, beyond rounding.
-spec fn Search.helps_most(self, index: Int, target: Int) -> Bool {
-  0 <= index < @roles.size and 0 <= target < @roles.size and every other in 0..@roles.size {
-    if @roles[other] is :spare and @factoring.adds_something(other) {
-      not (@factoring.leftover_with(target, index).low
-        > @factoring.leftover_with(target, other).high)
-    }
-  }
-}
-
-// These are the weights that the omitted columns have now.
-internal spec fn Search.has_weights(self, weights: [List<F64>]) -> Bool {
-  weights.size == @roles.size and every index in 0..@roles.size {
-    @roles[index].is_chosen or identical(weights[index], @weights(index, @chosen()))
-  }
-}
+internal type Exchange { outgoing: Int, incoming: Int }
 
 internal fn Search.new(
   readings: Table,
@@ -294,7 +45,7 @@ internal fn Search.new(
   search
 }
 
-fn Search.indexes(self, matches: fn(Role) -> Bool) -> List<Int> {
+internal fn Search.indexes(self, matches: fn(Role) -> Bool) -> List<Int> {
   claim is_ascending_below(result, @roles.size)
   claim every index in 0..@roles.size { result.has(index) == matches(@roles[index]) }
   claim result.size == @roles.count(matches)
@@ -314,37 +65,12 @@ internal fn Search.room(self) -> Int { @cap - count_chosen(@roles) }
 
 internal fn Search.spare(self) -> List<Int> { @indexes(role => role is :spare) }
 
-// Returns the loudest spare column if it misses, or else the best helper of the worst barred one if
-// that does and has no spare copy. Measuring those two is far cheaper than measuring all.
-fn Search.obvious_pick(self, tolerance: F64) -> Int? {
-  claim if result is some(index) {
-    @wants(index, tolerance)
-      and @factoring.adds_something(index)
-      and (@is_loudest_miss(index, tolerance) or @is_best_help(index, tolerance))
-  }
-
-  claim if result is none and @factoring.best(@spare()) is some(loudest) {
-    not @misses(loudest, tolerance)
-  }
-
-  spare = @spare()
-  loudest = try @factoring.best(spare)
-  if not (@error(loudest) <= tolerance) { return loudest }
-
-  worst = try @factoring.worst(@indexes(role => role is :barred))
-  if @error(worst) <= tolerance { return none }
-  if copies.place_among(@readings, worst, spare) is not none { return none }
-
-  // It has no spare copy, so it's the worst of those that need help.
-  prove @is_worst_barred(worst, tolerance)
-  @factoring.best_helper(worst, spare)
-}
-
-fn Search.error(self, index: Int) -> F64 {
-  proved require 0 <= index < @roles.size
-
-  chosen = @chosen()
-  measured_error(@readings, index, chosen, @weights(index, chosen))
+// The first column is a spare one that adds something, and its estimate is the larger.
+internal spec fn Search.adds_more(self, first: Int, second: Int) -> Bool {
+  @roles.get(first) is some(:spare)
+    and 0 <= second < @roles.size
+    and @factoring.adds_something(first)
+    and @factoring.estimate(first) > @factoring.estimate(second)
 }
 
 // Chooses a spare column, and says whether it adds anything.
@@ -387,7 +113,7 @@ internal fn Search.grow_basis(edit self) -> Bool {
 // Chooses among columns that seem to add nothing. If one makes a better basis, that may show what
 // the rest add, so it's kept alone. Otherwise all are, which is how they meet a tolerance that's
 // finer than rounding, and how a shortfall uses up the rest.
-fn Search.keep_outright(edit self, wanted: [Int]) {
+internal fn Search.keep_outright(edit self, wanted: [Int]) {
   proved require not wanted.is_empty()
   proved require every index in wanted { @roles.get(index) is some(:spare) }
 
@@ -483,7 +209,12 @@ spec fn Search.allows(self, exchange: Exchange) -> Bool {
 }
 
 // The incoming column's weight on the outgoing one is over the limit.
-spec fn Search.calls_for(self, exchange: Exchange, weights: [List<F64>], limit: F64) -> Bool {
+internal spec fn Search.calls_for(
+  self,
+  exchange: Exchange,
+  weights: [List<F64>],
+  limit: F64,
+) -> Bool {
   any at in 0..@chosen().size {
     @chosen()[at] == exchange.outgoing and not (weights[exchange.incoming][at].abs() <= limit)
   }
@@ -491,7 +222,7 @@ spec fn Search.calls_for(self, exchange: Exchange, weights: [List<F64>], limit: 
 
 // A swap has to grow the volume of the basis, so swaps can't go round in a circle. If rounding
 // hides that growth, both columns are kept.
-fn Search.swap(edit self, exchange: Exchange) {
+internal fn Search.swap(edit self, exchange: Exchange) {
   proved require @allows(exchange) and @factoring.basis.has(exchange.outgoing)
 
   claim keeps_limits(old @roles, @roles) and spares(@roles) <= spares(old @roles)
@@ -542,12 +273,26 @@ fn Search.weights(self, index: Int, chosen: [Int]) -> List<F64> {
   mending.weights(@readings, index, chosen, @fit(index, chosen), @copy_accuracy)
 }
 
+internal fn Search.error(self, index: Int) -> F64 {
+  proved require 0 <= index < @roles.size
+
+  chosen = @chosen()
+  measured_error(@readings, index, chosen, @weights(index, chosen))
+}
+
 // Returns each column's weights, which are empty if it's chosen.
-fn Search.all_weights(self) -> List<List<F64>> {
+internal fn Search.all_weights(self) -> List<List<F64>> {
   claim @fits(result) and @has_weights(result)
 
   chosen = @chosen()
   List.filled_by(@roles.size, index => {
     if @roles[index].is_chosen { List<F64>() } else { @weights(index, chosen) }
   })
+}
+
+// These are the weights that the omitted columns have now.
+internal spec fn Search.has_weights(self, weights: [List<F64>]) -> Bool {
+  weights.size == @roles.size and every index in 0..@roles.size {
+    @roles[index].is_chosen or identical(weights[index], @weights(index, @chosen()))
+  }
 }

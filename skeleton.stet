@@ -2,6 +2,7 @@
 
 import ./mending
 import ./outcome { Outcome }
+import ./picking
 import ./preview
 import ./request { Request }
 import ./roles {
@@ -89,13 +90,13 @@ internal fn choose(
   claim answers(result, readings, request, row_roles)
 
   // If the columns that I'd get alone meet the tolerance with their few rows, they're the answer.
-  claim if search.choose(readings, request, column_roles).outcome is :met(alone)
+  claim if picking.choose(readings, request, column_roles).outcome is :met(alone)
       and Skeleton.with_few_rows(readings, alone, request, row_roles).meets(request.tolerance) {
     result is :met(found)
       and identical(found, Skeleton.with_few_rows(readings, alone, request, row_roles))
   }
 
-  claim if search.choose(readings, request, column_roles).outcome is :shortfall(alone) {
+  claim if picking.choose(readings, request, column_roles).outcome is :shortfall(alone) {
     result is :met(found) | :shortfall(found)
       and mending.is_mended_from(found.columns, alone, readings)
   }
@@ -137,13 +138,13 @@ fn attempt(
     count_chosen(column_roles) < request.most(column_roles.size) < column_roles.size
   }
 
-  claim if search.choose(readings, request, column_roles).outcome is :met(alone)
+  claim if picking.choose(readings, request, column_roles).outcome is :met(alone)
       and Skeleton.with_few_rows(readings, alone, request, row_roles).meets(request.tolerance) {
     result is some(:met(found))
       and identical(found, Skeleton.with_few_rows(readings, alone, request, row_roles))
   }
 
-  claim if search.choose(readings, request, column_roles).outcome is :shortfall(alone) {
+  claim if picking.choose(readings, request, column_roles).outcome is :shortfall(alone) {
     result is some(:met(found) | :shortfall(found))
       and mending.is_mended_from(found.columns, alone, readings)
   }
@@ -154,7 +155,7 @@ fn attempt(
       and not (tried.meets(request.tolerance) and rules.meets(tried.columns, request.tolerance))
   }
 
-  alone = match search.choose(readings, request, column_roles).outcome {
+  alone = match picking.choose(readings, request, column_roles).outcome {
     :met(columns) => columns
 
     // No column is left to pick, and no rows can make up for that.

@@ -3,10 +3,10 @@
 pub module
 
 import ./outcome as outcomes
+import ./picking
 import ./request as requests
 import ./rounded
 import ./rules
-import ./search
 import ./selection
 import ./skeleton
 import ./tables
@@ -38,7 +38,7 @@ pub fn choose_columns(readings: Table, request: Request) -> Outcome<Selection> f
   claim if succeeds { rules.has_rounded_weights(result, request) }
 
   // The search's rules on when to pick and swap are about the caller's own table and limits.
-  claim before search.choose(given, asked) {
+  claim before picking.choose(given, asked) {
     identical(given, readings) and identical(asked, request)
   }
 

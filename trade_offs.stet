@@ -1,11 +1,11 @@
 // What each cap would give, from the lowest one up.
 
 import ./outcome { Outcome }
+import ./picking
 import ./request { Request, RequestError }
 import ./roles { Role, count_chosen }
 import ./rounded
 import ./rules
-import ./search
 import ./selection { Selection }
 import ./tables { Table }
 
@@ -99,7 +99,7 @@ internal fn list(
     }
 
     asked = request.with_cap(cap)
-    entry = if search.pick_and_swap(readings, asked, roles) is some(unrounded) {
+    entry = if picking.pick_and_swap(readings, asked, roles) is some(unrounded) {
       TradeOff.of(
         cap,
         rounded.finish(readings, asked, roles, unrounded),
@@ -146,7 +146,8 @@ fn size_before_rounding(readings: Table, request: Request, roles: [Role]) -> Siz
   heaviest = min(request.most(roles.size), roles.size / 2)
   if request.decimals is none or not rounded.is_too_large(heaviest, roles.size) { return none }
 
-  :met(found) | :shortfall(found) | :capped(found) = search.choose(readings, request, roles).outcome
+  :met(found) | :shortfall(found) | :capped(found) =
+    picking.choose(readings, request, roles).outcome
   found.chosen.size
 }
 

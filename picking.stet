@@ -1,0 +1,276 @@
+// Picks and swaps columns until the tolerance is met, the allowed ones run out or the cap is
+// reached.
+
+import ./copies
+import ./outcome { Outcome }
+import ./request { Request }
+import ./roles { Role, count_chosen, keeps_limits, spares, spares_are_not_chosen, with_role }
+import ./rules
+import ./search { Search }
+import ./selection { Selection }
+import ./tables { Table }
+
+// An answer whose weights aren't rounded, and the cap that it was found under.
+internal data Choice { outcome: Outcome<Selection>, cap: Int }
+
+// Picks and swaps under the request's cap, or under a lower one if a swap has no room.
+internal fn choose(readings: Table, request: Request, roles: [Role]) -> Choice {
+  proved require rules.is_asked(readings, request, roles)
+
+  spec most = request.most(roles.size)
+  claim never panics
+  claim count_chosen(roles) <= result.cap <= most and (result.cap == most or most < roles.size)
+  claim rules.answers(result.outcome, readings, request.with_cap(result.cap))
+
+  // It's the answer of the highest cap, up to the caller's, that has room for every swap.
+  claim pick_and_swap(readings, request.with_cap(result.cap), roles) is some(outcome)
+    and identical(result.outcome, outcome)
+  claim every higher in (result.cap + 1)..=most {
+    pick_and_swap(readings, request.with_cap(higher), roles) is none
+  }
+
+  var cap = request.most(roles.size)
+  loop {
+    invariant count_chosen(roles) <= cap <= most and (cap == most or most < roles.size)
+    invariant every higher in (cap + 1)..=most {
+      pick_and_swap(readings, request.with_cap(higher), roles) is none
+    }
+
+    decreases cap
+
+    if pick_and_swap(readings, request.with_cap(cap), roles) is some(outcome) {
+      return Choice { outcome, cap }
+    }
+
+    cap -= 1
+  }
+}
+
+// Returns none if a swap would keep both its columns, and the cap has no room for that. The weights
+// aren't rounded, whatever the request's decimals.
+internal fn pick_and_swap(readings: Table, request: Request, roles: [Role]) -> Outcome<Selection>? {
+  proved require rules.is_asked(readings, request, roles)
+
+  claim never panics
+  claim if result is some(outcome) {
+    rules.answers(outcome, readings, request)
+  } else {
+    count_chosen(roles) < request.most(roles.size) < roles.size
+  }
+
+  // The cap is used up, unless the columns that would be kept together are too many for it.
+  claim if result is some(:capped(found)) {
+    found.chosen.size == request.most(roles.size)
+      or (last Search.keep_outright(_, wanted) returned _
+        and found.chosen.size + wanted.size > request.most(roles.size))
+  }
+
+  // Nothing is picked beyond the cap, to be given up later.
+  claim before Search.pick(state, _) { count_chosen(state.roles) < request.most(roles.size) }
+
+  // A column that meets the tolerance is picked only for the sake of a barred one that doesn't. So
+  // none is picked once the tolerance is met, whether or not there have been swaps.
+  claim before Search.pick(state, index) { wants(state, index, request.tolerance) }
+
+  // It's the loudest of the columns that miss, or else the best helper of the worst barred one.
+  claim before Search.pick(state, index) { state.factoring.adds_something(index) }
+  claim before Search.pick(state, index) {
+    is_loudest_miss(state, index, request.tolerance)
+      or is_best_help(state, index, request.tolerance)
+  }
+
+  // Columns are kept outright on the same terms, and only when no pick can be made.
+  claim before Search.keep_outright(state, wanted) {
+    every index in 0..state.roles.size {
+      if wants(state, index, request.tolerance) {
+        not state.factoring.adds_something(index)
+      } else {
+        not wanted.has(index)
+      }
+    }
+  }
+
+  // A column is swapped in only for a weight that's over the caller's limit.
+  claim before Search.swap(state, exchange) {
+    state.calls_for(exchange, state.all_weights(), request.max_weight)
+  }
+
+  var search = Search.new(readings, roles.list(), :within(request.tolerance), request.cap)
+  loop {
+    invariant keeps_limits(roles, search.roles)
+    invariant search.cap == request.most(roles.size) and search.room() >= 0
+    decreases spares(search.roles)
+
+    spec spares_before = spares(search.roles)
+
+    while search.room() > 0 and obvious_pick(search, request.tolerance) is some(index) {
+      invariant keeps_limits(roles, search.roles) and spares(search.roles) <= spares_before
+      invariant search.cap == request.most(roles.size) and search.room() >= 0
+      decreases spares(search.roles)
+
+      _ = search.pick(index)
+    }
+
+    // A swap can push an error back over the tolerance, so the measuring comes after.
+    weights = search.swap_until_small(request.max_weight)
+    if search.room() < 0 { return none }
+
+    // A faint helper can be swapped out again and again, and measuring all each time would be slow.
+    if search.room() > 0 and obvious_pick(search, request.tolerance) is some(index) {
+      _ = search.pick(index)
+      continue
+    }
+
+    found = Selection.measure(readings, search.chosen(), weights)
+    prove found.chosen.size == count_chosen(search.roles)
+    prove rules.is_sound(found, readings, request)
+    prove rules.no_copy_misses(found, readings, request.tolerance)
+    prove search.roles.has(:spare) == not rules.has_run_out(found, request.barred)
+    proof spares_are_not_chosen(search.roles)
+
+    unmet = found.unmet(request.tolerance)
+    prove every index in unmet { 0 <= index < search.roles.size }
+    if unmet.is_empty() { return :met(found) }
+    if not search.roles.has(:spare) { return :shortfall(found) }
+    if search.room() == 0 { return :capped(found) }
+
+    prove every index in 0..search.roles.size {
+      unmet.has(index) == misses(search, index, request.tolerance)
+    }
+
+    // A spare column that misses can be chosen itself, and so rebuild its barred copies. Any other
+    // barred one may need any of them.
+    allowed = with_role(unmet, search.roles, :spare)
+    needy = copies.unlike(readings, with_role(unmet, search.roles, :barred), allowed)
+    prove every index in 0..search.roles.size {
+      allowed.has(index)
+        == (search.roles[index] is :spare and misses(search, index, request.tolerance))
+    }
+
+    prove every index in 0..search.roles.size {
+      needy.has(index) == needs_help(search, index, request.tolerance)
+    } by {
+      finds_missing_copies(search, index, request.tolerance, allowed)
+    }
+
+    prove not (needy.is_empty() and allowed.is_empty())
+
+    if search.factoring.worst(needy) is some(target) {
+      prove is_worst_barred(search, target, request.tolerance)
+
+      if search.factoring.best_helper(target, search.spare()) is some(index) {
+        prove helps_most(search, index, target)
+        _ = search.pick(index)
+      } else {
+        search.keep_outright(search.spare())
+      }
+    } else if search.factoring.best(allowed) is some(index) {
+      _ = search.pick(index)
+    } else {
+      search.keep_outright(copies.distinct(readings, allowed))
+    }
+
+    // If the columns that are kept together don't all fit, the answer has none of them.
+    if search.room() < 0 { return :capped(found) }
+  }
+}
+
+// Returns the loudest spare column if it misses, or else the best helper of the worst barred one if
+// that does and has no spare copy. Measuring those two is far cheaper than measuring all.
+fn obvious_pick(search: Search, tolerance: F64) -> Int? {
+  claim if result is some(index) {
+    wants(search, index, tolerance)
+      and search.factoring.adds_something(index)
+      and (is_loudest_miss(search, index, tolerance) or is_best_help(search, index, tolerance))
+  }
+
+  claim if result is none and search.factoring.best(search.spare()) is some(loudest) {
+    not misses(search, loudest, tolerance)
+  }
+
+  spare = search.spare()
+  loudest = try search.factoring.best(spare)
+  if not (search.error(loudest) <= tolerance) { return loudest }
+
+  worst = try search.factoring.worst(search.indexes(role => role is :barred))
+  if search.error(worst) <= tolerance { return none }
+  if copies.place_among(search.readings, worst, spare) is not none { return none }
+
+  // It has no spare copy, so it's the worst of those that need help.
+  prove is_worst_barred(search, worst, tolerance)
+  search.factoring.best_helper(worst, spare)
+}
+
+// The column is omitted, and rebuilding it by its present weights wouldn't meet the tolerance.
+spec fn misses(search: Search, index: Int, tolerance: F64) -> Bool {
+  0 <= index < search.roles.size
+    and not search.roles[index].is_chosen
+    and not (search.error(index) <= tolerance)
+}
+
+// The column is barred and misses, and isn't a copy of a spare one that misses too.
+spec fn needs_help(search: Search, index: Int, tolerance: F64) -> Bool {
+  search.roles.get(index) is some(:barred)
+    and misses(search, index, tolerance)
+    and not any other in 0..search.roles.size {
+      search.roles[other] is :spare
+        and misses(search, other, tolerance)
+        and copies.are_copies(search.readings, other, index)
+    }
+}
+
+// The column is spare, and either it misses or a barred one needs help.
+spec fn wants(search: Search, index: Int, tolerance: F64) -> Bool {
+  search.roles.get(index) is some(:spare)
+    and (misses(search, index, tolerance)
+      or any other in 0..search.roles.size { needs_help(search, other, tolerance) })
+}
+
+// The column misses, and no other that does adds more. If a barred one needs help, none at all
+// does.
+spec fn is_loudest_miss(search: Search, index: Int, tolerance: F64) -> Bool {
+  misses(search, index, tolerance) and every other in 0..search.roles.size {
+    if wants(search, other, tolerance) { not search.adds_more(other, index) }
+  }
+}
+
+// The loudest spare column meets the tolerance, and this one does the most for the worst barred
+// one.
+spec fn is_best_help(search: Search, index: Int, tolerance: F64) -> Bool {
+  (search.factoring.best(search.spare()) is some(loudest)
+      and not misses(search, loudest, tolerance))
+    and any target in 0..search.roles.size {
+      is_worst_barred(search, target, tolerance) and helps_most(search, index, target)
+    }
+}
+
+spec fn is_worst_barred(search: Search, index: Int, tolerance: F64) -> Bool {
+  needs_help(search, index, tolerance) and every other in 0..search.roles.size {
+    if needs_help(search, other, tolerance) {
+      not (search.factoring.error_bounds(other).low > search.factoring.error_bounds(index).high)
+    }
+  }
+}
+
+// No spare column that adds something would leave the target less error, beyond rounding.
+spec fn helps_most(search: Search, index: Int, target: Int) -> Bool {
+  0 <= index < search.roles.size
+    and 0 <= target < search.roles.size
+    and every other in 0..search.roles.size {
+      if search.roles[other] is :spare and search.factoring.adds_something(other) {
+        not (search.factoring.leftover_with(target, index).low
+          > search.factoring.leftover_with(target, other).high)
+      }
+    }
+}
+
+proof fn finds_missing_copies(search: Search, index: Int, tolerance: F64, allowed: [Int]) {
+  require every other in 0..search.roles.size {
+    allowed.has(other) == (search.roles[other] is :spare and misses(search, other, tolerance))
+  }
+
+  claim needs_help(search, index, tolerance)
+    == (search.roles.get(index) is some(:barred)
+      and misses(search, index, tolerance)
+      and not copies.is_among(search.readings, index, allowed))
+}
