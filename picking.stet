@@ -1,5 +1,5 @@
-// Picks and swaps columns until the tolerance is met, the allowed ones run out or the cap is
-// reached.
+// Picks and swaps columns for as long as one misses the tolerance, and there's room and a column to
+// spare.
 
 import ./copies
 import ./outcome { Outcome }
@@ -95,28 +95,28 @@ internal fn pick_and_swap(readings: Table, request: Request, roles: [Role]) -> O
     state.calls_for(exchange, state.all_weights(), request.max_weight)
   }
 
-  var search = Search.new(readings, roles.list(), :within(request.tolerance), request.cap)
+  tolerance = request.tolerance
+  var search = Search.new(readings, roles.list(), :within(tolerance), request.cap)
   loop {
-    invariant keeps_limits(roles, search.roles)
-    invariant search.cap == request.most(roles.size) and search.room() >= 0
+    invariant keeps_limits(roles, search.roles) and search.room() >= 0
     decreases spares(search.roles)
 
     spec spares_before = spares(search.roles)
 
-    while search.room() > 0 and obvious_pick(search, request.tolerance) is some(index) {
-      invariant keeps_limits(roles, search.roles) and spares(search.roles) <= spares_before
-      invariant search.cap == request.most(roles.size) and search.room() >= 0
+    while pick_for(search, obvious_miss(search, tolerance)) is some(index) {
+      invariant keeps_limits(roles, search.roles) and search.room() >= 0
+      invariant spares(search.roles) <= spares_before
       decreases spares(search.roles)
 
       _ = search.pick(index)
     }
 
-    // A swap can push an error back over the tolerance, so the measuring comes after.
     weights = search.swap_until_small(request.max_weight)
     if search.room() < 0 { return none }
 
-    // A faint helper can be swapped out again and again, and measuring all each time would be slow.
-    if search.room() > 0 and obvious_pick(search, request.tolerance) is some(index) {
+    // A swap can push an error back over the tolerance. A faint helper can be swapped out again and
+    // again, and measuring all each time would be slow.
+    if pick_for(search, obvious_miss(search, tolerance)) is some(index) {
       _ = search.pick(index)
       continue
     }
@@ -124,69 +124,50 @@ internal fn pick_and_swap(readings: Table, request: Request, roles: [Role]) -> O
     found = Selection.measure(readings, search.chosen(), weights)
     prove found.chosen.size == count_chosen(search.roles)
     prove rules.is_sound(found, readings, request)
-    prove rules.no_copy_misses(found, readings, request.tolerance)
+    prove rules.no_copy_misses(found, readings, tolerance)
     prove search.roles.has(:spare) == not rules.has_run_out(found, request.barred)
     proof spares_are_not_chosen(search.roles)
 
-    unmet = found.unmet(request.tolerance)
-    prove every index in unmet { 0 <= index < search.roles.size }
+    unmet = found.unmet(tolerance)
     if unmet.is_empty() { return :met(found) }
     if not search.roles.has(:spare) { return :shortfall(found) }
     if search.room() == 0 { return :capped(found) }
 
-    prove every index in 0..search.roles.size {
-      unmet.has(index) == misses(search, index, request.tolerance)
-    }
-
-    // A spare column that misses can be chosen itself, and so rebuild its barred copies. Any other
-    // barred one may need any of them.
-    allowed = with_role(unmet, search.roles, :spare)
-    needy = copies.unlike(readings, with_role(unmet, search.roles, :barred), allowed)
-    prove every index in 0..search.roles.size {
-      allowed.has(index)
-        == (search.roles[index] is :spare and misses(search, index, request.tolerance))
-    }
-
-    prove every index in 0..search.roles.size {
-      needy.has(index) == needs_help(search, index, request.tolerance)
-    } by {
-      finds_missing_copies(search, index, request.tolerance, allowed)
-    }
-
-    prove not (needy.is_empty() and allowed.is_empty())
-
-    if search.factoring.worst(needy) is some(target) {
-      prove is_worst_barred(search, target, request.tolerance)
-
-      if search.factoring.best_helper(target, search.spare()) is some(index) {
-        prove helps_most(search, index, target)
-        _ = search.pick(index)
-      } else {
-        search.keep_outright(search.spare())
-      }
-    } else if search.factoring.best(allowed) is some(index) {
+    missing = Missing.of(search, unmet)
+    prove missing.describes(search, tolerance)
+    if pick_for(search, missing.worst(search)) is some(index) {
       _ = search.pick(index)
     } else {
-      search.keep_outright(copies.distinct(readings, allowed))
-    }
+      search.keep_outright(missing.wanted(search))
 
-    // If the columns that are kept together don't all fit, the answer has none of them.
-    if search.room() < 0 { return :capped(found) }
+      // If the columns that are kept together don't all fit, the answer has none of them.
+      if search.room() < 0 { return :capped(found) }
+    }
   }
 }
 
-// Returns the loudest spare column if it misses, or else the best helper of the worst barred one if
-// that does and has no spare copy. Measuring those two is far cheaper than measuring all.
-fn obvious_pick(search: Search, tolerance: F64) -> Int? {
-  claim if result is some(index) {
-    wants(search, index, tolerance)
-      and search.factoring.adds_something(index)
-      and (is_loudest_miss(search, index, tolerance) or is_best_help(search, index, tolerance))
-  }
+// Every pick is for the sake of one column that misses. It's that column itself if it's spare, and
+// its best helper if it's barred.
+fn pick_for(search: Search, target: Int?) -> Int? {
+  proved require if target is some(index) { 0 <= index < search.roles.size }
 
-  claim if result is none and search.factoring.best(search.spare()) is some(loudest) {
-    not misses(search, loudest, tolerance)
+  index = try target
+  if search.roles[index] is :barred {
+    search.factoring.best_helper(index, search.spare())
+  } else {
+    index
   }
+}
+
+// Returns the column that the next pick is for, if there's room for one and that can be told
+// without measuring all. It's the loudest spare column if that misses, or else the worst barred one
+// if that does and has no spare copy.
+fn obvious_miss(search: Search, tolerance: F64) -> Int? {
+  claim never panics
+  claim if result is some(index) { search.room() > 0 and is_target(search, index, tolerance) }
+  claim if result is none and search.room() > 0 { loudest_meets(search, tolerance) }
+
+  if search.room() <= 0 { return none }
 
   spare = search.spare()
   loudest = try search.factoring.best(spare)
@@ -198,7 +179,29 @@ fn obvious_pick(search: Search, tolerance: F64) -> Int? {
 
   // It has no spare copy, so it's the worst of those that need help.
   prove is_worst_barred(search, worst, tolerance)
-  search.factoring.best_helper(worst, spare)
+  worst
+}
+
+// The columns that miss once all have been measured. A spare one can be chosen itself, and so
+// rebuild its barred copies. Any other barred one is needy, and any spare column may help it.
+type Missing { spare: List<Int>, needy: List<Int> }
+
+fn Missing.of(search: Search, unmet: [Int]) -> Missing {
+  proved require every index in unmet { 0 <= index < search.roles.size }
+
+  spare = with_role(unmet, search.roles, :spare)
+  needy = copies.unlike(search.readings, with_role(unmet, search.roles, :barred), spare)
+  Missing { spare, needy }
+}
+
+// Returns the column that the next pick is for.
+fn Missing.worst(self, search: Search) -> Int? {
+  search.factoring.worst(@needy) else search.factoring.best(@spare)
+}
+
+// Returns the columns to keep when no pick can be made, since none of them adds anything.
+fn Missing.wanted(self, search: Search) -> List<Int> {
+  if @needy.is_empty() { copies.distinct(search.readings, @spare) } else { search.spare() }
 }
 
 // The column is omitted, and rebuilding it by its present weights wouldn't meet the tolerance.
@@ -224,6 +227,23 @@ spec fn wants(search: Search, index: Int, tolerance: F64) -> Bool {
   search.roles.get(index) is some(:spare)
     and (misses(search, index, tolerance)
       or any other in 0..search.roles.size { needs_help(search, other, tolerance) })
+}
+
+// The next pick is for this column's sake.
+spec fn is_target(search: Search, index: Int, tolerance: F64) -> Bool {
+  (search.roles.get(index) is some(:spare)
+      and search.factoring.adds_something(index)
+      and is_loudest_miss(search, index, tolerance))
+    or (loudest_meets(search, tolerance) and is_worst_barred(search, index, tolerance))
+}
+
+// The spare column that adds the most meets the tolerance, if any adds anything.
+spec fn loudest_meets(search: Search, tolerance: F64) -> Bool {
+  if search.factoring.best(search.spare()) is some(loudest) {
+    not misses(search, loudest, tolerance)
+  } else {
+    true
+  }
 }
 
 // The column misses, and no other that does adds more. If a barred one needs help, none at all
@@ -264,13 +284,11 @@ spec fn helps_most(search: Search, index: Int, target: Int) -> Bool {
     }
 }
 
-proof fn finds_missing_copies(search: Search, index: Int, tolerance: F64, allowed: [Int]) {
-  require every other in 0..search.roles.size {
-    allowed.has(other) == (search.roles[other] is :spare and misses(search, other, tolerance))
+// These are just the spare columns that miss, and just the barred ones that need help.
+spec fn Missing.describes(self, search: Search, tolerance: F64) -> Bool {
+  every index: Int {
+    @spare.has(index)
+        == (search.roles.get(index) is some(:spare) and misses(search, index, tolerance))
+      and @needy.has(index) == needs_help(search, index, tolerance)
   }
-
-  claim needs_help(search, index, tolerance)
-    == (search.roles.get(index) is some(:barred)
-      and misses(search, index, tolerance)
-      and not copies.is_among(search.readings, index, allowed))
 }
