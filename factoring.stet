@@ -3,12 +3,12 @@
 // Every column goes through the same orthogonal steps. With k columns in the basis, a column's
 // first k values are its coordinates in their span, and the rest are what they can't rebuild.
 
-import ./rounding as typed { Decimals }
+import ./decimals { Decimals, nearest }
 import ./tables { Table }
 import ./vectors
 
 // How far rounding may move a column in one step, as a fraction of its length.
-const rounding = 8.0 * F64.epsilon()
+const step_roundoff = 8.0 * F64.epsilon()
 
 // Rounding grows with the weights, so on a nearly dependent basis it can hide all that a column
 // adds. Any weight that's well over 1 shows the way to a better basis.
@@ -161,16 +161,16 @@ internal fn Factoring.adds_something(self, index: Int) -> Bool {
     noise += weight * weight * source.noise
   }
 
-  column.leftover > rounding * F64(@basis.size + 1).sqrt() * terms
+  column.leftover > step_roundoff * F64(@basis.size + 1).sqrt() * terms
     or (@is_uneven and column.leftover > max(noise.sqrt(), grain * column.length))
 }
 
 // Returns how far rounding may have moved a column's leftover.
 fn Factoring.doubt(self, column: Column) -> F64 {
   if @is_uneven {
-    column.noise.sqrt() + rounding * column.leftover
+    column.noise.sqrt() + step_roundoff * column.leftover
   } else {
-    rounding * column.length
+    step_roundoff * column.length
   }
 }
 
@@ -228,7 +228,7 @@ internal fn Factoring.add(edit self, index: Int) -> Bool {
 
     // Subtracting a square from the old length would be quicker, but loses the small lengths.
     column.leftover = vectors.length(rest[1..])
-    column.noise += (step * along * below).powi(2) + (rounding * column.leftover).powi(2)
+    column.noise += (step * along * below).powi(2) + (step_roundoff * column.leftover).powi(2)
   }
 
   @basis.push(index)
@@ -344,7 +344,7 @@ fn Factoring.rounded_leftover(
   for at, index in @basis + [helper] {
     source = @columns[index]
     shift = @columns[target].exponent - source.exponent
-    weight = typed.nearest(weights[at].ldexp(shift), decimals).ldexp(-shift)
+    weight = nearest(weights[at].ldexp(shift), decimals).ldexp(-shift)
 
     // A column of the basis has only zeros below its own place.
     end = if at < @basis.size { at + 1 } else { @row_count }
@@ -452,7 +452,7 @@ fn Factoring.rotate(edit self, at: Int, lower: Int) {
     column.values[lower] = cos * b - sin * a
 
     // Rounding shows only as far as the two terms cancel.
-    column.noise += (rounding * min((cos * b).abs(), (sin * a).abs())).powi(2)
+    column.noise += (step_roundoff * min((cos * b).abs(), (sin * a).abs())).powi(2)
   }
 
   @columns[pivot].values[lower] = 0.0

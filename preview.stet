@@ -14,7 +14,7 @@ import ./tables { Table }
 import ./vectors
 
 // How far a real measurement may differ by rounding, as a fraction of the column's size.
-const rounding = 1e-12
+const measuring_roundoff = 1e-12
 
 // The factoring's "columns" are the table's rows, cut down to the chosen columns.
 type Preview { rows: Factoring, allowed: List<Int> }
@@ -99,7 +99,8 @@ fn Preview.add(edit self, column: [F64]) {
 fn Preview.plainly_misses(self, columns: Search, index: Int, tolerance: F64) -> Bool {
   proved require @rows.total() == columns.readings.row_count and 0 <= index < columns.roles.size
 
-  doubt = min(rounding * vectors.root_mean_square(columns.readings.columns[index]), tolerance)
+  doubt =
+    min(measuring_roundoff * vectors.root_mean_square(columns.readings.columns[index]), tolerance)
   @error(columns, index) > tolerance + doubt
 }
 

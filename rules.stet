@@ -1,10 +1,10 @@
 // The words that the claims are written in. None of this is built.
 
 import ./copies
+import ./decimals { is_rounded }
 import ./outcome { Outcome }
 import ./request { Request, RequestError }
 import ./roles { Role }
-import ./rounding
 import ./selection { Selection }
 import ./tables { Table }
 
@@ -150,7 +150,7 @@ internal spec fn has_rounded_weights(outcome: Outcome<Selection>, request: Reque
   :met(found) | :shortfall(found) | :capped(found) = outcome
   if request.decimals is some(decimals) {
     0 <= decimals <= 12 and every column in found.omitted {
-      every weight in column.weights { rounding.is_rounded(weight, decimals) }
+      every weight in column.weights { is_rounded(weight, decimals) }
     }
   } else {
     true

@@ -2,10 +2,10 @@
 
 pub module
 
+import ./answers
 import ./outcome as outcomes
 import ./picking
 import ./request as requests
-import ./rounded
 import ./rules
 import ./selection
 import ./skeleton
@@ -42,7 +42,7 @@ pub fn choose_columns(readings: Table, request: Request) -> Outcome<Selection> f
     identical(given, readings) and identical(asked, request)
   }
 
-  rounded.choose(readings, request, request.roles(readings.columns.size))
+  answers.choose(readings, request, request.roles(readings.columns.size))
 }
 
 // Does the same for rows. The request's indexes, and the selection's, are those of rows.

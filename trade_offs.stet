@@ -1,10 +1,10 @@
 // What each cap would give, from the lowest one up.
 
+import ./answers
 import ./outcome { Outcome }
 import ./picking
 import ./request { Request, RequestError }
 import ./roles { Role, count_chosen }
-import ./rounded
 import ./rules
 import ./selection { Selection }
 import ./tables { Table }
@@ -73,7 +73,7 @@ internal fn list(
   claim if succeeds {
     every entry in result {
       entry.describes(
-        rounded.choose(readings, request.with_cap(entry.cap), roles),
+        answers.choose(readings, request.with_cap(entry.cap), roles),
         request.tolerance,
         held_back,
       )
@@ -92,7 +92,7 @@ internal fn list(
     // Each entry so far is what asking with its cap gives.
     invariant every entry in entries {
       entry.describes(
-        rounded.choose(readings, request.with_cap(entry.cap), roles),
+        answers.choose(readings, request.with_cap(entry.cap), roles),
         request.tolerance,
         held_back,
       )
@@ -102,7 +102,7 @@ internal fn list(
     entry = if picking.pick_and_swap(readings, asked, roles) is some(unrounded) {
       TradeOff.of(
         cap,
-        rounded.finish(readings, asked, roles, unrounded),
+        answers.finish(readings, asked, roles, unrounded),
         request.tolerance,
         held_back,
       )
@@ -134,8 +134,8 @@ fn check_higher_caps(readings: Table, request: Request, roles: [Role], cap: Int)
 
   most = request.most(roles.size)
   half = roles.size / 2
-  if cap < half < most { _ = rounded.choose(readings, request.with_cap(half), roles) }
-  if cap < most { _ = rounded.choose(readings, request, roles) }
+  if cap < half < most { _ = answers.choose(readings, request.with_cap(half), roles) }
+  if cap < most { _ = answers.choose(readings, request, roles) }
 }
 
 // Returns how many columns are chosen without decimals, unless no cap could be refused for its
@@ -144,7 +144,7 @@ fn size_before_rounding(readings: Table, request: Request, roles: [Role]) -> Siz
   proved require rules.is_asked(readings, request, roles)
 
   heaviest = min(request.most(roles.size), roles.size / 2)
-  if request.decimals is none or not rounded.is_too_large(heaviest, roles.size) { return none }
+  if request.decimals is none or not answers.is_too_large(heaviest, roles.size) { return none }
 
   :met(found) | :shortfall(found) | :capped(found) =
     picking.choose(readings, request, roles).outcome

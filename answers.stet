@@ -1,6 +1,8 @@
-// An answer with its weights rounded, and the further columns that it takes if that spoils it.
+// The answer for columns by themselves. It's the search's, with its weights rounded if the request
+// has decimals.
 
 import ./copies { Originals }
+import ./decimals { Decimals, is_rounded, nearest, nearest_within }
 import ./mending
 import ./outcome { Outcome }
 import ./picking { Choice }
@@ -8,7 +10,6 @@ import ./request { Request, RequestError }
 import ./roles {
   Role, count_chosen, counts_chosen, keeps_limits, spares_are_not_chosen, with_picked, with_role,
 }
-import ./rounding { Decimals }
 import ./rules
 import ./search { Search }
 import ./selection { Selection, is_ascending_below, measured_error }
@@ -167,7 +168,7 @@ spec fn are_typable(
   decimals: Decimals,
 ) -> Bool {
   weights.size == sources.size and every at, weight in weights {
-    rounding.is_rounded(weight, decimals)
+    is_rounded(weight, decimals)
       and (roles.get(index) is some(:barred)
         or roles.get(sources[at]) is some(:required)
         or weight.abs() <= max_weight)
@@ -185,7 +186,7 @@ spec fn are_nearest(
   decimals: Decimals,
 ) -> Bool {
   weights.size == exact.size and weights.size == sources.size and every at, weight in weights {
-    near = rounding.nearest(exact[at], decimals)
+    near = nearest(exact[at], decimals)
     identical(weight, near)
       or (roles.get(index) is not some(:barred)
         and roles.get(sources[at]) is not some(:required)
@@ -209,9 +210,9 @@ fn round_all(
 
   List.filled_by(weights.size, at => {
     if is_limited(roles, index, sources[at]) {
-      rounding.nearest_within(weights[at], decimals, max_weight)
+      nearest_within(weights[at], decimals, max_weight)
     } else {
-      rounding.nearest(weights[at], decimals)
+      nearest(weights[at], decimals)
     }
   })
 }
