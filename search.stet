@@ -14,9 +14,11 @@ internal type Search {
   internal readonly copy_accuracy: Accuracy,
   internal readonly roles: List<Role>,
   internal readonly cap: Int,
+  chosen_count: Size,
   internal readonly factoring: Factoring,
 }
   claim @readings.columns.size == @roles.size and @factoring.total() == @roles.size and @cap >= 0
+  claim @chosen_count == count_chosen(@roles)
   claim every index in @factoring.basis { 0 <= index < @roles.size and @roles[index].is_chosen }
 
 internal type Exchange { outgoing: Int, incoming: Int }
@@ -36,6 +38,7 @@ internal fn Search.new(
   var search = Search {
     readings,
     copy_accuracy,
+    chosen_count: count_chosen(roles),
     roles,
     cap: cap else readings.columns.size,
     factoring: Factoring.new(readings),
@@ -61,7 +64,11 @@ internal fn Search.indexes(self, matches: fn(Role) -> Bool) -> List<Int> {
 internal fn Search.chosen(self) -> List<Int> { @indexes(role => role.is_chosen) }
 
 // Returns how many more columns the cap allows, which is negative once too many have been kept.
-internal fn Search.room(self) -> Int { @cap - count_chosen(@roles) }
+internal fn Search.room(self) -> Int {
+  claim result == @cap - count_chosen(@roles)
+
+  @cap - @chosen_count
+}
 
 internal fn Search.spare(self) -> List<Int> { @indexes(role => role is :spare) }
 
@@ -81,6 +88,7 @@ internal fn Search.pick(edit self, index: Int) -> Bool {
   claim @roles == (old @roles).with_item_at(index, :picked) and @room() == (old self).room() - 1
 
   @roles[index] = :picked
+  @chosen_count += 1
   @factoring.add(index)
 }
 
@@ -99,6 +107,8 @@ internal fn Search.keep_all(edit self, indexes: [Int]) {
 
     @roles[index] = :picked
   }
+
+  @chosen_count = count_chosen(@roles)
 }
 
 // Puts the chosen column that adds the most in the basis, and says whether there was one.
@@ -123,6 +133,7 @@ internal fn Search.keep_outright(edit self, wanted: [Int]) {
 
   if @factoring.trade_in(wanted) is some(index) {
     @roles[index] = :picked
+    @chosen_count += 1
   } else {
     @keep_all(wanted)
   }
@@ -236,6 +247,7 @@ internal fn Search.swap(edit self, exchange: Exchange) {
   if @factoring.replace(exchange.outgoing, exchange.incoming) {
     @roles[exchange.outgoing] = :spare
   } else {
+    @chosen_count += 1
     @factoring.cover(@chosen())
   }
 }

@@ -3,6 +3,7 @@
 import ./answers
 import ./outcome { Outcome }
 import ./picking
+import ./repair
 import ./request { Request, RequestError }
 import ./roles { Role, count_chosen }
 import ./rules
@@ -144,7 +145,7 @@ fn size_before_rounding(readings: Table, request: Request, roles: [Role]) -> Siz
   proved require rules.is_asked(readings, request, roles)
 
   heaviest = min(request.most(roles.size), roles.size / 2)
-  if request.decimals is none or not answers.is_too_large(heaviest, roles.size) { return none }
+  if request.decimals is none or not repair.is_too_large(heaviest, roles.size) { return none }
 
   :met(found) | :shortfall(found) | :capped(found) =
     picking.choose(readings, request, roles).outcome
