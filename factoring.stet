@@ -4,6 +4,7 @@
 // first k values are its coordinates in their span, and the rest are what they can't rebuild.
 
 import ./decimals { Decimals, nearest }
+import ./reflection { Reflection }
 import ./tables { Table }
 import ./vectors
 
@@ -174,8 +175,8 @@ fn Factoring.doubt(self, column: Column) -> F64 {
   }
 }
 
-// Puts a column in the basis by a Householder reflection. One that adds nothing is left out, since
-// it would give the others huge weights on its rounding errors. Returns whether it went in.
+// Puts a column in the basis by a reflection. One that adds nothing is left out, since it would
+// give the others huge weights on its rounding errors. Returns whether it went in.
 internal fn Factoring.add(edit self, index: Int) -> Bool {
   require 0 <= index < @columns.size
 
@@ -189,46 +190,28 @@ internal fn Factoring.add(edit self, index: Int) -> Bool {
 
   rank = @basis.size
   edit pivot = @columns[index]
-  var mirror = copy pivot.values[rank..]
-
-  // With the largest value on top, its rounding stays there, and out of the leftovers.
-  top = if @is_uneven { mirror.find_max_by(value => value.abs()) else 0 } else { 0 }
-  mirror.swap(0, top)
-  diagonal = -pivot.leftover.copysign(mirror[0])
-  mirror[0] -= diagonal
-  factor = 1.0 / (diagonal * mirror[0])
-
-  // The rounding that's left comes from the multiple of the mirror that's added below the top.
-  below = vectors.length(mirror[1..])
-  step = F64.epsilon() * vectors.roundings_along(mirror)
-  pivot.noise += (step * below).powi(2)
-
-  // If that value is all of the length, the reflection only turns each column's top value round.
-  // Adding twice its opposite would blur the last bits, which a clock's weight needs.
-  is_steep = @is_uneven and below < uneven * pivot.leftover
+  reflection = if @is_uneven {
+    Reflection.careful(pivot.values[rank..], pivot.leftover)
+  } else {
+    Reflection.plain(pivot.values[rank..], pivot.leftover)
+  }
 
   pivot.values[rank..].fill(0.0)
-  pivot.values[rank] = diagonal
+  pivot.values[rank] = reflection.diagonal
   pivot.leftover = 0.0
+  pivot.noise += reflection.roundoff_below(1.0).powi(2)
 
   for at, edit column in @columns {
     invariant rank + 1 < @row_count or every done in 0..at { @columns[done].leftover == 0.0 }
 
     if column.leftover == 0.0 { continue }
 
-    edit rest = column.values[rank..]
-    rest.swap(0, top)
-    along = factor * vectors.dot(mirror, rest)
-    if is_steep {
-      rest[0] = vectors.dot(mirror[1..], rest[1..]) / diagonal - rest[0]
-      vectors.add_multiple(edit rest[1..], along, mirror[1..])
-    } else {
-      vectors.add_multiple(edit rest, along, mirror)
-    }
+    along = reflection.apply(edit column.values[rank..])
 
     // Subtracting a square from the old length would be quicker, but loses the small lengths.
-    column.leftover = vectors.length(rest[1..])
-    column.noise += (step * along * below).powi(2) + (step_roundoff * column.leftover).powi(2)
+    column.leftover = vectors.length(column.values[rank + 1..])
+    column.noise += reflection.roundoff_below(along).powi(2)
+      + (step_roundoff * column.leftover).powi(2)
   }
 
   @basis.push(index)
