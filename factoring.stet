@@ -4,43 +4,22 @@
 // first k values are its coordinates in their span, and the rest are what they can't rebuild.
 
 import ./decimals { Decimals, nearest }
-import ./reflection { Reflection }
+import ./roundoff { Account, Bounds, Exposure }
 import ./tables { Table }
 import ./vectors
-
-// How far rounding may move a column in one step, as a fraction of its length.
-const step_roundoff = 8.0 * F64.epsilon()
 
 // Rounding grows with the weights, so on a nearly dependent basis it can hide all that a column
 // adds. Any weight that's well over 1 shows the way to a better basis.
 const large_weight = 2.0
 
-// A table is uneven if all of one row is under this fraction of its largest reading, as a sensor is
-// beside a raw clock. A column's length then says little about the rounding in the rest of it.
-const uneven = 1e-8
-
-// A leftover that's under this fraction of a column's length is lost in rounding what's rebuilt.
-const grain = F64.epsilon() / 2.0
-
-// A column is stored divided by 2^exponent, and its two lengths are in those units too. `noise`
-// adds up the squares of how far each step so far may have moved its leftover.
-type Column { values: List<F64>, exponent: Int, length: F64, leftover: F64, noise: F64 = 0.0 }
-
-// Where a value may lie, given rounding. Two values tie unless one's bounds are wholly above the
-// other's.
-internal data Bounds { low: F64, high: F64 }
-
-fn Bounds.around(value: F64, doubt: F64) -> Bounds {
-  claim not (result.low > result.high)
-
-  Bounds { low: value - doubt.abs(), high: value + doubt.abs() }
-}
+// A column is stored divided by 2^exponent, and its leftover and exposure are in those units too.
+type Column { values: List<F64>, exponent: Int, leftover: F64, exposure: Exposure }
 
 type Helper { index: Int, left: Bounds }
 
 internal type Factoring {
   row_count: Size,
-  is_uneven: Bool,
+  account: Account,
   columns: List<Column>,
   internal readonly basis: List<Int>,
 }
@@ -63,19 +42,10 @@ internal fn Factoring.new(readings: Table) -> Factoring {
     var values = copy original
     exponent = vectors.normalize(edit values)
     length = vectors.length(values)
-    Column { values, exponent, length, leftover: length }
+    Column { values, exponent, leftover: length, exposure: Exposure { length } }
   })
 
-  Factoring { row_count: readings.row_count, is_uneven: is_uneven(readings), columns, basis: [] }
-}
-
-fn is_uneven(readings: Table) -> Bool {
-  claim never panics
-
-  var sizes = List.filled(readings.row_count, 0.0)
-  for column in readings.columns { vectors.raise_to_sizes(edit sizes, column) }
-  largest = sizes.max() else 0.0
-  sizes.any(size => 0.0 < size < uneven * largest)
+  Factoring { row_count: readings.row_count, account: Account.of(readings), columns, basis: [] }
 }
 
 // Returns the root mean square of what the basis can't rebuild of a column. Apart from rounding,
@@ -145,8 +115,7 @@ internal fn Factoring.expand(self, values: [F64]) -> List<F64> {
   all
 }
 
-// Says whether a column has more left over than rounding could explain. The difference of two large
-// columns carries their rounding, so the threshold counts each term that rebuilds it.
+// Says whether a column has more left over than rounding could explain.
 internal fn Factoring.adds_something(self, index: Int) -> Bool {
   require 0 <= index < @columns.size
 
@@ -155,25 +124,15 @@ internal fn Factoring.adds_something(self, index: Int) -> Bool {
   column = @columns[index]
   if column.leftover == 0.0 or @basis.has(index) { return false }
 
-  var terms = column.length, noise = column.noise
+  var combined = column.exposure
   for at, weight in @scaled_weights(index) {
-    source = @columns[@basis[at]]
-    terms += weight.abs() * source.length
-    noise += weight * weight * source.noise
+    combined.add_term(weight, @columns[@basis[at]].exposure)
   }
 
-  column.leftover > step_roundoff * F64(@basis.size + 1).sqrt() * terms
-    or (@is_uneven and column.leftover > max(noise.sqrt(), grain * column.length))
+  @account.is_real(column.leftover, column.exposure, combined, @basis.size)
 }
 
-// Returns how far rounding may have moved a column's leftover.
-fn Factoring.doubt(self, column: Column) -> F64 {
-  if @is_uneven {
-    column.noise.sqrt() + step_roundoff * column.leftover
-  } else {
-    step_roundoff * column.length
-  }
-}
+fn Factoring.doubt(self, column: Column) -> F64 { @account.doubt(column.leftover, column.exposure) }
 
 // Puts a column in the basis by a reflection. One that adds nothing is left out, since it would
 // give the others huge weights on its rounding errors. Returns whether it went in.
@@ -190,16 +149,11 @@ internal fn Factoring.add(edit self, index: Int) -> Bool {
 
   rank = @basis.size
   edit pivot = @columns[index]
-  reflection = if @is_uneven {
-    Reflection.careful(pivot.values[rank..], pivot.leftover)
-  } else {
-    Reflection.plain(pivot.values[rank..], pivot.leftover)
-  }
-
+  reflection = @account.reflection(pivot.values[rank..], pivot.leftover)
   pivot.values[rank..].fill(0.0)
   pivot.values[rank] = reflection.diagonal
   pivot.leftover = 0.0
-  pivot.noise += reflection.roundoff_below(1.0).powi(2)
+  pivot.exposure.add_reflection(reflection, 1.0, pivot.leftover)
 
   for at, edit column in @columns {
     invariant rank + 1 < @row_count or every done in 0..at { @columns[done].leftover == 0.0 }
@@ -210,8 +164,7 @@ internal fn Factoring.add(edit self, index: Int) -> Bool {
 
     // Subtracting a square from the old length would be quicker, but loses the small lengths.
     column.leftover = vectors.length(column.values[rank + 1..])
-    column.noise += reflection.roundoff_below(along).powi(2)
-      + (step_roundoff * column.leftover).powi(2)
+    column.exposure.add_reflection(reflection, along, column.leftover)
   }
 
   @basis.push(index)
@@ -403,19 +356,18 @@ fn Column.push(edit self, value: F64) {
 
   if value != 0.0 {
     own = value.frexp().1.clamp(-1000, 1000)
-    if own > @exponent or @length == 0.0 {
+    if own > @exponent or @exposure.length == 0.0 {
       shift = @exponent - own
       for edit earlier in @values { earlier = earlier.ldexp(shift) }
-      @length = @length.ldexp(shift)
       @leftover = @leftover.ldexp(shift)
-      @noise = @noise.ldexp(2 * shift)
+      @exposure.scale(shift)
       @exponent = own
     }
   }
 
   scaled = value.ldexp(-@exponent)
   @values.push(scaled)
-  @length = @length.hypot(scaled)
+  @exposure.length = @exposure.length.hypot(scaled)
 }
 
 // Mixes two rows by a Givens rotation, so that the basis's column `at` has 0 in the lower one.
@@ -433,9 +385,7 @@ fn Factoring.rotate(edit self, at: Int, lower: Int) {
     (a, b) = (column.values[at], column.values[lower])
     column.values[at] = cos * a + sin * b
     column.values[lower] = cos * b - sin * a
-
-    // Rounding shows only as far as the two terms cancel.
-    column.noise += (step_roundoff * min((cos * b).abs(), (sin * a).abs())).powi(2)
+    column.exposure.add_difference(cos * b, sin * a)
   }
 
   @columns[pivot].values[lower] = 0.0
