@@ -351,6 +351,8 @@ internal fn Factoring.add_row(edit self, values: [F64]) {
 
 // Appends a value, and rescales the column if that's the largest so far.
 fn Column.push(edit self, value: F64) {
+  proved require -1000 <= @exponent <= 1000
+
   claim @values.size == (old @values).size + 1
   claim @exponent == old @exponent or -1000 <= @exponent <= 1000
 

@@ -133,9 +133,16 @@ internal fn pick_and_swap(readings: Table, request: Request, roles: [Role]) -> O
     if not search.roles.has(:spare) { return :shortfall(found) }
     if search.room() == 0 { return :capped(found) }
 
+    prove every index in 0..search.roles.size {
+      unmet.has(index) == misses(search, index, tolerance)
+    }
+
     missing = Missing.of(search, unmet)
-    prove missing.describes(search, tolerance)
-    if pick_for(search, missing.worst(search)) is some(index) {
+    proof missing.is_complete(search, unmet, tolerance)
+    prove not (missing.needy.is_empty() and missing.spare.is_empty())
+    target = missing.worst(search)
+    prove if target is some(index) { is_target(search, index, tolerance) }
+    if pick_for(search, target) is some(index) {
       _ = search.pick(index)
     } else {
       search.keep_outright(missing.wanted(search))
@@ -189,6 +196,9 @@ type Missing { spare: List<Int>, needy: List<Int> }
 fn Missing.of(search: Search, unmet: [Int]) -> Missing {
   proved require every index in unmet { 0 <= index < search.roles.size }
 
+  claim never panics
+  claim result.divides(search, unmet)
+
   spare = with_role(unmet, search.roles, :spare)
   needy = copies.unlike(search.readings, with_role(unmet, search.roles, :barred), spare)
   Missing { spare, needy }
@@ -196,11 +206,15 @@ fn Missing.of(search: Search, unmet: [Int]) -> Missing {
 
 // Returns the column that the next pick is for.
 fn Missing.worst(self, search: Search) -> Int? {
+  proved require @is_within(search)
+
   search.factoring.worst(@needy) else search.factoring.best(@spare)
 }
 
 // Returns the columns to keep when no pick can be made, since none of them adds anything.
 fn Missing.wanted(self, search: Search) -> List<Int> {
+  proved require @is_within(search)
+
   if @needy.is_empty() { copies.distinct(search.readings, @spare) } else { search.spare() }
 }
 
@@ -284,11 +298,33 @@ spec fn helps_most(search: Search, index: Int, target: Int) -> Bool {
     }
 }
 
-// These are just the spare columns that miss, and just the barred ones that need help.
-spec fn Missing.describes(self, search: Search, tolerance: F64) -> Bool {
-  every index: Int {
-    @spare.has(index)
-        == (search.roles.get(index) is some(:spare) and misses(search, index, tolerance))
-      and @needy.has(index) == needs_help(search, index, tolerance)
+spec fn Missing.is_within(self, search: Search) -> Bool {
+  (every index in @spare { 0 <= index < search.roles.size })
+    and every index in @needy { 0 <= index < search.roles.size }
+}
+
+spec fn Missing.divides(self, search: Search, unmet: [Int]) -> Bool {
+  @is_within(search) and every index, role in search.roles {
+    @spare.has(index) == (role is :spare and unmet.has(index))
+      and @needy.has(index)
+        == (role is :barred
+          and unmet.has(index)
+          and not copies.is_among(search.readings, index, @spare))
+  }
+}
+
+// It has just the spare columns that miss, and just the barred ones that need help.
+proof fn Missing.is_complete(self, search: Search, unmet: [Int], tolerance: F64) {
+  require @divides(search, unmet)
+  require every index in 0..search.roles.size {
+    unmet.has(index) == misses(search, index, tolerance)
+  }
+
+  claim every index, role in search.roles {
+    @spare.has(index) == (role is :spare and misses(search, index, tolerance))
+  }
+
+  claim every index in 0..search.roles.size {
+    @needy.has(index) == needs_help(search, index, tolerance)
   }
 }

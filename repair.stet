@@ -95,11 +95,17 @@ internal fn with_further(rounder: Rounder, first: Selection) -> Selection fails 
   proof spares_are_not_chosen(repair.search.roles)
   if repair.search.room() > 0 {
     if not barred.is_empty() { repair.help(barred) }
+    prove repair.may_stop_short()
+      or every index in 0..first.total { allowed.has(index) or repair.is_settled(index) }
     repair.refit_or_keep(allowed)
-  } else if not (barred.is_empty() and repair.refit_all(allowed)) {
+  } else if not (barred.is_empty() and repair.refits_within_tolerance(allowed)) {
     // With no room, a second fit may still meet the tolerance, as it would with no cap. It didn't.
     return first
   }
+
+  prove repair.may_stop_short() or every index in 0..first.total { repair.is_settled(index) }
+
+  prove every index in first.chosen { repair.search.roles[index].is_chosen }
 
   // Only the end can tell, since the weights get fewer again once half of the columns are kept.
   // Until here, a formula has had at most one for each reading.
@@ -167,8 +173,8 @@ fn Repair.help(edit self, barred: [Int]) {
 
     helper = @best_helper(worst, spares) else return @keep_rest()
     if @keep(helper) {
-      @refit_each(waiting)
-      waiting = @worst_last(waiting.filter(index => @misses(index)))
+      missing = @refit_each(waiting)
+      waiting = @worst_last(missing)
     }
   }
 
@@ -223,7 +229,7 @@ fn Repair.refit_or_keep(edit self, allowed: [Int]) {
 
 // Fits these columns again, and says whether they all meet the tolerance then. It stops at the
 // first that doesn't, which is likeliest to be the worst.
-fn Repair.refit_all(edit self, indexes: [Int]) -> Bool {
+fn Repair.refits_within_tolerance(edit self, indexes: [Int]) -> Bool {
   proved require every index in indexes { 0 <= index < @formulas.size }
 
   claim never panics
@@ -243,17 +249,22 @@ fn Repair.refit_all(edit self, indexes: [Int]) -> Bool {
   true
 }
 
-fn Repair.refit_each(edit self, indexes: [Int]) {
+// Fits these columns again, and returns those that still miss.
+fn Repair.refit_each(edit self, indexes: [Int]) -> List<Int> {
   proved require every index in indexes { 0 <= index < @formulas.size }
 
   claim never panics
   claim @goes_on_from(old self) and identical(@search, old @search)
+  claim every index in result { indexes.has(index) }
+  claim every index in indexes { result.has(index) or @is_settled(index) }
 
   for index in indexes {
     invariant @goes_on_from(old self)
 
     @refit(index)
   }
+
+  indexes.filter(index => @misses(index))
 }
 
 fn Repair.refit(edit self, index: Int) {
@@ -282,8 +293,7 @@ fn Repair.keep_rest(edit self) {
   claim never panics
   claim @goes_on_from(old self) and @may_stop_short()
 
-  spare = @search.spare()
-  if spare.size <= @search.room() { @search.keep_all(spare) }
+  if @search.spare().size <= @search.room() { @search.keep_all() }
 }
 
 fn Repair.misses(self, index: Int) -> Bool {
@@ -359,12 +369,11 @@ spec fn Repair.is_settled(self, index: Int) -> Bool {
       })
 }
 
-// It's for the same request, no column has been given up, and no error has grown.
+// It's for the same request, and what was chosen or settled still is.
 spec fn Repair.goes_on_from(self, before: Repair) -> Bool {
   identical(@rounder, before.rounder) and every index in 0..@formulas.size {
     (@search.roles[index].is_chosen or not before.search.roles[index].is_chosen)
-      and (@formulas[index].error <= before.formulas[index].error
-        or identical(@formulas[index].error, before.formulas[index].error))
+      and (@is_settled(index) or not before.is_settled(index))
   }
 }
 

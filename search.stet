@@ -4,7 +4,7 @@
 import ./copies
 import ./factoring { Factoring }
 import ./mending { Accuracy }
-import ./roles { Role, count_chosen, keeps_limits, spares }
+import ./roles { Role, count_chosen, keeps_limits, spares, with_all_picked }
 import ./selection { is_ascending_below, measured_error }
 import ./tables { Table }
 
@@ -92,22 +92,12 @@ internal fn Search.pick(edit self, index: Int) -> Bool {
   @factoring.add(index)
 }
 
-// Chooses these spare columns, and leaves them out of the basis.
-internal fn Search.keep_all(edit self, indexes: [Int]) {
-  proved require every index in indexes { @roles.get(index) is some(:spare) }
+// Chooses every spare column, and leaves them out of the basis.
+internal fn Search.keep_all(edit self) {
+  claim keeps_limits(old @roles, @roles) and not @roles.has(:spare)
+  claim @room() == (old self).room() - spares(old @roles)
 
-  claim keeps_limits(old @roles, @roles) and @room() >= (old self).room() - indexes.size
-  claim indexes.is_empty() or spares(@roles) < spares(old @roles)
-  claim every index in 0..@roles.size {
-    @roles[index] == if indexes.has(index) { :picked } else { (old @roles)[index] }
-  }
-
-  for at, index in indexes {
-    invariant if at == 0 { @roles == old @roles } else { spares(@roles) < spares(old @roles) }
-
-    @roles[index] = :picked
-  }
-
+  @roles = with_all_picked(@roles)
   @chosen_count = count_chosen(@roles)
 }
 
@@ -131,12 +121,14 @@ internal fn Search.keep_outright(edit self, wanted: [Int]) {
   claim every index in 0..@roles.size { wanted.has(index) or @roles[index] == (old @roles)[index] }
   claim count_chosen(@roles) <= count_chosen(old @roles) + wanted.size
 
-  if @factoring.trade_in(wanted) is some(index) {
+  kept: List<Int> = if @factoring.trade_in(wanted) is some(index) { [index] } else { wanted.list() }
+  for at, index in kept {
+    invariant if at == 0 { @roles == old @roles } else { spares(@roles) < spares(old @roles) }
+
     @roles[index] = :picked
-    @chosen_count += 1
-  } else {
-    @keep_all(wanted)
   }
+
+  @chosen_count = count_chosen(@roles)
 }
 
 // Returns every column's weights, once no swap is called for or one has gone over the cap.

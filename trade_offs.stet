@@ -54,6 +54,36 @@ internal spec fn TradeOff.describes(
     }
 }
 
+// The entry describes what asking with its cap gives.
+internal spec fn TradeOff.is_as_asked(
+  self,
+  readings: Table,
+  request: Request,
+  roles: [Role],
+  held_back: read Table?,
+) -> Bool {
+  rules.is_asked(readings, request.with_cap(@cap), roles)
+    and if picking.choose(readings, request.with_cap(@cap), roles) returns choice {
+      answers.finish(readings, request.with_cap(choice.cap), roles, choice.outcome) returns outcome
+        and @describes(outcome, request.tolerance, held_back)
+    }
+}
+
+// This cap has room for every swap, and the entry describes its answer.
+spec fn TradeOff.is_found_under(
+  self,
+  cap: Int,
+  readings: Table,
+  request: Request,
+  roles: [Role],
+  held_back: read Table?,
+) -> Bool {
+  rules.is_asked(readings, request.with_cap(cap), roles)
+    and picking.pick_and_swap(readings, request.with_cap(cap), roles) is some(unrounded)
+    and answers.finish(readings, request.with_cap(cap), roles, unrounded) returns outcome
+    and @describes(outcome, request.tolerance, held_back)
+}
+
 spec fn Fit.describes(self, found: Selection, tolerance: F64) -> Bool {
   identical(@worst_error, found.worst_error()) and @miss_count == found.unmet(tolerance).size
 }
@@ -72,35 +102,33 @@ internal fn list(
   claim if fails problem { rules.is_too_many_weights(problem, request, roles.size) }
   claim if succeeds { covers(result, count_chosen(roles), request) }
   claim if succeeds {
-    every entry in result {
-      entry.describes(
-        answers.choose(readings, request.with_cap(entry.cap), roles),
-        request.tolerance,
-        held_back,
-      )
-    }
+    every entry in result { entry.is_as_asked(readings, request, roles, held_back) }
   }
 
   least = count_chosen(roles)
   most = min(request.most(roles.size), roles.size)
   unrounded_size = size_before_rounding(readings, request, roles)
   var entries = List<TradeOff>()
+
+  // The highest cap so far that had room for every swap.
+  spec var source = least
+
   for cap in least..most + 1 {
     invariant entries.size == cap - least and every at, entry in entries {
       entry.cap == least + at and entry.outcome is :capped and entry.cap < roles.size
     }
 
-    // Each entry so far is what asking with its cap gives.
-    invariant every entry in entries {
-      entry.describes(
-        answers.choose(readings, request.with_cap(entry.cap), roles),
-        request.tolerance,
-        held_back,
-      )
+    invariant every entry in entries { entry.is_as_asked(readings, request, roles, held_back) }
+    invariant cap == least
+      or (least <= source < cap
+        and entries[entries.size - 1].is_found_under(source, readings, request, roles, held_back))
+    invariant every higher in (source + 1)..cap {
+      picking.pick_and_swap(readings, request.with_cap(higher), roles) is none
     }
 
     asked = request.with_cap(cap)
     entry = if picking.pick_and_swap(readings, asked, roles) is some(unrounded) {
+      spec source = cap
       TradeOff.of(
         cap,
         answers.finish(readings, asked, roles, unrounded),
@@ -113,6 +141,9 @@ internal fn list(
       TradeOff { ..copy entries[entries.size - 1], cap }
     }
 
+    prove entry.is_found_under(source, readings, request, roles, held_back)
+    prove if picking.choose(readings, asked, roles) returns choice { choice.cap == source }
+    prove entry.is_as_asked(readings, request, roles, held_back)
     entries.push(entry)
     if entry.outcome is not :capped { break }
 
