@@ -153,7 +153,7 @@ internal fn Factoring.add(edit self, index: Int) -> Bool {
   pivot.values[rank..].fill(0.0)
   pivot.values[rank] = reflection.diagonal
   pivot.leftover = 0.0
-  pivot.exposure.add_reflection(reflection, 1.0, pivot.leftover)
+  @account.tally_reflection(edit pivot.exposure, reflection, 1.0, pivot.leftover)
 
   for at, edit column in @columns {
     invariant rank + 1 < @row_count or every done in 0..at { @columns[done].leftover == 0.0 }
@@ -164,7 +164,7 @@ internal fn Factoring.add(edit self, index: Int) -> Bool {
 
     // Subtracting a square from the old length would be quicker, but loses the small lengths.
     column.leftover = vectors.length(column.values[rank + 1..])
-    column.exposure.add_reflection(reflection, along, column.leftover)
+    @account.tally_reflection(edit column.exposure, reflection, along, column.leftover)
   }
 
   @basis.push(index)
@@ -387,7 +387,7 @@ fn Factoring.rotate(edit self, at: Int, lower: Int) {
     (a, b) = (column.values[at], column.values[lower])
     column.values[at] = cos * a + sin * b
     column.values[lower] = cos * b - sin * a
-    column.exposure.add_difference(cos * b, sin * a)
+    @account.tally_difference(edit column.exposure, cos * b, sin * a)
   }
 
   @columns[pivot].values[lower] = 0.0

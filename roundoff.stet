@@ -23,7 +23,7 @@ const grain = F64.epsilon() / 2.0
 internal type Account = by_length | by_noise
 
 // What the two accounts go by, for one column. `noise` adds up the squares of how far each step so
-// far may have moved its leftover.
+// far may have moved its leftover, and stays 0 in a table that goes by length.
 internal data Exposure { length: F64, noise: F64 = 0.0 }
 
 internal fn Account.of(readings: Table) -> Account {
@@ -73,21 +73,30 @@ internal fn Account.is_real(
   }
 }
 
+// Tallies a reflection that added a multiple of its mirror to a column, and left this much over.
+internal fn Account.tally_reflection(
+  self,
+  edit own: Exposure,
+  reflection: Reflection,
+  along: F64,
+  leftover: F64,
+) {
+  if self is :by_noise {
+    own.noise += reflection.roundoff_below(along).powi(2) + (per_step * leftover).powi(2)
+  }
+}
+
+// Tallies the difference of two terms, whose rounding shows only as far as they cancel.
+internal fn Account.tally_difference(self, edit own: Exposure, first: F64, second: F64) {
+  if self is :by_noise {
+    own.noise += (per_step * min(first.abs(), second.abs())).powi(2)
+  }
+}
+
 // Counts in a multiple of another column.
 internal fn Exposure.add_term(edit self, weight: F64, source: Exposure) {
   @length += weight.abs() * source.length
   @noise += weight * weight * source.noise
-}
-
-// Counts in a reflection that added a multiple of its mirror to the column, and left this much
-// over.
-internal fn Exposure.add_reflection(edit self, reflection: Reflection, along: F64, leftover: F64) {
-  @noise += reflection.roundoff_below(along).powi(2) + (per_step * leftover).powi(2)
-}
-
-// Counts in the difference of two terms, whose rounding shows only as far as they cancel.
-internal fn Exposure.add_difference(edit self, first: F64, second: F64) {
-  @noise += (per_step * min(first.abs(), second.abs())).powi(2)
 }
 
 // Multiplies the column by a power of two.
