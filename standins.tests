@@ -181,14 +181,6 @@ test "a barred column is rebuilt from a weaker one" {
   expect found.omitted[0].weights[0].is_near(10.0, 1e-12)
 }
 
-// Chooses with list 3 barred and a tolerance of 1, which goes the same for columns and for rows.
-fn choose_for_barred(lists: List<List<F64>>) -> Outcome<Selection> {
-  request = Request { tolerance: 1.0, barred: [3] }
-  outcome = choose_columns(Table.from_columns(lists), request)
-  expect choose_rows(Table.from_rows(lists), request) == outcome
-  outcome
-}
-
 fn rounded(values: [F64]) -> List<F64> { values.map(value => value.round_to(12)) }
 
 const quiet_columns: List<List<F64>> = [
@@ -197,32 +189,35 @@ const quiet_columns: List<List<F64>> = [
   [0.0, 0.0, 1.2, 0.0],
 ]
 
+const fourth_barred = Request { tolerance: 1.0, barred: [3] }
+
 test "a barred column brings in the one that helps it, and not the louder ones" {
-  :met(found) = choose_for_barred(quiet_columns + [[0.0, 0.0, 6.0, 0.0]]) else panic("not met")
+  :met(found) =
+    choose_lists(quiet_columns + [[0.0, 0.0, 6.0, 0.0]], fourth_barred) else panic("not met")
   expect found.chosen == [2]
   expect rounded(found.omitted[2].weights) == [5.0]
   expect rounded(found.omitted.map(column => column.error)) == [0.9, 0.8, 0.0]
 }
 
 test "an allowed column that misses is picked as well as a barred one's helper" {
-  outcome = choose_for_barred(quiet_columns + [[0.0, 0.0, 6.0, 0.0], [0.0, 0.0, 0.0, 8.0]])
+  outcome =
+    choose_lists(quiet_columns + [[0.0, 0.0, 6.0, 0.0], [0.0, 0.0, 0.0, 8.0]], fourth_barred)
   expect outcome is :met(found) and found.chosen == [2, 4]
 }
 
 test "a barred column's helper that's swapped out is picked again" {
-  :met(found) = choose_for_barred([
-    [1.8, 0.0, 0.0, 0.0],
-    [0.0, 0.0, 1.0, 0.0],
-    [0.0, 1.0, 1.5, 0.0],
-    [0.0, 0.0, 6.0, 0.0],
-  ]) else panic("not met")
+  :met(found) = choose_lists(
+    [[1.8, 0.0, 0.0, 0.0], [0.0, 0.0, 1.0, 0.0], [0.0, 1.0, 1.5, 0.0], [0.0, 0.0, 6.0, 0.0]],
+    fourth_barred,
+  ) else panic("not met")
 
   expect found.chosen == [1, 2]
   expect rounded(found.omitted[1].weights) == [6.0, 0.0]
 }
 
 test "a barred column that's out of reach uses up even those that don't help it" {
-  :shortfall(found) = choose_for_barred(quiet_columns + [[0.0, 0.0, 6.0, 4.0]]) else panic("met")
+  :shortfall(found) =
+    choose_lists(quiet_columns + [[0.0, 0.0, 6.0, 4.0]], fourth_barred) else panic("met")
   expect found.chosen == [0, 1, 2]
   expect found.omitted[0].error.is_near(2.0, 1e-12)
 }
@@ -495,20 +490,11 @@ const odd_values: List<F64> = [
 test "the rules hold on odd tables" (seed: Int) {
   var rng = random.new(seed)
   for _ in 0..30 {
-    (rows, total) = (rng.between(1, 5), rng.between(1, 7))
-    values = rng.sample(odd_values, rng.between(2, 6))
-    readings = Table.from_columns(
-      List.filled_by(total, _ => List.filled_by(rows, _ => values[rng.below(values.size)]))
-    )
+    readings = draw_odd_table(edit rng)
+    request = draw_request(edit rng, readings.columns.size, [0.0, 1e-200, 1e-9, 0.5, 1e290])
+    expect_rebuilds_closely(readings, request)
 
-    indexes = List.filled_by(total, index => index)
-    required = indexes.filter(_ => rng.chance(0.15))
-    barred = indexes.filter(index => not required.has(index) and rng.chance(0.15))
-    tolerance = [0.0, 1e-200, 1e-9, 0.5, 1e290][rng.below(5)]
-    request = Request { tolerance, required, barred }
-    expect_rules(readings, request)
-
-    barred_rows = List.filled_by(rows, row => row).filter(_ => rng.chance(0.4))
+    barred_rows = List.filled_by(readings.row_count, row => row).filter(_ => rng.chance(0.4))
     expect_rules_with_barred_rows(readings, request, barred_rows)
   }
 }
@@ -524,22 +510,32 @@ fn expect_rules_with_barred_rows(readings: Table, request: Request, barred_rows:
   }
 }
 
-fn expect_rules(readings: Table, request: Request) {
+// Chooses columns, and checks the answer against the rules that hold for any request. No index may
+// be barred twice.
+fn choose_by_rules(readings: Table, request: Request) -> Outcome<Selection> {
   outcome = choose_columns(readings, request)
-  found = match outcome {
-    :met(selection) | :shortfall(selection) => selection
-    :capped(_) => panic("there's no cap")
-  }
-
+  found = selection_of(outcome)
   expect request.required.all(index => found.chosen.has(index))
   expect not request.barred.any(index => found.chosen.has(index))
+  expect found.chosen.size <= (request.cap else found.total)
+
   expect (outcome is :met(_)) == (found.worst_error() <= request.tolerance)
+  expect (outcome is :met(_)) == found.unmet(request.tolerance).is_empty()
+  expect outcome is :met(_) or (outcome is :capped(_)) == (found.omitted.size > request.barred.size)
+  expect outcome is not :capped(_) or request.cap is not none
+
   for column in found.omitted.filter(column => not request.barred.has(column.index)) {
-    expect outcome is :met(_)
     for at, weight in column.weights {
       expect request.required.has(found.chosen[at]) or weight.abs() <= request.max_weight
     }
   }
+
+  outcome
+}
+
+fn expect_rebuilds_closely(readings: Table, request: Request) {
+  outcome = choose_by_rules(readings, request)
+  found = selection_of(outcome)
 
   // With at most 5 rows, no single miss can be 3 times the root mean square.
   for row in 0..readings.row_count {
@@ -597,19 +593,40 @@ fn selection_of(outcome: Outcome<Selection>) -> Selection {
   }
 }
 
-// Returns the outcome, the chosen indexes and the others' errors, to three decimals.
-fn summary(lists: List<List<F64>>, request: Request) -> Text {
-  outcome = choose_lists(lists, request)
-  found = selection_of(outcome)
-  expect_honest(Table.from_columns(lists), found)
+// What to show of the omitted columns: their errors to three decimals, or else their weights or all
+// of them in full.
+type Detail = errors | weights | everything
 
+// Answers are compared as text, since a barred column's weight may not be a number.
+fn described(outcome: Outcome<Selection>, detail: Detail = :everything) -> Text {
   verdict = match outcome {
     :met(_) => "met"
     :shortfall(_) => "shortfall"
     :capped(_) => "capped"
   }
 
-  "{verdict} {found.chosen}, errors {found.omitted.map(column => column.error.round_to(3))}"
+  found = selection_of(outcome)
+  omitted = match detail {
+    :errors => "errors {found.omitted.map(column => column.error.round_to(3))}"
+    :weights => "weights {found.omitted.map(column => column.weights)}"
+    :everything => "{found.omitted}"
+  }
+
+  "{verdict} {found.chosen}, {omitted}"
+}
+
+// Chooses among lists, and describes the answer once it's been checked.
+fn summary(lists: List<List<F64>>, request: Request, detail: Detail = :errors) -> Text {
+  outcome = choose_lists(lists, request)
+  found = selection_of(outcome)
+  expect_honest(Table.from_columns(lists), found)
+  if request.decimals is some(decimals) {
+    for column in found.omitted {
+      expect column.weights.all(weight => plain.can_be_typed(weight, decimals))
+    }
+  }
+
+  described(outcome, detail)
 }
 
 const unrelated: List<List<F64>> = [
@@ -704,25 +721,42 @@ test "picking and swapping under a cap match the plain way" (seed: Int) {
   }
 }
 
-// Draws a small table whose columns often tie, repeat or overflow, and a request with no cap.
-fn draw_awkward(edit rng: random.Rng) -> (Table, Request) {
+// Draws a table of at most 5 rows from these values.
+fn draw_table(edit rng: random.Rng, values: [F64]) -> Table {
   (rows, total) = (rng.between(1, 5), rng.between(1, 7))
-  values: List<F64> = if rng.chance(0.5) {
-    rng.sample(odd_values, rng.between(2, 6))
-  } else {
-    [0.0, 1.0, 2.0, 3.0]
-  }
-
-  readings = Table.from_columns(
+  Table.from_columns(
     List.filled_by(total, _ => List.filled_by(rows, _ => values[rng.below(values.size)]))
   )
+}
 
+fn draw_odd_table(edit rng: random.Rng) -> Table {
+  values = rng.sample(odd_values, rng.between(2, 6))
+  draw_table(edit rng, values)
+}
+
+// Draws a request with no cap, for `total` columns.
+fn draw_request(
+  edit rng: random.Rng,
+  total: Size,
+  tolerances: [F64] = [0.0, 1e-9, 0.5, 1.0],
+  chance_of_barring: F64 = 0.15,
+) -> Request {
   indexes = List.filled_by(total, index => index)
   required = indexes.filter(_ => rng.chance(0.15))
-  barred = indexes.filter(index => not required.has(index) and rng.chance(0.15))
-  tolerance = [0.0, 1e-9, 0.5, 1.0][rng.below(4)]
-  max_weight = [(1.0).nextafter(2.0), 1.1][rng.below(2)]
-  (readings, Request { tolerance, required, barred, max_weight })
+  barred = indexes.filter(index => not required.has(index) and rng.chance(chance_of_barring))
+  Request { tolerance: tolerances[rng.below(tolerances.size)], required, barred }
+}
+
+// Draws a small table whose columns often tie, repeat or overflow, and a request with no cap.
+fn draw_awkward(edit rng: random.Rng) -> (Table, Request) {
+  readings = if rng.chance(0.5) {
+    draw_odd_table(edit rng)
+  } else {
+    draw_table(edit rng, [0.0, 1.0, 2.0, 3.0])
+  }
+
+  request = draw_request(edit rng, readings.columns.size)
+  (readings, Request { ..request, max_weight: [(1.0).nextafter(2.0), 1.1][rng.below(2)] })
 }
 
 test "a cap that the answer fits within changes nothing, and a lower one is kept to" (seed: Int) {
@@ -731,14 +765,7 @@ test "a cap that the answer fits within changes nothing, and a lower one is kept
     (readings, request) = draw_awkward(edit rng)
     free = choose_columns(readings, request)
     for cap in request.required.size..=readings.columns.size {
-      outcome = choose_columns(readings, Request { ..request, cap })
-      found = selection_of(outcome)
-      expect found.chosen.size <= cap
-      expect (outcome is :met(_)) == found.unmet(request.tolerance).is_empty()
-      expect outcome is :met(_)
-        or (outcome is :capped(_)) == (found.omitted.size > request.barred.size)
-
-      // They're compared as text, since a barred column's weight may not be a number.
+      outcome = choose_by_rules(readings, Request { ..request, cap })
       if cap >= selection_of(free).chosen.size { expect described(outcome) == described(free) }
     }
   }
@@ -761,11 +788,6 @@ test "rows and columns together keep to a cap on awkward tables" (seed: Int) {
         or (outcome is :capped(_)) == (found.columns.omitted.size > request.barred.size)
     }
   }
-}
-
-fn described(outcome: Outcome<Selection>) -> Text {
-  found = selection_of(outcome)
-  "{outcome is :met(_)} {outcome is :capped(_)} {found.chosen} {found.omitted}"
 }
 
 // Returns the trade-offs among lists, which are the same whether they're the columns or the rows.
@@ -960,21 +982,12 @@ test "subtracting the start time from a pair of clocks lets the cap be used up" 
     and found.chosen.size == 6
 }
 
-// Returns the outcome, the chosen indexes and the others' weights in full.
-fn with_weights(lists: List<List<F64>>, request: Request) -> Text {
-  found = selection_of(choose_lists(lists, request))
-  for column in found.omitted {
-    expect column.weights.all(weight => weight.bits() != (-0.0).bits())
-  }
-
-  "{summary(lists, request).cut_text(", errors").0}: {found.omitted.map(column => column.weights)}"
-}
-
 const thirds_and_sevenths: List<List<F64>> = [[9.0, 0.0], [0.0, 7.0], [3.0, 2.0], [6.0, -1.0]]
 
 test "weights are rounded to the decimals that I ask for, and rebuilding uses them" {
   request = Request { tolerance: 1.0, decimals: 2 }
-  expect with_weights(thirds_and_sevenths, request) == "met [0, 1]: [[0.33, 0.29], [0.67, -0.14]]"
+  expect summary(thirds_and_sevenths, request, :weights)
+    == "met [0, 1], weights [[0.33, 0.29], [0.67, -0.14]]"
 
   found = selection_of(choose_lists(thirds_and_sevenths, request))
   expect rounded(found.rebuild([100.0, 10.0])) == [100.0, 10.0, 35.9, 65.6]
@@ -985,14 +998,14 @@ test "weights are rounded to the decimals that I ask for, and rebuilding uses th
 
 test "a weight that's halfway goes away from zero, and a tiny one is a plain 0" {
   lists: List<List<F64>> = [[8.0, 0.0], [1.0, 0.0], [-5.0, 0.0], [-0.02, 0.0]]
-  expect with_weights(lists, Request { tolerance: 1.0, decimals: 2 })
-    == "met [0]: [[0.13], [-0.63], [0]]"
+  expect summary(lists, Request { tolerance: 1.0, decimals: 2 }, :weights)
+    == "met [0], weights [[0.13], [-0.63], [0]]"
 }
 
 test "the weights can be whole numbers, and the rebuilt readings aren't rounded" {
   lists: List<List<F64>> = [[10.0, 0.0], [0.0, 8.0], [9.0, 1.0]]
   request = Request { tolerance: 2.0, decimals: 0 }
-  expect with_weights(lists, request) == "met [0, 1]: [[1, 0]]"
+  expect summary(lists, request, :weights) == "met [0, 1], weights [[1, 0]]"
   expect selection_of(choose_lists(lists, request)).rebuild([20.25, 5.0]) == [20.25, 5.0, 20.25]
 }
 
@@ -1000,14 +1013,15 @@ test "weights on a required column or for a barred one are rounded, however larg
   plain_request = Request { tolerance: 1.0, decimals: 2 }
   request =
     each(Request { ..plain_request, required: [0] }, Request { ..plain_request, barred: [1] })
-  expect with_weights([[3.0, 0.0], [10.0, 0.0]], request) == "met [0]: [[3.33]]"
-  expect with_weights([[3.0, 0.0], [1e10, 0.0]], request) == "met [0]: [[3333333333.33]]"
+  expect summary([[3.0, 0.0], [10.0, 0.0]], request, :weights) == "met [0], weights [[3.33]]"
+  expect summary([[3.0, 0.0], [1e10, 0.0]], request, :weights)
+    == "met [0], weights [[3333333333.33]]"
 }
 
 test "a shortfall's weights are rounded" {
   lists: List<List<F64>> = [[9.0, 0.0, 0.0], [3.0, 0.0, 4.0], [0.0, 7.0, 0.0]]
-  expect with_weights(lists, Request { tolerance: 1.0, barred: [1], decimals: 3 })
-    == "shortfall [0, 2]: [[0.333, 0]]"
+  expect summary(lists, Request { tolerance: 1.0, barred: [1], decimals: 3 }, :weights)
+    == "shortfall [0, 2], weights [[0.333, 0]]"
 }
 
 test "a weight that isn't finite stays as it is" {
@@ -1018,8 +1032,8 @@ test "a weight that isn't finite stays as it is" {
 
 test "a capped answer and the list go by rounded weights" {
   request = Request { tolerance: 1.0, decimals: 1 }
-  expect with_weights(thirds_and_sevenths, Request { ..request, cap: 1 })
-    == "capped [0]: [[0], [0.3], [0.7]]"
+  expect summary(thirds_and_sevenths, Request { ..request, cap: 1 }, :weights)
+    == "capped [0], weights [[0], [0.3], [0.7]]"
   expect listed(thirds_and_sevenths, request) == [
     "0: capped [], worst 6.364, 4 miss",
     "1: capped [0], worst 4.95, 2 miss",
@@ -1042,14 +1056,15 @@ test "rounding never takes a weight over my limit" {
   // Picking takes columns 0 and 1, and column 2's weights on them are 1.555 and -0.9.
   lists: List<List<F64>> = [[10.0, 0.0], [8.0, 5.0], [8.35, -4.5]]
   request = Request { tolerance: 1.0, max_weight: 1.56, decimals: 1 }
-  expect with_weights(lists, Request { ..request, max_weight: 1.6 }) == "met [0, 1]: [[1.6, -0.9]]"
-  expect with_weights(lists, request) == "met [0, 1]: [[1.5, -0.9]]"
+  expect summary(lists, Request { ..request, max_weight: 1.6 }, :weights)
+    == "met [0, 1], weights [[1.6, -0.9]]"
+  expect summary(lists, request, :weights) == "met [0, 1], weights [[1.5, -0.9]]"
 }
 
 test "a column that rounding takes over the tolerance is kept, the worst first" {
   lists: List<List<F64>> = [[900.0, 0.0], [300.0, 0.0], [450.0, 0.0], [103.0, 0.0]]
   request = Request { tolerance: 1.0, decimals: 2 }
-  expect with_weights(lists, request) == "met [0, 1, 3]: [[0.5, 0, 0]]"
+  expect summary(lists, request, :weights) == "met [0, 1, 3], weights [[0.5, 0, 0]]"
   expect listed(lists, request)[1..] == [
     "1: capped [0], worst 2.828, 2 miss",
     "2: capped [0, 3], worst 2.121, 1 miss",
@@ -1060,24 +1075,25 @@ test "a column that rounding takes over the tolerance is kept, the worst first" 
 test "of columns that rounding spoils equally, the lowest is kept, and its opposite isn't a copy" {
   lists: List<List<F64>> = [[900.0, 0.0], [300.0, 0.0], [-300.0, 0.0]]
   request = Request { tolerance: 1.0, decimals: 2 }
-  expect with_weights(lists, Request { ..request, cap: 2 }) == "capped [0, 1]: [[-0.33, 0]]"
+  expect summary(lists, Request { ..request, cap: 2 }, :weights)
+    == "capped [0, 1], weights [[-0.33, 0]]"
   expect summary(lists, Request { ..request, cap: 2 }) == "capped [0, 1], errors [2.121]"
-  expect with_weights(lists, request) == "met [0, 1, 2]: []"
+  expect summary(lists, request, :weights) == "met [0, 1, 2], weights []"
 }
 
 test "a barred column that rounding puts out of reach is a shortfall, or capped" {
   lists: List<List<F64>> = [[900.0, 0.0], [300.0, 0.0], [450.0, 0.0], [90.0, 0.0]]
   request = Request { tolerance: 1.0, barred: [1], decimals: 2 }
-  expect with_weights(lists, request) == "shortfall [0, 2, 3]: [[0.33, 0, 0]]"
-  expect with_weights(lists, Request { ..request, cap: each(1, 2) })
-    == "capped [0]: [[0.33], [0.5], [0.1]]"
+  expect summary(lists, request, :weights) == "shortfall [0, 2, 3], weights [[0.33, 0, 0]]"
+  expect summary(lists, Request { ..request, cap: each(1, 2) }, :weights)
+    == "capped [0], weights [[0.33], [0.5], [0.1]]"
 }
 
 test "an answer is met if its weights are exact only once they're rounded" {
   lists: List<List<F64>> = [[10.0, 30.0], [3.0, 9.0]]
   request = each(Request { tolerance: 0.0, barred: [1] }, Request { tolerance: 0.0, cap: 1 })
   expect choose_lists(lists, request) is not :met(_)
-  expect with_weights(lists, Request { ..request, decimals: 1 }) == "met [0]: [[0.3]]"
+  expect summary(lists, Request { ..request, decimals: 1 }, :weights) == "met [0], weights [[0.3]]"
 }
 
 test "a column that misses isn't kept if a further one brings it within the tolerance" {
@@ -1085,34 +1101,26 @@ test "a column that misses isn't kept if a further one brings it within the tole
   // is.
   lists: List<List<F64>> = [[100.0, 0.0], [34.0, 1.0], [33.5, 1.0], [10.0, 0.5]]
   request = Request { tolerance: 1.0, decimals: 1 }
-  expect with_weights(lists, Request { ..request, cap: 1 }) == "capped [0]: [[0.3], [0.3], [0.1]]"
-  expect with_weights(lists, Request { ..request, cap: each(none, 2) })
-    == "met [0, 1]: [[0, 1], [0.1, 0]]"
+  expect summary(lists, Request { ..request, cap: 1 }, :weights)
+    == "capped [0], weights [[0.3], [0.3], [0.1]]"
+  expect summary(lists, Request { ..request, cap: each(none, 2) }, :weights)
+    == "met [0, 1], weights [[0, 1], [0.1, 0]]"
 }
 
 test "a column is kept if its new weights would be over my limit" {
   lists: List<List<F64>> = [[100.0, 0.0], [34.0, 0.5], [68.0, 1.0]]
   request = Request { tolerance: 1.0, decimals: 1 }
-  expect with_weights(lists, Request { ..request, max_weight: 2.5 }) == "met [0, 1]: [[0, 2]]"
-  expect with_weights(lists, request) == "met [0, 1, 2]: []"
+  expect summary(lists, Request { ..request, max_weight: 2.5 }, :weights)
+    == "met [0, 1], weights [[0, 2]]"
+  expect summary(lists, request, :weights) == "met [0, 1, 2], weights []"
 }
 
 // Checks an answer with decimals against the rules, and against the answer without them.
 fn expect_rounded(readings: Table, request: Request, decimals: Int) {
-  outcome = choose_columns(readings, Request { ..request, decimals })
+  outcome = choose_by_rules(readings, Request { ..request, decimals })
   found = selection_of(outcome)
-  expect found.chosen.size <= (request.cap else found.total)
-  expect not request.barred.any(index => found.chosen.has(index))
-  expect (outcome is :met(_)) == (found.worst_error() <= request.tolerance)
-  expect outcome is :met(_) or (outcome is :capped(_)) == (found.omitted.size > request.barred.size)
-  expect outcome is not :capped(_) or request.cap is not none
   for column in found.omitted {
-    for at, weight in column.weights {
-      expect plain.can_be_typed(weight, decimals)
-      expect request.barred.has(column.index)
-        or request.required.has(found.chosen[at])
-        or weight.abs() <= request.max_weight
-    }
+    expect column.weights.all(weight => plain.can_be_typed(weight, decimals))
   }
 
   unrounded = choose_columns(readings, request)
@@ -1207,8 +1215,8 @@ test "a barred column that rounding spoils gets the helper that's best once it's
 
   request = Request { tolerance: 1.0, barred: [4] }
   expect selection_of(choose_lists(lists, request)).chosen == [0]
-  expect with_weights(lists, Request { ..request, decimals: 1 })
-    == "met [0, 3]: [[0, 0], [0, 0], [0.3, 1]]"
+  expect summary(lists, Request { ..request, decimals: 1 }, :weights)
+    == "met [0, 3], weights [[0, 0], [0, 0], [0.3, 1]]"
 }
 
 test "barred columns that rounding spoils are helped the plain way, the worst first" {
@@ -1248,7 +1256,7 @@ test "barred columns that rounding spoils are helped the plain way, the worst fi
 test "a barred column that rounding spoils is rebuilt from an allowed copy of it" {
   lists: List<List<F64>> = [[900.0, 0.0], [300.0, 0.0], [300.0, 0.0], [90.0, 0.0]]
   request = Request { tolerance: 1.0, barred: [2], decimals: 2 }
-  expect with_weights(lists, request) == "met [0, 1]: [[0, 1], [0.1, 0]]"
+  expect summary(lists, request, :weights) == "met [0, 1], weights [[0, 1], [0.1, 0]]"
   expect listed(lists, request) == [
     "0: capped [], worst 636.396, 4 miss",
     "1: capped [0], worst 2.121, 2 miss",
@@ -1259,7 +1267,7 @@ test "a barred column that rounding spoils is rebuilt from an allowed copy of it
 test "a reading of -0 equals one of 0, so it doesn't stop a column being a copy" {
   lists: List<List<F64>> = [[900.0, 0.0], [300.0, 0.0], [300.0, -0.0]]
   request = Request { tolerance: 1.0, barred: [2, 2], decimals: 2 }
-  expect with_weights(lists, request) == "met [0, 1]: [[0, 1]]"
+  expect summary(lists, request, :weights) == "met [0, 1], weights [[0, 1]]"
   expect selection_of(choose_lists(lists, request)).worst_error() == 0.0
 }
 
@@ -1279,16 +1287,16 @@ test "copies that drift apart miss on the held-back readings, and the entry is s
 
 test "of the copies that rounding spoils, only the first is kept" {
   lists = [[900.0, 0.0].list()].list() + List.filled(5, [300.0, 0.0].list())
-  expect with_weights(lists, Request { tolerance: 1.0, decimals: 2 })
-    == "met [0, 1]: [[0, 1], [0, 1], [0, 1], [0, 1]]"
+  expect summary(lists, Request { tolerance: 1.0, decimals: 2 }, :weights)
+    == "met [0, 1], weights [[0, 1], [0, 1], [0, 1], [0, 1]]"
 }
 
 test "of several chosen copies, the weight goes on the lowest, and only if it would miss" {
   lists = [[900.0, 0.0].list()].list() + List.filled(3, [300.0, 0.0].list())
   request = Request { tolerance: 1.0, required: [3, 2, 0], decimals: 2 }
-  expect with_weights(lists, request) == "met [0, 2, 3]: [[0, 1, 0]]"
-  expect with_weights(lists, Request { ..request, tolerance: 3.0 })
-    == "met [0, 2, 3]: [[0.33, 0, 0]]"
+  expect summary(lists, request, :weights) == "met [0, 2, 3], weights [[0, 1, 0]]"
+  expect summary(lists, Request { ..request, tolerance: 3.0 }, :weights)
+    == "met [0, 2, 3], weights [[0.33, 0, 0]]"
 }
 
 // Returns a reading a minute, in units of which there are this many to a second.
@@ -1329,10 +1337,8 @@ fn draw_repeated(edit rng: random.Rng) -> (List<List<F64>>, Request) {
   }
 
   rng.shuffle(edit columns)
-  indexes = List.filled_by(columns.size, index => index)
-  required = indexes.filter(_ => rng.chance(0.15))
-  barred = indexes.filter(index => not required.has(index) and rng.chance(0.25))
-  (columns, Request { tolerance: [0.0, 1e-9, 0.5, 1.0][rng.below(4)], required, barred })
+  request = draw_request(edit rng, columns.size, chance_of_barring: 0.25)
+  (columns, request)
 }
 
 fn expect_no_copy_misses(lists: [List<F64>], found: Selection, tolerance: F64) {
