@@ -1,6 +1,7 @@
 import math
 import random
 import ./plain
+import ./test/support/clocks { microseconds }
 
 fn factor(columns: List<List<F64>>, basis: [Int]) -> Factoring {
   var factoring = Factoring.new(Table.from_columns(columns))
@@ -153,8 +154,8 @@ test "clocks in microseconds neither hide what a column adds nor make a repeat a
   var rng = random.new(seed)
   places = List.filled_by(each(1, 2, 3), _ => rng.below(9))
   sensors = plain.mixtures(seed, 8, 12, 4, 0.0).map(column => column.map(value => 3.0 * value))
-  seconds = plain.with_clocks(sensors, places, 1.0)
-  var factoring = factor(plain.with_clocks(sensors, places, 1e6), [])
+  seconds = clocks.put_in(sensors, places, clocks.seconds)
+  var factoring = factor(clocks.put_in(sensors, places, microseconds), [])
 
   // Each further clock leaves its rounding among the sensors.
   visible = if places.size == 1 { 1.0 } else { 4.0 * F64(places.size) }
@@ -179,8 +180,8 @@ test "clocks in microseconds neither hide what a column adds nor make a repeat a
 test "a clock in microseconds doesn't make errors or helpers tie" (seed: Int) {
   sensors = plain.mixtures(seed, 4, 10, 4, 0.0).map(column => column.map(value => 3.0 * value))
   places: List<Int> = [each(0, 4)]
-  seconds = plain.with_clocks(sensors, places, 1.0)
-  factoring = factor(plain.with_clocks(sensors, places, 1e6), [9])
+  seconds = clocks.put_in(sensors, places, clocks.seconds)
+  factoring = factor(clocks.put_in(sensors, places, microseconds), [9])
   others = List.filled_by(8, index => index)
 
   errors = plain.errors(seconds, [9])

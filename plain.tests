@@ -221,16 +221,3 @@ pub fn rounded_helper(
     index => rounded_error(columns, chosen + [index], target, decimals),
   )
 }
-
-// Puts a clock at each of these places in every list, in units of which there are `per_second` to a
-// second. It goes up by a minute from one list to the next.
-pub fn with_clocks(lists: [List<F64>], places: [Int], per_second: F64) -> List<List<F64>> {
-  var timed = lists.list()
-  for minute, edit list in timed {
-    for place in places {
-      list.insert(place, (1.7e9 + 60.0 * F64(minute)) * per_second)
-    }
-  }
-
-  timed
-}

@@ -1,6 +1,7 @@
 import random
 import ./plain
 import ./standins { choose_both, choose_columns }
+import ./test/support/clocks { in_2027, microseconds }
 
 // Checks the core and the errors against the readings, and the verdict against the errors.
 fn checked(readings: Table, tolerance: F64, outcome: Outcome<Skeleton>) -> Skeleton {
@@ -249,7 +250,7 @@ test "further columns keep to the rules, and are rebuilt from by least squares" 
 }
 
 test "where only every row will do, the further columns are given up" {
-  clock = List.filled_by(60, minute => 1.8e15 + 6e7 * F64(minute))
+  clock = clocks.column(60, microseconds, in_2027)
   readings = Table.from_columns([clock] + plain.mixtures(1, 60, 8, 3, 0.001))
   request = Request { tolerance: 0.01 }
   :met(found) = choose_both(readings, request) else panic("not met")
@@ -342,7 +343,7 @@ test "the cap doesn't count rows" {
 }
 
 test "where only every row will do, a cap that rules out a column keeps the few" {
-  clock = List.filled_by(60, minute => 1.8e15 + 6e7 * F64(minute))
+  clock = clocks.column(60, microseconds, in_2027)
   readings = Table.from_columns([clock] + plain.mixtures(1, 60, 8, 3, 0.001))
   required_rows: List<Int> = each([], [20, 30])
   request = Request { tolerance: 0.01, cap: each(4, 6, 8) }
@@ -392,7 +393,7 @@ test "in the whole table, a copy misses only if the chosen column does" (seed: I
   var rng = random.new(seed)
   for _ in 0..30 {
     rows = rng.between(2, 8)
-    clock = List.filled_by(rows, _ => 1.7e15 + 6e7 * F64(rng.below(1_000)))
+    clock = List.filled_by(rows, _ => clocks.reading(rng.below(1_000), microseconds))
     readings =
       Table.from_columns([clock, clock] + plain.mixtures(rng.below(1_000), rows, 3, 2, 0.01))
     request = Request { tolerance: 0.1 + 0.3 * rng.float(), barred: [1], cap: rng.between(1, 5) }

@@ -1,6 +1,7 @@
 import math
 import random
 import ./plain
+import ./test/support/clocks { in_2027, microseconds, nanoseconds }
 
 const no_swaps = F64.infinity()
 
@@ -113,12 +114,10 @@ test "when no column adds anything, only those that miss are kept" {
 
 test "a clock that misses only by rounding doesn't bring in every sensor" {
   sensors = plain.mixtures(1, 200, 30, 3, 0.01)
-  microseconds = List.filled_by(200, minute => 1.8e15 + 6e7 * F64(minute))
-  drifting = microseconds.map(time => time * 1.00001)
   request = Request { tolerance: 0.05 }
   expect met(Table.from_columns(sensors), request).chosen.size == 3
 
-  found = met(Table.from_columns(sensors + [microseconds, drifting]), request)
+  found = met(Table.from_columns(sensors + clocks.pair(200, microseconds, in_2027)), request)
   expect found.chosen.count(index => index < 30) == 3
 }
 
@@ -401,11 +400,10 @@ test "a helper that's exact beats one that's almost exact" {
 }
 
 test "a clock that misses only by rounding doesn't stop a barred column being helped" {
-  microseconds = List.filled_by(200, minute => 1.8e15 + 6e7 * F64(minute))
   source = plain.mixtures(2, 200, 1, 1, 1.0)[0]
   readings = Table.from_columns(
     plain.mixtures(1, 200, 30, 3, 0.01)
-      + [microseconds, microseconds.map(time => time * 1.00001)]
+      + clocks.pair(200, microseconds, in_2027)
       + [source.map(value => 0.005 * value), source]
   )
 
@@ -954,11 +952,13 @@ test "a swap can make a higher cap's worst error larger, and the list shows it" 
     == ["2: capped [2, 5], worst 2.799, 4 miss", "3: capped [0, 4, 5], worst 3.72, 2 miss"]
 }
 
+fn beside_nanosecond_clocks(start: F64) -> Table {
+  Table.from_columns(clocks.pair(40, nanoseconds, start) + plain.mixtures(1, 40, 8, 8, 0.1))
+}
+
 test "the answer can be that for a cap several lower" {
   // The clocks are so large that rounding gives the second a large weight on any sensor.
-  nanoseconds = List.filled_by(40, minute => 1.8e18 + 6e10 * F64(minute))
-  clocks = [nanoseconds, nanoseconds.map(time => time * 1.00001)]
-  readings = Table.from_columns(clocks + plain.mixtures(1, 40, 8, 8, 0.1))
+  readings = beside_nanosecond_clocks(in_2027)
   request = Request { tolerance: 0.01 }
   expect choose_columns(readings, Request { ..request, cap: 6 }) is :capped(found)
     and found.chosen.size < 5
@@ -966,18 +966,14 @@ test "the answer can be that for a cap several lower" {
 }
 
 test "barring one of a pair of clocks lets the cap be used up" {
-  nanoseconds = List.filled_by(40, minute => 1.8e18 + 6e10 * F64(minute))
-  clocks = [nanoseconds, nanoseconds.map(time => time * 1.00001)]
-  readings = Table.from_columns(clocks + plain.mixtures(1, 40, 8, 8, 0.1))
+  readings = beside_nanosecond_clocks(in_2027)
   expect choose_columns(readings, Request { tolerance: 0.01, barred: [each(0, 1)], cap: 6 })
       is :capped(found)
     and found.chosen.size == 6
 }
 
 test "subtracting the start time from a pair of clocks lets the cap be used up" {
-  elapsed = List.filled_by(40, minute => 6e10 * F64(minute))
-  clocks = [elapsed, elapsed.map(time => time * 1.00001)]
-  readings = Table.from_columns(clocks + plain.mixtures(1, 40, 8, 8, 0.1))
+  readings = beside_nanosecond_clocks(0.0)
   expect choose_columns(readings, Request { tolerance: 0.01, cap: 6 }) is :capped(found)
     and found.chosen.size == 6
 }
@@ -1299,13 +1295,8 @@ test "of several chosen copies, the weight goes on the lowest, and only if it wo
     == "met [0, 2, 3], weights [[0.33, 0, 0]]"
 }
 
-// Returns a reading a minute, in units of which there are this many to a second.
-fn clock(size: Size, per_second: F64) -> List<F64> {
-  List.filled_by(size, minute => (1.7e9 + 60.0 * F64(minute)) * per_second)
-}
-
 test "a column that's logged twice is rebuilt exactly from its copy" {
-  (column, tolerance) = each((clock(3, 1e9), 1.0), ([1.0, 1.0].list(), 0.0))
+  (column, tolerance) = each((clocks.column(3, nanoseconds), 1.0), ([1.0, 1.0].list(), 0.0))
   request = Request { tolerance, barred: each([], [1]) }
   exact: List<Omitted> = [Omitted { index: 1, weights: [1.0], error: 0.0 }]
   expect choose_lists([column, column], request) is :met(found)
@@ -1442,7 +1433,7 @@ test "a microsecond clock doesn't hide what another reading adds" {
 }
 
 test "the weight on a row of a clock is as exact as a number can be" {
-  lists = plain.with_clocks(plain.mixtures(1, 3, 50, 3, 0.1), [each(0, 3)], 1e9)
+  lists = clocks.put_in(plain.mixtures(1, 3, 50, 3, 0.1), [each(0, 3)], nanoseconds)
   expect summary(lists, Request { tolerance: 130.0 }).starts_with("met [49],")
 }
 
@@ -1451,7 +1442,7 @@ test "beside microsecond clocks, each call needs about a row for each signal" (s
   signals = rng.between(1, 5)
   sensors = plain.mixtures(seed, 12, 60, signals, 0.01).map(row => row.map(value => 5.0 * value))
   places = List.filled_by(each(1, 2), _ => rng.below(13))
-  readings = Table.from_rows(plain.with_clocks(sensors, places, 1e6))
+  readings = Table.from_rows(clocks.put_in(sensors, places, microseconds))
   barred = List.filled_by(each(0, 20), _ => rng.below(60))
   request = Request { tolerance: 2.0, barred }
   enough = signals + 1 + places.size

@@ -1,34 +1,19 @@
 // Runs each way of choosing on 500 sensors with 10,000 readings each, driven by 20 hidden signals.
 
-import math
-import random
 import standins { Outcome, Request, Table }
+import ./support/sensors { check, record, signals }
 
-const sensors = 500
-const signals = 20
+const sensor_count = 500
 const tolerance = 0.05
-
-fn record(edit rng: random.Rng, shares: [List<F64>], count: Size) -> List<List<F64>> {
-  List.filled_by(count, _ => {
-    hidden = List.filled_by(signals, _ => rng.normal())
-    shares.map(share => math.dot(share, hidden) + 0.01 * rng.normal())
-  })
-}
 
 fn met<T: Owned>(take outcome: Outcome<T>) -> T {
   :met(found) = take outcome else panic("the tolerance wasn't met")
   found
 }
 
-fn check(holds: Bool, what: Str) {
-  if not holds { panic("expected that {what}") }
-  Console.print("ok: {what}")
-}
-
 fn main() {
-  var rng = random.new(7)
-  shares = List.filled_by(sensors, _ => List.filled_by(signals, _ => rng.normal()))
-  past = Table.from_rows(record(edit rng, shares, 10_000))
+  rows = record(11_300, sensor_count)
+  past = Table.from_rows(rows[..10_000])
   request = Request { tolerance }
 
   columns = met(standins.choose_columns(past, request))
@@ -38,8 +23,8 @@ fn main() {
     "the weights are small",
   )
 
-  future = record(edit rng, shares, 1_000)
-  var squares = List.filled(sensors, 0.0)
+  future = rows[10_000..11_000]
+  var squares = List.filled(sensor_count, 0.0)
   for row in future {
     for index, value in columns.rebuild(columns.chosen.map(index => row[index])) {
       squares[index] += (value - row[index]).powi(2) / F64(future.size)
@@ -78,7 +63,7 @@ fn main() {
   // No sensor can infer another's noise, so this one has to try all of them.
   short = standins.choose_columns(past, Request { tolerance: 0.001, barred: [3] })
   check(
-    short is :shortfall(best) and best.chosen.size == sensors - 1 and best.unmet(0.001) == [3],
+    short is :shortfall(best) and best.chosen.size == sensor_count - 1 and best.unmet(0.001) == [3],
     "a tolerance below the noise falls short",
   )
 
@@ -86,12 +71,12 @@ fn main() {
   check(capped is :capped(best) and best.chosen.size == signals, "a cap stops that at 20")
 
   // Half of the rows can't stand for the rest down to the noise, however many columns are added.
-  recent = Table.from_rows(record(edit rng, shares, 300))
+  recent = Table.from_rows(rows[11_000..])
   barred_rows = List.filled_by(150, row => row)
   start = Clock.monotonic()
   both = standins.choose_both(recent, Request { tolerance: 0.006 }, [], barred_rows)
   check(
-    both is :shortfall(whole) and whole.columns.chosen.size == sensors,
+    both is :shortfall(whole) and whole.columns.chosen.size == sensor_count,
     "a shortfall of rows uses up the columns",
   )
   check(Clock.monotonic() - start < 10s, "that takes only seconds")

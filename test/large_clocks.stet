@@ -1,10 +1,8 @@
 // Chooses from 10,000 rows of sensors that are logged beside raw clocks.
 
 import standins { Request, Table }
-import ./support/sensors { check, record, with_clock }
-
-const microseconds = 1e6
-const nanoseconds = 1e9
+import ./support/clocks { microseconds, nanoseconds }
+import ./support/sensors { check, record }
 
 fn check_rows(readings: Table) {
   for cap in [none, Int(40)] {
@@ -24,10 +22,10 @@ fn check_rows(readings: Table) {
 }
 
 fn main() {
-  check_rows(Table.from_rows(with_clock(record(10_000, 50), microseconds)))
+  check_rows(Table.from_rows(clocks.put_in(record(10_000, 50), [50], microseconds)))
 
   // Every row misses by the clock's rounding, and each barred one is looked for among the others.
-  coarse = Table.from_rows(with_clock(record(200_000, 3), nanoseconds))
+  coarse = Table.from_rows(clocks.put_in(record(200_000, 3), [3], nanoseconds))
   barred = List.filled_by(100_000, row => row)
   start = Clock.monotonic()
   check(
@@ -36,7 +34,7 @@ fn main() {
     "a nanosecond clock is too coarse, which takes only seconds to find",
   )
 
-  twice = Table.from_rows(with_clock(with_clock(record(10_000, 500), nanoseconds), nanoseconds))
+  twice = Table.from_rows(clocks.put_in(record(10_000, 500), [500, 501], nanoseconds))
   check(
     standins.choose_columns(twice, Request { tolerance: 1.0, barred: [501] }) is :met(found)
       and found.chosen.size == 21,

@@ -1,28 +1,12 @@
 // Lists the caps up to 40 for 500 sensors with 10,000 readings each, driven by 20 hidden signals.
 
-import math
-import random
 import standins { Request, Table }
-
-const signals = 20
-
-fn record(edit rng: random.Rng, shares: [List<F64>], count: Size) -> Table {
-  Table.from_rows(List.filled_by(count, _ => {
-    hidden = List.filled_by(signals, _ => rng.normal())
-    shares.map(share => math.dot(share, hidden) + 0.01 * rng.normal())
-  }))
-}
-
-fn check(holds: Bool, what: Str) {
-  if not holds { panic("expected that {what}") }
-  Console.print("ok: {what}")
-}
+import ./support/sensors { check, record, signals }
 
 fn main() {
-  var rng = random.new(7)
-  shares = List.filled_by(500, _ => List.filled_by(signals, _ => rng.normal()))
-  past = record(edit rng, shares, 10_000)
-  later = record(edit rng, shares, 1_000)
+  rows = record(11_000, 500)
+  past = Table.from_rows(rows[..10_000])
+  later = Table.from_rows(rows[10_000..])
 
   // The tolerance is below the noise, so only the cap ends the list.
   entries =
