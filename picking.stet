@@ -1,6 +1,8 @@
 // Picks and swaps columns for as long as one misses the tolerance, and there's room and a column to
 // spare.
 
+part proofs/missing
+
 import ./copies
 import ./outcome { Outcome }
 import ./request { Request }
@@ -46,8 +48,9 @@ internal fn choose(readings: Table, request: Request, roles: [Role]) -> Choice {
   }
 }
 
-// Returns none if a swap would keep both its columns, and the cap has no room for that. The weights
-// aren't rounded, whatever the request's decimals.
+// Each round picks, then swaps, and then measures every column to see whether it's done. Returns
+// none if a swap would keep both its columns, and the cap has no room for that. The weights aren't
+// rounded, whatever the request's decimals.
 internal fn pick_and_swap(readings: Table, request: Request, roles: [Role]) -> Outcome<Selection>? {
   proved require rules.is_asked(readings, request, roles)
 
@@ -65,6 +68,11 @@ internal fn pick_and_swap(readings: Table, request: Request, roles: [Role]) -> O
         and found.chosen.size + wanted.size > request.most(roles.size))
   }
 
+  // Each step is taken on the caller's own table, with copies held to the caller's tolerance.
+  claim before Search.pick(state, _) { is_for(state, readings, request) }
+  claim before Search.keep_outright(state, _) { is_for(state, readings, request) }
+  claim before Search.swap(state, _) { is_for(state, readings, request) }
+
   // Nothing is picked beyond the cap, to be given up later.
   claim before Search.pick(state, _) { count_chosen(state.roles) < request.most(roles.size) }
 
@@ -72,7 +80,8 @@ internal fn pick_and_swap(readings: Table, request: Request, roles: [Role]) -> O
   // none is picked once the tolerance is met, whether or not there have been swaps.
   claim before Search.pick(state, index) { wants(state, index, request.tolerance) }
 
-  // It's the loudest of the columns that miss, or else the best helper of the worst barred one.
+  // It adds something, and it's the loudest of the columns that miss, or else the best helper of
+  // the worst barred one.
   claim before Search.pick(state, index) { state.factoring.adds_something(index) }
   claim before Search.pick(state, index) {
     is_loudest_miss(state, index, request.tolerance)
@@ -218,6 +227,12 @@ fn Missing.wanted(self, search: Search) -> List<Int> {
   if @needy.is_empty() { copies.distinct(search.readings, @spare) } else { search.spare() }
 }
 
+spec fn is_for(search: Search, readings: Table, request: Request) -> Bool {
+  identical(search.readings, readings)
+    and search.copy_accuracy is :within(tolerance)
+    and identical(tolerance, request.tolerance)
+}
+
 // The column is omitted, and rebuilding it by its present weights wouldn't meet the tolerance.
 spec fn misses(search: Search, index: Int, tolerance: F64) -> Bool {
   0 <= index < search.roles.size
@@ -310,21 +325,5 @@ spec fn Missing.divides(self, search: Search, unmet: [Int]) -> Bool {
         == (role is :barred
           and unmet.has(index)
           and not copies.is_among(search.readings, index, @spare))
-  }
-}
-
-// It has just the spare columns that miss, and just the barred ones that need help.
-proof fn Missing.is_complete(self, search: Search, unmet: [Int], tolerance: F64) {
-  require @divides(search, unmet)
-  require every index in 0..search.roles.size {
-    unmet.has(index) == misses(search, index, tolerance)
-  }
-
-  claim every index, role in search.roles {
-    @spare.has(index) == (role is :spare and misses(search, index, tolerance))
-  }
-
-  claim every index in 0..search.roles.size {
-    @needy.has(index) == needs_help(search, index, tolerance)
   }
 }

@@ -172,7 +172,8 @@ fn Repair.help(edit self, barred: [Int]) {
     }
 
     helper = @best_helper(worst, spares) else return @keep_rest()
-    if @keep(helper) {
+    adds_something = @keep(helper)
+    if adds_something {
       missing = @refit_each(waiting)
       waiting = @worst_last(missing)
     }
