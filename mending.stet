@@ -59,7 +59,6 @@ internal fn mend(edit found: Selection, readings: Table, errors: [F64], toleranc
 
   var has_mended = false
   for at in 0..found.omitted.size {
-    invariant is_mended_from(found, before, readings) and (has_mended or identical(found, before))
     invariant every other, column in before.omitted {
       if other < at and is_stray(readings, column.index, before.chosen, errors, tolerance) {
         identical(found.omitted[other].error, 0.0)

@@ -34,10 +34,6 @@ internal fn choose(readings: Table, request: Request, roles: [Role]) -> Choice {
   var cap = request.most(roles.size)
   loop {
     invariant count_chosen(roles) <= cap <= most and (cap == most or most < roles.size)
-    invariant every higher in (cap + 1)..=most {
-      pick_and_swap(readings, request.with_cap(higher), roles) is none
-    }
-
     decreases cap
 
     if pick_and_swap(readings, request.with_cap(cap), roles) is some(outcome) {

@@ -259,11 +259,7 @@ fn Repair.refit_each(edit self, indexes: [Int]) -> List<Int> {
   claim every index in result { indexes.has(index) }
   claim every index in indexes { result.has(index) or @is_settled(index) }
 
-  for index in indexes {
-    invariant @goes_on_from(old self)
-
-    @refit(index)
-  }
+  for index in indexes { @refit(index) }
 
   indexes.filter(index => @misses(index))
 }

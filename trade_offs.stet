@@ -118,6 +118,7 @@ internal fn list(
       entry.cap == least + at and entry.outcome is :capped and entry.cap < roles.size
     }
 
+    // Each entry so far is what asking with its cap gives.
     invariant every entry in entries { entry.is_as_asked(readings, request, roles, held_back) }
     invariant cap == least
       or (least <= source < cap
@@ -142,8 +143,6 @@ internal fn list(
     }
 
     prove entry.is_found_under(source, readings, request, roles, held_back)
-    prove if picking.choose(readings, asked, roles) returns choice { choice.cap == source }
-    prove entry.is_as_asked(readings, request, roles, held_back)
     entries.push(entry)
     if entry.outcome is not :capped { break }
 
